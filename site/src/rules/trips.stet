@@ -1,0 +1,135 @@
+// Flies one flight, a minute at a time, and writes down why it lost each minute that it did.
+import ./airports { Airport }
+import ./flights { Flight }
+import ./itinerary { FlightId, Leg, Minute }
+import ./weather { Cause, Weather, circling_gap, gate_gap }
+
+// What a flight was waiting for. The first two name the late flight that was bringing it.
+pub type Reason =
+  | aircraft(FlightId)
+  | crew(FlightId)
+  | baggage
+  | storm_here
+  | storm_ahead
+  | circling
+
+// `cause` is what started the trouble, however many flights ago that was.
+pub data LateMinute { at: Minute, reason: Reason, cause: Cause }
+
+pub type Trip {
+  pub readonly flight: Flight,
+  pub readonly left: Minute,
+  pub readonly landed: Minute,
+  pub readonly late: List<LateMinute>,
+}
+  claim @left >= @flight.departs and @landed >= @left + @flight.duration
+  // There's one entry, and so one cause, for each minute by which it lands late.
+  claim @late.size == @landed - (@flight.departs + @flight.duration)
+  // No minute is entered twice.
+  claim every i in 1..@late.size { @late[i - 1].at < @late[i].at }
+
+pub fn Trip.delay(self) -> Size { @late.size }
+
+pub fn Trip.leg(self) -> Leg {
+  Leg { flight: @flight.id, from: @flight.from, to: @flight.to, left: @left, landed: @landed }
+}
+
+// An aircraft or a crew that comes in on `flight`. It has a cause for each minute that it's behind.
+pub data Inbound { flight: FlightId, ready: Minute, causes: List<Cause> }
+
+// When it would have been ready on a perfect day.
+pub fn Inbound.due(self) -> Minute { @ready - @causes.size }
+
+// `pause` is how long the aircraft or crew needs after it lands.
+pub fn Trip.inbound(self, pause: Size) -> Inbound {
+  Inbound { flight: @flight.id, ready: @landed + pause, causes: @late.map(minute => minute.cause) }
+}
+
+// Each is none if it starts its day with this flight.
+pub data Needs { aircraft: Inbound? = none, crew: Inbound? = none }
+
+// Whether both would have been ready by this minute on a perfect day. If not, the timetable itself
+// is at fault, and there would be late minutes with no cause.
+pub fn Needs.are_due_by(self, minute: Minute) -> Bool {
+  (@aircraft?.due() else minute) <= minute and (@crew?.due() else minute) <= minute
+}
+
+pub fn fly(flight: Flight, needs: Needs, weather: Weather) -> Trip {
+  proved require needs.are_due_by(flight.departs)
+  claim result.flight == flight
+  claim if needs.aircraft is some(aircraft) { result.left >= aircraft.ready }
+  claim if needs.crew is some(crew) { result.left >= crew.ready }
+  claim every minute in result.late { is_fair(minute, flight, needs, weather) }
+
+  var late = List<LateMinute>(), now = flight.departs
+  while hold_at_gate(flight, needs, weather, now) is some(minute) {
+    late.push(minute)
+    now += 1
+  }
+
+  left = now
+  now += flight.duration
+  while weather.obstacle(flight.id, flight.to, now, circling_gap) is some(closure) {
+    late.push(LateMinute { at: now, reason: :circling, cause: :storm(closure.storm) })
+    now += 1
+  }
+
+  Trip { flight, left, landed: now, late }
+}
+
+// Why the flight can't leave at this minute. If there are several reasons, the first takes the
+// blame.
+fn hold_at_gate(flight: Flight, needs: Needs, weather: Weather, at: Minute) -> LateMinute? {
+  proved require needs.are_due_by(at)
+  claim if result is some(minute) { minute.at == at and is_fair(minute, flight, needs, weather) }
+
+  if needs.aircraft is some(aircraft) and at < aircraft.ready {
+    cause = aircraft.causes[at - aircraft.due()]
+    return LateMinute { at, reason: :aircraft(aircraft.flight), cause }
+  }
+
+  if needs.crew is some(crew) and at < crew.ready {
+    return LateMinute { at, reason: :crew(crew.flight), cause: crew.causes[at - crew.due()] }
+  }
+
+  if weather.jams.get(flight.id) is some(stuck) and at < flight.departs + stuck {
+    return LateMinute { at, reason: :baggage, cause: :baggage }
+  }
+
+  if weather.obstacle(flight.id, flight.from, at, gate_gap) is some(here) {
+    return LateMinute { at, reason: :storm_here, cause: :storm(here.storm) }
+  }
+
+  // Nobody is held for a storm that hasn't broken yet. They take off, and circle when they meet it.
+  ahead = try weather.obstacle(flight.id, flight.to, at + flight.duration, gate_gap)
+  if at < ahead.from { return none }
+  LateMinute { at, reason: :storm_ahead, cause: :storm(ahead.storm) }
+}
+
+// Nothing is blamed unless it was really in the way, and a delay that's passed on keeps a cause
+// that the inbound flight had.
+spec fn is_fair(minute: LateMinute, flight: Flight, needs: Needs, weather: Weather) -> Bool {
+  match minute.reason {
+    :aircraft(id) => is_passed_on(minute, id, needs.aircraft)
+    :crew(id) => is_passed_on(minute, id, needs.crew)
+    :baggage => minute.cause == :baggage and weather.jams.has(flight.id)
+    :storm_here => is_overhead(minute.cause, flight.from, minute.at, weather)
+    :storm_ahead => is_overhead(minute.cause, flight.to, minute.at + flight.duration, weather)
+    :circling => is_overhead(minute.cause, flight.to, minute.at, weather)
+  }
+}
+
+spec fn is_passed_on(minute: LateMinute, id: FlightId, awaited: Inbound?) -> Bool {
+  awaited is some(inbound)
+    and inbound.flight == id
+    and minute.at < inbound.ready
+    and inbound.causes.has(minute.cause)
+}
+
+spec fn is_overhead(cause: Cause, airport: Airport, at: Int, weather: Weather) -> Bool {
+  any closure in weather.closures {
+    cause == :storm(closure.storm)
+      and closure.airport == airport
+      and closure.from <= at < closure.until
+  }
+}

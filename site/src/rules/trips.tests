@@ -1,0 +1,55 @@
+import ./weather { Closure }
+
+// Flight 0 gets its chances in a storm at multiples of the gap.
+const to_denver = Flight {
+  id: 0,
+  from: :ord,
+  to: :den,
+  departs: 600,
+  duration: 100,
+  line: 0,
+  crew: 0,
+}
+
+fn storm_over(airport: Airport, from: Minute, until: Minute) -> Weather {
+  Weather { closures: [Closure { storm: :ada, airport, from, until }] }
+}
+
+fn Trip.minutes_of(self, reason: Reason, cause: Cause) -> Size {
+  @late.count(minute => minute.reason == reason and minute.cause == cause)
+}
+
+test "a storm somewhere else, or at another time, delays nothing" {
+  weather = each(storm_over(:atl, 500, 900), storm_over(:ord, 601, 900), storm_over(:den, 500, 700))
+  trip = fly(to_denver, Needs {}, weather)
+  expect (trip.left, trip.landed, trip.delay()) == (600, 700, 0)
+}
+
+test "a storm holds a departure until its chance comes, or the sky starts to clear" {
+  long = fly(to_denver, Needs {}, storm_over(:ord, 590, 900))
+  expect long.left == 720 and long.minutes_of(:storm_here, :storm(:ada)) == 120
+  expect fly(to_denver, Needs {}, storm_over(:ord, 590, 680)).left == 660
+}
+
+test "a storm ahead holds a flight at the gate, unless it has already left" {
+  held = fly(to_denver, Needs {}, storm_over(:den, 600, 900))
+  expect held.left == 620 and held.minutes_of(:storm_ahead, :storm(:ada)) == 20
+  caught = fly(to_denver, Needs {}, storm_over(:den, 601, 900))
+  expect caught.left == 600 and caught.minutes_of(:circling, :storm(:ada)) == 20
+}
+
+test "minutes that have several reasons are counted once, and keep their first causes" {
+  aircraft = Inbound {
+    flight: 7,
+    ready: 610,
+    causes: List.filled(30, Cause.storm(:ada)) + List.filled(4, Cause.baggage),
+  }
+
+  crew = Inbound { flight: 8, ready: 625, causes: List.filled(40, Cause.storm(:cleo)) }
+  trip = fly(to_denver, Needs { aircraft, crew }, Weather { jams: Map.of([0], id => (id, 28)) })
+  expect trip.delay() == 28
+  expect trip.minutes_of(:aircraft(7), :storm(:ada)) == 6
+  expect trip.minutes_of(:aircraft(7), :baggage) == 4
+  expect trip.minutes_of(:crew(8), :storm(:cleo)) == 15
+  expect trip.minutes_of(:baggage, :baggage) == 3
+}
