@@ -34,7 +34,7 @@ pub fn Itinerary.new(home: Airport, pause: Size) -> Itinerary {
 pub fn Itinerary.airport(self) -> Airport { @legs.last()?.to else @home }
 
 pub fn Itinerary.can_fly(self, leg: Leg) -> Bool {
-  if @legs.last() is some(last) and leg.left < last.landed + @pause { return false }
+  if @legs.last() is some(last) and leg.left < i128(last.landed) + @pause { return false }
   leg.from == @airport() and leg.left < leg.landed
 }
 

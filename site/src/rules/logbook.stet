@@ -1,0 +1,63 @@
+// The record of a day's flying. A flight has only happened if it's in here, and it can only get in
+// with an aircraft and a crew whose itineraries allow it.
+import ./airports { Airport }
+import ./flights { rest_minutes, turn_minutes }
+import ./itinerary { FlightId, Itinerary }
+import ./trips { Trip }
+
+pub type Refusal = already_flown | no_aircraft | no_crew
+
+pub data Entry { trip: Trip, aircraft: Size }
+
+pub type Logbook {
+  pub readonly aircraft: List<Itinerary>,
+  pub readonly crews: List<Itinerary>,
+  pub readonly entries: Map<FlightId, Entry>,
+}
+  // Every flight is on the itinerary of its aircraft, and on that of its crew.
+  claim every _, entry in @entries {
+    entry.aircraft < @aircraft.size and @aircraft[entry.aircraft].legs.has(entry.trip.leg())
+  }
+  claim every _, entry in @entries {
+    entry.trip.flight.crew < @crews.size
+      and @crews[entry.trip.flight.crew].legs.has(entry.trip.leg())
+  }
+  claim every route in @aircraft { route.pause == turn_minutes }
+  claim every route in @crews { route.pause == rest_minutes }
+
+// The lists say where each aircraft and each crew starts the day.
+pub fn Logbook.new(aircraft: [Airport], crews: [Airport]) -> Logbook {
+  Logbook {
+    aircraft: aircraft.map(home => Itinerary(home, turn_minutes)),
+    crews: crews.map(home => Itinerary(home, rest_minutes)),
+    entries: Map(),
+  }
+}
+
+pub fn Logbook.record(edit self, trip: Trip, aircraft: Size) {
+  spec has_aircraft =
+    aircraft < (old @aircraft).size and (old @aircraft)[aircraft].can_fly(trip.leg())
+  spec has_crew =
+    trip.flight.crew < (old @crews).size and (old @crews)[trip.flight.crew].can_fly(trip.leg())
+  claim succeeds == (has_aircraft and has_crew and not (old @entries).has(trip.flight.id))
+  claim if fails {
+    identical(self, old self)
+  } else {
+    @entries.get(trip.flight.id) == Entry { trip, aircraft }
+  }
+
+  claim every id, entry in old @entries { @entries.get(id) == entry }
+
+  (leg, crew) = (trip.leg(), trip.flight.crew)
+  if @entries.has(leg.flight) { fail Refusal.already_flown }
+  if aircraft >= @aircraft.size or not @aircraft[aircraft].can_fly(leg) { fail Refusal.no_aircraft }
+  if crew >= @crews.size or not @crews[crew].can_fly(leg) { fail Refusal.no_crew }
+  @aircraft[aircraft].fly(leg)
+  @crews[crew].fly(leg)
+  @entries[leg.flight] = Entry { trip, aircraft }
+}
+
+pub fn Logbook.trip(self, flight: FlightId) -> read Trip {
+  entry = @entries.get(flight) else panic("the flight hasn't been flown")
+  entry.trip
+}
