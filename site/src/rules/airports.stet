@@ -29,3 +29,11 @@ pub table Airport | city: Str        | latitude: F32 | longitude: F32 | is_hub: 
 }
 
 pub fn Airport.code(self) -> Text { @name.upper_ascii() }
+
+// The distance by the great circle.
+pub fn Airport.kilometers_to(self, other: Airport) -> Int {
+  (here, there) = (F64(@latitude).to_radians(), F64(other.latitude).to_radians())
+  across = F64(@longitude - other.longitude).to_radians()
+  cosine = here.sin() * there.sin() + here.cos() * there.cos() * across.cos()
+  (min(cosine, 1.0).acos() * 6371.0).to_int_clamped()
+}

@@ -1,0 +1,53 @@
+// Each flight of a chain leaves from where the last one landed, at least `pause` later.
+fn expect_chain(chain: [Flight], home: Airport, pause: fn(Airport) -> Int) {
+  expect chain[0].from == home
+  for i in 1..chain.size {
+    expect chain[i].from == chain[i - 1].to
+    expect chain[i].departs >= chain[i - 1].arrives() + pause(chain[i].from)
+  }
+}
+
+test "every aircraft and crew can make its connections, with the slack that's asked for" (
+  seed: u8,
+  padded: Airport,
+  minutes: u8,
+) {
+  slack = Map.of([padded], airport => (airport, Size(minutes)))
+  day = Timetable(seed, 8).with_slack(slack)
+  for line, home in day.lines {
+    expect_chain(
+      day.flights.filter(flight => flight.line == line),
+      home,
+      at => 35 + (slack.get(at) else 0),
+    )
+  }
+
+  for crew, home in day.crews {
+    expect_chain(
+      day.flights.filter(flight => flight.crew == crew),
+      home,
+      at => 30 + (slack.get(at) else 0),
+    )
+  }
+}
+
+test "no slack changes nothing" {
+  day = Timetable(1, 20)
+  expect day.with_slack(Map()) == day
+}
+
+test "a full fleet serves every city, and its crews often arrive on another aircraft" {
+  day = Timetable(1, 60)
+  for airport in Airport.all {
+    expect day.flights.count(flight => flight.to == airport) >= 4
+  }
+
+  changes = day.flights.count(flight => {
+    before = day.flights[..flight.id].last_where(other => other.crew == flight.crew)
+    before is some(inbound) and inbound.line != flight.line
+  })
+
+  expect changes * 3 > day.flights.size
+}
+
+expect Airport.jfk.kilometers_to(:lax) is 3900..=4000
