@@ -1,0 +1,49 @@
+// Weighs the two ways to rescue a flight whose aircraft is late: a trade, or a spare.
+import ./flights { Flight }
+import ./trips { Inbound, Needs, Trip, fly }
+import ./weather { Weather }
+
+// Changing gates is a nuisance, so dispatchers don't do it for less than this many minutes.
+pub const least_saving = 10
+
+// A flight that's next for both its aircraft and its crew.
+pub data Departure { flight: Flight, needs: Needs } where needs.are_due_by(flight.departs)
+
+pub fn Departure.as_planned(self, weather: Weather) -> Trip { fly(@flight, @needs, weather) }
+
+// How it would go with an aircraft that's ready before its own, or none if `other` isn't. It's only
+// waiting because its own aircraft is late, so what's left of the wait keeps those causes.
+pub fn Departure.with_earlier(self, other: Inbound?, weather: Weather) -> Trip? {
+  own = try @needs.aircraft
+  ready = max(own.due(), other?.ready else own.due())
+  if ready >= own.ready { return none }
+  aircraft = Inbound { flight: own.flight, ready, causes: own.causes[..ready - own.due()] }
+  fly(@flight, Needs { aircraft, crew: @needs.crew }, weather)
+}
+
+// Two flights, as they go once they've traded aircraft.
+pub type Swap { pub readonly first: Trip, pub readonly second: Trip, pub readonly saved: Int }
+  claim @saved > 0
+
+// Gives `first` the aircraft of `second`, which leaves no earlier, if that's worth doing.
+pub fn consider(first: Departure, second: Departure, weather: Weather) -> Swap? {
+  claim if result is some(swap) {
+    swap.first.flight == first.flight and swap.second.flight == second.flight
+  }
+
+  claim if result is some(swap) {
+    swap.first.delay() + swap.second.delay() + swap.saved
+      == first.as_planned(weather).delay() + second.as_planned(weather).delay()
+  }
+
+  if second.flight.from != first.flight.from or second.flight.departs < first.flight.departs {
+    return none
+  }
+
+  rescued = try first.with_earlier(second.needs.aircraft, weather)
+  lender = fly(second.flight, Needs { ..second.needs, aircraft: first.needs.aircraft }, weather)
+  planned = first.as_planned(weather).delay() + second.as_planned(weather).delay()
+  saved = planned - rescued.delay() - lender.delay()
+  if saved < least_saving { return none }
+  Swap { first: rescued, second: lender, saved }
+}

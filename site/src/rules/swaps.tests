@@ -1,0 +1,32 @@
+import ./weather { Cause }
+
+// The aircraft was due at 540, and Ada has made it late.
+fn departure(id: Size, departs: Int, aircraft_ready: Int) -> Departure {
+  causes = List.filled(aircraft_ready - 540, Cause.storm(:ada))
+  Departure {
+    flight: Flight { id, from: :ord, to: :den, departs, duration: 100, line: id, crew: id },
+    needs: Needs { aircraft: Inbound { flight: 10 + id, ready: aircraft_ready, causes } },
+  }
+}
+
+test "a flight takes the waiting aircraft of one that leaves later" {
+  swap = consider(departure(0, 600, 720), departure(1, 690, 630), Weather {}) else panic("no swap")
+  expect (swap.first.left, swap.second.left, swap.saved) == (630, 720, 60)
+  expect (swap.first.late + swap.second.late).all(minute => minute.reason == :aircraft(10))
+}
+
+test "a swap that only moves the delay from one flight to the other is refused" {
+  expect consider(departure(0, 600, 720), departure(1, 630, 630), Weather {}) is none
+}
+
+test "another aircraft is no help to a flight whose crew is just as late" {
+  late = departure(0, 600, 720)
+  no_crew = Departure { ..late, needs: Needs { ..late.needs, crew: late.needs.aircraft } }
+  expect consider(no_crew, departure(1, 800, 600), Weather {}) is none
+}
+
+test "flights at different airports can't swap" {
+  other = departure(1, 690, 630)
+  elsewhere = Departure { ..other, flight: Flight { ..other.flight, from: :atl } }
+  expect consider(departure(0, 600, 720), elsewhere, Weather {}) is none
+}
