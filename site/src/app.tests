@@ -1,0 +1,47 @@
+// These open the page in a tab that has a GPU, and look at the picture.
+import shading { Vec2, vec2 }
+import test_tabs { BrowserTab, TestColor, css, open_blank_tab, open_tab, wait }
+import ./scene/geography { project }
+import ./scene/lens { Lens }
+
+with test_tabs
+
+// Drawing is slow without a real GPU, so it's off until a test asks to `look`.
+fn open_world() -> BrowserTab {
+  tab = open_blank_tab()
+  tab.add_gpu()
+  tab.resize(1200, 720)
+  tab.set_gpu_drawing(true)
+  tab.visit("/")
+  look(tab)
+  tab
+}
+
+fn look(tab: BrowserTab) {
+  tab.set_gpu_drawing(true)
+  wait(40ms)
+  tab.set_gpu_drawing(false)
+}
+
+fn lens_of(tab: BrowserTab) -> Lens {
+  box = tab.bounding_box(css("canvas"))
+  Lens { size: vec2(F32(box.width), F32(box.height)) }
+}
+
+fn color(tab: BrowserTab, point: Vec2) -> TestColor {
+  tab.color_at(css("canvas"), F64(point.x), F64(point.y))
+}
+
+test "the continent stands out from the sea and the lakes" {
+  set_time_limit(2m)
+  tab = open_world()
+  view = lens_of(tab)
+  plains = color(tab, view.to_screen(project(51, 104)))
+  for water in [project(26, 120), project(25, 92), project(47.8, 87)] {
+    expect color(tab, view.to_screen(water)).r + 10 < plains.r
+  }
+}
+
+test "a browser without WebGPU is told what's missing" {
+  expect open_tab("/").is_visible("The map needs a browser that has WebGPU.")
+}

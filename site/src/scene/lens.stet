@@ -1,0 +1,25 @@
+// Which part of the map is on the screen. A point on the screen is in CSS pixels from the canvas's
+// top left corner.
+import shading { Camera2d, Vec2, clamp, vec2 }
+import ../rules/airports { Airport }
+import ./geography
+
+// The part of the map that holds every airport, with room for their labels.
+const network_center: Vec2 = vec2(-1.0, -1.7)
+const network_size: Vec2 = vec2(47.0, 31.0)
+
+pub data Lens { size: Vec2 }
+
+// How many pixels one unit of the map takes.
+pub fn Lens.scale(self) -> F32 { min(@size.x / network_size.x, @size.y / network_size.y) }
+
+// Aircraft and other marks grow with the map, but stay large enough to see.
+pub fn Lens.mark_scale(self) -> F32 { clamp(@scale() / 21, 0.5, 1.6) }
+
+pub fn Lens.to_screen(self, place: Vec2) -> Vec2 { (place - network_center) * @scale() + @size / 2 }
+
+pub fn Lens.to_map(self, point: Vec2) -> Vec2 { (point - @size / 2) / @scale() + network_center }
+
+pub fn Lens.airport(self, airport: Airport) -> Vec2 { @to_screen(geography.place_of(airport)) }
+
+pub fn Lens.camera(self) -> Camera2d { Camera2d { top_left: Vec2.zero(), size: @size } }
