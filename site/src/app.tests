@@ -6,12 +6,13 @@ import ./scene/lens { Lens }
 
 with test_tabs
 
-// Drawing is slow without a real GPU, so it's off until a test asks to `look`.
+// Reduced motion leaves the clock paused, at 12:40. Drawing is slow without a real GPU, so it's off
+// until a test asks to `look`.
 fn open_world() -> BrowserTab {
   tab = open_blank_tab()
   tab.add_gpu()
   tab.resize(1200, 720)
-  tab.set_gpu_drawing(true)
+  tab.set_reduced_motion(true)
   tab.visit("/")
   look(tab)
   tab
@@ -44,4 +45,16 @@ test "the continent stands out from the sea and the lakes" {
 
 test "a browser without WebGPU is told what's missing" {
   expect open_tab("/").is_visible("The map needs a browser that has WebGPU.")
+}
+
+test "a raging storm is a cloud of its own color, and puts out its airport's sun" {
+  set_time_limit(2m)
+  tab = open_world()
+  view = lens_of(tab)
+  expect tab.texts(css(".storm.raging")) == ["Bruno 11:30–14:30"]
+  expect tab.is_visible("Dallas") and tab.count(css(".city")) == 26
+  expect color(tab, view.airport(:mia)) == TestColor { r: 255, g: 240, b: 184, a: 255 }
+  expect color(tab, view.airport(:dfw)) == TestColor { r: 135, g: 147, b: 166, a: 255 }
+  cloud = color(tab, view.airport(:dfw) + vec2(-1.5, -1.5) * view.scale())
+  expect cloud.b > 110 and cloud.b > cloud.r + 25
 }

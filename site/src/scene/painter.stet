@@ -1,13 +1,31 @@
 // Draws one frame, from the ground up.
 import browser
+import gpu { Buffer }
 import graphics
 import shading { black }
-import ./lens { Lens }
+import ./clouds { Cloud }
+import ./stage { Stage }
+import ./suns { Sun }
 import ./terrain { Terrain }
 
-pub fn paint(canvas: HTMLCanvasElement, terrain: Terrain, lens: Lens, minute: F32) {
+pub data Scene { stage: Stage, clouds: List<Cloud>, suns: List<Sun> }
+
+pub fn Scene.paint(self, canvas: HTMLCanvasElement, terrain: Terrain) {
+  (lens, now) = (@stage.lens, @stage.now)
   graphics.Frame.new(canvas).render_to_screen(black, (edit pass) => {
     pass.camera = lens.camera()
-    pass.fill(pixel => terrain.color_at(lens.to_map(pixel.position_2d()), 1 / lens.scale(), minute))
+    pass.fill(pixel => terrain.color_at(lens.to_map(pixel.position_2d()), 1 / lens.scale(), now))
+    pass.draw_quads(
+      Buffer.of(@clouds),
+      :premultiplied,
+      cloud => cloud.quad(),
+      (pixel, cloud) => cloud.color_at(pixel.position_2d()),
+    )
+    pass.draw_quads(
+      Buffer.of(@suns),
+      :alpha,
+      sun => sun.quad(),
+      (pixel, sun) => sun.color_at(pixel.position_2d()),
+    )
   })
 }

@@ -3,11 +3,18 @@ import browser
 import gpu
 import graphics
 import shading { clamp, vec2 }
+import ../rules/airports { Airport }
+import ../scene/clouds { Cloud }
 import ../scene/lens { Lens }
-import ../scene/painter
+import ../scene/painter { Scene }
+import ../scene/stage { Stage }
+import ../scene/suns { Sun }
 import ../scene/terrain { Terrain }
+import ../world
+import ./labels { Labels }
 
 var screen: HTMLCanvasElement? = none
+var lens = Lens { size: vec2(900, 600) }
 var has_gpu: Bool? = none
 
 // A browser may take its GPU away, as after a long sleep, and then have none for a while.
@@ -28,11 +35,27 @@ task draw {
 
   graphics.resize_to_display(canvas)
   ground = Terrain(clamp(F32(canvas.width) / 36, 12, 48))
+  var last_frame = await Window.next_frame(), seconds = 0.0
   loop {
-    _ = await Window.next_frame()
+    frame = await Window.next_frame()
+
+    // A hidden tab gets no frames, so the gap is limited.
+    elapsed = min(frame - last_frame, 250.0) / 1000.0
+    last_frame = frame
+    if world.is_playing { seconds += elapsed }
+    world.pass_time(elapsed)
+
     graphics.resize_to_display(canvas)
-    size = vec2(F32(canvas.client_width), F32(canvas.client_height))
-    painter.paint(canvas, ground, Lens { size }, 1130)
+    @lens.size = vec2(F32(max(canvas.client_width, 1)), F32(max(canvas.client_height, 1)))
+    scene(Stage { lens: @lens, now: F32(world.now), seconds: F32(seconds) }).paint(canvas, ground)
+  }
+}
+
+fn scene(stage: Stage) -> Scene {
+  Scene {
+    stage,
+    clouds: world.sky.map(storm => Cloud(storm, stage)),
+    suns: Airport.all.map(airport => Sun(airport, world.weather, stage)),
   }
 }
 
@@ -43,6 +66,7 @@ pub view RouteMap() {
       aria-label="A map of North America, with the airline's flights and the day's storms"
       on.mount={@screen = element}
     ></canvas>
+    if @has_gpu == true { <Labels lens={@lens}/> }
     if @has_gpu == false {
       <p class="no-gpu">"The map needs a browser that has WebGPU."</p>
     }

@@ -1,0 +1,34 @@
+// The words that lie over the map.
+import shading { Vec2, vec2 }
+import ../rules/airports { Airport }
+import ../scene/lens { Lens }
+import ../storms
+import ../world
+import ./words { clock, tint }
+
+pub view Labels(lens: Lens) {
+  <div class="labels">
+    for airport in Airport.all {
+      <Label
+        at={lens.airport(airport) + vec2(0, 8 + 22 * lens.mark_scale())}
+        class="city"
+        class.hub={airport.is_hub}
+      >
+        if lens.scale() > 15 { {airport.city} } else { {airport.code()} }
+      </Label>
+    }
+    for storm in world.sky {
+      <Label
+        at={lens.to_screen(storm.place - vec2(0, storms.radius)) - vec2(0, 10)}
+        class="storm {tint(:storm(storm.name))}"
+        class.raging={storm.is_raging(world.minute)}
+      >
+        "{storm.name.title} {clock(storm.from)}–{clock(storm.until())}"
+      </Label>
+    }
+  </div>
+}
+
+view Label(at: Vec2, children: view(), ...span) {
+  <span style.left="{F64(at.x)}px" style.top="{F64(at.y)}px" ...>children()</span>
+}

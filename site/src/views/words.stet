@@ -1,0 +1,18 @@
+// How the page names things.
+import ../rules/itinerary { Minute }
+import ../rules/weather { Cause }
+
+pub fn clock(minute: Minute) -> Text {
+  "{(minute / 60 % 24).zero_pad(2)}:{(minute % 60).zero_pad(2)}"
+}
+
+expect clock(65) == "01:05"
+expect clock(25 * 60) == "01:00"
+
+// The class that gives an element a cause's color.
+pub table tint(cause: Cause) -> Literal {
+  :storm(:ada)   => "ada"
+  :storm(:bruno) => "bruno"
+  :storm(:cleo)  => "cleo"
+  :baggage       => "baggage"
+}

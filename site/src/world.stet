@@ -1,0 +1,39 @@
+// The page's state. The day is worked out afresh from the storms whenever they change, and the
+// clock only chooses which moment of it is shown.
+import ./rules/dispatch
+import ./rules/itinerary { Minute }
+import ./rules/timetable { Timetable }
+import ./storms
+
+pub const day_start = 4 * 60
+const opening_minute = 760.0
+const minutes_a_second = 6.0
+
+const published = Timetable(1, 66)
+
+pub var day_number = 1
+pub var sky = storms.forecast(1)
+
+pub var now = opening_minute
+pub var is_playing = not Window.matches_media("(prefers-reduced-motion: reduce)")
+
+pub live minute: Minute = @now.floor().to_int_clamped()
+pub live weather = storms.weather_under(@sky, @day_number, published.flights.size)
+pub live day = dispatch.fly_day(published, @weather)
+live last_landing = @day.log.entries.map((_, entry) => entry.trip.landed).max() else day_start
+pub live day_end = max(day_start + 24 * 60, @last_landing)
+
+pub fn pass_time(seconds: F64) {
+  if not @is_playing { return }
+
+  // The small hours go by quickly, since nothing flies in them.
+  is_quiet = @minute < published.flights[0].departs or @minute > @last_landing
+  @now += seconds * minutes_a_second * (if is_quiet { 4.0 } else { 1.0 })
+  if @minute >= @day_end { start_next_day() }
+}
+
+fn start_next_day() {
+  @day_number += 1
+  @sky = storms.forecast(@day_number)
+  @now = F64(day_start)
+}
