@@ -1,10 +1,31 @@
 // These open the page in a tab that has a GPU, and look at the picture.
 import shading { Vec2, vec2 }
 import test_tabs { BrowserTab, TestColor, css, open_blank_tab, open_tab, wait }
+import ./rules/dispatch { Day }
 import ./scene/geography { project }
 import ./scene/lens { Lens }
+import ./scene/planes { Plane }
+import ./scene/stage { Stage }
+import ./scene/traffic
+import ./storms
+import ./world
 
 with test_tabs
+
+const pink = TestColor { r: 255, g: 92, b: 158, a: 255 }
+const cyan = TestColor { r: 56, g: 217, b: 255, a: 255 }
+const silver = TestColor { r: 221, g: 229, b: 238, a: 255 }
+
+fn first_day() -> Day {
+  sky = storms.weather_under(storms.forecast(1), 1, world.published.flights.size)
+  dispatch.fly_day(world.published, sky)
+}
+
+// The aircraft of the first screen that no other overlaps.
+fn lone_planes(view: Lens) -> List<Plane> {
+  all = traffic.planes_of(first_day().log, Stage { lens: view, now: 760 })
+  all.filter(plane => all.count(other => (other.center - plane.center).length() < 24) == 1)
+}
 
 // Reduced motion leaves the clock paused, at 12:40. Drawing is slow without a real GPU, so it's off
 // until a test asks to `look`.
@@ -57,4 +78,13 @@ test "a raging storm is a cloud of its own color, and puts out its airport's sun
   expect color(tab, view.airport(:dfw)) == TestColor { r: 135, g: 147, b: 166, a: 255 }
   cloud = color(tab, view.airport(:dfw) + vec2(-1.5, -1.5) * view.scale())
   expect cloud.b > 110 and cloud.b > cloud.r + 25
+}
+
+test "an aircraft has the color of the storm that made it late, and is silver if it's on time" {
+  set_time_limit(2m)
+  tab = open_world()
+  shown = lone_planes(lens_of(tab)).filter(plane => plane.is_here)
+  expect color(tab, shown.filter(plane => plane.cause == :storm(:ada))[0].center) == pink
+  expect color(tab, shown.filter(plane => plane.cause == :storm(:bruno))[0].center) == cyan
+  expect color(tab, shown.filter(plane => plane.cause is none)[0].center) == silver
 }

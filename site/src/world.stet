@@ -9,7 +9,7 @@ pub const day_start = 4 * 60
 const opening_minute = 760.0
 const minutes_a_second = 6.0
 
-const published = Timetable(1, 66)
+pub const published = Timetable(1, 66)
 
 pub var day_number = 1
 pub var sky = storms.forecast(1)

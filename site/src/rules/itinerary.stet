@@ -33,6 +33,11 @@ pub fn Itinerary.new(home: Airport, pause: Size) -> Itinerary {
 // The airport where its flights so far have left it.
 pub fn Itinerary.airport(self) -> Airport { @legs.last()?.to else @home }
 
+// The flight that it's on at this minute, or else the one that it's waiting for.
+pub fn Itinerary.current_flight(self, minute: Minute) -> FlightId? {
+  @legs.first_where(leg => minute < leg.landed)?.flight
+}
+
 pub fn Itinerary.can_fly(self, leg: Leg) -> Bool {
   if @legs.last() is some(last) and leg.left < i128(last.landed) + @pause { return false }
   leg.from == @airport() and leg.left < leg.landed

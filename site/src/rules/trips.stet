@@ -30,6 +30,11 @@ pub type Trip {
 
 pub fn Trip.delay(self) -> Size { @late.size }
 
+// The minutes that it has lost so far.
+pub fn Trip.late_by(self, now: Minute) -> [LateMinute] {
+  @late[..@late.partition_point(minute => minute.at <= now)]
+}
+
 pub fn Trip.leg(self) -> Leg {
   Leg { flight: @flight.id, from: @flight.from, to: @flight.to, left: @left, landed: @landed }
 }

@@ -4,11 +4,12 @@ import gpu { Buffer }
 import graphics
 import shading { black }
 import ./clouds { Cloud }
+import ./planes { Glyph }
 import ./stage { Stage }
 import ./suns { Sun }
 import ./terrain { Terrain }
 
-pub data Scene { stage: Stage, clouds: List<Cloud>, suns: List<Sun> }
+pub data Scene { stage: Stage, clouds: List<Cloud>, suns: List<Sun>, glyphs: List<Glyph> }
 
 pub fn Scene.paint(self, canvas: HTMLCanvasElement, terrain: Terrain) {
   (lens, now) = (@stage.lens, @stage.now)
@@ -20,6 +21,12 @@ pub fn Scene.paint(self, canvas: HTMLCanvasElement, terrain: Terrain) {
       :premultiplied,
       cloud => cloud.quad(),
       (pixel, cloud) => cloud.color_at(pixel.position_2d()),
+    )
+    pass.draw_quads(
+      Buffer.of(@glyphs),
+      :premultiplied,
+      glyph => glyph.quad,
+      (pixel, glyph) => glyph.color_at(pixel.uv),
     )
     pass.draw_quads(
       Buffer.of(@suns),

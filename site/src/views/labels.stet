@@ -10,7 +10,7 @@ pub view Labels(lens: Lens) {
   <div class="labels">
     for airport in Airport.all {
       <Label
-        at={lens.airport(airport) + vec2(0, 8 + 22 * lens.mark_scale())}
+        at={lens.airport(airport) + vec2(0, 7 + 14 * lens.mark_scale())}
         class="city"
         class.hub={airport.is_hub}
       >

@@ -10,6 +10,7 @@ import ../scene/painter { Scene }
 import ../scene/stage { Stage }
 import ../scene/suns { Sun }
 import ../scene/terrain { Terrain }
+import ../scene/traffic
 import ../world
 import ./labels { Labels }
 
@@ -56,6 +57,7 @@ fn scene(stage: Stage) -> Scene {
     stage,
     clouds: world.sky.map(storm => Cloud(storm, stage)),
     suns: Airport.all.map(airport => Sun(airport, world.weather, stage)),
+    glyphs: traffic.planes_of(world.day.log, stage).map(plane => plane.glyph(1)),
   }
 }
 
