@@ -2,6 +2,8 @@
 import shading { Vec2, vec2 }
 import test_tabs { BrowserTab, TestColor, css, open_blank_tab, open_tab, wait }
 import ./rules/dispatch { Day }
+import ./rules/losses
+import ./scene/blooms
 import ./scene/geography { project }
 import ./scene/lens { Lens }
 import ./scene/planes { Plane }
@@ -87,4 +89,23 @@ test "an aircraft has the color of the storm that made it late, and is silver if
   expect color(tab, shown.filter(plane => plane.cause == :storm(:ada))[0].center) == pink
   expect color(tab, shown.filter(plane => plane.cause == :storm(:bruno))[0].center) == cyan
   expect color(tab, shown.filter(plane => plane.cause is none)[0].center) == silver
+}
+
+fn is_pinkish(seen: TestColor) -> Bool { seen.r > 170 and seen.r > seen.g + 70 and seen.b > seen.g }
+
+test "a late flight leaves a trail of its color, and lost minutes gather round their airport" {
+  set_time_limit(2m)
+  tab = open_world()
+  view = lens_of(tab)
+  latest = lone_planes(view)
+    .filter(plane => plane.cause == :storm(:ada))
+    .sorted_by(plane => -plane.size)[0]
+  expect is_pinkish(color(tab, latest.center - latest.heading * 18))
+  expect not is_pinkish(color(tab, latest.center + latest.heading * 22))
+
+  seeds = blooms.seeds_of(losses.by_airport(first_day().log), Stage { lens: view, now: 760 })
+  north_of_chicago = view.airport(:ord) - vec2(0, 20)
+  expect is_pinkish(
+    color(tab, seeds.sorted_by(seed => (seed.center - north_of_chicago).length())[0].center)
+  )
 }

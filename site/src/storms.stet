@@ -9,7 +9,7 @@ import ./scene/geography { place_of }
 // The radius is in the map's units.
 pub const radius: F32 = 2.5
 pub const lifetime = 180
-const jams_a_day = 7
+const jams_a_day = 4
 
 pub data Storm { key name: StormName, place: Vec2, from: Minute }
 

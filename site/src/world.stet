@@ -2,6 +2,7 @@
 // clock only chooses which moment of it is shown.
 import ./rules/dispatch
 import ./rules/itinerary { Minute }
+import ./rules/losses
 import ./rules/timetable { Timetable }
 import ./storms
 
@@ -20,6 +21,7 @@ pub var is_playing = not Window.matches_media("(prefers-reduced-motion: reduce)"
 pub live minute: Minute = @now.floor().to_int_clamped()
 pub live weather = storms.weather_under(@sky, @day_number, published.flights.size)
 pub live day = dispatch.fly_day(published, @weather)
+pub live lost_at = losses.by_airport(@day.log)
 live last_landing = @day.log.entries.map((_, entry) => entry.trip.landed).max() else day_start
 pub live day_end = max(day_start + 24 * 60, @last_landing)
 

@@ -3,13 +3,22 @@ import browser
 import gpu { Buffer }
 import graphics
 import shading { black }
+import ./blooms { Seed }
 import ./clouds { Cloud }
 import ./planes { Glyph }
+import ./ribbons { Ribbon }
 import ./stage { Stage }
 import ./suns { Sun }
 import ./terrain { Terrain }
 
-pub data Scene { stage: Stage, clouds: List<Cloud>, suns: List<Sun>, glyphs: List<Glyph> }
+pub data Scene {
+  stage: Stage,
+  clouds: List<Cloud>,
+  seeds: List<Seed>,
+  trails: List<Ribbon>,
+  suns: List<Sun>,
+  glyphs: List<Glyph>,
+}
 
 pub fn Scene.paint(self, canvas: HTMLCanvasElement, terrain: Terrain) {
   (lens, now) = (@stage.lens, @stage.now)
@@ -21,6 +30,13 @@ pub fn Scene.paint(self, canvas: HTMLCanvasElement, terrain: Terrain) {
       :premultiplied,
       cloud => cloud.quad(),
       (pixel, cloud) => cloud.color_at(pixel.position_2d()),
+    )
+    ribbons.draw(edit pass, @trails)
+    pass.draw_quads(
+      Buffer.of(@seeds),
+      :premultiplied,
+      seed => seed.quad(),
+      (pixel, seed) => seed.color_at(pixel.position_2d()),
     )
     pass.draw_quads(
       Buffer.of(@glyphs),

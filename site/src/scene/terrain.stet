@@ -15,9 +15,9 @@ const no_tiling = Sampler { repeats: false, mipmaps: false }
 
 const deep_sea: Rgb = srgb(0x0d2238)
 const shallows: Rgb = srgb(0x174560)
-const forest: Rgb = srgb(0x2c4b4e)
-const desert: Rgb = srgb(0x505458)
-const peaks: Rgb = srgb(0x5e6672)
+const forest: Rgb = srgb(0x27474c)
+const desert: Rgb = srgb(0x444c5b)
+const peaks: Rgb = srgb(0x566179)
 const lamplight: Rgb = srgb(0xffd9a0)
 
 // `survey` holds the distance inland, the height of the mountains and how built up a place is.

@@ -43,14 +43,14 @@ pub fn progress(trip: Trip, now: F32) -> F32 {
 fn in_the_air(trip: Trip, stage: Stage) -> Plane {
   center = position(trip, stage, stage.now)
   ahead = position(trip, stage, stage.now + 0.1) - center
-  cause = Blame(trip.late_by(stage.minute())).worst()
+  blame = Blame(trip.late_by(stage.minute()))
   climb = smoothstep(0, 10, min(stage.now - F32(trip.left), F32(trip.landed) - stage.now))
   Plane {
     flight: trip.flight.id,
-    cause,
+    cause: blame.worst(),
     center,
     heading: ahead.normalize() else vec2(1, 0),
-    size: stage.lens.mark_scale() * (5 + climb * (if cause is none { 2 } else { 5 })),
+    size: stage.lens.mark_scale() * (5 + climb * (1.5 + 4 * saturate(F32(blame.total()) / 90))),
     has_crew: true,
   }
 }

@@ -4,9 +4,11 @@ import gpu
 import graphics
 import shading { clamp, vec2 }
 import ../rules/airports { Airport }
+import ../scene/blooms
 import ../scene/clouds { Cloud }
 import ../scene/lens { Lens }
 import ../scene/painter { Scene }
+import ../scene/ribbons
 import ../scene/stage { Stage }
 import ../scene/suns { Sun }
 import ../scene/terrain { Terrain }
@@ -56,6 +58,8 @@ fn scene(stage: Stage) -> Scene {
   Scene {
     stage,
     clouds: world.sky.map(storm => Cloud(storm, stage)),
+    seeds: blooms.seeds_of(world.lost_at, stage),
+    trails: ribbons.trails(world.day.log, stage),
     suns: Airport.all.map(airport => Sun(airport, world.weather, stage)),
     glyphs: traffic.planes_of(world.day.log, stage).map(plane => plane.glyph(1)),
   }
