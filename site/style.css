@@ -3,7 +3,23 @@
 
 :root { --font-size: 14px; --spacing: 3.5px; }
 
-.world { display: grid; grid-template: "map" 1fr / 1fr; height: 100dvh; }
+.world {
+  display: grid;
+  grid-template: "panel map" minmax(0, 1fr) / 340px minmax(0, 1fr);
+  height: 100dvh;
+  background: #0a111c;
+  font-variant-numeric: tabular-nums;
+}
+
+aside { grid-area: panel; display: flex; flex-direction: column; gap: 14px; padding: 16px 20px; overflow-y: auto; border-right: 1px solid #ffffff18; }
+aside > * { flex: none; }
+aside > header { display: flex; align-items: center; justify-content: space-between; min-height: 32px; }
+h1 { font: italic 21px Georgia, "Times New Roman", serif; letter-spacing: 0; color: #fff0b8; }
+h2 { font-size: 19px; }
+h1, h2, h3, p { margin: 0; }
+
+/* A flight's number in a story is the same on the map and in the panel. */
+.step { width: 19px; border-radius: 50%; font-size: 11px; font-weight: 700; line-height: 19px; text-align: center; color: #0a111c; background: white; }
 
 /* These are the causes' colors from src/scene/colors.stet. */
 .ada { --tint: #ff5c9e; }

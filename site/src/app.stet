@@ -1,7 +1,29 @@
+// The page: a map, and a panel that explains whatever has been touched on it.
+import icons { Icon }
+import ./focus
 import ./views/map { RouteMap }
+import ./views/story { Story }
 
 view Page() {
   <main class="world dark">
     <RouteMap/>
+    <aside>
+      <header>
+        <h1>"Late from Somewhere Else"</h1>
+        if focus.subject != :whole_day {
+          <button
+            class="icon ghost small"
+            aria-label="Back to the whole day"
+            on.click={focus.show(:whole_day)}
+          >
+            <Icon name={icons.x}/>
+          </button>
+        }
+      </header>
+      match focus.subject {
+        :whole_day => <p>"Touch a late flight to find out why."</p>
+        :flight(id) => <Story id={id}/>
+      }
+    </aside>
   </main>
 }

@@ -3,6 +3,7 @@ import shading { Vec2, vec2 }
 import test_tabs { BrowserTab, TestColor, css, open_blank_tab, open_tab, wait }
 import ./rules/dispatch { Day }
 import ./rules/losses
+import ./scene/arcs { Arc }
 import ./scene/blooms
 import ./scene/geography { project }
 import ./scene/lens { Lens }
@@ -85,10 +86,16 @@ test "a raging storm is a cloud of its own color, and puts out its airport's sun
 test "an aircraft has the color of the storm that made it late, and is silver if it's on time" {
   set_time_limit(2m)
   tab = open_world()
+
   shown = lone_planes(lens_of(tab)).filter(plane => plane.is_here)
-  expect color(tab, shown.filter(plane => plane.cause == :storm(:ada))[0].center) == pink
-  expect color(tab, shown.filter(plane => plane.cause == :storm(:bruno))[0].center) == cyan
-  expect color(tab, shown.filter(plane => plane.cause is none)[0].center) == silver
+  expect paint_of(tab, shown.filter(plane => plane.cause == :storm(:ada))[0]) == pink
+  expect paint_of(tab, shown.filter(plane => plane.cause == :storm(:bruno))[0]) == cyan
+  expect paint_of(tab, shown.filter(plane => plane.cause is none)[0]) == silver
+}
+
+// It's read where the wings meet, since the rest is too thin to be sure of filling a pixel.
+fn paint_of(tab: BrowserTab, plane: Plane) -> TestColor {
+  color(tab, plane.center + plane.heading * (plane.size * 0.2))
 }
 
 fn is_pinkish(seen: TestColor) -> Bool { seen.r > 170 and seen.r > seen.g + 70 and seen.b > seen.g }
@@ -108,4 +115,49 @@ test "a late flight leaves a trail of its color, and lost minutes gather round t
   expect is_pinkish(
     color(tab, seeds.sorted_by(seed => (seed.center - north_of_chicago).length())[0].center)
   )
+}
+
+fn point_at(tab: BrowserTab, point: Vec2) {
+  tab.point_at(css("canvas"), F64(point.x), F64(point.y))
+}
+
+fn touch(tab: BrowserTab, point: Vec2) {
+  point_at(tab, point)
+  tab.pointer_down()
+  tab.pointer_up()
+  wait(300ms)
+}
+
+test "touching a late flight lights its ancestry, and tells its story" {
+  set_time_limit(2m)
+  tab = open_world()
+  view = lens_of(tab)
+  on_route = [
+    Arc { from: view.airport(:ord), to: view.airport(:phx) }.point(0.6),
+    Arc { from: view.airport(:ord), to: view.airport(:yyc) }.point(0.8),
+  ]
+
+  expect is_pinkish(color(tab, on_route[1]))
+  all = traffic.planes_of(first_day().log, Stage { lens: view, now: 760 })
+  waiting = all.filter(plane => plane.flight == 162)[0]
+  expect not waiting.is_here and not is_pinkish(color(tab, waiting.center))
+  touch(tab, waiting.center)
+  look(tab)
+  expect color(tab, on_route[0]).r == 255 and not is_pinkish(color(tab, on_route[1]))
+  expect tab.texts(css(".verdict")) == ["60 minutes late"]
+  expect tab.texts(css(".origin")) == [
+    "The sky over Phoenix is clear. It goes back to storm Ada in Chicago at 08:20, 2,312 km away.",
+  ]
+  expect tab.texts(css("ol button"))
+    == ["Washington → Chicago", "Chicago → Phoenix", "Phoenix → Los Angeles"]
+  expect tab.texts(css(".reason")) == [
+    "1 min circling storm Ada over Chicago",
+    "1 min waiting for its crew to come off flight 113 and rest",
+    "59 min grounded by storm Ada in Chicago",
+    "60 min waiting for an aircraft, as flight 171 was late",
+  ]
+
+  expect tab.texts(css(".labels .step")) == ["1", "2", "3"]
+  touch(tab, view.to_screen(project(26, 120)))
+  expect tab.count(css(".step")) == 0
 }

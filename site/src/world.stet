@@ -16,7 +16,8 @@ pub var day_number = 1
 pub var sky = storms.forecast(1)
 
 pub var now = opening_minute
-pub var is_playing = not Window.matches_media("(prefers-reduced-motion: reduce)")
+pub var prefers_stillness = Window.matches_media("(prefers-reduced-motion: reduce)")
+pub var is_playing = not @prefers_stillness
 
 pub live minute: Minute = @now.floor().to_int_clamped()
 pub live weather = storms.weather_under(@sky, @day_number, published.flights.size)
@@ -25,13 +26,14 @@ pub live lost_at = losses.by_airport(@day.log)
 live last_landing = @day.log.entries.map((_, entry) => entry.trip.landed).max() else day_start
 pub live day_end = max(day_start + 24 * 60, @last_landing)
 
-pub fn pass_time(seconds: F64) {
+pub fn pass_time(seconds: F64, may_end_day: Bool) {
   if not @is_playing { return }
 
   // The small hours go by quickly, since nothing flies in them.
   is_quiet = @minute < published.flights[0].departs or @minute > @last_landing
   @now += seconds * minutes_a_second * (if is_quiet { 4.0 } else { 1.0 })
-  if @minute >= @day_end { start_next_day() }
+  if @minute < @day_end { return }
+  if may_end_day { start_next_day() } else { @now = F64(@day_end) }
 }
 
 fn start_next_day() {

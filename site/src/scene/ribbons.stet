@@ -2,7 +2,10 @@
 // and stains the map for hours.
 import gpu { Buffer }
 import graphics { RenderPass }
-import shading { Rgb, Rgba, Vec2, Vec4, abs, exp, mix, smoothstep, sqrt, vec2, vec4 }
+import shading {
+  Rgb, Rgba, Vec2, Vec4, abs, clamp, exp, fract, mix, sin, smoothstep, sqrt, vec2, vec4, white,
+}
+import ../rules/ancestry { Link }
 import ../rules/blame { Blame }
 import ../rules/logbook { Logbook }
 import ../rules/trips { Trip }
@@ -15,7 +18,7 @@ const pieces = 24
 const halo: F32 = 7
 
 // It covers its arc as far as `end`, and fades from `head` there to `tail` at the start. `stripes`
-// says how far across it each cause's color ends.
+// says how far across it each cause's color ends, and `pulse` how brightly light runs along it.
 pub data Ribbon {
   arc: Arc,
   end: F32 = 1,
@@ -23,6 +26,8 @@ pub data Ribbon {
   stripes: Vec4,
   head: F32 = 1,
   tail: F32 = 1,
+  is_dashed: Bool = false,
+  pulse: F32 = 0,
 }
 
 pub fn Ribbon.new(trip: Trip, blame: Blame, stage: Stage) -> Ribbon {
@@ -37,6 +42,10 @@ pub fn Ribbon.new(trip: Trip, blame: Blame, stage: Stage) -> Ribbon {
     half_width: 0.4 + sqrt(edges.w) * 0.15 * stage.lens.mark_scale(),
     stripes: edges / max(edges.w, 1),
   }
+}
+
+pub fn Ribbon.faded(self, opacity: F32) -> Ribbon {
+  Ribbon { ..self, head: @head * opacity, tail: @tail * opacity }
 }
 
 pub fn trails(log: Logbook, stage: Stage) -> List<Ribbon> {
@@ -62,7 +71,13 @@ fn freshness(age: F32, blame: Blame) -> F32 {
   if blame.total() == 0 { 0.006 + 0.11 * exp(-age / 15) } else { 0.07 + 0.7 * exp(-age / 90) }
 }
 
-pub fn draw(edit pass: RenderPass, all: [Ribbon]) {
+// A link is dashed where it was the crew that carried the delay on.
+pub fn highlight(link: Link, log: Logbook, stage: Stage) -> Ribbon {
+  plain = Ribbon(log.trip(link.flight), Blame(link.minutes), stage)
+  Ribbon { ..plain, half_width: plain.half_width + 0.4, is_dashed: link.is_by_crew, pulse: 0.6 }
+}
+
+pub fn draw(edit pass: RenderPass, all: [Ribbon], seconds: F32) {
   (buffer, camera) = (Buffer.of(all), pass.camera)
   pass.draw(
     :triangle_strip,
@@ -74,7 +89,7 @@ pub fn draw(edit pass: RenderPass, all: [Ribbon]) {
       spot = vec2(F32(corner / 2) / pieces, (F32(corner % 2) * 2 - 1) * (ribbon.half_width + halo))
       some((camera.project(ribbon.point(spot)), spot))
     },
-    (_, spot, index) => buffer.items().get(index)?.color_at(spot),
+    (_, spot, index) => buffer.items().get(index)?.color_at(spot, seconds),
   )
 }
 
@@ -83,10 +98,13 @@ fn Ribbon.point(self, spot: Vec2) -> Vec2 {
   @arc.point(spot.x * @end) + @arc.heading(spot.x * @end).perpendicular() * spot.y
 }
 
-fn Ribbon.color_at(self, spot: Vec2) -> Rgba {
-  color = @stripe_at(shading.clamp(0.5 + spot.y / @half_width / 2, 0.001, 0.999))
+fn Ribbon.color_at(self, spot: Vec2, seconds: F32) -> Rgba {
+  run = spot.x * @arc.length()
+  stripe = @stripe_at(clamp(0.5 + spot.y / @half_width / 2, 0.001, 0.999))
+  color = stripe.mix(white, fract(run / 110 - seconds * 0.8).powi(10) * @pulse)
+  dash = if @is_dashed { smoothstep(-0.6, -0.2, sin(run * 0.55)) } else { 1 }
   outside = abs(spot.y) - @half_width
-  body = smoothstep(0.6, -0.6, outside)
+  body = smoothstep(0.6, -0.6, outside) * dash
   glow = smoothstep(halo, -2, outside).powi(2) * 0.13 * @stripes.w * (1 - body)
   (color.opaque() * body + (color * glow).with_alpha(0)) * mix(@tail, @head, spot.x * spot.x)
 }

@@ -1,6 +1,8 @@
 // The words that lie over the map.
 import shading { Vec2, vec2 }
+import ../focus
 import ../rules/airports { Airport }
+import ../scene/arcs { Arc }
 import ../scene/lens { Lens }
 import ../storms
 import ../world
@@ -26,8 +28,17 @@ pub view Labels(lens: Lens) {
         "{storm.name.title} {clock(storm.from)}–{clock(storm.until())}"
       </Label>
     }
+    if focus.subject is :flight(_) {
+      for step, link in focus.lit {
+        <Label at={beside(Arc(world.day.log.trip(link.flight).flight, lens))} class="step">
+          "{step + 1}"
+        </Label>
+      }
+    }
   </div>
 }
+
+fn beside(arc: Arc) -> Vec2 { arc.point(0.5) - arc.heading(0.5).perpendicular() * 18 }
 
 view Label(at: Vec2, children: view(), ...span) {
   <span style.left="{F64(at.x)}px" style.top="{F64(at.y)}px" ...>children()</span>

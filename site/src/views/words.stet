@@ -1,5 +1,6 @@
 // How the page names things.
-import ../rules/itinerary { Minute }
+import ../rules/flights { Flight }
+import ../rules/itinerary { FlightId, Minute }
 import ../rules/weather { Cause }
 
 pub fn clock(minute: Minute) -> Text {
@@ -16,3 +17,14 @@ pub table tint(cause: Cause) -> Literal {
   :storm(:cleo)  => "cleo"
   :baggage       => "baggage"
 }
+
+pub fn cause(of: Cause) -> Text {
+  match of {
+    :storm(name) => "storm {name.title}"
+    :baggage => "a baggage jam"
+  }
+}
+
+pub fn number(id: FlightId) -> Int { 101 + id }
+
+pub fn route(flight: Flight) -> Text { "{flight.from.city} → {flight.to.city}" }

@@ -1,0 +1,93 @@
+// Tells a traveler why one flight is late, from the first cause on.
+import ../focus
+import ../rules/ancestry { Link, Origin }
+import ../rules/dispatch { Rescue }
+import ../rules/itinerary { FlightId }
+import ../rules/trips { LateMinute, Reason, Trip }
+import ../rules/weather { Cause, Weather }
+import ../world
+import ./words { clock, number, route, tint }
+
+pub view Story(id: FlightId) {
+  trip = world.day.log.trip(id)
+
+  <hgroup>
+    <p class="muted">"Flight {number(id)}, due out at {clock(trip.flight.departs)}"</p>
+    <h2>{route(trip.flight)}</h2>
+  </hgroup>
+  if ancestry.origin(world.day.log, id) is some(origin) {
+    <p class="verdict {tint(origin.cause)}">"{trip.delay().with_noun("minute", "minutes")} late"</p>
+    <p class="origin">{explain(trip, origin, world.weather)}</p>
+    <ol>
+      for step, link in focus.lit { <Step step={step + 1} link={link}/> }
+    </ol>
+  } else {
+    <p class="verdict">"On time"</p>
+    <Rescues id={id}/>
+  }
+}
+
+fn explain(trip: Trip, origin: Origin, sky: Weather) -> Text {
+  home = trip.flight.from
+  share = if trip.late.all(minute => minute.cause == origin.cause) {
+    "It"
+  } else {
+    "The largest part"
+  }
+
+  source = "{share} goes back to {words.cause(origin.cause)} in {origin.airport.city} at {clock(origin.at)}"
+  if origin.airport == home { return "{source}." }
+  far = "{source}, {home.kilometers_to(origin.airport).with_commas()} km away."
+  if trip.late.any(minute => sky.is_stormy(home, minute.at)) {
+    far
+  } else {
+    "The sky over {home.city} is clear. {far}"
+  }
+}
+
+view Step(step: Int, link: Link) {
+  trip = world.day.log.trip(link.flight)
+
+  <li>
+    <span class="step">"{step}"</span>
+    <button class="plain" on.click={focus.show(:flight(link.flight))}>{route(trip.flight)}</button>
+    <p class="muted">
+      "Flight {number(link.flight)}, {clock(trip.left)}–{clock(trip.landed)}, {trip.delay()} min late"
+    </p>
+    for i, (reason, cause, count) in tally(link.minutes) key i {
+      <p class="reason {tint(cause)}"><b>"{count} min"</b>" {describe(reason, cause, trip)}"</p>
+    }
+    <Rescues id={link.flight}/>
+  </li>
+}
+
+fn tally(minutes: [LateMinute]) -> List<(Reason, Cause, Int)> {
+  var counts = Map<(Reason, Cause), Int>()
+  for minute in minutes { counts.get_or_insert((minute.reason, minute.cause), 0) += 1 }
+  counts.map((kind, count) => (kind.0, kind.1, count))
+}
+
+fn describe(reason: Reason, cause: Cause, trip: Trip) -> Text {
+  match reason {
+    :aircraft(id) => "waiting for an aircraft, as flight {number(id)} was late"
+    :crew(id) => "waiting for its crew to come off flight {number(id)} and rest"
+    :baggage => "waiting for a baggage jam to clear"
+    :storm_here => "grounded by {words.cause(cause)} in {trip.flight.from.city}"
+    :storm_ahead => "held back, with {words.cause(cause)} over {trip.flight.to.city}"
+    :circling => "circling {words.cause(cause)} over {trip.flight.to.city}"
+  }
+}
+
+view Rescues(id: FlightId) {
+  for rescue in world.day.rescues key rescue.flight {
+    if rescue.flight == id or rescue.lender == id {
+      <p class="rescue">{describe_rescue(rescue, id)}</p>
+    }
+  }
+}
+
+fn describe_rescue(rescue: Rescue, id: FlightId) -> Text {
+  lender = rescue.lender else return "A spare aircraft saved it {rescue.saved} min."
+  other = if lender == id { rescue.flight } else { lender }
+  "It swapped aircraft with flight {number(other)}, which saved the pair {rescue.saved} min."
+}
