@@ -17,6 +17,7 @@ aside > header { display: flex; align-items: center; justify-content: space-betw
 h1 { font: italic 21px Georgia, "Times New Roman", serif; letter-spacing: 0; color: #fff0b8; }
 h2 { font-size: 19px; }
 h1, h2, h3, p { margin: 0; }
+.verdict { font-size: 26px; font-weight: 700; line-height: 1; color: var(--tint, inherit); }
 
 /* A flight's number in a story is the same on the map and in the panel. */
 .step { width: 19px; border-radius: 50%; font-size: 11px; font-weight: 700; line-height: 19px; text-align: center; color: #0a111c; background: white; }

@@ -2,6 +2,7 @@
 import icons { Icon }
 import ./focus
 import ./views/map { RouteMap }
+import ./views/reach { Reach }
 import ./views/story { Story }
 
 view Page() {
@@ -23,6 +24,7 @@ view Page() {
       match focus.subject {
         :whole_day => <p>"Touch a late flight to find out why."</p>
         :flight(id) => <Story id={id}/>
+        :cause(cause) => <Reach cause={cause}/>
       }
     </aside>
   </main>

@@ -9,9 +9,9 @@ import ./stage { Stage }
 import ./terrain { lumps }
 
 // `fury` runs from 0 when the storm is asleep to 1 while it rages.
-pub data Cloud { center: Vec2, radius: F32, color: Rgb, fury: F32, seconds: F32 }
+pub data Cloud { center: Vec2, radius: F32, color: Rgb, fury: F32, seconds: F32, opacity: F32 }
 
-pub fn Cloud.new(storm: Storm, stage: Stage) -> Cloud {
+pub fn Cloud.new(storm: Storm, stage: Stage, opacity: F32) -> Cloud {
   (from, until) = (F32(storm.from), F32(storm.until()))
   Cloud {
     center: stage.lens.to_screen(storm.place),
@@ -19,6 +19,7 @@ pub fn Cloud.new(storm: Storm, stage: Stage) -> Cloud {
     color: colors.of(:storm(storm.name)),
     fury: smoothstep(from - 25, from, stage.now) * smoothstep(until + 10, until - 20, stage.now),
     seconds: stage.seconds + F32(Int(storm.name)) * 17.3,
+    opacity,
   }
 }
 

@@ -41,7 +41,7 @@ fn Scene.paint_backdrop(self, edit pass: RenderPass, terrain: Terrain) {
     Buffer.of(@clouds),
     :premultiplied,
     cloud => cloud.quad(),
-    (pixel, cloud) => cloud.color_at(pixel.position_2d()),
+    (pixel, cloud) => cloud.color_at(pixel.position_2d()) * cloud.opacity,
   )
 }
 

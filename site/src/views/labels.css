@@ -3,6 +3,7 @@
 .city { color: #c9d4e0; text-shadow: 0 0 3px #050a12, 0 1px 2px #050a12, 0 0 6px #050a12; }
 .hub { color: white; font-weight: 600; font-size: 12px; }
 .storm { padding: 1px 7px; border-radius: 1em; color: var(--tint); background: #0a111cb0; }
+.faded { opacity: 0.3; }
 .raging { color: #0a111c; background: var(--tint); font-weight: 600; }
 
 @media (max-width: 760px) {

@@ -24,6 +24,7 @@ pub view Labels(lens: Lens) {
         at={lens.to_screen(storm.place - vec2(0, storms.radius)) - vec2(0, 10)}
         class="storm {tint(:storm(storm.name))}"
         class.raging={storm.is_raging(world.minute)}
+        class.faded={not focus.lit.is_empty() and not focus.lit_causes.has(:storm(storm.name))}
       >
         "{storm.name.title} {clock(storm.from)}–{clock(storm.until())}"
       </Label>

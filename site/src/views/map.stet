@@ -48,7 +48,10 @@ task draw {
     last_frame = frame
 
     // A new day would change a flight's story while it's being read.
-    world.pass_time(elapsed, may_end_day: focus.subject is not :flight(_))
+    if not touch.is_dragging {
+      world.pass_time(elapsed, may_end_day: focus.subject is not :flight(_))
+    }
+
     if world.is_playing or not world.prefers_stillness { seconds += elapsed }
     dimming = (dimming + elapsed * (if focus.lit.is_empty() { -4.0 } else { 4.0 })).clamp(0.0, 1.0)
 
@@ -67,13 +70,28 @@ fn scene(stage: Stage, dimming: F32) -> Scene {
   Scene {
     stage,
     dimming,
-    clouds: world.sky.map(storm => Cloud(storm, stage)),
+    clouds: world.sky.map(
+      storm => Cloud(
+        storm,
+        stage,
+        if focus.lit_causes.has(:storm(storm.name)) { 1 } else { 1 - 0.75 * dimming },
+      )
+    ),
     seeds: blooms.seeds_of(world.lost_at, stage),
     trails: ribbons.trails(world.day.log, stage),
     highlights: focus.lit.map(link => ribbons.highlight(link, world.day.log, stage)),
-    suns: Airport.all.map(airport => Sun(airport, world.weather, stage)),
+    suns: Airport.all.map(airport => Sun(airport, world.conditions, stage)),
     glyphs: traffic.planes_of(world.day.log, stage)
       .map(plane => plane.glyph(opacity_of(plane, dimming))),
+  }
+}
+
+fn cursor() -> Literal {
+  if touch.is_dragging { return "grabbing" }
+  match touch.hovered {
+    some(:cause(_)) => "grab"
+    some(_) => "pointer"
+    none => "default"
   }
 }
 
@@ -81,6 +99,7 @@ pub view RouteMap() {
   <div class="map">
     <canvas
       role="img"
+      style.cursor={cursor()}
       aria-label="A map of North America, with the airline's flights and the day's storms"
       on.mount={@screen = element}
       on.pointerdown={touch.press(event)}

@@ -1,4 +1,3 @@
-.verdict { font-size: 26px; font-weight: 700; line-height: 1; color: var(--tint, inherit); }
 ol { list-style: none; margin: 0; padding: 0; }
 li { position: relative; margin: 0 0 0 10px; padding: 0 0 14px 20px; border-left: 1px solid #ffffff30; font-size: 13px; }
 li:last-child { border-color: transparent; }

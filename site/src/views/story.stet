@@ -17,7 +17,7 @@ pub view Story(id: FlightId) {
   </hgroup>
   if ancestry.origin(world.day.log, id) is some(origin) {
     <p class="verdict {tint(origin.cause)}">"{trip.delay().with_noun("minute", "minutes")} late"</p>
-    <p class="origin">{explain(trip, origin, world.weather)}</p>
+    <p class="origin">{explain(trip, origin, world.conditions)}</p>
     <ol>
       for step, link in focus.lit { <Step step={step + 1} link={link}/> }
     </ol>

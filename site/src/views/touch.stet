@@ -2,9 +2,11 @@
 import shading { Vec2, vec2 }
 import extra/gestures
 import ../focus { Subject }
+import ../rules/weather { StormName }
 import ../scene/lens { Lens }
 import ../scene/stage { Stage }
 import ../scene/traffic
+import ../storms { Storm }
 import ../world
 
 // How far a touch may miss by, in pixels.
@@ -13,20 +15,68 @@ const reach: F32 = 22
 pub var lens = Lens { size: vec2(900, 600) }
 var pointers = gestures.Pointers.new()
 
+// The storm that's been pressed, and the way from the pointer to its middle, in pixels.
+data Grip { storm: StormName, offset: Vec2, has_moved: Bool = false }
+
+var grip: Grip? = none
+pub var hovered: Subject? = none
+
+pub live is_dragging = @grip?.has_moved == true
+
 pub fn resize(size: Vec2) { @lens.size = size }
 
 fn point_of(event: PointerEvent) -> Vec2 { vec2(F32(event.x), F32(event.y)) }
 
-pub fn press(event: PointerEvent) { @pointers.press(event) }
+pub fn press(event: PointerEvent) {
+  @pointers.press(event)
+  let_go()
+  point = point_of(event)
+  if @pointers.count() == 1 and storm_at(point) is some(storm) {
+    @grip = Grip { storm: storm.name, offset: @lens.to_screen(storm.place) - point }
+  }
+}
 
-pub fn move(event: PointerEvent) { _ = @pointers.move(event) }
+pub fn move(event: PointerEvent) {
+  if @pointers.move(event) is none {
+    @hovered = subject_at(point_of(event))
+  } else if @grip is some(held) {
+    drag(held, point_of(event))
+  }
+}
+
+// A storm stays on the screen, so that it can't be lost.
+fn drag(held: Grip, point: Vec2) {
+  center = (point + held.offset).max(Vec2.zero()).min(@lens.size)
+  world.move_storm(held.storm, @lens.to_map(center))
+  focus.show(:cause(:storm(held.storm)))
+  @grip = Grip { ..held, has_moved: true }
+}
 
 pub fn lift(event: PointerEvent) {
   is_tap = @pointers.lift(event)
+  let_go()
   if is_tap { focus.show(subject_at(point_of(event)) else :whole_day) }
 }
 
-pub fn cancel(event: PointerEvent) { @pointers.cancel(event) }
+pub fn cancel(event: PointerEvent) {
+  @pointers.cancel(event)
+  let_go()
+}
+
+fn let_go() {
+  if @is_dragging { focus.show(:whole_day) }
+  @grip = none
+}
+
+fn storm_at(point: Vec2) -> Storm? {
+  place = @lens.to_map(point)
+  nearest = try world.sky.min_by(storm => (storm.place - place).length())
+  if (nearest.place - place).length() <= storms.radius + reach / @lens.scale() {
+    nearest
+  } else {
+    none
+  }
+}
 
 fn subject_at(point: Vec2) -> Subject? {
   var targets = List<(Subject, Vec2)>()
@@ -35,5 +85,7 @@ fn subject_at(point: Vec2) -> Subject? {
   }
 
   (subject, center) = try targets.min_by(target => (target.1 - point).length())
-  if (center - point).length() <= reach { subject } else { none }
+  if (center - point).length() <= reach { return subject }
+  storm = try storm_at(point)
+  :cause(:storm(storm.name))
 }

@@ -25,6 +25,13 @@ pub fn cause(of: Cause) -> Text {
   }
 }
 
+pub fn title(of: Cause) -> Text {
+  match of {
+    :storm(name) => "Storm {name.title}"
+    :baggage => "Baggage jams"
+  }
+}
+
 pub fn number(id: FlightId) -> Int { 101 + id }
 
 pub fn route(flight: Flight) -> Text { "{flight.from.city} → {flight.to.city}" }
