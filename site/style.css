@@ -16,7 +16,9 @@ aside > * { flex: none; }
 aside > header { display: flex; align-items: center; justify-content: space-between; min-height: 32px; }
 h1 { font: italic 21px Georgia, "Times New Roman", serif; letter-spacing: 0; color: #fff0b8; }
 h2 { font-size: 19px; }
-h1, h2, h3, p { margin: 0; }
+h1, h2, p { margin: 0; }
+h3 { margin: 0 0 8px; font-size: 11px; font-weight: 600; letter-spacing: 0.06em; text-transform: uppercase; color: var(--muted-foreground); }
+aside section { padding-top: 14px; border-top: 1px solid #ffffff18; }
 .verdict { font-size: 26px; font-weight: 700; line-height: 1; color: var(--tint, inherit); }
 
 /* A flight's number in a story is the same on the map and in the panel. */

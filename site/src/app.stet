@@ -2,6 +2,7 @@
 import icons { Icon }
 import ./focus
 import ./views/map { RouteMap }
+import ./views/overview { Overview }
 import ./views/reach { Reach }
 import ./views/story { Story }
 
@@ -22,7 +23,7 @@ view Page() {
         }
       </header>
       match focus.subject {
-        :whole_day => <p>"Touch a late flight to find out why."</p>
+        :whole_day => <Overview/>
         :flight(id) => <Story id={id}/>
         :cause(cause) => <Reach cause={cause}/>
       }

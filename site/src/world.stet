@@ -1,6 +1,7 @@
 // The page's state. The day is worked out afresh from the storms whenever they change, and the
 // clock only chooses which moment of it is shown.
 import shading { Vec2 }
+import ./rules/blame { Blame }
 import ./rules/dispatch
 import ./rules/itinerary { Minute }
 import ./rules/losses
@@ -26,6 +27,7 @@ pub live minute: Minute = @now.floor().to_int_clamped()
 pub live conditions = storms.weather_under(@sky, @day_number, published.flights.size)
 pub live day = dispatch.fly_day(published, @conditions)
 pub live lost_at = losses.by_airport(@day.log)
+pub live blame_for_day = Blame(@day.log.entries.values().flat_map(entry => entry.trip.late))
 live last_landing = @day.log.entries.map((_, entry) => entry.trip.landed).max() else day_start
 pub live day_end = max(day_start + 24 * 60, @last_landing)
 

@@ -35,6 +35,12 @@ pub fn Trip.late_by(self, now: Minute) -> [LateMinute] {
   @late[..@late.partition_point(minute => minute.at <= now)]
 }
 
+// Whether there's no storm over its own airport for as long as it's kept at the gate.
+pub fn Trip.waits_in_clear(self, weather: Weather) -> Bool {
+  not @late_by(@left).any(minute => weather.is_stormy(@flight.from, minute.at))
+    and not weather.is_stormy(@flight.from, @left)
+}
+
 pub fn Trip.leg(self) -> Leg {
   Leg { flight: @flight.id, from: @flight.from, to: @flight.to, left: @left, landed: @landed }
 }

@@ -38,11 +38,7 @@ fn explain(trip: Trip, origin: Origin, sky: Weather) -> Text {
   source = "{share} goes back to {words.cause(origin.cause)} in {origin.airport.city} at {clock(origin.at)}"
   if origin.airport == home { return "{source}." }
   far = "{source}, {home.kilometers_to(origin.airport).with_commas()} km away."
-  if trip.late.any(minute => sky.is_stormy(home, minute.at)) {
-    far
-  } else {
-    "The sky over {home.city} is clear. {far}"
-  }
+  if trip.waits_in_clear(sky) { "The sky over {home.city} is clear. {far}" } else { far }
 }
 
 view Step(step: Int, link: Link) {

@@ -1,0 +1,64 @@
+// The day at a glance: its late minutes by cause, and some travelers who are wondering why.
+import ../focus
+import ../rules/ancestry
+import ../rules/blame { Blame }
+import ../rules/trips { Trip }
+import ../rules/weather { causes }
+import ../world
+import ./words { clock, route, tint }
+
+pub view Overview() {
+  <p class="muted">
+    "Drag a storm onto an airport. Then touch any colored aircraft to find out why it's late."
+  </p>
+  <Totals blame={world.blame_for_day}/>
+  <ClearSkies hour={world.minute / 60 * 60}/>
+}
+
+view Totals(blame: Blame) {
+  <section>
+    <h3>"Day {world.day_number}, from first flight to last"</h3>
+    <p class="verdict">"{blame.total().with_commas()} late minutes"</p>
+    <div class="shares">
+      for i, cause in causes key i {
+        <span class={tint(cause)} style.flex-grow="{blame.on(cause)}"></span>
+      }
+    </div>
+    <div class="causes">
+      for i, cause in causes key i {
+        <button class="plain entry {tint(cause)}" on.click={focus.show(:cause(cause))}>
+          <span>"{words.title(cause)} "</span>
+          <b>{blame.on(cause).with_commas()}</b>
+        </button>
+      }
+    </div>
+  </section>
+}
+
+// The list changes only on the hour, so that there's time to read it.
+view ClearSkies(hour: Int) {
+  live puzzled = world.day.log.entries
+    .map((_, entry) => entry.trip)
+    .filter(trip => trip.flight.departs < hour + 60 and trip.left > hour and is_puzzling(trip))
+    .sorted_by(trip => -trip.delay())
+
+  <section class="puzzled">
+    <h3>"Late under a clear sky, {clock(hour)}–{clock(hour + 60)}"</h3>
+    if @puzzled.is_empty() { <p class="muted">"Nobody, for now."</p> }
+    for trip in @puzzled[..min(@puzzled.size, 4)] key trip.flight.id {
+      cause = Blame(trip.late).worst() else continue
+      <button class="plain entry {tint(cause)}" on.click={focus.show(:flight(trip.flight.id))}>
+        <span>"{route(trip.flight)} "</span>
+        <b>"{trip.delay()} min"</b>
+      </button>
+    }
+  </section>
+}
+
+// Whether it's kept at the gate by nothing that its passengers can see.
+fn is_puzzling(trip: Trip) -> Bool {
+  origin = ancestry.origin(world.day.log, trip.flight.id) else return false
+  trip.left > trip.flight.departs
+    and origin.airport != trip.flight.from
+    and trip.waits_in_clear(world.conditions)
+}
