@@ -1,6 +1,7 @@
 // The page: a map, and a panel that explains whatever has been touched on it.
 import icons { Icon }
 import ./focus
+import ./views/board { Board }
 import ./views/map { RouteMap }
 import ./views/overview { Overview }
 import ./views/reach { Reach }
@@ -26,6 +27,7 @@ view Page() {
         :whole_day => <Overview/>
         :flight(id) => <Story id={id}/>
         :cause(cause) => <Reach cause={cause}/>
+        :airport(airport) => <Board airport={airport}/>
       }
     </aside>
   </main>

@@ -180,3 +180,22 @@ test "a storm that's dragged onto an airport breaks there, and one out at sea de
   cloud = color(tab, view.airport(:den) + vec2(-1, -1.5) * view.scale())
   expect cloud.r > cloud.g + 15
 }
+
+test "a spare is parked where it's placed, and slack shows as a ring" {
+  set_time_limit(2m)
+  tab = open_world()
+  view = lens_of(tab)
+  ring = view.airport(:yul) + vec2(-11.5 * view.mark_scale(), 0)
+  stand = view.airport(:yul) + vec2(3.3, -19) * view.mark_scale()
+  expect color(tab, ring).r < 70 and color(tab, stand).r < 70
+  tab.click("Place a spare aircraft (6 left)")
+  touch(tab, view.airport(:yul))
+  expect tab.texts(css(".spares")) == ["+1 spare"]
+  touch(tab, view.airport(:yul))
+  expect tab.texts(css("h2")) == ["Montréal"]
+  tab.type("Slack between flights here", "45")
+  tab.click("Back to the whole day")
+  wait(300ms)
+  look(tab)
+  expect color(tab, ring).r > 130 and color(tab, stand).r > 130
+}

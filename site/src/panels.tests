@@ -1,5 +1,5 @@
 // These read the panels, which need no GPU.
-import test_tabs { BrowserTab, css, open_tab }
+import test_tabs { BrowserTab, css, in_row, open_tab }
 
 with test_tabs
 
@@ -8,6 +8,8 @@ fn first_number(text: Str) -> Int {
 }
 
 fn late_minutes(tab: BrowserTab) -> Int { first_number(tab.texts(css(".verdict"))[0]) }
+
+fn minutes_saved(tab: BrowserTab) -> Int { first_number(tab.texts(css(".outcome b"))[0]) }
 
 test "the causes add up to the day's late minutes, and each cause's cities add up to its own" {
   tab = open_tab("/")
@@ -26,4 +28,36 @@ test "someone who's late under a clear sky can ask why" {
   tab.click("Phoenix → Los Angeles 60 min")
   expect tab.texts(css("h2")) == ["Phoenix → Los Angeles"]
   expect tab.has_text(css(".origin"), "storm Ada in Chicago")
+}
+
+test "spares, slack and swaps each cut the day's late minutes, by as much as the page says" {
+  tab = open_tab("/")
+  before = late_minutes(tab)
+  tab.click(css("[role=switch]"))
+  expect late_minutes(tab) > before and tab.has_text(css("aside"), "(0 today)")
+  tab.click(css("[role=switch]"))
+  tab.type("Slack everywhere", "30")
+  expect minutes_saved(tab) > 0 and minutes_saved(tab) == before - late_minutes(tab)
+  tab.type("Slack everywhere", "0")
+  expect late_minutes(tab) == before
+
+  tab.type("Look at an airport", "Chicago")
+  for _ in 0..6 { tab.click("Add a spare") }
+  expect tab.is_disabled("Add a spare")
+  tab.click("Remove a spare")
+  tab.click("Back to the whole day")
+  expect tab.is_visible("Place a spare aircraft (1 left)")
+  expect minutes_saved(tab) > 0 and minutes_saved(tab) == before - late_minutes(tab)
+}
+
+test "an airport's board lists its departures, and slack there shortens their delays" {
+  tab = open_tab("/")
+  tab.type("Look at an airport", "Phoenix")
+  expect tab.texts(in_row("12:35", css("td"))) == ["12:35", "Los Angeles", "60 min"]
+
+  // That flight had 5 minutes to spare already, so it's put back by 20.
+  tab.type("Slack between flights here", "25")
+  expect tab.texts(in_row("12:55", css("td"))) == ["12:55", "Los Angeles", "40 min"]
+  tab.click(in_row("12:55", "Los Angeles"))
+  expect tab.texts(css(".verdict")) == ["40 minutes late"]
 }

@@ -1,9 +1,10 @@
-// The page's state. The day is worked out afresh from the storms whenever they change, and the
-// clock only chooses which moment of it is shown.
+// The page's state. The day is worked out afresh whenever a storm, a spare or the slack changes,
+// and the clock only chooses which moment of it is shown.
 import shading { Vec2 }
+import ./rules/airports { Airport }
 import ./rules/blame { Blame }
 import ./rules/dispatch
-import ./rules/itinerary { Minute }
+import ./rules/itinerary { FlightId, Minute }
 import ./rules/losses
 import ./rules/timetable { Timetable }
 import ./rules/weather { StormName }
@@ -13,11 +14,15 @@ pub const day_start = 4 * 60
 pub const latest_storm = day_start + 24 * 60 - storms.lifetime
 const opening_minute = 760.0
 const minutes_a_second = 6.0
+const most_spares = 6
 
 pub const published = Timetable(1, 66)
 
 pub var day_number = 1
 pub var sky = storms.forecast(1)
+pub var spares = List<Airport>()
+var slack = Map<Airport, Size>()
+pub var may_swap = true
 
 pub var now = opening_minute
 pub var prefers_stillness = Window.matches_media("(prefers-reduced-motion: reduce)")
@@ -25,11 +30,24 @@ pub var is_playing = not @prefers_stillness
 
 pub live minute: Minute = @now.floor().to_int_clamped()
 pub live conditions = storms.weather_under(@sky, @day_number, published.flights.size)
-pub live day = dispatch.fly_day(published, @conditions)
+live padded = published.with_slack(@slack)
+pub live day = dispatch.fly_day(@padded, @conditions, spares: @spares, may_swap: @may_swap)
 pub live lost_at = losses.by_airport(@day.log)
 pub live blame_for_day = Blame(@day.log.entries.values().flat_map(entry => entry.trip.late))
 live last_landing = @day.log.entries.map((_, entry) => entry.trip.landed).max() else day_start
 pub live day_end = max(day_start + 24 * 60, @last_landing)
+
+pub live spares_left = most_spares - @spares.size
+pub live has_remedies = not @spares.is_empty() or @slack.any((_, minutes) => minutes > 0)
+live unaided = dispatch.fly_day(published, @conditions, may_swap: @may_swap)
+pub live minutes_saved = @unaided.late_minutes() - @day.late_minutes()
+
+pub live minutes_postponed =
+  @padded.flights.sum(flight => flight.departs - published.flights[flight.id].departs)
+
+pub fn departures_from(airport: Airport) -> List<FlightId> {
+  published.flights.filter(flight => flight.from == airport).map(flight => flight.id)
+}
 
 pub fn pass_time(seconds: F64, may_end_day: Bool) {
   if not @is_playing { return }
@@ -58,3 +76,19 @@ pub fn move_storm(name: StormName, place: Vec2) {
   from = if has_time_left { storm.from } else { min(@minute, latest_storm) }
   @sky[Int(name)] = storms.Storm { name, place, from, is_placed: true }
 }
+
+pub fn add_spare(airport: Airport) {
+  if @spares_left > 0 { @spares.push(airport) }
+}
+
+pub fn remove_spare(airport: Airport) {
+  if @spares.find(airport) is some(at) { _ = @spares.remove(at) }
+}
+
+pub fn slack_at(airport: Airport) -> Size { @slack.get(airport) else 0 }
+
+pub fn set_slack(places: [Airport], minutes: Size) {
+  for airport in places { @slack[airport] = minutes }
+}
+
+pub fn allow_swaps(is_allowed: Bool) { @may_swap = is_allowed }

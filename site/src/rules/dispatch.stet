@@ -14,6 +14,8 @@ pub data Rescue { flight: FlightId, lender: FlightId?, saved: Int }
 
 pub data Day { log: Logbook, rescues: List<Rescue> }
 
+pub fn Day.late_minutes(self) -> Int { @log.entries.map((_, entry) => entry.trip.delay()).sum() }
+
 // The aircraft are numbered by the lines that they start on, and then come the spares.
 pub fn fly_day(
   timetable: Timetable,

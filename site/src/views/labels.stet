@@ -17,6 +17,10 @@ pub view Labels(lens: Lens) {
         class.hub={airport.is_hub}
       >
         if lens.scale() > 15 { {airport.city} } else { {airport.code()} }
+        spares = world.spares.count(home => home == airport)
+        if spares > 0 {
+          <span class="spares">"+{spares.with_noun("spare", "spares")}"</span>
+        }
       </Label>
     }
     for storm in world.sky {
@@ -29,6 +33,7 @@ pub view Labels(lens: Lens) {
         "{storm.name.title} {clock(storm.from)}–{clock(storm.until())}"
       </Label>
     }
+    if focus.lit.is_empty() { <Rescues lens={lens}/> }
     if focus.subject is :flight(_) {
       for step, link in focus.lit {
         <Label at={beside(Arc(world.day.log.trip(link.flight).flight, lens))} class="step">
@@ -37,6 +42,20 @@ pub view Labels(lens: Lens) {
       }
     }
   </div>
+}
+
+// Each swap or spare is announced for half an hour after its flight leaves.
+view Rescues(lens: Lens) {
+  for rescue in world.day.rescues key rescue.flight {
+    trip = world.day.log.trip(rescue.flight)
+    age = world.minute - trip.left
+    if 0 <= age < 30 {
+      <Label at={lens.airport(trip.flight.from) - vec2(0, F32(20 + age))} class="rescue">
+        if rescue.lender is none { "Spare" } else { "Swap" }
+        " saves {rescue.saved} min"
+      </Label>
+    }
+  }
 }
 
 fn beside(arc: Arc) -> Vec2 { arc.point(0.5) - arc.heading(0.5).perpendicular() * 18 }

@@ -80,7 +80,9 @@ fn scene(stage: Stage, dimming: F32) -> Scene {
     seeds: blooms.seeds_of(world.lost_at, stage),
     trails: ribbons.trails(world.day.log, stage),
     highlights: focus.lit.map(link => ribbons.highlight(link, world.day.log, stage)),
-    suns: Airport.all.map(airport => Sun(airport, world.conditions, stage)),
+    suns: Airport.all.map(
+      airport => Sun(airport, world.conditions, world.slack_at(airport), stage)
+    ),
     glyphs: traffic.planes_of(world.day.log, stage)
       .map(plane => plane.glyph(opacity_of(plane, dimming))),
   }
@@ -88,6 +90,7 @@ fn scene(stage: Stage, dimming: F32) -> Scene {
 
 fn cursor() -> Literal {
   if touch.is_dragging { return "grabbing" }
+  if touch.is_placing_spare { return "copy" }
   match touch.hovered {
     some(:cause(_)) => "grab"
     some(_) => "pointer"

@@ -5,6 +5,8 @@ import ../rules/blame { Blame }
 import ../rules/trips { Trip }
 import ../rules/weather { causes }
 import ../world
+import ./board { AirportPicker }
+import ./remedies { Remedies }
 import ./words { clock, route, tint }
 
 pub view Overview() {
@@ -13,6 +15,8 @@ pub view Overview() {
   </p>
   <Totals blame={world.blame_for_day}/>
   <ClearSkies hour={world.minute / 60 * 60}/>
+  <Remedies/>
+  <AirportPicker/>
 }
 
 view Totals(blame: Blame) {

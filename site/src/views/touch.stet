@@ -2,6 +2,7 @@
 import shading { Vec2, vec2 }
 import extra/gestures
 import ../focus { Subject }
+import ../rules/airports { Airport }
 import ../rules/weather { StormName }
 import ../scene/lens { Lens }
 import ../scene/stage { Stage }
@@ -20,10 +21,13 @@ data Grip { storm: StormName, offset: Vec2, has_moved: Bool = false }
 
 var grip: Grip? = none
 pub var hovered: Subject? = none
+pub var is_placing_spare = false
 
 pub live is_dragging = @grip?.has_moved == true
 
 pub fn resize(size: Vec2) { @lens.size = size }
+
+pub fn toggle_placing() { @is_placing_spare = not @is_placing_spare }
 
 fn point_of(event: PointerEvent) -> Vec2 { vec2(F32(event.x), F32(event.y)) }
 
@@ -55,7 +59,14 @@ fn drag(held: Grip, point: Vec2) {
 pub fn lift(event: PointerEvent) {
   is_tap = @pointers.lift(event)
   let_go()
-  if is_tap { focus.show(subject_at(point_of(event)) else :whole_day) }
+  if is_tap { tap(point_of(event)) }
+}
+
+fn tap(point: Vec2) {
+  if not @is_placing_spare { return focus.show(subject_at(point) else :whole_day) }
+  @is_placing_spare = false
+  nearest = Airport.all.min_by(airport => (@lens.airport(airport) - point).length()) else return
+  if (@lens.airport(nearest) - point).length() <= 2 * reach { world.add_spare(nearest) }
 }
 
 pub fn cancel(event: PointerEvent) {
@@ -79,7 +90,7 @@ fn storm_at(point: Vec2) -> Storm? {
 }
 
 fn subject_at(point: Vec2) -> Subject? {
-  var targets = List<(Subject, Vec2)>()
+  var targets = Airport.all.map(airport => (Subject.airport(airport), @lens.airport(airport)))
   for plane in traffic.planes_of(world.day.log, Stage { lens: @lens, now: F32(world.now) }) {
     if plane.flight is some(id) { targets.push((:flight(id), plane.center)) }
   }

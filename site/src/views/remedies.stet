@@ -1,0 +1,95 @@
+// What the viewer can do about the delays, and what it has bought.
+import icons { Icon }
+import ../rules/airports { Airport }
+import ../world
+import ./touch
+
+pub view Remedies() {
+  swaps = world.day.rescues.count(rescue => rescue.lender is not none)
+
+  <section class="stack">
+    <h3>"Fight back"</h3>
+    <button
+      aria-pressed={touch.is_placing_spare}
+      disabled={world.spares_left == 0}
+      on.click={touch.toggle_placing()}
+    >
+      <Icon name={icons.plane}/>
+      if touch.is_placing_spare {
+        "Now touch an airport"
+      } else {
+        "Place a spare aircraft ({world.spares_left} left)"
+      }
+    </button>
+    <Slack label="Slack everywhere" airports={Airport.all}/>
+    <label>
+      <input
+        type="checkbox"
+        role="switch"
+        checked={world.may_swap}
+        on.change={world.allow_swaps(checked)}
+      />
+      "Dispatchers swap aircraft ({swaps} today)"
+    </label>
+    <Outcome/>
+  </section>
+}
+
+pub view LocalRemedies(airport: Airport) {
+  count = world.spares.count(home => home == airport)
+
+  <div class="row">
+    <span>{count.with_noun("spare aircraft", "spare aircraft")}</span>
+    <button
+      class="icon small end"
+      aria-label="Remove a spare"
+      disabled={count == 0}
+      on.click={world.remove_spare(airport)}
+    >
+      <Icon name={icons.minus}/>
+    </button>
+    <button
+      class="icon small"
+      aria-label="Add a spare"
+      disabled={world.spares_left == 0}
+      on.click={world.add_spare(airport)}
+    >
+      <Icon name={icons.plus}/>
+    </button>
+  </div>
+  <Slack label="Slack between flights here" airports={[airport]}/>
+  <Outcome/>
+}
+
+view Slack(label: Str, airports: List<Airport>) {
+  least: Size = airports.map(world.slack_at).min() else 0
+
+  <label>
+    <span class="row">{label}<b class="end">"{least} min"</b></span>
+    <input
+      type="range"
+      aria-label={label}
+      min="0"
+      max="45"
+      step="5"
+      value={least}
+      on.input={world.set_slack(airports, value)}
+    />
+  </label>
+}
+
+view Outcome() {
+  saved = world.minutes_saved
+
+  <p class="outcome muted" role="status">
+    if world.has_remedies {
+      "Your spares and slack " if saved >= 0 { "save " } else { "add " }
+      <b>"{saved.abs().with_commas()} late minutes"</b>"."
+      if world.minutes_postponed > 0 {
+        " The slack puts departures back by {world.minutes_postponed.with_commas()} minutes in all."
+      }
+    } else {
+      "A spare replaces a late aircraft, but not a late crew. Slack helps both, and lengthens the day."
+    }
+  </p>
+}
