@@ -5,7 +5,7 @@
 
 .world {
   display: grid;
-  grid-template: "panel map" minmax(0, 1fr) / 340px minmax(0, 1fr);
+  grid-template: "panel map" minmax(0, 1fr) "panel timeline" auto / 340px minmax(0, 1fr);
   height: 100dvh;
   background: #0a111c;
   font-variant-numeric: tabular-nums;
@@ -29,3 +29,8 @@ aside section { padding-top: 14px; border-top: 1px solid #ffffff18; }
 .bruno { --tint: #38d9ff; }
 .cleo { --tint: #ffa62b; }
 .baggage { --tint: #9be85c; }
+
+@media (max-width: 760px) {
+  .world { grid-template: "map" minmax(220px, 42dvh) "timeline" auto "panel" minmax(160px, 1fr) / minmax(0, 1fr); }
+  aside { padding-top: 8px; border: 0; }
+}

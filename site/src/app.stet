@@ -1,15 +1,18 @@
-// The page: a map, and a panel that explains whatever has been touched on it.
+// The page: a map, a timeline, and a panel that explains whatever has been touched on it.
 import icons { Icon }
+import widgets/tooltips
 import ./focus
 import ./views/board { Board }
 import ./views/map { RouteMap }
 import ./views/overview { Overview }
 import ./views/reach { Reach }
 import ./views/story { Story }
+import ./views/timeline { Timeline }
 
 view Page() {
   <main class="world dark">
     <RouteMap/>
+    <Timeline/>
     <aside>
       <header>
         <h1>"Late from Somewhere Else"</h1>
@@ -30,5 +33,6 @@ view Page() {
         :airport(airport) => <Board airport={airport}/>
       }
     </aside>
+    <tooltips.Tooltips/>
   </main>
 }

@@ -199,3 +199,30 @@ test "a spare is parked where it's placed, and slack shows as a ring" {
   look(tab)
   expect color(tab, ring).r > 130 and color(tab, stand).r > 130
 }
+
+test "the clock runs, night falls, and a new day brings new storms but keeps the viewer's" {
+  set_time_limit(2m)
+  tab = open_world()
+  plains = lens_of(tab).to_screen(project(53, 104))
+  by_day = color(tab, plains)
+  tab.click("Play")
+  wait(1100ms)
+  expect tab.texts(css(".clock")) == ["12:46"]
+
+  tab.type("Look at an airport", "Miami")
+  tab.click("Cleo")
+  tab.click("Back to the whole day")
+  tab.type("Time of day", "1440")
+  wait(300ms)
+  look(tab)
+  expect color(tab, plains).g * 3 < by_day.g * 2
+
+  tab.type("Time of day", "1679")
+  wait(200ms)
+  expect tab.has_text(css("aside"), "Day 2")
+  tab.click(css(".causes .cleo"))
+  expect tab.is_visible("Over Miami, 16:00–19:00")
+  tab.click("Back to the whole day")
+  tab.click(css(".causes .ada"))
+  expect tab.is_visible("Over {storms.forecast(2)[0].airports()[0].city}, 07:00–10:00")
+}

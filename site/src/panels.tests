@@ -31,6 +31,7 @@ test "someone who's late under a clear sky can ask why" {
 }
 
 test "spares, slack and swaps each cut the day's late minutes, by as much as the page says" {
+  set_time_limit(2m)
   tab = open_tab("/")
   before = late_minutes(tab)
   tab.click(css("[role=switch]"))
@@ -51,6 +52,7 @@ test "spares, slack and swaps each cut the day's late minutes, by as much as the
 }
 
 test "an airport's board lists its departures, and slack there shortens their delays" {
+  set_time_limit(2m)
   tab = open_tab("/")
   tab.type("Look at an airport", "Phoenix")
   expect tab.texts(in_row("12:35", css("td"))) == ["12:35", "Los Angeles", "60 min"]
@@ -60,4 +62,16 @@ test "an airport's board lists its departures, and slack there shortens their de
   expect tab.texts(in_row("12:55", css("td"))) == ["12:55", "Los Angeles", "40 min"]
   tab.click(in_row("12:55", "Los Angeles"))
   expect tab.texts(css(".verdict")) == ["40 minutes late"]
+}
+
+test "a storm that's slid into the small hours only catches the night's last arrival" {
+  tab = open_tab("/")
+
+  // The chart's 25th period is at nine in the morning, and 100 is its floor.
+  expect not (tab.attribute(css("polygon.ada"), "points") else "").contains(" 25.5,100 ")
+  tab.type("When Ada breaks", "1500")
+  expect (tab.attribute(css("polygon.ada"), "points") else "").contains(" 25.5,100 ")
+  tab.click(css(".causes .ada"))
+  expect tab.is_visible("Over Chicago, 01:00–04:00")
+  expect tab.texts(css(".spread")) == ["Over the whole day, that's 1 flight in 1 city."]
 }

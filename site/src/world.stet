@@ -27,6 +27,7 @@ pub var may_swap = true
 pub var now = opening_minute
 pub var prefers_stillness = Window.matches_media("(prefers-reduced-motion: reduce)")
 pub var is_playing = not @prefers_stillness
+pub var is_hurrying = false
 
 pub live minute: Minute = @now.floor().to_int_clamped()
 pub live conditions = storms.weather_under(@sky, @day_number, published.flights.size)
@@ -54,12 +55,19 @@ pub fn pass_time(seconds: F64, may_end_day: Bool) {
 
   // The small hours go by quickly, since nothing flies in them.
   is_quiet = @minute < published.flights[0].departs or @minute > @last_landing
-  @now += seconds * minutes_a_second * (if is_quiet { 4.0 } else { 1.0 })
+  @now += seconds * minutes_a_second * (if is_quiet or @is_hurrying { 3.0 } else { 1.0 })
   if @minute < @day_end { return }
   if may_end_day { start_next_day() } else { @now = F64(@day_end) }
 }
 
-fn start_next_day() {
+pub fn set_clock(to: Minute) { @now = F64(to) }
+
+pub fn toggle_playing() { @is_playing = not @is_playing }
+
+pub fn toggle_hurrying() { @is_hurrying = not @is_hurrying }
+
+// A new day brings new weather, but a storm that the viewer has placed stays where it is.
+pub fn start_next_day() {
   @day_number += 1
   for i, fresh in storms.forecast(@day_number) {
     @sky[i].from = fresh.from
@@ -76,6 +84,8 @@ pub fn move_storm(name: StormName, place: Vec2) {
   from = if has_time_left { storm.from } else { min(@minute, latest_storm) }
   @sky[Int(name)] = storms.Storm { name, place, from, is_placed: true }
 }
+
+pub fn time_storm(name: StormName, from: Minute) { @sky[Int(name)].from = from }
 
 pub fn add_spare(airport: Airport) {
   if @spares_left > 0 { @spares.push(airport) }

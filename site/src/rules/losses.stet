@@ -1,5 +1,7 @@
-// Where a day's late minutes were spent.
+// Where and when a day's late minutes were spent.
 import ./airports { Airport }
+import ./blame { Blame }
+import ./itinerary { Minute }
 import ./logbook { Logbook }
 import ./trips { LateMinute }
 
@@ -17,4 +19,17 @@ pub fn by_airport(log: Logbook) -> Map<Airport, List<LateMinute>> {
 
   for _, edit minutes in lost { minutes.sort_by(minute => minute.at) }
   lost
+}
+
+// The minutes that are lost in each of `count` periods, which are `length` minutes long.
+pub fn by_period(log: Logbook, start: Minute, length: Int, count: Size) -> List<Blame> {
+  var periods = List.filled(count, List<LateMinute>())
+  for _, entry in log.entries {
+    for minute in entry.trip.late {
+      period = (minute.at - start).floor_div(length)
+      if 0 <= period < count { periods[period].push(minute) }
+    }
+  }
+
+  periods.map(minutes => Blame(minutes))
 }

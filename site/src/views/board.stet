@@ -39,9 +39,9 @@ pub view Board(airport: Airport) {
 view Departures(airport: Airport) {
   live rows = world.departures_from(airport).map(row_for)
   live columns = [
-    data_table.column("due", "Due"),
-    data_table.column("city", "To"),
-    data_table.column("late", "Late", numeric: true),
+    data_table.column("due", "Due", width: 72),
+    data_table.column("city", "To", width: 128),
+    data_table.column("late", "Late", width: 84, numeric: true),
   ]
   live table =
     data_table.table(@rows, row => "{row.flight}", @columns, default_sort: "due", is_paged: false)
