@@ -226,3 +226,26 @@ test "the clock runs, night falls, and a new day brings new storms but keeps the
   tab.click(css(".causes .ada"))
   expect tab.is_visible("Over {storms.forecast(2)[0].airports()[0].city}, 07:00–10:00")
 }
+
+test "on a phone, a pinch zooms the map and its labels together" {
+  set_time_limit(2m)
+  tab = open_blank_tab()
+  tab.add_gpu()
+  tab.add_touch_screen()
+  tab.resize(390, 800)
+  tab.visit("/")
+  look(tab)
+  expect tab.is_visible("DEN") and not tab.overflows_horizontally(css("html"))
+
+  denver = lens_of(tab).airport(:den)
+  (x, y) = (F64(denver.x), F64(denver.y))
+  tab.finger_down(css("canvas"), x, y)
+  tab.finger_down(css("canvas"), x + 50.0, y, finger: 2)
+  tab.finger_move(css("canvas"), x + 125.0, y, finger: 2)
+  tab.finger_up(finger: 2)
+  tab.finger_up()
+  look(tab)
+  label = tab.bounding_box(css(".city", text: "Denver"))
+  expect (label.x + label.width / 2.0 - x).abs() < 2.0
+  expect color(tab, denver) == TestColor { r: 255, g: 240, b: 184, a: 255 }
+}

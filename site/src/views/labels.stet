@@ -9,6 +9,8 @@ import ../world
 import ./words { clock, tint }
 
 pub view Labels(lens: Lens) {
+  is_roomy = lens.scale() > 15
+
   <div class="labels">
     for airport in Airport.all {
       <Label
@@ -16,7 +18,7 @@ pub view Labels(lens: Lens) {
         class="city"
         class.hub={airport.is_hub}
       >
-        if lens.scale() > 15 { {airport.city} } else { {airport.code()} }
+        if is_roomy { {airport.city} } else { {airport.code()} }
         spares = world.spares.count(home => home == airport)
         if spares > 0 {
           <span class="spares">"+{spares.with_noun("spare", "spares")}"</span>
@@ -30,7 +32,8 @@ pub view Labels(lens: Lens) {
         class.raging={storm.is_raging(world.minute)}
         class.faded={not focus.lit.is_empty() and not focus.lit_causes.has(:storm(storm.name))}
       >
-        "{storm.name.title} {clock(storm.from)}–{clock(storm.until())}"
+        {storm.name.title}
+        if is_roomy { " {clock(storm.from)}–{clock(storm.until())}" }
       </Label>
     }
     if focus.lit.is_empty() { <Rescues lens={lens}/> }

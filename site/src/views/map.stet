@@ -3,10 +3,12 @@ import browser
 import gpu
 import graphics
 import shading { clamp, vec2 }
+import extra/zoomable/buttons
 import ../focus
 import ../rules/airports { Airport }
 import ../scene/blooms
 import ../scene/clouds { Cloud }
+import ../scene/lens { most_zoom }
 import ../scene/painter { Scene }
 import ../scene/planes { Plane }
 import ../scene/ribbons
@@ -109,8 +111,16 @@ pub view RouteMap() {
       on.pointermove={touch.move(event)}
       on.pointerup={touch.lift(event)}
       on.pointercancel={touch.cancel(event)}
+      on.wheel.prevent={touch.turn_wheel(event)}
     ></canvas>
-    if @has_gpu == true { <Labels lens={touch.lens}/> }
+    if @has_gpu == true {
+      <Labels lens={touch.lens}/>
+      <buttons.Buttons
+        can_zoom_in={touch.lens.zoom < most_zoom}
+        can_zoom_out={touch.lens.zoom > 1}
+        on.zoom={touch.zoom(value)}
+      />
+    }
     if @has_gpu == false {
       <p class="no-gpu">"The map needs a browser that has WebGPU."</p>
     }

@@ -41,11 +41,21 @@ pub fn press(event: PointerEvent) {
 }
 
 pub fn move(event: PointerEvent) {
-  if @pointers.move(event) is none {
+  motion = @pointers.move(event) else {
     @hovered = subject_at(point_of(event))
-  } else if @grip is some(held) {
-    drag(held, point_of(event))
+    return
   }
+
+  if @grip is some(held) { drag(held, point_of(event)) } else { follow(motion) }
+}
+
+pub fn turn_wheel(event: PointerEvent) { follow(gestures.wheel(event, always_zooms: true)) }
+
+pub fn zoom(factor: F64) { @lens.follow(@lens.size / 2, F32(factor), Vec2.zero()) }
+
+fn follow(motion: gestures.Motion) {
+  slide = vec2(F32(motion.dx), F32(motion.dy))
+  @lens.follow(vec2(F32(motion.x), F32(motion.y)) - slide, F32(motion.scale), slide)
 }
 
 // A storm stays on the screen, so that it can't be lost.
