@@ -11,9 +11,10 @@
   font-variant-numeric: tabular-nums;
 }
 
-aside { grid-area: panel; display: flex; flex-direction: column; gap: 14px; padding: 16px 20px; overflow-y: auto; border-right: 1px solid #ffffff18; }
-aside > * { flex: none; }
-aside > header { display: flex; align-items: center; justify-content: space-between; min-height: 32px; }
+aside { grid-area: panel; display: flex; flex-direction: column; min-height: 0; border-right: 1px solid #ffffff18; outline: none; }
+aside > header { display: flex; flex: 0 0 54px; align-items: center; justify-content: space-between; padding: 6px 20px 0; }
+.subject { display: flex; flex-direction: column; gap: 14px; padding: 4px 20px 16px; overflow-y: auto; }
+.subject > * { flex: none; }
 h1 { font: italic 21px Georgia, "Times New Roman", serif; letter-spacing: 0; color: #fff0b8; }
 h2 { font-size: 19px; }
 h1, h2, p { margin: 0; }
@@ -32,5 +33,6 @@ aside section { padding-top: 14px; border-top: 1px solid #ffffff18; }
 
 @media (max-width: 760px) {
   .world { grid-template: "map" minmax(220px, 42dvh) "timeline" auto "panel" minmax(160px, 1fr) / minmax(0, 1fr); }
-  aside { padding-top: 8px; border: 0; }
+  aside { border: 0; }
+  aside > header { flex-basis: 42px; }
 }

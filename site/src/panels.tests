@@ -75,3 +75,27 @@ test "a storm that's slid into the small hours only catches the night's last arr
   expect tab.is_visible("Over Chicago, 01:00–04:00")
   expect tab.texts(css(".spread")) == ["Over the whole day, that's 1 flight in 1 city."]
 }
+
+test "the keys move the clock within the day, and leave a story" {
+  tab = open_tab("/")
+  tab.press(".")
+  expect tab.texts(css(".clock")) == ["13:10"]
+  tab.click(css(".causes .ada"))
+  tab.press("escape")
+  tab.press("n")
+  tab.press(",")
+  expect tab.texts(css(".clock")) == ["04:00"] and tab.is_visible("Nobody, for now.")
+}
+
+test "the guide opens and closes" {
+  tab = open_tab("/")
+  tab.click("How to read the map")
+  expect tab.has_text(css("dialog"), "with 66 aircraft")
+  tab.click("Close")
+  expect tab.count(css("dialog")) == 0
+}
+
+test "the page survives random use" {
+  set_time_limit(3m)
+  open_tab("/").run_random_steps(60)
+}

@@ -60,7 +60,7 @@ pub fn pass_time(seconds: F64, may_end_day: Bool) {
   if may_end_day { start_next_day() } else { @now = F64(@day_end) }
 }
 
-pub fn set_clock(to: Minute) { @now = F64(to) }
+pub fn set_clock(to: Minute) { @now = F64(to.clamp(day_start, @day_end)) }
 
 pub fn toggle_playing() { @is_playing = not @is_playing }
 

@@ -1,0 +1,49 @@
+// A key to the map.
+import icons { Icon }
+import widgets/dialog
+import widgets/shortcuts
+import ../rules/flights { rest_minutes, turn_minutes }
+import ../scene/blooms { minutes_a_seed }
+import ../world { published }
+import ./keys
+
+pub view Guide(on.close) {
+  <dialog.Dialog aria-label="How to read the map" on.close={on.close()}>
+    <div class="stack">
+      <h2>"How to read the map"</h2>
+      <p>
+        "Elsewhere Air flies {published.flights.size} flights a day, with {published.lines.size} "
+        "aircraft and {published.crews.size} crews. Between flights an aircraft needs "
+        "{turn_minutes} minutes, and a crew {rest_minutes}. They part ways at the hubs, so one late "
+        "arrival can hold up two departures."
+      </p>
+      <ul>
+        <li class="ada">
+          <Icon name={icons.plane} fill="currentColor"/>
+          "A late aircraft has the color of what started most of its delay. The dot at its nose is its crew."
+        </li>
+        <li class="ada">
+          <Icon name={icons.plane}/>
+          "An outline is an aircraft or a crew that should be here, and isn't."
+        </li>
+        <li class="bruno">
+          <Icon name={icons.spline}/>
+          "A wider trail is a longer delay, with a stripe for each cause."
+        </li>
+        <li class="bruno">
+          <Icon name={icons.ellipsis}/>"A dashed line is a delay that a crew carried on."
+        </li>
+        <li class="cleo">
+          <Icon name={icons.grip}/>
+          "Each seed round an airport is {minutes_a_seed} minutes lost there."
+        </li>
+        <li class="cleo">
+          <Icon name={icons.circle_dashed}/>
+          "A dashed ring is a storm outside its hours. Drag it, and it breaks now instead."
+        </li>
+      </ul>
+      <shortcuts.Sheet commands={keys.commands} class="wide-only"/>
+      <button class="primary" on.click={on.close()}>"Close"</button>
+    </div>
+  </dialog.Dialog>
+}
