@@ -160,6 +160,8 @@ test "touching a late flight lights its ancestry, and tells its story" {
   expect tab.texts(css(".labels .step")) == ["1", "2", "3"]
   touch(tab, view.to_screen(project(26, 120)))
   expect tab.count(css(".step")) == 0
+  touch(tab, on_route[1])
+  expect tab.texts(css("h2")) == ["Chicago → Calgary"]
 }
 
 test "a storm that's dragged onto an airport breaks there, and one out at sea delays nobody" {

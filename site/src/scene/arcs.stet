@@ -23,3 +23,9 @@ pub fn Arc.heading(self, along: F32) -> Vec2 {
 }
 
 pub fn Arc.length(self) -> F32 { (@to - @from).length() }
+
+// Roughly how far a point is from the part of the arc before `end`.
+pub fn Arc.distance_to(self, point: Vec2, end: F32) -> F32 {
+  along = (point - @from).dot(@to - @from) / (@to - @from).length_squared()
+  (point - @point(shading.clamp(along, 0, end))).length()
+}

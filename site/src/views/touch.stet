@@ -3,7 +3,9 @@ import shading { Vec2, vec2 }
 import extra/gestures
 import ../focus { Subject }
 import ../rules/airports { Airport }
+import ../rules/itinerary { FlightId, Leg }
 import ../rules/weather { StormName }
+import ../scene/arcs { Arc }
 import ../scene/lens { Lens }
 import ../scene/stage { Stage }
 import ../scene/traffic
@@ -12,6 +14,7 @@ import ../world
 
 // How far a touch may miss by, in pixels.
 const reach: F32 = 22
+const trail_reach: F32 = 6
 
 pub var lens = Lens { size: vec2(900, 600) }
 var pointers = gestures.Pointers.new()
@@ -99,14 +102,33 @@ fn storm_at(point: Vec2) -> Storm? {
   }
 }
 
+// Small things come first, or they couldn't be touched inside a storm.
 fn subject_at(point: Vec2) -> Subject? {
-  var targets = Airport.all.map(airport => (Subject.airport(airport), @lens.airport(airport)))
+  if mark_at(point) is some(mark) { return mark }
+  if storm_at(point) is some(storm) { return :cause(:storm(storm.name)) }
+  :flight(try trail_at(point))
+}
+
+fn mark_at(point: Vec2) -> Subject? {
+  var marks = Airport.all.map(airport => (Subject.airport(airport), @lens.airport(airport)))
   for plane in traffic.planes_of(world.day.log, Stage { lens: @lens, now: F32(world.now) }) {
-    if plane.flight is some(id) { targets.push((:flight(id), plane.center)) }
+    if plane.flight is some(id) { marks.push((:flight(id), plane.center)) }
   }
 
-  (subject, center) = try targets.min_by(target => (target.1 - point).length())
-  if (center - point).length() <= reach { return subject }
-  storm = try storm_at(point)
-  :cause(:storm(storm.name))
+  (subject, center) = try marks.min_by(mark => (mark.1 - point).length())
+  if (center - point).length() <= reach { subject } else { none }
+}
+
+// Where the trails of several late flights cross, this is the newest, which is also the brightest.
+fn trail_at(point: Vec2) -> FlightId? {
+  var touched = List<Leg>()
+  for _, entry in world.day.log.entries {
+    flown = traffic.progress(entry.trip, F32(world.now))
+    if entry.trip.delay() == 0 or flown == 0 { continue }
+    if Arc(entry.trip.flight, @lens).distance_to(point, flown) <= trail_reach {
+      touched.push(entry.trip.leg())
+    }
+  }
+
+  touched.max_by(leg => leg.left)?.flight
 }
