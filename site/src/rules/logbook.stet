@@ -61,3 +61,18 @@ pub fn Logbook.trip(self, flight: FlightId) -> read Trip {
   entry = @entries.get(flight) else panic("the flight hasn't been flown")
   entry.trip
 }
+
+// Two flights that share an aircraft or a crew are never in the air together, and there's time
+// between them to turn the one or rest the other.
+pub proof fn nothing_is_double_booked(
+  log: Logbook,
+  first: FlightId,
+  second: FlightId,
+  a: Entry,
+  b: Entry,
+) {
+  require log.entries.get(first) == a and log.entries.get(second) == b
+  require a.trip.flight.id != b.trip.flight.id and a.trip.left <= b.trip.left
+  claim if a.aircraft == b.aircraft { b.trip.left >= a.trip.landed + 35 }
+  claim if a.trip.flight.crew == b.trip.flight.crew { b.trip.left >= a.trip.landed + 30 }
+}

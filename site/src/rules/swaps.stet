@@ -36,6 +36,15 @@ pub fn consider(first: Departure, second: Departure, weather: Weather) -> Swap? 
       == first.as_planned(weather).delay() + second.as_planned(weather).delay()
   }
 
+  // Neither flight gains by leaving before the aircraft that it's given is ready.
+  claim if result is some(swap) and second.needs.aircraft is some(lent) {
+    swap.first.left >= lent.ready
+  }
+
+  claim if result is some(swap) and first.needs.aircraft is some(late) {
+    swap.second.left >= late.ready
+  }
+
   if second.flight.from != first.flight.from or second.flight.departs < first.flight.departs {
     return none
   }

@@ -28,7 +28,11 @@ pub type Trip {
   // No minute is entered twice.
   claim every i in 1..@late.size { @late[i - 1].at < @late[i].at }
 
-pub fn Trip.delay(self) -> Size { @late.size }
+pub fn Trip.delay(self) -> Size {
+  claim result == @landed - @flight.departs - @flight.duration
+
+  @late.size
+}
 
 // The minutes that it has lost so far.
 pub fn Trip.late_by(self, now: Minute) -> [LateMinute] {
@@ -71,6 +75,7 @@ pub fn fly(flight: Flight, needs: Needs, weather: Weather) -> Trip {
   claim if needs.aircraft is some(aircraft) { result.left >= aircraft.ready }
   claim if needs.crew is some(crew) { result.left >= crew.ready }
   claim every minute in result.late { is_fair(minute, flight, needs, weather) }
+  claim every minute in result.late { flight.departs <= minute.at < result.landed }
 
   var late = List<LateMinute>(), now = flight.departs
   while hold_at_gate(flight, needs, weather, now) is some(minute) {
@@ -123,7 +128,8 @@ spec fn is_fair(minute: LateMinute, flight: Flight, needs: Needs, weather: Weath
   match minute.reason {
     :aircraft(id) => is_passed_on(minute, id, needs.aircraft)
     :crew(id) => is_passed_on(minute, id, needs.crew)
-    :baggage => minute.cause == :baggage and weather.jams.has(flight.id)
+    :baggage =>
+      minute.cause == :baggage and minute.at < flight.departs + (weather.jams.get(flight.id) else 0)
     :storm_here => is_overhead(minute.cause, flight.from, minute.at, weather)
     :storm_ahead => is_overhead(minute.cause, flight.to, minute.at + flight.duration, weather)
     :circling => is_overhead(minute.cause, flight.to, minute.at, weather)

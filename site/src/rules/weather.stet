@@ -53,7 +53,3 @@ pub fn Weather.obstacle(
 pub fn Weather.is_stormy(self, airport: Airport, minute: Minute) -> Bool {
   @closures.any(closure => closure.covers(airport, minute))
 }
-
-pub fn Weather.is_clear_all_day(self, airport: Airport) -> Bool {
-  @closures.all(closure => closure.airport != airport)
-}
