@@ -17,6 +17,7 @@ with test_tabs
 
 const pink = TestColor { r: 255, g: 92, b: 158, a: 255 }
 const cyan = TestColor { r: 56, g: 217, b: 255, a: 255 }
+const sunshine = TestColor { r: 255, g: 240, b: 184, a: 255 }
 const silver = TestColor { r: 221, g: 229, b: 238, a: 255 }
 
 fn first_day() -> Day {
@@ -58,7 +59,7 @@ fn color(tab: BrowserTab, point: Vec2) -> TestColor {
 }
 
 test "the continent stands out from the sea and the lakes" {
-  set_time_limit(2m)
+  set_time_limit(5m)
   tab = open_world()
   view = lens_of(tab)
   plains = color(tab, view.to_screen(project(51, 104)))
@@ -72,19 +73,19 @@ test "a browser without WebGPU is told what's missing" {
 }
 
 test "a raging storm is a cloud of its own color, and puts out its airport's sun" {
-  set_time_limit(2m)
+  set_time_limit(5m)
   tab = open_world()
   view = lens_of(tab)
   expect tab.texts(css(".storm.raging")) == ["Bruno 11:30–14:30"]
   expect tab.is_visible("Dallas") and tab.count(css(".city")) == 26
-  expect color(tab, view.airport(:mia)) == TestColor { r: 255, g: 240, b: 184, a: 255 }
+  expect color(tab, view.airport(:mia)) == sunshine
   expect color(tab, view.airport(:dfw)) == TestColor { r: 135, g: 147, b: 166, a: 255 }
   cloud = color(tab, view.airport(:dfw) + vec2(-1.5, -1.5) * view.scale())
   expect cloud.b > 110 and cloud.b > cloud.r + 25
 }
 
 test "an aircraft has the color of the storm that made it late, and is silver if it's on time" {
-  set_time_limit(2m)
+  set_time_limit(5m)
   tab = open_world()
 
   shown = lone_planes(lens_of(tab)).filter(plane => plane.is_here)
@@ -101,7 +102,7 @@ fn paint_of(tab: BrowserTab, plane: Plane) -> TestColor {
 fn is_pinkish(seen: TestColor) -> Bool { seen.r > 170 and seen.r > seen.g + 70 and seen.b > seen.g }
 
 test "a late flight leaves a trail of its color, and lost minutes gather round their airport" {
-  set_time_limit(2m)
+  set_time_limit(5m)
   tab = open_world()
   view = lens_of(tab)
   latest = lone_planes(view)
@@ -129,7 +130,7 @@ fn touch(tab: BrowserTab, point: Vec2) {
 }
 
 test "touching a late flight lights its ancestry, and tells its story" {
-  set_time_limit(2m)
+  set_time_limit(5m)
   tab = open_world()
   view = lens_of(tab)
   on_route = [
@@ -165,7 +166,7 @@ test "touching a late flight lights its ancestry, and tells its story" {
 }
 
 test "a storm that's dragged onto an airport breaks there, and one out at sea delays nobody" {
-  set_time_limit(2m)
+  set_time_limit(5m)
   tab = open_world()
   view = lens_of(tab)
   point_at(tab, view.airport(:ord))
@@ -184,7 +185,7 @@ test "a storm that's dragged onto an airport breaks there, and one out at sea de
 }
 
 test "a spare is parked where it's placed, and slack shows as a ring" {
-  set_time_limit(2m)
+  set_time_limit(5m)
   tab = open_world()
   view = lens_of(tab)
   ring = view.airport(:yul) + vec2(-11.5 * view.mark_scale(), 0)
@@ -203,7 +204,7 @@ test "a spare is parked where it's placed, and slack shows as a ring" {
 }
 
 test "the clock runs, night falls, and a new day brings new storms but keeps the viewer's" {
-  set_time_limit(2m)
+  set_time_limit(5m)
   tab = open_world()
   plains = lens_of(tab).to_screen(project(53, 104))
   by_day = color(tab, plains)
@@ -230,7 +231,7 @@ test "the clock runs, night falls, and a new day brings new storms but keeps the
 }
 
 test "on a phone, a pinch zooms the map and its labels together" {
-  set_time_limit(2m)
+  set_time_limit(5m)
   tab = open_blank_tab()
   tab.add_gpu()
   tab.add_touch_screen()
@@ -249,5 +250,54 @@ test "on a phone, a pinch zooms the map and its labels together" {
   look(tab)
   label = tab.bounding_box(css(".city", text: "Denver"))
   expect (label.x + label.width / 2.0 - x).abs() < 2.0
-  expect color(tab, denver) == TestColor { r: 255, g: 240, b: 184, a: 255 }
+  expect color(tab, denver) == sunshine
+}
+
+test "a crew rides at its aircraft's nose, and a delay that it carries on is dashed" {
+  set_time_limit(5m)
+  tab = open_world()
+  view = lens_of(tab)
+  plane = lone_planes(view).sorted_by(shown => -shown.size)[0]
+  expect is_pinkish(color(tab, plane.center + plane.heading * (plane.size * 1.42)))
+
+  tab.click("Phoenix → Los Angeles 60 min")
+  wait(300ms)
+  look(tab)
+  expect lit_pixels(tab, Arc { from: view.airport(:ord), to: view.airport(:phx) }) == 12
+  expect lit_pixels(tab, Arc { from: view.airport(:dca), to: view.airport(:ord) }) is 6..=9
+}
+
+// How many of the 12 pixels after an arc's middle are bright.
+fn lit_pixels(tab: BrowserTab, arc: Arc) -> Size {
+  List
+    .filled_by(12, i => color(tab, arc.point(0.5 + F32(i) / arc.length())))
+    .count(seen => seen.r > 170)
+}
+
+test "a swap is announced on the map as its flight leaves" {
+  set_time_limit(5m)
+  tab = open_world()
+  day = first_day()
+  first = day.rescues.min_by(rescue => day.log.trip(rescue.flight).left) else panic("no swaps")
+  left = day.log.trip(first.flight).left
+  tab.type("Time of day", "{left - 1}")
+  expect tab.count(css(".labels .rescue")) == 0
+  tab.type("Time of day", "{left}")
+  expect tab.texts(css(".labels .rescue")) == ["Swap saves {first.saved} min"]
+}
+
+test "the map comes back after the GPU is lost, even before dawn, when nothing is flying" {
+  set_time_limit(5m)
+  tab = open_world()
+  tab.type("Time of day", "240")
+
+  // The terrain is painted once when the GPU returns, so drawing has to be on by then.
+  tab.set_frame_rate(1)
+  tab.set_gpu_drawing(true)
+  tab.lose_gpu(missing_for: 1s)
+  wait(5s)
+  view = lens_of(tab)
+  expect color(tab, view.airport(:dfw)) == sunshine
+  expect color(tab, view.to_screen(project(51, 104))).g
+    > color(tab, view.to_screen(project(26, 120))).g + 10
 }

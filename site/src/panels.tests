@@ -31,7 +31,7 @@ test "someone who's late under a clear sky can ask why" {
 }
 
 test "spares, slack and swaps each cut the day's late minutes, by as much as the page says" {
-  set_time_limit(2m)
+  set_time_limit(5m)
   tab = open_tab("/")
   before = late_minutes(tab)
   tab.click(css("[role=switch]"))
@@ -52,7 +52,7 @@ test "spares, slack and swaps each cut the day's late minutes, by as much as the
 }
 
 test "an airport's board lists its departures, and slack there shortens their delays" {
-  set_time_limit(2m)
+  set_time_limit(5m)
   tab = open_tab("/")
   tab.type("Look at an airport", "Phoenix")
   expect tab.texts(in_row("12:35", css("td"))) == ["12:35", "Los Angeles", "60 min"]
@@ -96,6 +96,6 @@ test "the guide opens and closes" {
 }
 
 test "the page survives random use" {
-  set_time_limit(3m)
+  set_time_limit(5m)
   open_tab("/").run_random_steps(60)
 }

@@ -43,10 +43,13 @@ fn over(top: Rgba, bottom: Rgba) -> Rgba { top + bottom * (1 - top.a) }
 fn Cloud.body_at(self, offset: Vec2) -> Rgba {
   depth = thickness(offset, @seconds)
   sunward = saturate(0.4 + (depth - thickness(offset - vec2(0.05, 0.06), @seconds)) * 3.2)
-  shade = rgb(0.012, 0.016, 0.035) + @color * 0.035
-  lit = shade.mix(rgb(0.3, 0.32, 0.38) + @color * 0.3, sunward * sunward)
+  shade = rgb(0.012, 0.018, 0.045) + @color * 0.012
+  lit = shade.mix(rgb(0.2, 0.23, 0.3) + @color * (0.5 * sunward), sunward * sunward)
   flash = (@color + 0.5) * (lightning(offset, @seconds) * (1.2 - sunward))
-  (lit + flash).opaque() * (smoothstep(0, 0.4, depth) * 0.95)
+
+  // The middle is dark, so that the aircraft that are stuck there stand out.
+  (lit * mix(0.15, 1, smoothstep(0.25, 0.8, offset.length())) + flash).opaque()
+    * (smoothstep(0, 0.4, depth) * 0.95)
 }
 
 // The middle is wound further round than the edge, which draws the noise out into arms.

@@ -1,4 +1,5 @@
 import ../rules/dispatch { fly_day }
+import ../rules/samples { small_timetable, storm_in_chicago }
 import ../rules/timetable { Timetable }
 import ./lens { Lens }
 
@@ -11,4 +12,13 @@ test "at every minute of a stormy day, the map has as many aircraft as the airli
     expect shown.count(plane => plane.is_here) == 43
     expect shown.all(plane => plane.center.is_finite())
   }
+}
+
+test "a late aircraft waits at its gate, and then crosses from one city to the other" {
+  log = fly_day(small_timetable(), storm_in_chicago()).log
+  view = Lens { size: vec2(900, 600) }
+  (minute, city) = each((470, Airport.ord), (482, Airport.ord), (578, Airport.den))
+  shown = planes_of(log, Stage { lens: view, now: F32(minute) }).filter(plane => plane.flight == 0)
+  expect shown.size == 1 and shown[0].cause == :storm(:ada)
+  expect (shown[0].center - view.airport(city)).length() < 20 and shown[0].heading.x < 0
 }

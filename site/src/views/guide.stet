@@ -20,7 +20,7 @@ pub view Guide(on.close) {
       <ul>
         <li class="ada">
           <Icon name={icons.plane} fill="currentColor"/>
-          "A late aircraft has the color of what started most of its delay. The dot at its nose is its crew."
+          "A late aircraft has the color of its delay's main cause. The dot at its nose is its crew."
         </li>
         <li class="ada">
           <Icon name={icons.plane}/>
