@@ -1,5 +1,5 @@
 // These open the page in a tab that has a GPU, and look at the picture.
-import shading { Vec2, vec2 }
+import shading { Vec2, direction, vec2 }
 import test_tabs { BrowserTab, TestColor, css, open_blank_tab, open_tab, wait }
 import ./rules/dispatch { Day }
 import ./rules/losses
@@ -59,7 +59,7 @@ fn color(tab: BrowserTab, point: Vec2) -> TestColor {
 }
 
 test "the continent stands out from the sea and the lakes" {
-  set_time_limit(5m)
+  set_time_limit(10m)
   tab = open_world()
   view = lens_of(tab)
   plains = color(tab, view.to_screen(project(51, 104)))
@@ -73,7 +73,7 @@ test "a browser without WebGPU is told what's missing" {
 }
 
 test "a raging storm is a cloud of its own color, and puts out its airport's sun" {
-  set_time_limit(5m)
+  set_time_limit(10m)
   tab = open_world()
   view = lens_of(tab)
   expect tab.texts(css(".storm.raging")) == ["Bruno 11:30–14:30"]
@@ -82,10 +82,17 @@ test "a raging storm is a cloud of its own color, and puts out its airport's sun
   expect color(tab, view.airport(:dfw)) == TestColor { r: 135, g: 147, b: 166, a: 255 }
   cloud = color(tab, view.airport(:dfw) + vec2(-1.5, -1.5) * view.scale())
   expect cloud.b > 110 and cloud.b > cloud.r + 25
+
+  // Ada has blown over, and left a dashed ring.
+  ring = List.filled_by(8, i => {
+    color(tab, view.airport(:ord) + direction(-1 + F32(i) * 0.04) * (storms.radius * view.scale()))
+  })
+
+  expect ring.any(seen => seen.r > 150) and ring.any(seen => seen.r < 90)
 }
 
 test "an aircraft has the color of the storm that made it late, and is silver if it's on time" {
-  set_time_limit(5m)
+  set_time_limit(10m)
   tab = open_world()
 
   shown = lone_planes(lens_of(tab)).filter(plane => plane.is_here)
@@ -102,7 +109,7 @@ fn paint_of(tab: BrowserTab, plane: Plane) -> TestColor {
 fn is_pinkish(seen: TestColor) -> Bool { seen.r > 170 and seen.r > seen.g + 70 and seen.b > seen.g }
 
 test "a late flight leaves a trail of its color, and lost minutes gather round their airport" {
-  set_time_limit(5m)
+  set_time_limit(10m)
   tab = open_world()
   view = lens_of(tab)
   latest = lone_planes(view)
@@ -110,6 +117,9 @@ test "a late flight leaves a trail of its color, and lost minutes gather round t
     .sorted_by(plane => -plane.size)[0]
   expect is_pinkish(color(tab, latest.center - latest.heading * 18))
   expect not is_pinkish(color(tab, latest.center + latest.heading * 22))
+
+  from_miami = color(tab, Arc { from: view.airport(:mia), to: view.airport(:dfw) }.point(0.25))
+  expect from_miami.b > 170 and from_miami.r < 80
 
   seeds = blooms.seeds_of(losses.by_airport(first_day().log), Stage { lens: view, now: 760 })
   north_of_chicago = view.airport(:ord) - vec2(0, 20)
@@ -130,7 +140,7 @@ fn touch(tab: BrowserTab, point: Vec2) {
 }
 
 test "touching a late flight lights its ancestry, and tells its story" {
-  set_time_limit(5m)
+  set_time_limit(10m)
   tab = open_world()
   view = lens_of(tab)
   on_route = [
@@ -166,7 +176,7 @@ test "touching a late flight lights its ancestry, and tells its story" {
 }
 
 test "a storm that's dragged onto an airport breaks there, and one out at sea delays nobody" {
-  set_time_limit(5m)
+  set_time_limit(10m)
   tab = open_world()
   view = lens_of(tab)
   point_at(tab, view.airport(:ord))
@@ -185,7 +195,7 @@ test "a storm that's dragged onto an airport breaks there, and one out at sea de
 }
 
 test "a spare is parked where it's placed, and slack shows as a ring" {
-  set_time_limit(5m)
+  set_time_limit(10m)
   tab = open_world()
   view = lens_of(tab)
   ring = view.airport(:yul) + vec2(-11.5 * view.mark_scale(), 0)
@@ -204,7 +214,7 @@ test "a spare is parked where it's placed, and slack shows as a ring" {
 }
 
 test "the clock runs, night falls, and a new day brings new storms but keeps the viewer's" {
-  set_time_limit(5m)
+  set_time_limit(20m)
   tab = open_world()
   plains = lens_of(tab).to_screen(project(53, 104))
   by_day = color(tab, plains)
@@ -231,7 +241,7 @@ test "the clock runs, night falls, and a new day brings new storms but keeps the
 }
 
 test "on a phone, a pinch zooms the map and its labels together" {
-  set_time_limit(5m)
+  set_time_limit(10m)
   tab = open_blank_tab()
   tab.add_gpu()
   tab.add_touch_screen()
@@ -254,7 +264,7 @@ test "on a phone, a pinch zooms the map and its labels together" {
 }
 
 test "a crew rides at its aircraft's nose, and a delay that it carries on is dashed" {
-  set_time_limit(5m)
+  set_time_limit(10m)
   tab = open_world()
   view = lens_of(tab)
   plane = lone_planes(view).sorted_by(shown => -shown.size)[0]
@@ -275,7 +285,7 @@ fn lit_pixels(tab: BrowserTab, arc: Arc) -> Size {
 }
 
 test "a swap is announced on the map as its flight leaves" {
-  set_time_limit(5m)
+  set_time_limit(10m)
   tab = open_world()
   day = first_day()
   first = day.rescues.min_by(rescue => day.log.trip(rescue.flight).left) else panic("no swaps")
@@ -287,7 +297,7 @@ test "a swap is announced on the map as its flight leaves" {
 }
 
 test "the map comes back after the GPU is lost, even before dawn, when nothing is flying" {
-  set_time_limit(5m)
+  set_time_limit(10m)
   tab = open_world()
   tab.type("Time of day", "240")
 

@@ -1,6 +1,7 @@
 import ../rules/dispatch { fly_day }
 import ../rules/samples { small_timetable, storm_in_chicago }
 import ../rules/timetable { Timetable }
+import ../rules/weather { Closure, Weather }
 import ./lens { Lens }
 
 test "at every minute of a stormy day, the map has as many aircraft as the airline does" {
@@ -21,4 +22,13 @@ test "a late aircraft waits at its gate, and then crosses from one city to the o
   shown = planes_of(log, Stage { lens: view, now: F32(minute) }).filter(plane => plane.flight == 0)
   expect shown.size == 1 and shown[0].cause == :storm(:ada)
   expect (shown[0].center - view.airport(city)).length() < 20 and shown[0].heading.x < 0
+}
+
+test "an aircraft that meets a storm circles near its edge, and takes on its color" {
+  sky = Weather { closures: [Closure { storm: :cleo, airport: :den, from: 450, until: 630 }] }
+  (log, view) = (fly_day(small_timetable(), sky).log, Lens { size: vec2(900, 600) })
+  before = planes_of(log, Stage { lens: view, now: 490 }).filter(plane => plane.flight == 0)[0]
+  circling = planes_of(log, Stage { lens: view, now: 520 }).filter(plane => plane.flight == 0)[0]
+  expect before.cause is none and circling.cause == :storm(:cleo)
+  expect 0.8 < (circling.center - view.airport(:den)).length() / view.scale() / storms.radius < 1.2
 }
