@@ -116,9 +116,7 @@ fn hold_at_gate(flight: Flight, needs: Needs, weather: Weather, at: Minute) -> L
     return LateMinute { at, reason: :storm_here, cause: :storm(here.storm) }
   }
 
-  // Nobody is held for a storm that hasn't broken yet. They take off, and circle when they meet it.
-  ahead = try weather.obstacle(flight.id, flight.to, at + flight.duration, gate_gap)
-  if at < ahead.from { return none }
+  ahead = try weather.obstacle_ahead(flight.id, flight.to, at, at + flight.duration)
   LateMinute { at, reason: :storm_ahead, cause: :storm(ahead.storm) }
 }
 

@@ -38,6 +38,13 @@ test "a storm ahead holds a flight at the gate, unless it has already left" {
   expect caught.left == 600 and caught.minutes_of(:circling, :storm(:ada)) == 20
 }
 
+test "a storm that's raging ahead holds a flight, even if another is still to break there" {
+  raging = Closure { storm: :bruno, airport: :den, from: 590, until: 770 }
+  coming = Closure { storm: :ada, airport: :den, from: 650, until: 830 }
+  trip = fly(to_denver, Needs {}, Weather { closures: each([coming, raging], [raging, coming]) })
+  expect trip.left == 620 and trip.minutes_of(:storm_ahead, :storm(:bruno)) == 20
+}
+
 test "minutes that have several reasons are counted once, and keep their first causes" {
   aircraft = Inbound {
     flight: 7,

@@ -50,6 +50,20 @@ pub fn Weather.obstacle(
   @closures.first_where(closure => closure.stops(flight, airport, minute, gap))
 }
 
+// The storm that a flight would meet at `arrival`, of those that have broken by `now`. Nobody is
+// held for any other. They take off, and circle when they meet it.
+pub fn Weather.obstacle_ahead(
+  self,
+  flight: FlightId,
+  airport: Airport,
+  now: Minute,
+  arrival: Minute,
+) -> Closure? {
+  @closures.first_where(
+    closure => closure.from <= now and closure.stops(flight, airport, arrival, gate_gap)
+  )
+}
+
 pub fn Weather.is_stormy(self, airport: Airport, minute: Minute) -> Bool {
   @closures.any(closure => closure.covers(airport, minute))
 }
