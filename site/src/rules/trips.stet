@@ -27,6 +27,14 @@ pub type Trip {
   claim @late.size == @landed - (@flight.departs + @flight.duration)
   // No minute is entered twice.
   claim every i in 1..@late.size { @late[i - 1].at < @late[i].at }
+  // First come the minutes at the gate, and then those that it spent circling.
+  claim every i, minute in @late {
+    if @flight.departs + i < @left {
+      minute.at == @flight.departs + i and minute.reason != :circling
+    } else {
+      minute.at == @flight.departs + @flight.duration + i and minute.reason == :circling
+    }
+  }
 
 pub fn Trip.delay(self) -> Size {
   claim result == @landed - @flight.departs - @flight.duration
@@ -76,6 +84,7 @@ pub fn fly(flight: Flight, needs: Needs, weather: Weather) -> Trip {
   claim if needs.crew is some(crew) { result.left >= crew.ready }
   claim every minute in result.late { is_fair(minute, flight, needs, weather) }
   claim every minute in result.late { flight.departs <= minute.at < result.landed }
+  claim result.obeys(needs, weather)
 
   var late = List<LateMinute>(), now = flight.departs
   while hold_at_gate(flight, needs, weather, now) is some(minute) {
@@ -98,6 +107,7 @@ pub fn fly(flight: Flight, needs: Needs, weather: Weather) -> Trip {
 fn hold_at_gate(flight: Flight, needs: Needs, weather: Weather, at: Minute) -> LateMinute? {
   proved require needs.are_due_by(at)
   claim if result is some(minute) { minute.at == at and is_fair(minute, flight, needs, weather) }
+  claim result?.reason == first_reason(flight, needs, weather, at)
 
   if needs.aircraft is some(aircraft) and at < aircraft.ready {
     cause = aircraft.causes[at - aircraft.due()]
@@ -118,6 +128,54 @@ fn hold_at_gate(flight: Flight, needs: Needs, weather: Weather, at: Minute) -> L
 
   ahead = try weather.obstacle_ahead(flight.id, flight.to, at, at + flight.duration)
   LateMinute { at, reason: :storm_ahead, cause: :storm(ahead.storm) }
+}
+
+// A trip leaves at the first minute when nothing holds it, and lands at the first when it may. Each
+// minute that it loses goes to the first reason that applies.
+pub spec fn Trip.obeys(self, needs: Needs, weather: Weather) -> Bool {
+  first_reason(@flight, needs, weather, @left) is none
+    and not must_circle(@flight, weather, @landed)
+    and every minute in @late {
+      is_fair(minute, @flight, needs, weather)
+        and if minute.reason == :circling {
+          must_circle(@flight, weather, minute.at)
+        } else {
+          first_reason(@flight, needs, weather, minute.at) == minute.reason
+        }
+    }
+}
+
+// The order of blame: its aircraft, its crew, its baggage, a storm here, a storm ahead.
+spec fn first_reason(flight: Flight, needs: Needs, weather: Weather, at: Int) -> Reason? {
+  if needs.aircraft is some(aircraft) and at < aircraft.ready { return :aircraft(aircraft.flight) }
+  if needs.crew is some(crew) and at < crew.ready { return :crew(crew.flight) }
+  if weather.jams.get(flight.id) is some(jam) and at < flight.departs + jam { return :baggage }
+  if weather.is_shut(flight.id, flight.from, at, 180, at) { return :storm_here }
+  if weather.is_shut(flight.id, flight.to, at + flight.duration, 180, at) { return :storm_ahead }
+  none
+}
+
+spec fn must_circle(flight: Flight, weather: Weather, at: Int) -> Bool {
+  weather.is_shut(flight.id, flight.to, at, 45, at)
+}
+
+// Those rules leave no choice of when to leave or to land.
+pub proof fn times_are_settled(a: Trip, b: Trip, needs: Needs, weather: Weather) {
+  require a.flight == b.flight and a.obeys(needs, weather) and b.obeys(needs, weather)
+  claim a.left == b.left and a.landed == b.landed
+
+  is_no_later(a, b, needs, weather)
+  is_no_later(b, a, needs, weather)
+}
+
+// If `a` were later, it would have lost the very minute at which `b` went.
+proof fn is_no_later(a: Trip, b: Trip, needs: Needs, weather: Weather) {
+  require a.flight == b.flight and a.obeys(needs, weather) and b.obeys(needs, weather)
+  claim a.left <= b.left
+  claim if a.left == b.left { a.landed <= b.landed }
+
+  prove if b.left < a.left { a.late[b.left - b.flight.departs].at == b.left }
+  prove if b.left == a.left and b.landed < a.landed { a.late[b.late.size].at == b.landed }
 }
 
 // Nothing is blamed unless it was really in the way, and a delay that's passed on keeps a cause

@@ -60,3 +60,24 @@ test "minutes that have several reasons are counted once, and keep their first c
   expect trip.minutes_of(:crew(8), :storm(:cleo)) == 15
   expect trip.minutes_of(:baggage, :baggage) == 3
 }
+
+test "blame goes to the aircraft, the crew, the baggage, a storm here and a storm ahead, in turn" {
+  needs = Needs {
+    aircraft: Inbound { flight: 7, ready: 601, causes: [:storm(:cleo)] },
+    crew: Inbound { flight: 8, ready: 602, causes: [:baggage, :storm(:cleo)] },
+  }
+
+  closures: List<Closure> = [
+    Closure { storm: :ada, airport: :den, from: 590, until: 705 },
+    Closure { storm: :bruno, airport: :ord, from: 590, until: 604 },
+  ]
+
+  trip = fly(to_denver, needs, Weather { closures, jams: Map.of([0], id => (id, 3)) })
+  expect trip.late == [
+    LateMinute { at: 600, reason: :aircraft(7), cause: :storm(:cleo) },
+    LateMinute { at: 601, reason: :crew(8), cause: :storm(:cleo) },
+    LateMinute { at: 602, reason: :baggage, cause: :baggage },
+    LateMinute { at: 603, reason: :storm_here, cause: :storm(:bruno) },
+    LateMinute { at: 604, reason: :storm_ahead, cause: :storm(:ada) },
+  ]
+}

@@ -46,6 +46,7 @@ pub fn Weather.obstacle(
   gap: Gap,
 ) -> Closure? {
   claim if result is some(closure) { @closures.has(closure) and closure.covers(airport, minute) }
+  claim (result is not none) == @is_shut(flight, airport, minute, gap, minute)
 
   @closures.first_where(closure => closure.stops(flight, airport, minute, gap))
 }
@@ -59,6 +60,12 @@ pub fn Weather.obstacle_ahead(
   now: Minute,
   arrival: Minute,
 ) -> Closure? {
+  claim if result is some(closure) {
+    @closures.has(closure) and closure.covers(airport, arrival) and closure.from <= now
+  }
+
+  claim (result is not none) == @is_shut(flight, airport, arrival, gate_gap, now)
+
   @closures.first_where(
     closure => closure.from <= now and closure.stops(flight, airport, arrival, gate_gap)
   )
@@ -66,4 +73,45 @@ pub fn Weather.obstacle_ahead(
 
 pub fn Weather.is_stormy(self, airport: Airport, minute: Minute) -> Bool {
   @closures.any(closure => closure.covers(airport, minute))
+}
+
+// Whether a runway is shut to a flight at `minute`, by some storm that has broken by `now`.
+pub spec fn Weather.is_shut(
+  self,
+  flight: FlightId,
+  airport: Airport,
+  minute: Int,
+  gap: Gap,
+  now: Int,
+) -> Bool {
+  any closure in @closures {
+    closure.airport == airport
+      and closure.from <= now
+      and closure.from <= minute < closure.until
+      and not is_chance(flight, minute, if closure.until - minute <= 30 { 30 } else { gap })
+  }
+}
+
+spec fn is_chance(flight: FlightId, minute: Int, gap: Gap) -> Bool {
+  (minute + flight * 67) % gap == 0
+}
+
+// A storm never gives a flight two chances to take off in half an hour, or to land in a quarter.
+pub proof fn chances_are_rare(
+  sky: Weather,
+  storm: Closure,
+  flight: FlightId,
+  a: Minute,
+  b: Minute,
+) {
+  require sky.closures.has(storm) and storm.from <= a < b < storm.until
+  claim if b - a < 30 {
+    sky.is_shut(flight, storm.airport, a, gate_gap, a)
+      or sky.is_shut(flight, storm.airport, b, gate_gap, b)
+  }
+
+  claim if b - a < 15 {
+    sky.is_shut(flight, storm.airport, a, circling_gap, a)
+      or sky.is_shut(flight, storm.airport, b, circling_gap, b)
+  }
 }
