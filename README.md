@@ -14,6 +14,7 @@ An invented airline flies 349 flights a day across North America. Each needs an 
 - Any change flies the whole day again, the past included, so that you can ask "what if?". A storm that's moved breaks at once, unless it's already raging with an hour to run.
 - A crew is rested after 30 minutes on the ground, and an aircraft is turned in 35. The published timetable gives a crew at most four flights and 11 hours, but neither delays nor slack send a crew home, and no flight is canceled.
 - When a flight has several reasons to wait, the minute goes to the first of these: its aircraft, its crew, its baggage, a storm here, a storm ahead.
+- A flight that's given a swapped or spare aircraft may still have to wait for it. Those minutes keep the causes of the late aircraft that it gave up, and lead back to that aircraft's last flight. The flight that lent its aircraft waits for the late one, and takes on its causes too.
 - Dispatchers know the forecast, and swap for a saving of ten minutes or more. They weigh only the two flights, so a swap can still hurt a later one. So can a spare, and slack can push a flight into a storm.
 
 ## The rules

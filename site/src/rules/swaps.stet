@@ -14,11 +14,33 @@ pub fn Departure.as_planned(self, weather: Weather) -> Trip { fly(@flight, @need
 // How it would go with an aircraft that's ready before its own, or none if `other` isn't. It's only
 // waiting because its own aircraft is late, so what's left of the wait keeps those causes.
 pub fn Departure.with_earlier(self, other: Inbound?, weather: Weather) -> Trip? {
+  claim (result is not none)
+    == (@needs.aircraft is some(own) and ready_with(own, other) < own.ready)
+  claim if result is some(trip) {
+    trip.flight == @flight and is_rescued(trip, @needs, other, weather)
+  }
+
   own = try @needs.aircraft
   ready = max(own.due(), other?.ready else own.due())
   if ready >= own.ready { return none }
   aircraft = Inbound { flight: own.flight, ready, causes: own.causes[..ready - own.due()] }
   fly(@flight, Needs { aircraft, crew: @needs.crew }, weather)
+}
+
+// The trip goes as if its own aircraft's delay had ended when the stand-in was ready.
+pub spec fn is_rescued(trip: Trip, needs: Needs, stand_in: Inbound?, weather: Weather) -> Bool {
+  needs.aircraft is some(own) and any rest: Inbound {
+    rest.flight == own.flight
+      and rest.ready == ready_with(own, stand_in)
+      and rest.ready < own.ready
+      and rest.causes == own.causes[..own.causes.size - (own.ready - rest.ready)]
+      and trip.obeys(Needs { aircraft: rest, crew: needs.crew }, weather)
+  }
+}
+
+spec fn ready_with(own: Inbound, stand_in: Inbound?) -> Int {
+  due = own.ready - own.causes.size
+  if stand_in is some(other) { max(due, other.ready) } else { due }
 }
 
 // Two flights, as they go once they've traded aircraft.

@@ -30,3 +30,17 @@ test "flights at different airports can't swap" {
   elsewhere = Departure { ..other, flight: Flight { ..other.flight, from: :atl } }
   expect consider(departure(0, 600, 720), elsewhere, Weather {}) is none
 }
+
+test "what's left of a wait keeps the first causes of the aircraft that was given up" {
+  causes = List.filled(70, Cause.storm(:ada)) + List.filled(110, Cause.baggage)
+  stuck = Departure {
+    ..departure(0, 600, 720),
+    needs: Needs { aircraft: Inbound { flight: 10, ready: 720, causes } },
+  }
+
+  stand_in = Inbound { flight: 11, ready: 615, causes: List.filled(50, Cause.storm(:cleo)) }
+  trip = stuck.with_earlier(stand_in, Weather {}) else panic("it's ready sooner")
+  expect trip.late.all(minute => minute.reason == :aircraft(10))
+  expect trip.late.map(minute => minute.cause)
+    == List.filled(10, Cause.storm(:ada)) + List.filled(5, Cause.baggage)
+}

@@ -65,7 +65,22 @@ pub fn Inbound.due(self) -> Minute { @ready - @causes.size }
 
 // `pause` is how long the aircraft or crew needs after it lands.
 pub fn Trip.inbound(self, pause: Size) -> Inbound {
+  claim result.comes_off(self, pause)
+
   Inbound { flight: @flight.id, ready: @landed + pause, causes: @late.map(minute => minute.cause) }
+}
+
+// It's behind by just the trip's late minutes, each with the cause that it had there.
+pub spec fn Inbound.comes_off(self, trip: Trip, pause: Size) -> Bool {
+  @ready == trip.landed + pause and @carries_part_of(trip, pause)
+}
+
+// The same, or it's behind by just the first of those minutes.
+pub spec fn Inbound.carries_part_of(self, trip: Trip, pause: Size) -> Bool {
+  @flight == trip.flight.id
+    and @ready - @causes.size == trip.flight.departs + trip.flight.duration + pause
+    and @causes.size <= trip.late.size
+    and every i, cause in @causes { cause == trip.late[i].cause }
 }
 
 // Each is none if it starts its day with this flight.
@@ -178,8 +193,7 @@ proof fn is_no_later(a: Trip, b: Trip, needs: Needs, weather: Weather) {
   prove if b.left == a.left and b.landed < a.landed { a.late[b.late.size].at == b.landed }
 }
 
-// Nothing is blamed unless it was really in the way, and a delay that's passed on keeps a cause
-// that the inbound flight had.
+// Nothing is blamed unless it was really in the way, and a minute that's passed on keeps its cause.
 spec fn is_fair(minute: LateMinute, flight: Flight, needs: Needs, weather: Weather) -> Bool {
   match minute.reason {
     :aircraft(id) => is_passed_on(minute, id, needs.aircraft)
@@ -192,11 +206,12 @@ spec fn is_fair(minute: LateMinute, flight: Flight, needs: Needs, weather: Weath
   }
 }
 
+// The nth minute that an aircraft or a crew is overdue has the nth of the causes that it came with.
 spec fn is_passed_on(minute: LateMinute, id: FlightId, awaited: Inbound?) -> Bool {
   awaited is some(inbound)
     and inbound.flight == id
-    and minute.at < inbound.ready
-    and inbound.causes.has(minute.cause)
+    and 0 < inbound.ready - minute.at <= inbound.causes.size
+    and minute.cause == inbound.causes[inbound.causes.size - (inbound.ready - minute.at)]
 }
 
 spec fn is_overhead(cause: Cause, airport: Airport, at: Int, weather: Weather) -> Bool {
