@@ -31,6 +31,17 @@ test "a spare stands in for a late aircraft at its own airport, but not for a la
   expect day.delays() == expected
 }
 
+test "a swap or a spare is used to save ten minutes, but not nine, and a spare wins a tie" {
+  (spares, lender): (List<Airport>, FlightId?) = each(([], some(2)), ([:den], none))
+  timetable = Timetable { ..small_timetable(), flights: small_timetable().flights[..3] }
+
+  // Flight 1 has five minutes to spare.
+  nine = fly_day(timetable, Weather { jams: Map.of([0], id => (id, 14)) }, spares: spares)
+  expect nine.delays() == [14, 9, 0] and nine.rescues.is_empty()
+  ten = fly_day(timetable, Weather { jams: Map.of([0], id => (id, 15)) }, spares: spares)
+  expect ten.delays() == [15, 0, 0] and ten.rescues == [Rescue { flight: 1, lender, saved: 10 }]
+}
+
 test "slack soaks up a delay" {
   padded = small_timetable().with_slack(Map.of([Airport.den], airport => (airport, 45)))
   expect fly_day(padded, storm_in_chicago(), may_swap: false).delays() == [80, 35, 35, 0, 35]

@@ -45,7 +45,7 @@ spec fn ready_with(own: Inbound, stand_in: Inbound?) -> Int {
 
 // Two flights, as they go once they've traded aircraft.
 pub type Swap { pub readonly first: Trip, pub readonly second: Trip, pub readonly saved: Int }
-  claim @saved > 0
+  claim @saved >= 10
 
 // Gives `first` the aircraft of `second`, which leaves no earlier, if that's worth doing.
 pub fn consider(first: Departure, second: Departure, weather: Weather) -> Swap? {
@@ -66,6 +66,23 @@ pub fn consider(first: Departure, second: Departure, weather: Weather) -> Swap? 
   claim if result is some(swap) and first.needs.aircraft is some(late) {
     swap.second.left >= late.ready
   }
+
+  // The lender waits for the late aircraft, and takes on its causes.
+  claim if result is some(swap) {
+    is_rescued(swap.first, first.needs, second.needs.aircraft, weather)
+      and swap.second.obeys(Needs { ..second.needs, aircraft: first.needs.aircraft }, weather)
+  }
+
+  // It's refused only if it can't be done, or would save less than ten minutes.
+  claim (result is not none)
+    == (first.flight.from == second.flight.from
+      and first.flight.departs <= second.flight.departs
+      and first.with_earlier(second.needs.aircraft, weather) is some(helped)
+      and helped.delay()
+          + fly(second.flight, Needs { ..second.needs, aircraft: first.needs.aircraft }, weather)
+            .delay()
+          + 10
+        <= first.as_planned(weather).delay() + second.as_planned(weather).delay())
 
   if second.flight.from != first.flight.from or second.flight.departs < first.flight.departs {
     return none

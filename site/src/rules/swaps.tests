@@ -19,6 +19,11 @@ test "a swap that only moves the delay from one flight to the other is refused" 
   expect consider(departure(0, 600, 720), departure(1, 630, 630), Weather {}) is none
 }
 
+test "a swap is made for ten minutes, but not for nine" {
+  expect consider(departure(0, 600, 720), departure(1, 639, 630), Weather {}) is none
+  expect consider(departure(0, 600, 720), departure(1, 640, 630), Weather {})?.saved == 10
+}
+
 test "another aircraft is no help to a flight whose crew is just as late" {
   late = departure(0, 600, 720)
   no_crew = Departure { ..late, needs: Needs { ..late.needs, crew: late.needs.aircraft } }
