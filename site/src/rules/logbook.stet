@@ -22,17 +22,37 @@ pub type Logbook {
     entry.trip.flight.crew < @crews.size
       and @crews[entry.trip.flight.crew].legs.has(entry.trip.leg())
   }
+  // An itinerary has those flights and no other leg, so nothing gets anywhere for free.
+  claim every number, route in @aircraft {
+    route.legs
+      == @entries.values().filter(entry => entry.aircraft == number).map(entry => entry.trip.leg())
+  }
+  claim every number, route in @crews {
+    route.legs == @entries.values()
+      .filter(entry => entry.trip.flight.crew == number)
+      .map(entry => entry.trip.leg())
+  }
+  claim every id, entry in @entries { entry.trip.flight.id == id }
   claim every route in @aircraft { route.pause == turn_minutes }
   claim every route in @crews { route.pause == rest_minutes }
 
 // The lists say where each aircraft and each crew starts the day.
 pub fn Logbook.new(aircraft: [Airport], crews: [Airport]) -> Logbook {
+  claim result.starts_at(aircraft, crews) and result.entries.is_empty()
+
   Logbook {
     aircraft: aircraft.map(home => Itinerary(home, turn_minutes)),
     crews: crews.map(home => Itinerary(home, rest_minutes)),
     entries: Map(),
   }
 }
+
+// It has just these aircraft and crews, and each began the day where its list says.
+pub spec fn Logbook.starts_at(self, aircraft: [Airport], crews: [Airport]) -> Bool {
+  homes(@aircraft) == aircraft and homes(@crews) == crews
+}
+
+spec fn homes(routes: [Itinerary]) -> [Airport] { routes.map(route => route.home) }
 
 pub fn Logbook.record(edit self, trip: Trip, aircraft: Size) {
   spec has_aircraft =
@@ -47,6 +67,11 @@ pub fn Logbook.record(edit self, trip: Trip, aircraft: Size) {
   }
 
   claim every id, entry in old @entries { @entries.get(id) == entry }
+  claim if succeeds {
+    @entries.values() == (old @entries).values() + [Entry { trip, aircraft }]
+  }
+
+  claim @starts_at(homes(old @aircraft), homes(old @crews))
 
   (leg, crew) = (trip.leg(), trip.flight.crew)
   if @entries.has(leg.flight) { fail Refusal.already_flown }
@@ -58,6 +83,8 @@ pub fn Logbook.record(edit self, trip: Trip, aircraft: Size) {
 }
 
 pub fn Logbook.trip(self, flight: FlightId) -> read Trip {
+  claim @entries.get(flight)?.trip == result
+
   entry = @entries.get(flight) else panic("the flight hasn't been flown")
   entry.trip
 }
