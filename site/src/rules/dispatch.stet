@@ -23,7 +23,15 @@ pub fn fly_day(
   spares: [Airport] = [],
   may_swap: Bool = true,
 ) -> Day {
+  claim result.log.starts_at(timetable.lines + spares, timetable.crews)
+
+  // Every flight of the timetable is flown, and no other.
+  claim every flight in timetable.flights { result.log.entries.has(flight.id) }
+  claim every _, entry in result.log.entries { timetable.flights.has(entry.trip.flight) }
+
   var desk = Desk {
+    timetable: proof_only(timetable),
+    spares: proof_only(spares),
     log: Logbook(timetable.lines + spares, timetable.crews),
     waiting: timetable.flights.sorted_by(flight => flight.departs),
     aircraft_of_line: List.filled_by(timetable.lines.size, line => line),
@@ -39,12 +47,18 @@ pub fn fly_day(
 
 // `waiting` has the flights that are still to be flown, in the order that they're due to leave.
 type Desk {
+  timetable: ProofOnly<Timetable>,
+  spares: ProofOnly<List<Airport>>,
   log: Logbook,
   waiting: List<Flight>,
   aircraft_of_line: List<Size>,
   idle: List<Size>,
   rescues: List<Rescue> = [],
 }
+  claim @log.starts_at(@timetable.lines + @spares, @timetable.crews)
+  claim every flight in @timetable.flights { @log.entries.has(flight.id) or @waiting.has(flight) }
+  claim every flight in @waiting { @timetable.flights.has(flight) }
+  claim every _, entry in @log.entries { @timetable.flights.has(entry.trip.flight) }
 
 // `slot` is the spare's place in the list of idle aircraft.
 data Standby { slot: Size, trip: Trip, saved: Int }
@@ -75,6 +89,8 @@ fn Desk.inbound(self, route: Itinerary) -> Inbound? {
 }
 
 fn Desk.find_spare(self, stuck: Departure, planned: Trip, weather: Weather) -> Standby? {
+  claim if result is some(spare) { spare.trip.flight == stuck.flight }
+
   var found = List<Standby>()
   for slot, aircraft in @idle {
     route = @log.aircraft[aircraft]
@@ -90,6 +106,10 @@ fn Desk.find_spare(self, stuck: Departure, planned: Trip, weather: Weather) -> S
 // A flight can only lend its aircraft once all that it depends on has been flown. That way the
 // saving is what really happens, and not an estimate.
 fn Desk.find_swap(self, stuck: Departure, weather: Weather) -> Swap? {
+  claim if result is some(trade) {
+    trade.first.flight == stuck.flight and @waiting.has(trade.second.flight)
+  }
+
   var found = List<Swap>(), busy_lines = Set<Size>(), busy_crews = Set<Size>()
   for other in @waiting {
     is_next = not busy_lines.has(other.line) and not busy_crews.has(other.crew)
@@ -104,6 +124,8 @@ fn Desk.find_swap(self, stuck: Departure, weather: Weather) -> Swap? {
 
 // The late aircraft becomes the spare, once it gets in.
 fn Desk.send_on_spare(edit self, spare: Standby) {
+  proved require @timetable.flights.has(spare.trip.flight)
+
   swap(edit @idle[spare.slot], edit @aircraft_of_line[spare.trip.flight.line])
   @rescues.push(Rescue { flight: spare.trip.flight.id, lender: none, saved: spare.saved })
   @send(spare.trip)
@@ -111,6 +133,9 @@ fn Desk.send_on_spare(edit self, spare: Standby) {
 
 // Each aircraft flies the rest of the other's line.
 fn Desk.send_swapped(edit self, trade: Swap) {
+  proved require @timetable.flights.has(trade.first.flight)
+  proved require @timetable.flights.has(trade.second.flight)
+
   (first, second) = (trade.first.flight, trade.second.flight)
   @aircraft_of_line.swap(first.line, second.line)
   @rescues.push(Rescue { flight: first.id, lender: second.id, saved: trade.saved })
@@ -119,6 +144,8 @@ fn Desk.send_swapped(edit self, trade: Swap) {
 }
 
 fn Desk.send(edit self, trip: Trip) {
+  proved require @timetable.flights.has(trip.flight)
+
   @log.record(trip, @aircraft_of_line[trip.flight.line])
   @waiting.retain(flight => flight.id != trip.flight.id)
 }
