@@ -1,9 +1,10 @@
 // Flies a whole day. It's quick enough to do again whenever someone moves a storm, so the page
 // never has to patch up a day that's half flown.
 import ./airports { Airport }
+import ./audit
 import ./flights { Flight }
 import ./itinerary { FlightId, Itinerary }
-import ./logbook { Logbook }
+import ./logbook { Entry, Logbook }
 import ./swaps { Departure, Swap, least_saving }
 import ./timetable { Timetable }
 import ./trips { Inbound, Needs, Trip }
@@ -29,8 +30,18 @@ pub fn fly_day(
   claim every flight in timetable.flights { result.log.entries.has(flight.id) }
   claim every _, entry in result.log.entries { timetable.flights.has(entry.trip.flight) }
 
+  // Each flight obeys the weather, and waits for the aircraft and crew that it really has. Each
+  // swap and spare is reported, and saves what it says, which is ten minutes or more.
+  claim audit.accounts_for(
+    result.rescues,
+    result.log.entries.values(),
+    timetable.lines.size,
+    weather,
+  )
+
   var desk = Desk {
     timetable: proof_only(timetable),
+    weather: proof_only(weather),
     spares: proof_only(spares),
     log: Logbook(timetable.lines + spares, timetable.crews),
     waiting: timetable.flights.sorted_by(flight => flight.departs),
@@ -39,6 +50,8 @@ pub fn fly_day(
   }
 
   while not desk.waiting.is_empty() {
+    invariant desk.is_in_order()
+
     desk.dispatch_next(weather, may_swap) catch _ { panic("the timetable strands a flight") }
   }
 
@@ -48,6 +61,7 @@ pub fn fly_day(
 // `waiting` has the flights that are still to be flown, in the order that they're due to leave.
 type Desk {
   timetable: ProofOnly<Timetable>,
+  weather: ProofOnly<Weather>,
   spares: ProofOnly<List<Airport>>,
   log: Logbook,
   waiting: List<Flight>,
@@ -60,10 +74,48 @@ type Desk {
   claim every flight in @waiting { @timetable.flights.has(flight) }
   claim every _, entry in @log.entries { @timetable.flights.has(entry.trip.flight) }
 
+spec fn Desk.flown(self) -> [Entry] { @log.entries.values() }
+
+// This holds between steps, but not halfway through a swap.
+spec fn Desk.is_in_order(self) -> Bool {
+  audit.accounts_for(@rescues, @flown(), @timetable.lines.size, @weather)
+    and @knows_lines()
+    and are_distinct(@aircraft_of_line + @idle)
+}
+
+spec fn Desk.knows_lines(self) -> Bool {
+  @aircraft_of_line.size == @timetable.lines.size
+    and every line, aircraft in @aircraft_of_line { aircraft == audit.own_aircraft(line, @flown()) }
+}
+
+spec fn are_distinct(fleet: [Size]) -> Bool {
+  every later in 0..fleet.size {
+    every earlier in 0..later { fleet[earlier] != fleet[later] }
+  }
+}
+
+spec fn Desk.may_use(self, spare: Standby) -> Bool {
+  spare.slot < @idle.size
+    and audit.is_worth_a_spare(
+      Entry { trip: spare.trip, aircraft: @idle[spare.slot] },
+      spare.saved,
+      @flown(),
+      @weather,
+    )
+}
+
+spec fn Desk.may_make(self, trade: Swap) -> Bool {
+  @waiting.has(trade.second.flight)
+    and audit.is_worth_swapping(trade.first, trade.second, trade.saved, @flown(), @weather)
+}
+
 // `slot` is the spare's place in the list of idle aircraft.
 data Standby { slot: Size, trip: Trip, saved: Int }
 
 fn Desk.dispatch_next(edit self, weather: Weather, may_swap: Bool) {
+  proved require @is_in_order() and identical(weather, @weather)
+  claim if succeeds { @is_in_order() }
+
   next = @departure(@waiting[0])
   planned = next.as_planned(weather)
   is_stuck = planned.late.any(minute => minute.reason is :aircraft(_))
@@ -79,20 +131,35 @@ fn Desk.dispatch_next(edit self, weather: Weather, may_swap: Bool) {
 }
 
 fn Desk.departure(self, flight: Flight) -> Departure {
+  proved require @knows_lines()
+  claim result.flight == flight and audit.is_real(result, @flown())
+
   aircraft = @inbound(@log.aircraft[@aircraft_of_line[flight.line]])
   Departure { flight, needs: Needs { aircraft, crew: @inbound(@log.crews[flight.crew]) } }
 }
 
 fn Desk.inbound(self, route: Itinerary) -> Inbound? {
+  claim every number, other in @log.aircraft {
+    if identical(other, route) { audit.is_aircraft(result, number, @flown()) }
+  }
+
+  claim every number, other in @log.crews {
+    if identical(other, route) { audit.is_crew(result, number, @flown()) }
+  }
+
   last = try route.legs.last()
   @log.trip(last.flight).inbound(route.pause)
 }
 
 fn Desk.find_spare(self, stuck: Departure, planned: Trip, weather: Weather) -> Standby? {
-  claim if result is some(spare) { spare.trip.flight == stuck.flight }
+  proved require identical(weather, @weather) and audit.is_real(stuck, @flown())
+  proved require stuck.would_be(planned, weather)
+  claim if result is some(spare) { spare.trip.flight == stuck.flight and @may_use(spare) }
 
   var found = List<Standby>()
   for slot, aircraft in @idle {
+    invariant every spare in found { spare.trip.flight == stuck.flight and @may_use(spare) }
+
     route = @log.aircraft[aircraft]
     if route.airport() != stuck.flight.from { continue }
     trip = stuck.with_earlier(@inbound(route), weather) else continue
@@ -106,12 +173,14 @@ fn Desk.find_spare(self, stuck: Departure, planned: Trip, weather: Weather) -> S
 // A flight can only lend its aircraft once all that it depends on has been flown. That way the
 // saving is what really happens, and not an estimate.
 fn Desk.find_swap(self, stuck: Departure, weather: Weather) -> Swap? {
-  claim if result is some(trade) {
-    trade.first.flight == stuck.flight and @waiting.has(trade.second.flight)
-  }
+  proved require identical(weather, @weather) and audit.is_real(stuck, @flown())
+  proved require @knows_lines()
+  claim if result is some(trade) { trade.first.flight == stuck.flight and @may_make(trade) }
 
   var found = List<Swap>(), busy_lines = Set<Size>(), busy_crews = Set<Size>()
   for other in @waiting {
+    invariant every trade in found { trade.first.flight == stuck.flight and @may_make(trade) }
+
     is_next = not busy_lines.has(other.line) and not busy_crews.has(other.crew)
     busy_lines.add(other.line)
     busy_crews.add(other.crew)
@@ -125,6 +194,8 @@ fn Desk.find_swap(self, stuck: Departure, weather: Weather) -> Swap? {
 // The late aircraft becomes the spare, once it gets in.
 fn Desk.send_on_spare(edit self, spare: Standby) {
   proved require @timetable.flights.has(spare.trip.flight)
+  proved require @is_in_order() and @may_use(spare)
+  claim if succeeds { @is_in_order() }
 
   swap(edit @idle[spare.slot], edit @aircraft_of_line[spare.trip.flight.line])
   @rescues.push(Rescue { flight: spare.trip.flight.id, lender: none, saved: spare.saved })
@@ -134,7 +205,8 @@ fn Desk.send_on_spare(edit self, spare: Standby) {
 // Each aircraft flies the rest of the other's line.
 fn Desk.send_swapped(edit self, trade: Swap) {
   proved require @timetable.flights.has(trade.first.flight)
-  proved require @timetable.flights.has(trade.second.flight)
+  proved require @is_in_order() and @may_make(trade)
+  claim if succeeds { @is_in_order() }
 
   (first, second) = (trade.first.flight, trade.second.flight)
   @aircraft_of_line.swap(first.line, second.line)
@@ -145,6 +217,14 @@ fn Desk.send_swapped(edit self, trade: Swap) {
 
 fn Desk.send(edit self, trip: Trip) {
   proved require @timetable.flights.has(trip.flight)
+  claim @aircraft_of_line == old @aircraft_of_line
+    and @idle == old @idle
+    and @rescues == old @rescues
+  claim if succeeds {
+    trip.flight.line < @aircraft_of_line.size
+      and @flown()
+        == (old self).flown() + [Entry { trip, aircraft: @aircraft_of_line[trip.flight.line] }]
+  }
 
   @log.record(trip, @aircraft_of_line[trip.flight.line])
   @waiting.retain(flight => flight.id != trip.flight.id)

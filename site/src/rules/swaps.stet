@@ -27,22 +27,6 @@ pub fn Departure.with_earlier(self, other: Inbound?, weather: Weather) -> Trip? 
   fly(@flight, Needs { aircraft, crew: @needs.crew }, weather)
 }
 
-// The trip goes as if its own aircraft's delay had ended when the stand-in was ready.
-pub spec fn is_rescued(trip: Trip, needs: Needs, stand_in: Inbound?, weather: Weather) -> Bool {
-  needs.aircraft is some(own) and any rest: Inbound {
-    rest.flight == own.flight
-      and rest.ready == ready_with(own, stand_in)
-      and rest.ready < own.ready
-      and rest.causes == own.causes[..own.causes.size - (own.ready - rest.ready)]
-      and trip.obeys(Needs { aircraft: rest, crew: needs.crew }, weather)
-  }
-}
-
-spec fn ready_with(own: Inbound, stand_in: Inbound?) -> Int {
-  due = own.ready - own.causes.size
-  if stand_in is some(other) { max(due, other.ready) } else { due }
-}
-
 // Two flights, as they go once they've traded aircraft.
 pub type Swap { pub readonly first: Trip, pub readonly second: Trip, pub readonly saved: Int }
   claim @saved >= 10
@@ -67,10 +51,8 @@ pub fn consider(first: Departure, second: Departure, weather: Weather) -> Swap? 
     swap.second.left >= late.ready
   }
 
-  // The lender waits for the late aircraft, and takes on its causes.
   claim if result is some(swap) {
-    is_rescued(swap.first, first.needs, second.needs.aircraft, weather)
-      and swap.second.obeys(Needs { ..second.needs, aircraft: first.needs.aircraft }, weather)
+    is_good_swap(swap.first, swap.second, swap.saved, first, second, weather)
   }
 
   // It's refused only if it can't be done, or would save less than ten minutes.
@@ -94,4 +76,63 @@ pub fn consider(first: Departure, second: Departure, weather: Weather) -> Swap? 
   saved = planned - rescued.delay() - lender.delay()
   if saved < least_saving { return none }
   Swap { first: rescued, second: lender, saved }
+}
+
+// The lender waits for the late aircraft and takes on its causes, and the two flights lose `saved`
+// minutes fewer than they would have on their own aircraft.
+pub spec fn is_good_swap(
+  first: Trip,
+  second: Trip,
+  saved: Int,
+  stuck: Departure,
+  lender: Departure,
+  weather: Weather,
+) -> Bool {
+  saved >= 10
+    and first.flight == stuck.flight
+    and second.flight == lender.flight
+    and is_rescued(first, stuck.needs, lender.needs.aircraft, weather)
+    and second.obeys(Needs { ..lender.needs, aircraft: stuck.needs.aircraft }, weather)
+    and any a: Trip {
+      stuck.would_be(a, weather) and any b: Trip {
+        lender.would_be(b, weather)
+          and a.late.size + b.late.size == first.late.size + second.late.size + saved
+      }
+    }
+}
+
+pub spec fn is_good_spare(
+  trip: Trip,
+  saved: Int,
+  stuck: Departure,
+  spare: Inbound?,
+  weather: Weather,
+) -> Bool {
+  saved >= 10
+    and trip.flight == stuck.flight
+    and is_rescued(trip, stuck.needs, spare, weather)
+    and any planned: Trip {
+      stuck.would_be(planned, weather) and planned.late.size == trip.late.size + saved
+    }
+}
+
+// This is how it would go on its own aircraft.
+pub spec fn Departure.would_be(self, trip: Trip, weather: Weather) -> Bool {
+  trip.flight == @flight and trip.obeys(@needs, weather)
+}
+
+// The trip goes as if its own aircraft's delay had ended when the stand-in was ready.
+pub spec fn is_rescued(trip: Trip, needs: Needs, stand_in: Inbound?, weather: Weather) -> Bool {
+  needs.aircraft is some(own) and any rest: Inbound {
+    rest.flight == own.flight
+      and rest.ready == ready_with(own, stand_in)
+      and rest.ready < own.ready
+      and rest.causes == own.causes[..own.causes.size - (own.ready - rest.ready)]
+      and trip.obeys(Needs { aircraft: rest, crew: needs.crew }, weather)
+  }
+}
+
+spec fn ready_with(own: Inbound, stand_in: Inbound?) -> Int {
+  due = own.ready - own.causes.size
+  if stand_in is some(other) { max(due, other.ready) } else { due }
 }

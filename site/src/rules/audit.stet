@@ -1,0 +1,115 @@
+// What a day's logbook and its list of rescues have to show, however the dispatchers went about it.
+// None of this runs. `fly_day` is proved to meet it. Throughout, `earlier` is the entries that were
+// in the logbook before the flight in question.
+import ./dispatch { Rescue }
+import ./logbook { Entry }
+import ./swaps { Departure }
+import ./trips { Inbound, Trip }
+import ./weather { Weather }
+
+// The day is a series of steps. Each is a flight as planned, a flight on a spare, or two flights
+// that swap, and `rescues` reports just the steps of the last two kinds.
+pub spec fn accounts_for(rescues: [Rescue], flown: [Entry], lines: Size, weather: Weather) -> Bool {
+  if flown.is_empty() { return rescues.is_empty() }
+  (last, reported) = (flown.size - 1, rescues.size - 1)
+  if is_as_planned(flown[last], flown[..last], weather)
+      and accounts_for(rescues, flown[..last], lines, weather) {
+    return true
+  }
+
+  rescue = rescues.last() else return false
+  if rescue.lender is none {
+    is_spare(rescue, flown[last], flown[..last], lines, weather)
+      and accounts_for(rescues[..reported], flown[..last], lines, weather)
+  } else {
+    last > 0
+      and is_swap(rescue, flown[last - 1], flown[last], flown[..last - 1], weather)
+      and accounts_for(rescues[..reported], flown[..last - 1], lines, weather)
+  }
+}
+
+pub spec fn is_as_planned(entry: Entry, earlier: [Entry], weather: Weather) -> Bool {
+  entry.aircraft == own_aircraft(entry.trip.flight.line, earlier) and any plan: Departure {
+    plan.flight == entry.trip.flight
+      and is_real(plan, earlier)
+      and entry.trip.obeys(plan.needs, weather)
+  }
+}
+
+// A spare is an aircraft that no line has.
+spec fn is_spare(
+  rescue: Rescue,
+  entry: Entry,
+  earlier: [Entry],
+  lines: Size,
+  weather: Weather,
+) -> Bool {
+  rescue.flight == entry.trip.flight.id
+    and (every line in 0..lines { own_aircraft(line, earlier) != entry.aircraft })
+    and is_worth_a_spare(entry, rescue.saved, earlier, weather)
+}
+
+pub spec fn is_worth_a_spare(entry: Entry, saved: Int, earlier: [Entry], weather: Weather) -> Bool {
+  opaque
+
+  any plan: Departure {
+    is_real(plan, earlier) and any spare: Inbound? {
+      is_aircraft(spare, entry.aircraft, earlier)
+        and swaps.is_good_spare(entry.trip, saved, plan, spare, weather)
+    }
+  }
+}
+
+spec fn is_swap(
+  rescue: Rescue,
+  first: Entry,
+  second: Entry,
+  earlier: [Entry],
+  weather: Weather,
+) -> Bool {
+  rescue.flight == first.trip.flight.id
+    and rescue.lender == second.trip.flight.id
+    and first.aircraft == own_aircraft(second.trip.flight.line, earlier)
+    and second.aircraft == own_aircraft(first.trip.flight.line, earlier)
+    and is_worth_swapping(first.trip, second.trip, rescue.saved, earlier, weather)
+}
+
+pub spec fn is_worth_swapping(
+  first: Trip,
+  second: Trip,
+  saved: Int,
+  earlier: [Entry],
+  weather: Weather,
+) -> Bool {
+  opaque
+
+  any stuck: Departure {
+    is_real(stuck, earlier) and any lender: Departure {
+      is_real(lender, earlier) and swaps.is_good_swap(first, second, saved, stuck, lender, weather)
+    }
+  }
+}
+
+// A line has the aircraft that last flew it, or at first the one with its own number.
+pub spec fn own_aircraft(line: Size, earlier: [Entry]) -> Size {
+  earlier.filter(entry => entry.trip.flight.line == line).last()?.aircraft else line
+}
+
+// What it waits for are its own aircraft and crew, as their last flights really left them.
+pub spec fn is_real(plan: Departure, earlier: [Entry]) -> Bool {
+  is_aircraft(plan.needs.aircraft, own_aircraft(plan.flight.line, earlier), earlier)
+    and is_crew(plan.needs.crew, plan.flight.crew, earlier)
+}
+
+pub spec fn is_aircraft(awaited: Inbound?, number: Size, earlier: [Entry]) -> Bool {
+  is_after(awaited, earlier.filter(entry => entry.aircraft == number), 35)
+}
+
+pub spec fn is_crew(awaited: Inbound?, number: Size, earlier: [Entry]) -> Bool {
+  is_after(awaited, earlier.filter(entry => entry.trip.flight.crew == number), 30)
+}
+
+spec fn is_after(awaited: Inbound?, flown: [Entry], pause: Size) -> Bool {
+  last = flown.last() else return awaited is none
+  awaited is some(inbound) and inbound.comes_off(last.trip, pause)
+}
