@@ -7,6 +7,15 @@ import ./swaps { Departure }
 import ./trips { Inbound, Trip }
 import ./weather { Weather }
 
+// A flight leaves on another aircraft than its line's only if some rescue names it.
+pub spec fn reports_every_change(rescues: [Rescue], flown: [Entry]) -> Bool {
+  every i, entry in flown {
+    entry.aircraft == own_aircraft(entry.trip.flight.line, flown[..i]) or any rescue in rescues {
+      rescue.flight == entry.trip.flight.id or rescue.lender == entry.trip.flight.id
+    }
+  }
+}
+
 // The day is a series of steps. Each is a flight as planned, a flight on a spare, or two flights
 // that swap, and `rescues` reports just the steps of the last two kinds.
 pub spec fn accounts_for(rescues: [Rescue], flown: [Entry], lines: Size, weather: Weather) -> Bool {
@@ -112,4 +121,9 @@ pub spec fn is_crew(awaited: Inbound?, number: Size, earlier: [Entry]) -> Bool {
 spec fn is_after(awaited: Inbound?, flown: [Entry], pause: Size) -> Bool {
   last = flown.last() else return awaited is none
   awaited is some(inbound) and inbound.comes_off(last.trip, pause)
+}
+
+pub proof fn hides_no_change(rescues: [Rescue], flown: [Entry], lines: Size, weather: Weather) {
+  require accounts_for(rescues, flown, lines, weather)
+  claim reports_every_change(rescues, flown)
 }

@@ -39,6 +39,11 @@ pub fn fly_day(
     weather,
   )
 
+  claim audit.reports_every_change(result.rescues, result.log.entries.values())
+  claim if not may_swap {
+    every rescue in result.rescues { rescue.lender is none }
+  }
+
   var desk = Desk {
     timetable: proof_only(timetable),
     weather: proof_only(weather),
@@ -51,10 +56,12 @@ pub fn fly_day(
 
   while not desk.waiting.is_empty() {
     invariant desk.is_in_order()
+    invariant may_swap or desk.has_no_swaps()
 
     desk.dispatch_next(weather, may_swap) catch _ { panic("the timetable strands a flight") }
   }
 
+  proof audit.hides_no_change(desk.rescues, desk.flown(), timetable.lines.size, weather)
   Day { log: desk.log, rescues: desk.rescues }
 }
 
@@ -88,6 +95,10 @@ spec fn Desk.knows_lines(self) -> Bool {
     and every line, aircraft in @aircraft_of_line { aircraft == audit.own_aircraft(line, @flown()) }
 }
 
+spec fn Desk.has_no_swaps(self) -> Bool {
+  every rescue in @rescues { rescue.lender is none }
+}
+
 spec fn are_distinct(fleet: [Size]) -> Bool {
   every later in 0..fleet.size {
     every earlier in 0..later { fleet[earlier] != fleet[later] }
@@ -115,6 +126,7 @@ data Standby { slot: Size, trip: Trip, saved: Int }
 fn Desk.dispatch_next(edit self, weather: Weather, may_swap: Bool) {
   proved require @is_in_order() and identical(weather, @weather)
   claim if succeeds { @is_in_order() }
+  claim if not may_swap and (old self).has_no_swaps() { @has_no_swaps() }
 
   next = @departure(@waiting[0])
   planned = next.as_planned(weather)
