@@ -2,8 +2,8 @@
 // None of this runs. `fly_day` is proved to meet it. Throughout, `earlier` is the entries that were
 // in the logbook before the flight in question.
 import ./dispatch { Rescue }
-import ./logbook { Entry }
-import ./swaps { Departure }
+import ./logbook { Entry, Logbook, keeps_causes }
+import ./swaps { Departure, Swap }
 import ./trips { Inbound, Trip }
 import ./weather { Weather }
 
@@ -126,4 +126,19 @@ spec fn is_after(awaited: Inbound?, flown: [Entry], pause: Size) -> Bool {
 pub proof fn hides_no_change(rescues: [Rescue], flown: [Entry], lines: Size, weather: Weather) {
   require accounts_for(rescues, flown, lines, weather)
   claim reports_every_change(rescues, flown)
+}
+
+pub proof fn plan_keeps_causes(log: Logbook, entry: Entry, weather: Weather) {
+  require is_as_planned(entry, log.entries.values(), weather)
+  claim keeps_causes(entry.trip, log.entries)
+}
+
+pub proof fn spare_keeps_causes(log: Logbook, entry: Entry, saved: Int, weather: Weather) {
+  require is_worth_a_spare(entry, saved, log.entries.values(), weather)
+  claim keeps_causes(entry.trip, log.entries)
+}
+
+pub proof fn swap_keeps_causes(log: Logbook, trade: Swap, weather: Weather) {
+  require is_worth_swapping(trade.first, trade.second, trade.saved, log.entries.values(), weather)
+  claim keeps_causes(trade.first, log.entries) and keeps_causes(trade.second, log.entries)
 }

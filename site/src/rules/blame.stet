@@ -38,5 +38,10 @@ pub fn Blame.total(self) -> Int { @ada + @bruno + @cleo + @baggage }
 
 // The cause with the most minutes, or none if there aren't any.
 pub fn Blame.worst(self) -> Cause? {
+  claim (result is none) == (@total() == 0)
+  claim if result is some(worst) {
+    every cause: Cause { @on(cause) <= @on(worst) }
+  }
+
   if @total() == 0 { none } else { weather.causes.max_by(cause => @on(cause)) }
 }

@@ -4,7 +4,7 @@ import ./airports { Airport }
 import ./audit
 import ./flights { Flight }
 import ./itinerary { FlightId, Itinerary }
-import ./logbook { Entry, Logbook }
+import ./logbook { Entry, Logbook, keeps_causes }
 import ./swaps { Departure, Swap, least_saving }
 import ./timetable { Timetable }
 import ./trips { Inbound, Needs, Trip }
@@ -138,6 +138,11 @@ fn Desk.dispatch_next(edit self, weather: Weather, may_swap: Bool) {
   } else if best_swap is some(trade) {
     @send_swapped(trade)
   } else {
+    proof audit.plan_keeps_causes(
+      @log,
+      Entry { trip: planned, aircraft: @aircraft_of_line[next.flight.line] },
+      weather,
+    )
     @send(planned)
   }
 }
@@ -209,6 +214,12 @@ fn Desk.send_on_spare(edit self, spare: Standby) {
   proved require @is_in_order() and @may_use(spare)
   claim if succeeds { @is_in_order() }
 
+  proof audit.spare_keeps_causes(
+    @log,
+    Entry { trip: spare.trip, aircraft: @idle[spare.slot] },
+    spare.saved,
+    @weather,
+  )
   swap(edit @idle[spare.slot], edit @aircraft_of_line[spare.trip.flight.line])
   @rescues.push(Rescue { flight: spare.trip.flight.id, lender: none, saved: spare.saved })
   @send(spare.trip)
@@ -220,6 +231,7 @@ fn Desk.send_swapped(edit self, trade: Swap) {
   proved require @is_in_order() and @may_make(trade)
   claim if succeeds { @is_in_order() }
 
+  proof audit.swap_keeps_causes(@log, trade, @weather)
   (first, second) = (trade.first.flight, trade.second.flight)
   @aircraft_of_line.swap(first.line, second.line)
   @rescues.push(Rescue { flight: first.id, lender: second.id, saved: trade.saved })
@@ -228,7 +240,8 @@ fn Desk.send_swapped(edit self, trade: Swap) {
 }
 
 fn Desk.send(edit self, trip: Trip) {
-  proved require @timetable.flights.has(trip.flight)
+  proved require @timetable.flights.has(trip.flight) and keeps_causes(trip, @log.entries)
+  claim every id, entry in old @log.entries { @log.entries.get(id) == entry }
   claim @aircraft_of_line == old @aircraft_of_line
     and @idle == old @idle
     and @rescues == old @rescues

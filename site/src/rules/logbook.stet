@@ -3,7 +3,7 @@
 import ./airports { Airport }
 import ./flights { rest_minutes, turn_minutes }
 import ./itinerary { FlightId, Itinerary }
-import ./trips { Trip }
+import ./trips { LateMinute, Trip }
 
 pub type Refusal = already_flown | no_aircraft | no_crew
 
@@ -33,8 +33,27 @@ pub type Logbook {
       .map(entry => entry.trip.leg())
   }
   claim every id, entry in @entries { entry.trip.flight.id == id }
+  // Each minute that's passed on has the cause that it had on the flight before.
+  claim every _, entry in @entries { keeps_causes(entry.trip, @entries) }
   claim every route in @aircraft { route.pause == turn_minutes }
   claim every route in @crews { route.pause == rest_minutes }
+
+pub spec fn keeps_causes(trip: Trip, entries: Map<FlightId, Entry>) -> Bool {
+  every minute in trip.late {
+    match minute.reason {
+      :aircraft(id) => entries.get(id) is some(source) and is_inherited(minute, source.trip, 35)
+      :crew(id) => entries.get(id) is some(source) and is_inherited(minute, source.trip, 30)
+      else => true
+    }
+  }
+}
+
+// The nth minute that an aircraft or a crew is overdue comes from its last flight's nth late
+// minute.
+spec fn is_inherited(minute: LateMinute, source: Trip, pause: Size) -> Bool {
+  nth = minute.at - (source.flight.departs + source.flight.duration + pause)
+  0 <= nth < source.late.size and source.late[nth].cause == minute.cause
+}
 
 // The lists say where each aircraft and each crew starts the day.
 pub fn Logbook.new(aircraft: [Airport], crews: [Airport]) -> Logbook {
@@ -55,6 +74,7 @@ pub spec fn Logbook.starts_at(self, aircraft: [Airport], crews: [Airport]) -> Bo
 spec fn homes(routes: [Itinerary]) -> [Airport] { routes.map(route => route.home) }
 
 pub fn Logbook.record(edit self, trip: Trip, aircraft: Size) {
+  proved require keeps_causes(trip, @entries)
   spec has_aircraft =
     aircraft < (old @aircraft).size and (old @aircraft)[aircraft].can_fly(trip.leg())
   spec has_crew =
