@@ -11,30 +11,6 @@ import ./weather { Cause }
 // One of a flight's late minutes.
 data Clue { flight: FlightId, minute: LateMinute }
 
-spec fn Clue.is_in(self, log: Logbook) -> Bool {
-  log.entries.get(@flight) is some(entry) and entry.trip.late.has(@minute)
-}
-
-spec fn Clue.is_first_hand(self) -> Bool {
-  @minute.reason is :baggage | :storm_here | :storm_ahead | :circling
-}
-
-// What `parent` has to find: for the nth minute overdue, the awaited flight's nth late minute.
-spec fn Clue.source(self, log: Logbook) -> Clue? {
-  match @minute.reason {
-    :aircraft(id) => overdue(log, id, @minute.at - 35)
-    :crew(id) => overdue(log, id, @minute.at - 30)
-    else => none
-  }
-}
-
-// The late minute that kept a flight from having landed by `at`.
-spec fn overdue(log: Logbook, flight: FlightId, at: Int) -> Clue? {
-  trip = (try log.entries.get(flight)).trip
-  nth = at - trip.flight.departs - trip.flight.duration
-  if 0 <= nth < trip.late.size { Clue { flight, minute: trip.late[nth] } } else { none }
-}
-
 // The minute of an earlier flight that this one was passed on from, if it was.
 fn Clue.parent(self, log: Logbook) -> Clue? {
   proved require @is_in(log)
@@ -73,28 +49,110 @@ pub data Link { key flight: FlightId, minutes: List<LateMinute> = [], is_by_crew
 
 // Those of these flights that are late, and all their ancestors, in the order that they left.
 pub fn of(log: Logbook, traced: [FlightId]) -> List<Link> {
-  var links = Map<FlightId, Link>(), seen = Set<(FlightId, Minute)>()
-  for flight in traced {
-    for minute in log.trip(flight).late {
-      var clue = Clue { flight, minute }, is_by_crew = false
-      loop {
-        invariant clue.is_in(log)
+  claim has_all_of(result, traced, log) and has_every_source(result, log)
+  claim has_nothing_extra(result, traced, log)
+  claim has_no_repeats(result)
+  claim every i in 1..result.size {
+    log.trip(result[i - 1].flight).left <= log.trip(result[i].flight).left
+  }
 
-        edit link = links.get_or_insert(clue.flight, Link { flight: clue.flight, is_by_crew })
-        link.is_by_crew = link.is_by_crew and is_by_crew
-        if not seen.add((clue.flight, clue.minute.at)) { break }
-        link.minutes.push(clue.minute)
-        is_by_crew = clue.minute.reason is :crew(_)
-        clue = clue.parent(log) else break
-      }
+  var tree = Tree {}
+  for i, flight in traced {
+    invariant has_every_source(tree.lit(), log) and has_nothing_extra(tree.lit(), traced, log)
+    invariant has_all_of(tree.lit(), traced[..i], log)
+
+    late = log.trip(flight).late
+    for j, minute in late {
+      invariant has_every_source(tree.lit(), log) and has_nothing_extra(tree.lit(), traced, log)
+      invariant has_all_of(tree.lit(), traced[..i], log)
+      invariant every done in late[..j] { Clue { flight, minute: done }.is_lit(tree.lit()) }
+
+      tree.follow(Clue { flight, minute }, log, proof_only(traced))
     }
   }
 
-  links.values().sorted_by(link => log.trip(link.flight).left)
+  tree.links.values().sorted_by(link => log.trip(link.flight).left)
+}
+
+// `seen` is an index of the minutes that are in `links`.
+type Tree { links: Map<FlightId, Link> = Map(), seen: Set<(FlightId, Minute)> = Set() }
+  claim every flight, link in @links { link.flight == flight and link.is_tidy() }
+  claim every pair: (FlightId, Minute) {
+    @seen.has(pair)
+      == (@links.get(pair.0) is some(link) and any minute in link.minutes { minute.at == pair.1 })
+  }
+
+spec fn Tree.lit(self) -> [Link] { @links.values() }
+
+// Adds a minute and its ancestors, as far back as one that's there already.
+fn Tree.follow(edit self, start: Clue, log: Logbook, traced: ProofOnly<[FlightId]>) {
+  proved require start.is_in(log) and traced.has(start.flight)
+  proved require has_every_source(@lit(), log) and has_nothing_extra(@lit(), traced, log)
+  claim has_every_source(@lit(), log) and has_nothing_extra(@lit(), traced, log)
+  claim every other: Clue {
+    if other == start or other.is_lit((old self).lit()) { other.is_lit(@lit()) }
+  }
+
+  var clue = start, is_by_crew = false
+  loop {
+    invariant clue.belongs(@lit(), traced, log) and has_nothing_extra(@lit(), traced, log)
+    invariant every child: Clue {
+      if child.is_lit(@lit()) and child.source(log) is some(source) {
+        source == clue or source.is_lit(@lit())
+      }
+    }
+
+    invariant every other: Clue {
+      if other.is_lit((old self).lit()) { other.is_lit(@lit()) }
+    }
+
+    invariant clue == start or start.is_lit(@lit())
+
+    if not @add(clue, is_by_crew) { break }
+    is_by_crew = clue.minute.reason is :crew(_)
+    clue = clue.parent(log) else break
+  }
+}
+
+// Returns false if the minute was there already.
+fn Tree.add(edit self, clue: Clue, is_by_crew: Bool) -> Bool {
+  proved require every other: Clue {
+    if other.is_lit(@lit()) and other.flight == clue.flight and other.minute.at == clue.minute.at {
+      other == clue
+    }
+  }
+
+  claim result == not clue.is_lit((old self).lit())
+  claim every other: Clue {
+    other.is_lit(@lit()) == (other == clue or other.is_lit((old self).lit()))
+  }
+
+  prove if @links.get(clue.flight) is some(known) {
+    every minute in known.minutes { Clue { flight: clue.flight, minute }.is_lit(@lit()) }
+  }
+
+  edit link = @links.get_or_insert(clue.flight, Link { flight: clue.flight, is_by_crew })
+  link.is_by_crew = link.is_by_crew and is_by_crew
+  if not @seen.add((clue.flight, clue.minute.at)) { return false }
+  link.minutes.push(clue.minute)
+  true
 }
 
 // Every flight that a cause has delayed.
 pub fn descendants(log: Logbook, cause: Cause) -> List<Link> {
+  claim every clue: Clue {
+    clue.is_lit(result) == (clue.is_in(log) and clue.minute.cause == cause)
+  }
+
+  claim has_no_repeats(result)
+
+  prove every _, entry in log.entries {
+    are_distinct(entry.trip.late.filter(minute => minute.cause == cause))
+  } by {
+    prove are_distinct(entry.trip.late)
+    stay_distinct(entry.trip.late, cause)
+  }
+
   all = log.entries.map((flight, entry) => Link {
     flight,
     minutes: entry.trip.late.filter(minute => minute.cause == cause),
@@ -123,4 +181,79 @@ pub fn origin(log: Logbook, flight: FlightId) -> Origin? {
   struck = log.trip(first.flight).flight
   airport = if first.minute.reason is :storm_ahead | :circling { struck.to } else { struck.from }
   Origin { cause, airport, at: first.minute.at }
+}
+
+// The rest of this file is for the claims above, and never runs.
+
+spec fn Clue.is_in(self, log: Logbook) -> Bool {
+  log.entries.get(@flight) is some(entry) and entry.trip.late.has(@minute)
+}
+
+spec fn Clue.is_first_hand(self) -> Bool {
+  @minute.reason is :baggage | :storm_here | :storm_ahead | :circling
+}
+
+// What `parent` has to find: for the nth minute overdue, the awaited flight's nth late minute.
+spec fn Clue.source(self, log: Logbook) -> Clue? {
+  match @minute.reason {
+    :aircraft(id) => overdue(log, id, @minute.at - 35)
+    :crew(id) => overdue(log, id, @minute.at - 30)
+    else => none
+  }
+}
+
+// The late minute that kept a flight from having landed by `at`.
+spec fn overdue(log: Logbook, flight: FlightId, at: Int) -> Clue? {
+  trip = (try log.entries.get(flight)).trip
+  nth = at - trip.flight.departs - trip.flight.duration
+  if 0 <= nth < trip.late.size { Clue { flight, minute: trip.late[nth] } } else { none }
+}
+
+spec fn Clue.is_lit(self, links: [Link]) -> Bool {
+  any link in links { link.flight == @flight and link.minutes.has(@minute) }
+}
+
+spec fn has_all_of(links: [Link], traced: [FlightId], log: Logbook) -> Bool {
+  every clue: Clue {
+    if traced.has(clue.flight) and clue.is_in(log) { clue.is_lit(links) }
+  }
+}
+
+spec fn has_every_source(links: [Link], log: Logbook) -> Bool {
+  every clue: Clue {
+    if clue.is_lit(links) and clue.source(log) is some(source) { source.is_lit(links) }
+  }
+}
+
+// A source is always earlier than its minute, so stray minutes can't vouch for each other in a
+// ring.
+spec fn has_nothing_extra(links: [Link], traced: [FlightId], log: Logbook) -> Bool {
+  every clue: Clue {
+    if clue.is_lit(links) { clue.belongs(links, traced, log) }
+  }
+}
+
+spec fn Clue.belongs(self, links: [Link], traced: [FlightId], log: Logbook) -> Bool {
+  @is_in(log)
+    and (traced.has(@flight)
+      or any child: Clue { child.is_lit(links) and child.source(log) == self })
+}
+
+spec fn has_no_repeats(links: [Link]) -> Bool {
+  every i, link in links {
+    link.is_tidy() and every other in links[..i] { other.flight != link.flight }
+  }
+}
+
+spec fn Link.is_tidy(self) -> Bool { not @minutes.is_empty() and are_distinct(@minutes) }
+
+spec fn are_distinct(minutes: [LateMinute]) -> Bool {
+  every later in 0..minutes.size {
+    every earlier in 0..later { minutes[earlier].at != minutes[later].at }
+  }
+}
+
+proof fn stay_distinct(minutes: [LateMinute], cause: Cause) {
+  require are_distinct(minutes)
+  claim are_distinct(minutes.filter(minute => minute.cause == cause))
 }
