@@ -1,4 +1,4 @@
-import ./samples { small_timetable, storm_in_chicago }
+import ./samples { Scenario, small_timetable, storm_in_chicago }
 import ./weather { Closure, StormName }
 
 fn Day.delays(self) -> List<Size> {
@@ -115,4 +115,99 @@ fn delay_with_aircraft_of(log: Logbook, id: FlightId, other: FlightId, sky: Weat
 fn inbound_before(log: Logbook, route: Itinerary, id: FlightId) -> Inbound? {
   leg = try route.legs.last_where(leg => leg.left < log.trip(id).left)
   log.trip(leg.flight).inbound(route.pause)
+}
+
+// The aircraft that the flight before it in the timetable left its line with.
+fn own_aircraft(log: Logbook, timetable: Timetable, flight: Flight) -> Size {
+  before = timetable.flights[..flight.id].last_where(other => other.line == flight.line)
+  if before is some(inbound) { log.entries[inbound.id].aircraft } else { flight.line }
+}
+
+fn delay_if_undone(log: Logbook, scenario: Scenario, id: FlightId) -> Size {
+  (flight, earlier) = (scenario.timetable.flights[id], scenario.timetable.flights[..id])
+  aircraft = earlier
+    .last_where(other => other.line == flight.line)
+    .map(last => log.trip(last.id).inbound(35))
+  crew = earlier
+    .last_where(other => other.crew == flight.crew)
+    .map(last => log.trip(last.id).inbound(30))
+  trips.fly(flight, Needs { aircraft, crew }, scenario.weather).delay()
+}
+
+test "on the page's timetable, each change of aircraft is one rescue, which saves what it says" (
+  seed: u32,
+) {
+  set_time_limit(2m)
+  scenario = Scenario(seed)
+  (day, timetable) = (scenario.fly(), scenario.timetable)
+  replay(day, timetable.lines + scenario.spares, timetable.crews)
+  for flight in timetable.flights {
+    has_changed = day.log.entries[flight.id].aircraft != own_aircraft(day.log, timetable, flight)
+    reports = day.rescues.count(rescue => rescue.flight == flight.id or rescue.lender == flight.id)
+    expect reports == if has_changed { 1 } else { 0 }
+    expect has_changed
+      or day.log.trip(flight.id).delay() == delay_if_undone(day.log, scenario, flight.id)
+  }
+
+  for rescue in day.rescues {
+    helped = [some(rescue.flight), rescue.lender].filter_map(id => id)
+    saved = helped.sum(id => Int(delay_if_undone(day.log, scenario, id)) - day.log.trip(id).delay())
+    expect saved == rescue.saved and saved >= 10
+  }
+}
+
+// The most that any swap or spare could save the flight, given just the flights that are in `log`.
+fn best_saving(log: Logbook, scenario: Scenario, flight: Flight) -> Int {
+  (timetable, sky) = (scenario.timetable, scenario.weather)
+  stuck = next_departure(log, timetable, flight) else panic("it was flown out of turn")
+  var best = 0
+  if (stuck.needs.aircraft?.ready else 0) <= flight.departs { return best }
+  for other in timetable.flights {
+    if not scenario.may_swap or other.from != flight.from or log.entries.has(other.id) { continue }
+    lender = next_departure(log, timetable, other) else continue
+    best = max(best, swaps.consider(stuck, lender, sky)?.saved else 0)
+  }
+
+  var in_service = List.filled_by(timetable.lines.size, line => line)
+  for _, entry in log.entries { in_service[entry.trip.flight.line] = entry.aircraft }
+  for number, route in log.aircraft {
+    if in_service.has(number) or route.airport() != flight.from { continue }
+    trip = stuck.with_earlier(last_inbound(log, route), sky) else continue
+    saved = Int(stuck.as_planned(sky).delay()) - trip.delay()
+    if saved >= 10 { best = max(best, saved) }
+  }
+
+  best
+}
+
+// This is none if its line or its crew has an earlier flight still to fly.
+fn next_departure(log: Logbook, timetable: Timetable, flight: Flight) -> Departure? {
+  for other in timetable.flights[..flight.id] {
+    is_needed = other.line == flight.line or other.crew == flight.crew
+    if is_needed and not log.entries.has(other.id) { return none }
+  }
+
+  aircraft = last_inbound(log, log.aircraft[own_aircraft(log, timetable, flight)])
+  Departure { flight, needs: Needs { aircraft, crew: last_inbound(log, log.crews[flight.crew]) } }
+}
+
+fn last_inbound(log: Logbook, route: Itinerary) -> Inbound? {
+  route.legs.last().map(leg => log.trip(leg.flight).inbound(route.pause))
+}
+
+test "dispatchers take flights in turn, and never miss a better swap or spare" (seed: u32) {
+  set_time_limit(2m)
+  scenario = Scenario(seed)
+  (day, timetable) = (scenario.fly(), scenario.timetable)
+  var log = Logbook(timetable.lines + scenario.spares, timetable.crews), clock = 0
+  for id, entry in day.log.entries {
+    if not day.rescues.any(rescue => rescue.lender == id) {
+      saved = day.rescues.first_where(rescue => rescue.flight == id)?.saved else 0
+      expect saved == best_saving(log, scenario, entry.trip.flight)
+      expect entry.trip.flight.departs >= clock
+      clock = entry.trip.flight.departs
+    }
+
+    log.record(entry.trip, entry.aircraft)
+  }
 }

@@ -1,8 +1,13 @@
-// A day that's small enough to work out by hand.
+// A day that's small enough to work out by hand, and generated days of the page's own timetable.
+import random
+import ../scene/geography { place_of }
+import ../storms { Storm }
+import ../world { published }
 import ./airports { Airport }
+import ./dispatch { Day, fly_day }
 import ./flights { Flight }
 import ./timetable { Timetable }
-import ./weather { Closure, Weather }
+import ./weather { Closure, StormName, Weather }
 
 fn flight(id: Size, from: Airport, to: Airport, departs: Int, line: Size, crew: Size) -> Flight {
   Flight { id, from, to, departs, duration: 100, line, crew }
@@ -27,4 +32,44 @@ pub fn small_timetable() -> Timetable {
 // It holds flight 0 for 80 minutes.
 pub fn storm_in_chicago() -> Weather {
   Weather { closures: [Closure { storm: :ada, airport: :ord, from: 390, until: 490 }] }
+}
+
+pub data Scenario { timetable: Timetable, weather: Weather, spares: List<Airport>, may_swap: Bool }
+
+// Something that a viewer could set up. Storms and spares favor the hubs, so that they often meet.
+pub fn Scenario.new(seed: Int) -> Scenario {
+  var rng = random.new(seed)
+  places =
+    Airport.all.flat_map(airport => List.filled(if airport.is_hub { 12 } else { 1 }, airport))
+  sky = StormName.all.map(name => Storm {
+    name,
+    place: place_of(places[rng.below(places.size)]),
+    from: rng.between(240, 1200),
+  })
+
+  most_slack = rng.below(10)
+  slack = Map.of(Airport.all, airport => (airport, Size(5 * rng.below(most_slack + 1))))
+  Scenario {
+    timetable: published.with_slack(slack),
+    weather: storms.weather_under(sky, seed, published.flights.size),
+    spares: rng.sample(places, rng.below(7)),
+    may_swap: rng.below(5) > 0,
+  }
+}
+
+pub fn Scenario.fly(self) -> Day {
+  fly_day(@timetable, @weather, spares: @spares, may_swap: @may_swap)
+}
+
+test "generated days have swaps, spares, baggage that's passed on, and storms that overlap" {
+  scenarios = List.filled_by(20, seed => Scenario(seed))
+  days = scenarios.map(scenario => scenario.fly())
+  expect days.count(day => day.rescues.any(rescue => rescue.lender is not none)) >= 10
+  expect days.count(day => day.rescues.any(rescue => rescue.lender is none)) >= 10
+  late = days.flat_map(day => day.log.entries.values().flat_map(entry => entry.trip.late))
+  expect late.any(minute => minute.cause == :baggage and minute.reason != :baggage)
+  expect scenarios.any(scenario => {
+    all = scenario.weather.closures
+    all.any(storm => all.count(other => other.covers(storm.airport, storm.from)) > 1)
+  })
 }
