@@ -1,6 +1,8 @@
-import ./dispatch { fly_day }
-import ./samples { small_timetable, storm_in_chicago }
+import ./dispatch { Rescue, fly_day }
+import ./flights { Flight }
+import ./samples { Scenario, small_timetable, storm_in_chicago }
 import ./timetable { Timetable }
+import ./trips { Reason }
 import ./weather { Closure, Weather }
 
 fn outline(links: [Link]) -> List<(FlightId, Size, Bool)> {
@@ -51,4 +53,83 @@ test "every late minute leads back to a first cause of its own color" (
       expect Clue { flight, minute }.root(log).minute.cause == minute.cause
     }
   }
+}
+
+// A plain model, which works forward. Each late minute gets its whole line of descent, from its
+// first cause to itself, by adding to the line that the awaited flight handed on for that minute.
+fn descents(log: Logbook) -> Map<FlightId, List<List<Clue>>> {
+  var found = Map<FlightId, List<List<Clue>>>()
+  var handed_on = Map<(Reason, Minute), List<Clue>>()
+  for flight, entry in log.entries {
+    found[flight] = []
+    for nth, minute in entry.trip.late {
+      descent = (handed_on.get((minute.reason, minute.at)) else []) + [Clue { flight, minute }]
+      handed_on[(:aircraft(flight), entry.trip.flight.arrives() + 35 + nth)] = descent
+      handed_on[(:crew(flight), entry.trip.flight.arrives() + 30 + nth)] = descent
+      found[flight].push(descent)
+    }
+  }
+
+  found
+}
+
+fn expect_just(links: [Link], lines: [List<Clue>]) {
+  var expected = Set<Clue>(), solid = Set<FlightId>()
+  for line in lines {
+    for i, clue in line {
+      expected.add(clue)
+      if line.get(i + 1)?.minute.reason != :crew(clue.flight) { solid.add(clue.flight) }
+    }
+  }
+
+  lit = links.flat_map(link => link.minutes.map(minute => Clue { flight: link.flight, minute }))
+  expect Set.of(lit) == expected and lit.size == expected.size
+  expect links.all(link => link.is_by_crew == not solid.has(link.flight))
+}
+
+test "each flight and airport lights just its ancestors, dashed where only a crew passed it on" (
+  seed: u32,
+) {
+  set_time_limit(2m)
+  log = Scenario(seed).fly().log
+  lines = descents(log)
+  for flight, _ in log.entries { expect_just(of(log, [flight]), lines[flight]) }
+  for airport in Airport.all {
+    departures = log.entries.keys().filter(flight => log.trip(flight).flight.from == airport)
+    expect_just(of(log, departures), departures.flat_map(flight => lines[flight]))
+  }
+}
+
+test "a story begins at its main cause's earliest minute, in a city where that cause struck" (
+  seed: u32,
+) {
+  set_time_limit(2m)
+  scenario = Scenario(seed)
+  (log, sky) = (scenario.fly().log, scenario.weather)
+  for flight, lines in descents(log) {
+    start = origin(log, flight) else continue
+    roots = lines.map(line => line[0]).filter(root => root.minute.cause == start.cause)
+    expect start.at == roots.map(root => root.minute.at).min()
+    expect match start.cause {
+      :storm(name) => sky.closures.any(over => over.storm == name and over.airport == start.airport)
+      :baggage => roots.any(root => log.trip(root.flight).flight.from == start.airport)
+    }
+  }
+}
+
+test "after a swap, both flights lead back to the late aircraft, and not to the one that was lent" {
+  // Flight 5 brings in the aircraft that flight 1 takes from flight 3, and is late too.
+  base = small_timetable()
+  feeder = Flight { ..base.flights[0], id: 5, from: :sea, line: 2, crew: 2 }
+  timetable = Timetable {
+    flights: [base.flights[0], feeder, base.flights[1], Flight { ..base.flights[3], departs: 600 }],
+    lines: [:ord, :den, :sea],
+    crews: [:ord, :den, :sea],
+  }
+
+  day = fly_day(timetable, Weather { ..storm_in_chicago(), jams: Map.of([5], id => (id, 25)) })
+  expect day.rescues == [Rescue { flight: 1, lender: 3, saved: 40 }]
+  expect outline(of(day.log, [1])) == [(0, 20, false), (1, 20, false)]
+  expect outline(of(day.log, [3])) == [(0, 15, false), (3, 15, false)]
+  expect descendants(day.log, :baggage).map(link => link.flight) == [5]
 }
