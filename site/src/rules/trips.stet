@@ -44,11 +44,16 @@ pub fn Trip.delay(self) -> Size {
 
 // The minutes that it has lost so far.
 pub fn Trip.late_by(self, now: Minute) -> [LateMinute] {
+  claim result == @late.filter(minute => minute.at <= now)
+
   @late[..@late.partition_point(minute => minute.at <= now)]
 }
 
 // Whether there's no storm over its own airport for as long as it's kept at the gate.
 pub fn Trip.waits_in_clear(self, weather: Weather) -> Bool {
+  claim result == every at in @flight.departs..=@left { not weather.is_stormy(@flight.from, at) }
+
+  prove every at in @flight.departs..@left { @late[at - @flight.departs].at == at }
   not @late_by(@left).any(minute => weather.is_stormy(@flight.from, minute.at))
     and not weather.is_stormy(@flight.from, @left)
 }

@@ -72,6 +72,10 @@ pub fn Weather.obstacle_ahead(
 }
 
 pub fn Weather.is_stormy(self, airport: Airport, minute: Minute) -> Bool {
+  claim result == any storm in @closures {
+    storm.airport == airport and storm.from <= minute < storm.until
+  }
+
   @closures.any(closure => closure.covers(airport, minute))
 }
 
