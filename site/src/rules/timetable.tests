@@ -31,6 +31,14 @@ test "every aircraft and crew can make its connections, with the slack that's as
   }
 }
 
+test "a crew has at most four flights, in at most 11 hours" {
+  day = Timetable(each(1..4), 66)
+  for crew in 0..day.crews.size {
+    duty = day.flights.filter(flight => flight.crew == crew)
+    expect duty.size <= 4 and duty[duty.size - 1].arrives() - duty[0].departs <= 11 * 60
+  }
+}
+
 test "no slack changes nothing" {
   day = Timetable(1, 20)
   expect day.with_slack(Map()) == day
