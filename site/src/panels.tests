@@ -64,6 +64,37 @@ test "an airport's board lists its departures, and slack there shortens their de
   expect tab.texts(css(".verdict")) == ["40 minutes late"]
 }
 
+test "a swap is told in both flights' stories, and a spare in its flight's" {
+  set_time_limit(5m)
+  tab = open_tab("/")
+  for (due, city, other) in [("09:10", "New York", 194), ("09:40", "Dallas", 182)] {
+    tab.type("Look at an airport", "Chicago")
+    tab.click(in_row(due, city))
+    expect tab.texts(css("ol li:last-child .rescue"))
+      == ["It swapped aircraft with flight {other}, which saved the pair 18 min."]
+    tab.click("Back to the whole day")
+  }
+
+  tab.type("Look at an airport", "Chicago")
+  tab.click("Add a spare")
+  tab.click(in_row("09:10", "New York"))
+  expect tab.texts(css("ol .rescue")) == ["A spare aircraft saved it 55 min."]
+}
+
+test "a storm that's moved breaks at once, unless it's raging with over an hour to run" {
+  set_time_limit(5m)
+  tab = open_tab("/")
+  tab.click("Pause")
+  tab.type("Look at an airport", "Denver")
+
+  // Bruno rages from minute 690 until 870.
+  for (now, breaks) in [(809, 690), (810, 810)] {
+    tab.type("Time of day", "{now}")
+    tab.click(css("aside button", text: "Bruno"))
+    expect tab.value("When Bruno breaks") == "{breaks}"
+  }
+}
+
 test "a storm that's slid into the small hours only catches the night's last arrival" {
   tab = open_tab("/")
 
