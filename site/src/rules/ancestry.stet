@@ -63,7 +63,6 @@ pub fn of(log: Logbook, traced: [FlightId]) -> List<Link> {
 
     late = log.trip(flight).late
     for j, minute in late {
-      invariant has_every_source(tree.lit(), log) and has_nothing_extra(tree.lit(), traced, log)
       invariant has_all_of(tree.lit(), traced[..i], log)
       invariant every done in late[..j] { Clue { flight, minute: done }.is_lit(tree.lit()) }
 

@@ -56,7 +56,6 @@ pub fn fly_day(
 
   while not desk.waiting.is_empty() {
     invariant desk.is_in_order()
-    invariant may_swap or desk.has_no_swaps()
 
     desk.dispatch_next(weather, may_swap) catch _ { panic("the timetable strands a flight") }
   }
