@@ -39,6 +39,14 @@ pub fn Itinerary.current_flight(self, minute: Minute) -> FlightId? {
 }
 
 pub fn Itinerary.can_fly(self, leg: Leg) -> Bool {
+  spec is_there_and_ready = if @legs.last() is some(inbound) {
+    leg.from == inbound.to and leg.left >= inbound.landed + @pause
+  } else {
+    leg.from == @home
+  }
+
+  claim result == (is_there_and_ready and leg.left < leg.landed)
+
   if @legs.last() is some(last) and leg.left < i128(last.landed) + @pause { return false }
   leg.from == @airport() and leg.left < leg.landed
 }

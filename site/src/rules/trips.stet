@@ -59,6 +59,9 @@ pub fn Trip.waits_in_clear(self, weather: Weather) -> Bool {
 }
 
 pub fn Trip.leg(self) -> Leg {
+  claim result.flight == @flight.id and result.from == @flight.from and result.to == @flight.to
+  claim result.left == @left and result.landed == @landed
+
   Leg { flight: @flight.id, from: @flight.from, to: @flight.to, left: @left, landed: @landed }
 }
 
