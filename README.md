@@ -11,30 +11,41 @@ An invented airline flies 349 flights a day across North America. Each needs an 
 
 ## What the brief left open
 
-- Any change flies the whole day again, the past included, so that you can ask "what if?". A storm that's moved breaks at once, unless it's already raging with an hour to run.
+- Any change flies the whole day again, the past included, so that you can ask "what if?". A storm that's moved breaks at once, unless it's already raging with over an hour to run.
 - A crew is rested after 30 minutes on the ground, and an aircraft is turned in 35. The published timetable gives a crew at most four flights and 11 hours, but neither delays nor slack send a crew home, and no flight is canceled.
+- A storm shuts a runway, but gives each flight a rare chance to slip through: one minute in 180 at the gate, one in 45 if it's circling, and one in 30 in the storm's last half hour. A flight is held for a storm ahead only once that storm has broken.
 - When a flight has several reasons to wait, the minute goes to the first of these: its aircraft, its crew, its baggage, a storm here, a storm ahead.
 - A flight that's given a swapped or spare aircraft may still have to wait for it. Those minutes keep the causes of the late aircraft that it gave up, and lead back to that aircraft's last flight. The flight that lent its aircraft waits for the late one, and takes on its causes too.
-- Dispatchers know the forecast, and swap for a saving of ten minutes or more. They weigh only the two flights, so a swap can still hurt a later one. So can a spare, and slack can push a flight into a storm.
+- Dispatchers know the forecast, and swap or use a spare for a saving of ten minutes or more. They weigh only the two flights, so a swap can still hurt a later one. So can a spare, and slack can push a flight into a storm.
 
 ## The rules
 
-These are proved by `stet prove`, of calls that return. The code is in site/src/rules.
+These are proved by `stet prove`, of calls that return. The proofs start at the timetable, weather and spares that `fly_day` is given, and stop at the day and the ancestries that the page draws. The code is in site/src/rules.
 
-- **No flight leaves without its aircraft and a rested crew at that airport.** Every flight in the day's logbook is on both of their itineraries, and an itinerary only leaves from where it is, after its time on the ground. The logbook checks this for every flight, and is proved to refuse exactly those that would break it or have been flown already. That the dispatchers never offer it such a flight, which would be a panic, is only tested.
+- **No flight leaves without its aircraft and a rested crew at that airport.** Each aircraft and crew starts where the timetable or the viewer put it, and its itinerary is exactly its flights in the day's logbook. It only leaves from where it is, after its time on the ground. Every flight number in the timetable is flown, and no other flight is.
 - **Neither is ever in two places.** No aircraft or crew is on two flights at once, at two airports, or on a flight and at an airport.
-- **Every late minute has exactly one cause.** A flight has one entry for each minute that it lands late, and no minute is entered twice. A storm is blamed directly only if it's over the airport that the flight needs, and a minute that's passed on keeps a cause that the awaited aircraft or crew came with. Adding up minutes by cause loses none and repeats none.
-- **A swap reduces the two flights' combined delay,** by just the amount that it reports, compared with flying both on their own aircraft. That the dispatchers weigh the right aircraft, and then fly what they weighed, is only tested.
+- **Every late minute has exactly one cause.** A flight has one entry for each minute that it lands late, and no minute is entered twice. It leaves at the first minute when no aircraft, crew, jam or storm holds it, and lands at the first when no storm does. Each minute goes to the first reason that applies, in the order above, and a storm is blamed directly only if it's over the airport that the flight needs. Adding up minutes by cause loses none and repeats none.
+- **Each delay keeps the color of its first cause.** The nth minute that an aircraft or a crew is overdue has the cause of its last flight's nth late minute. For a flight that was given a swapped or spare aircraft, that's the aircraft that it gave up, and for the lender it's the one that it got. So every late minute leads back to one that the same cause cost at first hand.
+- **A late flight's ancestry is whole, with nothing extra.** It has the flight's late minutes and every minute that they came from, once each, with the flights in the order that they left. A cause's reach is exactly the minutes of its color. A flight's origin names a cause that cost it the most, and its sky counts as clear just when no storm is overhead from when it's due out until it leaves.
+- **A swap reduces the two flights' combined delay** by just the amount that it reports, which is at least ten minutes, compared with flying both next on their own aircraft. The same goes for a spare and its one flight, and a spare is never an aircraft that another chain of flights is using. Every change of aircraft is a reported swap or spare, every report is one that happened, and there are no swaps when they're turned off.
+
+These are checked on every call, and would be a panic. That they never fail is only tested.
+
+- The logbook refuses a flight whose aircraft or crew isn't there and ready, or that has been flown already. It's proved to refuse exactly those.
+- A flight's aircraft and crew would have been ready on a perfect day, so that no late minute lacks a cause.
+- A flight that's looked up or traced is in the logbook.
 
 These are only tested:
 
-- The timetable can be flown with any slack, every flight is flown in any weather, and a clear day runs on time.
-- Following a late minute back through the flights before it ends at a first cause of the same color.
+- The timetable keeps a crew's limits and can be flown with any slack, a day comes to an end in any weather, and a clear day runs on time.
+- Dispatchers take flights in turn, and choose the swap or spare that saves most. Weighing one swap is proved to accept it just when it's possible and saves ten minutes, but the search isn't proved. Generated days of the page's own timetable, with storms, jams, spares and slack, check each choice and undo each rescue.
+- Which links of an ancestry are dashed, the city and time at which a story begins, and where and when the totals put each minute.
+- How the viewer's storms, spares and slack become the day's inputs, and how a touch chooses what's traced.
 - The map shows each aircraft once at every minute of a stormy day.
 - All that's drawn or written. app.tests looks at the picture in a tab that has a GPU, and panels.tests reads the panels. That GPU is in software, so the frame rate on a real one hasn't been measured.
 
 ## The code
 
-In site/src, rules/ flies a day in whole minutes, starting from dispatch.stet. scene/ turns a moment of that day into shapes and shaders, and views/ has the markup and the pointer. world.stet and focus.stet hold what the viewer has changed and chosen.
+In site/src, rules/ flies a day in whole minutes, starting from dispatch.stet, and audit.stet there spells out what's proved of that day. scene/ turns a moment of that day into shapes and shaders, and views/ has the markup and the pointer. world.stet and focus.stet hold what the viewer has changed and chosen.
 
 The page uses Stet's look, icons, data_table, gestures, dialog, tooltips and shortcuts. It takes only the buttons from extra/zoomable, since the map has to be drawn afresh at each zoom and share its drags with the storms. Swaps are announced on the map and not by toasts, because where they happen is the point. The panel is a fixed width, so there are no panes, and 26 airports fit a plain select.

@@ -123,6 +123,8 @@ spec fn is_after(awaited: Inbound?, flown: [Entry], pause: Size) -> Bool {
   awaited is some(inbound) and inbound.comes_off(last.trip, pause)
 }
 
+// The dispatcher cites these lemmas.
+
 pub proof fn hides_no_change(rescues: [Rescue], flown: [Entry], lines: Size, weather: Weather) {
   require accounts_for(rescues, flown, lines, weather)
   claim reports_every_change(rescues, flown)

@@ -64,7 +64,8 @@ pub fn fly_day(
   Day { log: desk.log, rescues: desk.rescues }
 }
 
-// `waiting` has the flights that are still to be flown, in the order that they're due to leave.
+// `waiting` has the flights that are still to be flown, in the order that they're due to leave. The
+// first three fields let claims name the day's inputs, and aren't stored.
 type Desk {
   timetable: ProofOnly<Timetable>,
   weather: ProofOnly<Weather>,
