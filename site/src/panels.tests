@@ -81,6 +81,15 @@ test "a swap is told in both flights' stories, and a spare in its flight's" {
   expect tab.texts(css("ol .rescue")) == ["A spare aircraft saved it 55 min."]
 }
 
+test "a story ends with its own flight, even if a swap got that away before the one it waited for" {
+  set_time_limit(5m)
+  tab = open_tab("/")
+  tab.type("Look at an airport", "Denver")
+  tab.click(in_row("12:00", "San Antonio"))
+  expect tab.texts(css("ol button"))
+    == ["Chicago → Salt Lake City", "Salt Lake City → Denver", "Denver → San Antonio"]
+}
+
 test "a storm that's moved breaks at once, unless it's raging with over an hour to run" {
   set_time_limit(5m)
   tab = open_tab("/")
