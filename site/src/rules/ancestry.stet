@@ -52,6 +52,7 @@ pub fn of(log: Logbook, traced: [FlightId]) -> List<Link> {
   claim has_all_of(result, traced, log) and has_every_source(result, log)
   claim has_nothing_extra(result, traced, log)
   claim has_no_repeats(result)
+  claim has_sources_first(result, log)
   claim every i in 1..result.size {
     log.trip(result[i - 1].flight).left <= log.trip(result[i].flight).left
   }
@@ -221,6 +222,17 @@ spec fn has_all_of(links: [Link], traced: [FlightId], log: Logbook) -> Bool {
 spec fn has_every_source(links: [Link], log: Logbook) -> Bool {
   every clue: Clue {
     if clue.is_lit(links) and clue.source(log) is some(source) { source.is_lit(links) }
+  }
+}
+
+// No flight comes before one that made it late.
+spec fn has_sources_first(links: [Link], log: Logbook) -> Bool {
+  every i, link in links {
+    every minute in link.minutes {
+      if (Clue { flight: link.flight, minute }).source(log) is some(source) {
+        every later in i..links.size { links[later].flight != source.flight }
+      }
+    }
   }
 }
 
