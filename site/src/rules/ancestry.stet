@@ -47,15 +47,14 @@ fn Clue.root(self, log: Logbook) -> Clue {
 // only its crew passed them on.
 pub data Link { key flight: FlightId, minutes: List<LateMinute> = [], is_by_crew: Bool = false }
 
-// Those of these flights that are late, and all their ancestors, in the order that they left.
+// Those of these flights that are late, and all their ancestors, in the order that they were due
+// out. They may leave in another, since a rescued flight can go before the one that made it late.
 pub fn of(log: Logbook, traced: [FlightId]) -> List<Link> {
   claim has_all_of(result, traced, log) and has_every_source(result, log)
   claim has_nothing_extra(result, traced, log)
   claim has_no_repeats(result)
   claim has_sources_first(result, log)
-  claim every i in 1..result.size {
-    log.trip(result[i - 1].flight).left <= log.trip(result[i].flight).left
-  }
+  claim is_in_due_order(result, log)
 
   var tree = Tree {}
   for i, flight in traced {
@@ -71,7 +70,9 @@ pub fn of(log: Logbook, traced: [FlightId]) -> List<Link> {
     }
   }
 
-  tree.links.values().sorted_by(link => log.trip(link.flight).left)
+  links = tree.links.values().sorted_by(link => log.trip(link.flight).flight.departs)
+  proof sources_are_due_first(links, log)
+  links
 }
 
 // `seen` is an index of the minutes that are in `links`.
@@ -225,6 +226,14 @@ spec fn has_every_source(links: [Link], log: Logbook) -> Bool {
   }
 }
 
+spec fn is_in_due_order(links: [Link], log: Logbook) -> Bool {
+  every later in 0..links.size {
+    every earlier in 0..later {
+      log.trip(links[earlier].flight).flight.departs <= log.trip(links[later].flight).flight.departs
+    }
+  }
+}
+
 // No flight comes before one that made it late.
 spec fn has_sources_first(links: [Link], log: Logbook) -> Bool {
   every i, link in links {
@@ -267,4 +276,17 @@ spec fn are_distinct(minutes: [LateMinute]) -> Bool {
 proof fn stay_distinct(minutes: [LateMinute], cause: Cause) {
   require are_distinct(minutes)
   claim are_distinct(minutes.filter(minute => minute.cause == cause))
+}
+
+proof fn sources_are_due_first(links: [Link], log: Logbook) {
+  require is_in_due_order(links, log)
+  require every clue: Clue {
+    if clue.is_lit(links) { clue.is_in(log) }
+  }
+
+  claim has_sources_first(links, log)
+
+  prove every link in links {
+    every minute in link.minutes { Clue { flight: link.flight, minute }.is_lit(links) }
+  }
 }

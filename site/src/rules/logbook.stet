@@ -41,18 +41,21 @@ pub type Logbook {
 pub spec fn keeps_causes(trip: Trip, entries: Map<FlightId, Entry>) -> Bool {
   every minute in trip.late {
     match minute.reason {
-      :aircraft(id) => entries.get(id) is some(source) and is_inherited(minute, source.trip, 35)
-      :crew(id) => entries.get(id) is some(source) and is_inherited(minute, source.trip, 30)
+      :aircraft(id) =>
+        entries.get(id) is some(source) and is_inherited(minute, trip, source.trip, 35)
+      :crew(id) => entries.get(id) is some(source) and is_inherited(minute, trip, source.trip, 30)
       else => true
     }
   }
 }
 
 // The nth minute that an aircraft or a crew is overdue comes from its last flight's nth late
-// minute.
-spec fn is_inherited(minute: LateMinute, source: Trip, pause: Size) -> Bool {
+// minute, and that flight was due out first.
+spec fn is_inherited(minute: LateMinute, trip: Trip, source: Trip, pause: Size) -> Bool {
   nth = minute.at - (source.flight.departs + source.flight.duration + pause)
-  0 <= nth < source.late.size and source.late[nth].cause == minute.cause
+  0 <= nth < source.late.size
+    and source.late[nth].cause == minute.cause
+    and source.flight.departs < trip.flight.departs
 }
 
 // The lists say where each aircraft and each crew starts the day.

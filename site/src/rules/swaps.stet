@@ -91,6 +91,7 @@ pub spec fn is_good_swap(
   saved >= 10
     and first.flight == stuck.flight
     and second.flight == lender.flight
+    and stuck.flight.departs <= lender.flight.departs
     and is_rescued(first, stuck.needs, lender.needs.aircraft, weather)
     and second.obeys(Needs { ..lender.needs, aircraft: stuck.needs.aircraft }, weather)
     and any a: Trip {
