@@ -45,6 +45,13 @@ test "a storm that's raging ahead holds a flight, even if another is still to br
   expect trip.left == 620 and trip.minutes_of(:storm_ahead, :storm(:bruno)) == 20
 }
 
+test "a flight that one storm is holding keeps its color when another breaks there too" {
+  first = Closure { storm: :bruno, airport: :ord, from: 590, until: 770 }
+  second = Closure { storm: :ada, airport: :ord, from: 650, until: 830 }
+  trip = fly(to_denver, Needs {}, Weather { closures: each([second, first], [first, second]) })
+  expect trip.delay() == 120 and trip.minutes_of(:storm_here, :storm(:bruno)) == 120
+}
+
 test "minutes that have several reasons are counted once, and keep their first causes" {
   aircraft = Inbound {
     flight: 7,
