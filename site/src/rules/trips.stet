@@ -208,9 +208,17 @@ spec fn is_fair(minute: LateMinute, flight: Flight, needs: Needs, weather: Weath
     :crew(id) => is_passed_on(minute, id, needs.crew)
     :baggage =>
       minute.cause == :baggage and minute.at < flight.departs + (weather.jams.get(flight.id) else 0)
-    :storm_here => is_overhead(minute.cause, flight.from, minute.at, weather)
-    :storm_ahead => is_overhead(minute.cause, flight.to, minute.at + flight.duration, weather)
-    :circling => is_overhead(minute.cause, flight.to, minute.at, weather)
+    :storm_here =>
+      weather.is_shut_by(minute.cause, flight.id, flight.from, minute.at, 180, minute.at)
+    :storm_ahead => weather.is_shut_by(
+      minute.cause,
+      flight.id,
+      flight.to,
+      minute.at + flight.duration,
+      180,
+      minute.at,
+    )
+    :circling => weather.is_shut_by(minute.cause, flight.id, flight.to, minute.at, 45, minute.at)
   }
 }
 
@@ -220,12 +228,4 @@ spec fn is_passed_on(minute: LateMinute, id: FlightId, awaited: Inbound?) -> Boo
     and inbound.flight == id
     and 0 < inbound.ready - minute.at <= inbound.causes.size
     and minute.cause == inbound.causes[inbound.causes.size - (inbound.ready - minute.at)]
-}
-
-spec fn is_overhead(cause: Cause, airport: Airport, at: Int, weather: Weather) -> Bool {
-  any closure in weather.closures {
-    cause == :storm(closure.storm)
-      and closure.airport == airport
-      and closure.from <= at < closure.until
-  }
 }

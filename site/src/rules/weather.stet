@@ -89,11 +89,32 @@ pub spec fn Weather.is_shut(
   now: Int,
 ) -> Bool {
   any closure in @closures {
-    closure.airport == airport
-      and closure.from <= now
-      and closure.from <= minute < closure.until
-      and not is_chance(flight, minute, if closure.until - minute <= 30 { 30 } else { gap })
+    closure.from <= now and closure.shuts(flight, airport, minute, gap)
   }
+}
+
+// Whether `cause` is such a storm, and no other that shuts it broke earlier.
+pub spec fn Weather.is_shut_by(
+  self,
+  cause: Cause,
+  flight: FlightId,
+  airport: Airport,
+  minute: Int,
+  gap: Gap,
+  now: Int,
+) -> Bool {
+  any closure in @closures {
+    cause == :storm(closure.storm)
+      and closure.from <= now
+      and closure.shuts(flight, airport, minute, gap)
+      and not @is_shut(flight, airport, minute, gap, closure.from - 1)
+  }
+}
+
+spec fn Closure.shuts(self, flight: FlightId, airport: Airport, minute: Int, gap: Gap) -> Bool {
+  @airport == airport
+    and @from <= minute < @until
+    and not is_chance(flight, minute, if @until - minute <= 30 { 30 } else { gap })
 }
 
 spec fn is_chance(flight: FlightId, minute: Int, gap: Gap) -> Bool {
