@@ -14,7 +14,7 @@ An invented airline flies 349 flights a day across North America. Each needs an 
 - Any change flies the whole day again, the past included, so that you can ask "what if?". A storm that's moved breaks at once, unless it's already raging with over an hour to run.
 - A crew is rested after 30 minutes on the ground, and an aircraft is turned in 35. The published timetable gives a crew at most four flights and 11 hours, but neither delays nor slack send a crew home, and no flight is canceled.
 - A storm shuts a runway, but gives each flight a rare chance to slip through: one minute in 180 at the gate, one in 45 if it's circling, and one in 30 in the storm's last half hour. A flight is held for a storm ahead only once that storm has broken.
-- When a flight has several reasons to wait, the minute goes to the first of these: its aircraft, its crew, its baggage, a storm here, a storm ahead.
+- When a flight has several reasons to wait, the minute goes to the first of these: its aircraft, its crew, its baggage, a storm here, a storm ahead. Of two storms on one airport, it goes to the one that broke first, and by name if they broke together.
 - A flight that's given a swapped or spare aircraft may still have to wait for it. Those minutes keep the causes of the late aircraft that it gave up, and lead back to that aircraft's last flight. The flight that lent its aircraft waits for the late one, and takes on its causes too.
 - Dispatchers know the forecast, and swap or use a spare for a saving of ten minutes or more. They weigh only the two flights, so a swap can still hurt a later one. So can a spare, and slack can push a flight into a storm.
 
@@ -24,7 +24,7 @@ These are proved by `stet prove`, of calls that return. The proofs start at the 
 
 - **No flight leaves without its aircraft and a rested crew at that airport.** Each aircraft and crew starts where the timetable or the viewer put it, and its itinerary is exactly its flights in the day's logbook. It only leaves from where it is, after its time on the ground. Every flight number in the timetable is flown, and no other flight is.
 - **Neither is ever in two places.** No aircraft or crew is on two flights at once, at two airports, or on a flight and at an airport.
-- **Every late minute has exactly one cause.** A flight has one entry for each minute that it lands late, and no minute is entered twice. It leaves at the first minute when no aircraft, crew, jam or storm holds it, and lands at the first when no storm does. Each minute goes to the first reason that applies, in the order above, and a storm is blamed directly only if it's over the airport that the flight needs. Adding up minutes by cause loses none and repeats none.
+- **Every late minute has exactly one cause.** A flight has one entry for each minute that it lands late, and no minute is entered twice. It leaves at the first minute when no aircraft, crew, jam or storm holds it, and lands at the first when no storm does. Each minute goes to the first reason that applies, in the order above, and a storm is blamed directly only if it's shutting the runway that the flight needs, and no other that is broke earlier. Adding up minutes by cause loses none and repeats none.
 - **Each delay keeps the color of its first cause.** The nth minute that an aircraft or a crew is overdue has the cause of its last flight's nth late minute. For a flight that was given a swapped or spare aircraft, that's the aircraft that it gave up, and for the lender it's the one that it got. So every late minute leads back to one that the same cause cost at first hand.
 - **A late flight's ancestry is whole, with nothing extra.** It has the flight's late minutes and every minute that they came from, once each. The flights are in the order that they were due out, so none comes before one that made it late. A cause's reach is exactly the minutes of its color. A flight's origin names a cause that cost it the most, and its sky counts as clear just when no storm is overhead from when it's due out until it leaves.
 - **A swap reduces the two flights' combined delay** by just the amount that it reports, which is at least ten minutes, compared with flying both next on their own aircraft. The same goes for a spare and its one flight, and a spare is never an aircraft that another chain of flights is using. Every change of aircraft is a reported swap or spare, every report is one that happened, and there are no swaps when they're turned off.

@@ -48,7 +48,7 @@ pub fn Weather.obstacle(
   claim if result is some(closure) { @closures.has(closure) and closure.covers(airport, minute) }
   claim (result is not none) == @is_shut(flight, airport, minute, gap, minute)
 
-  @closures.first_where(closure => closure.stops(flight, airport, minute, gap))
+  first_to_break(@closures.filter(closure => closure.stops(flight, airport, minute, gap)))
 }
 
 // The storm that a flight would meet at `arrival`, of those that have broken by `now`. Nobody is
@@ -66,10 +66,15 @@ pub fn Weather.obstacle_ahead(
 
   claim (result is not none) == @is_shut(flight, airport, arrival, gate_gap, now)
 
-  @closures.first_where(
-    closure => closure.from <= now and closure.stops(flight, airport, arrival, gate_gap)
+  first_to_break(
+    @closures.filter(
+      closure => closure.from <= now and closure.stops(flight, airport, arrival, gate_gap)
+    )
   )
 }
+
+// A delay keeps its color when a second storm joins the one that began it.
+fn first_to_break(closures: [Closure]) -> Closure? { closures.min_by(closure => closure.from) }
 
 pub fn Weather.is_stormy(self, airport: Airport, minute: Minute) -> Bool {
   claim result == any storm in @closures {
