@@ -30,6 +30,21 @@ test "someone who's late under a clear sky can ask why" {
   expect tab.has_text(css(".origin"), "storm Ada in Chicago")
 }
 
+test "someone is late under a clear sky even if the trouble began in their own city" {
+  set_time_limit(5m)
+  (day, minute, entry, city) = each(
+    (3, 540, "Denver → Albuquerque 45 min", "Denver"),     // A baggage jam
+    (6, 600, "Los Angeles → Boise 5 min", "Los Angeles"),  // A storm that has blown over
+  )
+
+  tab = open_tab("/")
+  for _ in 1..day { tab.click("Next day") }
+  tab.type("Time of day", "{minute}")
+  expect not tab.is_visible("Nobody, for now.")
+  tab.click(entry)
+  expect tab.has_text(css(".origin"), "The sky over {city} is clear.")
+}
+
 test "spares, slack and swaps each cut the day's late minutes, by as much as the page says" {
   set_time_limit(5m)
   tab = open_tab("/")
