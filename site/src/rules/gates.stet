@@ -1,6 +1,9 @@
-// What's standing at the gates at one moment of the day.
+// What's standing at the gates at some time of the day.
+import ./ancestry
 import ./itinerary { FlightId, Minute }
 import ./logbook { Logbook }
+import ./trips { Trip }
+import ./weather { Weather }
 
 // A flight has a gate from when its aircraft gets in, or else from when it should have left.
 pub data Gate { flight: FlightId, has_aircraft: Bool, has_crew: Bool }
@@ -17,4 +20,27 @@ pub fn in_use(log: Logbook, minute: Minute) -> List<Gate> {
   }
 
   found
+}
+
+// The flights that are kept at the gate under a clear sky in this period, longest delay first.
+pub fn held_in_clear(log: Logbook, weather: Weather, from: Minute, until: Minute) -> List<Trip> {
+  claim every _, entry in log.entries {
+    if is_held_in_clear(entry.trip, weather, from, until) { result.has(entry.trip) }
+  }
+
+  claim every trip in result { is_held_in_clear(trip, weather, from, until) }
+
+  log.entries
+    .map((_, entry) => entry.trip)
+    .filter(
+      trip => max(trip.flight.departs, from) < min(trip.left, until)
+        and trip.waits_in_clear(weather)
+    )
+    .filter(trip => ancestry.origin(log, trip.flight.id)?.airport != trip.flight.from)
+    .sorted_by(trip => -trip.delay())
+}
+
+spec fn is_held_in_clear(trip: Trip, weather: Weather, from: Minute, until: Minute) -> Bool {
+  (any at in from..until { trip.flight.departs <= at < trip.left })
+    and every at in trip.flight.departs..=trip.left { not weather.is_stormy(trip.flight.from, at) }
 }

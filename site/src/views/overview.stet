@@ -1,8 +1,7 @@
 // The day at a glance: its late minutes by cause, and some travelers who are wondering why.
 import ../focus
-import ../rules/ancestry
 import ../rules/blame { Blame }
-import ../rules/trips { Trip }
+import ../rules/gates
 import ../rules/weather { causes }
 import ../world
 import ./board { AirportPicker }
@@ -41,10 +40,7 @@ view Totals(blame: Blame) {
 
 // The list changes only on the hour, so that there's time to read it.
 view ClearSkies(hour: Int) {
-  live puzzled = world.day.log.entries
-    .map((_, entry) => entry.trip)
-    .filter(trip => trip.flight.departs < hour + 60 and trip.left > hour and is_puzzling(trip))
-    .sorted_by(trip => -trip.delay())
+  live puzzled = gates.held_in_clear(world.day.log, world.conditions, hour, hour + 60)
 
   <section class="puzzled">
     <h3>"Late under a clear sky, {clock(hour)}–{clock(hour + 60)}"</h3>
@@ -57,12 +53,4 @@ view ClearSkies(hour: Int) {
       </button>
     }
   </section>
-}
-
-// Whether it's kept at the gate by nothing that its passengers can see.
-fn is_puzzling(trip: Trip) -> Bool {
-  origin = ancestry.origin(world.day.log, trip.flight.id) else return false
-  trip.left > trip.flight.departs
-    and origin.airport != trip.flight.from
-    and trip.waits_in_clear(world.conditions)
 }
