@@ -26,7 +26,7 @@ These are proved by `stet prove`, of calls that return. The proofs start at the 
 - **Neither is ever in two places.** No aircraft or crew is on two flights at once, at two airports, or on a flight and at an airport.
 - **Every late minute has exactly one cause.** A flight has one entry for each minute that it lands late, and no minute is entered twice. It leaves at the first minute when no aircraft, crew, jam or storm holds it, and lands at the first when no storm does. Each minute goes to the first reason that applies, in the order above, and a storm is blamed directly only if it's shutting the runway that the flight needs, and no other that is broke earlier. Adding up minutes by cause loses none and repeats none.
 - **Each delay keeps the color of its first cause.** The nth minute that an aircraft or a crew is overdue has the cause of its last flight's nth late minute. For a flight that was given a swapped or spare aircraft, that's the aircraft that it gave up, and for the lender it's the one that it got. So every late minute leads back to one that the same cause cost at first hand.
-- **A late flight's ancestry is whole, with nothing extra.** It has the flight's late minutes and every minute that they came from, once each. The flights are in the order that they were due out, so none comes before one that made it late. A cause's reach is exactly the minutes of its color. A flight's origin names a cause that cost it the most, and its sky counts as clear just when no storm is overhead from when it's due out until it leaves.
+- **A late flight's ancestry is whole, with nothing extra.** It has the flight's late minutes and every minute that they came from, once each. The flights are in the order that they were due out, so none comes before one that made it late. A cause's reach is exactly the minutes of its color. A flight's origin names a cause that cost it the most, and its sky counts as clear just when no storm is overhead from when it's due out until it leaves. The list of those late under a clear sky leaves out no flight that's held in that hour, though the page shows only the top four.
 - **A swap reduces the two flights' combined delay** by just the amount that it reports, which is at least ten minutes, compared with flying both next on their own aircraft. The same goes for a spare and its one flight, and a spare is never an aircraft that another chain of flights is using. Every change of aircraft is a reported swap or spare, every report is one that happened, and there are no swaps when they're turned off.
 
 These are checked on every call, and would be a panic. That they never fail is only tested.

@@ -1,5 +1,4 @@
 // What's standing at the gates at some time of the day.
-import ./ancestry
 import ./itinerary { FlightId, Minute }
 import ./logbook { Logbook }
 import ./trips { Trip }
@@ -36,7 +35,6 @@ pub fn held_in_clear(log: Logbook, weather: Weather, from: Minute, until: Minute
       trip => max(trip.flight.departs, from) < min(trip.left, until)
         and trip.waits_in_clear(weather)
     )
-    .filter(trip => ancestry.origin(log, trip.flight.id)?.airport != trip.flight.from)
     .sorted_by(trip => -trip.delay())
 }
 

@@ -36,9 +36,9 @@ fn explain(trip: Trip, origin: Origin, sky: Weather) -> Text {
   }
 
   source = "{share} goes back to {words.cause(origin.cause)} in {origin.airport.city} at {clock(origin.at)}"
-  if origin.airport == home { return "{source}." }
-  far = "{source}, {home.kilometers_to(origin.airport).with_commas()} km away."
-  if trip.waits_in_clear(sky) { "The sky over {home.city} is clear. {far}" } else { far }
+  clear = if trip.waits_in_clear(sky) { "The sky over {home.city} is clear. " } else { "" }
+  if origin.airport == home { return "{clear}{source}." }
+  "{clear}{source}, {home.kilometers_to(origin.airport).with_commas()} km away."
 }
 
 view Step(step: Int, link: Link) {
