@@ -131,6 +131,19 @@ test "a storm that's slid into the small hours only catches the night's last arr
   expect tab.texts(css(".spread")) == ["Over the whole day, that's 1 flight in 1 city."]
 }
 
+test "a day that slack has lengthened can be scrubbed to its end, and a storm still breaks there" {
+  set_time_limit(5m)
+  tab = open_tab("/")
+
+  // The last flight now lands at 05:05.
+  tab.type("Slack everywhere", "45")
+  tab.type("Time of day", "1740")
+  expect tab.texts(css(".clock")) == ["05:00"]
+  tab.type("Look at an airport", "Billings")
+  tab.click(css("aside button", text: "Ada"))
+  expect tab.value("When Ada breaks") == "1740"
+}
+
 test "the keys move the clock within the day, and leave a story" {
   tab = open_tab("/")
   tab.press(".")
