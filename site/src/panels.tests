@@ -1,5 +1,9 @@
 // These read the panels, which need no GPU.
 import test_tabs { BrowserTab, css, in_row, open_tab }
+import ./rules/airports { Airport }
+import ./rules/dispatch
+import ./storms
+import ./world { published }
 
 with test_tabs
 
@@ -142,6 +146,30 @@ test "a day that slack has lengthened can be scrubbed to its end, and a storm st
   tab.type("Look at an airport", "Billings")
   tab.click(css("aside button", text: "Ada"))
   expect tab.value("When Ada breaks") == "1740"
+}
+
+test "the timeline reaches the last landing, whatever the slack and the storms' hours" (
+  tightness: u8,
+  earliness: [u8; 3],
+) {
+  set_time_limit(5m)
+  tab = open_tab("/")
+  slack = Size(45 - tightness % 10 * 5)
+  tab.type("Slack everywhere", "{slack}")
+  var sky = storms.forecast(1)
+  for edit storm in sky {
+    storm.from = 1500 - Int(earliness[Int(storm.name)]) % 253 * 5
+    tab.type("When {storm.name.title} breaks", "{storm.from}")
+  }
+
+  day = dispatch.fly_day(
+    published.with_slack(Map.of(Airport.all, airport => (airport, slack))),
+    storms.weather_under(sky, 1, published.flights.size),
+  )
+
+  scrubbed_until = first_number(tab.attribute("Time of day", "max") else "") + 1
+  expect day.log.entries.all((_, entry) => entry.trip.landed <= scrubbed_until)
+  expect tab.attribute(css(".chart svg"), "viewBox") == "0 0 {(scrubbed_until - 240) / 12} 100"
 }
 
 test "the keys move the clock within the day, and leave a story" {
