@@ -12,6 +12,7 @@ An invented airline flies 349 flights a day across North America. Each needs an 
 ## What the brief left open
 
 - Any change flies the whole day again, the past included, so that you can ask "what if?". A storm that's moved breaks at once, unless it's already raging with over an hour to run.
+- A day runs from 04:00 to 04:00, or longer if a flight or a storm does, and the timeline stretches to fit.
 - A crew is rested after 30 minutes on the ground, and an aircraft is turned in 35. The published timetable gives a crew at most four flights and 11 hours, but neither delays nor slack send a crew home, and no flight is canceled.
 - A storm shuts a runway, but gives each flight a rare chance to slip through: one minute in 180 at the gate, one in 45 if it's circling, and one in 30 in the storm's last half hour. A flight is held for a storm ahead only once that storm has broken.
 - When a flight has several reasons to wait, the minute goes to the first of these: its aircraft, its crew, its baggage, a storm here, a storm ahead. Of two storms on one airport, it goes to the one that broke first, and by name if they broke together.

@@ -11,7 +11,6 @@ import ./rules/weather { StormName }
 import ./storms
 
 pub const day_start = 4 * 60
-pub const latest_storm = day_start + 24 * 60 - storms.lifetime
 const opening_minute = 760.0
 const minutes_a_second = 6.0
 const most_spares = 6
@@ -36,7 +35,10 @@ pub live day = dispatch.fly_day(@padded, @conditions, spares: @spares, may_swap:
 pub live lost_at = losses.by_airport(@day.log)
 pub live blame_for_day = Blame(@day.log.entries.values().flat_map(entry => entry.trip.late))
 live last_landing = @day.log.entries.map((_, entry) => entry.trip.landed).max() else day_start
-pub live day_end = max(day_start + 24 * 60, @last_landing)
+live last_storm_end = @sky.map(storm => storm.until()).max() else day_start
+
+// A day runs over by whole hours, while there's still a flight or a storm to see.
+pub live day_end = max(day_start + 24 * 60, max(@last_landing, @last_storm_end).ceil_div(60) * 60)
 
 pub live spares_left = most_spares - @spares.size
 pub live has_remedies = not @spares.is_empty() or @slack.any((_, minutes) => minutes > 0)
@@ -81,7 +83,7 @@ pub fn start_next_day() {
 pub fn move_storm(name: StormName, place: Vec2) {
   storm = @sky[Int(name)]
   has_time_left = storm.is_raging(@minute) and storm.is_raging(@minute + 60)
-  from = if has_time_left { storm.from } else { min(@minute, latest_storm) }
+  from = if has_time_left { storm.from } else { @minute }
   @sky[Int(name)] = storms.Storm { name, place, from, is_placed: true }
 }
 

@@ -14,7 +14,7 @@ polygon { fill: var(--tint); }
 .caption { position: absolute; top: 0; right: 0; }
 .caption, .hours { font-size: 11px; color: var(--muted-foreground); }
 .hours { display: flex; }
-.hours span { flex: 1; padding-left: 4px; border-left: 1px solid #ffffff30; line-height: 14px; }
+.hours span { width: calc(400% / var(--hours)); padding-left: 4px; border-left: 1px solid #ffffff30; line-height: 14px; }
 
 input { appearance: none; display: block; width: 100%; min-height: 0; margin: 0; padding: 0; border: 0; }
 .chart input::-webkit-slider-thumb { appearance: none; width: 2px; height: 58px; }
@@ -23,8 +23,8 @@ input { appearance: none; display: block; width: 100%; min-height: 0; margin: 0;
 /* A storm's thumb is as wide as the three hours that it lasts. */
 .lane { height: 14px; background: linear-gradient(#ffffff14 0 0) center / 100% 1px no-repeat; cursor: grab; }
 .lane::-webkit-slider-runnable-track { height: 8px; background: none; }
-.lane::-webkit-slider-thumb { appearance: none; width: 12.5cqw; height: 8px; margin: 0; border: 0; border-radius: 4px; box-shadow: none; background: var(--tint); }
-.lane::-moz-range-thumb { width: 12.5cqw; height: 8px; border: 0; border-radius: 4px; background: var(--tint); }
+.lane::-webkit-slider-thumb { appearance: none; width: calc(300cqw / var(--hours)); height: 8px; margin: 0; border: 0; border-radius: 4px; box-shadow: none; background: var(--tint); }
+.lane::-moz-range-thumb { width: calc(300cqw / var(--hours)); height: 8px; border: 0; border-radius: 4px; background: var(--tint); }
 
 @media (max-width: 760px) {
   footer { gap: 10px; padding-inline: 12px; border-bottom: 1px solid #ffffff18; }

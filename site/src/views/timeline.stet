@@ -4,19 +4,21 @@ import icons { Icon }
 import ../rules/blame { Blame }
 import ../rules/losses
 import ../rules/weather { causes }
+import ../storms
 import ../world { day_start }
 import ./words { clock, tint }
 
 const period = 12
-const periods = 24 * 60 / period
 
 // The chart is at least this many flights high, so that a calmer day looks calmer.
 const least_peak = 10
 
+live length = world.day_end - day_start
+
 pub view Timeline() {
   <footer>
     <Controls/>
-    <div class="day">
+    <div class="day" style.--hours="{@length / 60}">
       <Chart/>
       for storm in world.sky {
         <input
@@ -25,14 +27,14 @@ pub view Timeline() {
           aria-label="When {storm.name.title} breaks"
           aria-valuetext={clock(storm.from)}
           min={day_start}
-          max={world.latest_storm}
+          max={world.day_end - storms.lifetime}
           step="5"
           value={storm.from}
           on.input={world.time_storm(storm.name, value)}
         />
       }
       <div class="hours">
-        for hour in 0..24 by 4 { <span>{clock(day_start + hour * 60)}</span> }
+        for mark in 0..@length / 240 { <span>{clock(day_start + mark * 240)}</span> }
       </div>
     </div>
   </footer>
@@ -72,13 +74,13 @@ view Controls() {
 }
 
 view Chart() {
-  live bars = losses.by_period(world.day.log, day_start, period, periods)
+  live bars = losses.by_period(world.day.log, day_start, period, @length / period)
   live peak = max(@bars.map(bar => bar.total()).max() else 0, least_peak * period)
   live layers = List.filled_by(causes.size, layer => outline(@bars, layer, @peak))
 
   <div class="chart">
     <svg
-      viewBox="0 0 {periods} 100"
+      viewBox="0 0 {@bars.size} 100"
       preserveAspectRatio="none"
       role="img"
       aria-label="Flights held up through the day, by cause"
@@ -87,14 +89,14 @@ view Chart() {
         <polygon class={tint(cause)} points={@layers[layer]}/>
       }
     </svg>
-    <div class="future" style.left="{min((world.now - day_start) / 14.4, 100.0)}%"></div>
+    <div class="future" style.left="{min((world.now - day_start) * 100.0 / F64(@length), 100.0)}%"></div>
     <span class="caption">"Flights held up"</span>
     <input
       type="range"
       aria-label="Time of day"
       aria-valuetext={clock(world.minute)}
       min={day_start}
-      max={day_start + 24 * 60 - 1}
+      max={world.day_end - 1}
       value={world.minute}
       on.input={world.set_clock(value)}
     />
