@@ -33,13 +33,15 @@ fn lone_planes(view: Lens) -> List<Plane> {
 
 // Reduced motion leaves the clock paused, at 12:40. Drawing is slow without a real GPU, so it's off
 // until a test asks to `look`.
-fn open_world() -> BrowserTab {
+fn open_world(is_drawn: Bool = true) -> BrowserTab {
   tab = open_blank_tab()
   tab.add_gpu()
   tab.resize(1200, 720)
   tab.set_reduced_motion(true)
   tab.visit("/")
-  look(tab)
+  tab.set_gpu_drawing(is_drawn)
+  wait(40ms)
+  tab.set_gpu_drawing(false)
   tab
 }
 
@@ -238,6 +240,20 @@ test "the clock runs, night falls, and a new day brings new storms but keeps the
   tab.click("Back to the whole day")
   tab.click(css(".causes .ada"))
   expect tab.is_visible("Over {storms.forecast(2)[0].airports()[0].city}, 07:00–10:00")
+}
+
+test "scrubbing to the end of the day and back doesn't lose the day" {
+  set_time_limit(10m)
+  tab = open_world(is_drawn: false)
+  tab.click("Play")
+  width = tab.bounding_box("Time of day").width
+  tab.point_at("Time of day", width / 2.0, 20.0)
+  tab.pointer_down()
+  tab.point_at("Time of day", width + 5.0, 20.0)
+  wait(200ms)
+  tab.point_at("Time of day", width / 2.0, 20.0)
+  tab.pointer_up()
+  expect tab.has_text(css("aside"), "Day 1,")
 }
 
 test "on a phone, a pinch zooms the map and its labels together" {
