@@ -256,6 +256,26 @@ test "scrubbing to the end of the day and back doesn't lose the day" {
   expect tab.has_text(css("aside"), "Day 1,")
 }
 
+test "the clock stands still while any slider is held, and runs once it's let go anywhere" {
+  set_time_limit(10m)
+  tab = open_world(is_drawn: false)
+  tab.set_frame_rate(10)
+  tab.click("Play")
+  sliders = tab.bounding_boxes(css("input[type=range]"))
+  expect sliders.size == 5
+  for slider in sliders {
+    tab.point_at(css("main"), slider.x + slider.width / 2.0, slider.y + slider.height / 2.0)
+    tab.pointer_down()
+    held = tab.texts(css(".clock"))
+    wait(400ms)
+    expect tab.texts(css(".clock")) == held
+    tab.point_at(css("main"), slider.x + slider.width / 2.0, 5.0)
+    tab.pointer_up()
+    wait(400ms)
+    expect tab.texts(css(".clock")) > held
+  }
+}
+
 test "on a phone, a pinch zooms the map and its labels together" {
   set_time_limit(10m)
   tab = open_blank_tab()
