@@ -73,6 +73,7 @@ view Slack(label: Str, airports: List<Airport>) {
       max="45"
       step="5"
       value={least}
+      on.pointerdown={world.hold_clock(event)}
       on.input={world.set_slack(airports, value)}
     />
   </label>

@@ -18,7 +18,7 @@ live length = world.day_end - day_start
 pub view Timeline() {
   <footer>
     <Controls/>
-    <div class="day" style.--hours="{@length / 60}">
+    <div class="day" style.--hours="{@length / 60}" on.pointerdown={world.hold_clock(event)}>
       <Chart/>
       for storm in world.sky {
         <input
