@@ -172,6 +172,13 @@ test "the timeline reaches the last landing, whatever the slack and the storms' 
   expect tab.attribute(css(".chart svg"), "viewBox") == "0 0 {(scrubbed_until - 240) / 12} 100"
 }
 
+test "a storm's bar stays where it was slid when the next day comes" {
+  tab = open_tab("/")
+  tab.type("When Ada breaks", "900")
+  tab.click("Next day")
+  expect tab.value("When Ada breaks") == "900"
+}
+
 test "the keys move the clock within the day, and leave a story" {
   tab = open_tab("/")
   tab.press(".")
