@@ -2,6 +2,7 @@
 import test_tabs { BrowserTab, css, in_row, open_tab }
 import ./rules/airports { Airport }
 import ./rules/dispatch
+import ./rules/weather { StormName }
 import ./storms
 import ./world { published }
 
@@ -177,6 +178,30 @@ test "a storm's bar stays where it was slid when the next day comes" {
   tab.type("When Ada breaks", "900")
   tab.click("Next day")
   expect tab.value("When Ada breaks") == "900"
+}
+
+type Setting = hours(StormName, u8) | slack(u8) | swaps
+type Settings = List<Setting> where it.size <= 4
+
+fn controls(tab: BrowserTab) -> (List<Text>, Text, Bool) {
+  hours = StormName.all.map(name => tab.value("When {name.title} breaks"))
+  (hours, tab.value("Slack everywhere"), tab.is_checked(css("[role=switch]")))
+}
+
+test "a new day moves no control that the viewer has set" (settings: Settings) {
+  set_time_limit(5m)
+  tab = open_tab("/")
+  for setting in settings {
+    match setting {
+      :hours(name, step) => tab.type("When {name.title} breaks", "{240 + Int(step) % 253 * 5}")
+      :slack(step) => tab.type("Slack everywhere", "{step % 10 * 5}")
+      :swaps => tab.click(css("[role=switch]"))
+    }
+
+    before = controls(tab)
+    tab.click("Next day")
+    expect controls(tab) == before
+  }
 }
 
 test "the keys move the clock within the day, and leave a story" {
