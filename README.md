@@ -7,7 +7,7 @@ An invented airline flies 349 flights a day across North America. Each needs an 
 - **Drag a storm** onto an airport, and see every flight that it will delay. Slide its bar on the timeline to change its hours.
 - **Touch a late aircraft or its trail** to light its whole ancestry and read its story. Touch an airport for its departures, or a storm for the cities that it reaches.
 - **Place spare aircraft, add slack** at one airport or at all of them, and turn the dispatchers' swaps off to see what they're worth.
-- Scrub through the day, zoom in, or just watch. Each new day brings new weather.
+- Scrub through the day, zoom in, or just watch. Each new day brings new weather, but keeps the places and the timeline hours that you gave the storms.
 
 ## What the brief left open
 

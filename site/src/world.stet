@@ -75,11 +75,11 @@ pub fn toggle_playing() { @is_playing = not @is_playing }
 
 pub fn toggle_hurrying() { @is_hurrying = not @is_hurrying }
 
-// A new day brings new weather, but a storm that the viewer has placed stays where it is.
+// A new day brings new weather, but a storm keeps a place or hours that the viewer chose.
 pub fn start_next_day() {
   @day_number += 1
   for i, fresh in storms.forecast(@day_number) {
-    @sky[i].from = fresh.from
+    if not @sky[i].is_timed { @sky[i].from = fresh.from }
     if not @sky[i].is_placed { @sky[i].place = fresh.place }
   }
 
@@ -90,11 +90,14 @@ pub fn start_next_day() {
 pub fn move_storm(name: StormName, place: Vec2) {
   storm = @sky[Int(name)]
   has_time_left = storm.is_raging(@minute) and storm.is_raging(@minute + 60)
-  from = if has_time_left { storm.from } else { @minute }
-  @sky[Int(name)] = storms.Storm { name, place, from, is_placed: true }
+  (from, is_timed) = if has_time_left { (storm.from, storm.is_timed) } else { (@minute, false) }
+  @sky[Int(name)] = storms.Storm { name, place, from, is_placed: true, is_timed }
 }
 
-pub fn time_storm(name: StormName, from: Minute) { @sky[Int(name)].from = from }
+pub fn time_storm(name: StormName, from: Minute) {
+  @sky[Int(name)].from = from
+  @sky[Int(name)].is_timed = true
+}
 
 pub fn add_spare(airport: Airport) {
   if @spares_left > 0 { @spares.push(airport) }
