@@ -177,6 +177,16 @@ test "touching a late flight lights its ancestry, and tells its story" {
   expect tab.texts(css("h2")) == ["Chicago → Calgary"]
 }
 
+test "touching a lit route picks its own flight, before it's flown and under newer trails" {
+  set_time_limit(10m)
+  tab = open_world(is_drawn: false)
+  view = lens_of(tab)
+  tab.click("Phoenix → Los Angeles 60 min")
+  tab.type("Time of day", each("1000", "500"))
+  touch(tab, Arc { from: view.airport(:ord), to: view.airport(:phx) }.point(0.45))
+  expect tab.texts(css("h2")) == ["Chicago → Phoenix"]
+}
+
 test "a storm that's dragged onto an airport breaks there, and one out at sea delays nobody" {
   set_time_limit(10m)
   tab = open_world()
