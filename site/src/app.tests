@@ -1,6 +1,8 @@
 // These open the page in a tab that has a GPU, and look at the picture.
 import shading { Vec2, direction, vec2 }
 import test_tabs { BrowserTab, TestColor, css, open_blank_tab, open_tab, wait }
+import ./rules/airports { Airport }
+import ./rules/ancestry
 import ./rules/dispatch { Day }
 import ./rules/losses
 import ./scene/arcs { Arc }
@@ -185,6 +187,35 @@ test "touching a lit route picks its own flight, before it's flown and under new
   tab.type("Time of day", each("1000", "500"))
   touch(tab, Arc { from: view.airport(:ord), to: view.airport(:phx) }.point(0.45))
   expect tab.texts(css("h2")) == ["Chicago → Phoenix"]
+}
+
+test "a touch on any route that a cause has lit picks one of its flights, at any hour" {
+  set_time_limit(10m)
+  tab = open_world(is_drawn: false)
+  tab.set_frame_rate(4)
+  (view, log) = (lens_of(tab), first_day().log)
+  lit = ancestry.descendants(log, :storm(:bruno)).map(link => log.trip(link.flight).flight)
+  for minute in [240, 800, 1400] {
+    tab.type("Time of day", "{minute}")
+    stage = Stage { lens: view, now: F32(minute) }
+    points = lit.map(flight => Arc(flight, view).point(0.5)).filter(point => is_open(point, stage))
+    expect points.size >= 5
+    for point in points {
+      tab.click(css(".causes .bruno"))
+      touch(tab, point)
+      heading = tab.texts(css("hgroup p")).join("")
+      expect lit.any(flight => heading.starts_with("Flight {101 + flight.id},"))
+      tab.click("Back to the whole day")
+    }
+  }
+}
+
+// Whether there's no airport, aircraft or storm to take a touch here.
+fn is_open(point: Vec2, stage: Stage) -> Bool {
+  marks = Airport.all.map(airport => stage.lens.airport(airport))
+    + traffic.planes_of(first_day().log, stage).map(plane => plane.center)
+  marks.all(mark => (mark - point).length() > 24)
+    and storms.forecast(1).all(storm => (stage.lens.to_screen(storm.place) - point).length() > 70)
 }
 
 test "a storm that's dragged onto an airport breaks there, and one out at sea delays nobody" {
