@@ -119,16 +119,18 @@ fn mark_at(point: Vec2) -> Subject? {
   if (center - point).length() <= reach { subject } else { none }
 }
 
-// Where the trails of several late flights cross, this is the newest, which is also the brightest.
+// Where the trails of several late flights cross, this is the brightest: a lit one, and then the
+// newest. A lit route is drawn whole, however little of it has been flown.
 fn trail_at(point: Vec2) -> FlightId? {
+  lit = Set.of(focus.lit.map(link => link.flight))
   var touched = List<Leg>()
-  for _, entry in world.day.log.entries {
-    flown = traffic.progress(entry.trip, F32(world.now))
+  for flight, entry in world.day.log.entries {
+    flown: F32 = if lit.has(flight) { 1 } else { traffic.progress(entry.trip, F32(world.now)) }
     if entry.trip.delay() == 0 or flown == 0 { continue }
     if Arc(entry.trip.flight, @lens).distance_to(point, flown) <= trail_reach {
       touched.push(entry.trip.leg())
     }
   }
 
-  touched.max_by(leg => leg.left)?.flight
+  touched.max_by(leg => (lit.has(leg.flight), leg.left))?.flight
 }
