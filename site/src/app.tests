@@ -1,6 +1,6 @@
 // These open the page in a tab that has a GPU, and look at the picture.
 import shading { Vec2, direction, vec2 }
-import test_tabs { BrowserTab, TestColor, css, open_blank_tab, open_tab, wait }
+import test_tabs { BoundingBox, BrowserTab, TestColor, css, in_row, open_blank_tab, open_tab, wait }
 import ./rules/airports { Airport }
 import ./rules/ancestry
 import ./rules/dispatch { Day }
@@ -371,6 +371,20 @@ test "a swap is announced on the map as its flight leaves" {
   expect tab.count(css(".labels .rescue")) == 0
   tab.type("Time of day", "{left}")
   expect tab.texts(css(".labels .rescue")) == ["Swap saves {first.saved} min"]
+}
+
+fn are_apart(boxes: [BoundingBox]) -> Bool {
+  boxes.all(box => boxes.count(other => other.overlaps(box)) == 1)
+}
+
+test "two flights of a story that share a route both show their numbers" {
+  set_time_limit(10m)
+  tab = open_world(is_drawn: false)
+  tab.type("Look at an airport", "Chicago")
+  tab.click(in_row("08:10", "Minneapolis"))
+  expect tab.texts(css("ol button"))[..2] == ["Boston → Chicago", "Boston → Chicago"]
+  expect tab.count(css(".labels .step")) == 3
+  expect are_apart(tab.bounding_boxes(css(".labels .step")))
 }
 
 test "the map comes back after the GPU is lost, even before dawn, when nothing is flying" {
