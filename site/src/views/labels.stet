@@ -2,6 +2,9 @@
 import shading { Vec2, vec2 }
 import ../focus
 import ../rules/airports { Airport }
+import ../rules/ancestry { Link }
+import ../rules/dispatch { Day, Rescue }
+import ../rules/itinerary { Minute }
 import ../scene/arcs { Arc }
 import ../scene/lens { Lens }
 import ../storms
@@ -38,27 +41,40 @@ pub view Labels(lens: Lens) {
     }
     if focus.lit.is_empty() { <Rescues lens={lens}/> }
     if focus.subject is :flight(_) {
-      for step, link in focus.lit {
-        <Label at={beside(Arc(world.day.log.trip(link.flight).flight, lens))} class="step">
-          "{step + 1}"
-        </Label>
+      for step, at in step_places(focus.lit, world.day, lens) key step {
+        <Label at={at} class="step">"{step + 1}"</Label>
       }
     }
   </div>
 }
 
-// Each swap or spare is announced for half an hour after its flight leaves.
 view Rescues(lens: Lens) {
-  for rescue in world.day.rescues key rescue.flight {
-    trip = world.day.log.trip(rescue.flight)
-    age = world.minute - trip.left
-    if 0 <= age < 30 {
-      <Label at={lens.airport(trip.flight.from) - vec2(0, F32(20 + age))} class="rescue">
-        if rescue.lender is none { "Spare" } else { "Swap" }
-        " saves {rescue.saved} min"
-      </Label>
-    }
+  shown = recent_rescues(world.day, world.minute)
+  places = notice_places(shown, world.day, world.minute, lens)
+
+  for i, rescue in shown key rescue.flight {
+    <Label at={places[i]} class="rescue">
+      if rescue.lender is none { "Spare" } else { "Swap" }
+      " saves {rescue.saved} min"
+    </Label>
   }
+}
+
+// Each swap or spare is announced for half an hour after its flight leaves. The newest is first.
+fn recent_rescues(day: Day, now: Minute) -> List<Rescue> {
+  day.rescues
+    .filter(rescue => 0 <= now - day.log.trip(rescue.flight).left < 30)
+    .sorted_by(rescue => -day.log.trip(rescue.flight).left)
+}
+
+// A notice floats up from its airport.
+fn notice_places(shown: [Rescue], day: Day, now: Minute, lens: Lens) -> List<Vec2> {
+  trips = shown.map(rescue => day.log.trip(rescue.flight))
+  trips.map(trip => lens.airport(trip.flight.from) - vec2(0, F32(20 + now - trip.left)))
+}
+
+fn step_places(story: [Link], day: Day, lens: Lens) -> List<Vec2> {
+  story.map(link => beside(Arc(day.log.trip(link.flight).flight, lens)))
 }
 
 fn beside(arc: Arc) -> Vec2 { arc.point(0.5) - arc.heading(0.5).perpendicular() * 18 }
