@@ -11,6 +11,8 @@ import ../storms
 import ../world
 import ./words { clock, tint }
 
+const label_spacing: F32 = 20
+
 pub view Labels(lens: Lens) {
   is_roomy = lens.scale() > 15
 
@@ -70,11 +72,23 @@ fn recent_rescues(day: Day, now: Minute) -> List<Rescue> {
 // A notice floats up from its airport.
 fn notice_places(shown: [Rescue], day: Day, now: Minute, lens: Lens) -> List<Vec2> {
   trips = shown.map(rescue => day.log.trip(rescue.flight))
-  trips.map(trip => lens.airport(trip.flight.from) - vec2(0, F32(20 + now - trip.left)))
+  stacked(trips.map(trip => lens.airport(trip.flight.from) - vec2(0, F32(20 + now - trip.left))))
 }
 
 fn step_places(story: [Link], day: Day, lens: Lens) -> List<Vec2> {
-  story.map(link => beside(Arc(day.log.trip(link.flight).flight, lens)))
+  stacked(story.map(link => beside(Arc(day.log.trip(link.flight).flight, lens))))
+}
+
+// Raises each label until it's clear of those before it.
+fn stacked(wanted: [Vec2]) -> List<Vec2> {
+  var placed = List<Vec2>()
+  for place in wanted {
+    var at = place
+    while placed.any(other => (other - at).length() < label_spacing) { at.y -= 1 }
+    placed.push(at)
+  }
+
+  placed
 }
 
 fn beside(arc: Arc) -> Vec2 { arc.point(0.5) - arc.heading(0.5).perpendicular() * 18 }
