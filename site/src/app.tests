@@ -256,6 +256,15 @@ test "a spare is parked where it's placed, and slack shows as a ring" {
   expect color(tab, ring).r > 130 and color(tab, stand).r > 130
 }
 
+test "a touch doesn't place a spare once the panel has stopped asking for one" {
+  set_time_limit(10m)
+  tab = open_world(is_drawn: false)
+  tab.click("Place a spare aircraft (6 left)")
+  tab.click("Phoenix → Los Angeles 60 min")
+  touch(tab, lens_of(tab).airport(:yul))
+  expect tab.count(css(".spares")) == 0 and tab.texts(css("h2")) == ["Montréal"]
+}
+
 test "the clock runs, night falls, and a new day brings new storms but keeps the viewer's" {
   set_time_limit(20m)
   tab = open_world()
