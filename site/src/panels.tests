@@ -215,6 +215,21 @@ test "the keys move the clock within the day, and leave a story" {
   expect tab.texts(css(".clock")) == ["04:00"] and tab.is_visible("Nobody, for now.")
 }
 
+test "placing a spare ends when any other panel is opened" {
+  set_time_limit(5m)
+  tab = open_tab("/")
+  tab.click("Place a spare aircraft (6 left)")
+  expect tab.is_visible("Now touch an airport")
+  each(
+    tab.click(css(".causes .ada")),
+    tab.click("Phoenix → Los Angeles 60 min"),
+    tab.type("Look at an airport", "Boise"),
+  )
+
+  tab.click("Back to the whole day")
+  expect tab.is_visible("Place a spare aircraft (6 left)")
+}
+
 test "the guide opens and closes" {
   tab = open_tab("/")
   tab.click("How to read the map")
