@@ -9,6 +9,9 @@ pub type Subject = whole_day | flight(FlightId) | cause(Cause) | airport(Airport
 
 pub var subject = Subject.whole_day
 
+// Only the whole day's panel asks for a spare's airport, so showing anything else calls that off.
+pub var is_placing_spare = false
+
 pub live lit: List<Link> = match @subject {
   :whole_day => []
   :flight(id) => ancestry.of(world.day.log, [id])
@@ -18,4 +21,9 @@ pub live lit: List<Link> = match @subject {
 
 pub live lit_causes = Set.of(@lit.flat_map(link => link.minutes.map(minute => minute.cause)))
 
-pub fn show(chosen: Subject) { @subject = chosen }
+pub fn show(chosen: Subject) {
+  @subject = chosen
+  @is_placing_spare = false
+}
+
+pub fn toggle_placing() { @is_placing_spare = not @is_placing_spare }

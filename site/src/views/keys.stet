@@ -2,7 +2,6 @@
 import widgets/shortcuts { Command }
 import ../focus
 import ../world
-import ./touch
 
 pub type Action = play | hurry | earlier | later | next_day | back
 
@@ -25,6 +24,6 @@ pub fn press(event: KeyEvent) {
     :earlier => world.set_clock(world.minute - 30)
     :later => world.set_clock(world.minute + 30)
     :next_day => world.start_next_day()
-    :back => if touch.is_placing_spare { touch.toggle_placing() } else { focus.show(:whole_day) }
+    :back => focus.show(:whole_day)
   }
 }

@@ -1,8 +1,8 @@
 // What the viewer can do about the delays, and what it has bought.
 import icons { Icon }
+import ../focus
 import ../rules/airports { Airport }
 import ../world
-import ./touch
 
 pub view Remedies() {
   swaps = world.day.rescues.count(rescue => rescue.lender is not none)
@@ -10,12 +10,12 @@ pub view Remedies() {
   <section class="stack">
     <h3>"Fight back"</h3>
     <button
-      aria-pressed={touch.is_placing_spare}
+      aria-pressed={focus.is_placing_spare}
       disabled={world.spares_left == 0}
-      on.click={touch.toggle_placing()}
+      on.click={focus.toggle_placing()}
     >
       <Icon name={icons.plane}/>
-      if touch.is_placing_spare {
+      if focus.is_placing_spare {
         "Now touch an airport"
       } else {
         "Place a spare aircraft ({world.spares_left} left)"

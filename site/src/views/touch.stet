@@ -24,13 +24,10 @@ data Grip { storm: StormName, offset: Vec2, has_moved: Bool = false }
 
 var grip: Grip? = none
 pub var hovered: Subject? = none
-pub var is_placing_spare = false
 
 pub live is_dragging = @grip?.has_moved == true
 
 pub fn resize(size: Vec2) { @lens.size = size }
-
-pub fn toggle_placing() { @is_placing_spare = not @is_placing_spare }
 
 fn point_of(event: PointerEvent) -> Vec2 { vec2(F32(event.x), F32(event.y)) }
 
@@ -76,8 +73,8 @@ pub fn lift(event: PointerEvent) {
 }
 
 fn tap(point: Vec2) {
-  if not @is_placing_spare { return focus.show(subject_at(point) else :whole_day) }
-  @is_placing_spare = false
+  if not focus.is_placing_spare { return focus.show(subject_at(point) else :whole_day) }
+  focus.toggle_placing()
   nearest = Airport.all.min_by(airport => (@lens.airport(airport) - point).length()) else return
   if (@lens.airport(nearest) - point).length() <= 2 * reach { world.add_spare(nearest) }
 }
