@@ -179,6 +179,14 @@ test "touching a late flight lights its ancestry, and tells its story" {
   expect tab.texts(css("h2")) == ["Chicago → Calgary"]
 }
 
+test "a right click on the map isn't a touch" {
+  set_time_limit(10m)
+  tab = open_world(is_drawn: false)
+  tab.click("Phoenix → Los Angeles 60 min")
+  tab.right_click(css("canvas"))
+  expect tab.texts(css("h2")) == ["Phoenix → Los Angeles"]
+}
+
 test "touching a lit route picks its own flight, before it's flown and under newer trails" {
   set_time_limit(10m)
   tab = open_world(is_drawn: false)
