@@ -32,6 +32,7 @@ pub fn resize(size: Vec2) { @lens.size = size }
 fn point_of(event: PointerEvent) -> Vec2 { vec2(F32(event.x), F32(event.y)) }
 
 pub fn press(event: PointerEvent) {
+  if event.button != 0 { return }
   @pointers.press(event)
   let_go()
   point = point_of(event)
