@@ -84,6 +84,14 @@ test "an airport's board lists its departures, and slack there shortens their de
   expect tab.texts(css(".verdict")) == ["40 minutes late"]
 }
 
+test "one lost minute is a minute" {
+  set_time_limit(5m)
+  tab = open_tab("/")
+  tab.type("When Bruno breaks", "1020")
+  tab.type("Look at an airport", "Nashville")
+  expect tab.texts(css("hgroup p")) == ["BNA, 1 minute lost here today"]
+}
+
 test "a swap is told in both flights' stories, and a spare in its flight's" {
   set_time_limit(5m)
   tab = open_tab("/")
