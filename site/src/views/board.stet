@@ -18,7 +18,7 @@ pub view Board(airport: Airport) {
   lost = world.lost_at.get(airport)?.size else 0
 
   <hgroup>
-    <p class="muted">"{airport.code()}, {lost.with_commas()} minutes lost here today"</p>
+    <p class="muted">"{airport.code()}, {lost.with_noun("minute", "minutes")} lost here today"</p>
     <h2>{airport.city}</h2>
   </hgroup>
   <div class="row">

@@ -21,7 +21,7 @@ pub view Overview() {
 view Totals(blame: Blame) {
   <section>
     <h3>"Day {world.day_number}, from first flight to last"</h3>
-    <p class="verdict">"{blame.total().with_commas()} late minutes"</p>
+    <p class="verdict">"{blame.total().with_noun("late minute", "late minutes")}"</p>
     <div class="shares">
       for i, cause in causes key i {
         <span class={tint(cause)} style.flex-grow="{blame.on(cause)}"></span>

@@ -19,7 +19,7 @@ pub view Reach(cause: Cause) {
     <h2>{words.title(cause)}</h2>
   </hgroup>
   <p class="verdict {tint(cause)}">
-    "{@tolls.sum(toll => toll.minutes).with_commas()} late minutes"
+    "{@tolls.sum(toll => toll.minutes).with_noun("late minute", "late minutes")}"
   </p>
   <p class="spread">
     "Over the whole day, that's {focus.lit.size.with_noun("flight", "flights")} "

@@ -85,9 +85,9 @@ view Outcome() {
   <p class="outcome muted" role="status">
     if world.has_remedies {
       "Your spares and slack " if saved >= 0 { "save " } else { "add " }
-      <b>"{saved.abs().with_commas()} late minutes"</b>"."
+      <b>"{saved.abs().with_noun("late minute", "late minutes")}"</b>"."
       if world.minutes_postponed > 0 {
-        " The slack puts departures back by {world.minutes_postponed.with_commas()} minutes in all."
+        " The slack puts departures back by {world.minutes_postponed.with_noun("minute", "minutes")} in all."
       }
     } else {
       "A spare replaces a late aircraft, but not a late crew. Slack helps both, and lengthens the day."
