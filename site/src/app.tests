@@ -245,6 +245,27 @@ test "a storm that's dragged onto an airport breaks there, and one out at sea de
   expect cloud.r > cloud.g + 15
 }
 
+test "the arrow keys pan a zoomed map" {
+  set_time_limit(10m)
+  tab = open_world(is_drawn: false)
+  tab.click("Zoom in")
+  expect tab.bounding_box(css(".city", text: "Boston")).x > 1200.0
+  for _ in 0..5 { tab.press_in(css("canvas"), "right") }
+  expect tab.bounding_box(css(".city", text: "Boston")).x < 1100.0
+}
+
+test "the keys can put a storm over two airports, or out to sea" {
+  set_time_limit(10m)
+  tab = open_world(is_drawn: false)
+  tab.click(css(".causes .cleo"))
+  tab.press_in(css("canvas"), "shift+right")
+  expect tab.is_visible("Over Boston and New York, 12:40–15:40")
+  for _ in 0..3 { tab.press_in(css("canvas"), "shift+down") }
+  expect tab.is_visible("Over no airport, 12:40–15:40") and tab.is_visible("0 late minutes")
+  for key in ["up", "left", "left"] { tab.press_in(css("canvas"), "shift+{key}") }
+  expect tab.is_visible("Over New York and Washington, 12:40–15:40")
+}
+
 test "a spare is parked where it's placed, and slack shows as a ring" {
   set_time_limit(10m)
   tab = open_world()
