@@ -8,6 +8,7 @@ An invented airline flies 349 flights a day across North America. Each needs an 
 - **Touch a late aircraft or its trail** to light its whole ancestry and read its story. Touch an airport for its departures, or a storm for the cities that it reaches.
 - **Place spare aircraft, add slack** at one airport or at all of them, and turn the dispatchers' swaps off to see what they're worth.
 - Scrub through the day, zoom in, or just watch. Each new day brings new weather, but keeps the places and the timeline hours that you gave the storms.
+- **With a keyboard,** Tab to the map and pan it with the arrows. Choose a storm in the panel first, and Shift with an arrow moves it.
 
 ## What the brief left open
 

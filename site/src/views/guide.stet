@@ -10,7 +10,8 @@ import ./keys
 pub view Guide(on.close) {
   <dialog.Dialog aria-label="How to read the map" on.close={on.close()}>
     <div class="stack">
-      <h2>"How to read the map"</h2>
+      // The focus starts here, or a short window would open it scrolled down to its button.
+      <h2 tabindex="-1" autofocus>"How to read the map"</h2>
       <p>
         "Elsewhere Air flies {published.flights.size} flights a day, with {published.lines.size} "
         "aircraft and {published.crews.size} crews. Between flights an aircraft needs "
@@ -43,6 +44,9 @@ pub view Guide(on.close) {
         </li>
       </ul>
       <shortcuts.Sheet commands={keys.commands} class="wide-only"/>
+      <p class="muted wide-only">
+        "Tab to the map, and the arrow keys pan it. With Shift, they move the storm in the panel."
+      </p>
       <button class="primary" on.click={on.close()}>"Close"</button>
     </div>
   </dialog.Dialog>

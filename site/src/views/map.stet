@@ -104,6 +104,7 @@ pub view RouteMap() {
   <div class="map">
     <canvas
       role="img"
+      tabindex="0"
       style.cursor={cursor()}
       aria-label="A map of North America, with the airline's flights and the day's storms"
       on.mount={@screen = element}
@@ -111,6 +112,7 @@ pub view RouteMap() {
       on.pointermove={touch.move(event)}
       on.pointerup={touch.lift(event)}
       on.pointercancel={touch.cancel(event)}
+      on.keydown={touch.press_key(event)}
       on.wheel.prevent={touch.turn_wheel(event)}
     ></canvas>
     if @has_gpu == true {

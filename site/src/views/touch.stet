@@ -1,4 +1,4 @@
-// What the pointer does on the map.
+// What the pointer and the arrow keys do on the map.
 import shading { Vec2, vec2 }
 import extra/gestures
 import ../focus { Subject }
@@ -52,6 +52,18 @@ pub fn move(event: PointerEvent) {
 
 pub fn turn_wheel(event: PointerEvent) { follow(gestures.wheel(event, always_zooms: true)) }
 
+pub fn press_key(event: KeyEvent) {
+  motion = gestures.key(event, F64(@lens.size.x), F64(@lens.size.y)) else return
+  event.prevent_default()
+  if event.shift and motion.scale == 1.0 and focus.subject is :cause(:storm(name)) {
+    // The map slides against an arrow, but a storm goes with it, by one of the map's units.
+    step = -vec2(F32(motion.dx), F32(motion.dy)).normalize_or_zero()
+    put_storm(name, @lens.to_screen(world.sky[Int(name)].place + step))
+  } else {
+    follow(motion)
+  }
+}
+
 pub fn zoom(factor: F64) { @lens.follow(@lens.size / 2, F32(factor), Vec2.zero()) }
 
 fn follow(motion: gestures.Motion) {
@@ -60,9 +72,12 @@ fn follow(motion: gestures.Motion) {
 }
 
 // A storm stays on the screen, so that it can't be lost.
+fn put_storm(name: StormName, point: Vec2) {
+  world.move_storm(name, @lens.to_map(point.max(Vec2.zero()).min(@lens.size)))
+}
+
 fn drag(held: Grip, point: Vec2) {
-  center = (point + held.offset).max(Vec2.zero()).min(@lens.size)
-  world.move_storm(held.storm, @lens.to_map(center))
+  put_storm(held.storm, point + held.offset)
   focus.show(:cause(:storm(held.storm)))
   @grip = Grip { ..held, has_moved: true }
 }
