@@ -114,6 +114,14 @@ test "a story begins at its main cause's earliest minute, in a city where that c
       :storm(name) => sky.closures.any(over => over.storm == name and over.airport == start.airport)
       :baggage => roots.any(root => log.trip(root.flight).flight.from == start.airport)
     }
+
+    // A storm may be over two cities, and it has to be the one where that minute was lost to it.
+    expect roots.any(root => {
+      struck = log.trip(root.flight).flight
+      is_at_start = root.minute.reason is :baggage | :storm_here
+      root.minute.at == start.at
+        and start.airport == (if is_at_start { struck.from } else { struck.to })
+    })
   }
 }
 

@@ -1,5 +1,6 @@
 // A day that's small enough to work out by hand, and generated days of the page's own timetable.
 import random
+import shading { direction }
 import ../scene/geography { place_of }
 import ../storms { Storm }
 import ../world { published }
@@ -37,14 +38,15 @@ pub fn storm_in_chicago() -> Weather {
 pub data Scenario { timetable: Timetable, weather: Weather, spares: List<Airport>, may_swap: Bool }
 
 // Something that a viewer could set up. Storms and spares favor the hubs, so that they often meet.
+// A storm is a little off its airport, and so may close a neighbor too.
 pub fn Scenario.new(seed: Int) -> Scenario {
   var rng = random.new(seed)
   places =
     Airport.all.flat_map(airport => List.filled(if airport.is_hub { 12 } else { 1 }, airport))
   sky = StormName.all.map(name => Storm {
     name,
-    place: place_of(places[rng.below(places.size)]),
-    from: rng.between(240, 1200),
+    place: place_of(places[rng.below(places.size)]) + direction(F32(rng.below(6))) * 1.5,
+    from: rng.between(240, if rng.below(8) == 0 { 1800 } else { 1200 }),
   })
 
   most_slack = rng.below(10)
@@ -68,6 +70,7 @@ test "generated days have swaps, spares, baggage that's passed on, and storms th
   expect days.count(day => day.rescues.any(rescue => rescue.lender is none)) >= 10
   late = days.flat_map(day => day.log.entries.values().flat_map(entry => entry.trip.late))
   expect late.any(minute => minute.cause == :baggage and minute.reason != :baggage)
+  expect scenarios.any(scenario => scenario.weather.closures.size > 3)
   expect scenarios.any(scenario => {
     all = scenario.weather.closures
     all.any(storm => all.count(other => other.covers(storm.airport, storm.from)) > 1)
