@@ -12,7 +12,13 @@ pub const lifetime = 180
 const jams_a_day = 4
 
 // `is_placed` means that the viewer put it there, and `is_timed` that they chose its hours.
-pub data Storm { key name: StormName, place: Vec2, from: Minute, is_placed: Bool = false, is_timed: Bool = false }
+pub data Storm {
+  key name: StormName,
+  place: Vec2,
+  from: Minute,
+  is_placed: Bool = false,
+  is_timed: Bool = false,
+}
 
 pub fn Storm.until(self) -> Minute { @from + lifetime }
 

@@ -56,7 +56,9 @@ pub fn departures_from(airport: Airport) -> List<FlightId> {
 pub action hold_clock(press: PointerEvent) {
   skip if running
 
-  if press.button == 0 { await Window.wait_for(["pointerup", "pointercancel", "blur"]) }
+  if press.button == 0 {
+    await Window.wait_for(["pointerup", "pointercancel", "blur"])
+  }
 }
 
 pub fn pass_time(seconds: F64, may_end_day: Bool) {

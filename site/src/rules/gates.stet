@@ -28,6 +28,7 @@ pub fn held_in_clear(log: Logbook, weather: Weather, from: Minute, until: Minute
   }
 
   claim every trip in result { is_held_in_clear(trip, weather, from, until) }
+  claim every i in 1..result.size { result[i - 1].late.size >= result[i].late.size }
 
   log.entries
     .map((_, entry) => entry.trip)

@@ -89,7 +89,10 @@ view Chart() {
         <polygon class={tint(cause)} points={@layers[layer]}/>
       }
     </svg>
-    <div class="future" style.left="{min((world.now - day_start) * 100.0 / F64(@length), 100.0)}%"></div>
+    <div
+      class="future"
+      style.left="{min((world.now - day_start) * 100.0 / F64(@length), 100.0)}%"
+    ></div>
     <span class="caption">"Flights held up"</span>
     <input
       type="range"
