@@ -1,6 +1,6 @@
 import ./dispatch { Rescue, fly_day }
 import ./flights { Flight }
-import ./samples { Scenario, small_timetable, storm_in_chicago }
+import ./samples { Scenario, small_timetable, storm_in_chicago, untouched_day }
 import ./timetable { Timetable }
 import ./trips { Reason }
 import ./weather { Closure, Weather }
@@ -140,4 +140,51 @@ test "after a swap, both flights lead back to the late aircraft, and not to the 
   expect outline(of(day.log, [1])) == [(0, 20, false), (1, 20, false)]
   expect outline(of(day.log, [3])) == [(0, 15, false), (3, 15, false)]
   expect descendants(day.log, :baggage).map(link => link.flight) == [5]
+}
+
+// The page numbers its flights from 101.
+fn numbered(number: Int) -> FlightId { number - 101 }
+
+fn lit_by(log: Logbook, number: Int) -> List<Int> {
+  of(log, [numbered(number)]).map(link => 101 + link.flight).sorted()
+}
+
+fn wait_of(log: Logbook, number: Int) -> List<(Reason, Cause)> {
+  log.trip(numbered(number)).late.map(minute => (minute.reason, minute.cause))
+}
+
+fn minutes(count: Size, reason: Reason, cause: Cause) -> List<(Reason, Cause)> {
+  List.filled(count, (reason, cause))
+}
+
+test "a lender that a storm would have grounded anyway is that storm's, and so is its next flight" {
+  log = untouched_day(2).log
+  expect wait_of(log, 348) == minutes(131, :storm_here, :storm(:cleo)) and lit_by(log, 348) == [348]
+  expect wait_of(log, 411).map(minute => minute.1) == List.filled(131, Cause.storm(:cleo))
+}
+
+test "a lender that would have waited for its crew anyway leads back to that crew alone" {
+  log = untouched_day(1).log
+  expect wait_of(log, 412) == minutes(23, :crew(numbered(346)), :baggage)
+  expect lit_by(log, 412) == [346, 412]
+}
+
+test "a lender waits for its own aircraft and crew first, and only then for the one that it got" {
+  log = untouched_day(1).log
+  expect wait_of(log, 362)
+    == minutes(15, :aircraft(numbered(310)), :storm(:ada))
+      + minutes(33, :crew(numbered(272)), :storm(:bruno))
+      + minutes(5, :aircraft(numbered(272)), :storm(:bruno))
+  expect lit_by(log, 362) == [158, 266, 272, 310, 362]
+}
+
+test "the first two days' late minutes add up to these, by cause" {
+  (number, total, swaps, shares) = each(
+    (1, 4020, 15, Blame { ada: 2313, bruno: 712, cleo: 741, baggage: 254 }),
+    (2, 4101, 16, Blame { ada: 1135, bruno: 1449, cleo: 1036, baggage: 481 }),
+  )
+
+  day = untouched_day(number)
+  expect day.late_minutes() == total and day.rescues.size == swaps
+  expect Blame(day.log.entries.values().flat_map(entry => entry.trip.late)) == shares
 }

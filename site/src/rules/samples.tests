@@ -35,6 +35,11 @@ pub fn storm_in_chicago() -> Weather {
   Weather { closures: [Closure { storm: :ada, airport: :ord, from: 390, until: 490 }] }
 }
 
+// A day of the page's, before the viewer has changed anything.
+pub fn untouched_day(number: Int) -> Day {
+  fly_day(published, storms.weather_under(storms.forecast(number), number, published.flights.size))
+}
+
 pub data Scenario { timetable: Timetable, weather: Weather, spares: List<Airport>, may_swap: Bool }
 
 // Something that a viewer could set up. Storms and spares favor the hubs, so that they often meet.
