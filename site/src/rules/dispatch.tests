@@ -123,7 +123,7 @@ fn own_aircraft(log: Logbook, timetable: Timetable, flight: Flight) -> Size {
   if before is some(inbound) { log.entries[inbound.id].aircraft } else { flight.line }
 }
 
-fn delay_if_undone(log: Logbook, scenario: Scenario, id: FlightId) -> Size {
+fn needs_if_undone(log: Logbook, scenario: Scenario, id: FlightId) -> Needs {
   (flight, earlier) = (scenario.timetable.flights[id], scenario.timetable.flights[..id])
   aircraft = earlier
     .last_where(other => other.line == flight.line)
@@ -131,7 +131,11 @@ fn delay_if_undone(log: Logbook, scenario: Scenario, id: FlightId) -> Size {
   crew = earlier
     .last_where(other => other.crew == flight.crew)
     .map(last => log.trip(last.id).inbound(30))
-  trips.fly(flight, Needs { aircraft, crew }, scenario.weather).delay()
+  Needs { aircraft, crew }
+}
+
+fn delay_if_undone(log: Logbook, scenario: Scenario, id: FlightId) -> Size {
+  trips.fly(log.trip(id).flight, needs_if_undone(log, scenario, id), scenario.weather).delay()
 }
 
 test "on the page's timetable, each change of aircraft is one rescue, which saves what it says" (
@@ -153,6 +157,25 @@ test "on the page's timetable, each change of aircraft is one rescue, which save
     helped = [some(rescue.flight), rescue.lender].filter_map(id => id)
     saved = helped.sum(id => Int(delay_if_undone(day.log, scenario, id)) - day.log.trip(id).delay())
     expect saved == rescue.saved and saved >= 10
+  }
+}
+
+test "a lender keeps each minute that it would have waited anyway, and then blames what it got" (
+  seed: u32,
+) {
+  set_time_limit(2m)
+  scenario = Scenario { ..Scenario(seed), may_swap: true }
+  day = scenario.fly()
+  for rescue in day.rescues {
+    trip = day.log.trip(rescue.lender else continue)
+    own = needs_if_undone(day.log, scenario, trip.flight.id)
+    got = needs_if_undone(day.log, scenario, rescue.flight).aircraft
+    anyway = trips.fly(trip.flight, own, scenario.weather)
+    on_late_aircraft = trips.fly(trip.flight, Needs { ..own, aircraft: got }, scenario.weather)
+    expect (trip.left, trip.landed) == (on_late_aircraft.left, on_late_aircraft.landed)
+    expect trip.late
+      == anyway.late.filter(minute => minute.at < anyway.left)
+        + on_late_aircraft.late.filter(minute => minute.at >= anyway.left)
   }
 }
 

@@ -51,6 +51,13 @@ pub fn consider(first: Departure, second: Departure, weather: Weather) -> Swap? 
     swap.second.left >= late.ready
   }
 
+  // Lending never changes a minute that the lender would have spent at the gate anyway.
+  claim if result is some(swap) {
+    every minute in second.as_planned(weather).late {
+      minute.reason == :circling or swap.second.late.has(minute)
+    }
+  }
+
   claim if result is some(swap) {
     is_good_swap(swap.first, swap.second, swap.saved, first, second, weather)
   }
