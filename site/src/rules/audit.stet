@@ -4,7 +4,7 @@
 import ./dispatch { Rescue }
 import ./logbook { Entry, Logbook, keeps_causes }
 import ./swaps { Departure, Swap }
-import ./trips { Inbound, Trip }
+import ./trips { Inbound, Needs, Trip }
 import ./weather { Weather }
 
 // A flight leaves on another aircraft than its line's only if some rescue names it.
@@ -143,4 +143,52 @@ pub proof fn spare_keeps_causes(log: Logbook, entry: Entry, saved: Int, weather:
 pub proof fn swap_keeps_causes(log: Logbook, trade: Swap, weather: Weather) {
   require is_worth_swapping(trade.first, trade.second, trade.saved, log.entries.values(), weather)
   claim keeps_causes(trade.first, log.entries) and keeps_causes(trade.second, log.entries)
+
+  prove every stuck: Departure {
+    every lender: Departure {
+      if is_real(stuck, log.entries.values())
+          and is_real(lender, log.entries.values())
+          and swaps.is_good_swap(trade.first, trade.second, trade.saved, stuck, lender, weather) {
+        keeps_causes(trade.second, log.entries)
+      }
+    }
+  } by {
+    lender_keeps_causes(log, trade.second, stuck, lender, weather)
+  }
+}
+
+// Each of a lender's minutes is from one of two trips, and both of those keep their causes.
+proof fn lender_keeps_causes(
+  log: Logbook,
+  trip: Trip,
+  stuck: Departure,
+  lender: Departure,
+  weather: Weather,
+) {
+  require is_real(stuck, log.entries.values()) and is_real(lender, log.entries.values())
+  require stuck.flight.departs <= lender.flight.departs and trip.flight == lender.flight
+  require swaps.has_lent(trip, lender, stuck.needs.aircraft, weather)
+  claim keeps_causes(trip, log.entries)
+
+  prove every anyway: Trip {
+    if lender.would_be(anyway, weather) { keeps_causes(anyway, log.entries) }
+  }
+
+  prove every flown: Trip {
+    if flown.flight == lender.flight
+        and flown.obeys(Needs { ..lender.needs, aircraft: stuck.needs.aircraft }, weather) {
+      keeps_causes(flown, log.entries)
+    }
+  }
+
+  prove every anyway: Trip {
+    every flown: Trip {
+      if anyway.flight == trip.flight
+          and trip.joins(anyway, flown)
+          and keeps_causes(anyway, log.entries)
+          and keeps_causes(flown, log.entries) {
+        keeps_causes(trip, log.entries)
+      }
+    }
+  }
 }

@@ -79,14 +79,14 @@ pub fn consider(first: Departure, second: Departure, weather: Weather) -> Swap? 
 
   rescued = try first.with_earlier(second.needs.aircraft, weather)
   lender = fly(second.flight, Needs { ..second.needs, aircraft: first.needs.aircraft }, weather)
-  planned = first.as_planned(weather).delay() + second.as_planned(weather).delay()
-  saved = planned - rescued.delay() - lender.delay()
+  anyway = second.as_planned(weather)
+  saved = first.as_planned(weather).delay() + anyway.delay() - rescued.delay() - lender.delay()
   if saved < least_saving { return none }
-  Swap { first: rescued, second: lender, saved }
+  proof trips.later_aircraft_is_no_help(anyway, lender, second.needs, first.needs.aircraft, weather)
+  Swap { first: rescued, second: lender.with_wait_of(anyway), saved }
 }
 
-// The lender waits for the late aircraft and takes on its causes, and the two flights lose `saved`
-// minutes fewer than they would have on their own aircraft.
+// The two flights lose `saved` minutes fewer than they would have on their own aircraft.
 pub spec fn is_good_swap(
   first: Trip,
   second: Trip,
@@ -100,7 +100,7 @@ pub spec fn is_good_swap(
     and second.flight == lender.flight
     and stuck.flight.departs <= lender.flight.departs
     and is_rescued(first, stuck.needs, lender.needs.aircraft, weather)
-    and second.obeys(Needs { ..lender.needs, aircraft: stuck.needs.aircraft }, weather)
+    and has_lent(second, lender, stuck.needs.aircraft, weather)
     and any a: Trip {
       stuck.would_be(a, weather) and any b: Trip {
         lender.would_be(b, weather)
@@ -137,6 +137,16 @@ pub spec fn is_rescued(trip: Trip, needs: Needs, stand_in: Inbound?, weather: We
       and rest.ready < own.ready
       and rest.causes == own.causes[..own.causes.size - (own.ready - rest.ready)]
       and trip.obeys(Needs { aircraft: rest, crew: needs.crew }, weather)
+  }
+}
+
+// A lender keeps the wait that it would have had on its own aircraft. Its times and its later
+// minutes are those of any flight that has the aircraft that it `got`.
+pub spec fn has_lent(trip: Trip, lender: Departure, got: Inbound?, weather: Weather) -> Bool {
+  any anyway: Trip {
+    lender.would_be(anyway, weather) and any flown: Trip {
+      flown.obeys(Needs { ..lender.needs, aircraft: got }, weather) and trip.joins(anyway, flown)
+    }
   }
 }
 

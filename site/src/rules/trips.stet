@@ -65,6 +65,26 @@ pub fn Trip.leg(self) -> Leg {
   Leg { flight: @flight.id, from: @flight.from, to: @flight.to, left: @left, landed: @landed }
 }
 
+// The same trip, except that its minutes are `planned`'s for as long as that is at the gate.
+pub fn Trip.with_wait_of(self, planned: Trip) -> Trip {
+  proved require planned.flight == @flight and planned.left <= @left
+  claim result.joins(planned, self)
+
+  waited = planned.left - @flight.departs
+  Trip { ..self, late: planned.late[..waited] + @late[waited..] }
+}
+
+// It has the times of `flown`. Each minute is `planned`'s until that leaves, and then `flown`'s.
+pub spec fn Trip.joins(self, planned: Trip, flown: Trip) -> Bool {
+  @flight == flown.flight
+    and @left == flown.left
+    and @landed == flown.landed
+    and planned.left <= @left
+    and every i, minute in @late {
+      minute == if @flight.departs + i < planned.left { planned.late[i] } else { flown.late[i] }
+    }
+}
+
 // An aircraft or a crew that comes in on `flight`. It has a cause for each minute that it's behind.
 pub data Inbound { flight: FlightId, ready: Minute, causes: List<Cause> }
 
@@ -199,6 +219,24 @@ proof fn is_no_later(a: Trip, b: Trip, needs: Needs, weather: Weather) {
 
   prove if b.left < a.left { a.late[b.left - b.flight.departs].at == b.left }
   prove if b.left == a.left and b.landed < a.landed { a.late[b.late.size].at == b.landed }
+}
+
+// A flight never leaves sooner for being given an aircraft that's ready later than its own.
+pub proof fn later_aircraft_is_no_help(
+  planned: Trip,
+  flown: Trip,
+  needs: Needs,
+  got: Inbound?,
+  weather: Weather,
+) {
+  require planned.flight == flown.flight and planned.obeys(needs, weather)
+  require flown.obeys(Needs { ..needs, aircraft: got }, weather)
+  require if needs.aircraft is some(own) { got is some(late) and own.ready <= late.ready }
+  claim planned.left <= flown.left
+
+  prove if flown.left < planned.left {
+    planned.late[flown.left - flown.flight.departs].at == flown.left
+  }
 }
 
 // Nothing is blamed unless it was really in the way, and a minute that's passed on keeps its cause.
