@@ -4,6 +4,7 @@ import ./rules/airports { Airport }
 import ./rules/dispatch
 import ./rules/weather { StormName }
 import ./storms
+import ./views/words { clock }
 import ./world { published }
 
 with test_tabs
@@ -92,21 +93,53 @@ test "one lost minute is a minute" {
   expect tab.texts(css("hgroup p")) == ["BNA, 1 minute lost here today"]
 }
 
-test "a swap is told in both flights' stories, and a spare in its flight's" {
+fn open_story(tab: BrowserTab, number: Int) {
+  flight = published.flights[number - 101]
+  tab.type("Look at an airport", flight.from.city)
+  tab.click(in_row(clock(flight.departs), flight.to.city))
+}
+
+// What the last step of a story, or that of a flight that's on time, says of a swap or a spare.
+fn rescue_told(tab: BrowserTab) -> Text {
+  tab.texts(css("li:last-child .rescue, .subject > .rescue")).join(" | ")
+}
+
+test "a lender is told who got its aircraft, what that cost it and what it saved them" {
+  set_time_limit(5m)
+  (day, number, told) = each(
+    (1, 253, "to flight 248, which cost it 5 min and saved that flight 122 min."),
+    (1, 362, "to flight 353, which cost it 5 min and saved that flight 38 min."),
+    (2, 348, "to flight 347, which cost it nothing and saved that flight 173 min."),
+  )
+
+  tab = open_tab("/")
+  for _ in 1..day { tab.click("Next day") }
+  open_story(tab, number)
+  expect rescue_told(tab) == "It lent its aircraft {told}"
+}
+
+test "a rescued flight is told of the stand-in that it waited for, which isn't its ancestor" {
   set_time_limit(5m)
   tab = open_tab("/")
-  for (due, city, other) in [("09:10", "New York", 194), ("09:40", "Dallas", 182)] {
-    tab.type("Look at an airport", "Chicago")
-    tab.click(in_row(due, city))
-    expect tab.texts(css("ol li:last-child .rescue"))
-      == ["It swapped aircraft with flight {other}, which saved the pair 18 min."]
-    tab.click("Back to the whole day")
-  }
+  open_story(tab, 182)
+  expect rescue_told(tab)
+    == "It got flight 194's aircraft, which saved it 18 min. "
+      + "That aircraft came in on flight 126, 40 min late, and was ready at 10:10."
+  expect tab.texts(css("li > .muted")).map(text => first_number(text)) == [132, 182]
+  expect tab.texts(css("li:last-child .reason.ada b")) == ["60 min"]
 
+  number = each(126, 194)
+  tab.click("flight {number}")
+  expect first_number(tab.texts(css("hgroup p"))[0]) == number
+}
+
+test "a flight is told that it got a spare" {
+  set_time_limit(5m)
+  tab = open_tab("/")
   tab.type("Look at an airport", "Chicago")
   tab.click("Add a spare")
   tab.click(in_row("09:10", "New York"))
-  expect tab.texts(css("ol .rescue")) == ["A spare aircraft saved it 55 min."]
+  expect tab.texts(css("ol .rescue")) == ["It got a spare aircraft, which saved it 55 min."]
 }
 
 test "a story ends with its own flight, even if a swap got that away before the one it waited for" {
