@@ -2,6 +2,7 @@
 import test_tabs { BrowserTab, css, in_row, open_tab }
 import ./rules/airports { Airport }
 import ./rules/dispatch
+import ./rules/samples { Scenario, delay_if_undone, needs_if_undone }
 import ./rules/weather { StormName }
 import ./storms
 import ./views/words { clock }
@@ -140,6 +141,44 @@ test "a flight is told that it got a spare" {
   tab.click("Add a spare")
   tab.click(in_row("09:10", "New York"))
   expect tab.texts(css("ol .rescue")) == ["It got a spare aircraft, which saved it 55 min."]
+}
+
+// The flight numbers, minutes and times in a text. A story spells out a zero, as "nothing".
+fn figures(text: Str) -> List<Text> {
+  bare = text.replace("'s", "").replace(",", "").replace(".", "")
+  bare.words().list().filter(word => word[0].is_digit()).map(word => "{word}")
+}
+
+fn unless_zero(minutes: Int) -> List<Text> {
+  if minutes == 0 { [] } else { ["{minutes}"] }
+}
+
+test "each swap of a day is told in both stories, with the figures that undoing it gives" {
+  set_time_limit(10m)
+  tab = open_tab("/")
+  weather = storms.weather_under(storms.forecast(1), 1, published.flights.size)
+  scenario = Scenario { timetable: published, weather, spares: [], may_swap: true }
+  day = scenario.fly()
+  for rescue in day.rescues {
+    (log, lender) = (day.log, rescue.lender else panic("there are no spares"))
+    gain = Int(delay_if_undone(log, scenario, rescue.flight)) - log.trip(rescue.flight).delay()
+    cost = Int(log.trip(lender).delay()) - delay_if_undone(log, scenario, lender)
+    expect gain - cost == rescue.saved
+
+    var expected: List<Text> = ["{101 + lender}", "{gain}"]
+    if needs_if_undone(log, scenario, lender).aircraft is some(lent)
+        and lent.ready > log.trip(rescue.flight).flight.departs {
+      expected += ["{101 + lent.flight}"] + unless_zero(lent.causes.size) + [clock(lent.ready)]
+    }
+
+    open_story(tab, 101 + rescue.flight)
+    expect figures(rescue_told(tab)) == expected
+    tab.click(
+      css("li:last-child .rescue button, .subject > .rescue button", text: "flight {101 + lender}")
+    )
+    expect figures(rescue_told(tab)) == ["{101 + rescue.flight}"] + unless_zero(cost) + ["{gain}"]
+    tab.click("Back to the whole day")
+  }
 }
 
 test "a story ends with its own flight, even if a swap got that away before the one it waited for" {

@@ -1,4 +1,4 @@
-import ./samples { Scenario, small_timetable, storm_in_chicago }
+import ./samples { Scenario, delay_if_undone, needs_if_undone, small_timetable, storm_in_chicago }
 import ./weather { Closure, StormName }
 
 fn Day.delays(self) -> List<Size> {
@@ -121,21 +121,6 @@ fn inbound_before(log: Logbook, route: Itinerary, id: FlightId) -> Inbound? {
 fn own_aircraft(log: Logbook, timetable: Timetable, flight: Flight) -> Size {
   before = timetable.flights[..flight.id].last_where(other => other.line == flight.line)
   if before is some(inbound) { log.entries[inbound.id].aircraft } else { flight.line }
-}
-
-fn needs_if_undone(log: Logbook, scenario: Scenario, id: FlightId) -> Needs {
-  (flight, earlier) = (scenario.timetable.flights[id], scenario.timetable.flights[..id])
-  aircraft = earlier
-    .last_where(other => other.line == flight.line)
-    .map(last => log.trip(last.id).inbound(35))
-  crew = earlier
-    .last_where(other => other.crew == flight.crew)
-    .map(last => log.trip(last.id).inbound(30))
-  Needs { aircraft, crew }
-}
-
-fn delay_if_undone(log: Logbook, scenario: Scenario, id: FlightId) -> Size {
-  trips.fly(log.trip(id).flight, needs_if_undone(log, scenario, id), scenario.weather).delay()
 }
 
 test "on the page's timetable, each change of aircraft is one rescue, which saves what it says" (

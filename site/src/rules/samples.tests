@@ -7,7 +7,10 @@ import ../world { published }
 import ./airports { Airport }
 import ./dispatch { Day, fly_day }
 import ./flights { Flight }
+import ./itinerary { FlightId }
+import ./logbook { Logbook }
 import ./timetable { Timetable }
+import ./trips { Needs }
 import ./weather { Closure, StormName, Weather }
 
 fn flight(id: Size, from: Airport, to: Airport, departs: Int, line: Size, crew: Size) -> Flight {
@@ -66,6 +69,22 @@ pub fn Scenario.new(seed: Int) -> Scenario {
 
 pub fn Scenario.fly(self) -> Day {
   fly_day(@timetable, @weather, spares: @spares, may_swap: @may_swap)
+}
+
+// What a flight would have waited for if it had kept its own aircraft.
+pub fn needs_if_undone(log: Logbook, scenario: Scenario, id: FlightId) -> Needs {
+  (flight, earlier) = (scenario.timetable.flights[id], scenario.timetable.flights[..id])
+  aircraft = earlier
+    .last_where(other => other.line == flight.line)
+    .map(last => log.trip(last.id).inbound(35))
+  crew = earlier
+    .last_where(other => other.crew == flight.crew)
+    .map(last => log.trip(last.id).inbound(30))
+  Needs { aircraft, crew }
+}
+
+pub fn delay_if_undone(log: Logbook, scenario: Scenario, id: FlightId) -> Size {
+  trips.fly(log.trip(id).flight, needs_if_undone(log, scenario, id), scenario.weather).delay()
 }
 
 test "generated days have swaps, spares, baggage that's passed on, and storms that overlap" {
