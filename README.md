@@ -28,6 +28,7 @@ The proofs allow each of these, and the spec doesn't settle them.
 - When a flight has several reasons to wait, the minute goes to the first of these: its aircraft, its crew, its baggage, a storm here, a storm ahead. Of two storms on one airport, it goes to the one that broke first, and by name if they broke together.
 - A flight that's given a swapped or spare aircraft may still have to wait for it. Those minutes keep the causes of the late aircraft that it gave up, and lead back to that aircraft's last flight.
 - A flight that lends its aircraft keeps the reason, color and ancestry of each minute that it would have spent at the gate anyway, on its own aircraft. Its later minutes go by the usual order, with the late aircraft that it got.
+- A story tells a lender which flight got its aircraft, what that cost it and what it saved the other. It tells a rescued flight whose aircraft it got, or that it was a spare, and what that saved it. Those minutes are counted at landing, so a lender that leaves later but circles less may lose none. If the stand-in wasn't ready when the flight was due out, the story names the flight that brought it, how late that was, and when the aircraft was ready. Touching a flight that's named there opens its story, but being named doesn't light it or make it an ancestor.
 - Dispatchers know the forecast, and swap or use a spare for a saving of ten minutes or more. They weigh only the two flights, so a swap can still hurt a later one. So can a spare, and slack can push a flight into a storm. A flight that lends its aircraft isn't rescued in turn, and an aircraft that has finished its day isn't used as a spare.
 
 ## The rules
@@ -40,7 +41,7 @@ These are proved by `stet prove`, of calls that return. The proofs start at the 
 - **Each delay keeps the color of its first cause.** The nth minute that an aircraft or a crew is overdue has the cause of its last flight's nth late minute. For a flight that was given a swapped or spare aircraft, that's the aircraft that it gave up. So every late minute leads back to one that the same cause cost at first hand.
 - **Lending an aircraft never changes the reason or color of a minute that the flight would have spent at the gate anyway.** The lender still leaves and lands just when the late aircraft that it got allows, and only its later minutes can be blamed on that aircraft.
 - **A late flight's ancestry is whole, with nothing extra.** It has the flight's late minutes and every minute that they came from, once each. The flights are in the order that they were due out, so none comes before one that made it late. A cause's reach is exactly the minutes of its color. A flight's origin names a cause that cost it the most, and its sky counts as clear just when no storm is overhead from when it's due out until it leaves. An hour's clear-sky list has every flight that's held at the gate then under such a sky, longest delay first. The page shows the first four.
-- **A swap reduces the two flights' combined delay** by just the amount that it reports, which is at least ten minutes, compared with flying both next on their own aircraft. The same goes for a spare and its one flight, and a spare is never an aircraft that another chain of flights is using. Every change of aircraft is a reported swap or spare, every report is one that happened, and there are no swaps when they're turned off.
+- **A swap reduces the two flights' combined delay** by just the amount that it reports, which is at least ten minutes, compared with flying both next on their own aircraft. That amount is what it reports saving the one flight, less what it reports costing the other, and each of those is true too. The same goes for a spare and its one flight, and a spare is never an aircraft that another chain of flights is using. Every change of aircraft is a reported swap or spare, every report is one that happened, and there are no swaps when they're turned off. The stand-in that's found for a flight is the aircraft that it left on, as that came off its flight before, and one is found just when it wasn't ready on time.
 
 These are checked on every call, and would be a panic. That they never fail is only tested.
 

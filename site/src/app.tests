@@ -163,7 +163,7 @@ test "touching a late flight lights its ancestry, and tells its story" {
   expect tab.texts(css(".origin")) == [
     "The sky over Phoenix is clear. It goes back to storm Ada in Chicago at 08:20, 2,312 km away.",
   ]
-  expect tab.texts(css("ol button"))
+  expect tab.texts(css("ol li > button"))
     == ["Washington → Chicago", "Chicago → Phoenix", "Phoenix → Los Angeles"]
   expect tab.texts(css(".reason")) == [
     "1 min circling storm Ada over Chicago",
@@ -420,7 +420,7 @@ test "two flights of a story that share a route both show their numbers" {
   tab = open_world(is_drawn: false)
   tab.type("Look at an airport", "Chicago")
   tab.click(in_row("08:10", "Minneapolis"))
-  expect tab.texts(css("ol button"))[..2] == ["Boston → Chicago", "Boston → Chicago"]
+  expect tab.texts(css("ol li > button"))[..2] == ["Boston → Chicago", "Boston → Chicago"]
   expect tab.count(css(".labels .step")) == 3
   expect are_apart(tab.bounding_boxes(css(".labels .step")))
 }

@@ -186,7 +186,7 @@ test "a story ends with its own flight, even if a swap got that away before the 
   tab = open_tab("/")
   tab.type("Look at an airport", "Denver")
   tab.click(in_row("12:00", "San Antonio"))
-  expect tab.texts(css("ol button"))
+  expect tab.texts(css("ol li > button"))
     == ["Chicago → Salt Lake City", "Salt Lake City → Denver", "Denver → San Antonio"]
 }
 

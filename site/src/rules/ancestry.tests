@@ -136,7 +136,7 @@ test "after a swap, both flights lead back to the late aircraft, and not to the 
   }
 
   day = fly_day(timetable, Weather { ..storm_in_chicago(), jams: Map.of([5], id => (id, 25)) })
-  expect day.rescues == [Rescue { flight: 1, lender: 3, saved: 40 }]
+  expect day.rescues == [Rescue { flight: 1, lender: 3, saved: 40, cost: 15 }]
   expect outline(of(day.log, [1])) == [(0, 20, false), (1, 20, false)]
   expect outline(of(day.log, [3])) == [(0, 15, false), (3, 15, false)]
   expect descendants(day.log, :baggage).map(link => link.flight) == [5]

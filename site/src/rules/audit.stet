@@ -54,6 +54,7 @@ spec fn is_spare(
   weather: Weather,
 ) -> Bool {
   rescue.flight == entry.trip.flight.id
+    and rescue.cost == 0
     and (every line in 0..lines { own_aircraft(line, earlier) != entry.aircraft })
     and is_worth_a_spare(entry, rescue.saved, earlier, weather)
 }
@@ -80,13 +81,14 @@ spec fn is_swap(
     and rescue.lender == second.trip.flight.id
     and first.aircraft == own_aircraft(second.trip.flight.line, earlier)
     and second.aircraft == own_aircraft(first.trip.flight.line, earlier)
-    and is_worth_swapping(first.trip, second.trip, rescue.saved, earlier, weather)
+    and is_worth_swapping(first.trip, second.trip, rescue.saved, rescue.cost, earlier, weather)
 }
 
 pub spec fn is_worth_swapping(
   first: Trip,
   second: Trip,
   saved: Int,
+  cost: Size,
   earlier: [Entry],
   weather: Weather,
 ) -> Bool {
@@ -94,7 +96,8 @@ pub spec fn is_worth_swapping(
 
   any stuck: Departure {
     is_real(stuck, earlier) and any lender: Departure {
-      is_real(lender, earlier) and swaps.is_good_swap(first, second, saved, stuck, lender, weather)
+      is_real(lender, earlier)
+        and swaps.is_good_swap(first, second, saved, cost, stuck, lender, weather)
     }
   }
 }
@@ -141,14 +144,23 @@ pub proof fn spare_keeps_causes(log: Logbook, entry: Entry, saved: Int, weather:
 }
 
 pub proof fn swap_keeps_causes(log: Logbook, trade: Swap, weather: Weather) {
-  require is_worth_swapping(trade.first, trade.second, trade.saved, log.entries.values(), weather)
+  require is_worth_swapping(
+    trade.first,
+    trade.second,
+    trade.saved,
+    trade.cost,
+    log.entries.values(),
+    weather,
+  )
   claim keeps_causes(trade.first, log.entries) and keeps_causes(trade.second, log.entries)
 
   prove every stuck: Departure {
     every lender: Departure {
       if is_real(stuck, log.entries.values())
           and is_real(lender, log.entries.values())
-          and swaps.is_good_swap(trade.first, trade.second, trade.saved, stuck, lender, weather) {
+          and swaps.is_good_swap(
+            trade.first, trade.second, trade.saved, trade.cost, stuck, lender, weather,
+          ) {
         keeps_causes(trade.second, log.entries)
       }
     }

@@ -10,8 +10,16 @@ import ./timetable { Timetable }
 import ./trips { Inbound, Needs, Trip }
 import ./weather { Weather }
 
-// A flight that left on another aircraft, which was either the `lender`'s or a spare.
-pub data Rescue { flight: FlightId, lender: FlightId?, saved: Int }
+// A flight that left on another aircraft, which was either the `lender`'s or a spare. `saved` is
+// the saving in all, after the minutes that it `cost` the lender.
+pub data Rescue { flight: FlightId, lender: FlightId?, saved: Int, cost: Size = 0 }
+
+// What it saved the rescued flight itself.
+pub fn Rescue.gain(self) -> Int {
+  claim result - @cost == @saved
+
+  @saved + @cost
+}
 
 pub data Day { log: Logbook, rescues: List<Rescue> }
 
@@ -117,7 +125,14 @@ spec fn Desk.may_use(self, spare: Standby) -> Bool {
 
 spec fn Desk.may_make(self, trade: Swap) -> Bool {
   @waiting.has(trade.second.flight)
-    and audit.is_worth_swapping(trade.first, trade.second, trade.saved, @flown(), @weather)
+    and audit.is_worth_swapping(
+      trade.first,
+      trade.second,
+      trade.saved,
+      trade.cost,
+      @flown(),
+      @weather,
+    )
 }
 
 // `slot` is the spare's place in the list of idle aircraft.
@@ -234,7 +249,13 @@ fn Desk.send_swapped(edit self, trade: Swap) {
   proof audit.swap_keeps_causes(@log, trade, @weather)
   (first, second) = (trade.first.flight, trade.second.flight)
   @aircraft_of_line.swap(first.line, second.line)
-  @rescues.push(Rescue { flight: first.id, lender: second.id, saved: trade.saved })
+  @rescues.push(Rescue {
+    flight: first.id,
+    lender: second.id,
+    saved: trade.saved,
+    cost: trade.cost,
+  })
+
   @send(trade.first)
   @send(trade.second)
 }

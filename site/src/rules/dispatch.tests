@@ -16,7 +16,7 @@ test "a dispatcher gives the late aircraft to the flight that's waiting for its 
   timetable = small_timetable()
   day = fly_day(Timetable { ..timetable, flights: timetable.flights[..3] }, storm_in_chicago())
   expect day.delays() == [80, 0, 65]
-  expect day.rescues == [Rescue { flight: 1, lender: 2, saved: 70 }]
+  expect day.rescues == [Rescue { flight: 1, lender: 2, saved: 70, cost: 5 }]
 }
 
 test "of two swaps, the one that saves more is made" {
@@ -142,6 +142,8 @@ test "on the page's timetable, each change of aircraft is one rescue, which save
     helped = [some(rescue.flight), rescue.lender].filter_map(id => id)
     saved = helped.sum(id => Int(delay_if_undone(day.log, scenario, id)) - day.log.trip(id).delay())
     expect saved == rescue.saved and saved >= 10
+    expect rescue.gain() + day.log.trip(rescue.flight).delay()
+      == delay_if_undone(day.log, scenario, rescue.flight)
   }
 }
 
@@ -161,6 +163,30 @@ test "a lender keeps each minute that it would have waited anyway, and then blam
     expect trip.late
       == anyway.late.filter(minute => minute.at < anyway.left)
         + on_late_aircraft.late.filter(minute => minute.at >= anyway.left)
+  }
+}
+
+test "a rescued flight has a stand-in to tell of just when it waited for one, until that was ready" (
+  seed: u32,
+) {
+  set_time_limit(2m)
+  day = Scenario(seed).fly()
+  var last_flown = Map<Size, Trip>()
+  for id, entry in day.log.entries {
+    if day.rescues.any(rescue => rescue.flight == id) {
+      waited = entry.trip.late.count(minute => minute.reason is :aircraft(_))
+      expected = if waited == 0 {
+        none
+      } else {
+        brought = last_flown[entry.aircraft]
+        some((brought.flight.id, brought.delay(), entry.trip.flight.departs + waited))
+      }
+
+      expect day.log.awaited_aircraft(id).map(told => (told.flight, told.causes.size, told.ready))
+        == expected
+    }
+
+    last_flown[entry.aircraft] = entry.trip
   }
 }
 

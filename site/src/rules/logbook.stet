@@ -3,7 +3,7 @@
 import ./airports { Airport }
 import ./flights { rest_minutes, turn_minutes }
 import ./itinerary { FlightId, Itinerary }
-import ./trips { LateMinute, Trip }
+import ./trips { Inbound, LateMinute, Trip }
 
 pub type Refusal = already_flown | no_aircraft | no_crew
 
@@ -110,6 +110,34 @@ pub fn Logbook.trip(self, flight: FlightId) -> read Trip {
 
   entry = @entries.get(flight) else panic("the flight hasn't been flown")
   entry.trip
+}
+
+// The aircraft that a flight really left on, as it came in, if it wasn't ready when that was due
+// out.
+pub fn Logbook.awaited_aircraft(self, flight: FlightId) -> Inbound? {
+  claim if @entries.get(flight) is some(flown) and result is some(awaited) {
+    @entries.get(awaited.flight) is some(brought)
+      and brought.aircraft == flown.aircraft
+      and awaited.comes_off(brought.trip, 35)
+      and flown.trip.flight.departs < awaited.ready <= flown.trip.left
+  }
+
+  // No other earlier flight of that aircraft's kept it waiting for longer.
+  claim if @entries.get(flight) is some(flown) {
+    every _, other in @entries {
+      if other.aircraft == flown.aircraft and other.trip.left < flown.trip.left {
+        other.trip.landed + 35 <= (result?.ready else flown.trip.flight.departs)
+      }
+    }
+  }
+
+  entry = @entries.get(flight) else panic("the flight hasn't been flown")
+  before = try @entries.values()
+    .filter(other => other.aircraft == entry.aircraft and other.trip.left < entry.trip.left)
+    .max_by(other => other.trip.landed)
+  proof nothing_is_double_booked(self, before.trip.flight.id, flight, before, entry)
+  inbound = before.trip.inbound(turn_minutes)
+  if inbound.ready > entry.trip.flight.departs { inbound } else { none }
 }
 
 // Two flights that share an aircraft or a crew are never in the air together, and there's time

@@ -27,8 +27,14 @@ pub fn Departure.with_earlier(self, other: Inbound?, weather: Weather) -> Trip? 
   fly(@flight, Needs { aircraft, crew: @needs.crew }, weather)
 }
 
-// Two flights, as they go once they've traded aircraft.
-pub type Swap { pub readonly first: Trip, pub readonly second: Trip, pub readonly saved: Int }
+// Two flights, as they go once they've traded aircraft. `saved` is what the two save together, and
+// `cost` is what the second loses by it.
+pub type Swap {
+  pub readonly first: Trip,
+  pub readonly second: Trip,
+  pub readonly saved: Int,
+  pub readonly cost: Size,
+}
   claim @saved >= 10
 
 // Gives `first` the aircraft of `second`, which leaves no earlier, if that's worth doing.
@@ -40,6 +46,10 @@ pub fn consider(first: Departure, second: Departure, weather: Weather) -> Swap? 
   claim if result is some(swap) {
     swap.first.delay() + swap.second.delay() + swap.saved
       == first.as_planned(weather).delay() + second.as_planned(weather).delay()
+  }
+
+  claim if result is some(swap) {
+    swap.second.delay() == second.as_planned(weather).delay() + swap.cost
   }
 
   // Neither flight gains by leaving before the aircraft that it's given is ready.
@@ -59,7 +69,7 @@ pub fn consider(first: Departure, second: Departure, weather: Weather) -> Swap? 
   }
 
   claim if result is some(swap) {
-    is_good_swap(swap.first, swap.second, swap.saved, first, second, weather)
+    is_good_swap(swap.first, swap.second, swap.saved, swap.cost, first, second, weather)
   }
 
   // It's refused only if it can't be done, or would save less than ten minutes.
@@ -83,14 +93,17 @@ pub fn consider(first: Departure, second: Departure, weather: Weather) -> Swap? 
   saved = first.as_planned(weather).delay() + anyway.delay() - rescued.delay() - lender.delay()
   if saved < least_saving { return none }
   proof trips.later_aircraft_is_no_help(anyway, lender, second.needs, first.needs.aircraft, weather)
-  Swap { first: rescued, second: lender.with_wait_of(anyway), saved }
+  cost = lender.delay() - anyway.delay()
+  Swap { first: rescued, second: lender.with_wait_of(anyway), saved, cost }
 }
 
-// The two flights lose `saved` minutes fewer than they would have on their own aircraft.
+// The two flights lose `saved` minutes fewer than they would have on their own aircraft. The lender
+// loses `cost` more, and so the other flight saves both amounts.
 pub spec fn is_good_swap(
   first: Trip,
   second: Trip,
   saved: Int,
+  cost: Size,
   stuck: Departure,
   lender: Departure,
   weather: Weather,
@@ -105,6 +118,7 @@ pub spec fn is_good_swap(
       stuck.would_be(a, weather) and any b: Trip {
         lender.would_be(b, weather)
           and a.late.size + b.late.size == first.late.size + second.late.size + saved
+          and second.late.size == b.late.size + cost
       }
     }
 }

@@ -221,7 +221,8 @@ proof fn is_no_later(a: Trip, b: Trip, needs: Needs, weather: Weather) {
   prove if b.left == a.left and b.landed < a.landed { a.late[b.late.size].at == b.landed }
 }
 
-// A flight never leaves sooner for being given an aircraft that's ready later than its own.
+// A flight never leaves or lands sooner for being given an aircraft that's ready later than its
+// own.
 pub proof fn later_aircraft_is_no_help(
   planned: Trip,
   flown: Trip,
@@ -232,11 +233,13 @@ pub proof fn later_aircraft_is_no_help(
   require planned.flight == flown.flight and planned.obeys(needs, weather)
   require flown.obeys(Needs { ..needs, aircraft: got }, weather)
   require if needs.aircraft is some(own) { got is some(late) and own.ready <= late.ready }
-  claim planned.left <= flown.left
+  claim planned.left <= flown.left and planned.landed <= flown.landed
 
   prove if flown.left < planned.left {
     planned.late[flown.left - flown.flight.departs].at == flown.left
   }
+
+  prove if flown.landed < planned.landed { planned.late[flown.late.size].at == flown.landed }
 }
 
 // Nothing is blamed unless it was really in the way, and a minute that's passed on keeps its cause.

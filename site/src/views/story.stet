@@ -76,14 +76,34 @@ fn describe(reason: Reason, cause: Cause, trip: Trip) -> Text {
 
 view Rescues(id: FlightId) {
   for rescue in world.day.rescues key rescue.flight {
-    if rescue.flight == id or rescue.lender == id {
-      <p class="rescue">{describe_rescue(rescue, id)}</p>
-    }
+    if rescue.lender == id { <Lending rescue={rescue}/> }
+    if rescue.flight == id { <Borrowing rescue={rescue}/> }
   }
 }
 
-fn describe_rescue(rescue: Rescue, id: FlightId) -> Text {
-  lender = rescue.lender else return "A spare aircraft saved it {rescue.saved} min."
-  other = if lender == id { rescue.flight } else { lender }
-  "It swapped aircraft with flight {number(other)}, which saved the pair {rescue.saved} min."
+view Lending(rescue: Rescue) {
+  cost = if rescue.cost == 0 { "nothing" } else { "{rescue.cost} min" }
+
+  <p class="rescue">
+    "It lent its aircraft to " <Mention id={rescue.flight}/>
+    ", which cost it {cost} and saved that flight {rescue.gain()} min."
+  </p>
+}
+
+view Borrowing(rescue: Rescue) {
+  <p class="rescue">
+    "It got "
+    if rescue.lender is some(lender) { <Mention id={lender}/> "'s" } else { "a spare" }
+    " aircraft, which saved it {rescue.gain()} min."
+    if world.day.log.awaited_aircraft(rescue.flight) is some(stand_in) {
+      late = stand_in.causes.size
+      " That aircraft came in on " <Mention id={stand_in.flight}/>
+      if late == 0 { ", on time" } else { ", {late} min late" }
+      ", and was ready at {clock(stand_in.ready)}."
+    }
+  </p>
+}
+
+view Mention(id: FlightId) {
+  <button class="link" on.click={focus.show(:flight(id))}>"flight {number(id)}"</button>
 }
