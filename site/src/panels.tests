@@ -181,6 +181,20 @@ test "each swap of a day is told in both stories, with the figures that undoing 
   }
 }
 
+test "a step says how many of its late minutes lead on, and each line names its first cause" {
+  set_time_limit(5m)
+  tab = open_tab("/")
+  open_story(tab, 253)
+  expect tab.texts(css("li > .muted")).map(text => first_number(text)) == [125, 211, 253]
+  expect tab.texts(css(".share"))
+    == List.filled(2, "112 of its 137 late minutes lead to flight 253:")
+  expect tab.texts(css("li:last-child .reason")) == [
+    "8 min waiting for its crew to come off flight 211 and rest, which goes back to a baggage jam",
+    "104 min waiting for its crew to come off flight 211 and rest, which goes back to storm Ada",
+    "5 min waiting for an aircraft, as flight 211 was late, which goes back to storm Ada",
+  ]
+}
+
 test "a story ends with its own flight, even if a swap got that away before the one it waited for" {
   set_time_limit(5m)
   tab = open_tab("/")
