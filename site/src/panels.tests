@@ -2,7 +2,7 @@
 import test_tabs { BrowserTab, css, in_row, open_tab }
 import ./rules/airports { Airport }
 import ./rules/dispatch
-import ./rules/samples { Scenario, delay_if_undone, needs_if_undone }
+import ./rules/samples { Scenario, delay_if_undone, needs_if_undone, untouched_day }
 import ./rules/weather { StormName }
 import ./storms
 import ./views/words { clock }
@@ -187,12 +187,38 @@ test "a step says how many of its late minutes lead on, and each line names its 
   open_story(tab, 253)
   expect tab.texts(css("li > .muted")).map(text => first_number(text)) == [125, 211, 253]
   expect tab.texts(css(".share"))
-    == List.filled(2, "112 of its 137 late minutes lead to flight 253:")
+    == List.filled(2, "112 of its 137 late minutes lead to flight 253.")
   expect tab.texts(css("li:last-child .reason")) == [
     "8 min waiting for its crew to come off flight 211 and rest, which goes back to a baggage jam",
     "104 min waiting for its crew to come off flight 211 and rest, which goes back to storm Ada",
     "5 min waiting for an aircraft, as flight 211 was late, which goes back to storm Ada",
   ]
+}
+
+test "a step's lines add up to its delay, or else it says how much of that they are" {
+  set_time_limit(10m)
+  tab = open_tab("/")
+  var whole = 0, partial = 0
+  for id, entry in untouched_day(1).log.entries {
+    if entry.trip.flight.from != :den or entry.trip.delay() == 0 { continue }
+    open_story(tab, 101 + id)
+    for i, heading in tab.texts(css("li > .muted")) {
+      late = first_number(figures(heading)[2])
+      listed = tab.texts(css("li:nth-child({i + 1}) .reason b")).sum(text => first_number(text))
+      said = figures(tab.texts(css("li:nth-child({i + 1}) .share")).join(" "))
+      if listed == late {
+        expect said.is_empty()
+        whole += 1
+      } else {
+        expect said == ["{listed}", "{late}", "{101 + id}"]
+        partial += 1
+      }
+    }
+
+    tab.click("Back to the whole day")
+  }
+
+  expect whole >= 5 and partial >= 5
 }
 
 test "a story ends with its own flight, even if a swap got that away before the one it waited for" {
