@@ -167,9 +167,9 @@ test "touching a late flight lights its ancestry, and tells its story" {
     == ["Washington → Chicago", "Chicago → Phoenix", "Phoenix → Los Angeles"]
   expect tab.texts(css(".reason")) == [
     "1 min circling storm Ada over Chicago",
-    "1 min waiting for its crew to come off flight 113 and rest",
+    "1 min waiting for its crew to come off flight 113 and rest, which goes back to storm Ada",
     "59 min grounded by storm Ada in Chicago",
-    "60 min waiting for an aircraft, as flight 171 was late",
+    "60 min waiting for an aircraft, as flight 171 was late, which goes back to storm Ada",
   ]
 
   expect tab.texts(css(".labels .step")) == ["1", "2", "3"]

@@ -19,7 +19,7 @@ pub view Story(id: FlightId) {
     <p class="verdict {tint(origin.cause)}">"{trip.delay().with_noun("minute", "minutes")} late"</p>
     <p class="origin">{explain(trip, origin, world.conditions)}</p>
     <ol>
-      for step, link in focus.lit { <Step step={step + 1} link={link}/> }
+      for step, link in focus.lit { <Step step={step + 1} link={link} touched={id}/> }
     </ol>
   } else {
     <p class="verdict">"On time"</p>
@@ -41,8 +41,9 @@ fn explain(trip: Trip, origin: Origin, sky: Weather) -> Text {
   "{clear}{source}, {home.kilometers_to(origin.airport).with_commas()} km away."
 }
 
-view Step(step: Int, link: Link) {
+view Step(step: Int, link: Link, touched: FlightId) {
   trip = world.day.log.trip(link.flight)
+  share = link.minutes.size
 
   <li>
     <span class="step">"{step}"</span>
@@ -50,6 +51,12 @@ view Step(step: Int, link: Link) {
     <p class="muted">
       "Flight {number(link.flight)}, {clock(trip.left)}–{clock(trip.landed)}, {trip.delay()} min late"
     </p>
+    if share < trip.delay() {
+      verb = if share == 1 { "leads" } else { "lead" }
+      <p class="share">
+        "{share} of its {trip.delay()} late minutes {verb} to flight {number(touched)}."
+      </p>
+    }
     for i, (reason, cause, count) in tally(link.minutes) key i {
       <p class="reason {tint(cause)}"><b>"{count} min"</b>" {describe(reason, cause, trip)}"</p>
     }
@@ -64,9 +71,10 @@ fn tally(minutes: [LateMinute]) -> List<(Reason, Cause, Int)> {
 }
 
 fn describe(reason: Reason, cause: Cause, trip: Trip) -> Text {
+  source = "which goes back to {words.cause(cause)}"
   match reason {
-    :aircraft(id) => "waiting for an aircraft, as flight {number(id)} was late"
-    :crew(id) => "waiting for its crew to come off flight {number(id)} and rest"
+    :aircraft(id) => "waiting for an aircraft, as flight {number(id)} was late, {source}"
+    :crew(id) => "waiting for its crew to come off flight {number(id)} and rest, {source}"
     :baggage => "waiting for a baggage jam to clear"
     :storm_here => "grounded by {words.cause(cause)} in {trip.flight.from.city}"
     :storm_ahead => "held back, with {words.cause(cause)} over {trip.flight.to.city}"
