@@ -86,6 +86,27 @@ test "an airport's board lists its departures, and slack there shortens their de
   expect tab.texts(css(".verdict")) == ["40 minutes late"]
 }
 
+test "the airport picker opens nothing for Down or a letter, and Denver for Enter" {
+  set_time_limit(5m)
+  tab = open_tab("/")
+  tab.focus("Look at an airport")
+  for key in ["down", "D", "e", "n", "v", "e", "r"] {
+    tab.press(key)
+    expect tab.count(css("h2")) == 0
+  }
+
+  tab.press("enter")
+  expect tab.texts(css("h2")) == ["Denver"]
+}
+
+test "Boston's two departures to Chicago at 05:35 show their flight numbers" {
+  set_time_limit(5m)
+  tab = open_tab("/")
+  tab.type("Look at an airport", "Boston")
+  expect tab.texts(in_row("103", css("td"))) == ["05:35", "103", "Chicago", "41 min"]
+  expect tab.texts(in_row("104", css("td"))) == ["05:35", "104", "Chicago", "19 min"]
+}
+
 test "one lost minute is a minute" {
   set_time_limit(5m)
   tab = open_tab("/")
