@@ -99,6 +99,37 @@ test "the airport picker opens nothing for Down or a letter, and Denver for Ente
   expect tab.texts(css("h2")) == ["Denver"]
 }
 
+test "keys reach any airport, and do nothing else to the page until Enter" {
+  set_time_limit(10m)
+  tab = open_tab("/")
+  is_by_name = each(true, false)
+  before = tab.texts(css("h3, .clock"))
+  for i, airport in Airport.all {
+    letters =
+      airport.city.replace("é", "e").chars.list().map(letter => "{letter}".replace(" ", "space"))
+    tab.focus("Look at an airport")
+    keys: List<Text> = if is_by_name { letters } else { List.filled(i + 1, "down") }
+    for key in keys { tab.press(key) }
+    expect tab.texts(css("h3, .clock")) == before and tab.is_visible("Pause")
+    tab.press("enter")
+    expect tab.texts(css("h2")) == [airport.city]
+    tab.click("Back to the whole day")
+  }
+}
+
+test "every row of every airport's board has its own flight's number" {
+  set_time_limit(10m)
+  tab = open_tab("/")
+  for airport in Airport.all {
+    tab.type("Look at an airport", airport.city)
+    rows = tab.texts(css("tbody td")).chunks(4).map(cells => cells[..3].join(" "))
+    expect rows == published.flights
+      .filter(flight => flight.from == airport)
+      .map(flight => "{clock(flight.departs)} {101 + flight.id} {flight.to.city}")
+    tab.click("Back to the whole day")
+  }
+}
+
 test "Boston's two departures to Chicago at 05:35 show their flight numbers" {
   set_time_limit(5m)
   tab = open_tab("/")
