@@ -8,7 +8,7 @@ An invented airline flies 349 flights a day across North America. Each needs an 
 - **Touch a late aircraft or its trail** to light its whole ancestry and read its story. Touch an airport for its departures, or a storm for the cities that it reaches.
 - **Place spare aircraft, add slack** at one airport or at all of them, and turn the dispatchers' swaps off to see what they're worth.
 - Scrub through the day, zoom in, or just watch. Each new day brings new weather, but keeps the places and the timeline hours that you gave the storms.
-- **With a keyboard,** Tab to the map and pan it with the arrows. Choose a storm in the panel first, and Shift with an arrow moves it.
+- **With a keyboard,** Tab to the map and pan it with the arrows. Choose a storm in the panel first, and Shift with an arrow moves it. In "Look at an airport", arrows and letters only move through the cities, and Enter opens one.
 
 ## Questions for the owner
 
@@ -63,4 +63,4 @@ These are only tested:
 
 In site/src, rules/ flies a day in whole minutes, starting from dispatch.stet, and audit.stet there spells out what's proved of that day. scene/ turns a moment of that day into shapes and shaders, and views/ has the markup and the pointer. world.stet and focus.stet hold what the viewer has changed and chosen.
 
-The page uses Stet's look, icons, data_table, gestures, dialog, tooltips and shortcuts. It takes only the buttons from extra/zoomable, since the map has to be drawn afresh at each zoom and share its drags with the storms. Swaps are announced on the map and not by toasts, because where they happen is the point. The panel is a fixed width, so there are no panes, and 26 airports fit a plain select.
+The page uses Stet's look, icons, data_table, combobox, gestures, dialog, tooltips and shortcuts. It takes only the buttons from extra/zoomable, since the map has to be drawn afresh at each zoom and share its drags with the storms. Swaps are announced on the map and not by toasts, because where they happen is the point. The panel is a fixed width, so there are no panes. The airport picker isn't the Select of widgets/menus, since that forgets a name that's typed slowly.

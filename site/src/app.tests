@@ -1,6 +1,7 @@
 // These open the page in a tab that has a GPU, and look at the picture.
 import shading { Vec2, direction, vec2 }
 import test_tabs { BoundingBox, BrowserTab, TestColor, css, in_row, open_blank_tab, open_tab, wait }
+import ./panels { look_at }
 import ./rules/airports { Airport }
 import ./rules/ancestry
 import ./rules/dispatch { Day }
@@ -303,7 +304,7 @@ test "the clock runs, night falls, and a new day brings new storms but keeps the
   wait(1100ms)
   expect tab.texts(css(".clock")) == ["12:46"]
 
-  tab.type("Look at an airport", "Miami")
+  look_at(tab, "Miami")
   tab.click("Cleo")
   tab.click("Back to the whole day")
   tab.type("Time of day", "1440")
@@ -418,7 +419,7 @@ fn are_apart(boxes: [BoundingBox]) -> Bool {
 test "two flights of a story that share a route both show their numbers" {
   set_time_limit(10m)
   tab = open_world(is_drawn: false)
-  tab.type("Look at an airport", "Chicago")
+  look_at(tab, "Chicago")
   tab.click(in_row("08:10", "Minneapolis"))
   expect tab.texts(css("ol li > button"))[..2] == ["Boston → Chicago", "Boston → Chicago"]
   expect tab.count(css(".labels .step")) == 3

@@ -1,5 +1,5 @@
 // These read the panels, which need no GPU.
-import test_tabs { BrowserTab, css, in_row, open_tab }
+import test_tabs { BrowserTab, css, in_row, open_tab, role, wait }
 import ./rules/airports { Airport }
 import ./rules/dispatch
 import ./rules/samples { Scenario, delay_if_undone, needs_if_undone, untouched_day }
@@ -15,6 +15,11 @@ fn first_number(text: Str) -> Int {
 }
 
 fn late_minutes(tab: BrowserTab) -> Int { first_number(tab.texts(css(".verdict"))[0]) }
+
+pub fn look_at(tab: BrowserTab, city: Str) {
+  tab.type("Look at an airport", city)
+  tab.press("enter")
+}
 
 fn minutes_saved(tab: BrowserTab) -> Int { first_number(tab.texts(css(".outcome b"))[0]) }
 
@@ -64,7 +69,7 @@ test "spares, slack and swaps each cut the day's late minutes, by as much as the
   tab.type("Slack everywhere", "0")
   expect late_minutes(tab) == before
 
-  tab.type("Look at an airport", "Chicago")
+  look_at(tab, "Chicago")
   for _ in 0..6 { tab.click("Add a spare") }
   expect tab.is_disabled("Add a spare")
   tab.click("Remove a spare")
@@ -76,12 +81,12 @@ test "spares, slack and swaps each cut the day's late minutes, by as much as the
 test "an airport's board lists its departures, and slack there shortens their delays" {
   set_time_limit(5m)
   tab = open_tab("/")
-  tab.type("Look at an airport", "Phoenix")
-  expect tab.texts(in_row("12:35", css("td"))) == ["12:35", "Los Angeles", "60 min"]
+  look_at(tab, "Phoenix")
+  expect tab.texts(in_row("12:35", css("td"))) == ["12:35", "263", "Los Angeles", "60 min"]
 
   // That flight had 5 minutes to spare already, so it's put back by 20.
   tab.type("Slack between flights here", "25")
-  expect tab.texts(in_row("12:55", css("td"))) == ["12:55", "Los Angeles", "40 min"]
+  expect tab.texts(in_row("12:55", css("td"))) == ["12:55", "263", "Los Angeles", "40 min"]
   tab.click(in_row("12:55", "Los Angeles"))
   expect tab.texts(css(".verdict")) == ["40 minutes late"]
 }
@@ -89,14 +94,25 @@ test "an airport's board lists its departures, and slack there shortens their de
 test "the airport picker opens nothing for Down or a letter, and Denver for Enter" {
   set_time_limit(5m)
   tab = open_tab("/")
+  pause = each(0s, 2s)
   tab.focus("Look at an airport")
   for key in ["down", "D", "e", "n", "v", "e", "r"] {
     tab.press(key)
+    wait(pause)
     expect tab.count(css("h2")) == 0
   }
 
   tab.press("enter")
   expect tab.texts(css("h2")) == ["Denver"]
+}
+
+test "a pointer opens the airport that it chooses at once" {
+  set_time_limit(5m)
+  tab = open_tab("/")
+  tab.click("Look at an airport")
+  expect tab.count(role(:option)) == 26
+  tab.click(role(:option, "Seattle"))
+  expect tab.texts(css("h2")) == ["Seattle"]
 }
 
 test "keys reach any airport, and do nothing else to the page until Enter" {
@@ -105,8 +121,10 @@ test "keys reach any airport, and do nothing else to the page until Enter" {
   is_by_name = each(true, false)
   before = tab.texts(css("h3, .clock"))
   for i, airport in Airport.all {
-    letters =
-      airport.city.replace("é", "e").chars.list().map(letter => "{letter}".replace(" ", "space"))
+    letters = airport.city.lower_ascii()
+      .replace("é", "e").chars
+      .list()
+      .map(letter => "{letter}".replace(" ", "space"))
     tab.focus("Look at an airport")
     keys: List<Text> = if is_by_name { letters } else { List.filled(i + 1, "down") }
     for key in keys { tab.press(key) }
@@ -121,7 +139,7 @@ test "every row of every airport's board has its own flight's number" {
   set_time_limit(10m)
   tab = open_tab("/")
   for airport in Airport.all {
-    tab.type("Look at an airport", airport.city)
+    look_at(tab, airport.city)
     rows = tab.texts(css("tbody td")).chunks(4).map(cells => cells[..3].join(" "))
     expect rows == published.flights
       .filter(flight => flight.from == airport)
@@ -133,7 +151,7 @@ test "every row of every airport's board has its own flight's number" {
 test "Boston's two departures to Chicago at 05:35 show their flight numbers" {
   set_time_limit(5m)
   tab = open_tab("/")
-  tab.type("Look at an airport", "Boston")
+  look_at(tab, "Boston")
   expect tab.texts(in_row("103", css("td"))) == ["05:35", "103", "Chicago", "41 min"]
   expect tab.texts(in_row("104", css("td"))) == ["05:35", "104", "Chicago", "19 min"]
 }
@@ -142,14 +160,14 @@ test "one lost minute is a minute" {
   set_time_limit(5m)
   tab = open_tab("/")
   tab.type("When Bruno breaks", "1020")
-  tab.type("Look at an airport", "Nashville")
+  look_at(tab, "Nashville")
   expect tab.texts(css("hgroup p")) == ["BNA, 1 minute lost here today"]
 }
 
 fn open_story(tab: BrowserTab, number: Int) {
   flight = published.flights[number - 101]
-  tab.type("Look at an airport", flight.from.city)
-  tab.click(in_row(clock(flight.departs), flight.to.city))
+  look_at(tab, flight.from.city)
+  tab.click(in_row("{number}", flight.to.city))
 }
 
 // What the last step of a story, or that of a flight that's on time, says of a swap or a spare.
@@ -189,7 +207,7 @@ test "a rescued flight is told of the stand-in that it waited for, which isn't i
 test "a flight is told that it got a spare" {
   set_time_limit(5m)
   tab = open_tab("/")
-  tab.type("Look at an airport", "Chicago")
+  look_at(tab, "Chicago")
   tab.click("Add a spare")
   tab.click(in_row("09:10", "New York"))
   expect tab.texts(css("ol .rescue")) == ["It got a spare aircraft, which saved it 55 min."]
@@ -276,7 +294,7 @@ test "a step's lines add up to its delay, or else it says how much of that they 
 test "a story ends with its own flight, even if a swap got that away before the one it waited for" {
   set_time_limit(5m)
   tab = open_tab("/")
-  tab.type("Look at an airport", "Denver")
+  look_at(tab, "Denver")
   tab.click(in_row("12:00", "San Antonio"))
   expect tab.texts(css("ol li > button"))
     == ["Chicago → Salt Lake City", "Salt Lake City → Denver", "Denver → San Antonio"]
@@ -286,7 +304,7 @@ test "a storm that's moved breaks at once, unless it's raging with over an hour 
   set_time_limit(5m)
   tab = open_tab("/")
   tab.click("Pause")
-  tab.type("Look at an airport", "Denver")
+  look_at(tab, "Denver")
 
   // Bruno rages from minute 690 until 870.
   for (now, breaks) in [(809, 690), (810, 810)] {
@@ -316,7 +334,7 @@ test "a day that slack has lengthened can be scrubbed to its end, and a storm st
   tab.type("Slack everywhere", "45")
   tab.type("Time of day", "1740")
   expect tab.texts(css(".clock")) == ["05:00"]
-  tab.type("Look at an airport", "Billings")
+  look_at(tab, "Billings")
   tab.click(css("aside button", text: "Ada"))
   expect tab.value("When Ada breaks") == "1740"
 }
@@ -395,7 +413,7 @@ test "placing a spare ends when any other panel is opened" {
   each(
     tab.click(css(".causes .ada")),
     tab.click("Phoenix → Los Angeles 60 min"),
-    tab.type("Look at an airport", "Boise"),
+    look_at(tab, "Boise"),
   )
 
   tab.click("Back to the whole day")

@@ -1,6 +1,8 @@
 // One airport: what can be changed there, and its departures.
 import fields
+import text_search { fold }
 import extra/data_table
+import widgets/combobox
 import ../focus
 import ../rules/airports { Airport }
 import ../rules/blame { Blame }
@@ -9,7 +11,7 @@ import ../rules/weather { StormName }
 import ../scene/geography { place_of }
 import ../world
 import ./remedies { LocalRemedies }
-import ./words { clock, tint }
+import ./words { clock, number, tint }
 
 data Row { flight: FlightId, due: Int, city: Text, late: Int }
 Row is fields.Fields
@@ -39,9 +41,10 @@ pub view Board(airport: Airport) {
 view Departures(airport: Airport) {
   live rows = world.departures_from(airport).map(row_for)
   live columns = [
-    data_table.column("due", "Due", width: 72),
-    data_table.column("city", "To", width: 128),
-    data_table.column("late", "Late", width: 84, numeric: true),
+    data_table.column("due", "Due", width: 58),
+    data_table.column("flight", "Flight", width: 64),
+    data_table.column("city", "To", width: 106),
+    data_table.column("late", "Late", width: 68, numeric: true),
   ]
   live table =
     data_table.table(@rows, row => "{row.flight}", @columns, default_sort: "due", is_paged: false)
@@ -50,6 +53,7 @@ view Departures(airport: Airport) {
     view cell(row, field) {
       match field {
         "due" => "{clock(row.due)}"
+        "flight" => "{number(row.flight)}"
         "city" => <button class="plain row-link" on.click={focus.show(:flight(row.flight))}>
           {row.city}
         </button>
@@ -74,13 +78,23 @@ view Lateness(flight: FlightId) {
   }
 }
 
-// The way to an airport for someone who can't touch the map.
+// The way to an airport for someone who can't touch the map. The list is short enough to scroll, so
+// a phone isn't asked for its keyboard.
 pub view AirportPicker() {
-  <select
+  var typed = ""
+  live matches = Airport.all.filter(airport => fold(airport.city).starts_with(fold(@typed.trim())))
+
+  <combobox.Combobox
     aria-label="Look at an airport"
-    on.change={if Airport.from_name(value) is some(airport) { focus.show(:airport(airport)) }}
+    placeholder="Look at an airport…"
+    inputmode="none"
+    mode={:auto_highlight}
+    popup_label="Airports"
+    text={@typed}
+    options={@matches}
+    on.input={@typed = value}
+    on.pick={focus.show(:airport(value))}
   >
-    <option value="">"Look at an airport…"</option>
-    for airport in Airport.all { <option value={airport.name}>{airport.city}</option> }
-  </select>
+    view row(airport) { {airport.city} }
+  </combobox.Combobox>
 }
