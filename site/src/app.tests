@@ -6,12 +6,14 @@ import ./rules/airports { Airport }
 import ./rules/ancestry
 import ./rules/dispatch { Day }
 import ./rules/losses
+import ./rules/weather { Weather }
 import ./scene/arcs { Arc }
 import ./scene/blooms
 import ./scene/geography { project }
 import ./scene/lens { Lens }
 import ./scene/planes { Plane }
 import ./scene/stage { Stage }
+import ./scene/suns { Sun }
 import ./scene/traffic
 import ./storms
 import ./world
@@ -424,6 +426,25 @@ test "two flights of a story that share a route both show their numbers" {
   expect tab.texts(css("ol li > button"))[..2] == ["Boston → Chicago", "Boston → Chicago"]
   expect tab.count(css(".labels .step")) == 3
   expect are_apart(tab.bounding_boxes(css(".labels .step")))
+}
+
+// An airport's sun, out to the tips of its rays.
+fn sun_box(tab: BrowserTab, airport: Airport) -> BoundingBox {
+  (map, view) = (tab.bounding_box(css("canvas")), lens_of(tab))
+  sun = Sun(airport, Weather {}, 0, Stage { lens: view, now: 760 })
+  (x, y, reach) = (map.x + F64(sun.center.x), map.y + F64(sun.center.y), F64(sun.radius) * 2.3)
+  BoundingBox { x: x - reach, y: y - reach, width: 2.0 * reach, height: 2.0 * reach }
+}
+
+test "on a phone, Montréal's sun and name can be seen as the page opens, and so can Cleo's" {
+  set_time_limit(10m)
+  tab = open_world(is_drawn: false)
+  tab.resize(390, 800)
+  look(tab)
+  cleo = tab.bounding_box(css(".storm", text: "Cleo"))
+  expect are_apart([cleo, tab.bounding_box(css(".city", text: "YUL"))])
+  expect are_apart([cleo, sun_box(tab, :yul)])
+  expect cleo.x + cleo.width <= 390.0 and color(tab, lens_of(tab).airport(:yul)) == sunshine
 }
 
 test "the map comes back after the GPU is lost, even before dawn, when nothing is flying" {
