@@ -447,6 +447,43 @@ test "on a phone, Montréal's sun and name can be seen as the page opens, and so
   expect cleo.x + cleo.width <= 390.0 and color(tab, lens_of(tab).airport(:yul)) == sunshine
 }
 
+test "at any size, storms on a hub hide no airport or name, and their labels are close by" {
+  set_time_limit(20m)
+  tab = open_world(is_drawn: false)
+  (width, height) = each((390, 800), (320, 568), (844, 390), (744, 1133), (1200, 720), (1920, 1080))
+  tab.resize(width, height)
+  wait(40ms)
+  (map, view) = (tab.bounding_box(css("canvas")), lens_of(tab))
+  airports = tab.bounding_boxes(css(".city")) + Airport.all.map(airport => sun_box(tab, airport))
+  buttons = tab.bounding_boxes(css(".map button"))
+  for hub in Airport.all.filter(airport => airport.is_hub) {
+    look_at(tab, hub.city)
+
+    // Bruno has the widest label. The others then join it, one at a time.
+    for name in ["Bruno", "Cleo", "Ada"] {
+      tab.click(css("aside button", text: name))
+      labels = tab.bounding_boxes(css(".storm"))
+      expect labels.size == 3 and are_apart(labels)
+      for label in labels {
+        expect not (airports + buttons).any(other => other.overlaps(label))
+        expect map.x <= label.x and label.x + label.width <= map.x + map.width
+        expect map.y <= label.y and label.y + label.height <= map.y + map.height
+      }
+    }
+
+    // The nearest label is no more than a finger's width from the cloud.
+    gaps = tab.bounding_boxes(css(".storm")).map(label => distance(label, map, view.airport(hub)))
+    expect gaps.any(gap => gap <= storms.radius * view.scale() + 30)
+    tab.click("Back to the whole day")
+  }
+}
+
+// How far a box is from a point of the map.
+fn distance(box: BoundingBox, map: BoundingBox, point: Vec2) -> F32 {
+  corner = vec2(F32(box.x - map.x), F32(box.y - map.y))
+  (point.max(corner).min(corner + vec2(F32(box.width), F32(box.height))) - point).length()
+}
+
 test "the map comes back after the GPU is lost, even before dawn, when nothing is flying" {
   set_time_limit(10m)
   tab = open_world()
