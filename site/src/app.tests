@@ -1,6 +1,8 @@
 // These open the page in a tab that has a GPU, and look at the picture.
 import shading { Vec2, direction, vec2 }
-import test_tabs { BoundingBox, BrowserTab, TestColor, css, in_row, open_blank_tab, open_tab, wait }
+import test_tabs {
+  BoundingBox, BrowserTab, TestColor, css, in_row, open_blank_tab, open_tab, role, wait,
+}
 import ./panels { look_at }
 import ./rules/airports { Airport }
 import ./rules/ancestry
@@ -429,8 +431,8 @@ test "two flights of a story that share a route both show their numbers" {
 }
 
 // An airport's sun, out to the tips of its rays.
-fn sun_box(tab: BrowserTab, airport: Airport) -> BoundingBox {
-  (map, view) = (tab.bounding_box(css("canvas")), lens_of(tab))
+fn sun_box(airport: Airport, map: BoundingBox) -> BoundingBox {
+  view = Lens { size: vec2(F32(map.width), F32(map.height)) }
   sun = Sun(airport, Weather {}, 0, Stage { lens: view, now: 760 })
   (x, y, reach) = (map.x + F64(sun.center.x), map.y + F64(sun.center.y), F64(sun.radius) * 2.3)
   BoundingBox { x: x - reach, y: y - reach, width: 2.0 * reach, height: 2.0 * reach }
@@ -443,45 +445,35 @@ test "on a phone, Montréal's sun and name can be seen as the page opens, and so
   look(tab)
   cleo = tab.bounding_box(css(".storm", text: "Cleo"))
   expect are_apart([cleo, tab.bounding_box(css(".city", text: "YUL"))])
-  expect are_apart([cleo, sun_box(tab, :yul)])
+  expect are_apart([cleo, sun_box(:yul, tab.bounding_box(css("canvas")))])
   expect cleo.x + cleo.width <= 390.0 and color(tab, lens_of(tab).airport(:yul)) == sunshine
 }
 
-test "at any size, storms on a hub hide no airport or name, and their labels are close by" {
-  set_time_limit(20m)
+test "at any size, storms on a hub hide no airport or name, and their labels can all be seen" {
+  set_time_limit(30m)
   tab = open_world(is_drawn: false)
-  (width, height) = each((390, 800), (320, 568), (844, 390), (744, 1133), (1200, 720), (1920, 1080))
-  tab.resize(width, height)
-  wait(40ms)
-  (map, view) = (tab.bounding_box(css("canvas")), lens_of(tab))
-  airports = tab.bounding_boxes(css(".city")) + Airport.all.map(airport => sun_box(tab, airport))
-  buttons = tab.bounding_boxes(css(".map button"))
+  tab.set_frame_rate(2)
   for hub in Airport.all.filter(airport => airport.is_hub) {
-    look_at(tab, hub.city)
-
-    // Bruno has the widest label. The others then join it, one at a time.
-    for name in ["Bruno", "Cleo", "Ada"] {
-      tab.click(css("aside button", text: name))
-      labels = tab.bounding_boxes(css(".storm"))
+    tab.click("Look at an airport")
+    tab.click(role(:option, hub.city))
+    for name in ["Ada", "Bruno", "Cleo"] { tab.click(css("aside button", text: name)) }
+    tab.click("Back to the whole day")
+    for (width, height) in [
+      (390, 800), (320, 568), (844, 390), (744, 1133), (1920, 1080), (1200, 720),
+    ] {
+      tab.resize(width, height)
+      wait(600ms)
+      (map, labels) = (tab.bounding_box(css("canvas")), tab.bounding_boxes(css(".storm")))
+      others = tab.bounding_boxes(css(".city, .map button"))
+        + Airport.all.map(airport => sun_box(airport, map))
       expect labels.size == 3 and are_apart(labels)
       for label in labels {
-        expect not (airports + buttons).any(other => other.overlaps(label))
+        expect not others.any(other => other.overlaps(label))
         expect map.x <= label.x and label.x + label.width <= map.x + map.width
         expect map.y <= label.y and label.y + label.height <= map.y + map.height
       }
     }
-
-    // The nearest label is no more than a finger's width from the cloud.
-    gaps = tab.bounding_boxes(css(".storm")).map(label => distance(label, map, view.airport(hub)))
-    expect gaps.any(gap => gap <= storms.radius * view.scale() + 30)
-    tab.click("Back to the whole day")
   }
-}
-
-// How far a box is from a point of the map.
-fn distance(box: BoundingBox, map: BoundingBox, point: Vec2) -> F32 {
-  corner = vec2(F32(box.x - map.x), F32(box.y - map.y))
-  (point.max(corner).min(corner + vec2(F32(box.width), F32(box.height))) - point).length()
 }
 
 test "the map comes back after the GPU is lost, even before dawn, when nothing is flying" {

@@ -1,5 +1,6 @@
 // The words that lie over the map.
-import shading { Vec2, vec2 }
+import math { tau }
+import shading { Vec2, direction, vec2 }
 import ../focus
 import ../rules/airports { Airport }
 import ../rules/ancestry { Link }
@@ -7,38 +8,35 @@ import ../rules/dispatch { Day, Rescue }
 import ../rules/itinerary { Minute }
 import ../scene/arcs { Arc }
 import ../scene/lens { Lens }
-import ../storms
+import ../storms { Storm }
 import ../world
 import ./words { clock, tint }
 
 const label_spacing: F32 = 20
+const storm_padding: Vec2 = vec2(8, 0)
+const buttons_size: Vec2 = vec2(116, 44)
 
 pub view Labels(lens: Lens) {
-  is_roomy = lens.scale() > 15
+  live storm_labels = storm_places(world.sky, lens)
 
   <div class="labels">
     for airport in Airport.all {
-      <Label
-        at={lens.airport(airport) + vec2(0, 7 + 14 * lens.mark_scale())}
-        class="city"
-        class.hub={airport.is_hub}
-      >
-        if is_roomy { {airport.city} } else { {airport.code()} }
+      <Label at={city_place(airport, lens)} class="city" class.hub={airport.is_hub}>
+        {city_text(airport, lens)}
         spares = world.spares.count(home => home == airport)
         if spares > 0 {
           <span class="spares">"+{spares.with_noun("spare", "spares")}"</span>
         }
       </Label>
     }
-    for storm in world.sky {
+    for i, storm in world.sky {
       <Label
-        at={lens.to_screen(storm.place - vec2(0, storms.radius)) - vec2(0, 10)}
+        at={@storm_labels[i]}
         class="storm {tint(:storm(storm.name))}"
         class.raging={storm.is_raging(world.minute)}
         class.faded={not focus.lit.is_empty() and not focus.lit_causes.has(:storm(storm.name))}
       >
-        {storm.name.title}
-        if is_roomy { " {clock(storm.from)}–{clock(storm.until())}" }
+        {storm_text(storm, lens)}
       </Label>
     }
     if focus.lit.is_empty() { <Rescues lens={lens}/> }
@@ -48,6 +46,76 @@ pub view Labels(lens: Lens) {
       }
     }
   </div>
+}
+
+fn is_roomy(lens: Lens) -> Bool { lens.scale() > 15 }
+
+fn city_text(airport: Airport, lens: Lens) -> Text {
+  if is_roomy(lens) { airport.city } else { airport.code() }
+}
+
+fn city_place(airport: Airport, lens: Lens) -> Vec2 {
+  lens.airport(airport) + vec2(0, 7 + 14 * lens.mark_scale())
+}
+
+fn storm_text(storm: Storm, lens: Lens) -> Text {
+  if not is_roomy(lens) { return storm.name.title }
+  "{storm.name.title} {clock(storm.from)}–{clock(storm.until())}"
+}
+
+// The part of the screen that a sun or a label takes up.
+data Patch { center: Vec2, size: Vec2 }
+
+fn Patch.is_clear_of(self, others: [Patch]) -> Bool {
+  others.all(other => {
+    (gap, reach) = (@center - other.center, (@size + other.size) / 2)
+    gap.x.abs() >= reach.x or gap.y.abs() >= reach.y
+  })
+}
+
+fn Patch.is_on_screen(self, lens: Lens) -> Bool {
+  (near, far) = (@center - @size / 2, @center + @size / 2)
+  near.x >= 0 and near.y >= 0 and far.x <= lens.size.x and far.y <= lens.size.y
+}
+
+// This errs on the large side of what labels.css gives, since the font is the viewer's.
+fn size_of(text: Str) -> Vec2 { vec2(6.5 * F32(text.char_count()) + 10, 16) }
+
+// Each storm's label keeps clear of the airports, their names, the zoom buttons and the others.
+fn storm_places(sky: [Storm], lens: Lens) -> List<Vec2> {
+  var taken: List<Patch> = [Patch { center: lens.size - buttons_size / 2, size: buttons_size }]
+  for airport in Airport.all {
+    taken.push(Patch { center: lens.airport(airport), size: vec2(20, 20) * lens.mark_scale() })
+    taken.push(Patch { center: city_place(airport, lens), size: size_of(city_text(airport, lens)) })
+  }
+
+  var placed = List<Vec2>()
+  for storm in sky {
+    label = storm_patch(storm, taken, lens)
+    taken.push(label)
+    placed.push(label.center)
+  }
+
+  placed
+}
+
+// The label goes above its storm if it can, or else at the nearest free place on the screen. It
+// doesn't come onto the screen without its storm.
+fn storm_patch(storm: Storm, taken: [Patch], lens: Lens) -> Patch {
+  (middle, reach) = (lens.to_screen(storm.place), storms.radius * lens.scale() + 10)
+  size = size_of(storm_text(storm, lens)) + storm_padding
+  above = Patch { center: middle - vec2(0, reach), size }
+  is_in_sight = Patch { center: middle, size: Vec2.zero() }.is_on_screen(lens)
+  if above.is_clear_of(taken) or not is_in_sight { return above }
+  for farther in 0..100 by 4 {
+    for turn in 0..36 {
+      way = direction(tau * (F32(turn) / 36 - 0.25))
+      patch = Patch { center: middle + way * (reach + F32(farther)), size }
+      if patch.is_on_screen(lens) and patch.is_clear_of(taken) { return patch }
+    }
+  }
+
+  above
 }
 
 view Rescues(lens: Lens) {

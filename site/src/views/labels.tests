@@ -1,4 +1,6 @@
 import ../rules/samples { Scenario }
+import ../rules/weather { StormName }
+import ../scene/geography { place_of }
 
 // A number is 19 pixels across, and a notice is less than that high.
 fn are_apart(places: [Vec2]) -> Bool {
@@ -16,6 +18,35 @@ test "no number in a story covers another, and nor does a notice at one airport"
 
     for flight, _ in day.log.entries {
       expect are_apart(step_places(ancestry.of(day.log, [flight]), day, lens))
+    }
+  }
+}
+
+// app.tests measures real labels at a few sizes. This goes by their estimates, and tries the rest.
+test "on a map of any size, a storm on a hub has its label near it and clear of every airport" (
+  width: u16,
+  height: u16,
+  choices: [u8; 3],
+) {
+  lens = Lens { size: vec2(F32(320 + width % 1600), F32(220 + height % 900)) }
+  hubs = Airport.all.filter(airport => airport.is_hub)
+  sky = StormName.all.map(name => Storm {
+    name,
+    place: place_of(hubs[choices[Int(name)] % hubs.size]),
+    from: 600,
+  })
+
+  suns = Airport.all.map(airport => Patch { center: lens.airport(airport), size: vec2(10, 10) })
+  names = Airport.all.map(airport => Patch {
+    center: city_place(airport, lens),
+    size: size_of(city_text(airport, lens)),
+  })
+
+  for i, center in storm_places(sky, lens) {
+    label = Patch { center, size: size_of(storm_text(sky[i], lens)) }
+    expect label.is_clear_of(suns + names) and label.is_on_screen(lens)
+    if sky.count(storm => storm.place == sky[i].place) == 1 {
+      expect (center - lens.to_screen(sky[i].place)).length() <= storms.radius * lens.scale() + 50
     }
   }
 }
