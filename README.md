@@ -10,21 +10,13 @@ An invented airline flies 349 flights a day across North America. Each needs an 
 - Scrub through the day, zoom in, or just watch. Each new day brings new weather, but keeps the places and the timeline hours that you gave the storms.
 - **With a keyboard,** Tab to the map and pan it with the arrows. Choose a storm in the panel first, and Shift with an arrow moves it. In "Look at an airport", arrows and letters only move through the cities, and Enter opens one.
 
-## Questions for the owner
-
-The proofs allow each of these, and the spec doesn't settle them.
-
-1. **Is a crew still "rested" after 11 hours on duty?** Only its 30 minutes between flights are enforced. On day 1, eight of 136 crews work longer, and with full slack 46 do, for up to 13 hours 39 minutes. Enforcing the limit would take reserve crews or cancellations.
-2. **Should a storm shut its airport outright?** Each chance to slip through is rare, but nearly every flight gets one. On day 1, 14 of the 15 grounded flights take off while their storm still rages.
-3. **Should dispatchers weigh the rest of the day?** They weigh two flights, as the spec asks. Swaps made one of 200 generated days worse in all, by nine minutes.
-4. **Should the viewer's setup be harder to lose?** A reload forgets it, there's no way back to an earlier day, "Slack everywhere" replaces each airport's own, and moving a storm outside its hours replaces them.
-
 ## What the brief left open
 
-- Any change flies the whole day again, the past included, so that you can ask "what if?". A storm that's moved breaks at once, unless it's already raging with over an hour to run.
+- Any change flies the whole day again, the past included, so that you can ask "what if?". A storm that's moved starts its hours afresh, unless it's already raging with over an hour to run.
+- A reload starts afresh, days only go forward, and "Slack everywhere" sets every airport, including any that had its own.
 - A day runs from 04:00 to 04:00, or longer if a flight or a storm does, and the timeline stretches to fit.
-- A crew is rested after 30 minutes on the ground, and an aircraft is turned in 35. The published timetable gives a crew at most four flights and 11 hours, but neither delays nor slack send a crew home, and no flight is canceled.
-- A storm shuts a runway, but gives each flight a rare chance to slip through: one minute in 180 at the gate, one in 45 if it's circling, and one in 30 in the storm's last half hour. A flight is held for a storm ahead only once that storm has broken.
+- A crew is rested after 30 minutes on the ground, however long it has been on duty, and an aircraft is turned in 35. The published timetable gives a crew at most four flights and 11 hours, but neither delays nor slack send a crew home, and no flight is canceled.
+- A storm slows an airport, and doesn't close it. It gives each flight a chance to slip through: one minute in 180 at the gate, one in 45 if it's circling, and one in 30 in the storm's last half hour. Most flights that it holds get one. A flight is held for a storm ahead only once that storm has broken.
 - When a flight has several reasons to wait, the minute goes to the first of these: its aircraft, its crew, its baggage, a storm here, a storm ahead. Of two storms on one airport, it goes to the one that broke first, and by name if they broke together.
 - A flight that's given a swapped or spare aircraft may still have to wait for it. Those minutes keep the causes of the late aircraft that it gave up, and lead back to that aircraft's last flight.
 - A flight that lends its aircraft keeps the reason, color and ancestry of each minute that it would have spent at the gate anyway, on its own aircraft. Its later minutes go by the usual order, with the late aircraft that it got.
@@ -39,7 +31,7 @@ These are proved by `stet prove`, of calls that return. The proofs start at the 
 
 - **No flight leaves without its aircraft and a rested crew at that airport.** Each aircraft and crew starts where the timetable or the viewer put it, and its itinerary is exactly its flights in the day's logbook. It only leaves from where it is, after its time on the ground. Every flight number in the timetable is flown, and no other flight is.
 - **Neither is ever in two places.** No aircraft or crew is on two flights at once, at two airports, or on a flight and at an airport.
-- **Every late minute has exactly one cause.** A flight has one entry for each minute that it lands late, and no minute is entered twice. It leaves at the first minute when no aircraft, crew, jam or storm holds it, and lands at the first when no storm does. Each minute goes to the first reason that applies, in the order above, or for a lender's wait, that would have applied on its own aircraft. A storm is blamed directly only if it's shutting the runway that the flight needs, and was the first to break of those that are. Adding up minutes by cause loses none and repeats none.
+- **Every late minute has exactly one cause.** A flight has one entry for each minute that it lands late, and no minute is entered twice. It leaves at the first minute when no aircraft, crew, jam or storm holds it, and lands at the first when no storm does. Each minute goes to the first reason that applies, in the order above, or for a lender's wait, that would have applied on its own aircraft. A storm is blamed directly only if it's keeping the flight from a runway that it needs, and was the first to break of those that are. Adding up minutes by cause loses none and repeats none.
 - **Each delay keeps the color of its first cause.** The nth minute that an aircraft or a crew is overdue has the cause of its last flight's nth late minute. For a flight that was given a swapped or spare aircraft, that's the aircraft that it gave up. So every late minute leads back to one that the same cause cost at first hand.
 - **Lending an aircraft never changes the reason or color of a minute that the flight would have spent at the gate anyway.** The lender still leaves and lands just when the late aircraft that it got allows, and only its later minutes can be blamed on that aircraft.
 - **A late flight's ancestry is whole, with nothing extra.** It has the flight's late minutes and every minute that they came from, once each. The flights are in the order that they were due out, so none comes before one that made it late. A cause's reach is exactly the minutes of its color. A flight's origin names a cause that cost it the most, and its sky counts as clear just when no storm is overhead from when it's due out until it leaves. An hour's clear-sky list has every flight that's held at the gate then under such a sky, longest delay first. The page shows the first four.
@@ -58,7 +50,7 @@ These are only tested:
 - Which links of an ancestry are dashed, the city and time at which a story begins, and where and when the totals put each minute.
 - How the viewer's storms, spares and slack become the day's inputs, how a touch chooses what's traced, what a new day keeps, and that the timeline reaches the last landing.
 - The map shows each aircraft once at every minute of a stormy day.
-- All that's drawn or written. app.tests looks at the picture in a tab that has a GPU, and panels.tests reads the panels. That GPU is in software, so the frame rate on a real one hasn't been measured.
+- All that's drawn or written, including a story's sentences, the airport picker and where labels go. app.tests looks at the picture in a tab that has a GPU, and panels.tests reads the panels. That GPU is in software, so the frame rate on a real one hasn't been measured.
 
 ## The code
 

@@ -127,7 +127,7 @@ spec fn is_chance(flight: FlightId, minute: Int, gap: Gap) -> Bool {
 }
 
 // A storm never gives a flight two chances to take off in half an hour, or to land in a quarter.
-pub proof fn chances_are_rare(
+pub proof fn chances_are_spaced_out(
   sky: Weather,
   storm: Closure,
   flight: FlightId,
