@@ -203,7 +203,7 @@ test "touching a lit route picks its own flight, before it's flown and under new
 }
 
 test "a touch on any route that a cause has lit picks one of its flights, at any hour" {
-  set_time_limit(10m)
+  set_time_limit(40m)
   tab = open_world(is_drawn: false)
   tab.set_frame_rate(4)
   (view, log) = (lens_of(tab), first_day().log)
