@@ -6,24 +6,34 @@ An invented airline flies 349 flights a day across North America. Each needs an 
 
 - **Drag a storm** onto an airport, and see every flight that it will delay. Slide its bar on the timeline to change its hours.
 - **Touch a late aircraft or its trail** to light its whole ancestry and read its story. Touch an airport for its departures, or a storm for the cities that it reaches.
-- **Place spare aircraft, add slack** at one airport or at all of them, and turn the dispatchers' swaps off to see what they're worth.
+- **Place spare aircraft and reserve crews, add slack** at one airport or at all of them, and turn the dispatchers' swaps off to see what they're worth.
 - Scrub through the day, zoom in, or just watch. Each new day brings new weather, but keeps the places and the timeline hours that you gave the storms.
 - **With a keyboard,** Tab to the map and pan it with the arrows. Choose a storm in the panel first, and Shift with an arrow moves it. In "Look at an airport", arrows and letters only move through the cities, and Enter opens one.
+
+## Crews' hours
+
+- **The limit.** A crew's duty begins when its first flight is due out. It may leave on a flight only if, without circling, it would land within 11 hours 30 minutes of that. Circling past the limit is allowed.
+- **Timing out.** If a flight is still held during its crew's last minute to leave, the crew times out as that minute ends, even if it hasn't arrived. A relief is ready there 90 minutes later, and its duty begins then. Waiting for it has the color of that last minute, and leads back through it.
+- **Reserves.** You have six. Each is ready at its airport all day and is used once, and its duty begins when the flight that takes it is due out. Dispatchers weigh a flight with its own crew and with the reserve, each time with its best spare or swap and counting the lender's cost. They use the reserve if that's at least 30 minutes better, and the difference is what it saved. The spare's or swap's saving is measured with the crew that they chose, so the two savings may overlap.
+- **A relief or a reserve** flies the rest of the replaced crew's flights under the same limit, so it can time out too, even before it has flown. The replaced crew goes off duty at that airport. Flights are taken in turn, so a flight's crew is whichever one flew the flight before it.
+- **A lender** never gets a reserve, and a flight doesn't lend its aircraft if its crew would then time out, even if it would have anyway.
+- **Slack** plans no duty past 11 hours. From the first flight that would be due to land later, an extra crew takes over at no cost in delay, and another if that one's duty grows too long in turn.
+- The map announces a time-out for half an hour after it happens, and a reserve, like a swap, for half an hour after its flight leaves. The overview lists crews that time out together by flight number.
 
 ## What the brief left open
 
 - Any change flies the whole day again, the past included, so that you can ask "what if?". A storm that's moved starts its hours afresh, unless it's already raging with over an hour to run.
 - A reload starts afresh, days only go forward, and "Slack everywhere" sets every airport, including any that had its own.
 - A day runs from 04:00 to 04:00, or longer if a flight or a storm does, and the timeline stretches to fit.
-- A crew is rested after 30 minutes on the ground, however long it has been on duty, and an aircraft is turned in 35. The published timetable gives a crew at most four flights and 11 hours, but neither delays nor slack send a crew home, and no flight is canceled.
+- A crew is rested after 30 minutes on the ground, and an aircraft is turned in 35. The published timetable gives a crew at most four flights and 11 hours. No flight is canceled.
 - A storm slows an airport, and doesn't close it. It gives each flight a chance to slip through: one minute in 180 at the gate, one in 45 if it's circling, and one in 30 in the storm's last half hour. Most flights that it holds get one. A flight is held for a storm ahead only once that storm has broken.
-- When a flight has several reasons to wait, the minute goes to the first of these: its aircraft, its crew, its baggage, a storm here, a storm ahead. Of two storms on one airport, it goes to the one that broke first, and by name if they broke together.
+- When a flight has several reasons to wait, the minute goes to the first of these: its aircraft, its crew or a relief, its baggage, a storm here, a storm ahead. Of two storms on one airport, it goes to the one that broke first, and by name if they broke together.
 - A flight that's given a swapped or spare aircraft may still have to wait for it. Those minutes keep the causes of the late aircraft that it gave up, and lead back to that aircraft's last flight.
 - A flight that lends its aircraft keeps the reason, color and ancestry of each minute that it would have spent at the gate anyway, on its own aircraft. Its later minutes go by the usual order, with the late aircraft that it got.
 - Each line of a story names its first cause. Where only some of a step's late minutes lead to the touched flight, the step says how many, and its lines list just those.
 - A story tells a lender which flight got its aircraft, what that cost it and what it saved the other. It tells a rescued flight whose aircraft it got, or that it was a spare, and what that saved it. Those minutes are counted at landing, so a lender that leaves later but circles less may lose none. If the stand-in wasn't ready when the flight was due out, the story names the flight that brought it, how late that was, and when the aircraft was ready. Touching a flight that's named there opens its story, but being named doesn't light it or make it an ancestor.
 - A storm's label sits above it, or else at the nearest place where it hides no airport, name or other storm's label.
-- Dispatchers know the forecast, and swap or use a spare for a saving of ten minutes or more. They weigh only the two flights, so a swap can still hurt a later one. So can a spare, and slack can push a flight into a storm. A flight that lends its aircraft isn't rescued in turn, and an aircraft that has finished its day isn't used as a spare.
+- Dispatchers know the forecast, and swap or use a spare for a saving of ten minutes or more. They weigh only the two flights, so a swap can still hurt a later one. So can a spare or a reserve, and slack can push a flight into a storm. A flight that lends its aircraft isn't rescued in turn, and an aircraft that has finished its day isn't used as a spare.
 
 ## The rules
 
