@@ -78,6 +78,15 @@ test "spares, slack and swaps each cut the day's late minutes, by as much as the
   expect minutes_saved(tab) > 0 and minutes_saved(tab) == before - late_minutes(tab)
 }
 
+test "the page says how many extra crews the slack needs" {
+  set_time_limit(5m)
+  tab = open_tab("/")
+  for (slack, crews) in [(15, 17), (45, 46)] {
+    tab.type("Slack everywhere", "{slack}")
+    expect tab.has_text(css(".outcome"), "in all, and needs {crews} extra crews.")
+  }
+}
+
 test "an airport's board lists its departures, and slack there shortens their delays" {
   set_time_limit(5m)
   tab = open_tab("/")

@@ -48,6 +48,8 @@ pub live minutes_saved = @unaided.late_minutes() - @day.late_minutes()
 pub live minutes_postponed =
   @padded.flights.sum(flight => flight.departs - published.flights[flight.id].departs)
 
+pub live extra_crews = @padded.crews.size - published.crews.size
+
 pub fn departures_from(airport: Airport) -> List<FlightId> {
   published.flights.filter(flight => flight.from == airport).map(flight => flight.id)
 }

@@ -82,7 +82,7 @@ fn assign_crew(edit duties: List<Duty>, flight: Flight) -> Size {
 }
 
 // Moves departures later, until every aircraft and crew that connects at an airport has at least
-// that airport's `slack` to spare.
+// that airport's `slack` to spare. Any extra crews that this needs come after the others.
 pub fn Timetable.with_slack(self, slack: Map<Airport, Size>) -> Timetable {
   var padded = self, aircraft_ready = Map<Size, Minute>(), crew_ready = Map<Size, Minute>()
   for edit flight in padded.flights {
@@ -99,5 +99,22 @@ pub fn Timetable.with_slack(self, slack: Map<Airport, Size>) -> Timetable {
     crew_ready[flight.crew] = flight.arrives() + rest_minutes
   }
 
-  padded
+  padded.with_extra_crews()
+}
+
+// From the first flight that would make a crew's duty too long, an extra crew takes over the rest.
+fn Timetable.with_extra_crews(self) -> Timetable {
+  var staffed = self, on_duty = Map<Size, Flight>()
+  for edit flight in staffed.flights {
+    // This is the first flight of whichever crew has these flights by now.
+    edit first = on_duty.get_or_insert(flight.crew, flight)
+    if flight.arrives() - first.departs > longest_duty {
+      first = Flight { ..flight, crew: staffed.crews.size }
+      staffed.crews.push(flight.from)
+    }
+
+    flight.crew = first.crew
+  }
+
+  staffed
 }

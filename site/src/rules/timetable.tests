@@ -39,6 +39,42 @@ test "a crew has at most four flights, in at most 11 hours" {
   }
 }
 
+test "slack plans no duty past 11 hours, and an extra crew takes over only where it would" (
+  slack: Map<Airport, u8>,
+) {
+  base = Timetable(1, 20)
+  day = base.with_slack(Map.of(slack.keys(), airport => (airport, Size(slack[airport]))))
+  var crew_count = 0
+  for crew in 0..base.crews.size {
+    chain = day.flights.filter(flight => base.flights[flight.id].crew == crew)
+    var first = chain[0]
+    crew_count += 1
+    expect first.crew == crew
+    for flight in chain {
+      if flight.arrives() - first.departs > 11 * 60 {
+        expect flight.crew >= base.crews.size and day.crews[flight.crew] == flight.from
+        expect day.flights.first_where(other => other.crew == flight.crew) == flight
+        first = flight
+        crew_count += 1
+      }
+
+      expect flight.crew == first.crew
+    }
+  }
+
+  expect day.crews.size == crew_count
+}
+
+test "a duty of just 11 hours needs no extra crew, and an extra crew leaves no sooner than the old" {
+  out = Flight { id: 0, from: :ord, to: :den, departs: 300, duration: 300, line: 0, crew: 0 }
+  back = Flight { id: 1, from: :den, to: :ord, departs: 630, duration: 300, line: 1, crew: 0 }
+  base = Timetable { flights: [out, back], lines: [:ord, :den], crews: [:ord] }
+  (minutes, crew, crews): (Size, Size, List<Airport>) = each((30, 0, [:ord]), (31, 1, [:ord, :den]))
+  day = base.with_slack(Map.of([Airport.den], airport => (airport, minutes)))
+  expect day.flights == [out, Flight { ..back, departs: 630 + minutes, crew }]
+  expect day.crews == crews
+}
+
 test "no slack changes nothing" {
   day = Timetable(1, 20)
   expect day.with_slack(Map()) == day

@@ -87,7 +87,8 @@ view Outcome() {
       "Your spares and slack " if saved >= 0 { "save " } else { "add " }
       <b>"{saved.abs().with_noun("late minute", "late minutes")}"</b>"."
       if world.minutes_postponed > 0 {
-        " The slack puts departures back by {world.minutes_postponed.with_noun("minute", "minutes")} in all."
+        " The slack puts departures back by {world.minutes_postponed.with_noun("minute", "minutes")} in all,"
+        " and needs {world.extra_crews.with_noun("extra crew", "extra crews")}."
       }
     } else {
       "A spare replaces a late aircraft, but not a late crew. Slack helps both, and lengthens the day."
