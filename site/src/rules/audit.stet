@@ -37,11 +37,14 @@ pub spec fn accounts_for(rescues: [Rescue], flown: [Entry], lines: Size, weather
   }
 }
 
-pub spec fn is_as_planned(entry: Entry, earlier: [Entry], weather: Weather) -> Bool {
-  entry.aircraft == own_aircraft(entry.trip.flight.line, earlier) and any plan: Departure {
-    plan.flight == entry.trip.flight
-      and is_real(plan, earlier)
-      and entry.trip.obeys(plan.needs, weather)
+spec fn is_as_planned(entry: Entry, earlier: [Entry], weather: Weather) -> Bool {
+  entry.aircraft == own_aircraft(entry.trip.flight.line, earlier)
+    and keeps_to_plan(entry.trip, entry.crew, earlier, weather)
+}
+
+pub spec fn keeps_to_plan(trip: Trip, crew: Size, earlier: [Entry], weather: Weather) -> Bool {
+  any plan: Departure {
+    is_real(plan, crew, earlier) and plan.would_be(trip, weather)
   }
 }
 
@@ -56,16 +59,23 @@ spec fn is_spare(
   rescue.flight == entry.trip.flight.id
     and rescue.cost == 0
     and (every line in 0..lines { own_aircraft(line, earlier) != entry.aircraft })
-    and is_worth_a_spare(entry, rescue.saved, earlier, weather)
+    and is_worth_a_spare(entry.trip, entry.aircraft, entry.crew, rescue.saved, earlier, weather)
 }
 
-pub spec fn is_worth_a_spare(entry: Entry, saved: Int, earlier: [Entry], weather: Weather) -> Bool {
+pub spec fn is_worth_a_spare(
+  trip: Trip,
+  aircraft: Size,
+  crew: Size,
+  saved: Int,
+  earlier: [Entry],
+  weather: Weather,
+) -> Bool {
   opaque
 
   any plan: Departure {
-    is_real(plan, earlier) and any spare: Inbound? {
-      is_aircraft(spare, entry.aircraft, earlier)
-        and swaps.is_good_spare(entry.trip, saved, plan, spare, weather)
+    is_real(plan, crew, earlier) and any spare: Inbound? {
+      is_aircraft(spare, aircraft, earlier)
+        and swaps.is_good_spare(trip, saved, plan, spare, weather)
     }
   }
 }
@@ -81,12 +91,15 @@ spec fn is_swap(
     and rescue.lender == second.trip.flight.id
     and first.aircraft == own_aircraft(second.trip.flight.line, earlier)
     and second.aircraft == own_aircraft(first.trip.flight.line, earlier)
-    and is_worth_swapping(first.trip, second.trip, rescue.saved, rescue.cost, earlier, weather)
+    and is_worth_swapping(
+      first.trip, second.trip, first.crew, rescue.saved, rescue.cost, earlier, weather,
+    )
 }
 
 pub spec fn is_worth_swapping(
   first: Trip,
   second: Trip,
+  crew: Size,
   saved: Int,
   cost: Size,
   earlier: [Entry],
@@ -95,8 +108,8 @@ pub spec fn is_worth_swapping(
   opaque
 
   any stuck: Departure {
-    is_real(stuck, earlier) and any lender: Departure {
-      is_real(lender, earlier)
+    is_real(stuck, crew, earlier) and any lender: Departure {
+      is_real(lender, own_crew(second.flight.crew, earlier), earlier)
         and swaps.is_good_swap(first, second, saved, cost, stuck, lender, weather)
     }
   }
@@ -107,10 +120,15 @@ pub spec fn own_aircraft(line: Size, earlier: [Entry]) -> Size {
   earlier.filter(entry => entry.trip.flight.line == line).last()?.aircraft else line
 }
 
-// What it waits for are its own aircraft and crew, as their last flights really left them.
-pub spec fn is_real(plan: Departure, earlier: [Entry]) -> Bool {
+// In the same way, a crew's flights stay with whichever crew flew the last of them.
+pub spec fn own_crew(planned: Size, earlier: [Entry]) -> Size {
+  earlier.filter(entry => entry.trip.flight.crew == planned).last()?.crew else planned
+}
+
+// What it waits for are its own aircraft and this crew, as their last flights really left them.
+pub spec fn is_real(plan: Departure, crew: Size, earlier: [Entry]) -> Bool {
   is_aircraft(plan.needs.aircraft, own_aircraft(plan.flight.line, earlier), earlier)
-    and is_crew(plan.needs.crew, plan.flight.crew, earlier)
+    and is_crew(plan.needs.crew, crew, earlier)
 }
 
 pub spec fn is_aircraft(awaited: Inbound?, number: Size, earlier: [Entry]) -> Bool {
@@ -118,7 +136,7 @@ pub spec fn is_aircraft(awaited: Inbound?, number: Size, earlier: [Entry]) -> Bo
 }
 
 pub spec fn is_crew(awaited: Inbound?, number: Size, earlier: [Entry]) -> Bool {
-  is_after(awaited, earlier.filter(entry => entry.trip.flight.crew == number), 30)
+  is_after(awaited, earlier.filter(entry => entry.crew == number), 30)
 }
 
 spec fn is_after(awaited: Inbound?, flown: [Entry], pause: Size) -> Bool {
@@ -133,20 +151,28 @@ pub proof fn hides_no_change(rescues: [Rescue], flown: [Entry], lines: Size, wea
   claim reports_every_change(rescues, flown)
 }
 
-pub proof fn plan_keeps_causes(log: Logbook, entry: Entry, weather: Weather) {
-  require is_as_planned(entry, log.entries.values(), weather)
-  claim keeps_causes(entry.trip, log.entries)
+pub proof fn plan_keeps_causes(log: Logbook, trip: Trip, crew: Size, weather: Weather) {
+  require keeps_to_plan(trip, crew, log.entries.values(), weather)
+  claim keeps_causes(trip, log.entries)
 }
 
-pub proof fn spare_keeps_causes(log: Logbook, entry: Entry, saved: Int, weather: Weather) {
-  require is_worth_a_spare(entry, saved, log.entries.values(), weather)
-  claim keeps_causes(entry.trip, log.entries)
+pub proof fn spare_keeps_causes(
+  log: Logbook,
+  trip: Trip,
+  aircraft: Size,
+  crew: Size,
+  saved: Int,
+  weather: Weather,
+) {
+  require is_worth_a_spare(trip, aircraft, crew, saved, log.entries.values(), weather)
+  claim keeps_causes(trip, log.entries)
 }
 
-pub proof fn swap_keeps_causes(log: Logbook, trade: Swap, weather: Weather) {
+pub proof fn swap_keeps_causes(log: Logbook, trade: Swap, crew: Size, weather: Weather) {
   require is_worth_swapping(
     trade.first,
     trade.second,
+    crew,
     trade.saved,
     trade.cost,
     log.entries.values(),
@@ -154,10 +180,11 @@ pub proof fn swap_keeps_causes(log: Logbook, trade: Swap, weather: Weather) {
   )
   claim keeps_causes(trade.first, log.entries) and keeps_causes(trade.second, log.entries)
 
+  spec other = own_crew(trade.second.flight.crew, log.entries.values())
   prove every stuck: Departure {
     every lender: Departure {
-      if is_real(stuck, log.entries.values())
-          and is_real(lender, log.entries.values())
+      if is_real(stuck, crew, log.entries.values())
+          and is_real(lender, other, log.entries.values())
           and swaps.is_good_swap(
             trade.first, trade.second, trade.saved, trade.cost, stuck, lender, weather,
           ) {
@@ -165,7 +192,7 @@ pub proof fn swap_keeps_causes(log: Logbook, trade: Swap, weather: Weather) {
       }
     }
   } by {
-    lender_keeps_causes(log, trade.second, stuck, lender, weather)
+    lender_keeps_causes(log, trade.second, stuck, crew, lender, other, weather)
   }
 }
 
@@ -174,10 +201,13 @@ proof fn lender_keeps_causes(
   log: Logbook,
   trip: Trip,
   stuck: Departure,
+  crew: Size,
   lender: Departure,
+  other: Size,
   weather: Weather,
 ) {
-  require is_real(stuck, log.entries.values()) and is_real(lender, log.entries.values())
+  require is_real(stuck, crew, log.entries.values())
+    and is_real(lender, other, log.entries.values())
   require stuck.flight.departs <= lender.flight.departs and trip.flight == lender.flight
   require swaps.has_lent(trip, lender, stuck.needs.aircraft, weather)
   claim keeps_causes(trip, log.entries)

@@ -59,6 +59,7 @@ pub fn fly_day(
     log: Logbook(timetable.lines + spares, timetable.crews),
     waiting: timetable.flights.sorted_by(flight => flight.departs),
     aircraft_of_line: List.filled_by(timetable.lines.size, line => line),
+    crew_in_place_of: List.filled_by(timetable.crews.size, crew => crew),
     idle: List.filled_by(spares.size, spare => timetable.lines.size + spare),
   }
 
@@ -81,6 +82,7 @@ type Desk {
   log: Logbook,
   waiting: List<Flight>,
   aircraft_of_line: List<Size>,
+  crew_in_place_of: List<Size>,
   idle: List<Size>,
   rescues: List<Rescue> = [],
 }
@@ -95,12 +97,17 @@ spec fn Desk.flown(self) -> [Entry] { @log.entries.values() }
 spec fn Desk.is_in_order(self) -> Bool {
   audit.accounts_for(@rescues, @flown(), @timetable.lines.size, @weather)
     and @knows_lines()
+    and @knows_crews()
     and are_distinct(@aircraft_of_line + @idle)
 }
 
 spec fn Desk.knows_lines(self) -> Bool {
   @aircraft_of_line.size == @timetable.lines.size
     and every line, aircraft in @aircraft_of_line { aircraft == audit.own_aircraft(line, @flown()) }
+}
+
+spec fn Desk.knows_crews(self) -> Bool {
+  every planned, crew in @crew_in_place_of { crew == audit.own_crew(planned, @flown()) }
 }
 
 spec fn Desk.has_no_swaps(self) -> Bool {
@@ -113,21 +120,17 @@ spec fn are_distinct(fleet: [Size]) -> Bool {
   }
 }
 
-spec fn Desk.may_use(self, spare: Standby) -> Bool {
+spec fn Desk.may_use(self, spare: Standby, crew: Size) -> Bool {
   spare.slot < @idle.size
-    and audit.is_worth_a_spare(
-      Entry { trip: spare.trip, aircraft: @idle[spare.slot] },
-      spare.saved,
-      @flown(),
-      @weather,
-    )
+    and audit.is_worth_a_spare(spare.trip, @idle[spare.slot], crew, spare.saved, @flown(), @weather)
 }
 
-spec fn Desk.may_make(self, trade: Swap) -> Bool {
+spec fn Desk.may_make(self, trade: Swap, crew: Size) -> Bool {
   @waiting.has(trade.second.flight)
     and audit.is_worth_swapping(
       trade.first,
       trade.second,
+      crew,
       trade.saved,
       trade.cost,
       @flown(),
@@ -143,31 +146,28 @@ fn Desk.dispatch_next(edit self, weather: Weather, may_swap: Bool) {
   claim if succeeds { @is_in_order() }
   claim if not may_swap and (old self).has_no_swaps() { @has_no_swaps() }
 
-  next = @departure(@waiting[0])
+  crew = @crew_in_place_of[@waiting[0].crew]
+  next = @departure(@waiting[0], crew)
   planned = next.as_planned(weather)
   is_stuck = planned.late.any(minute => minute.reason is :aircraft(_))
-  best_spare = if is_stuck { @find_spare(next, planned, weather) } else { none }
-  best_swap = if is_stuck and may_swap { @find_swap(next, weather) } else { none }
+  best_spare = if is_stuck { @find_spare(next, crew, planned, weather) } else { none }
+  best_swap = if is_stuck and may_swap { @find_swap(next, crew, weather) } else { none }
   if best_spare is some(spare) and spare.saved >= (best_swap?.saved else 0) {
-    @send_on_spare(spare)
+    @send_on_spare(spare, crew)
   } else if best_swap is some(trade) {
-    @send_swapped(trade)
+    @send_swapped(trade, crew)
   } else {
-    proof audit.plan_keeps_causes(
-      @log,
-      Entry { trip: planned, aircraft: @aircraft_of_line[next.flight.line] },
-      weather,
-    )
-    @send(planned)
+    proof audit.plan_keeps_causes(@log, planned, crew, weather)
+    @send(planned, crew)
   }
 }
 
-fn Desk.departure(self, flight: Flight) -> Departure {
+fn Desk.departure(self, flight: Flight, crew: Size) -> Departure {
   proved require @knows_lines()
-  claim result.flight == flight and audit.is_real(result, @flown())
+  claim result.flight == flight and audit.is_real(result, crew, @flown())
 
   aircraft = @inbound(@log.aircraft[@aircraft_of_line[flight.line]])
-  Departure { flight, needs: Needs { aircraft, crew: @inbound(@log.crews[flight.crew]) } }
+  Departure { flight, needs: Needs { aircraft, crew: @inbound(@log.crews[crew]) } }
 }
 
 fn Desk.inbound(self, route: Itinerary) -> Inbound? {
@@ -183,14 +183,20 @@ fn Desk.inbound(self, route: Itinerary) -> Inbound? {
   @log.trip(last.flight).inbound(route.pause)
 }
 
-fn Desk.find_spare(self, stuck: Departure, planned: Trip, weather: Weather) -> Standby? {
-  proved require identical(weather, @weather) and audit.is_real(stuck, @flown())
+fn Desk.find_spare(
+  self,
+  stuck: Departure,
+  crew: Size,
+  planned: Trip,
+  weather: Weather,
+) -> Standby? {
+  proved require identical(weather, @weather) and audit.is_real(stuck, crew, @flown())
   proved require stuck.would_be(planned, weather)
-  claim if result is some(spare) { spare.trip.flight == stuck.flight and @may_use(spare) }
+  claim if result is some(spare) { spare.trip.flight == stuck.flight and @may_use(spare, crew) }
 
   var found = List<Standby>()
   for slot, aircraft in @idle {
-    invariant every spare in found { spare.trip.flight == stuck.flight and @may_use(spare) }
+    invariant every spare in found { spare.trip.flight == stuck.flight and @may_use(spare, crew) }
 
     route = @log.aircraft[aircraft]
     if route.airport() != stuck.flight.from { continue }
@@ -204,49 +210,49 @@ fn Desk.find_spare(self, stuck: Departure, planned: Trip, weather: Weather) -> S
 
 // A flight can only lend its aircraft once all that it depends on has been flown. That way the
 // saving is what really happens, and not an estimate.
-fn Desk.find_swap(self, stuck: Departure, weather: Weather) -> Swap? {
-  proved require identical(weather, @weather) and audit.is_real(stuck, @flown())
-  proved require @knows_lines()
-  claim if result is some(trade) { trade.first.flight == stuck.flight and @may_make(trade) }
+fn Desk.find_swap(self, stuck: Departure, crew: Size, weather: Weather) -> Swap? {
+  proved require identical(weather, @weather) and audit.is_real(stuck, crew, @flown())
+  proved require @knows_lines() and @knows_crews()
+  claim if result is some(trade) {
+    trade.first.flight == stuck.flight and @may_make(trade, crew)
+  }
 
   var found = List<Swap>(), busy_lines = Set<Size>(), busy_crews = Set<Size>()
   for other in @waiting {
-    invariant every trade in found { trade.first.flight == stuck.flight and @may_make(trade) }
+    invariant every trade in found {
+      trade.first.flight == stuck.flight and @may_make(trade, crew)
+    }
 
     is_next = not busy_lines.has(other.line) and not busy_crews.has(other.crew)
     busy_lines.add(other.line)
     busy_crews.add(other.crew)
     if not is_next or other.from != stuck.flight.from { continue }
-    if swaps.consider(stuck, @departure(other), weather) is some(trade) { found.push(trade) }
+    lender = @departure(other, @crew_in_place_of[other.crew])
+    if swaps.consider(stuck, lender, weather) is some(trade) { found.push(trade) }
   }
 
   found.max_by(trade => trade.saved)
 }
 
 // The late aircraft becomes the spare, once it gets in.
-fn Desk.send_on_spare(edit self, spare: Standby) {
+fn Desk.send_on_spare(edit self, spare: Standby, crew: Size) {
   proved require @timetable.flights.has(spare.trip.flight)
-  proved require @is_in_order() and @may_use(spare)
+  proved require @is_in_order() and @may_use(spare, crew)
   claim if succeeds { @is_in_order() }
 
-  proof audit.spare_keeps_causes(
-    @log,
-    Entry { trip: spare.trip, aircraft: @idle[spare.slot] },
-    spare.saved,
-    @weather,
-  )
+  proof audit.spare_keeps_causes(@log, spare.trip, @idle[spare.slot], crew, spare.saved, @weather)
   swap(edit @idle[spare.slot], edit @aircraft_of_line[spare.trip.flight.line])
   @rescues.push(Rescue { flight: spare.trip.flight.id, lender: none, saved: spare.saved })
-  @send(spare.trip)
+  @send(spare.trip, crew)
 }
 
 // Each aircraft flies the rest of the other's line.
-fn Desk.send_swapped(edit self, trade: Swap) {
+fn Desk.send_swapped(edit self, trade: Swap, crew: Size) {
   proved require @timetable.flights.has(trade.first.flight)
-  proved require @is_in_order() and @may_make(trade)
+  proved require @is_in_order() and @may_make(trade, crew)
   claim if succeeds { @is_in_order() }
 
-  proof audit.swap_keeps_causes(@log, trade, @weather)
+  proof audit.swap_keeps_causes(@log, trade, crew, @weather)
   (first, second) = (trade.first.flight, trade.second.flight)
   @aircraft_of_line.swap(first.line, second.line)
   @rescues.push(Rescue {
@@ -256,11 +262,11 @@ fn Desk.send_swapped(edit self, trade: Swap) {
     cost: trade.cost,
   })
 
-  @send(trade.first)
-  @send(trade.second)
+  @send(trade.first, crew)
+  @send(trade.second, @crew_in_place_of[second.crew])
 }
 
-fn Desk.send(edit self, trip: Trip) {
+fn Desk.send(edit self, trip: Trip, crew: Size) {
   proved require @timetable.flights.has(trip.flight) and keeps_causes(trip, @log.entries)
   claim every id, entry in old @log.entries { @log.entries.get(id) == entry }
   claim @aircraft_of_line == old @aircraft_of_line
@@ -269,9 +275,13 @@ fn Desk.send(edit self, trip: Trip) {
   claim if succeeds {
     trip.flight.line < @aircraft_of_line.size
       and @flown()
-        == (old self).flown() + [Entry { trip, aircraft: @aircraft_of_line[trip.flight.line] }]
+        == (old self).flown()
+          + [Entry { trip, aircraft: @aircraft_of_line[trip.flight.line], crew }]
   }
 
-  @log.record(trip, @aircraft_of_line[trip.flight.line])
+  claim if succeeds and (old self).knows_crews() { @knows_crews() }
+
+  @log.record(Entry { trip, aircraft: @aircraft_of_line[trip.flight.line], crew })
+  @crew_in_place_of[trip.flight.crew] = crew
   @waiting.retain(flight => flight.id != trip.flight.id)
 }

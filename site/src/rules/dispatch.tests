@@ -85,9 +85,9 @@ fn replay(day: Day, aircraft_homes: [Airport], crew_homes: [Airport]) {
   for entry in day.log.entries.values().sorted_by(entry => entry.trip.left) {
     (trip, flight) = (entry.trip, entry.trip.flight)
     expect aircraft[entry.aircraft].0 == flight.from and aircraft[entry.aircraft].1 <= trip.left
-    expect crews[flight.crew].0 == flight.from and crews[flight.crew].1 <= trip.left
+    expect crews[entry.crew].0 == flight.from and crews[entry.crew].1 <= trip.left
     aircraft[entry.aircraft] = (flight.to, trip.landed + 35)
-    crews[flight.crew] = (flight.to, trip.landed + 30)
+    crews[entry.crew] = (flight.to, trip.landed + 30)
   }
 }
 
@@ -242,6 +242,6 @@ test "dispatchers take flights in turn, and never miss a better swap or spare" (
       clock = entry.trip.flight.departs
     }
 
-    log.record(entry.trip, entry.aircraft)
+    log.record(entry)
   }
 }

@@ -8,8 +8,8 @@ pub const rest_minutes = 30
 
 pub type FlyingTime = Int where it > 0
 
-// A `line` is a chain of flights that's meant for one aircraft. Dispatchers can change which
-// aircraft flies a line, but a crew always keeps its own flights.
+// A `line` is a chain of flights that's meant for one aircraft, and `crew` is the crew that the
+// flight is meant for. The logbook says which aircraft and crew really flew it.
 pub data Flight {
   id: FlightId,
   from: Airport,

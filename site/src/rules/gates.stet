@@ -12,7 +12,7 @@ pub fn in_use(log: Logbook, minute: Minute) -> List<Gate> {
   for flight, entry in log.entries {
     if entry.trip.left <= minute { continue }
     has_aircraft = log.aircraft[entry.aircraft].current_flight(minute) == flight
-    has_crew = log.crews[entry.trip.flight.crew].current_flight(minute) == flight
+    has_crew = log.crews[entry.crew].current_flight(minute) == flight
     if has_aircraft or entry.trip.flight.departs <= minute {
       found.push(Gate { flight, has_aircraft, has_crew })
     }

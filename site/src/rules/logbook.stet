@@ -7,7 +7,7 @@ import ./trips { Inbound, LateMinute, Trip }
 
 pub type Refusal = already_flown | no_aircraft | no_crew
 
-pub data Entry { trip: Trip, aircraft: Size }
+pub data Entry { trip: Trip, aircraft: Size, crew: Size }
 
 pub type Logbook {
   pub readonly aircraft: List<Itinerary>,
@@ -19,8 +19,7 @@ pub type Logbook {
     entry.aircraft < @aircraft.size and @aircraft[entry.aircraft].legs.has(entry.trip.leg())
   }
   claim every _, entry in @entries {
-    entry.trip.flight.crew < @crews.size
-      and @crews[entry.trip.flight.crew].legs.has(entry.trip.leg())
+    entry.crew < @crews.size and @crews[entry.crew].legs.has(entry.trip.leg())
   }
   // An itinerary has those flights and no other leg, so nothing gets anywhere for free.
   claim every number, route in @aircraft {
@@ -28,9 +27,8 @@ pub type Logbook {
       == @entries.values().filter(entry => entry.aircraft == number).map(entry => entry.trip.leg())
   }
   claim every number, route in @crews {
-    route.legs == @entries.values()
-      .filter(entry => entry.trip.flight.crew == number)
-      .map(entry => entry.trip.leg())
+    route.legs
+      == @entries.values().filter(entry => entry.crew == number).map(entry => entry.trip.leg())
   }
   claim every id, entry in @entries { entry.trip.flight.id == id }
   // Each minute that's passed on has the cause that it had on the flight before.
@@ -76,33 +74,25 @@ pub spec fn Logbook.starts_at(self, aircraft: [Airport], crews: [Airport]) -> Bo
 
 spec fn homes(routes: [Itinerary]) -> [Airport] { routes.map(route => route.home) }
 
-pub fn Logbook.record(edit self, trip: Trip, aircraft: Size) {
-  proved require keeps_causes(trip, @entries)
-  spec has_aircraft =
-    aircraft < (old @aircraft).size and (old @aircraft)[aircraft].can_fly(trip.leg())
+pub fn Logbook.record(edit self, entry: Entry) {
+  proved require keeps_causes(entry.trip, @entries)
+  spec has_aircraft = entry.aircraft < (old @aircraft).size
+    and (old @aircraft)[entry.aircraft].can_fly(entry.trip.leg())
   spec has_crew =
-    trip.flight.crew < (old @crews).size and (old @crews)[trip.flight.crew].can_fly(trip.leg())
-  claim succeeds == (has_aircraft and has_crew and not (old @entries).has(trip.flight.id))
-  claim if fails {
-    identical(self, old self)
-  } else {
-    @entries.get(trip.flight.id) == Entry { trip, aircraft }
-  }
-
-  claim every id, entry in old @entries { @entries.get(id) == entry }
-  claim if succeeds {
-    @entries.values() == (old @entries).values() + [Entry { trip, aircraft }]
-  }
-
+    entry.crew < (old @crews).size and (old @crews)[entry.crew].can_fly(entry.trip.leg())
+  claim succeeds == (has_aircraft and has_crew and not (old @entries).has(entry.trip.flight.id))
+  claim if fails { identical(self, old self) } else { @entries.get(entry.trip.flight.id) == entry }
+  claim every id, other in old @entries { @entries.get(id) == other }
+  claim if succeeds { @entries.values() == (old @entries).values() + [entry] }
   claim @starts_at(homes(old @aircraft), homes(old @crews))
 
-  (leg, crew) = (trip.leg(), trip.flight.crew)
+  (leg, aircraft, crew) = (entry.trip.leg(), entry.aircraft, entry.crew)
   if @entries.has(leg.flight) { fail Refusal.already_flown }
   if aircraft >= @aircraft.size or not @aircraft[aircraft].can_fly(leg) { fail Refusal.no_aircraft }
   if crew >= @crews.size or not @crews[crew].can_fly(leg) { fail Refusal.no_crew }
   @aircraft[aircraft].fly(leg)
   @crews[crew].fly(leg)
-  @entries[leg.flight] = Entry { trip, aircraft }
+  @entries[leg.flight] = entry
 }
 
 pub fn Logbook.trip(self, flight: FlightId) -> read Trip {
@@ -152,5 +142,5 @@ pub proof fn nothing_is_double_booked(
   require log.entries.get(first) == a and log.entries.get(second) == b
   require a.trip.flight.id != b.trip.flight.id and a.trip.left <= b.trip.left
   claim if a.aircraft == b.aircraft { b.trip.left >= a.trip.landed + 35 }
-  claim if a.trip.flight.crew == b.trip.flight.crew { b.trip.left >= a.trip.landed + 30 }
+  claim if a.crew == b.crew { b.trip.left >= a.trip.landed + 30 }
 }
