@@ -188,8 +188,8 @@ test "a lender is told who got its aircraft, what that cost it and what it saved
   set_time_limit(5m)
   (day, number, told) = each(
     (1, 253, "to flight 248, which cost it 5 min and saved that flight 122 min."),
-    (1, 362, "to flight 353, which cost it 5 min and saved that flight 38 min."),
-    (2, 348, "to flight 347, which cost it nothing and saved that flight 173 min."),
+    (1, 326, "to flight 323, which cost it 5 min and saved that flight 55 min."),
+    (2, 349, "to flight 347, which cost it nothing and saved that flight 150 min."),
   )
 
   tab = open_tab("/")

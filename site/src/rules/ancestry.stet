@@ -11,7 +11,8 @@ import ./weather { Cause }
 // One of a flight's late minutes.
 data Clue { flight: FlightId, minute: LateMinute }
 
-// The minute of an earlier flight that this one was passed on from, if it was.
+// The minute that this one was passed on from, if it was. That's an earlier flight's, or for a wait
+// for a relief, the same flight's last before its crew timed out.
 fn Clue.parent(self, log: Logbook) -> Clue? {
   proved require @is_in(log)
   claim result == @source(log)
@@ -22,6 +23,11 @@ fn Clue.parent(self, log: Logbook) -> Clue? {
   }
 
   claim never panics
+
+  if @minute.reason is :relief(last) {
+    trip = log.trip(@flight)
+    return Clue { flight: @flight, minute: trip.late[last - trip.flight.departs] }
+  }
 
   (flight, pause) = match @minute.reason {
     :aircraft(id) => (id, turn_minutes)
@@ -110,7 +116,7 @@ fn Tree.follow(edit self, start: Clue, log: Logbook, traced: ProofOnly<[FlightId
     invariant clue == start or start.is_lit(@lit())
 
     if not @add(clue, is_by_crew) { break }
-    is_by_crew = clue.minute.reason is :crew(_)
+    if clue.minute.reason is not :relief(_) { is_by_crew = clue.minute.reason is :crew(_) }
     clue = clue.parent(log) else break
   }
 }
@@ -194,11 +200,13 @@ spec fn Clue.is_first_hand(self) -> Bool {
   @minute.reason is :baggage | :storm_here | :storm_ahead | :circling
 }
 
-// What `parent` has to find: for the nth minute overdue, the awaited flight's nth late minute.
+// What `parent` has to find: for the nth minute overdue, the awaited flight's nth late minute. For
+// a relief, it's the last minute when the old crew could have left.
 spec fn Clue.source(self, log: Logbook) -> Clue? {
   match @minute.reason {
     :aircraft(id) => overdue(log, id, @minute.at - 35)
     :crew(id) => overdue(log, id, @minute.at - 30)
+    :relief(last) => lost_at(log, @flight, last)
     else => none
   }
 }
@@ -208,6 +216,16 @@ spec fn overdue(log: Logbook, flight: FlightId, at: Int) -> Clue? {
   trip = (try log.entries.get(flight)).trip
   nth = at - trip.flight.departs - trip.flight.duration
   if 0 <= nth < trip.late.size { Clue { flight, minute: trip.late[nth] } } else { none }
+}
+
+spec fn lost_at(log: Logbook, flight: FlightId, at: Int) -> Clue? {
+  trip = (try log.entries.get(flight)).trip
+  nth = at - trip.flight.departs
+  if 0 <= nth < trip.late.size and trip.late[nth].at == at {
+    Clue { flight, minute: trip.late[nth] }
+  } else {
+    none
+  }
 }
 
 spec fn Clue.is_lit(self, links: [Link]) -> Bool {
@@ -234,11 +252,13 @@ spec fn is_in_due_order(links: [Link], log: Logbook) -> Bool {
   }
 }
 
-// No flight comes before one that made it late.
+// No flight comes before one that made it late. A wait for a relief has its source in its own
+// flight.
 spec fn has_sources_first(links: [Link], log: Logbook) -> Bool {
   every i, link in links {
     every minute in link.minutes {
-      if (Clue { flight: link.flight, minute }).source(log) is some(source) {
+      if minute.reason is not :relief(_)
+          and (Clue { flight: link.flight, minute }).source(log) is some(source) {
         every later in i..links.size { links[later].flight != source.flight }
       }
     }

@@ -1,6 +1,8 @@
 import ./dispatch { Rescue, fly_day }
 import ./flights { Flight }
-import ./samples { Scenario, small_timetable, storm_in_chicago, untouched_day }
+import ./samples {
+  Scenario, minutes, numbered, small_timetable, storm_in_chicago, untouched_day, wait_of,
+}
 import ./timetable { Timetable }
 import ./trips { Reason }
 import ./weather { Closure, Weather }
@@ -57,13 +59,19 @@ test "every late minute leads back to a first cause of its own color" (
 
 // A plain model, which works forward. Each late minute gets its whole line of descent, from its
 // first cause to itself, by adding to the line that the awaited flight handed on for that minute.
+// A wait for a relief adds to the line of the crew's last minute.
 fn descents(log: Logbook) -> Map<FlightId, List<List<Clue>>> {
   var found = Map<FlightId, List<List<Clue>>>()
   var handed_on = Map<(Reason, Minute), List<Clue>>()
   for flight, entry in log.entries {
     found[flight] = []
     for nth, minute in entry.trip.late {
-      descent = (handed_on.get((minute.reason, minute.at)) else []) + [Clue { flight, minute }]
+      before: List<Clue> = match minute.reason {
+        :relief(last) => found[flight][last - entry.trip.flight.departs]
+        else => handed_on.get((minute.reason, minute.at)) else []
+      }
+
+      descent = before + [Clue { flight, minute }]
       handed_on[(:aircraft(flight), entry.trip.flight.arrives() + 35 + nth)] = descent
       handed_on[(:crew(flight), entry.trip.flight.arrives() + 30 + nth)] = descent
       found[flight].push(descent)
@@ -78,7 +86,8 @@ fn expect_just(links: [Link], lines: [List<Clue>]) {
   for line in lines {
     for i, clue in line {
       expected.add(clue)
-      if line.get(i + 1)?.minute.reason != :crew(clue.flight) { solid.add(clue.flight) }
+      heir = line[i..].first_where(later => later.flight != clue.flight)
+      if heir?.minute.reason != :crew(clue.flight) { solid.add(clue.flight) }
     }
   }
 
@@ -142,25 +151,16 @@ test "after a swap, both flights lead back to the late aircraft, and not to the 
   expect descendants(day.log, :baggage).map(link => link.flight) == [5]
 }
 
-// The page numbers its flights from 101.
-fn numbered(number: Int) -> FlightId { number - 101 }
-
 fn lit_by(log: Logbook, number: Int) -> List<Int> {
   of(log, [numbered(number)]).map(link => 101 + link.flight).sorted()
 }
 
-fn wait_of(log: Logbook, number: Int) -> List<(Reason, Cause)> {
-  log.trip(numbered(number)).late.map(minute => (minute.reason, minute.cause))
-}
-
-fn minutes(count: Size, reason: Reason, cause: Cause) -> List<(Reason, Cause)> {
-  List.filled(count, (reason, cause))
-}
-
 test "a lender that a storm would have grounded anyway is that storm's, and so is its next flight" {
-  log = untouched_day(2).log
-  expect wait_of(log, 348) == minutes(131, :storm_here, :storm(:cleo)) and lit_by(log, 348) == [348]
-  expect wait_of(log, 411).map(minute => minute.1) == List.filled(131, Cause.storm(:cleo))
+  day = untouched_day(6)
+  (log, lender) = (day.log, day.log.trip(numbered(350)).flight)
+  expect day.rescues.any(rescue => rescue.lender == lender.id)
+  expect wait_of(log, 350) == minutes(172, :storm_here, :storm(:cleo)) and lit_by(log, 350) == [350]
+  expect wait_of(log, 429).map(minute => minute.1) == List.filled(162, Cause.storm(:cleo))
 }
 
 test "a lender that would have waited for its crew anyway leads back to that crew alone" {
@@ -170,18 +170,18 @@ test "a lender that would have waited for its crew anyway leads back to that cre
 }
 
 test "a lender waits for its own aircraft and crew first, and only then for the one that it got" {
-  log = untouched_day(1).log
-  expect wait_of(log, 362)
-    == minutes(15, :aircraft(numbered(310)), :storm(:ada))
-      + minutes(33, :crew(numbered(272)), :storm(:bruno))
-      + minutes(5, :aircraft(numbered(272)), :storm(:bruno))
-  expect lit_by(log, 362) == [158, 266, 272, 310, 362]
+  log = untouched_day(4).log
+  expect wait_of(log, 407)
+    == minutes(30, :aircraft(numbered(335)), :storm(:ada))
+      + minutes(65, :crew(numbered(313)), :storm(:bruno))
+      + minutes(5, :aircraft(numbered(313)), :storm(:bruno))
+  expect lit_by(log, 407) == [103, 150, 205, 236, 273, 313, 335, 407]
 }
 
 test "the first two days' late minutes add up to these, by cause" {
   (number, total, swaps, shares) = each(
-    (1, 4020, 15, Blame { ada: 2313, bruno: 712, cleo: 741, baggage: 254 }),
-    (2, 4101, 16, Blame { ada: 1135, bruno: 1449, cleo: 1036, baggage: 481 }),
+    (1, 4685, 14, Blame { ada: 2385, bruno: 914, cleo: 1117, baggage: 269 }),
+    (2, 4667, 17, Blame { ada: 1135, bruno: 1663, cleo: 1388, baggage: 481 }),
   )
 
   day = untouched_day(number)

@@ -16,6 +16,21 @@ pub spec fn reports_every_change(rescues: [Rescue], flown: [Entry]) -> Bool {
   }
 }
 
+// Each flight is assigned its own crew, and flown by that unless it times out. Then it's flown by a
+// relief, which is none of the `listed` crews that began the day, and has had no other flight.
+pub spec fn has_right_crews(flown: [Entry], listed: Size) -> Bool {
+  every i, entry in flown { has_right_crew(entry, flown[..i], listed) }
+}
+
+pub spec fn has_right_crew(entry: Entry, earlier: [Entry], listed: Size) -> Bool {
+  entry.assigned == own_crew(entry.trip.flight.crew, earlier)
+    and if entry.trip.timeouts.is_empty() {
+      entry.crew == entry.assigned
+    } else {
+      entry.crew >= listed and every other in earlier { other.crew != entry.crew }
+    }
+}
+
 // The day is a series of steps. Each is a flight as planned, a flight on a spare, or two flights
 // that swap, and `rescues` reports just the steps of the last two kinds.
 pub spec fn accounts_for(rescues: [Rescue], flown: [Entry], lines: Size, weather: Weather) -> Bool {
@@ -39,7 +54,7 @@ pub spec fn accounts_for(rescues: [Rescue], flown: [Entry], lines: Size, weather
 
 spec fn is_as_planned(entry: Entry, earlier: [Entry], weather: Weather) -> Bool {
   entry.aircraft == own_aircraft(entry.trip.flight.line, earlier)
-    and keeps_to_plan(entry.trip, entry.crew, earlier, weather)
+    and keeps_to_plan(entry.trip, entry.assigned, earlier, weather)
 }
 
 pub spec fn keeps_to_plan(trip: Trip, crew: Size, earlier: [Entry], weather: Weather) -> Bool {
@@ -59,7 +74,7 @@ spec fn is_spare(
   rescue.flight == entry.trip.flight.id
     and rescue.cost == 0
     and (every line in 0..lines { own_aircraft(line, earlier) != entry.aircraft })
-    and is_worth_a_spare(entry.trip, entry.aircraft, entry.crew, rescue.saved, earlier, weather)
+    and is_worth_a_spare(entry.trip, entry.aircraft, entry.assigned, rescue.saved, earlier, weather)
 }
 
 pub spec fn is_worth_a_spare(
@@ -92,7 +107,7 @@ spec fn is_swap(
     and first.aircraft == own_aircraft(second.trip.flight.line, earlier)
     and second.aircraft == own_aircraft(first.trip.flight.line, earlier)
     and is_worth_swapping(
-      first.trip, second.trip, first.crew, rescue.saved, rescue.cost, earlier, weather,
+      first.trip, second.trip, first.assigned, rescue.saved, rescue.cost, earlier, weather,
     )
 }
 
@@ -129,6 +144,7 @@ pub spec fn own_crew(planned: Size, earlier: [Entry]) -> Size {
 pub spec fn is_real(plan: Departure, crew: Size, earlier: [Entry]) -> Bool {
   is_aircraft(plan.needs.aircraft, own_aircraft(plan.flight.line, earlier), earlier)
     and is_crew(plan.needs.crew, crew, earlier)
+    and plan.needs.duty == earlier.filter(entry => entry.crew == crew).last()?.trip.duty
 }
 
 pub spec fn is_aircraft(awaited: Inbound?, number: Size, earlier: [Entry]) -> Bool {

@@ -48,6 +48,7 @@ pub fn fly_day(
   )
 
   claim audit.reports_every_change(result.rescues, result.log.entries.values())
+  claim audit.has_right_crews(result.log.entries.values(), timetable.crews.size)
   claim if not may_swap {
     every rescue in result.rescues { rescue.lender is none }
   }
@@ -98,6 +99,7 @@ spec fn Desk.is_in_order(self) -> Bool {
   audit.accounts_for(@rescues, @flown(), @timetable.lines.size, @weather)
     and @knows_lines()
     and @knows_crews()
+    and audit.has_right_crews(@flown(), @timetable.crews.size)
     and are_distinct(@aircraft_of_line + @idle)
 }
 
@@ -167,7 +169,8 @@ fn Desk.departure(self, flight: Flight, crew: Size) -> Departure {
   claim result.flight == flight and audit.is_real(result, crew, @flown())
 
   aircraft = @inbound(@log.aircraft[@aircraft_of_line[flight.line]])
-  Departure { flight, needs: Needs { aircraft, crew: @inbound(@log.crews[crew]) } }
+  needs = Needs { aircraft, crew: @inbound(@log.crews[crew]), duty: @log.duty_of(crew) }
+  Departure { flight, needs }
 }
 
 fn Desk.inbound(self, route: Itinerary) -> Inbound? {
@@ -266,7 +269,7 @@ fn Desk.send_swapped(edit self, trade: Swap, crew: Size) {
   @send(trade.second, @crew_in_place_of[second.crew])
 }
 
-fn Desk.send(edit self, trip: Trip, crew: Size) {
+fn Desk.send(edit self, trip: Trip, assigned: Size) {
   proved require @timetable.flights.has(trip.flight) and keeps_causes(trip, @log.entries)
   claim every id, entry in old @log.entries { @log.entries.get(id) == entry }
   claim @aircraft_of_line == old @aircraft_of_line
@@ -274,14 +277,22 @@ fn Desk.send(edit self, trip: Trip, crew: Size) {
     and @rescues == old @rescues
   claim if succeeds {
     trip.flight.line < @aircraft_of_line.size
+      and trip.flight.crew < @crew_in_place_of.size
       and @flown()
-        == (old self).flown()
-          + [Entry { trip, aircraft: @aircraft_of_line[trip.flight.line], crew }]
+        == (old self).flown() + [
+          Entry {
+            trip,
+            aircraft: @aircraft_of_line[trip.flight.line],
+            assigned,
+            crew: @crew_in_place_of[trip.flight.crew],
+          },
+        ]
   }
 
   claim if succeeds and (old self).knows_crews() { @knows_crews() }
 
-  @log.record(Entry { trip, aircraft: @aircraft_of_line[trip.flight.line], crew })
+  crew = if trip.timeouts.is_empty() { assigned } else { @log.call_relief(trip.flight.from) }
+  @log.record(Entry { trip, aircraft: @aircraft_of_line[trip.flight.line], assigned, crew })
   @crew_in_place_of[trip.flight.crew] = crew
   @waiting.retain(flight => flight.id != trip.flight.id)
 }

@@ -79,11 +79,21 @@ test "whatever the weather, every flight is flown, and the rules hold" (
 }
 
 // Plays the day back by the clock, without using its itineraries, and keeps its own note of where
-// each aircraft and crew is, and from when it's free.
+// each aircraft and crew is, from when it's free, and when each crew's duty began.
 fn replay(day: Day, aircraft_homes: [Airport], crew_homes: [Airport]) {
   var aircraft = aircraft_homes.map(home => (home, 0)), crews = crew_homes.map(home => (home, 0))
+  var began = Map<Size, Int>()
+  for _, entry in day.log.entries {
+    timeout = entry.trip.timeouts.last() else continue
+    expect entry.crew == crews.size
+    began[entry.crew] = timeout.leave_by + 1 + 90
+    crews.push((entry.trip.flight.from, began[entry.crew]))
+  }
+
   for entry in day.log.entries.values().sorted_by(entry => entry.trip.left) {
     (trip, flight) = (entry.trip, entry.trip.flight)
+    expect trip.left + flight.duration
+      <= began.get_or_insert(entry.crew, flight.departs) + 11 * 60 + 30
     expect aircraft[entry.aircraft].0 == flight.from and aircraft[entry.aircraft].1 <= trip.left
     expect crews[entry.crew].0 == flight.from and crews[entry.crew].1 <= trip.left
     aircraft[entry.aircraft] = (flight.to, trip.landed + 35)
@@ -108,8 +118,11 @@ fn delay_with_aircraft_of(log: Logbook, id: FlightId, other: FlightId, sky: Weat
   flight = log.trip(id).flight
   entry = log.entries.get(other) else panic("it was flown")
   aircraft = inbound_before(log, log.aircraft[entry.aircraft], other)
-  trips.fly(flight, Needs { aircraft, crew: inbound_before(log, log.crews[flight.crew], id) }, sky)
-    .delay()
+  before = busy_timetable.flights[..id]
+    .last_where(earlier => earlier.crew == flight.crew)
+    .map(last => log.trip(last.id))
+  needs = Needs { aircraft, crew: before.map(trip => trip.inbound(30)), duty: before?.duty }
+  trips.fly(flight, needs, sky).delay()
 }
 
 fn inbound_before(log: Logbook, route: Itinerary, id: FlightId) -> Inbound? {
@@ -222,7 +235,13 @@ fn next_departure(log: Logbook, timetable: Timetable, flight: Flight) -> Departu
   }
 
   aircraft = last_inbound(log, log.aircraft[own_aircraft(log, timetable, flight)])
-  Departure { flight, needs: Needs { aircraft, crew: last_inbound(log, log.crews[flight.crew]) } }
+  before = timetable.flights[..flight.id]
+    .last_where(other => other.crew == flight.crew)
+    .map(last => log.trip(last.id))
+  Departure {
+    flight,
+    needs: Needs { aircraft, crew: before.map(trip => trip.inbound(30)), duty: before?.duty },
+  }
 }
 
 fn last_inbound(log: Logbook, route: Itinerary) -> Inbound? {
@@ -242,6 +261,7 @@ test "dispatchers take flights in turn, and never miss a better swap or spare" (
       clock = entry.trip.flight.departs
     }
 
+    if entry.crew != entry.assigned { _ = log.call_relief(entry.trip.flight.from) }
     log.record(entry)
   }
 }

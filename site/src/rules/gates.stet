@@ -1,6 +1,6 @@
 // What's standing at the gates at some time of the day.
 import ./itinerary { FlightId, Minute }
-import ./logbook { Logbook }
+import ./logbook { Entry, Logbook }
 import ./trips { Trip }
 import ./weather { Weather }
 
@@ -12,13 +12,22 @@ pub fn in_use(log: Logbook, minute: Minute) -> List<Gate> {
   for flight, entry in log.entries {
     if entry.trip.left <= minute { continue }
     has_aircraft = log.aircraft[entry.aircraft].current_flight(minute) == flight
-    has_crew = log.crews[entry.crew].current_flight(minute) == flight
     if has_aircraft or entry.trip.flight.departs <= minute {
-      found.push(Gate { flight, has_aircraft, has_crew })
+      found.push(Gate { flight, has_aircraft, has_crew: has_crew(log, entry, minute) })
     }
   }
 
   found
+}
+
+// A crew that times out has no later flight, so it's at the gate once it has flown all its own.
+fn has_crew(log: Logbook, entry: Entry, minute: Minute) -> Bool {
+  if entry.trip.timeouts.last_where(timeout => timeout.at() <= minute) is some(latest) {
+    return latest.relief_ready() <= minute
+  }
+
+  flight = entry.trip.flight.id
+  (log.crews[entry.assigned].current_flight(minute) else flight) == flight
 }
 
 // The flights that are kept at the gate under a clear sky in this period, longest delay first.

@@ -2,12 +2,13 @@
 // with an aircraft and a crew whose itineraries allow it.
 import ./airports { Airport }
 import ./flights { rest_minutes, turn_minutes }
-import ./itinerary { FlightId, Itinerary }
+import ./itinerary { FlightId, Itinerary, Minute }
 import ./trips { Inbound, LateMinute, Trip }
 
-pub type Refusal = already_flown | no_aircraft | no_crew
+pub type Refusal = already_flown | no_aircraft | no_crew | another_duty
 
-pub data Entry { trip: Trip, aircraft: Size, crew: Size }
+// `crew` flew it. That's the crew that it was `assigned`, unless that one timed out.
+pub data Entry { trip: Trip, aircraft: Size, assigned: Size, crew: Size }
 
 pub type Logbook {
   pub readonly aircraft: List<Itinerary>,
@@ -31,6 +32,10 @@ pub type Logbook {
       == @entries.values().filter(entry => entry.crew == number).map(entry => entry.trip.leg())
   }
   claim every id, entry in @entries { entry.trip.flight.id == id }
+  // A crew has one duty, so all its flights are held to the same limit.
+  claim every _, a in @entries {
+    every _, b in @entries { a.crew != b.crew or a.trip.duty == b.trip.duty }
+  }
   // Each minute that's passed on has the cause that it had on the flight before.
   claim every _, entry in @entries { keeps_causes(entry.trip, @entries) }
   claim every route in @aircraft { route.pause == turn_minutes }
@@ -58,7 +63,9 @@ spec fn is_inherited(minute: LateMinute, trip: Trip, source: Trip, pause: Size) 
 
 // The lists say where each aircraft and each crew starts the day.
 pub fn Logbook.new(aircraft: [Airport], crews: [Airport]) -> Logbook {
-  claim result.starts_at(aircraft, crews) and result.entries.is_empty()
+  claim result.starts_at(aircraft, crews)
+    and result.crews.size == crews.size
+    and result.entries.is_empty()
 
   Logbook {
     aircraft: aircraft.map(home => Itinerary(home, turn_minutes)),
@@ -67,12 +74,32 @@ pub fn Logbook.new(aircraft: [Airport], crews: [Airport]) -> Logbook {
   }
 }
 
-// It has just these aircraft and crews, and each began the day where its list says.
+// It has just these aircraft, and these crews before any reliefs. Each began the day where its list
+// says.
 pub spec fn Logbook.starts_at(self, aircraft: [Airport], crews: [Airport]) -> Bool {
-  homes(@aircraft) == aircraft and homes(@crews) == crews
+  homes(@aircraft) == aircraft
+    and crews.size <= @crews.size
+    and homes(@crews)[..crews.size] == crews
 }
 
 spec fn homes(routes: [Itinerary]) -> [Airport] { routes.map(route => route.home) }
+
+// Adds a crew that starts at this airport, and returns its number.
+pub fn Logbook.call_relief(edit self, airport: Airport) -> Size {
+  claim result == (old @crews).size and homes(@crews) == homes(old @crews) + [airport]
+  claim identical(@aircraft, old @aircraft) and identical(@entries, old @entries)
+
+  @crews.push(Itinerary(airport, rest_minutes))
+  @crews.size - 1
+}
+
+// When a crew's duty began, or none if it hasn't flown yet.
+pub fn Logbook.duty_of(self, crew: Size) -> Minute? {
+  claim result == @entries.values().filter(entry => entry.crew == crew).last()?.trip.duty
+
+  last = try @crews[crew].legs.last()
+  @trip(last.flight).duty
+}
 
 pub fn Logbook.record(edit self, entry: Entry) {
   proved require keeps_causes(entry.trip, @entries)
@@ -80,16 +107,22 @@ pub fn Logbook.record(edit self, entry: Entry) {
     and (old @aircraft)[entry.aircraft].can_fly(entry.trip.leg())
   spec has_crew =
     entry.crew < (old @crews).size and (old @crews)[entry.crew].can_fly(entry.trip.leg())
-  claim succeeds == (has_aircraft and has_crew and not (old @entries).has(entry.trip.flight.id))
+  spec is_same_duty = every _, other in old @entries {
+    other.crew != entry.crew or other.trip.duty == entry.trip.duty
+  }
+
+  claim succeeds
+    == (has_aircraft and has_crew and is_same_duty and not (old @entries).has(entry.trip.flight.id))
   claim if fails { identical(self, old self) } else { @entries.get(entry.trip.flight.id) == entry }
   claim every id, other in old @entries { @entries.get(id) == other }
   claim if succeeds { @entries.values() == (old @entries).values() + [entry] }
-  claim @starts_at(homes(old @aircraft), homes(old @crews))
+  claim homes(@aircraft) == homes(old @aircraft) and homes(@crews) == homes(old @crews)
 
   (leg, aircraft, crew) = (entry.trip.leg(), entry.aircraft, entry.crew)
   if @entries.has(leg.flight) { fail Refusal.already_flown }
   if aircraft >= @aircraft.size or not @aircraft[aircraft].can_fly(leg) { fail Refusal.no_aircraft }
   if crew >= @crews.size or not @crews[crew].can_fly(leg) { fail Refusal.no_crew }
+  if @duty_of(crew) is some(began) and began != entry.trip.duty { fail Refusal.another_duty }
   @aircraft[aircraft].fly(leg)
   @crews[crew].fly(leg)
   @entries[leg.flight] = entry
@@ -143,4 +176,17 @@ pub proof fn nothing_is_double_booked(
   require a.trip.flight.id != b.trip.flight.id and a.trip.left <= b.trip.left
   claim if a.aircraft == b.aircraft { b.trip.left >= a.trip.landed + 35 }
   claim if a.crew == b.crew { b.trip.left >= a.trip.landed + 30 }
+}
+
+// However a crew came to be on duty, no flight that it leaves on would land more than 11 hours 30
+// minutes after it left on any other, unless it has to circle.
+pub proof fn no_crew_is_overworked(
+  log: Logbook,
+  first: FlightId,
+  second: FlightId,
+  a: Entry,
+  b: Entry,
+) {
+  require log.entries.get(first) == a and log.entries.get(second) == b and a.crew == b.crew
+  claim b.trip.left + b.trip.flight.duration - a.trip.left <= 11 * 60 + 30
 }

@@ -9,9 +9,10 @@ fn on_time(
   departs: Int,
   aircraft: Size,
   crew: Size,
+  duty: Int = 400,
 ) -> Entry {
   flight = Flight { id, from, to, departs, duration: 100, line: 0, crew: 0 }
-  Entry { trip: trips.fly(flight, Needs {}, Weather {}), aircraft, crew }
+  Entry { trip: trips.fly(flight, Needs { duty }, Weather {}), aircraft, assigned: crew, crew }
 }
 
 test "a flight is refused if its aircraft or its crew is at another airport" {
@@ -31,4 +32,18 @@ test "a crew rests for 30 minutes, and an aircraft is turned in 35" {
   expect log.record(on_time(2, :den, :sea, 534, aircraft: 0, crew: 1)) fails Refusal.no_aircraft
   log.record(on_time(2, :den, :sea, 535, aircraft: 0, crew: 1))
   expect log.entries.size == 3
+}
+
+test "a crew can't start its duty afresh, and a relief is a new crew that starts where it's called" {
+  var log = Logbook([:ord], [:ord])
+  log.record(on_time(0, :ord, :den, 400, aircraft: 0, crew: 0))
+  expect log.record(
+    on_time(1, :den, :lax, 1100, aircraft: 0, crew: 0, duty: 1100)
+  ) fails Refusal.another_duty
+  expect (log.call_relief(:sea), log.call_relief(:den)) == (1, 2)
+  expect log.record(
+    on_time(1, :den, :lax, 1100, aircraft: 0, crew: 1, duty: 1100)
+  ) fails Refusal.no_crew
+  log.record(on_time(1, :den, :lax, 1100, aircraft: 0, crew: 2, duty: 1100))
+  expect [0, 1, 2].map(crew => log.duty_of(crew)) == [some(400), none, some(1100)]
 }

@@ -7,11 +7,11 @@ import ../world { published }
 import ./airports { Airport }
 import ./dispatch { Day, fly_day }
 import ./flights { Flight }
-import ./itinerary { FlightId }
+import ./itinerary { FlightId, Minute }
 import ./logbook { Logbook }
 import ./timetable { Timetable }
-import ./trips { Needs }
-import ./weather { Closure, StormName, Weather }
+import ./trips { Needs, Reason }
+import ./weather { Cause, Closure, StormName, Weather }
 
 fn flight(id: Size, from: Airport, to: Airport, departs: Int, line: Size, crew: Size) -> Flight {
   Flight { id, from, to, departs, duration: 100, line, crew }
@@ -39,8 +39,24 @@ pub fn storm_in_chicago() -> Weather {
 }
 
 // A day of the page's, before the viewer has changed anything.
-pub fn untouched_day(number: Int) -> Day {
-  fly_day(published, storms.weather_under(storms.forecast(number), number, published.flights.size))
+pub fn untouched(number: Int) -> Scenario {
+  weather = storms.weather_under(storms.forecast(number), number, published.flights.size)
+  Scenario { timetable: published, weather, spares: [], may_swap: true }
+}
+
+pub fn untouched_day(number: Int) -> Day { untouched(number).fly() }
+
+// The page numbers its flights from 101.
+pub fn numbered(number: Int) -> FlightId { number - 101 }
+
+pub fn at(hour: Int, minute: Int) -> Minute { hour * 60 + minute }
+
+pub fn wait_of(log: Logbook, number: Int) -> List<(Reason, Cause)> {
+  log.trip(numbered(number)).late.map(minute => (minute.reason, minute.cause))
+}
+
+pub fn minutes(count: Size, reason: Reason, cause: Cause) -> List<(Reason, Cause)> {
+  List.filled(count, (reason, cause))
 }
 
 pub data Scenario { timetable: Timetable, weather: Weather, spares: List<Airport>, may_swap: Bool }
@@ -67,6 +83,13 @@ pub fn Scenario.new(seed: Int) -> Scenario {
   }
 }
 
+pub fn Scenario.with_slack(self, everywhere: Size) -> Scenario {
+  Scenario {
+    ..self,
+    timetable: @timetable.with_slack(Map.of(Airport.all, airport => (airport, everywhere))),
+  }
+}
+
 pub fn Scenario.fly(self) -> Day {
   fly_day(@timetable, @weather, spares: @spares, may_swap: @may_swap)
 }
@@ -77,23 +100,22 @@ pub fn needs_if_undone(log: Logbook, scenario: Scenario, id: FlightId) -> Needs 
   aircraft = earlier
     .last_where(other => other.line == flight.line)
     .map(last => log.trip(last.id).inbound(35))
-  crew = earlier
-    .last_where(other => other.crew == flight.crew)
-    .map(last => log.trip(last.id).inbound(30))
-  Needs { aircraft, crew }
+  before = earlier.last_where(other => other.crew == flight.crew).map(last => log.trip(last.id))
+  Needs { aircraft, crew: before.map(trip => trip.inbound(30)), duty: before?.duty }
 }
 
 pub fn delay_if_undone(log: Logbook, scenario: Scenario, id: FlightId) -> Size {
   trips.fly(log.trip(id).flight, needs_if_undone(log, scenario, id), scenario.weather).delay()
 }
 
-test "generated days have swaps, spares, baggage that's passed on, and storms that overlap" {
+test "generated days have swaps, spares, reliefs, baggage that's passed on, and storms that overlap" {
   scenarios = List.filled_by(20, seed => Scenario(seed))
   days = scenarios.map(scenario => scenario.fly())
   expect days.count(day => day.rescues.any(rescue => rescue.lender is not none)) >= 10
   expect days.count(day => day.rescues.any(rescue => rescue.lender is none)) >= 10
   late = days.flat_map(day => day.log.entries.values().flat_map(entry => entry.trip.late))
   expect late.any(minute => minute.cause == :baggage and minute.reason != :baggage)
+  expect days.count(day => day.log.entries.any((_, entry) => entry.crew != entry.assigned)) >= 10
   expect scenarios.any(scenario => scenario.weather.closures.size > 3)
   expect scenarios.any(scenario => {
     all = scenario.weather.closures

@@ -7,7 +7,7 @@ import ./weather { Weather }
 pub const least_saving = 10
 
 // A flight that's next for both its aircraft and its crew.
-pub data Departure { flight: Flight, needs: Needs } where needs.are_due_by(flight.departs)
+pub data Departure { flight: Flight, needs: Needs } where needs.suit(flight)
 
 pub fn Departure.as_planned(self, weather: Weather) -> Trip { fly(@flight, @needs, weather) }
 
@@ -24,7 +24,7 @@ pub fn Departure.with_earlier(self, other: Inbound?, weather: Weather) -> Trip? 
   ready = max(own.due(), other?.ready else own.due())
   if ready >= own.ready { return none }
   aircraft = Inbound { flight: own.flight, ready, causes: own.causes[..ready - own.due()] }
-  fly(@flight, Needs { aircraft, crew: @needs.crew }, weather)
+  fly(@flight, Needs { ..@needs, aircraft }, weather)
 }
 
 // Two flights, as they go once they've traded aircraft. `saved` is what the two save together, and
@@ -35,7 +35,7 @@ pub type Swap {
   pub readonly saved: Int,
   pub readonly cost: Size,
 }
-  claim @saved >= 10
+  claim @saved >= 10 and @second.timeouts.is_empty()
 
 // Gives `first` the aircraft of `second`, which leaves no earlier, if that's worth doing.
 pub fn consider(first: Departure, second: Departure, weather: Weather) -> Swap? {
@@ -72,11 +72,17 @@ pub fn consider(first: Departure, second: Departure, weather: Weather) -> Swap? 
     is_good_swap(swap.first, swap.second, swap.saved, swap.cost, first, second, weather)
   }
 
-  // It's refused only if it can't be done, or would save less than ten minutes.
+  // It's refused only if it can't be done, would time the lender's crew out, or would save less
+  // than ten minutes.
   claim (result is not none)
     == (first.flight.from == second.flight.from
       and first.flight.departs <= second.flight.departs
       and first.with_earlier(second.needs.aircraft, weather) is some(helped)
+      and fly(
+        second.flight,
+        Needs { ..second.needs, aircraft: first.needs.aircraft },
+        weather,
+      ).timeouts.is_empty()
       and helped.delay()
           + fly(second.flight, Needs { ..second.needs, aircraft: first.needs.aircraft }, weather)
             .delay()
@@ -89,6 +95,7 @@ pub fn consider(first: Departure, second: Departure, weather: Weather) -> Swap? 
 
   rescued = try first.with_earlier(second.needs.aircraft, weather)
   lender = fly(second.flight, Needs { ..second.needs, aircraft: first.needs.aircraft }, weather)
+  if not lender.timeouts.is_empty() { return none }
   anyway = second.as_planned(weather)
   saved = first.as_planned(weather).delay() + anyway.delay() - rescued.delay() - lender.delay()
   if saved < least_saving { return none }
@@ -113,6 +120,7 @@ pub spec fn is_good_swap(
     and second.flight == lender.flight
     and stuck.flight.departs <= lender.flight.departs
     and is_rescued(first, stuck.needs, lender.needs.aircraft, weather)
+    and second.timeouts.is_empty()
     and has_lent(second, lender, stuck.needs.aircraft, weather)
     and any a: Trip {
       stuck.would_be(a, weather) and any b: Trip {
@@ -150,7 +158,7 @@ pub spec fn is_rescued(trip: Trip, needs: Needs, stand_in: Inbound?, weather: We
       and rest.ready == ready_with(own, stand_in)
       and rest.ready < own.ready
       and rest.causes == own.causes[..own.causes.size - (own.ready - rest.ready)]
-      and trip.obeys(Needs { aircraft: rest, crew: needs.crew }, weather)
+      and trip.obeys(Needs { ..needs, aircraft: rest }, weather)
   }
 }
 

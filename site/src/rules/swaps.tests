@@ -49,3 +49,19 @@ test "what's left of a wait keeps the first causes of the aircraft that was give
   expect trip.late.map(minute => minute.cause)
     == List.filled(10, Cause.storm(:ada)) + List.filled(5, Cause.baggage)
 }
+
+test "a flight doesn't lend its aircraft if its crew would then time out, even if it would anyway" {
+  // The late aircraft is ready at 720, which is the last minute for a duty that began at 130.
+  (stuck, lender) = (departure(0, 600, 720), departure(1, 715, 600))
+  rested = Departure { ..lender, needs: Needs { ..lender.needs, duty: 130 } }
+  tired = Departure { ..lender, needs: Needs { ..lender.needs, duty: 129 } }
+  expect consider(stuck, rested, Weather {})?.saved == 115
+  expect consider(stuck, tired, each(Weather {}, Weather { jams: Map.of([1], id => (id, 60)) }))
+    is none
+}
+
+test "a swap's saving counts the time-out that it prevents" {
+  late = departure(0, 600, 720)
+  tired = Departure { ..late, needs: Needs { ..late.needs, duty: 110 } }
+  expect consider(tired, departure(1, 720, 600), Weather {})?.saved == 191
+}

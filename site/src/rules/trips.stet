@@ -1,13 +1,16 @@
 // Flies one flight, a minute at a time, and writes down why it lost each minute that it did.
 import ./airports { Airport }
+import ./duty { Timeout, duty_at, duty_limit, is_last_minute }
 import ./flights { Flight }
 import ./itinerary { FlightId, Leg, Minute }
 import ./weather { Cause, Weather, circling_gap, gate_gap }
 
-// What a flight was waiting for. The first two name the late flight that was bringing it.
+// What a flight was waiting for. The first two name the late flight that was bringing it. A
+// relief has the last minute when the crew that it replaces could have left.
 pub type Reason =
   | aircraft(FlightId)
   | crew(FlightId)
+  | relief(Minute)
   | baggage
   | storm_here
   | storm_ahead
@@ -16,11 +19,14 @@ pub type Reason =
 // `cause` is what started the trouble, however many flights ago that was.
 pub data LateMinute { at: Minute, reason: Reason, cause: Cause }
 
+// `duty` is when the duty began of the crew that flew it, after any `timeouts`.
 pub type Trip {
   pub readonly flight: Flight,
   pub readonly left: Minute,
   pub readonly landed: Minute,
   pub readonly late: List<LateMinute>,
+  pub readonly duty: Minute,
+  pub readonly timeouts: List<Timeout>,
 }
   claim @left >= @flight.departs and @landed >= @left + @flight.duration
   // There's one entry, and so one cause, for each minute by which it lands late.
@@ -33,6 +39,15 @@ pub type Trip {
       minute.at == @flight.departs + i and minute.reason != :circling
     } else {
       minute.at == @flight.departs + @flight.duration + i and minute.reason == :circling
+    }
+  }
+  // Its crew is on duty when it leaves, and has the hours to land it.
+  claim @duty <= @left and @left + @flight.duration <= @duty + 690
+  // Waiting for a relief has the cause of the last minute before the crew timed out.
+  claim every minute in @late {
+    if minute.reason is :relief(last) {
+      @flight.departs <= last < minute.at < @left
+        and @late[last - @flight.departs].cause == minute.cause
     }
   }
 
@@ -68,17 +83,21 @@ pub fn Trip.leg(self) -> Leg {
 // The same trip, except that its minutes are `planned`'s for as long as that is at the gate.
 pub fn Trip.with_wait_of(self, planned: Trip) -> Trip {
   proved require planned.flight == @flight and planned.left <= @left
+  proved require every minute in @late { minute.reason is not :relief(_) }
   claim result.joins(planned, self)
 
   waited = planned.left - @flight.departs
   Trip { ..self, late: planned.late[..waited] + @late[waited..] }
 }
 
-// It has the times of `flown`. Each minute is `planned`'s until that leaves, and then `flown`'s.
+// It has the times and crew of `flown`. Each minute is `planned`'s until that leaves, and then
+// `flown`'s.
 pub spec fn Trip.joins(self, planned: Trip, flown: Trip) -> Bool {
   @flight == flown.flight
     and @left == flown.left
     and @landed == flown.landed
+    and @duty == flown.duty
+    and @timeouts == flown.timeouts
     and planned.left <= @left
     and every i, minute in @late {
       minute == if @flight.departs + i < planned.left { planned.late[i] } else { flown.late[i] }
@@ -111,8 +130,14 @@ pub spec fn Inbound.carries_part_of(self, trip: Trip, pause: Size) -> Bool {
     and every i, cause in @causes { cause == trip.late[i].cause }
 }
 
-// Each is none if it starts its day with this flight.
-pub data Needs { aircraft: Inbound? = none, crew: Inbound? = none }
+// Each is none if it starts its day with this flight. `duty` is when the crew's began.
+pub data Needs { aircraft: Inbound? = none, crew: Inbound? = none, duty: Minute? = none }
+
+pub fn Needs.duty_for(self, flight: Flight) -> Minute {
+  claim result == (@duty else flight.departs)
+
+  @duty else flight.departs
+}
 
 // Whether both would have been ready by this minute on a perfect day. If not, the timetable itself
 // is at fault, and there would be late minutes with no cause.
@@ -120,18 +145,33 @@ pub fn Needs.are_due_by(self, minute: Minute) -> Bool {
   (@aircraft?.due() else minute) <= minute and (@crew?.due() else minute) <= minute
 }
 
+// The same, and on a perfect day its crew would have had the hours for it, as would any relief.
+pub fn Needs.suit(self, flight: Flight) -> Bool {
+  began = i128(@duty_for(flight))
+  @are_due_by(flight.departs)
+    and began <= max(flight.departs, @crew?.ready else flight.departs)
+    and max(began, flight.departs) + flight.duration <= began + duty_limit
+}
+
 pub fn fly(flight: Flight, needs: Needs, weather: Weather) -> Trip {
-  proved require needs.are_due_by(flight.departs)
+  proved require needs.suit(flight)
   claim result.flight == flight
   claim if needs.aircraft is some(aircraft) { result.left >= aircraft.ready }
-  claim if needs.crew is some(crew) { result.left >= crew.ready }
+  claim if needs.crew is some(crew) and result.timeouts.is_empty() { result.left >= crew.ready }
   claim every minute in result.late { is_fair(minute, flight, needs, weather) }
   claim every minute in result.late { flight.departs <= minute.at < result.landed }
   claim result.obeys(needs, weather)
 
   var late = List<LateMinute>(), now = flight.departs
-  while hold_at_gate(flight, needs, weather, now) is some(minute) {
+  var timeouts = List<Timeout>(), began = needs.duty_for(flight)
+  while hold_at_gate(flight, needs, timeouts.last(), weather, now) is some(minute) {
     late.push(minute)
+    if now + flight.duration == began + duty_limit {
+      timeout = Timeout { began, leave_by: now, cause: minute.cause }
+      timeouts.push(timeout)
+      began = timeout.relief_ready()
+    }
+
     now += 1
   }
 
@@ -142,13 +182,23 @@ pub fn fly(flight: Flight, needs: Needs, weather: Weather) -> Trip {
     now += 1
   }
 
-  Trip { flight, left, landed: now, late }
+  Trip { flight, left, landed: now, late, duty: began, timeouts }
 }
 
 // Why the flight can't leave at this minute. If there are several reasons, the first takes the
-// blame.
-fn hold_at_gate(flight: Flight, needs: Needs, weather: Weather, at: Minute) -> LateMinute? {
-  proved require needs.are_due_by(at)
+// blame. `latest` is its last time-out so far.
+fn hold_at_gate(
+  flight: Flight,
+  needs: Needs,
+  latest: Timeout?,
+  weather: Weather,
+  at: Minute,
+) -> LateMinute? {
+  proved require needs.are_due_by(at) and is_latest(latest, flight, needs, at)
+  claim if result is some(minute) and minute.reason is :relief(last) {
+    latest is some(timeout) and last == timeout.leave_by and minute.cause == timeout.cause
+  }
+
   claim if result is some(minute) { minute.at == at and is_fair(minute, flight, needs, weather) }
   claim result?.reason == first_reason(flight, needs, weather, at)
 
@@ -157,7 +207,11 @@ fn hold_at_gate(flight: Flight, needs: Needs, weather: Weather, at: Minute) -> L
     return LateMinute { at, reason: :aircraft(aircraft.flight), cause }
   }
 
-  if needs.crew is some(crew) and at < crew.ready {
+  if latest is some(timeout) and at < timeout.relief_ready() {
+    return LateMinute { at, reason: :relief(timeout.leave_by), cause: timeout.cause }
+  }
+
+  if latest is none and needs.crew is some(crew) and at < crew.ready {
     return LateMinute { at, reason: :crew(crew.flight), cause: crew.causes[at - crew.due()] }
   }
 
@@ -173,11 +227,18 @@ fn hold_at_gate(flight: Flight, needs: Needs, weather: Weather, at: Minute) -> L
   LateMinute { at, reason: :storm_ahead, cause: :storm(ahead.storm) }
 }
 
+spec fn is_latest(latest: Timeout?, flight: Flight, needs: Needs, at: Int) -> Bool {
+  first = needs.duty_for(flight)
+  timeout = latest else return duty_at(flight, first, at) == first
+  first < timeout.leave_by + 91 and duty_at(flight, first, at) == timeout.leave_by + 91
+}
+
 // A trip leaves at the first minute when nothing holds it, and lands at the first when it may. Each
 // minute that it loses goes to the first reason that applies.
 pub spec fn Trip.obeys(self, needs: Needs, weather: Weather) -> Bool {
   first_reason(@flight, needs, weather, @left) is none
     and not must_circle(@flight, weather, @landed)
+    and @changes_crews(needs.duty_for(@flight))
     and every minute in @late {
       is_fair(minute, @flight, needs, weather)
         and if minute.reason == :circling {
@@ -188,10 +249,25 @@ pub spec fn Trip.obeys(self, needs: Needs, weather: Weather) -> Bool {
     }
 }
 
-// The order of blame: its aircraft, its crew, its baggage, a storm here, a storm ahead.
+// A crew times out just when the flight is held in its last minute, and the last relief flies it.
+spec fn Trip.changes_crews(self, first: Int) -> Bool {
+  @duty == duty_at(@flight, first, @left)
+    and @timeouts.is_empty() == (@duty == first)
+    and @timeouts.map(timeout => timeout.leave_by)
+      == range_list(@flight.departs, @left).filter(at => is_last_minute(@flight, first, at))
+    and every timeout in @timeouts { timeout.began + 690 == timeout.leave_by + @flight.duration }
+}
+
+// The order of blame: its aircraft, its crew or a relief, its baggage, a storm here, a storm ahead.
 spec fn first_reason(flight: Flight, needs: Needs, weather: Weather, at: Int) -> Reason? {
   if needs.aircraft is some(aircraft) and at < aircraft.ready { return :aircraft(aircraft.flight) }
-  if needs.crew is some(crew) and at < crew.ready { return :crew(crew.flight) }
+  began = duty_at(flight, needs.duty_for(flight), at)
+  if began != needs.duty_for(flight) {
+    if at < began { return :relief(began - 91) }
+  } else if needs.crew is some(crew) and at < crew.ready {
+    return :crew(crew.flight)
+  }
+
   if weather.jams.get(flight.id) is some(jam) and at < flight.departs + jam { return :baggage }
   if weather.is_shut(flight.id, flight.from, at, 180, at) { return :storm_here }
   if weather.is_shut(flight.id, flight.to, at + flight.duration, 180, at) { return :storm_ahead }
@@ -247,6 +323,8 @@ spec fn is_fair(minute: LateMinute, flight: Flight, needs: Needs, weather: Weath
   match minute.reason {
     :aircraft(id) => is_passed_on(minute, id, needs.aircraft)
     :crew(id) => is_passed_on(minute, id, needs.crew)
+    :relief(last) =>
+      is_last_minute(flight, needs.duty_for(flight), last) and last < minute.at <= last + 90
     :baggage =>
       minute.cause == :baggage and minute.at < flight.departs + (weather.jams.get(flight.id) else 0)
     :storm_here =>

@@ -88,3 +88,42 @@ test "blame goes to the aircraft, the crew, the baggage, a storm here and a stor
     LateMinute { at: 604, reason: :storm_ahead, cause: :storm(:ada) },
   ]
 }
+
+fn jam(minutes: Size) -> Weather { Weather { jams: Map.of([0], id => (id, minutes)) } }
+
+test "a crew times out if its last minute is lost, but not if it can leave then" {
+  // It has to leave by 630.
+  needs = Needs { duty: 40 }
+  expect fly(to_denver, needs, jam(30)).left == 630
+  trip = fly(to_denver, needs, jam(31))
+  expect (trip.left, trip.duty, trip.minutes_of(:relief(630), :baggage)) == (721, 721, 90)
+  expect trip.timeouts == [Timeout { began: 40, leave_by: 630, cause: :baggage }]
+}
+
+test "a flight stops waiting for a crew that has timed out, and blames a relief before its baggage" {
+  crew = Inbound {
+    flight: 8,
+    ready: 900,
+    causes: List.filled(31, Cause.storm(:cleo)) + List.filled(269, Cause.storm(:ada)),
+  }
+
+  trip = fly(to_denver, Needs { crew, duty: 40 }, jam(125))
+  expect trip.left == 725 and trip.minutes_of(:crew(8), :storm(:cleo)) == 31
+  expect trip.minutes_of(:relief(630), :storm(:cleo)) == 90
+    and trip.minutes_of(:baggage, :baggage) == 4
+}
+
+test "a relief can time out too, and the next has the color of its last minute" {
+  aircraft = Inbound {
+    flight: 7,
+    ready: 1315,
+    causes: List.filled(700, Cause.baggage) + List.filled(15, Cause.storm(:bruno)),
+  }
+
+  trip = fly(to_denver, Needs { aircraft, duty: 40 }, Weather {})
+  expect trip.timeouts == [
+    Timeout { began: 40, leave_by: 630, cause: :baggage },
+    Timeout { began: 721, leave_by: 1311, cause: :storm(:bruno) },
+  ]
+  expect trip.left == 1402 and trip.minutes_of(:relief(1311), :storm(:bruno)) == 87
+}

@@ -75,6 +75,7 @@ fn describe(reason: Reason, cause: Cause, trip: Trip) -> Text {
   match reason {
     :aircraft(id) => "waiting for an aircraft, as flight {number(id)} was late, {source}"
     :crew(id) => "waiting for its crew to come off flight {number(id)} and rest, {source}"
+    :relief(_) => "waiting for a relief crew, {source}"
     :baggage => "waiting for a baggage jam to clear"
     :storm_here => "grounded by {words.cause(cause)} in {trip.flight.from.city}"
     :storm_ahead => "held back, with {words.cause(cause)} over {trip.flight.to.city}"

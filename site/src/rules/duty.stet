@@ -1,0 +1,37 @@
+// How long a crew may work, and what happens when it runs out of hours.
+import ./flights { Flight }
+import ./itinerary { Minute }
+import ./weather { Cause }
+
+// A crew may only leave on a flight that would land this many minutes into its duty, or sooner.
+pub const duty_limit = 11 * 60 + 30
+pub const relief_minutes = 90
+
+// A crew whose flight was still held at `leave_by`, the last minute when it could leave. `began` is
+// when its duty did, and `cause` is what that last minute was lost to.
+pub data Timeout { began: Minute, leave_by: Minute, cause: Cause }
+
+pub fn Timeout.at(self) -> Minute {
+  claim result == @leave_by + 1
+
+  @leave_by + 1
+}
+
+// This is also when the relief's duty begins.
+pub fn Timeout.relief_ready(self) -> Minute {
+  claim result == @leave_by + 91
+
+  @at() + relief_minutes
+}
+
+// For a flight that's still at the gate, when the duty began of the crew that has it by now.
+// `first` is when that of its first crew did.
+pub spec fn duty_at(flight: Flight, first: Int, at: Int) -> Int {
+  if at <= flight.departs { return first }
+  before = duty_at(flight, first, at - 1)
+  if at - 1 + flight.duration == before + 690 { at + 90 } else { before }
+}
+
+pub spec fn is_last_minute(flight: Flight, first: Int, at: Int) -> Bool {
+  at + flight.duration == duty_at(flight, first, at) + 690
+}

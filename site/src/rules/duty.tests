@@ -1,0 +1,85 @@
+// Days of the page's own, with the figures that its owner gave for them.
+import ./airports { Airport }
+import ./ancestry
+import ./dispatch { Day }
+import ./samples { at, minutes, numbered, untouched, untouched_day, wait_of }
+import ./weather { Weather }
+
+fn timed_out(day: Day) -> List<(Int, Airport, Minute)> {
+  day.log.entries.values()
+    .flat_map(
+      entry => entry.trip.timeouts.map(
+        out => (101 + entry.trip.flight.id, entry.trip.flight.from, out.at())
+      )
+    )
+    .sorted_by(row => row.0)
+}
+
+test "three crews time out on the first day, and four on the second" {
+  expect timed_out(untouched_day(1))
+    == [(344, :jfk, at(16, 31)), (362, :lax, at(17, 1)), (377, :jfk, at(18, 26))]
+  expect timed_out(untouched_day(2)).map(row => row.0) == [286, 348, 357, 362]
+}
+
+test "a storm times flight 344's crew out, and takes the blame for the relief" {
+  log = untouched_day(1).log
+  trip = log.trip(numbered(344))
+  expect (trip.flight.departs, trip.left, trip.delay()) == (at(15, 45), at(18, 39), 174)
+  expect trip.timeouts == [Timeout { began: at(6, 35), leave_by: at(16, 30), cause: :storm(:cleo) }]
+  expect trip.timeouts[0].relief_ready() == at(18, 1) and trip.duty == at(18, 1)
+  expect wait_of(log, 344)
+    == minutes(25, :baggage, :baggage)
+      + minutes(21, :storm_here, :storm(:cleo))
+      + minutes(90, :relief(at(16, 30)), :storm(:cleo))
+      + minutes(38, :storm_here, :storm(:cleo))
+}
+
+test "flight 362's crew times out before it's ready, so that flight lends nothing, and passes it on" {
+  day = untouched_day(1)
+  expect wait_of(day.log, 362)
+    == minutes(15, :aircraft(numbered(310)), :storm(:ada))
+      + minutes(16, :crew(numbered(272)), :storm(:bruno))
+      + minutes(90, :relief(at(17, 0)), :storm(:bruno))
+  expect ancestry.of(day.log, [numbered(362)]).map(link => 101 + link.flight).sorted()
+    == [158, 266, 272, 310, 362]
+  expect not day.rescues.any(rescue => rescue.lender == numbered(362))
+  expect day.log.trip(numbered(353)).delay() == 68
+  expect wait_of(day.log, 416)
+    == minutes(5, :aircraft(numbered(362)), :storm(:ada))
+      + minutes(106, :aircraft(numbered(362)), :storm(:bruno))
+}
+
+test "a crew may leave in its last minute, and circle past its limit" {
+  last = untouched_day(1).log.trip(numbered(309))
+  expect last.left == at(15, 10) and last.left + last.flight.duration == last.duty + 690
+  expect last.timeouts.is_empty()
+
+  circled = untouched_day(2).log.trip(numbered(299))
+  expect circled.left == circled.flight.departs and circled.delay() == 44
+  expect circled.landed == circled.duty + 690 + 9 and circled.timeouts.is_empty()
+}
+
+test "a late aircraft is blamed before a relief" {
+  log = untouched_day(2).log
+  expect log.trip(numbered(286)).timeouts.map(out => (out.leave_by, out.relief_ready()))
+    == [(at(14, 20), at(15, 51))]
+  expect wait_of(log, 286)
+    == minutes(74, :aircraft(numbered(244)), :storm(:bruno))
+      + minutes(57, :relief(at(14, 20)), :storm(:bruno))
+      + minutes(19, :circling, :storm(:cleo))
+}
+
+test "slack calls in extra crews, and keeps others from timing out" {
+  (slack, extra, late, flights): (Size, Int, Int, List<Int>) =
+    each((15, 17, 3113, [377]), (45, 46, 1342, []))
+  scenario = untouched(1).with_slack(slack)
+  expect scenario.timetable.crews.size - untouched(1).timetable.crews.size == extra
+  expect scenario.fly().late_minutes() == late
+  expect timed_out(scenario.fly()).map(row => row.0) == flights
+}
+
+test "with no storms or jams, no flight is late at any slack" {
+  var scenario = untouched(1).with_slack(5 * each(0..10))
+  scenario.weather = Weather {}
+  expect scenario.fly().late_minutes() == 0
+}
