@@ -416,6 +416,28 @@ test "a swap is announced on the map as its flight leaves" {
   expect tab.texts(css(".labels .rescue")) == ["Swap saves {first.saved} min"]
 }
 
+// Whether the one notice of this kind floats just above the airport.
+fn is_announced_at(tab: BrowserTab, kind: Str, airport: Airport) -> Bool {
+  (box, map) = (tab.bounding_box(css(".labels .{kind}")), tab.bounding_box(css("canvas")))
+  place = lens_of(tab).airport(airport)
+  (box.x + box.width / 2.0 - map.x - F64(place.x)).abs() < 2.0
+    and 0.0 < map.y + F64(place.y) - box.y < 80.0
+}
+
+test "a time-out is announced at its airport for half an hour" {
+  set_time_limit(10m)
+  tab = open_world(is_drawn: false)
+
+  // One is at 16:31, and the next at 17:01.
+  tab.type("Time of day", "990")
+  expect tab.count(css(".labels .timeout")) == 0
+  for (minute, airport) in [(991, Airport.jfk), (1020, Airport.jfk), (1021, Airport.lax)] {
+    tab.type("Time of day", "{minute}")
+    expect tab.texts(css(".labels .timeout")) == ["Crew times out"]
+    expect is_announced_at(tab, "timeout", airport)
+  }
+}
+
 fn are_apart(boxes: [BoundingBox]) -> Bool {
   boxes.all(box => boxes.count(other => other.overlaps(box)) == 1)
 }

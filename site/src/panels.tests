@@ -300,6 +300,47 @@ test "a step's lines add up to its delay, or else it says how much of that they 
   expect whole >= 5 and partial >= 5
 }
 
+test "the overview lists the crews that time out, earliest first, and each opens its story" {
+  set_time_limit(5m)
+  tab = open_tab("/")
+  expect tab.texts(css(".timeouts h3")) == ["3 crews time out"]
+  expect tab.texts(css(".timeouts button"))
+    == ["Flight 344, New York 16:31", "Flight 362, Los Angeles 17:01", "Flight 377, New York 18:26"]
+  tab.click("Flight 362, Los Angeles 17:01")
+  expect tab.texts(css("h2")) == ["Los Angeles → Boise"]
+  tab.click("Back to the whole day")
+  for (slack, heading, rows) in [(15, "1 crew times out", 1), (45, "No crew times out", 0)] {
+    tab.type("Slack everywhere", "{slack}")
+    expect tab.texts(css(".timeouts h3")) == [heading]
+      and tab.count(css(".timeouts button")) == rows
+  }
+}
+
+test "a story tells of a time-out, and gives the wait for the relief its own line" {
+  set_time_limit(5m)
+  tab = open_tab("/")
+  open_story(tab, 344)
+  expect tab.texts(css(".verdict")) == ["174 minutes late"]
+  expect tab.texts(css(".reason")) == [
+    "25 min waiting for a baggage jam to clear",
+    "59 min grounded by storm Cleo in New York",
+    "90 min waiting for a relief crew, which goes back to storm Cleo",
+  ]
+
+  expect tab.texts(css("aside .timeout")) == [
+    "Its crew's duty began at 06:35, so it had to leave by 16:30. "
+      + "The crew timed out, and a relief was ready at 18:01.",
+  ]
+}
+
+test "a flight that inherits the wait for a relief is told of the time-out" {
+  set_time_limit(5m)
+  tab = open_tab("/")
+  open_story(tab, 416)
+  expect tab.texts(css("li:nth-last-child(2) .reason b")) == ["5 min", "16 min", "90 min"]
+  expect figures(tab.texts(css("li:nth-last-child(2) .timeout"))[0])[1..] == ["17:00", "18:31"]
+}
+
 test "a story ends with its own flight, even if a swap got that away before the one it waited for" {
   set_time_limit(5m)
   tab = open_tab("/")

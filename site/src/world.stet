@@ -34,6 +34,7 @@ live padded = published.with_slack(@slack)
 pub live day = dispatch.fly_day(@padded, @conditions, spares: @spares, may_swap: @may_swap)
 pub live lost_at = losses.by_airport(@day.log)
 pub live blame_for_day = Blame(@day.log.entries.values().flat_map(entry => entry.trip.late))
+pub live timeouts = @day.log.timeouts()
 live last_landing = @day.log.entries.map((_, entry) => entry.trip.landed).max() else day_start
 live last_storm_end = @sky.map(storm => storm.until()).max() else day_start
 

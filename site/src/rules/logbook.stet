@@ -1,6 +1,7 @@
 // The record of a day's flying. A flight has only happened if it's in here, and it can only get in
 // with an aircraft and a crew whose itineraries allow it.
 import ./airports { Airport }
+import ./duty { Timeout }
 import ./flights { rest_minutes, turn_minutes }
 import ./itinerary { FlightId, Itinerary, Minute }
 import ./trips { Inbound, LateMinute, Trip }
@@ -133,6 +134,23 @@ pub fn Logbook.trip(self, flight: FlightId) -> read Trip {
 
   entry = @entries.get(flight) else panic("the flight hasn't been flown")
   entry.trip
+}
+
+// Each time-out of the day with its flight, earliest first, and then by flight.
+pub fn Logbook.timeouts(self) -> List<(FlightId, Timeout)> {
+  claim is_permutation(
+    result,
+    @entries.values()
+      .flat_map(entry => entry.trip.timeouts.map(timeout => (entry.trip.flight.id, timeout))),
+  )
+  claim every i in 1..result.size { result[i - 1].1.leave_by <= result[i].1.leave_by }
+
+  var found = List<(FlightId, Timeout)>()
+  for flight, entry in @entries {
+    found.extend(entry.trip.timeouts.map(timeout => (flight, timeout)))
+  }
+
+  found.sorted_by(((flight, timeout)) => (timeout.leave_by, flight))
 }
 
 // The aircraft that a flight really left on, as it came in, if it wasn't ready when that was due

@@ -4,8 +4,8 @@ import shading { Vec2, direction, vec2 }
 import ../focus
 import ../rules/airports { Airport }
 import ../rules/ancestry { Link }
-import ../rules/dispatch { Day, Rescue }
-import ../rules/itinerary { Minute }
+import ../rules/dispatch { Day }
+import ../rules/itinerary { FlightId, Minute }
 import ../scene/arcs { Arc }
 import ../scene/lens { Lens }
 import ../storms { Storm }
@@ -39,7 +39,7 @@ pub view Labels(lens: Lens) {
         {storm_text(storm, lens)}
       </Label>
     }
-    if focus.lit.is_empty() { <Rescues lens={lens}/> }
+    if focus.lit.is_empty() { <Notices lens={lens}/> }
     if focus.subject is :flight(_) {
       for step, at in step_places(focus.lit, world.day, lens) key step {
         <Label at={at} class="step">"{step + 1}"</Label>
@@ -118,29 +118,55 @@ fn storm_patch(storm: Storm, taken: [Patch], lens: Lens) -> Patch {
   above
 }
 
-view Rescues(lens: Lens) {
-  shown = recent_rescues(world.day, world.minute)
+type News = rescue | timeout
+
+// Something that happened to a flight at its gate.
+data Notice { flight: FlightId, at: Minute, news: News, text: Text }
+
+view Notices(lens: Lens) {
+  live all = notices(world.day)
+  shown = recent(@all, world.minute)
   places = notice_places(shown, world.day, world.minute, lens)
 
-  for i, rescue in shown key rescue.flight {
-    <Label at={places[i]} class="rescue">
-      if rescue.lender is none { "Spare" } else { "Swap" }
-      " saves {rescue.saved} min"
-    </Label>
+  for i, notice in shown key (notice.flight, notice.at, notice.news) {
+    <Label at={places[i]} class="notice {notice.news.name}">{notice.text}</Label>
   }
 }
 
-// Each swap or spare is announced for half an hour after its flight leaves. The newest is first.
-fn recent_rescues(day: Day, now: Minute) -> List<Rescue> {
-  day.rescues
-    .filter(rescue => 0 <= now - day.log.trip(rescue.flight).left < 30)
-    .sorted_by(rescue => -day.log.trip(rescue.flight).left)
+// A swap or a spare is announced as its flight leaves, and a time-out as it happens.
+fn notices(day: Day) -> List<Notice> {
+  var found = List<Notice>()
+  for rescue in day.rescues {
+    means = if rescue.lender is none { "Spare" } else { "Swap" }
+    at = day.log.trip(rescue.flight).left
+    found.push(Notice {
+      flight: rescue.flight,
+      at,
+      news: :rescue,
+      text: "{means} saves {rescue.saved} min",
+    })
+  }
+
+  for (flight, timeout) in day.log.timeouts() {
+    found.push(Notice { flight, at: timeout.at(), news: :timeout, text: "Crew times out" })
+  }
+
+  found
+}
+
+// Each is shown for half an hour. The newest is first.
+fn recent(all: [Notice], now: Minute) -> List<Notice> {
+  all.filter(notice => 0 <= now - notice.at < 30).sorted_by(notice => -notice.at)
 }
 
 // A notice floats up from its airport.
-fn notice_places(shown: [Rescue], day: Day, now: Minute, lens: Lens) -> List<Vec2> {
-  trips = shown.map(rescue => day.log.trip(rescue.flight))
-  stacked(trips.map(trip => lens.airport(trip.flight.from) - vec2(0, F32(20 + now - trip.left))))
+fn notice_places(shown: [Notice], day: Day, now: Minute, lens: Lens) -> List<Vec2> {
+  stacked(
+    shown.map(
+      notice => lens.airport(day.log.trip(notice.flight).flight.from)
+        - vec2(0, F32(20 + now - notice.at))
+    )
+  )
 }
 
 fn step_places(story: [Link], day: Day, lens: Lens) -> List<Vec2> {

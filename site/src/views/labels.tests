@@ -11,9 +11,9 @@ test "no number in a story covers another, and nor does a notice at one airport"
   set_time_limit(2m)
   day = Scenario(seed).fly()
   for lens in [Lens { size: vec2(860, 590) }, Lens { size: vec2(390, 336) }] {
-    for rescue in day.rescues {
-      now = day.log.trip(rescue.flight).left
-      expect are_apart(notice_places(recent_rescues(day, now), day, now, lens))
+    all = notices(day)
+    for notice in all {
+      expect are_apart(notice_places(recent(all, notice.at), day, notice.at, lens))
     }
 
     for flight, _ in day.log.entries {

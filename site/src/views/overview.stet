@@ -6,7 +6,7 @@ import ../rules/weather { causes }
 import ../world
 import ./board { AirportPicker }
 import ./remedies { Remedies }
-import ./words { clock, route, tint }
+import ./words { clock, number, route, tint }
 
 pub view Overview() {
   <p class="muted">
@@ -15,6 +15,7 @@ pub view Overview() {
   <Totals blame={world.blame_for_day}/>
   <ClearSkies hour={world.minute / 60 * 60}/>
   <Remedies/>
+  <Timeouts/>
   <AirportPicker/>
 }
 
@@ -50,6 +51,25 @@ view ClearSkies(hour: Int) {
       <button class="plain entry {tint(cause)}" on.click={focus.show(:flight(trip.flight.id))}>
         <span>"{route(trip.flight)} "</span>
         <b>"{trip.delay()} min"</b>
+      </button>
+    }
+  </section>
+}
+
+// This comes after the remedies, or a change in its length would move the slider that's being held.
+view Timeouts() {
+  <section class="timeouts">
+    <h3>
+      if world.timeouts.is_empty() {
+        "No crew times out"
+      } else {
+        {world.timeouts.size.with_noun("crew times out", "crews time out")}
+      }
+    </h3>
+    for (flight, timeout) in world.timeouts key (flight, timeout.leave_by) {
+      <button class="plain entry {tint(timeout.cause)}" on.click={focus.show(:flight(flight))}>
+        <span>"Flight {number(flight)}, {world.day.log.trip(flight).flight.from.city} "</span>
+        <b>{clock(timeout.at())}</b>
       </button>
     }
   </section>

@@ -2,6 +2,7 @@
 import ../focus
 import ../rules/ancestry { Link, Origin }
 import ../rules/dispatch { Rescue }
+import ../rules/duty { Timeout }
 import ../rules/itinerary { FlightId }
 import ../rules/trips { LateMinute, Reason, Trip }
 import ../rules/weather { Cause, Weather }
@@ -60,13 +61,21 @@ view Step(step: Int, link: Link, touched: FlightId) {
     for i, (reason, cause, count) in tally(link.minutes) key i {
       <p class="reason {tint(cause)}"><b>"{count} min"</b>" {describe(reason, cause, trip)}"</p>
     }
+    for i, timeout in trip.timeouts key i {
+      <p class="timeout">{recount(timeout, is_relief: i > 0)}</p>
+    }
     <Rescues id={link.flight}/>
   </li>
 }
 
+// An ancestry finds a wait for a relief before the minute that led to it, so this goes by the
+// clock.
 fn tally(minutes: [LateMinute]) -> List<(Reason, Cause, Int)> {
   var counts = Map<(Reason, Cause), Int>()
-  for minute in minutes { counts.get_or_insert((minute.reason, minute.cause), 0) += 1 }
+  for minute in minutes.sorted_by(minute => minute.at) {
+    counts.get_or_insert((minute.reason, minute.cause), 0) += 1
+  }
+
   counts.map((kind, count) => (kind.0, kind.1, count))
 }
 
@@ -81,6 +90,12 @@ fn describe(reason: Reason, cause: Cause, trip: Trip) -> Text {
     :storm_ahead => "held back, with {words.cause(cause)} over {trip.flight.to.city}"
     :circling => "circling {words.cause(cause)} over {trip.flight.to.city}"
   }
+}
+
+fn recount(timeout: Timeout, is_relief: Bool) -> Text {
+  whose = if is_relief { "That relief's" } else { "Its crew's" }
+  "{whose} duty began at {clock(timeout.began)}, so it had to leave by {clock(timeout.leave_by)}. "
+    + "The crew timed out, and a relief was ready at {clock(timeout.relief_ready())}."
 }
 
 view Rescues(id: FlightId) {

@@ -10,3 +10,9 @@ test "every line of every story names its own first cause, and no other" (seed: 
     }
   }
 }
+
+test "a second time-out is told as the relief's" {
+  expect recount(Timeout { began: 721, leave_by: 1311, cause: :baggage }, is_relief: true)
+    == "That relief's duty began at 12:01, so it had to leave by 21:51. "
+      + "The crew timed out, and a relief was ready at 23:22."
+}
