@@ -2,7 +2,7 @@
 import test_tabs { BrowserTab, css, in_row, open_tab, role, wait }
 import ./rules/airports { Airport }
 import ./rules/dispatch
-import ./rules/samples { Scenario, delay_if_undone, needs_if_undone, untouched_day }
+import ./rules/samples { delay_if_undone, needs_if_undone, untouched, untouched_day }
 import ./rules/weather { StormName }
 import ./storms
 import ./views/words { clock }
@@ -235,8 +235,7 @@ fn unless_zero(minutes: Int) -> List<Text> {
 test "each swap of a day is told in both stories, with the figures that undoing it gives" {
   set_time_limit(10m)
   tab = open_tab("/")
-  weather = storms.weather_under(storms.forecast(1), 1, published.flights.size)
-  scenario = Scenario { timetable: published, weather, spares: [], may_swap: true }
+  scenario = untouched(1)
   day = scenario.fly()
   for rescue in day.rescues {
     (log, lender) = (day.log, rescue.lender else panic("there are no spares"))

@@ -1,8 +1,10 @@
 // What a day's logbook and its list of rescues have to show, however the dispatchers went about it.
 // None of this runs. `fly_day` is proved to meet it. Throughout, `earlier` is the entries that were
 // in the logbook before the flight in question.
+import ./airports { Airport }
 import ./dispatch { Rescue }
-import ./logbook { Entry, Logbook, keeps_causes }
+import ./flights { Flight }
+import ./logbook { Assignment, Entry, Logbook, keeps_causes }
 import ./swaps { Departure, Swap }
 import ./trips { Inbound, Needs, Trip }
 import ./weather { Weather }
@@ -16,19 +18,66 @@ pub spec fn reports_every_change(rescues: [Rescue], flown: [Entry]) -> Bool {
   }
 }
 
-// Each flight is assigned its own crew, and flown by that unless it times out. Then it's flown by a
-// relief, which is none of the `listed` crews that began the day, and has had no other flight.
-pub spec fn has_right_crews(flown: [Entry], listed: Size) -> Bool {
-  every i, entry in flown { has_right_crew(entry, flown[..i], listed) }
+// The crews that began the day are the `planned` ones of the timetable, and then the `reserves`.
+pub spec fn has_right_crews(
+  flown: [Entry],
+  planned: Size,
+  reserves: [Airport],
+  weather: Weather,
+) -> Bool {
+  every i, entry in flown {
+    may_assign(entry.assigned, entry.trip, flown[..i], planned, reserves, weather)
+      and is_flown_as_assigned(entry, flown[..i], planned + reserves.size)
+  }
 }
 
-pub spec fn has_right_crew(entry: Entry, earlier: [Entry], listed: Size) -> Bool {
-  entry.assigned == own_crew(entry.trip.flight.crew, earlier)
-    and if entry.trip.timeouts.is_empty() {
-      entry.crew == entry.assigned
-    } else {
-      entry.crew >= listed and every other in earlier { other.crew != entry.crew }
-    }
+// A flight is given its own crew, or else an unused reserve from its airport that's worth using.
+pub spec fn may_assign(
+  assigned: Assignment,
+  trip: Trip,
+  earlier: [Entry],
+  planned: Size,
+  reserves: [Airport],
+  weather: Weather,
+) -> Bool {
+  saved = assigned.reserve_saved else return assigned.crew == own_crew(trip.flight.crew, earlier)
+  planned <= assigned.crew < planned + reserves.size
+    and reserves[assigned.crew - planned] == trip.flight.from
+    and is_unused(assigned.crew, earlier)
+    and saved >= 30
+    and would_lose(
+      trip.flight,
+      trip.late.size + saved,
+      own_crew(trip.flight.crew, earlier),
+      earlier,
+      weather,
+    )
+}
+
+// On its own aircraft and with this crew, the flight would be at least this late.
+pub spec fn would_lose(
+  flight: Flight,
+  minutes: Int,
+  crew: Size,
+  earlier: [Entry],
+  weather: Weather,
+) -> Bool {
+  any trip: Trip {
+    trip.flight == flight
+      and keeps_to_plan(trip, crew, earlier, weather)
+      and trip.late.size >= minutes
+  }
+}
+
+pub spec fn is_unused(crew: Size, earlier: [Entry]) -> Bool {
+  every entry in earlier { entry.crew != crew and entry.assigned.crew != crew }
+}
+
+// After a time-out it's flown by a relief, which is none of the `listed` crews that began the day,
+// and has had no other flight.
+pub spec fn is_flown_as_assigned(entry: Entry, earlier: [Entry], listed: Int) -> Bool {
+  if entry.trip.timeouts.is_empty() { return entry.crew == entry.assigned.crew }
+  entry.crew >= listed and every other in earlier { other.crew != entry.crew }
 }
 
 // The day is a series of steps. Each is a flight as planned, a flight on a spare, or two flights
@@ -54,7 +103,7 @@ pub spec fn accounts_for(rescues: [Rescue], flown: [Entry], lines: Size, weather
 
 spec fn is_as_planned(entry: Entry, earlier: [Entry], weather: Weather) -> Bool {
   entry.aircraft == own_aircraft(entry.trip.flight.line, earlier)
-    and keeps_to_plan(entry.trip, entry.assigned, earlier, weather)
+    and keeps_to_plan(entry.trip, entry.assigned.crew, earlier, weather)
 }
 
 pub spec fn keeps_to_plan(trip: Trip, crew: Size, earlier: [Entry], weather: Weather) -> Bool {
@@ -74,7 +123,9 @@ spec fn is_spare(
   rescue.flight == entry.trip.flight.id
     and rescue.cost == 0
     and (every line in 0..lines { own_aircraft(line, earlier) != entry.aircraft })
-    and is_worth_a_spare(entry.trip, entry.aircraft, entry.assigned, rescue.saved, earlier, weather)
+    and is_worth_a_spare(
+      entry.trip, entry.aircraft, entry.assigned.crew, rescue.saved, earlier, weather,
+    )
 }
 
 pub spec fn is_worth_a_spare(
@@ -106,8 +157,9 @@ spec fn is_swap(
     and rescue.lender == second.trip.flight.id
     and first.aircraft == own_aircraft(second.trip.flight.line, earlier)
     and second.aircraft == own_aircraft(first.trip.flight.line, earlier)
+    and second.assigned == Assignment { crew: own_crew(second.trip.flight.crew, earlier) }
     and is_worth_swapping(
-      first.trip, second.trip, first.assigned, rescue.saved, rescue.cost, earlier, weather,
+      first.trip, second.trip, first.assigned.crew, rescue.saved, rescue.cost, earlier, weather,
     )
 }
 

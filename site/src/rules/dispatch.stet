@@ -4,11 +4,14 @@ import ./airports { Airport }
 import ./audit
 import ./flights { Flight }
 import ./itinerary { FlightId, Itinerary }
-import ./logbook { Entry, Logbook, keeps_causes }
+import ./logbook { Assignment, Entry, Logbook, keeps_causes }
 import ./swaps { Departure, Swap, least_saving }
 import ./timetable { Timetable }
 import ./trips { Inbound, Needs, Trip }
 import ./weather { Weather }
+
+// Dispatchers don't use up a reserve crew for less than this many minutes.
+pub const least_reserve_saving = 30
 
 // A flight that left on another aircraft, which was either the `lender`'s or a spare. `saved` is
 // the saving in all, after the minutes that it `cost` the lender.
@@ -25,14 +28,16 @@ pub data Day { log: Logbook, rescues: List<Rescue> }
 
 pub fn Day.late_minutes(self) -> Int { @log.entries.map((_, entry) => entry.trip.delay()).sum() }
 
-// The aircraft are numbered by the lines that they start on, and then come the spares.
+// The aircraft are numbered by the lines that they start on, and then come the spares. The
+// crews are the timetable's, then the reserves, and then any reliefs.
 pub fn fly_day(
   timetable: Timetable,
   weather: Weather,
   spares: [Airport] = [],
+  reserves: [Airport] = [],
   may_swap: Bool = true,
 ) -> Day {
-  claim result.log.starts_at(timetable.lines + spares, timetable.crews)
+  claim result.log.starts_at(timetable.lines + spares, timetable.crews + reserves)
 
   // Every flight of the timetable is flown, and no other.
   claim every flight in timetable.flights { result.log.entries.has(flight.id) }
@@ -48,7 +53,9 @@ pub fn fly_day(
   )
 
   claim audit.reports_every_change(result.rescues, result.log.entries.values())
-  claim audit.has_right_crews(result.log.entries.values(), timetable.crews.size)
+
+  // A flight has its own crew, or a reserve that's used once, or after a time-out a new relief.
+  claim audit.has_right_crews(result.log.entries.values(), timetable.crews.size, reserves, weather)
   claim if not may_swap {
     every rescue in result.rescues { rescue.lender is none }
   }
@@ -57,11 +64,13 @@ pub fn fly_day(
     timetable: proof_only(timetable),
     weather: proof_only(weather),
     spares: proof_only(spares),
-    log: Logbook(timetable.lines + spares, timetable.crews),
+    reserves: proof_only(reserves),
+    log: Logbook(timetable.lines + spares, timetable.crews + reserves),
     waiting: timetable.flights.sorted_by(flight => flight.departs),
     aircraft_of_line: List.filled_by(timetable.lines.size, line => line),
     crew_in_place_of: List.filled_by(timetable.crews.size, crew => crew),
     idle: List.filled_by(spares.size, spare => timetable.lines.size + spare),
+    on_call: List.filled_by(reserves.size, reserve => timetable.crews.size + reserve),
   }
 
   while not desk.waiting.is_empty() {
@@ -74,20 +83,23 @@ pub fn fly_day(
   Day { log: desk.log, rescues: desk.rescues }
 }
 
-// `waiting` has the flights that are still to be flown, in the order that they're due to leave. The
-// first three fields let claims name the day's inputs, and aren't stored.
+// `waiting` has the flights that are still to be flown, in the order that they're due to leave.
+// `idle` has the spare aircraft, and `on_call` the reserves that haven't been used. The first four
+// fields let claims name the day's inputs, and aren't stored.
 type Desk {
   timetable: ProofOnly<Timetable>,
   weather: ProofOnly<Weather>,
   spares: ProofOnly<List<Airport>>,
+  reserves: ProofOnly<List<Airport>>,
   log: Logbook,
   waiting: List<Flight>,
   aircraft_of_line: List<Size>,
   crew_in_place_of: List<Size>,
   idle: List<Size>,
+  on_call: List<Size>,
   rescues: List<Rescue> = [],
 }
-  claim @log.starts_at(@timetable.lines + @spares, @timetable.crews)
+  claim @log.starts_at(@timetable.lines + @spares, @timetable.crews + @reserves)
   claim every flight in @timetable.flights { @log.entries.has(flight.id) or @waiting.has(flight) }
   claim every flight in @waiting { @timetable.flights.has(flight) }
   claim every _, entry in @log.entries { @timetable.flights.has(entry.trip.flight) }
@@ -99,7 +111,6 @@ spec fn Desk.is_in_order(self) -> Bool {
   audit.accounts_for(@rescues, @flown(), @timetable.lines.size, @weather)
     and @knows_lines()
     and @knows_crews()
-    and audit.has_right_crews(@flown(), @timetable.crews.size)
     and are_distinct(@aircraft_of_line + @idle)
 }
 
@@ -109,7 +120,24 @@ spec fn Desk.knows_lines(self) -> Bool {
 }
 
 spec fn Desk.knows_crews(self) -> Bool {
-  every planned, crew in @crew_in_place_of { crew == audit.own_crew(planned, @flown()) }
+  planned = @timetable.crews.size
+  audit.has_right_crews(@flown(), planned, @reserves, @weather)
+    and (every number, crew in @crew_in_place_of { crew == audit.own_crew(number, @flown()) })
+    and every crew in @on_call {
+      planned <= crew < planned + @reserves.size and audit.is_unused(crew, @flown())
+    }
+}
+
+spec fn Desk.may_assign(self, assigned: Assignment, trip: Trip) -> Bool {
+  audit.may_assign(assigned, trip, @flown(), @timetable.crews.size, @reserves, @weather)
+}
+
+spec fn Desk.may_follow(self, plan: Plan, crew: Size) -> Bool {
+  match plan {
+    :as_planned(trip) => audit.keeps_to_plan(trip, crew, @flown(), @weather)
+    :on_spare(spare) => @may_use(spare, crew)
+    :swapped(trade) => @may_make(trade, crew)
+  }
 }
 
 spec fn Desk.has_no_swaps(self) -> Bool {
@@ -129,6 +157,7 @@ spec fn Desk.may_use(self, spare: Standby, crew: Size) -> Bool {
 
 spec fn Desk.may_make(self, trade: Swap, crew: Size) -> Bool {
   @waiting.has(trade.second.flight)
+    and trade.second.flight.crew != trade.first.flight.crew
     and audit.is_worth_swapping(
       trade.first,
       trade.second,
@@ -143,24 +172,74 @@ spec fn Desk.may_make(self, trade: Swap, crew: Size) -> Bool {
 // `slot` is the spare's place in the list of idle aircraft.
 data Standby { slot: Size, trip: Trip, saved: Int }
 
+// Which aircraft a flight leaves on, and how it then goes.
+type Plan = as_planned(Trip) | on_spare(Standby) | swapped(Swap)
+
+fn Plan.trip(self) -> read Trip {
+  match self {
+    :as_planned(trip) => trip
+    :on_spare(spare) => spare.trip
+    :swapped(trade) => trade.first
+  }
+}
+
+// The flight's own delay, and what it costs any lender.
+fn Plan.loss(self) -> Int {
+  @trip().delay() + if self is :swapped(trade) { trade.cost } else { 0 }
+}
+
 fn Desk.dispatch_next(edit self, weather: Weather, may_swap: Bool) {
   proved require @is_in_order() and identical(weather, @weather)
   claim if succeeds { @is_in_order() }
   claim if not may_swap and (old self).has_no_swaps() { @has_no_swaps() }
 
-  crew = @crew_in_place_of[@waiting[0].crew]
-  next = @departure(@waiting[0], crew)
+  (plan, assigned) = @choose_crew(@waiting[0], weather, may_swap)
+  match plan {
+    :on_spare(spare) => @send_on_spare(spare, assigned)
+    :swapped(trade) => @send_swapped(trade, assigned)
+    :as_planned(trip) => {
+      proof audit.plan_keeps_causes(@log, trip, assigned.crew, weather)
+      @send(trip, assigned)
+    }
+  }
+}
+
+// Weighs the flight's best plan with its own crew against its best with a reserve.
+fn Desk.choose_crew(self, flight: Flight, weather: Weather, may_swap: Bool) -> (Plan, Assignment) {
+  proved require @knows_lines() and @knows_crews() and identical(weather, @weather)
+  claim result.0.trip().flight == flight and (may_swap or result.0 is not :swapped(_))
+  claim @may_follow(result.0, result.1.crew) and @may_assign(result.1, result.0.trip())
+
+  own = @crew_in_place_of[flight.crew]
+  usual = @best_plan(flight, own, weather, may_swap)
+  if @on_call.first_where(crew => @log.crews[crew].home == flight.from) is some(reserve) {
+    fresh = @best_plan(flight, reserve, weather, may_swap)
+    saved = usual.loss() - fresh.loss()
+    if saved >= least_reserve_saving {
+      return (fresh, Assignment { crew: reserve, reserve_saved: saved })
+    }
+  }
+
+  (usual, Assignment { crew: own })
+}
+
+fn Desk.best_plan(self, flight: Flight, crew: Size, weather: Weather, may_swap: Bool) -> Plan {
+  proved require @knows_lines() and @knows_crews() and identical(weather, @weather)
+  claim result.trip().flight == flight and (may_swap or result is not :swapped(_))
+  claim @may_follow(result, crew)
+  claim audit.would_lose(flight, result.loss(), crew, @flown(), weather)
+
+  next = @departure(flight, crew)
   planned = next.as_planned(weather)
   is_stuck = planned.late.any(minute => minute.reason is :aircraft(_))
   best_spare = if is_stuck { @find_spare(next, crew, planned, weather) } else { none }
   best_swap = if is_stuck and may_swap { @find_swap(next, crew, weather) } else { none }
   if best_spare is some(spare) and spare.saved >= (best_swap?.saved else 0) {
-    @send_on_spare(spare, crew)
+    :on_spare(spare)
   } else if best_swap is some(trade) {
-    @send_swapped(trade, crew)
+    :swapped(trade)
   } else {
-    proof audit.plan_keeps_causes(@log, planned, crew, weather)
-    @send(planned, crew)
+    :as_planned(planned)
   }
 }
 
@@ -220,7 +299,7 @@ fn Desk.find_swap(self, stuck: Departure, crew: Size, weather: Weather) -> Swap?
     trade.first.flight == stuck.flight and @may_make(trade, crew)
   }
 
-  var found = List<Swap>(), busy_lines = Set<Size>(), busy_crews = Set<Size>()
+  var found = List<Swap>(), busy_lines = Set<Size>(), busy_crews = Set.of([stuck.flight.crew])
   for other in @waiting {
     invariant every trade in found {
       trade.first.flight == stuck.flight and @may_make(trade, crew)
@@ -238,24 +317,31 @@ fn Desk.find_swap(self, stuck: Departure, crew: Size, weather: Weather) -> Swap?
 }
 
 // The late aircraft becomes the spare, once it gets in.
-fn Desk.send_on_spare(edit self, spare: Standby, crew: Size) {
-  proved require @timetable.flights.has(spare.trip.flight)
-  proved require @is_in_order() and @may_use(spare, crew)
+fn Desk.send_on_spare(edit self, spare: Standby, assigned: Assignment) {
+  proved require @timetable.flights.has(spare.trip.flight) and @may_assign(assigned, spare.trip)
+  proved require @is_in_order() and @may_use(spare, assigned.crew)
   claim if succeeds { @is_in_order() }
 
-  proof audit.spare_keeps_causes(@log, spare.trip, @idle[spare.slot], crew, spare.saved, @weather)
+  proof audit.spare_keeps_causes(
+    @log,
+    spare.trip,
+    @idle[spare.slot],
+    assigned.crew,
+    spare.saved,
+    @weather,
+  )
   swap(edit @idle[spare.slot], edit @aircraft_of_line[spare.trip.flight.line])
   @rescues.push(Rescue { flight: spare.trip.flight.id, lender: none, saved: spare.saved })
-  @send(spare.trip, crew)
+  @send(spare.trip, assigned)
 }
 
 // Each aircraft flies the rest of the other's line.
-fn Desk.send_swapped(edit self, trade: Swap, crew: Size) {
-  proved require @timetable.flights.has(trade.first.flight)
-  proved require @is_in_order() and @may_make(trade, crew)
+fn Desk.send_swapped(edit self, trade: Swap, assigned: Assignment) {
+  proved require @timetable.flights.has(trade.first.flight) and @may_assign(assigned, trade.first)
+  proved require @is_in_order() and @may_make(trade, assigned.crew)
   claim if succeeds { @is_in_order() }
 
-  proof audit.swap_keeps_causes(@log, trade, crew, @weather)
+  proof audit.swap_keeps_causes(@log, trade, assigned.crew, @weather)
   (first, second) = (trade.first.flight, trade.second.flight)
   @aircraft_of_line.swap(first.line, second.line)
   @rescues.push(Rescue {
@@ -265,12 +351,14 @@ fn Desk.send_swapped(edit self, trade: Swap, crew: Size) {
     cost: trade.cost,
   })
 
-  @send(trade.first, crew)
-  @send(trade.second, @crew_in_place_of[second.crew])
+  @send(trade.first, assigned)
+  @send(trade.second, Assignment { crew: @crew_in_place_of[second.crew] })
 }
 
-fn Desk.send(edit self, trip: Trip, assigned: Size) {
+// Whichever crew flies it has the rest of its crew's flights too.
+fn Desk.send(edit self, trip: Trip, assigned: Assignment) {
   proved require @timetable.flights.has(trip.flight) and keeps_causes(trip, @log.entries)
+  proved require @knows_crews() and @may_assign(assigned, trip)
   claim every id, entry in old @log.entries { @log.entries.get(id) == entry }
   claim @aircraft_of_line == old @aircraft_of_line
     and @idle == old @idle
@@ -289,10 +377,11 @@ fn Desk.send(edit self, trip: Trip, assigned: Size) {
         ]
   }
 
-  claim if succeeds and (old self).knows_crews() { @knows_crews() }
+  claim if succeeds { @knows_crews() }
 
-  crew = if trip.timeouts.is_empty() { assigned } else { @log.call_relief(trip.flight.from) }
+  crew = if trip.timeouts.is_empty() { assigned.crew } else { @log.call_relief(trip.flight.from) }
   @log.record(Entry { trip, aircraft: @aircraft_of_line[trip.flight.line], assigned, crew })
   @crew_in_place_of[trip.flight.crew] = crew
+  @on_call.retain(reserve => reserve != assigned.crew)
   @waiting.retain(flight => flight.id != trip.flight.id)
 }

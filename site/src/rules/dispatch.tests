@@ -42,6 +42,28 @@ test "a swap or a spare is used to save ten minutes, but not nine, and a spare w
   expect ten.delays() == [15, 0, 0] and ten.rescues == [Rescue { flight: 1, lender, saved: 10 }]
 }
 
+test "a reserve is used to save 30 minutes, but not 29, and only at its own airport" {
+  // Flight 2's crew has 20 minutes to spare.
+  (jam, place, saved): (Size, Airport, Int?) =
+    each((49, :den, none), (50, :den, some(30)), (50, :sea, none))
+  sky = Weather { jams: Map.of([0], id => (id, jam)) }
+  day = fly_day(small_timetable(), sky, reserves: [place], may_swap: false)
+  expect day.log.entries[2].assigned.reserve_saved == saved
+  expect day.log.trip(2).delay() == jam - 20 - (saved else 0)
+}
+
+test "a reserve's duty begins when its flight is due out, and it can time out on a later one" {
+  // The reserve takes flight 2 at 550, so it has to leave on flight 5 by 1140.
+  base = small_timetable()
+  onward = Flight { id: 5, from: :sea, to: :den, departs: 900, duration: 100, line: 1, crew: 0 }
+  timetable = Timetable { ..base, flights: base.flights + [onward] }
+  (jam, left): (Size, Int) = each((240, 1140), (241, 1231))
+  sky = Weather { ..storm_in_chicago(), jams: Map.of([5], id => (id, jam)) }
+  log = fly_day(timetable, sky, reserves: [:den], may_swap: false).log
+  expect log.entries[2].assigned == Assignment { crew: 3, reserve_saved: 60 }
+  expect log.entries[5].assigned == Assignment { crew: 3 } and log.trip(5).left == left
+}
+
 test "slack soaks up a delay" {
   padded = small_timetable().with_slack(Map.of([Airport.den], airport => (airport, 45)))
   expect fly_day(padded, storm_in_chicago(), may_swap: false).delays() == [80, 35, 35, 0, 35]
@@ -142,7 +164,7 @@ test "on the page's timetable, each change of aircraft is one rescue, which save
   set_time_limit(2m)
   scenario = Scenario(seed)
   (day, timetable) = (scenario.fly(), scenario.timetable)
-  replay(day, timetable.lines + scenario.spares, timetable.crews)
+  replay(day, timetable.lines + scenario.spares, timetable.crews + scenario.reserves)
   for flight in timetable.flights {
     has_changed = day.log.entries[flight.id].aircraft != own_aircraft(day.log, timetable, flight)
     reports = day.rescues.count(rescue => rescue.flight == flight.id or rescue.lender == flight.id)
@@ -204,9 +226,8 @@ test "a rescued flight has a stand-in to tell of just when it waited for one, un
 }
 
 // The most that any swap or spare could save the flight, given just the flights that are in `log`.
-fn best_saving(log: Logbook, scenario: Scenario, flight: Flight) -> Int {
-  (timetable, sky) = (scenario.timetable, scenario.weather)
-  stuck = next_departure(log, timetable, flight) else panic("it was flown out of turn")
+fn best_saving(log: Logbook, scenario: Scenario, stuck: Departure) -> Int {
+  (timetable, sky, flight) = (scenario.timetable, scenario.weather, stuck.flight)
   var best = 0
   if (stuck.needs.aircraft?.ready else 0) <= flight.departs { return best }
   for other in timetable.flights {
@@ -225,6 +246,10 @@ fn best_saving(log: Logbook, scenario: Scenario, flight: Flight) -> Int {
   }
 
   best
+}
+
+fn least_loss(log: Logbook, scenario: Scenario, next: Departure) -> Int {
+  next.as_planned(scenario.weather).delay() - best_saving(log, scenario, next)
 }
 
 // This is none if its line or its crew has an earlier flight still to fly.
@@ -248,20 +273,34 @@ fn last_inbound(log: Logbook, route: Itinerary) -> Inbound? {
   route.legs.last().map(leg => log.trip(leg.flight).inbound(route.pause))
 }
 
-test "dispatchers take flights in turn, and never miss a better swap or spare" (seed: u32) {
+test "dispatchers take flights in turn, and never miss a better swap, spare or reserve" (
+  seed: u32,
+) {
   set_time_limit(2m)
   scenario = Scenario(seed)
   (day, timetable) = (scenario.fly(), scenario.timetable)
-  var log = Logbook(timetable.lines + scenario.spares, timetable.crews), clock = 0
+  var log = Logbook(timetable.lines + scenario.spares, timetable.crews + scenario.reserves)
+  var clock = 0
+  var on_call = copy scenario.reserves
   for id, entry in day.log.entries {
     if not day.rescues.any(rescue => rescue.lender == id) {
+      flight = entry.trip.flight
+      own = next_departure(log, timetable, flight) else panic("it was flown out of turn")
+      fresh = Departure { flight, needs: Needs { aircraft: own.needs.aircraft } }
+      gain = least_loss(log, scenario, own) - least_loss(log, scenario, fresh)
+      reserve = if gain >= 30 { on_call.find(flight.from) } else { none }
+      expect entry.assigned.reserve_saved == reserve.map(_ => gain)
+      if reserve is some(slot) { _ = on_call.remove(slot) }
+
       saved = day.rescues.first_where(rescue => rescue.flight == id)?.saved else 0
-      expect saved == best_saving(log, scenario, entry.trip.flight)
-      expect entry.trip.flight.departs >= clock
-      clock = entry.trip.flight.departs
+      expect saved == best_saving(log, scenario, if reserve is none { own } else { fresh })
+      expect flight.departs >= clock
+      clock = flight.departs
+    } else {
+      expect entry.assigned.reserve_saved is none and entry.trip.timeouts.is_empty()
     }
 
-    if entry.crew != entry.assigned { _ = log.call_relief(entry.trip.flight.from) }
+    if entry.crew != entry.assigned.crew { _ = log.call_relief(entry.trip.flight.from) }
     log.record(entry)
   }
 }

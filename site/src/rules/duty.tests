@@ -1,8 +1,8 @@
 // Days of the page's own, with the figures that its owner gave for them.
 import ./airports { Airport }
 import ./ancestry
-import ./dispatch { Day }
-import ./samples { at, minutes, numbered, untouched, untouched_day, wait_of }
+import ./dispatch { Day, Rescue }
+import ./samples { Scenario, at, minutes, numbered, untouched, untouched_day, wait_of }
 import ./weather { Weather }
 
 fn timed_out(day: Day) -> List<(Int, Airport, Minute)> {
@@ -67,6 +67,36 @@ test "a late aircraft is blamed before a relief" {
     == minutes(74, :aircraft(numbered(244)), :storm(:bruno))
       + minutes(57, :relief(at(14, 20)), :storm(:bruno))
       + minutes(19, :circling, :storm(:cleo))
+}
+
+fn first_day_with(reserves: List<Airport>, spares: List<Airport> = []) -> Day {
+  Scenario { ..untouched(1), reserves, spares }.fly()
+}
+
+fn reserves_used(day: Day) -> List<(Int, Int)> {
+  day.log.entries.values().filter_map(
+    entry => entry.assigned.reserve_saved.map(saved => (101 + entry.trip.flight.id, saved))
+  )
+}
+
+test "a reserve in New York goes to flight 344, and a second to flight 377" {
+  one = first_day_with([:jfk])
+  expect one.late_minutes() == 4445 and reserves_used(one) == [(344, 120)]
+  expect one.log.trip(numbered(344)).left == at(16, 39)
+  expect timed_out(one).map(row => row.0) == [362, 377]
+
+  two = first_day_with([:jfk, :jfk])
+  expect two.late_minutes() == 4309 and reserves_used(two) == [(344, 120), (377, 68)]
+}
+
+test "a reserve in Salt Lake City is no use without a spare, and with one each saves 137 minutes" {
+  alone = first_day_with([:slc])
+  expect alone.late_minutes() == 4685 and reserves_used(alone).is_empty()
+
+  both = first_day_with([:slc], spares: [:slc])
+  expect both.late_minutes() == 4065 and both.log.trip(numbered(211)).delay() == 0
+  expect reserves_used(both) == [(211, 137)]
+  expect both.rescues.has(Rescue { flight: numbered(211), lender: none, saved: 137 })
 }
 
 test "slack calls in extra crews, and keeps others from timing out" {

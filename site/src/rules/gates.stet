@@ -27,7 +27,7 @@ fn has_crew(log: Logbook, entry: Entry, minute: Minute) -> Bool {
   }
 
   flight = entry.trip.flight.id
-  (log.crews[entry.assigned].current_flight(minute) else flight) == flight
+  (log.crews[entry.assigned.crew].current_flight(minute) else flight) == flight
 }
 
 // The flights that are kept at the gate under a clear sky in this period, longest delay first.

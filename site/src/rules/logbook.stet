@@ -8,8 +8,12 @@ import ./trips { Inbound, LateMinute, Trip }
 
 pub type Refusal = already_flown | no_aircraft | no_crew | another_duty
 
+// The crew that a flight is given. If that's a reserve which takes over here, it has what that
+// saved.
+pub data Assignment { crew: Size, reserve_saved: Int? = none }
+
 // `crew` flew it. That's the crew that it was `assigned`, unless that one timed out.
-pub data Entry { trip: Trip, aircraft: Size, assigned: Size, crew: Size }
+pub data Entry { trip: Trip, aircraft: Size, assigned: Assignment, crew: Size }
 
 pub type Logbook {
   pub readonly aircraft: List<Itinerary>,

@@ -12,7 +12,12 @@ fn on_time(
   duty: Int = 400,
 ) -> Entry {
   flight = Flight { id, from, to, departs, duration: 100, line: 0, crew: 0 }
-  Entry { trip: trips.fly(flight, Needs { duty }, Weather {}), aircraft, assigned: crew, crew }
+  Entry {
+    trip: trips.fly(flight, Needs { duty }, Weather {}),
+    aircraft,
+    assigned: Assignment { crew },
+    crew,
+  }
 }
 
 test "a flight is refused if its aircraft or its crew is at another airport" {

@@ -41,7 +41,7 @@ pub fn storm_in_chicago() -> Weather {
 // A day of the page's, before the viewer has changed anything.
 pub fn untouched(number: Int) -> Scenario {
   weather = storms.weather_under(storms.forecast(number), number, published.flights.size)
-  Scenario { timetable: published, weather, spares: [], may_swap: true }
+  Scenario { timetable: published, weather, spares: [], reserves: [], may_swap: true }
 }
 
 pub fn untouched_day(number: Int) -> Day { untouched(number).fly() }
@@ -59,10 +59,16 @@ pub fn minutes(count: Size, reason: Reason, cause: Cause) -> List<(Reason, Cause
   List.filled(count, (reason, cause))
 }
 
-pub data Scenario { timetable: Timetable, weather: Weather, spares: List<Airport>, may_swap: Bool }
+pub data Scenario {
+  timetable: Timetable,
+  weather: Weather,
+  spares: List<Airport>,
+  reserves: List<Airport>,
+  may_swap: Bool,
+}
 
-// Something that a viewer could set up. Storms and spares favor the hubs, so that they often meet.
-// A storm is a little off its airport, and so may close a neighbor too.
+// Something that a viewer could set up. Storms, spares and reserves favor the hubs, so that they
+// often meet. A storm is a little off its airport, and so may close a neighbor too.
 pub fn Scenario.new(seed: Int) -> Scenario {
   var rng = random.new(seed)
   places =
@@ -80,6 +86,7 @@ pub fn Scenario.new(seed: Int) -> Scenario {
     weather: storms.weather_under(sky, seed, published.flights.size),
     spares: rng.sample(places, rng.below(7)),
     may_swap: rng.below(5) > 0,
+    reserves: rng.sample(places, rng.below(7)),
   }
 }
 
@@ -91,7 +98,7 @@ pub fn Scenario.with_slack(self, everywhere: Size) -> Scenario {
 }
 
 pub fn Scenario.fly(self) -> Day {
-  fly_day(@timetable, @weather, spares: @spares, may_swap: @may_swap)
+  fly_day(@timetable, @weather, spares: @spares, reserves: @reserves, may_swap: @may_swap)
 }
 
 // What a flight would have waited for if it had kept its own aircraft.
@@ -100,6 +107,7 @@ pub fn needs_if_undone(log: Logbook, scenario: Scenario, id: FlightId) -> Needs 
   aircraft = earlier
     .last_where(other => other.line == flight.line)
     .map(last => log.trip(last.id).inbound(35))
+  if log.entries[id].assigned.reserve_saved is not none { return Needs { aircraft } }
   before = earlier.last_where(other => other.crew == flight.crew).map(last => log.trip(last.id))
   Needs { aircraft, crew: before.map(trip => trip.inbound(30)), duty: before?.duty }
 }
@@ -108,14 +116,18 @@ pub fn delay_if_undone(log: Logbook, scenario: Scenario, id: FlightId) -> Size {
   trips.fly(log.trip(id).flight, needs_if_undone(log, scenario, id), scenario.weather).delay()
 }
 
-test "generated days have swaps, spares, reliefs, baggage that's passed on, and storms that overlap" {
+test "generated days have swaps, spares, reliefs, reserves, passed-on jams and storms that overlap" {
   scenarios = List.filled_by(20, seed => Scenario(seed))
   days = scenarios.map(scenario => scenario.fly())
   expect days.count(day => day.rescues.any(rescue => rescue.lender is not none)) >= 10
   expect days.count(day => day.rescues.any(rescue => rescue.lender is none)) >= 10
   late = days.flat_map(day => day.log.entries.values().flat_map(entry => entry.trip.late))
   expect late.any(minute => minute.cause == :baggage and minute.reason != :baggage)
-  expect days.count(day => day.log.entries.any((_, entry) => entry.crew != entry.assigned)) >= 10
+  expect days.count(day => day.log.entries.any((_, entry) => entry.crew != entry.assigned.crew))
+    >= 10
+  expect days.count(
+    day => day.log.entries.any((_, entry) => entry.assigned.reserve_saved is not none)
+  ) >= 10
   expect scenarios.any(scenario => scenario.weather.closures.size > 3)
   expect scenarios.any(scenario => {
     all = scenario.weather.closures
