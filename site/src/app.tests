@@ -438,6 +438,26 @@ test "a time-out is announced at its airport for half an hour" {
   }
 }
 
+test "a reserve is marked where it's placed, beside any spare, and announced there as it leaves" {
+  set_time_limit(10m)
+  tab = open_world(is_drawn: false)
+  view = lens_of(tab)
+  tab.click("Place a spare aircraft (6 left)")
+  tab.click("Place a reserve crew (6 left)")
+  touch(tab, view.airport(:jfk))
+  expect tab.texts(css(".spares, .reserves")) == ["+1 reserve"]
+  tab.type("Time of day", "998")
+  expect tab.count(css(".labels .reserve")) == 0
+  tab.type("Time of day", "999")
+  expect tab.texts(css(".labels .reserve")) == ["Reserve saves 120 min"]
+  expect is_announced_at(tab, "reserve", :jfk)
+
+  tab.click("Place a spare aircraft (6 left)")
+  touch(tab, view.airport(:jfk))
+  expect tab.texts(css(".spares, .reserves")) == ["+1 spare", "+1 reserve"]
+  expect are_apart(tab.bounding_boxes(css(".spares, .reserves")))
+}
+
 fn are_apart(boxes: [BoundingBox]) -> Bool {
   boxes.all(box => boxes.count(other => other.overlaps(box)) == 1)
 }

@@ -3,14 +3,15 @@ import ./rules/airports { Airport }
 import ./rules/ancestry { Link }
 import ./rules/itinerary { FlightId }
 import ./rules/weather { Cause }
-import ./world
+import ./world { Backup }
 
 pub type Subject = whole_day | flight(FlightId) | cause(Cause) | airport(Airport)
 
 pub var subject = Subject.whole_day
 
-// Only the whole day's panel asks for a spare's airport, so showing anything else calls that off.
-pub var is_placing_spare = false
+// Only the whole day's panel asks where to place something, so showing anything else calls that
+// off.
+pub var placing: Backup? = none
 
 pub live lit: List<Link> = match @subject {
   :whole_day => []
@@ -23,7 +24,9 @@ pub live lit_causes = Set.of(@lit.flat_map(link => link.minutes.map(minute => mi
 
 pub fn show(chosen: Subject) {
   @subject = chosen
-  @is_placing_spare = false
+  @placing = none
 }
 
-pub fn toggle_placing() { @is_placing_spare = not @is_placing_spare }
+pub fn toggle_placing(kind: Backup) {
+  @placing = if @placing == kind { none } else { kind }
+}

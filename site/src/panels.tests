@@ -78,6 +78,56 @@ test "spares, slack and swaps each cut the day's late minutes, by as much as the
   expect minutes_saved(tab) > 0 and minutes_saved(tab) == before - late_minutes(tab)
 }
 
+test "reserves count in what the remedies save, and their stories say what each saved" {
+  set_time_limit(5m)
+  tab = open_tab("/")
+  for (late, saved, entry, number, told) in [
+    (4445, 240, "1 reserve crew", 344, 120), (4309, 376, "2 reserve crews", 377, 68),
+  ] {
+    look_at(tab, "New York")
+    tab.click("Add a reserve")
+    expect tab.is_visible(entry) and minutes_saved(tab) == saved
+    tab.click("Back to the whole day")
+    expect late_minutes(tab) == late
+    open_story(tab, number)
+    expect tab.texts(css("li:last-child .reserve"))
+      == ["A reserve crew took it over, which saved {told} min."]
+    expect tab.count(css("li:last-child .timeout")) == 0
+    tab.click("Back to the whole day")
+  }
+}
+
+test "a flight that a reserve and a spare put on time is told of both" {
+  set_time_limit(5m)
+  tab = open_tab("/")
+  look_at(tab, "Salt Lake City")
+  tab.click("Add a reserve")
+  expect minutes_saved(tab) == 0
+  tab.click("Add a spare")
+  tab.click(in_row("211", "Denver"))
+  expect tab.texts(css(".verdict, .reserve, .rescue")) == [
+    "On time",
+    "A reserve crew took it over, which saved 137 min.",
+    "It got a spare aircraft, which saved it 137 min.",
+  ]
+}
+
+test "there are six reserves besides the spares, which can be removed, and are kept overnight" {
+  set_time_limit(5m)
+  tab = open_tab("/")
+  look_at(tab, "Chicago")
+  tab.click("Add a spare")
+  expect tab.is_disabled("Remove a reserve")
+  for _ in 0..6 { tab.click("Add a reserve") }
+  expect tab.is_disabled("Add a reserve") and not tab.is_disabled("Add a spare")
+  tab.click("Remove a reserve")
+  tab.click("Next day")
+  expect tab.is_visible("5 reserve crews") and tab.is_visible("1 spare aircraft")
+  tab.click("Back to the whole day")
+  expect tab.is_visible("Place a reserve crew (1 left)")
+  expect tab.is_visible("Place a spare aircraft (5 left)")
+}
+
 test "the page says how many extra crews the slack needs" {
   set_time_limit(5m)
   tab = open_tab("/")
@@ -454,10 +504,11 @@ test "the keys move the clock within the day, and leave a story" {
   expect tab.texts(css(".clock")) == ["04:00"] and tab.is_visible("Nobody, for now.")
 }
 
-test "placing a spare ends when any other panel is opened" {
+test "placing a spare or a reserve ends when any other panel is opened" {
   set_time_limit(5m)
   tab = open_tab("/")
-  tab.click("Place a spare aircraft (6 left)")
+  button = each("Place a spare aircraft (6 left)", "Place a reserve crew (6 left)")
+  tab.click(button)
   expect tab.is_visible("Now touch an airport")
   each(
     tab.click(css(".causes .ada")),
@@ -466,13 +517,21 @@ test "placing a spare ends when any other panel is opened" {
   )
 
   tab.click("Back to the whole day")
-  expect tab.is_visible("Place a spare aircraft (6 left)")
+  expect tab.is_visible(button)
 }
 
 test "the guide opens and closes" {
   tab = open_tab("/")
   tab.click("How to read the map")
   expect tab.has_text(css("dialog"), "with 66 aircraft")
+  for rule in [
+    "within 11 hours 30 minutes",
+    "relief crew is ready 90 minutes later",
+    "reserve crew",
+  ] {
+    expect tab.has_text(css("dialog"), rule)
+  }
+
   tab.click("Close")
   expect tab.count(css("dialog")) == 0
 }

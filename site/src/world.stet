@@ -1,4 +1,4 @@
-// The page's state. The day is worked out afresh whenever a storm, a spare or the slack changes,
+// The page's state. The day is worked out afresh whenever the storms or the remedies change,
 // and the clock only chooses which moment of it is shown.
 import shading { Vec2 }
 import ./rules/airports { Airport }
@@ -13,13 +13,18 @@ import ./storms
 pub const day_start = 4 * 60
 const opening_minute = 760.0
 const minutes_a_second = 6.0
-const most_spares = 6
+
+// What the viewer can place at an airport, and how many of each there are.
+pub table Backup | most: Int | singular: Str    | plural: Str {
+  spare          | 6         | "spare aircraft" | "spare aircraft"
+  reserve        | 6         | "reserve crew"   | "reserve crews"
+}
 
 pub const published = Timetable(1, 66)
 
 pub var day_number = 1
 pub var sky = storms.forecast(1)
-pub var spares = List<Airport>()
+var backups = List<(Backup, Airport)>()
 var slack = Map<Airport, Size>()
 pub var may_swap = true
 
@@ -31,7 +36,15 @@ pub var is_hurrying = false
 pub live minute: Minute = @now.floor().to_int_clamped()
 pub live conditions = storms.weather_under(@sky, @day_number, published.flights.size)
 live padded = published.with_slack(@slack)
-pub live day = dispatch.fly_day(@padded, @conditions, spares: @spares, may_swap: @may_swap)
+
+pub live day = dispatch.fly_day(
+  @padded,
+  @conditions,
+  spares: homes_of(:spare),
+  reserves: homes_of(:reserve),
+  may_swap: @may_swap,
+)
+
 pub live lost_at = losses.by_airport(@day.log)
 pub live blame_for_day = Blame(@day.log.entries.values().flat_map(entry => entry.trip.late))
 pub live timeouts = @day.log.timeouts()
@@ -41,8 +54,7 @@ live last_storm_end = @sky.map(storm => storm.until()).max() else day_start
 // A day runs over by whole hours, while there's still a flight or a storm to see.
 pub live day_end = max(day_start + 24 * 60, max(@last_landing, @last_storm_end).ceil_div(60) * 60)
 
-pub live spares_left = most_spares - @spares.size
-pub live has_remedies = not @spares.is_empty() or @slack.any((_, minutes) => minutes > 0)
+pub live has_remedies = not @backups.is_empty() or @slack.any((_, minutes) => minutes > 0)
 live unaided = dispatch.fly_day(published, @conditions, may_swap: @may_swap)
 pub live minutes_saved = @unaided.late_minutes() - @day.late_minutes()
 
@@ -104,12 +116,22 @@ pub fn time_storm(name: StormName, from: Minute) {
   @sky[Int(name)].is_timed = true
 }
 
-pub fn add_spare(airport: Airport) {
-  if @spares_left > 0 { @spares.push(airport) }
+fn homes_of(kind: Backup) -> List<Airport> {
+  @backups.filter(placed => placed.0 == kind).map(placed => placed.1)
 }
 
-pub fn remove_spare(airport: Airport) {
-  if @spares.find(airport) is some(at) { _ = @spares.remove(at) }
+pub fn placed_at(kind: Backup, airport: Airport) -> Size {
+  @backups.count(placed => placed == (kind, airport))
+}
+
+pub fn unplaced(kind: Backup) -> Int { kind.most - homes_of(kind).size }
+
+pub fn add_backup(kind: Backup, airport: Airport) {
+  if unplaced(kind) > 0 { @backups.push((kind, airport)) }
+}
+
+pub fn remove_backup(kind: Backup, airport: Airport) {
+  if @backups.find((kind, airport)) is some(at) { _ = @backups.remove(at) }
 }
 
 pub fn slack_at(airport: Airport) -> Size { @slack.get(airport) else 0 }

@@ -9,7 +9,7 @@ import ../rules/itinerary { FlightId, Minute }
 import ../scene/arcs { Arc }
 import ../scene/lens { Lens }
 import ../storms { Storm }
-import ../world
+import ../world { Backup }
 import ./words { clock, tint }
 
 const label_spacing: F32 = 20
@@ -23,10 +23,14 @@ pub view Labels(lens: Lens) {
     for airport in Airport.all {
       <Label at={city_place(airport, lens)} class="city" class.hub={airport.is_hub}>
         {city_text(airport, lens)}
-        spares = world.spares.count(home => home == airport)
-        if spares > 0 {
-          <span class="spares">"+{spares.with_noun("spare", "spares")}"</span>
-        }
+        <span class="backups">
+          for kind in Backup.all {
+            count = world.placed_at(kind, airport)
+            if count > 0 {
+              <span class="{kind.name}s">"+{count.with_noun(kind.name, "{kind.name}s")}"</span>
+            }
+          }
+        </span>
       </Label>
     }
     for i, storm in world.sky {
@@ -118,7 +122,7 @@ fn storm_patch(storm: Storm, taken: [Patch], lens: Lens) -> Patch {
   above
 }
 
-type News = rescue | timeout
+type News = rescue | reserve | timeout
 
 // Something that happened to a flight at its gate.
 data Notice { flight: FlightId, at: Minute, news: News, text: Text }
@@ -133,7 +137,7 @@ view Notices(lens: Lens) {
   }
 }
 
-// A swap or a spare is announced as its flight leaves, and a time-out as it happens.
+// A swap, a spare or a reserve is announced as its flight leaves, and a time-out as it happens.
 fn notices(day: Day) -> List<Notice> {
   var found = List<Notice>()
   for rescue in day.rescues {
@@ -144,6 +148,16 @@ fn notices(day: Day) -> List<Notice> {
       at,
       news: :rescue,
       text: "{means} saves {rescue.saved} min",
+    })
+  }
+
+  for flight, entry in day.log.entries {
+    saved = entry.assigned.reserve_saved else continue
+    found.push(Notice {
+      flight,
+      at: entry.trip.left,
+      news: :reserve,
+      text: "Reserve saves {saved} min",
     })
   }
 

@@ -92,7 +92,7 @@ fn scene(stage: Stage, dimming: F32) -> Scene {
 
 fn cursor() -> Literal {
   if touch.is_dragging { return "grabbing" }
-  if focus.is_placing_spare { return "copy" }
+  if focus.placing is not none { return "copy" }
   match touch.hovered {
     some(:cause(_)) => "grab"
     some(_) => "pointer"

@@ -2,25 +2,14 @@
 import icons { Icon }
 import ../focus
 import ../rules/airports { Airport }
-import ../world
+import ../world { Backup }
 
 pub view Remedies() {
   swaps = world.day.rescues.count(rescue => rescue.lender is not none)
 
   <section class="stack">
     <h3>"Fight back"</h3>
-    <button
-      aria-pressed={focus.is_placing_spare}
-      disabled={world.spares_left == 0}
-      on.click={focus.toggle_placing()}
-    >
-      <Icon name={icons.plane}/>
-      if focus.is_placing_spare {
-        "Now touch an airport"
-      } else {
-        "Place a spare aircraft ({world.spares_left} left)"
-      }
-    </button>
+    for kind in Backup.all { <Placer kind={kind}/> }
     <Slack label="Slack everywhere" airports={Airport.all}/>
     <label>
       <input
@@ -35,30 +24,49 @@ pub view Remedies() {
   </section>
 }
 
+view Placer(kind: Backup) {
+  <button
+    aria-pressed={focus.placing == kind}
+    disabled={world.unplaced(kind) == 0}
+    on.click={focus.toggle_placing(kind)}
+  >
+    <Icon name={if kind == :spare { icons.plane } else { icons.users }}/>
+    if focus.placing == kind {
+      "Now touch an airport"
+    } else {
+      "Place a {kind.singular} ({world.unplaced(kind)} left)"
+    }
+  </button>
+}
+
 pub view LocalRemedies(airport: Airport) {
-  count = world.spares.count(home => home == airport)
+  for kind in Backup.all { <Stock kind={kind} airport={airport}/> }
+  <Slack label="Slack between flights here" airports={[airport]}/>
+  <Outcome/>
+}
+
+view Stock(kind: Backup, airport: Airport) {
+  count = world.placed_at(kind, airport)
 
   <div class="row">
-    <span>{count.with_noun("spare aircraft", "spare aircraft")}</span>
+    <span>{count.with_noun(kind.singular, kind.plural)}</span>
     <button
       class="icon small end"
-      aria-label="Remove a spare"
+      aria-label="Remove a {kind.name}"
       disabled={count == 0}
-      on.click={world.remove_spare(airport)}
+      on.click={world.remove_backup(kind, airport)}
     >
       <Icon name={icons.minus}/>
     </button>
     <button
       class="icon small"
-      aria-label="Add a spare"
-      disabled={world.spares_left == 0}
-      on.click={world.add_spare(airport)}
+      aria-label="Add a {kind.name}"
+      disabled={world.unplaced(kind) == 0}
+      on.click={world.add_backup(kind, airport)}
     >
       <Icon name={icons.plus}/>
     </button>
   </div>
-  <Slack label="Slack between flights here" airports={[airport]}/>
-  <Outcome/>
 }
 
 view Slack(label: Str, airports: List<Airport>) {
@@ -84,14 +92,14 @@ view Outcome() {
 
   <p class="outcome muted" role="status">
     if world.has_remedies {
-      "Your spares and slack " if saved >= 0 { "save " } else { "add " }
+      "Your spares, reserves and slack " if saved >= 0 { "save " } else { "add " }
       <b>"{saved.abs().with_noun("late minute", "late minutes")}"</b>"."
       if world.minutes_postponed > 0 {
         " The slack puts departures back by {world.minutes_postponed.with_noun("minute", "minutes")} in all,"
         " and needs {world.extra_crews.with_noun("extra crew", "extra crews")}."
       }
     } else {
-      "A spare replaces a late aircraft, but not a late crew. Slack helps both, and lengthens the day."
+      "A spare replaces a late aircraft, and a reserve a late crew. Slack helps both, and lengthens the day."
     }
   </p>
 }

@@ -5,5 +5,5 @@ li .step { position: absolute; left: -10px; top: 0; }
 li > button { font-size: 14px; font-weight: 600; line-height: 19px; }
 .share { color: var(--muted-foreground); }
 .reason b { color: var(--tint); }
-.rescue, .timeout { font-style: italic; color: var(--muted-foreground); }
+.rescue, .reserve, .timeout { font-style: italic; color: var(--muted-foreground); }
 .rescue button { font: inherit; text-decoration: underline; }

@@ -24,6 +24,7 @@ pub view Story(id: FlightId) {
     </ol>
   } else {
     <p class="verdict">"On time"</p>
+    <Reserve id={id}/>
     <Rescues id={id}/>
   }
 }
@@ -61,6 +62,7 @@ view Step(step: Int, link: Link, touched: FlightId) {
     for i, (reason, cause, count) in tally(link.minutes) key i {
       <p class="reason {tint(cause)}"><b>"{count} min"</b>" {describe(reason, cause, trip)}"</p>
     }
+    <Reserve id={link.flight}/>
     for i, timeout in trip.timeouts key i {
       <p class="timeout">{recount(timeout, is_relief: i > 0)}</p>
     }
@@ -90,6 +92,13 @@ fn describe(reason: Reason, cause: Cause, trip: Trip) -> Text {
     :storm_ahead => "held back, with {words.cause(cause)} over {trip.flight.to.city}"
     :circling => "circling {words.cause(cause)} over {trip.flight.to.city}"
   }
+}
+
+// The saving is after any lender's cost, so it may not be just what this flight gained.
+view Reserve(id: FlightId) {
+  saved = world.day.log.entries[id].assigned.reserve_saved else return
+
+  <p class="reserve">"A reserve crew took it over, which saved {saved} min."</p>
 }
 
 fn recount(timeout: Timeout, is_relief: Bool) -> Text {

@@ -89,10 +89,10 @@ pub fn lift(event: PointerEvent) {
 }
 
 fn tap(point: Vec2) {
-  if not focus.is_placing_spare { return focus.show(subject_at(point) else :whole_day) }
-  focus.toggle_placing()
+  kind = focus.placing else return focus.show(subject_at(point) else :whole_day)
+  focus.toggle_placing(kind)
   nearest = Airport.all.min_by(airport => (@lens.airport(airport) - point).length()) else return
-  if (@lens.airport(nearest) - point).length() <= 2 * reach { world.add_spare(nearest) }
+  if (@lens.airport(nearest) - point).length() <= 2 * reach { world.add_backup(kind, nearest) }
 }
 
 pub fn cancel(event: PointerEvent) {
