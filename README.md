@@ -32,7 +32,7 @@ An invented airline flies 349 flights a day across North America. Each needs an 
 - A flight that lends its aircraft keeps the reason, color and ancestry of each minute that it would have spent at the gate anyway, on its own aircraft. Its later minutes go by the usual order, with the late aircraft that it got.
 - Each line of a story names its first cause. Where only some of a step's late minutes lead to the touched flight, the step says how many, and its lines list just those.
 - A story tells a lender which flight got its aircraft, what that cost it and what it saved the other. It tells a rescued flight whose aircraft it got, or that it was a spare, and what that saved it. Those minutes are counted at landing, so a lender that leaves later but circles less may lose none. If the stand-in wasn't ready when the flight was due out, the story names the flight that brought it, how late that was, and when the aircraft was ready. Touching a flight that's named there opens its story, but being named doesn't light it or make it an ancestor.
-- A storm's label sits above it, or else at the nearest place where it hides no airport, name or other storm's label.
+- A storm's label sits above it, or else at the nearest place where it hides no airport, name, mark of a spare or a reserve, or other storm's label.
 - Dispatchers know the forecast, and swap or use a spare for a saving of ten minutes or more. They weigh only the two flights, so a swap can still hurt a later one. So can a spare or a reserve, and slack can push a flight into a storm. A flight that lends its aircraft isn't rescued in turn, and an aircraft that has finished its day isn't used as a spare.
 
 ## The rules

@@ -451,11 +451,16 @@ test "a reserve is marked where it's placed, beside any spare, and announced the
   tab.type("Time of day", "999")
   expect tab.texts(css(".labels .reserve")) == ["Reserve saves 120 min"]
   expect is_announced_at(tab, "reserve", :jfk)
+  expect are_apart(tab.bounding_boxes(css(".reserves, .storm")))
 
+  tab.resize(390, 800)
+  wait(300ms)
+  notice = tab.bounding_box(css(".labels .reserve"))
+  expect notice.x + notice.width <= 390.0
   tab.click("Place a spare aircraft (6 left)")
-  touch(tab, view.airport(:jfk))
+  touch(tab, lens_of(tab).airport(:jfk))
   expect tab.texts(css(".spares, .reserves")) == ["+1 spare", "+1 reserve"]
-  expect are_apart(tab.bounding_boxes(css(".spares, .reserves")))
+  expect are_apart(tab.bounding_boxes(css(".spares, .reserves, .storm")))
 }
 
 fn are_apart(boxes: [BoundingBox]) -> Bool {

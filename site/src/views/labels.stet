@@ -13,22 +13,20 @@ import ../world { Backup }
 import ./words { clock, tint }
 
 const label_spacing: F32 = 20
+const notice_half_width: F32 = 66
 const storm_padding: Vec2 = vec2(8, 0)
 const buttons_size: Vec2 = vec2(116, 44)
 
 pub view Labels(lens: Lens) {
-  live storm_labels = storm_places(world.sky, lens)
+  live storm_labels = storm_places(world.sky, lens, badges: badge_patches(lens))
 
   <div class="labels">
     for airport in Airport.all {
       <Label at={city_place(airport, lens)} class="city" class.hub={airport.is_hub}>
         {city_text(airport, lens)}
         <span class="backups">
-          for kind in Backup.all {
-            count = world.placed_at(kind, airport)
-            if count > 0 {
-              <span class="{kind.name}s">"+{count.with_noun(kind.name, "{kind.name}s")}"</span>
-            }
+          for (kind, text) in badges_at(airport) key kind {
+            <span class="{kind.name}s">{text}</span>
           }
         </span>
       </Label>
@@ -62,6 +60,28 @@ fn city_place(airport: Airport, lens: Lens) -> Vec2 {
   lens.airport(airport) + vec2(0, 7 + 14 * lens.mark_scale())
 }
 
+fn badges_at(airport: Airport) -> List<(Backup, Text)> {
+  Backup.all.filter_map(kind => {
+    count = world.placed_at(kind, airport)
+    if count > 0 { (kind, "+{count.with_noun(kind.name, "{kind.name}s")}") } else { none }
+  })
+}
+
+// They hang under their city's name.
+fn badge_patches(lens: Lens) -> List<Patch> {
+  var found = List<Patch>()
+  for airport in Airport.all {
+    for i, (_, text) in badges_at(airport) {
+      found.push(Patch {
+        center: city_place(airport, lens) + vec2(0, 14 * F32(i + 1)),
+        size: size_of(text),
+      })
+    }
+  }
+
+  found
+}
+
 fn storm_text(storm: Storm, lens: Lens) -> Text {
   if not is_roomy(lens) { return storm.name.title }
   "{storm.name.title} {clock(storm.from)}–{clock(storm.until())}"
@@ -85,9 +105,11 @@ fn Patch.is_on_screen(self, lens: Lens) -> Bool {
 // This errs on the large side of what labels.css gives, since the font is the viewer's.
 fn size_of(text: Str) -> Vec2 { vec2(6.5 * F32(text.char_count()) + 10, 16) }
 
-// Each storm's label keeps clear of the airports, their names, the zoom buttons and the others.
-fn storm_places(sky: [Storm], lens: Lens) -> List<Vec2> {
+// Each storm's label keeps clear of the airports, their names and badges, the zoom buttons and the
+// others.
+fn storm_places(sky: [Storm], lens: Lens, badges: [Patch] = []) -> List<Vec2> {
   var taken: List<Patch> = [Patch { center: lens.size - buttons_size / 2, size: buttons_size }]
+  taken.extend(badges)
   for airport in Airport.all {
     taken.push(Patch { center: lens.airport(airport), size: vec2(20, 20) * lens.mark_scale() })
     taken.push(Patch { center: city_place(airport, lens), size: size_of(city_text(airport, lens)) })
@@ -173,14 +195,16 @@ fn recent(all: [Notice], now: Minute) -> List<Notice> {
   all.filter(notice => 0 <= now - notice.at < 30).sorted_by(notice => -notice.at)
 }
 
-// A notice floats up from its airport.
+// A notice floats up from its airport, and isn't cut off at the side while that's in sight.
 fn notice_places(shown: [Notice], day: Day, now: Minute, lens: Lens) -> List<Vec2> {
-  stacked(
-    shown.map(
-      notice => lens.airport(day.log.trip(notice.flight).flight.from)
-        - vec2(0, F32(20 + now - notice.at))
+  stacked(shown.map(notice => {
+    from = lens.airport(day.log.trip(notice.flight).flight.from)
+    inset = max(min(from.x, lens.size.x - notice_half_width), notice_half_width)
+    vec2(
+      if 0 <= from.x <= lens.size.x { inset } else { from.x },
+      from.y - F32(20 + now - notice.at),
     )
-  )
+  }))
 }
 
 fn step_places(story: [Link], day: Day, lens: Lens) -> List<Vec2> {
