@@ -256,12 +256,26 @@ pub proof fn swap_keeps_causes(log: Logbook, trade: Swap, crew: Size, weather: W
           and swaps.is_good_swap(
             trade.first, trade.second, trade.saved, trade.cost, stuck, lender, weather,
           ) {
-        keeps_causes(trade.second, log.entries)
+        keeps_causes(trade.first, log.entries) and keeps_causes(trade.second, log.entries)
       }
     }
   } by {
+    rescued_keeps_causes(log, trade.first, stuck, crew, lender.needs.aircraft, weather)
     lender_keeps_causes(log, trade.second, stuck, crew, lender, other, weather)
   }
+}
+
+proof fn rescued_keeps_causes(
+  log: Logbook,
+  trip: Trip,
+  stuck: Departure,
+  crew: Size,
+  stand_in: Inbound?,
+  weather: Weather,
+) {
+  require is_real(stuck, crew, log.entries.values()) and trip.flight == stuck.flight
+  require swaps.is_rescued(trip, stuck.needs, stand_in, weather)
+  claim keeps_causes(trip, log.entries)
 }
 
 // Each of a lender's minutes is from one of two trips, and both of those keep their causes.

@@ -301,6 +301,7 @@ fn Desk.find_swap(self, stuck: Departure, crew: Size, weather: Weather) -> Swap?
 
   var found = List<Swap>(), busy_lines = Set<Size>(), busy_crews = Set.of([stuck.flight.crew])
   for other in @waiting {
+    invariant busy_crews.has(stuck.flight.crew)
     invariant every trade in found {
       trade.first.flight == stuck.flight and @may_make(trade, crew)
     }
@@ -378,6 +379,16 @@ fn Desk.send(edit self, trip: Trip, assigned: Assignment) {
   }
 
   claim if succeeds { @knows_crews() }
+  claim if succeeds {
+    every line: Size {
+      audit.own_aircraft(line, @flown())
+        == if line == trip.flight.line {
+          @aircraft_of_line[line]
+        } else {
+          audit.own_aircraft(line, (old self).flown())
+        }
+    }
+  }
 
   crew = if trip.timeouts.is_empty() { assigned.crew } else { @log.call_relief(trip.flight.from) }
   @log.record(Entry { trip, aircraft: @aircraft_of_line[trip.flight.line], assigned, crew })

@@ -11,11 +11,7 @@ pub const relief_minutes = 90
 // when its duty did, and `cause` is what that last minute was lost to.
 pub data Timeout { began: Minute, leave_by: Minute, cause: Cause }
 
-pub fn Timeout.at(self) -> Minute {
-  claim result == @leave_by + 1
-
-  @leave_by + 1
-}
+pub fn Timeout.at(self) -> Minute { @leave_by + 1 }
 
 // This is also when the relief's duty begins.
 pub fn Timeout.relief_ready(self) -> Minute {
@@ -27,6 +23,8 @@ pub fn Timeout.relief_ready(self) -> Minute {
 // For a flight that's still at the gate, when the duty began of the crew that has it by now.
 // `first` is when that of its first crew did.
 pub spec fn duty_at(flight: Flight, first: Int, at: Int) -> Int {
+  decreases max(at - flight.departs, 0)
+
   if at <= flight.departs { return first }
   before = duty_at(flight, first, at - 1)
   if at - 1 + flight.duration == before + 690 { at + 90 } else { before }

@@ -110,6 +110,8 @@ pub data Inbound { flight: FlightId, ready: Minute, causes: List<Cause> }
 // When it would have been ready on a perfect day.
 pub fn Inbound.due(self) -> Minute { @ready - @causes.size }
 
+fn Inbound.is_due_by(self, minute: Minute) -> Bool { i128(@ready) - @causes.size <= minute }
+
 // `pause` is how long the aircraft or crew needs after it lands.
 pub fn Trip.inbound(self, pause: Size) -> Inbound {
   claim result.comes_off(self, pause)
@@ -133,16 +135,12 @@ pub spec fn Inbound.carries_part_of(self, trip: Trip, pause: Size) -> Bool {
 // Each is none if it starts its day with this flight. `duty` is when the crew's began.
 pub data Needs { aircraft: Inbound? = none, crew: Inbound? = none, duty: Minute? = none }
 
-pub fn Needs.duty_for(self, flight: Flight) -> Minute {
-  claim result == (@duty else flight.departs)
-
-  @duty else flight.departs
-}
+pub fn Needs.duty_for(self, flight: Flight) -> Minute { @duty else flight.departs }
 
 // Whether both would have been ready by this minute on a perfect day. If not, the timetable itself
 // is at fault, and there would be late minutes with no cause.
 pub fn Needs.are_due_by(self, minute: Minute) -> Bool {
-  (@aircraft?.due() else minute) <= minute and (@crew?.due() else minute) <= minute
+  (@aircraft?.is_due_by(minute) else true) and (@crew?.is_due_by(minute) else true)
 }
 
 // The same, and on a perfect day its crew would have had the hours for it, as would any relief.
@@ -165,6 +163,18 @@ pub fn fly(flight: Flight, needs: Needs, weather: Weather) -> Trip {
   var late = List<LateMinute>(), now = flight.departs
   var timeouts = List<Timeout>(), began = needs.duty_for(flight)
   while hold_at_gate(flight, needs, timeouts.last(), weather, now) is some(minute) {
+    invariant late.size == now - flight.departs and is_latest(timeouts.last(), flight, needs, now)
+    invariant began == duty_at(flight, needs.duty_for(flight), now)
+      and now + flight.duration <= began + 690
+    invariant if timeouts.last() is some(latest) {
+      flight.departs <= latest.leave_by < now
+        and late[latest.leave_by - flight.departs].cause == latest.cause
+        and is_last_minute(flight, needs.duty_for(flight), latest.leave_by)
+    }
+
+    invariant timeouts.map(timeout => timeout.leave_by) == range_list(flight.departs, now)
+      .filter(at => is_last_minute(flight, needs.duty_for(flight), at))
+
     late.push(minute)
     if now + flight.duration == began + duty_limit {
       timeout = Timeout { began, leave_by: now, cause: minute.cause }
@@ -263,7 +273,9 @@ spec fn first_reason(flight: Flight, needs: Needs, weather: Weather, at: Int) ->
   if needs.aircraft is some(aircraft) and at < aircraft.ready { return :aircraft(aircraft.flight) }
   began = duty_at(flight, needs.duty_for(flight), at)
   if began != needs.duty_for(flight) {
-    if at < began { return :relief(began - 91) }
+    // A proof's numbers have no limit, so this has to say that the minute fits in a Reason.
+    last = began - 91
+    if at < began and Int.min_value() <= last <= Int.max_value() { return :relief(last) }
   } else if needs.crew is some(crew) and at < crew.ready {
     return :crew(crew.flight)
   }
