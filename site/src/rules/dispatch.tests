@@ -1,4 +1,6 @@
-import ./samples { Scenario, delay_if_undone, needs_if_undone, small_timetable, storm_in_chicago }
+import ./samples {
+  Scenario, delay_if_undone, needs_if_undone, small_timetable, storm_in_chicago, untouched,
+}
 import ./weather { Closure, StormName }
 
 fn Day.delays(self) -> List<Size> {
@@ -180,6 +182,43 @@ test "on the page's timetable, each change of aircraft is one rescue, which save
     expect rescue.gain() + day.log.trip(rescue.flight).delay()
       == delay_if_undone(day.log, scenario, rescue.flight)
   }
+}
+
+test "a replacement flies the rest of its crew's flights, and that crew flies no more" (seed: u32) {
+  set_time_limit(2m)
+  scenario = Scenario(seed)
+  log = scenario.fly().log
+  for planned in 0..scenario.timetable.crews.size {
+    var crew = planned, flown = List<FlightId>()
+    for flight in scenario.timetable.flights.filter(flight => flight.crew == planned) {
+      entry = log.entries[flight.id]
+      if entry.assigned.reserve_saved is not none or not entry.trip.timeouts.is_empty() {
+        expect log.crews[crew].legs.map(leg => leg.flight) == flown and entry.crew != crew
+        crew = entry.crew
+        flown.clear()
+      }
+
+      expect entry.crew == crew
+      flown.push(flight.id)
+    }
+
+    expect log.crews[crew].legs.map(leg => leg.flight) == flown
+  }
+}
+
+test "nine hours of storms on any hub, with every spare and reserve there, overwork nobody" {
+  set_time_limit(2m)
+  hub = each(Airport.atl, :ord, :dfw, :den, :lax, :jfk)
+  (start, slack): (Int, Size) = each((420, 0), (780, 0), (780, 45))
+  closures = StormName.all.map(storm => {
+    from = start + 180 * Int(storm)
+    Closure { storm, airport: hub, from, until: from + 180 }
+  })
+
+  (timetable, six) = (untouched(1).with_slack(slack).timetable, List.filled(6, hub))
+  day = fly_day(timetable, Weather { closures }, spares: six, reserves: six)
+  expect day.log.entries.size == 349
+  replay(day, timetable.lines + six, timetable.crews + six)
 }
 
 test "a lender keeps each minute that it would have waited anyway, and then blames what it got" (
