@@ -37,33 +37,35 @@ An invented airline flies 349 flights a day across North America. Each needs an 
 
 ## The rules
 
-These are proved by `stet prove`, of calls that return. The proofs start at the timetable, weather and spares that `fly_day` is given, and stop at the day and the ancestries that the page draws. The code is in site/src/rules.
+These are proved by `stet prove`, of calls that return. The proofs start at the timetable, weather, spares and reserves that `fly_day` is given, and stop at the day and the ancestries that the page draws. The code is in site/src/rules.
 
-- **No flight leaves without its aircraft and a rested crew at that airport.** Each aircraft and crew starts where the timetable or the viewer put it, and its itinerary is exactly its flights in the day's logbook. It only leaves from where it is, after its time on the ground. Every flight number in the timetable is flown, and no other flight is.
-- **Neither is ever in two places.** No aircraft or crew is on two flights at once, at two airports, or on a flight and at an airport.
-- **Every late minute has exactly one cause.** A flight has one entry for each minute that it lands late, and no minute is entered twice. It leaves at the first minute when no aircraft, crew, jam or storm holds it, and lands at the first when no storm does. Each minute goes to the first reason that applies, in the order above, or for a lender's wait, that would have applied on its own aircraft. A storm is blamed directly only if it's keeping the flight from a runway that it needs, and was the first to break of those that are. Adding up minutes by cause loses none and repeats none.
-- **Each delay keeps the color of its first cause.** The nth minute that an aircraft or a crew is overdue has the cause of its last flight's nth late minute. For a flight that was given a swapped or spare aircraft, that's the aircraft that it gave up. So every late minute leads back to one that the same cause cost at first hand.
+- **No flight leaves without its aircraft and a rested crew at that airport.** Each aircraft and crew starts where the timetable or the viewer put it, or for a relief, at the airport of its flight. Its itinerary is exactly its flights in the day's logbook. It only leaves from where it is, after its time on the ground. Every flight number in the timetable is flown, and no other flight is.
+- **Neither is ever in two places.** No aircraft or crew is on two flights at once, at two airports, or on a flight and at an airport. This and the rule above cover reliefs, reserves and extra crews too.
+- **No crew of any kind leaves on a flight that can't land within its limit.** All of a crew's flights count from one start of duty, which is when its first flight was due out, or when a relief was ready. A crew times out just when its flight is held in its last minute, and the flight then waits 90 minutes for a new relief in its place. The day's list of time-outs has each of them once, earliest first.
+- **A flight has the crew that flew its crew's flight before, or else a reserve.** That reserve was placed at the flight's airport and hasn't been used. It reports a saving of at least 30 minutes, and the flight lands at least that much sooner than it would with its own crew and aircraft. The exact saving, and that a reserve is used whenever it should be, are only tested. A lender never gets a reserve, and its crew never times out.
+- **Every late minute has exactly one cause.** A flight has one entry for each minute that it lands late, and no minute is entered twice. It leaves at the first minute when no aircraft, crew, relief, jam or storm holds it, and lands at the first when no storm does. Each minute goes to the first reason that applies, in the order above, or for a lender's wait, that would have applied on its own aircraft. A storm is blamed directly only if it's keeping the flight from a runway that it needs, and was the first to break of those that are. Adding up minutes by cause loses none and repeats none.
+- **Each delay keeps the color of its first cause.** The nth minute that an aircraft or a crew is overdue has the cause of its last flight's nth late minute. For a flight that was given a swapped or spare aircraft, that's the aircraft that it gave up. A wait for a relief has the cause of the old crew's last minute. So every late minute leads back to one that the same cause cost at first hand.
 - **Lending an aircraft never changes the reason or color of a minute that the flight would have spent at the gate anyway.** The lender still leaves and lands just when the late aircraft that it got allows, and only its later minutes can be blamed on that aircraft.
 - **A late flight's ancestry is whole, with nothing extra.** It has the flight's late minutes and every minute that they came from, once each. The flights are in the order that they were due out, so none comes before one that made it late. A cause's reach is exactly the minutes of its color. A flight's origin names a cause that cost it the most, and its sky counts as clear just when no storm is overhead from when it's due out until it leaves. An hour's clear-sky list has every flight that's held at the gate then under such a sky, longest delay first. The page shows the first four.
-- **A swap reduces the two flights' combined delay** by just the amount that it reports, which is at least ten minutes, compared with flying both next on their own aircraft. That amount is what it reports saving the one flight, less what it reports costing the other, and each of those is true too. The same goes for a spare and its one flight, and a spare is never an aircraft that another chain of flights is using. Every change of aircraft is a reported swap or spare, every report is one that happened, and there are no swaps when they're turned off. The stand-in that's found for a flight is the aircraft that it left on, as that came off its flight before, and one is found just when it wasn't ready on time.
+- **A swap reduces the two flights' combined delay** by just the amount that it reports, which is at least ten minutes, compared with flying both next on their own aircraft, with the crews that they were given and counting any time-outs. That amount is what it reports saving the one flight, less what it reports costing the other, and each of those is true too. The same goes for a spare and its one flight, and a spare is never an aircraft that another chain of flights is using. Every change of aircraft is a reported swap or spare, every report is one that happened, and there are no swaps when they're turned off. The stand-in that's found for a flight is the aircraft that it left on, as that came off its flight before, and one is found just when it wasn't ready on time.
 
 These are checked on every call, and would be a panic. That they never fail is only tested.
 
-- The logbook refuses a flight whose aircraft or crew isn't there and ready, or that has been flown already. It's proved to refuse exactly those.
-- A flight's aircraft and crew would have been ready on a perfect day, so that no late minute lacks a cause.
+- The logbook refuses a flight whose aircraft or crew isn't there and ready, whose crew's duty has been started afresh, or that has been flown already. It's proved to refuse exactly those.
+- A flight's aircraft and crew would have been ready on a perfect day, so that no late minute lacks a cause, and the crew would have had the hours for it.
 - A flight that's looked up or traced is in the logbook.
 
 These are only tested:
 
-- The timetable keeps a crew's limits and can be flown with any slack, a day comes to an end in any weather, and a clear day runs on time.
-- Dispatchers take flights in turn, and choose the swap or spare that saves most. Weighing one swap is proved to accept it just when it's possible and saves ten minutes, but the search isn't proved. Generated days of the page's own timetable, with storms, jams, spares and slack, check each choice and undo each rescue.
+- The timetable keeps a crew's limits and can be flown with any slack, extra crews take over just where a duty would pass 11 hours, a day comes to an end in any weather, and a clear day runs on time.
+- Dispatchers take flights in turn, choose the swap or spare that saves most, and weigh a reserve by the rule above. Weighing one swap is proved to accept it just when it's possible and saves ten minutes, but the search isn't proved. Generated days of the page's own timetable, with storms, jams, spares, reserves and slack, check each choice and undo each rescue.
 - Which links of an ancestry are dashed, the city and time at which a story begins, and where and when the totals put each minute.
-- How the viewer's storms, spares and slack become the day's inputs, how a touch chooses what's traced, what a new day keeps, and that the timeline reaches the last landing.
-- The map shows each aircraft once at every minute of a stormy day.
+- How the viewer's storms, spares, reserves and slack become the day's inputs, how a touch chooses what's traced, what a new day keeps, and that the timeline reaches the last landing.
+- The map shows each aircraft once at every minute of a stormy day, and a gate has no crew while it waits for a relief.
 - All that's drawn or written, including a story's sentences, the airport picker and where labels go. app.tests looks at the picture in a tab that has a GPU, and panels.tests reads the panels. That GPU is in software, so the frame rate on a real one hasn't been measured.
 
 ## The code
 
 In site/src, rules/ flies a day in whole minutes, starting from dispatch.stet, and audit.stet there spells out what's proved of that day. scene/ turns a moment of that day into shapes and shaders, and views/ has the markup and the pointer. world.stet and focus.stet hold what the viewer has changed and chosen.
 
-The page uses Stet's look, icons, data_table, combobox, gestures, dialog, tooltips and shortcuts. It takes only the buttons from extra/zoomable, since the map has to be drawn afresh at each zoom and share its drags with the storms. Swaps are announced on the map and not by toasts, because where they happen is the point. The panel is a fixed width, so there are no panes. The airport picker isn't the Select of widgets/menus, since that forgets a name that's typed slowly.
+The page uses Stet's look, icons, data_table, combobox, gestures, dialog, tooltips and shortcuts. It takes only the buttons from extra/zoomable, since the map has to be drawn afresh at each zoom and share its drags with the storms. Swaps, reserves and time-outs are announced on the map and not by toasts, because where they happen is the point. The time-outs are a few buttons, like the clear-sky list, and not a data_table. The panel is a fixed width, so there are no panes. The airport picker isn't the Select of widgets/menus, since that forgets a name that's typed slowly.

@@ -103,7 +103,7 @@ pub fn Timetable.with_slack(self, slack: Map<Airport, Size>) -> Timetable {
 }
 
 // From the first flight that would make a crew's duty too long, an extra crew takes over the rest.
-fn Timetable.with_extra_crews(self) -> Timetable {
+fn Timetable.with_extra_crews(take self) -> Timetable {
   var staffed = self, on_duty = Map<Size, Flight>()
   for edit flight in staffed.flights {
     // This is the first flight of whichever crew has these flights by now.
