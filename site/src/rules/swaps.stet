@@ -99,6 +99,8 @@ pub fn consider(first: Departure, second: Departure, weather: Weather) -> Swap? 
   anyway = second.as_planned(weather)
   saved = first.as_planned(weather).delay() + anyway.delay() - rescued.delay() - lender.delay()
   if saved < least_saving { return none }
+
+  // This is why the cost is never negative.
   proof trips.later_aircraft_is_no_help(anyway, lender, second.needs, first.needs.aircraft, weather)
   cost = lender.delay() - anyway.delay()
   Swap { first: rescued, second: lender.with_wait_of(anyway), saved, cost }

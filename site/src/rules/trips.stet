@@ -156,6 +156,7 @@ pub fn fly(flight: Flight, needs: Needs, weather: Weather) -> Trip {
   claim result.flight == flight
   claim if needs.aircraft is some(aircraft) { result.left >= aircraft.ready }
   claim if needs.crew is some(crew) and result.timeouts.is_empty() { result.left >= crew.ready }
+  claim if result.timeouts.is_empty() { result.duty == (needs.duty else flight.departs) }
   claim every minute in result.late { is_fair(minute, flight, needs, weather) }
   claim every minute in result.late { flight.departs <= minute.at < result.landed }
   claim result.obeys(needs, weather)
@@ -171,9 +172,6 @@ pub fn fly(flight: Flight, needs: Needs, weather: Weather) -> Trip {
         and late[latest.leave_by - flight.departs].cause == latest.cause
         and is_last_minute(flight, needs.duty_for(flight), latest.leave_by)
     }
-
-    invariant timeouts.map(timeout => timeout.leave_by) == range_list(flight.departs, now)
-      .filter(at => is_last_minute(flight, needs.duty_for(flight), at))
 
     late.push(minute)
     if now + flight.duration == began + duty_limit {
