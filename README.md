@@ -7,17 +7,23 @@ An invented airline flies 349 flights a day across North America. Each needs an 
 - **Drag a storm** onto an airport, and see every flight that it will delay. Slide its bar on the timeline to change its hours.
 - **Touch a late aircraft or its trail** to light its whole ancestry and read its story. Touch an airport for its departures, or a storm for the cities that it reaches.
 - **Place spare aircraft and reserve crews, add slack** at one airport or at all of them, and turn the dispatchers' swaps off to see what they're worth.
+- **Choose the duty limit,** to see what another half hour would buy, or what a stricter rule would cost.
 - Scrub through the day, zoom in, or just watch. Each new day brings new weather, but keeps the places and the timeline hours that you gave the storms.
 - **With a keyboard,** Tab to the map and pan it with the arrows. Choose a storm in the panel first, and Shift with an arrow moves it. In "Look at an airport", arrows and letters only move through the cities, and Enter opens one.
 
+## A question for the owner
+
+**What should a limit under 11 hours do to the timetable?** That plans duties of up to 11 hours, so some crews couldn't fly their last flights even on a perfect day. They can't time out by the rule below, since their last minute comes before the flight is due out, and the wait for a relief would have no storm or jam as its cause. So extra crews take over those flights, as they do for slack, and the page says how many. A stricter limit then costs crews, and can give fewer late minutes than a looser one.
+
 ## Crews' hours
 
-- **The limit.** A crew's duty begins when its first flight is due out. It may leave on a flight only if, without circling, it would land within 11 hours 30 minutes of that. Circling past the limit is allowed.
+- **The limit.** A crew's duty begins when its first flight is due out. It may leave on a flight only if, without circling, it would land within the duty limit of that. Circling past the limit is allowed.
+- **Choosing it.** The limit starts at 11 hours 30 minutes, and runs from 9 hours to 14 in steps of 30 minutes. It's the same for every crew, changes no flight's due time, and is kept for the next day. It isn't a remedy, so what spares, reserves and slack save is measured against the same day under the same limit.
 - **Timing out.** If a flight is still held during its crew's last minute to leave, the crew times out as that minute ends, even if it hasn't arrived. A relief is ready there 90 minutes later, and its duty begins then. Waiting for it has the color of that last minute, and leads back through it.
 - **Reserves.** You have six. Each is ready at its airport all day and is used once, and its duty begins when the flight that takes it is due out. Dispatchers weigh a flight with its own crew and with the reserve, each time with its best spare or swap and counting the lender's cost. They use the reserve if that's at least 30 minutes better, and the difference is what it saved. The spare's or swap's saving is measured with the crew that they chose, so the two savings may overlap.
 - **A relief or a reserve** flies the rest of the replaced crew's flights under the same limit, so it can time out too, even before it has flown. The replaced crew goes off duty at that airport. Flights are taken in turn, so a flight's crew is whichever one flew the flight before it.
 - **A lender** never gets a reserve, and a flight doesn't lend its aircraft if its crew would then time out, even if it would have anyway.
-- **Slack** plans no duty past 11 hours. From the first flight that would be due to land later, an extra crew takes over at no cost in delay, and another if that one's duty grows too long in turn.
+- **Extra crews.** No duty is planned past 11 hours, or past the limit if that's shorter, with or without slack. From the first flight that would be due to land later, an extra crew takes over at no cost in delay, and another if that one's duty grows too long in turn. The page counts those that the limit needs by itself, and then the difference that slack makes.
 - The map announces a time-out for half an hour after it happens, and a reserve, like a swap, for half an hour after its flight leaves. The overview lists crews that time out together by flight number.
 
 ## What the brief left open
