@@ -3,6 +3,7 @@
 // in the logbook before the flight in question.
 import ./airports { Airport }
 import ./dispatch { Rescue }
+import ./duty { DutyLimit }
 import ./flights { Flight }
 import ./logbook { Assignment, Entry, Logbook, keeps_causes }
 import ./swaps { Departure, Swap }
@@ -49,21 +50,24 @@ pub spec fn may_assign(
       trip.flight,
       trip.late.size + saved,
       own_crew(trip.flight.crew, earlier),
+      trip.limit,
       earlier,
       weather,
     )
 }
 
-// On its own aircraft and with this crew, the flight would be at least this late.
+// On its own aircraft and with this crew and limit, the flight would be at least this late.
 pub spec fn would_lose(
   flight: Flight,
   minutes: Int,
   crew: Size,
+  limit: DutyLimit,
   earlier: [Entry],
   weather: Weather,
 ) -> Bool {
   any trip: Trip {
     trip.flight == flight
+      and trip.limit == limit
       and keeps_to_plan(trip, crew, earlier, weather)
       and trip.late.size >= minutes
   }

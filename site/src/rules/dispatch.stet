@@ -2,6 +2,7 @@
 // never has to patch up a day that's half flown.
 import ./airports { Airport }
 import ./audit
+import ./duty { DutyLimit, usual_limit }
 import ./flights { Flight }
 import ./itinerary { FlightId, Itinerary }
 import ./logbook { Assignment, Entry, Logbook, keeps_causes }
@@ -36,12 +37,19 @@ pub fn fly_day(
   spares: [Airport] = [],
   reserves: [Airport] = [],
   may_swap: Bool = true,
+  limit: DutyLimit = usual_limit,
 ) -> Day {
   claim result.log.starts_at(timetable.lines + spares, timetable.crews + reserves)
 
   // Every flight of the timetable is flown, and no other.
   claim every flight in timetable.flights { result.log.entries.has(flight.id) }
   claim every _, entry in result.log.entries { timetable.flights.has(entry.trip.flight) }
+
+  // Every crew is held to this limit, and none leaves on a flight that can't land within it.
+  claim result.log.limit == limit
+  claim every _, entry in result.log.entries {
+    entry.trip.left + entry.trip.flight.duration <= entry.trip.duty + limit
+  }
 
   // Each flight obeys the weather, and waits for the aircraft and crew that it really has. Each
   // swap and spare is reported, and saves what it says, which is ten minutes or more.
@@ -65,7 +73,7 @@ pub fn fly_day(
     weather: proof_only(weather),
     spares: proof_only(spares),
     reserves: proof_only(reserves),
-    log: Logbook(timetable.lines + spares, timetable.crews + reserves),
+    log: Logbook(timetable.lines + spares, timetable.crews + reserves, limit: limit),
     waiting: timetable.flights.sorted_by(flight => flight.departs),
     aircraft_of_line: List.filled_by(timetable.lines.size, line => line),
     crew_in_place_of: List.filled_by(timetable.crews.size, crew => crew),
@@ -227,7 +235,7 @@ fn Desk.best_plan(self, flight: Flight, crew: Size, weather: Weather, may_swap: 
   proved require @knows_lines() and @knows_crews() and identical(weather, @weather)
   claim result.trip().flight == flight and (may_swap or result is not :swapped(_))
   claim @may_follow(result, crew)
-  claim audit.would_lose(flight, result.loss(), crew, @flown(), weather)
+  claim audit.would_lose(flight, result.loss(), crew, @log.limit, @flown(), weather)
 
   next = @departure(flight, crew)
   planned = next.as_planned(weather)
@@ -248,7 +256,13 @@ fn Desk.departure(self, flight: Flight, crew: Size) -> Departure {
   claim result.flight == flight and audit.is_real(result, crew, @flown())
 
   aircraft = @inbound(@log.aircraft[@aircraft_of_line[flight.line]])
-  needs = Needs { aircraft, crew: @inbound(@log.crews[crew]), duty: @log.duty_of(crew) }
+  needs = Needs {
+    aircraft,
+    crew: @inbound(@log.crews[crew]),
+    duty: @log.duty_of(crew),
+    limit: @log.limit,
+  }
+
   Departure { flight, needs }
 }
 

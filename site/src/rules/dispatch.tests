@@ -55,13 +55,15 @@ test "a reserve is used to save 30 minutes, but not 29, and only at its own airp
 }
 
 test "a reserve's duty begins when its flight is due out, and it can time out on a later one" {
-  // The reserve takes flight 2 at 550, so it has to leave on flight 5 by 1140.
+  // The reserve takes flight 2 at 550, so it has to leave on flight 5 by 1140, or with a limit of
+  // 12 hours by 1170.
   base = small_timetable()
   onward = Flight { id: 5, from: :sea, to: :den, departs: 900, duration: 100, line: 1, crew: 0 }
   timetable = Timetable { ..base, flights: base.flights + [onward] }
-  (jam, left): (Size, Int) = each((240, 1140), (241, 1231))
+  (limit, jam, left): (DutyLimit, Size, Int) =
+    each((690, 240, 1140), (690, 241, 1231), (720, 270, 1170), (720, 271, 1261))
   sky = Weather { ..storm_in_chicago(), jams: Map.of([5], id => (id, jam)) }
-  log = fly_day(timetable, sky, reserves: [:den], may_swap: false).log
+  log = fly_day(timetable, sky, reserves: [:den], may_swap: false, limit: limit).log
   expect log.entries[2].assigned == Assignment { crew: 3, reserve_saved: 60 }
   expect log.entries[5].assigned == Assignment { crew: 3 } and log.trip(5).left == left
 }
@@ -99,12 +101,12 @@ test "whatever the weather, every flight is flown, and the rules hold" (
     spares: spares,
   )
   for flight in timetable.flights { expect day.log.trip(flight.id).flight == flight }
-  replay(day, timetable.lines + spares, timetable.crews)
+  replay(day, timetable.lines + spares, timetable.crews, 11 * 60 + 30)
 }
 
 // Plays the day back by the clock, without using its itineraries, and keeps its own note of where
 // each aircraft and crew is, from when it's free, and when each crew's duty began.
-fn replay(day: Day, aircraft_homes: [Airport], crew_homes: [Airport]) {
+fn replay(day: Day, aircraft_homes: [Airport], crew_homes: [Airport], limit: Int) {
   var aircraft = aircraft_homes.map(home => (home, 0)), crews = crew_homes.map(home => (home, 0))
   var began = Map<Size, Int>()
   for _, entry in day.log.entries {
@@ -116,8 +118,7 @@ fn replay(day: Day, aircraft_homes: [Airport], crew_homes: [Airport]) {
 
   for entry in day.log.entries.values().sorted_by(entry => entry.trip.left) {
     (trip, flight) = (entry.trip, entry.trip.flight)
-    expect trip.left + flight.duration
-      <= began.get_or_insert(entry.crew, flight.departs) + 11 * 60 + 30
+    expect trip.left + flight.duration <= began.get_or_insert(entry.crew, flight.departs) + limit
     expect aircraft[entry.aircraft].0 == flight.from and aircraft[entry.aircraft].1 <= trip.left
     expect crews[entry.crew].0 == flight.from and crews[entry.crew].1 <= trip.left
     aircraft[entry.aircraft] = (flight.to, trip.landed + 35)
@@ -166,7 +167,12 @@ test "on the page's timetable, each change of aircraft is one rescue, which save
   set_time_limit(2m)
   scenario = Scenario(seed)
   (day, timetable) = (scenario.fly(), scenario.timetable)
-  replay(day, timetable.lines + scenario.spares, timetable.crews + scenario.reserves)
+  replay(
+    day,
+    timetable.lines + scenario.spares,
+    timetable.crews + scenario.reserves,
+    scenario.limit,
+  )
   for flight in timetable.flights {
     has_changed = day.log.entries[flight.id].aircraft != own_aircraft(day.log, timetable, flight)
     reports = day.rescues.count(rescue => rescue.flight == flight.id or rescue.lender == flight.id)
@@ -210,15 +216,16 @@ test "nine hours of storms on any hub, with every spare and reserve there, overw
   set_time_limit(2m)
   hub = each(Airport.atl, :ord, :dfw, :den, :lax, :jfk)
   (start, slack): (Int, Size) = each((420, 0), (780, 0), (780, 45))
+  limit: DutyLimit = each(11 * 60, 11 * 60 + 30, 14 * 60)
   closures = StormName.all.map(storm => {
     from = start + 180 * Int(storm)
     Closure { storm, airport: hub, from, until: from + 180 }
   })
 
   (timetable, six) = (untouched(1).with_slack(slack).timetable, List.filled(6, hub))
-  day = fly_day(timetable, Weather { closures }, spares: six, reserves: six)
+  day = fly_day(timetable, Weather { closures }, spares: six, reserves: six, limit: limit)
   expect day.log.entries.size == 349
-  replay(day, timetable.lines + six, timetable.crews + six)
+  replay(day, timetable.lines + six, timetable.crews + six, limit)
 }
 
 test "a lender keeps each minute that it would have waited anyway, and then blames what it got" (
@@ -271,7 +278,7 @@ fn best_saving(log: Logbook, scenario: Scenario, stuck: Departure) -> Int {
   if (stuck.needs.aircraft?.ready else 0) <= flight.departs { return best }
   for other in timetable.flights {
     if not scenario.may_swap or other.from != flight.from or log.entries.has(other.id) { continue }
-    lender = next_departure(log, timetable, other) else continue
+    lender = next_departure(log, scenario, other) else continue
     best = max(best, swaps.consider(stuck, lender, sky)?.saved else 0)
   }
 
@@ -292,7 +299,8 @@ fn least_loss(log: Logbook, scenario: Scenario, next: Departure) -> Int {
 }
 
 // This is none if its line or its crew has an earlier flight still to fly.
-fn next_departure(log: Logbook, timetable: Timetable, flight: Flight) -> Departure? {
+fn next_departure(log: Logbook, scenario: Scenario, flight: Flight) -> Departure? {
+  (timetable, limit) = (scenario.timetable, scenario.limit)
   for other in timetable.flights[..flight.id] {
     is_needed = other.line == flight.line or other.crew == flight.crew
     if is_needed and not log.entries.has(other.id) { return none }
@@ -304,7 +312,12 @@ fn next_departure(log: Logbook, timetable: Timetable, flight: Flight) -> Departu
     .map(last => log.trip(last.id))
   Departure {
     flight,
-    needs: Needs { aircraft, crew: before.map(trip => trip.inbound(30)), duty: before?.duty },
+    needs: Needs {
+      aircraft,
+      crew: before.map(trip => trip.inbound(30)),
+      duty: before?.duty,
+      limit,
+    },
   }
 }
 
@@ -318,14 +331,22 @@ test "dispatchers take flights in turn, and never miss a better swap, spare or r
   set_time_limit(2m)
   scenario = Scenario(seed)
   (day, timetable) = (scenario.fly(), scenario.timetable)
-  var log = Logbook(timetable.lines + scenario.spares, timetable.crews + scenario.reserves)
+  var log = Logbook(
+    timetable.lines + scenario.spares,
+    timetable.crews + scenario.reserves,
+    limit: scenario.limit,
+  )
   var clock = 0
   var on_call = copy scenario.reserves
   for id, entry in day.log.entries {
     if not day.rescues.any(rescue => rescue.lender == id) {
       flight = entry.trip.flight
-      own = next_departure(log, timetable, flight) else panic("it was flown out of turn")
-      fresh = Departure { flight, needs: Needs { aircraft: own.needs.aircraft } }
+      own = next_departure(log, scenario, flight) else panic("it was flown out of turn")
+      fresh = Departure {
+        flight,
+        needs: Needs { aircraft: own.needs.aircraft, limit: scenario.limit },
+      }
+
       gain = least_loss(log, scenario, own) - least_loss(log, scenario, fresh)
       reserve = if gain >= 30 { on_call.find(flight.from) } else { none }
       expect entry.assigned.reserve_saved == reserve.map(_ => gain)

@@ -4,7 +4,9 @@ import ./itinerary { Minute }
 import ./weather { Cause }
 
 // A crew may only leave on a flight that would land this many minutes into its duty, or sooner.
-pub const duty_limit = 11 * 60 + 30
+pub type DutyLimit = Int where 9 * 60 <= it <= 14 * 60
+
+pub const usual_limit: DutyLimit = 11 * 60 + 30
 pub const relief_minutes = 90
 
 // A crew whose flight was still held at `leave_by`, the last minute when it could leave. `began` is
@@ -22,14 +24,14 @@ pub fn Timeout.relief_ready(self) -> Minute {
 
 // For a flight that's still at the gate, when the duty began of the crew that has it by now.
 // `first` is when that of its first crew did.
-pub spec fn duty_at(flight: Flight, first: Int, at: Int) -> Int {
+pub spec fn duty_at(flight: Flight, first: Int, limit: DutyLimit, at: Int) -> Int {
   decreases max(at - flight.departs, 0)
 
   if at <= flight.departs { return first }
-  before = duty_at(flight, first, at - 1)
-  if at - 1 + flight.duration == before + 690 { at + 90 } else { before }
+  before = duty_at(flight, first, limit, at - 1)
+  if at - 1 + flight.duration == before + limit { at + 90 } else { before }
 }
 
-pub spec fn is_last_minute(flight: Flight, first: Int, at: Int) -> Bool {
-  at + flight.duration == duty_at(flight, first, at) + 690
+pub spec fn is_last_minute(flight: Flight, first: Int, limit: DutyLimit, at: Int) -> Bool {
+  at + flight.duration == duty_at(flight, first, limit, at) + limit
 }

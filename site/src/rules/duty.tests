@@ -1,9 +1,10 @@
 // Days of the page's own, with the figures that its owner gave for them.
 import ./airports { Airport }
 import ./ancestry
+import ./blame { Blame }
 import ./dispatch { Day, Rescue }
-import ./samples { Scenario, at, minutes, numbered, untouched, untouched_day, wait_of }
-import ./weather { Weather }
+import ./samples { Scenario, at, minutes, numbered, under_limit, untouched, untouched_day, wait_of }
+import ./weather { Weather, causes }
 
 fn timed_out(day: Day) -> List<(Int, Airport, Minute)> {
   day.log.entries.values()
@@ -112,4 +113,73 @@ test "with no storms or jams, no flight is late at any slack" {
   var scenario = untouched(1).with_slack(5 * each(0..10))
   scenario.weather = Weather {}
   expect scenario.fly().late_minutes() == 0
+}
+
+fn late_by_cause(day: Day) -> List<Int> {
+  blame = Blame(day.log.entries.values().flat_map(entry => entry.trip.late))
+  causes.map(cause => Int(blame.on(cause)))
+}
+
+test "at 12 hours no crew times out on the first day, and flight 362 lends its aircraft" {
+  day = under_limit(1, 12).fly()
+  expect day.late_minutes() == 4020 and day.rescues.size == 15 and timed_out(day).is_empty()
+  expect late_by_cause(day) == [2313, 712, 741, 254]
+
+  entry = day.log.entries[numbered(344)]
+  expect (entry.trip.left, entry.trip.delay()) == (at(16, 39), 54)
+  expect entry.crew == entry.trip.flight.crew
+  expect day.rescues.any(
+    rescue => rescue.flight == numbered(353) and rescue.lender == numbered(362)
+  )
+  expect day.log.trip(numbered(353)).delay() == 30
+}
+
+test "on the second day one crew times out at 12 hours, and none at 14" {
+  day = under_limit(2, 12).fly()
+  expect day.late_minutes() == 4284 and day.rescues.size == 17
+  expect timed_out(day) == [(348, :dfw, at(17, 56))]
+  expect day.log.trip(numbered(348)).timeouts.map(out => (out.leave_by, out.relief_ready()))
+    == [(at(17, 55), at(19, 26))]
+
+  longest = under_limit(2, 14).fly()
+  expect longest.late_minutes() == 4101 and longest.rescues.size == 16
+  expect timed_out(longest).is_empty()
+}
+
+test "at 11 hours seven crews time out on the first day" {
+  day = under_limit(1, 11).fly()
+  expect day.late_minutes() == 5453 and day.rescues.size == 16
+  expect late_by_cause(day) == [3425, 702, 900, 426]
+  expect day.log.timeouts().map(((flight, out)) => (101 + flight, out.at())) == [
+    (286, at(13, 51)),
+    (309, at(14, 41)),
+    (326, at(15, 46)),
+    (344, at(16, 1)),
+    (312, at(16, 21)),
+    (362, at(16, 31)),
+    (377, at(17, 56)),
+  ]
+}
+
+test "at 11 hours a baggage jam times flight 344's crew out, and takes the blame for the relief" {
+  log = under_limit(1, 11).fly().log
+  trip = log.trip(numbered(344))
+  expect trip.timeouts == [Timeout { began: at(6, 35), leave_by: at(16, 0), cause: :baggage }]
+  expect (trip.duty, trip.left, trip.delay()) == (at(17, 31), at(18, 39), 174)
+  expect wait_of(log, 344)
+    == minutes(16, :baggage, :baggage)
+      + minutes(90, :relief(at(16, 0)), :baggage)
+      + minutes(68, :storm_here, :storm(:cleo))
+}
+
+test "a reserve in New York goes to flight 344 at 11 hours, and is never used at 12" {
+  (hours, late, flights): (Int, Int, List<Int>) = each((11, 5213, [344]), (12, 4020, []))
+  day = Scenario { ..under_limit(1, hours), reserves: [:jfk] }.fly()
+  expect day.late_minutes() == late and reserves_used(day).map(used => used.0) == flights
+}
+
+test "a longer limit doesn't let slack plan longer duties" {
+  scenario = under_limit(1, 14).with_slack(15)
+  expect scenario.timetable.crews.size - untouched(1).timetable.crews.size == 17
+  expect scenario.fly().late_minutes() == 2977 and timed_out(scenario.fly()).is_empty()
 }

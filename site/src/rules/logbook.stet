@@ -1,7 +1,7 @@
 // The record of a day's flying. A flight has only happened if it's in here, and it can only get in
 // with an aircraft and a crew whose itineraries allow it.
 import ./airports { Airport }
-import ./duty { Timeout }
+import ./duty { DutyLimit, Timeout, usual_limit }
 import ./flights { rest_minutes, turn_minutes }
 import ./itinerary { FlightId, Itinerary, Minute }
 import ./trips { Inbound, LateMinute, Trip }
@@ -19,6 +19,7 @@ pub type Logbook {
   pub readonly aircraft: List<Itinerary>,
   pub readonly crews: List<Itinerary>,
   pub readonly entries: Map<FlightId, Entry>,
+  pub readonly limit: DutyLimit,
 }
   // Every flight is on the itinerary of its aircraft, and on that of its crew.
   claim every _, entry in @entries {
@@ -37,7 +38,8 @@ pub type Logbook {
       == @entries.values().filter(entry => entry.crew == number).map(entry => entry.trip.leg())
   }
   claim every id, entry in @entries { entry.trip.flight.id == id }
-  // A crew has one duty, so all its flights are held to the same limit.
+  // Every crew has the day's limit, and one duty that all its flights count toward.
+  claim every _, entry in @entries { entry.trip.limit == @limit }
   claim every _, a in @entries {
     every _, b in @entries { a.crew != b.crew or a.trip.duty == b.trip.duty }
   }
@@ -67,15 +69,21 @@ spec fn is_inherited(minute: LateMinute, trip: Trip, source: Trip, pause: Size) 
 }
 
 // The lists say where each aircraft and each crew starts the day.
-pub fn Logbook.new(aircraft: [Airport], crews: [Airport]) -> Logbook {
+pub fn Logbook.new(
+  aircraft: [Airport],
+  crews: [Airport],
+  limit: DutyLimit = usual_limit,
+) -> Logbook {
   claim result.starts_at(aircraft, crews)
     and result.crews.size == crews.size
     and result.entries.is_empty()
+    and result.limit == limit
 
   Logbook {
     aircraft: aircraft.map(home => Itinerary(home, turn_minutes)),
     crews: crews.map(home => Itinerary(home, rest_minutes)),
     entries: Map(),
+    limit,
   }
 }
 
@@ -93,6 +101,7 @@ spec fn homes(routes: [Itinerary]) -> [Airport] { routes.map(route => route.home
 pub fn Logbook.call_relief(edit self, airport: Airport) -> Size {
   claim result == (old @crews).size and homes(@crews) == homes(old @crews) + [airport]
   claim identical(@aircraft, old @aircraft) and identical(@entries, old @entries)
+  claim @limit == old @limit
 
   @crews.push(Itinerary(airport, rest_minutes))
   @crews.size - 1
@@ -107,7 +116,7 @@ pub fn Logbook.duty_of(self, crew: Size) -> Minute? {
 }
 
 pub fn Logbook.record(edit self, entry: Entry) {
-  proved require keeps_causes(entry.trip, @entries)
+  proved require keeps_causes(entry.trip, @entries) and entry.trip.limit == @limit
   spec has_aircraft = entry.aircraft < (old @aircraft).size
     and (old @aircraft)[entry.aircraft].can_fly(entry.trip.leg())
   spec has_crew =
@@ -122,6 +131,7 @@ pub fn Logbook.record(edit self, entry: Entry) {
   claim every id, other in old @entries { @entries.get(id) == other }
   claim if succeeds { @entries.values() == (old @entries).values() + [entry] }
   claim homes(@aircraft) == homes(old @aircraft) and homes(@crews) == homes(old @crews)
+  claim @limit == old @limit
 
   (leg, aircraft, crew) = (entry.trip.leg(), entry.aircraft, entry.crew)
   if @entries.has(leg.flight) { fail Refusal.already_flown }
@@ -200,8 +210,8 @@ pub proof fn nothing_is_double_booked(
   claim if a.crew == b.crew { b.trip.left >= a.trip.landed + 30 }
 }
 
-// However a crew came to be on duty, no flight that it leaves on would land more than 11 hours 30
-// minutes after it left on any other, unless it has to circle.
+// However a crew came to be on duty, no flight that it leaves on would land more than the day's
+// limit after it left on any other, unless it has to circle.
 pub proof fn no_crew_is_overworked(
   log: Logbook,
   first: FlightId,
@@ -210,5 +220,5 @@ pub proof fn no_crew_is_overworked(
   b: Entry,
 ) {
   require log.entries.get(first) == a and log.entries.get(second) == b and a.crew == b.crew
-  claim b.trip.left + b.trip.flight.duration - a.trip.left <= 11 * 60 + 30
+  claim b.trip.left + b.trip.flight.duration - a.trip.left <= log.limit
 }

@@ -6,6 +6,7 @@ import ../storms { Storm }
 import ../world { published }
 import ./airports { Airport }
 import ./dispatch { Day, fly_day }
+import ./duty { DutyLimit, usual_limit }
 import ./flights { Flight }
 import ./itinerary { FlightId, Minute }
 import ./logbook { Logbook }
@@ -65,6 +66,7 @@ pub data Scenario {
   spares: List<Airport>,
   reserves: List<Airport>,
   may_swap: Bool,
+  limit: DutyLimit = usual_limit,
 }
 
 // Something that a viewer could set up. Storms, spares and reserves favor the hubs, so that they
@@ -90,6 +92,11 @@ pub fn Scenario.new(seed: Int) -> Scenario {
   }
 }
 
+// A day of the page's, with only the limit changed.
+pub fn under_limit(number: Int, hours: Int) -> Scenario {
+  Scenario { ..untouched(number), limit: hours * 60 }
+}
+
 pub fn Scenario.with_slack(self, everywhere: Size) -> Scenario {
   Scenario {
     ..self,
@@ -98,7 +105,14 @@ pub fn Scenario.with_slack(self, everywhere: Size) -> Scenario {
 }
 
 pub fn Scenario.fly(self) -> Day {
-  fly_day(@timetable, @weather, spares: @spares, reserves: @reserves, may_swap: @may_swap)
+  fly_day(
+    @timetable,
+    @weather,
+    spares: @spares,
+    reserves: @reserves,
+    may_swap: @may_swap,
+    limit: @limit,
+  )
 }
 
 // What a flight would have waited for if it had kept its own aircraft.
@@ -107,9 +121,17 @@ pub fn needs_if_undone(log: Logbook, scenario: Scenario, id: FlightId) -> Needs 
   aircraft = earlier
     .last_where(other => other.line == flight.line)
     .map(last => log.trip(last.id).inbound(35))
-  if log.entries[id].assigned.reserve_saved is not none { return Needs { aircraft } }
+  if log.entries[id].assigned.reserve_saved is not none {
+    return Needs { aircraft, limit: scenario.limit }
+  }
+
   before = earlier.last_where(other => other.crew == flight.crew).map(last => log.trip(last.id))
-  Needs { aircraft, crew: before.map(trip => trip.inbound(30)), duty: before?.duty }
+  Needs {
+    aircraft,
+    crew: before.map(trip => trip.inbound(30)),
+    duty: before?.duty,
+    limit: scenario.limit,
+  }
 }
 
 pub fn delay_if_undone(log: Logbook, scenario: Scenario, id: FlightId) -> Size {

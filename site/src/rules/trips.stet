@@ -1,6 +1,6 @@
 // Flies one flight, a minute at a time, and writes down why it lost each minute that it did.
 import ./airports { Airport }
-import ./duty { Timeout, duty_at, duty_limit, is_last_minute }
+import ./duty { DutyLimit, Timeout, duty_at, is_last_minute, usual_limit }
 import ./flights { Flight }
 import ./itinerary { FlightId, Leg, Minute }
 import ./weather { Cause, Weather, circling_gap, gate_gap }
@@ -19,13 +19,15 @@ pub type Reason =
 // `cause` is what started the trouble, however many flights ago that was.
 pub data LateMinute { at: Minute, reason: Reason, cause: Cause }
 
-// `duty` is when the duty began of the crew that flew it, after any `timeouts`.
+// `duty` is when the duty began of the crew that flew it, after any `timeouts`, and `limit` is how
+// long that may last.
 pub type Trip {
   pub readonly flight: Flight,
   pub readonly left: Minute,
   pub readonly landed: Minute,
   pub readonly late: List<LateMinute>,
   pub readonly duty: Minute,
+  pub readonly limit: DutyLimit,
   pub readonly timeouts: List<Timeout>,
 }
   claim @left >= @flight.departs and @landed >= @left + @flight.duration
@@ -42,7 +44,7 @@ pub type Trip {
     }
   }
   // Its crew is on duty when it leaves, and has the hours to land it.
-  claim @duty <= @left and @left + @flight.duration <= @duty + 690
+  claim @duty <= @left and @left + @flight.duration <= @duty + @limit
   // Waiting for a relief has the cause of the last minute before the crew timed out.
   claim every minute in @late {
     if minute.reason is :relief(last) {
@@ -97,6 +99,7 @@ pub spec fn Trip.joins(self, planned: Trip, flown: Trip) -> Bool {
     and @left == flown.left
     and @landed == flown.landed
     and @duty == flown.duty
+    and @limit == flown.limit
     and @timeouts == flown.timeouts
     and planned.left <= @left
     and every i, minute in @late {
@@ -132,8 +135,14 @@ pub spec fn Inbound.carries_part_of(self, trip: Trip, pause: Size) -> Bool {
     and every i, cause in @causes { cause == trip.late[i].cause }
 }
 
-// Each is none if it starts its day with this flight. `duty` is when the crew's began.
-pub data Needs { aircraft: Inbound? = none, crew: Inbound? = none, duty: Minute? = none }
+// Each is none if it starts its day with this flight. `duty` is when the crew's began, and `limit`
+// is for that crew and any relief.
+pub data Needs {
+  aircraft: Inbound? = none,
+  crew: Inbound? = none,
+  duty: Minute? = none,
+  limit: DutyLimit = usual_limit,
+}
 
 pub fn Needs.duty_for(self, flight: Flight) -> Minute { @duty else flight.departs }
 
@@ -148,12 +157,12 @@ pub fn Needs.suit(self, flight: Flight) -> Bool {
   began = i128(@duty_for(flight))
   @are_due_by(flight.departs)
     and began <= max(flight.departs, @crew?.ready else flight.departs)
-    and max(began, flight.departs) + flight.duration <= began + duty_limit
+    and max(began, flight.departs) + flight.duration <= began + @limit
 }
 
 pub fn fly(flight: Flight, needs: Needs, weather: Weather) -> Trip {
   proved require needs.suit(flight)
-  claim result.flight == flight
+  claim result.flight == flight and result.limit == needs.limit
   claim if needs.aircraft is some(aircraft) { result.left >= aircraft.ready }
   claim if needs.crew is some(crew) and result.timeouts.is_empty() { result.left >= crew.ready }
   claim if result.timeouts.is_empty() { result.duty == (needs.duty else flight.departs) }
@@ -165,16 +174,16 @@ pub fn fly(flight: Flight, needs: Needs, weather: Weather) -> Trip {
   var timeouts = List<Timeout>(), began = needs.duty_for(flight)
   while hold_at_gate(flight, needs, timeouts.last(), weather, now) is some(minute) {
     invariant late.size == now - flight.departs and is_latest(timeouts.last(), flight, needs, now)
-    invariant began == duty_at(flight, needs.duty_for(flight), now)
-      and now + flight.duration <= began + 690
+    invariant began == duty_at(flight, needs.duty_for(flight), needs.limit, now)
+      and now + flight.duration <= began + needs.limit
     invariant if timeouts.last() is some(latest) {
       flight.departs <= latest.leave_by < now
         and late[latest.leave_by - flight.departs].cause == latest.cause
-        and is_last_minute(flight, needs.duty_for(flight), latest.leave_by)
+        and is_last_minute(flight, needs.duty_for(flight), needs.limit, latest.leave_by)
     }
 
     late.push(minute)
-    if now + flight.duration == began + duty_limit {
+    if now + flight.duration == began + needs.limit {
       timeout = Timeout { began, leave_by: now, cause: minute.cause }
       timeouts.push(timeout)
       began = timeout.relief_ready()
@@ -190,7 +199,7 @@ pub fn fly(flight: Flight, needs: Needs, weather: Weather) -> Trip {
     now += 1
   }
 
-  Trip { flight, left, landed: now, late, duty: began, timeouts }
+  Trip { flight, left, landed: now, late, duty: began, limit: needs.limit, timeouts }
 }
 
 // Why the flight can't leave at this minute. If there are several reasons, the first takes the
@@ -237,8 +246,8 @@ fn hold_at_gate(
 
 spec fn is_latest(latest: Timeout?, flight: Flight, needs: Needs, at: Int) -> Bool {
   first = needs.duty_for(flight)
-  timeout = latest else return duty_at(flight, first, at) == first
-  first < timeout.leave_by + 91 and duty_at(flight, first, at) == timeout.leave_by + 91
+  timeout = latest else return duty_at(flight, first, needs.limit, at) == first
+  first < timeout.leave_by + 91 and duty_at(flight, first, needs.limit, at) == timeout.leave_by + 91
 }
 
 // A trip leaves at the first minute when nothing holds it, and lands at the first when it may. Each
@@ -246,6 +255,7 @@ spec fn is_latest(latest: Timeout?, flight: Flight, needs: Needs, at: Int) -> Bo
 pub spec fn Trip.obeys(self, needs: Needs, weather: Weather) -> Bool {
   first_reason(@flight, needs, weather, @left) is none
     and not must_circle(@flight, weather, @landed)
+    and @limit == needs.limit
     and @changes_crews(needs.duty_for(@flight))
     and every minute in @late {
       is_fair(minute, @flight, needs, weather)
@@ -259,17 +269,19 @@ pub spec fn Trip.obeys(self, needs: Needs, weather: Weather) -> Bool {
 
 // A crew times out just when the flight is held in its last minute, and the last relief flies it.
 spec fn Trip.changes_crews(self, first: Int) -> Bool {
-  @duty == duty_at(@flight, first, @left)
+  @duty == duty_at(@flight, first, @limit, @left)
     and @timeouts.is_empty() == (@duty == first)
     and @timeouts.map(timeout => timeout.leave_by)
-      == range_list(@flight.departs, @left).filter(at => is_last_minute(@flight, first, at))
-    and every timeout in @timeouts { timeout.began + 690 == timeout.leave_by + @flight.duration }
+      == range_list(@flight.departs, @left).filter(at => is_last_minute(@flight, first, @limit, at))
+    and every timeout in @timeouts {
+      timeout.began + @limit == timeout.leave_by + @flight.duration
+    }
 }
 
 // The order of blame: its aircraft, its crew or a relief, its baggage, a storm here, a storm ahead.
 spec fn first_reason(flight: Flight, needs: Needs, weather: Weather, at: Int) -> Reason? {
   if needs.aircraft is some(aircraft) and at < aircraft.ready { return :aircraft(aircraft.flight) }
-  began = duty_at(flight, needs.duty_for(flight), at)
+  began = duty_at(flight, needs.duty_for(flight), needs.limit, at)
   if began != needs.duty_for(flight) {
     // A proof's numbers have no limit, so this has to say that the minute fits in a Reason.
     last = began - 91
@@ -333,8 +345,8 @@ spec fn is_fair(minute: LateMinute, flight: Flight, needs: Needs, weather: Weath
   match minute.reason {
     :aircraft(id) => is_passed_on(minute, id, needs.aircraft)
     :crew(id) => is_passed_on(minute, id, needs.crew)
-    :relief(last) =>
-      is_last_minute(flight, needs.duty_for(flight), last) and last < minute.at <= last + 90
+    :relief(last) => is_last_minute(flight, needs.duty_for(flight), needs.limit, last)
+      and last < minute.at <= last + 90
     :baggage =>
       minute.cause == :baggage and minute.at < flight.departs + (weather.jams.get(flight.id) else 0)
     :storm_here =>

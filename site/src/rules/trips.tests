@@ -127,3 +127,19 @@ test "a relief can time out too, and the next has the color of its last minute" 
   ]
   expect trip.left == 1402 and trip.minutes_of(:relief(1311), :storm(:bruno)) == 87
 }
+
+test "a crew and its relief both have the limit that's given, and the relief takes 90 minutes" {
+  limit: DutyLimit = each(9 * 60, 14 * 60)
+
+  // The crew has to leave by 630, and its relief is ready at 721.
+  (needs, relief_by) = (Needs { duty: 730 - limit, limit }, 721 + limit - 100)
+  for (held_until, left, timeouts) in [
+    (630, 630, 0),
+    (631, 721, 1),
+    (relief_by, relief_by, 1),
+    (relief_by + 1, relief_by + 91, 2),
+  ] {
+    trip = fly(to_denver, needs, jam(held_until - 600))
+    expect trip.left == left and trip.timeouts.size == timeouts
+  }
+}

@@ -3,7 +3,7 @@ import icons { Icon }
 import widgets/dialog
 import widgets/shortcuts
 import ../rules/dispatch { least_reserve_saving }
-import ../rules/duty { duty_limit, relief_minutes }
+import ../rules/duty { relief_minutes, usual_limit }
 import ../rules/flights { rest_minutes, turn_minutes }
 import ../scene/blooms { minutes_a_seed }
 import ../world { published }
@@ -21,7 +21,7 @@ pub view Guide(on.close) {
         "arrival can hold up two departures."
       </p>
       <p>
-        "A crew may leave only if it would land within {duty_limit / 60} hours {duty_limit % 60} "
+        "A crew may leave only if it would land within {usual_limit / 60} hours {usual_limit % 60} "
         "minutes of when its first flight was due out. If its flight is held too long for that, it times out, and a "
         "relief crew is ready {relief_minutes} minutes later. That wait has the color of the crew's "
         "last minute. A reserve crew that you place is ready all day, and is used once, if it saves "
