@@ -1,4 +1,5 @@
 import ./dispatch { Rescue, fly_day }
+import ./duty { DutyLimit }
 import ./flights { Flight }
 import ./samples {
   Scenario, minutes, numbered, small_timetable, storm_in_chicago, untouched_day, wait_of,
@@ -98,9 +99,10 @@ fn expect_just(links: [Link], lines: [List<Clue>]) {
 
 test "each flight and airport lights just its ancestors, dashed where only a crew passed it on" (
   seed: u32,
+  limit: DutyLimit,
 ) {
   set_time_limit(2m)
-  log = Scenario(seed).fly().log
+  log = Scenario(seed, limit: limit).fly().log
   lines = descents(log)
   for flight, _ in log.entries { expect_just(of(log, [flight]), lines[flight]) }
   for airport in Airport.all {
@@ -111,9 +113,10 @@ test "each flight and airport lights just its ancestors, dashed where only a cre
 
 test "a story begins at its main cause's earliest minute, in a city where that cause struck" (
   seed: u32,
+  limit: DutyLimit,
 ) {
   set_time_limit(2m)
-  scenario = Scenario(seed)
+  scenario = Scenario(seed, limit: limit)
   (log, sky) = (scenario.fly().log, scenario.weather)
   for flight, lines in descents(log) {
     start = origin(log, flight) else continue

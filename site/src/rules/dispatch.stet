@@ -30,7 +30,8 @@ pub data Day { log: Logbook, rescues: List<Rescue> }
 pub fn Day.late_minutes(self) -> Int { @log.entries.map((_, entry) => entry.trip.delay()).sum() }
 
 // The aircraft are numbered by the lines that they start on, and then come the spares. The
-// crews are the timetable's, then the reserves, and then any reliefs.
+// crews are the timetable's, then the reserves, and then any reliefs. The timetable has to have
+// been planned for the `limit`, by `with_slack`.
 pub fn fly_day(
   timetable: Timetable,
   weather: Weather,

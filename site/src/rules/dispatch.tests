@@ -1,5 +1,5 @@
 import ./samples {
-  Scenario, delay_if_undone, needs_if_undone, small_timetable, storm_in_chicago, untouched,
+  Scenario, delay_if_undone, needs_if_undone, small_timetable, storm_in_chicago, under_limit,
 }
 import ./weather { Closure, StormName }
 
@@ -163,9 +163,10 @@ fn own_aircraft(log: Logbook, timetable: Timetable, flight: Flight) -> Size {
 
 test "on the page's timetable, each change of aircraft is one rescue, which saves what it says" (
   seed: u32,
+  limit: DutyLimit,
 ) {
   set_time_limit(2m)
-  scenario = Scenario(seed)
+  scenario = Scenario(seed, limit: limit)
   (day, timetable) = (scenario.fly(), scenario.timetable)
   replay(
     day,
@@ -190,9 +191,12 @@ test "on the page's timetable, each change of aircraft is one rescue, which save
   }
 }
 
-test "a replacement flies the rest of its crew's flights, and that crew flies no more" (seed: u32) {
+test "a replacement flies the rest of its crew's flights, and that crew flies no more" (
+  seed: u32,
+  limit: DutyLimit,
+) {
   set_time_limit(2m)
-  scenario = Scenario(seed)
+  scenario = Scenario(seed, limit: limit)
   log = scenario.fly().log
   for planned in 0..scenario.timetable.crews.size {
     var crew = planned, flown = List<FlightId>()
@@ -216,13 +220,13 @@ test "nine hours of storms on any hub, with every spare and reserve there, overw
   set_time_limit(2m)
   hub = each(Airport.atl, :ord, :dfw, :den, :lax, :jfk)
   (start, slack): (Int, Size) = each((420, 0), (780, 0), (780, 45))
-  limit: DutyLimit = each(11 * 60, 11 * 60 + 30, 14 * 60)
+  limit: DutyLimit = each(9 * 60, 11 * 60, 11 * 60 + 30, 14 * 60)
   closures = StormName.all.map(storm => {
     from = start + 180 * Int(storm)
     Closure { storm, airport: hub, from, until: from + 180 }
   })
 
-  (timetable, six) = (untouched(1).with_slack(slack).timetable, List.filled(6, hub))
+  (timetable, six) = (under_limit(1, limit).with_slack(slack).timetable, List.filled(6, hub))
   day = fly_day(timetable, Weather { closures }, spares: six, reserves: six, limit: limit)
   expect day.log.entries.size == 349
   replay(day, timetable.lines + six, timetable.crews + six, limit)
@@ -230,9 +234,10 @@ test "nine hours of storms on any hub, with every spare and reserve there, overw
 
 test "a lender keeps each minute that it would have waited anyway, and then blames what it got" (
   seed: u32,
+  limit: DutyLimit,
 ) {
   set_time_limit(2m)
-  scenario = Scenario { ..Scenario(seed), may_swap: true }
+  scenario = Scenario { ..Scenario(seed, limit: limit), may_swap: true }
   day = scenario.fly()
   for rescue in day.rescues {
     trip = day.log.trip(rescue.lender else continue)
@@ -249,9 +254,10 @@ test "a lender keeps each minute that it would have waited anyway, and then blam
 
 test "a rescued flight has a stand-in to tell of just when it waited for one, until that was ready" (
   seed: u32,
+  limit: DutyLimit,
 ) {
   set_time_limit(2m)
-  day = Scenario(seed).fly()
+  day = Scenario(seed, limit: limit).fly()
   var last_flown = Map<Size, Trip>()
   for id, entry in day.log.entries {
     if day.rescues.any(rescue => rescue.flight == id) {
@@ -327,9 +333,10 @@ fn last_inbound(log: Logbook, route: Itinerary) -> Inbound? {
 
 test "dispatchers take flights in turn, and never miss a better swap, spare or reserve" (
   seed: u32,
+  limit: DutyLimit,
 ) {
   set_time_limit(2m)
-  scenario = Scenario(seed)
+  scenario = Scenario(seed, limit: limit)
   (day, timetable) = (scenario.fly(), scenario.timetable)
   var log = Logbook(
     timetable.lines + scenario.spares,

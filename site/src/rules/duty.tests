@@ -121,7 +121,7 @@ fn late_by_cause(day: Day) -> List<Int> {
 }
 
 test "at 12 hours no crew times out on the first day, and flight 362 lends its aircraft" {
-  day = under_limit(1, 12).fly()
+  day = under_limit(1, 12 * 60).fly()
   expect day.late_minutes() == 4020 and day.rescues.size == 15 and timed_out(day).is_empty()
   expect late_by_cause(day) == [2313, 712, 741, 254]
 
@@ -135,19 +135,19 @@ test "at 12 hours no crew times out on the first day, and flight 362 lends its a
 }
 
 test "on the second day one crew times out at 12 hours, and none at 14" {
-  day = under_limit(2, 12).fly()
+  day = under_limit(2, 12 * 60).fly()
   expect day.late_minutes() == 4284 and day.rescues.size == 17
   expect timed_out(day) == [(348, :dfw, at(17, 56))]
   expect day.log.trip(numbered(348)).timeouts.map(out => (out.leave_by, out.relief_ready()))
     == [(at(17, 55), at(19, 26))]
 
-  longest = under_limit(2, 14).fly()
+  longest = under_limit(2, 14 * 60).fly()
   expect longest.late_minutes() == 4101 and longest.rescues.size == 16
   expect timed_out(longest).is_empty()
 }
 
 test "at 11 hours seven crews time out on the first day" {
-  day = under_limit(1, 11).fly()
+  day = under_limit(1, 11 * 60).fly()
   expect day.late_minutes() == 5453 and day.rescues.size == 16
   expect late_by_cause(day) == [3425, 702, 900, 426]
   expect day.log.timeouts().map(((flight, out)) => (101 + flight, out.at())) == [
@@ -162,7 +162,7 @@ test "at 11 hours seven crews time out on the first day" {
 }
 
 test "at 11 hours a baggage jam times flight 344's crew out, and takes the blame for the relief" {
-  log = under_limit(1, 11).fly().log
+  log = under_limit(1, 11 * 60).fly().log
   trip = log.trip(numbered(344))
   expect trip.timeouts == [Timeout { began: at(6, 35), leave_by: at(16, 0), cause: :baggage }]
   expect (trip.duty, trip.left, trip.delay()) == (at(17, 31), at(18, 39), 174)
@@ -174,12 +174,21 @@ test "at 11 hours a baggage jam times flight 344's crew out, and takes the blame
 
 test "a reserve in New York goes to flight 344 at 11 hours, and is never used at 12" {
   (hours, late, flights): (Int, Int, List<Int>) = each((11, 5213, [344]), (12, 4020, []))
-  day = Scenario { ..under_limit(1, hours), reserves: [:jfk] }.fly()
+  day = Scenario { ..under_limit(1, hours * 60), reserves: [:jfk] }.fly()
   expect day.late_minutes() == late and reserves_used(day).map(used => used.0) == flights
 }
 
 test "a longer limit doesn't let slack plan longer duties" {
-  scenario = under_limit(1, 14).with_slack(15)
+  scenario = under_limit(1, 14 * 60).with_slack(15)
   expect scenario.timetable.crews.size - untouched(1).timetable.crews.size == 17
   expect scenario.fly().late_minutes() == 2977 and timed_out(scenario.fly()).is_empty()
+}
+
+test "under any limit and slack, no due time changes, and a clear day runs on time" {
+  set_time_limit(2m)
+  (limit, slack) = (9 * 60 + 30 * each(0..11), 5 * each(0..10))
+  scenario = Scenario { ..under_limit(1, limit).with_slack(slack), weather: Weather {} }
+  expect scenario.timetable.flights.map(flight => flight.departs)
+    == untouched(1).with_slack(slack).timetable.flights.map(flight => flight.departs)
+  expect scenario.fly().late_minutes() == 0
 }

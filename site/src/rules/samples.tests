@@ -71,7 +71,7 @@ pub data Scenario {
 
 // Something that a viewer could set up. Storms, spares and reserves favor the hubs, so that they
 // often meet. A storm is a little off its airport, and so may close a neighbor too.
-pub fn Scenario.new(seed: Int) -> Scenario {
+pub fn Scenario.new(seed: Int, limit: DutyLimit = usual_limit) -> Scenario {
   var rng = random.new(seed)
   places =
     Airport.all.flat_map(airport => List.filled(if airport.is_hub { 12 } else { 1 }, airport))
@@ -84,23 +84,28 @@ pub fn Scenario.new(seed: Int) -> Scenario {
   most_slack = rng.below(10)
   slack = Map.of(Airport.all, airport => (airport, Size(5 * rng.below(most_slack + 1))))
   Scenario {
-    timetable: published.with_slack(slack),
+    timetable: published.with_slack(slack, limit: limit),
     weather: storms.weather_under(sky, seed, published.flights.size),
     spares: rng.sample(places, rng.below(7)),
     may_swap: rng.below(5) > 0,
     reserves: rng.sample(places, rng.below(7)),
+    limit,
   }
 }
 
 // A day of the page's, with only the limit changed.
-pub fn under_limit(number: Int, hours: Int) -> Scenario {
-  Scenario { ..untouched(number), limit: hours * 60 }
+pub fn under_limit(number: Int, limit: DutyLimit) -> Scenario {
+  Scenario { ..untouched(number), limit }.with_slack(0)
 }
 
+// This starts again from the published timetable, as the page does.
 pub fn Scenario.with_slack(self, everywhere: Size) -> Scenario {
   Scenario {
     ..self,
-    timetable: @timetable.with_slack(Map.of(Airport.all, airport => (airport, everywhere))),
+    timetable: published.with_slack(
+      Map.of(Airport.all, airport => (airport, everywhere)),
+      limit: @limit,
+    ),
   }
 }
 

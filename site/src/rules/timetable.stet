@@ -2,6 +2,7 @@
 // aircraft at each hub, so that one late arrival can hold up two departures.
 import random { Rng }
 import ./airports { Airport }
+import ./duty { DutyLimit, usual_limit }
 import ./flights { Flight, FlyingTime, rest_minutes, turn_minutes }
 import ./itinerary { Minute }
 
@@ -82,8 +83,13 @@ fn assign_crew(edit duties: List<Duty>, flight: Flight) -> Size {
 }
 
 // Moves departures later, until every aircraft and crew that connects at an airport has at least
-// that airport's `slack` to spare. Any extra crews that this needs come after the others.
-pub fn Timetable.with_slack(self, slack: Map<Airport, Size>) -> Timetable {
+// that airport's `slack` to spare. Any extra crews that this or the `limit` needs come after the
+// others.
+pub fn Timetable.with_slack(
+  self,
+  slack: Map<Airport, Size>,
+  limit: DutyLimit = usual_limit,
+) -> Timetable {
   var padded = self, aircraft_ready = Map<Size, Minute>(), crew_ready = Map<Size, Minute>()
   for edit flight in padded.flights {
     spare = slack.get(flight.from) else 0
@@ -99,16 +105,17 @@ pub fn Timetable.with_slack(self, slack: Map<Airport, Size>) -> Timetable {
     crew_ready[flight.crew] = flight.arrives() + rest_minutes
   }
 
-  padded.with_extra_crews()
+  padded.with_extra_crews(min(longest_duty, limit))
 }
 
-// From the first flight that would make a crew's duty too long, an extra crew takes over the rest.
-fn Timetable.with_extra_crews(take self) -> Timetable {
+// From the first flight that would make a crew's duty pass `longest`, an extra crew takes over the
+// rest.
+fn Timetable.with_extra_crews(take self, longest: Int) -> Timetable {
   var staffed = self, on_duty = Map<Size, Flight>()
   for edit flight in staffed.flights {
     // This is the first flight of whichever crew has these flights by now.
     edit first = on_duty.get_or_insert(flight.crew, flight)
-    if flight.arrives() - first.departs > longest_duty {
+    if flight.arrives() - first.departs > longest {
       first = Flight { ..flight, crew: staffed.crews.size }
       staffed.crews.push(flight.from)
     }

@@ -11,9 +11,10 @@ test "every aircraft and crew can make its connections, with the slack that's as
   seed: u8,
   padded: Airport,
   minutes: u8,
+  limit: DutyLimit,
 ) {
   slack = Map.of([padded], airport => (airport, Size(minutes)))
-  day = Timetable(seed, 8).with_slack(slack)
+  day = Timetable(seed, 8).with_slack(slack, limit: limit)
   for line, home in day.lines {
     expect_chain(
       day.flights.filter(flight => flight.line == line),
@@ -39,11 +40,15 @@ test "a crew has at most four flights, in at most 11 hours" {
   }
 }
 
-test "slack plans no duty past 11 hours, and an extra crew takes over only where it would" (
+test "no duty is planned past 11 hours or the limit, and an extra crew takes over only where it would be" (
   slack: Map<Airport, u8>,
+  limit: DutyLimit,
 ) {
   base = Timetable(1, 20)
-  day = base.with_slack(Map.of(slack.keys(), airport => (airport, Size(slack[airport]))))
+  day = base.with_slack(
+    Map.of(slack.keys(), airport => (airport, Size(slack[airport]))),
+    limit: limit,
+  )
   var crew_count = 0
   for crew in 0..base.crews.size {
     chain = day.flights.filter(flight => base.flights[flight.id].crew == crew)
@@ -51,7 +56,8 @@ test "slack plans no duty past 11 hours, and an extra crew takes over only where
     crew_count += 1
     expect first.crew == crew
     for flight in chain {
-      if flight.arrives() - first.departs > 11 * 60 {
+      length = flight.arrives() - first.departs
+      if length > 11 * 60 or length > limit {
         expect flight.crew >= base.crews.size and day.crews[flight.crew] == flight.from
         expect day.flights.first_where(other => other.crew == flight.crew) == flight
         first = flight
@@ -73,6 +79,16 @@ test "a duty of just 11 hours needs no extra crew, and an extra crew leaves no s
   day = base.with_slack(Map.of([Airport.den], airport => (airport, minutes)))
   expect day.flights == [out, Flight { ..back, departs: 630 + minutes, crew }]
   expect day.crews == crews
+}
+
+test "a duty of just the limit needs no extra crew, and a minute more does, even with no slack" {
+  (departs, crew, crews): (Int, Size, List<Airport>) =
+    each((640, 0, [:ord]), (641, 1, [:ord, :den]))
+  out = Flight { id: 0, from: :ord, to: :den, departs: 300, duration: 200, line: 0, crew: 0 }
+  back = Flight { id: 1, from: :den, to: :ord, departs, duration: 200, line: 1, crew: 0 }
+  base = Timetable { flights: [out, back], lines: [:ord, :den], crews: [:ord] }
+  day = base.with_slack(Map(), limit: 9 * 60)
+  expect day.flights == [out, Flight { ..back, crew }] and day.crews == crews
 }
 
 test "no slack changes nothing" {
