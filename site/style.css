@@ -14,6 +14,8 @@
 aside { grid-area: panel; display: flex; flex-direction: column; min-height: 0; border-right: 1px solid #ffffff18; outline: none; }
 aside > header { display: flex; flex: 0 0 54px; align-items: center; justify-content: space-between; padding: 6px 20px 0; }
 .subject { display: flex; flex-direction: column; gap: 14px; padding: 4px 20px 16px; overflow-y: auto; }
+/* A scrollbar that came and went would change the width of a slider that's being held. */
+.subject:has(.overview) { scrollbar-gutter: stable; }
 .subject > * { flex: none; }
 h1 { font: italic 21px Georgia, "Times New Roman", serif; letter-spacing: 0; color: #fff0b8; }
 h2 { font-size: 19px; }

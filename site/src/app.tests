@@ -346,7 +346,7 @@ test "the clock stands still while any slider is held, and runs once it's let go
   tab.set_frame_rate(10)
   tab.click("Play")
   sliders = tab.bounding_boxes(css("input[type=range]"))
-  expect sliders.size == 5
+  expect sliders.size == 6
   for slider in sliders {
     tab.point_at(css("main"), slider.x + slider.width / 2.0, slider.y + slider.height / 2.0)
     tab.pointer_down()
@@ -358,6 +358,48 @@ test "the clock stands still while any slider is held, and runs once it's let go
     wait(400ms)
     expect tab.texts(css(".clock")) > held
   }
+}
+
+test "the keys take the duty limit from 9 hours to 14, by half hours" {
+  set_time_limit(10m)
+  tab = open_tab("/")
+  for (key, shown) in [
+    ("right", "12 h"), ("end", "14 h"), ("right", "14 h"), ("home", "9 h"), ("right", "9 h 30 min"),
+  ] {
+    tab.press_in("Duty limit", key)
+    expect tab.is_visible(shown)
+  }
+}
+
+test "the duty limit's slider stays put while a finger drags it through every limit" {
+  set_time_limit(20m)
+  tab = open_blank_tab()
+  tab.add_touch_screen()
+  tab.set_reduced_motion(true)
+  (width, height, scrolled, minute) = each(
+    (1200, 720, 0.0, 990),
+    (1200, 720, 300.0, 990),   // The clear-sky list, whose order changes, is at the top.
+    (1200, 720, 2000.0, 990),  // The list of time-outs shrinks, at the end of the panel.
+    (1200, 1200, 0.0, 1260),   // The totals change their widths, and the clear-sky list its length.
+    (390, 800, 0.0, 990),
+    (390, 800, 2000.0, 990),
+  )
+
+  tab.resize(width, height)
+  tab.visit("/")
+  tab.type("Duty limit", "660")
+  tab.type("Time of day", "{minute}")
+  tab.scroll_by(css(".subject"), 0.0, scrolled)
+  tab.finger_down("Duty limit", tab.bounding_box("Duty limit").width * 0.4, 8.0)
+  (held, slack) = (tab.bounding_box("Duty limit"), tab.bounding_box("Slack everywhere"))
+  expect slack.y < held.y
+  for step in [3, 2, 1, 0, 5, 6, 7, 8, 9, 10] {
+    tab.finger_move("Duty limit", 8.0 + (held.width - 16.0) * F64(step) / 10.0, 8.0)
+    expect tab.value("Duty limit") == "{540 + 30 * step}"
+    expect tab.bounding_box("Duty limit") == held
+  }
+
+  tab.finger_up()
 }
 
 test "on a phone, a pinch zooms the map and its labels together" {
@@ -436,6 +478,18 @@ test "a time-out is announced at its airport for half an hour" {
     expect tab.texts(css(".labels .timeout")) == ["Crew times out"]
     expect is_announced_at(tab, "timeout", airport)
   }
+}
+
+test "the map's notices follow the duty limit" {
+  set_time_limit(10m)
+  tab = open_world(is_drawn: false)
+
+  // At 11 hours, flight 286's crew times out at 13:51.
+  tab.type("Time of day", "831")
+  expect tab.count(css(".labels .timeout")) == 0
+  tab.type("Duty limit", "660")
+  expect tab.texts(css(".labels .timeout")) == ["Crew times out"]
+  expect is_announced_at(tab, "timeout", world.published.flights[286 - 101].from)
 }
 
 test "a reserve is marked where it's placed, beside any spare, and announced there as it leaves" {

@@ -469,12 +469,17 @@ test "a storm's bar stays where it was slid when the next day comes" {
   expect tab.value("When Ada breaks") == "900"
 }
 
-type Setting = hours(StormName, u8) | slack(u8) | swaps
+type Setting = hours(StormName, u8) | slack(u8) | limit(u8) | swaps
 type Settings = List<Setting> where it.size <= 4
 
-fn controls(tab: BrowserTab) -> (List<Text>, Text, Bool) {
+fn controls(tab: BrowserTab) -> (List<Text>, Text, Text, Bool) {
   hours = StormName.all.map(name => tab.value("When {name.title} breaks"))
-  (hours, tab.value("Slack everywhere"), tab.is_checked(css("[role=switch]")))
+  (
+    hours,
+    tab.value("Slack everywhere"),
+    tab.value("Duty limit"),
+    tab.is_checked(css("[role=switch]")),
+  )
 }
 
 test "a new day moves no control that the viewer has set" (settings: Settings) {
@@ -484,6 +489,7 @@ test "a new day moves no control that the viewer has set" (settings: Settings) {
     match setting {
       :hours(name, step) => tab.type("When {name.title} breaks", "{240 + Int(step) % 253 * 5}")
       :slack(step) => tab.type("Slack everywhere", "{step % 10 * 5}")
+      :limit(step) => tab.type("Duty limit", "{540 + Int(step) % 11 * 30}")
       :swaps => tab.click(css("[role=switch]"))
     }
 
@@ -534,6 +540,108 @@ test "the guide opens and closes" {
 
   tab.click("Close")
   expect tab.count(css("dialog")) == 0
+}
+
+fn limit_shown(tab: BrowserTab) -> Text {
+  tab.texts(css("label:has([aria-label='Duty limit']) b"))[0]
+}
+
+test "moving the duty limit flies the day again, and reports no saving" {
+  set_time_limit(5m)
+  tab = open_tab("/")
+  expect limit_shown(tab) == "11 h 30 min" and late_minutes(tab) == 4685
+  tab.type("Duty limit", "720")
+  expect limit_shown(tab) == "12 h" and tab.attribute("Duty limit", "aria-valuetext") == "12 h"
+  expect late_minutes(tab) == 4020 and tab.is_visible("Dispatchers swap aircraft (15 today)")
+  expect tab.texts(css(".causes b")) == ["2,313", "712", "741", "254"]
+  expect tab.is_visible("No crew times out") and tab.count(css(".outcome b")) == 0
+  open_story(tab, 353)
+  expect tab.texts(css(".verdict")) == ["30 minutes late"]
+  expect rescue_told(tab).starts_with("It got flight 362's aircraft")
+  tab.click("Back to the whole day")
+  tab.type("Duty limit", "690")
+  expect late_minutes(tab) == 4685
+}
+
+test "the guide gives the chosen limit, and says that it can be changed" {
+  set_time_limit(5m)
+  tab = open_tab("/")
+  for (limit, told) in [(720, "12 hours"), (570, "9 hours 30 minutes")] {
+    tab.type("Duty limit", "{limit}")
+    tab.click("How to read the map")
+    expect tab.has_text(css("dialog"), "would land within {told} of when")
+    expect tab.has_text(css("dialog"), "You can change the limit")
+    tab.click("Close")
+  }
+}
+
+test "a new day keeps the duty limit, and a reload doesn't" {
+  set_time_limit(5m)
+  tab = open_tab("/")
+  tab.type("Duty limit", "720")
+  tab.click("Next day")
+  expect limit_shown(tab) == "12 h" and late_minutes(tab) == 4284
+  expect tab.texts(css(".timeouts button")) == ["Flight 348, Dallas 17:56"]
+  tab.type("Duty limit", "840")
+  expect late_minutes(tab) == 4101 and tab.is_visible("No crew times out")
+  tab.reload()
+  expect limit_shown(tab) == "11 h 30 min" and late_minutes(tab) == 4685
+}
+
+test "the list of time-outs and their stories follow the duty limit" {
+  set_time_limit(5m)
+  tab = open_tab("/")
+  tab.type("Duty limit", "660")
+  expect late_minutes(tab) == 5453 and tab.is_visible("7 crews time out")
+  expect tab.texts(css(".timeouts b"))
+    == ["13:51", "14:41", "15:46", "16:01", "16:21", "16:31", "17:56"]
+  tab.click("Flight 344, New York 16:01")
+  expect tab.texts(css(".reason, aside .timeout")) == [
+    "16 min waiting for a baggage jam to clear",
+    "90 min waiting for a relief crew, which goes back to a baggage jam",
+    "68 min grounded by storm Cleo in New York",
+    "Its crew's duty began at 06:35, so it had to leave by 16:00. "
+      + "The crew timed out, and a relief was ready at 17:31.",
+  ]
+}
+
+test "what the remedies save is measured under the same limit" {
+  set_time_limit(5m)
+  tab = open_tab("/")
+  look_at(tab, "New York")
+  tab.click("Add a reserve")
+  tab.click("Back to the whole day")
+  for (limit, late, saved) in [(660, 5213, 240), (720, 4020, 0)] {
+    tab.type("Duty limit", "{limit}")
+    expect late_minutes(tab) == late and minutes_saved(tab) == saved
+  }
+
+  tab.reload()
+  tab.type("Duty limit", "840")
+  tab.type("Slack everywhere", "15")
+  expect late_minutes(tab) == 2977 and minutes_saved(tab) == 1043
+  expect tab.has_text(css(".outcome"), "and needs 17 extra crews.")
+  expect tab.is_visible("No crew times out")
+}
+
+test "a limit under 11 hours needs extra crews, which aren't put down to the viewer's remedies" {
+  set_time_limit(5m)
+  tab = open_tab("/")
+  tab.type("Duty limit", "660")
+  expect tab.count(css(".staffing")) == 0
+  tab.type("Duty limit", "540")
+  expect tab.texts(css(".staffing"))
+    == ["To fly the timetable within this limit takes 50 extra crews."]
+  expect late_minutes(tab) == 4485 and tab.count(css(".outcome b")) == 0
+  tab.type("Slack everywhere", "15")
+  expect minutes_saved(tab) == 4485 - late_minutes(tab)
+  expect tab.has_text(css(".outcome"), "and needs 6 extra crews more than the limit alone.")
+
+  tab.type("Slack everywhere", "0")
+  tab.type("Duty limit", "600")
+  look_at(tab, "Atlanta")
+  tab.type("Slack between flights here", "20")
+  expect tab.has_text(css(".outcome"), "and needs 1 extra crew fewer than the limit alone.")
 }
 
 test "the page survives random use" {

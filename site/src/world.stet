@@ -1,9 +1,10 @@
-// The page's state. The day is worked out afresh whenever the storms or the remedies change,
-// and the clock only chooses which moment of it is shown.
+// The page's state. The day is worked out afresh whenever the storms, the remedies or the duty
+// limit change, and the clock only chooses which moment of it is shown.
 import shading { Vec2 }
 import ./rules/airports { Airport }
 import ./rules/blame { Blame }
 import ./rules/dispatch
+import ./rules/duty { DutyLimit, usual_limit }
 import ./rules/itinerary { FlightId, Minute }
 import ./rules/losses
 import ./rules/timetable { Timetable }
@@ -27,6 +28,7 @@ pub var sky = storms.forecast(1)
 var backups = List<(Backup, Airport)>()
 var slack = Map<Airport, Size>()
 pub var may_swap = true
+pub var duty_limit: DutyLimit = usual_limit
 
 pub var now = opening_minute
 pub var prefers_stillness = Window.matches_media("(prefers-reduced-motion: reduce)")
@@ -35,7 +37,8 @@ pub var is_hurrying = false
 
 pub live minute: Minute = @now.floor().to_int_clamped()
 pub live conditions = storms.weather_under(@sky, @day_number, published.flights.size)
-live padded = published.with_slack(@slack)
+live padded = published.with_slack(@slack, limit: @duty_limit)
+live unpadded = published.with_slack(Map(), limit: @duty_limit)
 
 pub live day = dispatch.fly_day(
   @padded,
@@ -43,6 +46,7 @@ pub live day = dispatch.fly_day(
   spares: homes_of(:spare),
   reserves: homes_of(:reserve),
   may_swap: @may_swap,
+  limit: @duty_limit,
 )
 
 pub live lost_at = losses.by_airport(@day.log)
@@ -55,13 +59,16 @@ live last_storm_end = @sky.map(storm => storm.until()).max() else day_start
 pub live day_end = max(day_start + 24 * 60, max(@last_landing, @last_storm_end).ceil_div(60) * 60)
 
 pub live has_remedies = not @backups.is_empty() or @slack.any((_, minutes) => minutes > 0)
-live unaided = dispatch.fly_day(published, @conditions, may_swap: @may_swap)
+live unaided = dispatch.fly_day(@unpadded, @conditions, may_swap: @may_swap, limit: @duty_limit)
 pub live minutes_saved = @unaided.late_minutes() - @day.late_minutes()
 
 pub live minutes_postponed =
   @padded.flights.sum(flight => flight.departs - published.flights[flight.id].departs)
 
-pub live extra_crews = @padded.crews.size - published.crews.size
+pub live crews_for_limit = @unpadded.crews.size - published.crews.size
+
+// This can be negative, since putting a crew's first flight back may shorten its duty.
+pub live crews_for_slack = @padded.crews.size - @unpadded.crews.size
 
 pub fn departures_from(airport: Airport) -> List<FlightId> {
   published.flights.filter(flight => flight.from == airport).map(flight => flight.id)
@@ -141,3 +148,5 @@ pub fn set_slack(places: [Airport], minutes: Size) {
 }
 
 pub fn allow_swaps(is_allowed: Bool) { @may_swap = is_allowed }
+
+pub fn set_duty_limit(limit: DutyLimit) { @duty_limit = limit }

@@ -3,8 +3,11 @@ import ./flights { Flight }
 import ./itinerary { Minute }
 import ./weather { Cause }
 
+pub const shortest_limit = 9 * 60
+pub const longest_limit = 14 * 60
+
 // A crew may only leave on a flight that would land this many minutes into its duty, or sooner.
-pub type DutyLimit = Int where 9 * 60 <= it <= 14 * 60
+pub type DutyLimit = Int where shortest_limit <= it <= longest_limit
 
 pub const usual_limit: DutyLimit = 11 * 60 + 30
 pub const relief_minutes = 90

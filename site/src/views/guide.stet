@@ -3,13 +3,16 @@ import icons { Icon }
 import widgets/dialog
 import widgets/shortcuts
 import ../rules/dispatch { least_reserve_saving }
-import ../rules/duty { relief_minutes, usual_limit }
+import ../rules/duty { relief_minutes }
 import ../rules/flights { rest_minutes, turn_minutes }
 import ../scene/blooms { minutes_a_seed }
 import ../world { published }
 import ./keys
+import ./words
 
 pub view Guide(on.close) {
+  limit = words.length(world.duty_limit, hour_unit: "hours", minute_unit: "minutes")
+
   <dialog.Dialog aria-label="How to read the map" on.close={on.close()}>
     <div class="stack">
       // The focus starts here, or a short window would open it scrolled down to its button.
@@ -21,11 +24,12 @@ pub view Guide(on.close) {
         "arrival can hold up two departures."
       </p>
       <p>
-        "A crew may leave only if it would land within {usual_limit / 60} hours {usual_limit % 60} "
-        "minutes of when its first flight was due out. If its flight is held too long for that, it times out, and a "
+        "A crew may leave only if it would land within {limit} of when its first flight was due out. "
+        "If its flight is held too long for that, it times out, and a "
         "relief crew is ready {relief_minutes} minutes later. That wait has the color of the crew's "
         "last minute. A reserve crew that you place is ready all day, and is used once, if it saves "
-        "{least_reserve_saving} minutes or more. Either one flies the rest of the old crew's flights."
+        "{least_reserve_saving} minutes or more. Either one flies the rest of the old crew's flights. "
+        "You can change the limit with its slider, and extra crews cover any duty planned past it."
       </p>
       <ul>
         <li class="ada">

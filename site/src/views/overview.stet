@@ -1,4 +1,5 @@
 // The day at a glance: its late minutes by cause, and some travelers who are wondering why.
+import page
 import ../focus
 import ../rules/blame { Blame }
 import ../rules/gates
@@ -9,14 +10,31 @@ import ./remedies { Remedies }
 import ./words { clock, number, route, tint }
 
 pub view Overview() {
-  <p class="muted">
-    "Drag a storm onto an airport. Then touch any colored aircraft to find out why it's late."
-  </p>
-  <Totals blame={world.blame_for_day}/>
-  <ClearSkies hour={world.minute / 60 * 60}/>
-  <Remedies/>
-  <Timeouts/>
-  <AirportPicker/>
+  var least_height = 0.0
+
+  // If the panel is scrolled to its end and gets shorter, a slider that's being held would move.
+  action hold_height() {
+    restart if running
+
+    @least_height = page.rect(".overview")?.height else 0.0
+    await Window.wait_for(["pointerup", "pointercancel", "blur"])
+    @least_height = 0.0
+  }
+
+  <div
+    class="overview"
+    style.min-height="{@least_height}px"
+    on.pointerdown={if world.hold_clock.running { hold_height() }}
+  >
+    <p class="muted">
+      "Drag a storm onto an airport. Then touch any colored aircraft to find out why it's late."
+    </p>
+    <Totals blame={world.blame_for_day}/>
+    <ClearSkies hour={world.minute / 60 * 60}/>
+    <Remedies/>
+    <Timeouts/>
+    <AirportPicker/>
+  </div>
 }
 
 view Totals(blame: Blame) {

@@ -1,4 +1,4 @@
 .stack { --gap: 10px; }
 h3 { margin: 0; }
-.outcome { font-size: 13px; }
+.outcome, .staffing { font-size: 13px; }
 .outcome b { color: white; }

@@ -2,7 +2,9 @@
 import icons { Icon }
 import ../focus
 import ../rules/airports { Airport }
+import ../rules/duty { longest_limit, shortest_limit }
 import ../world { Backup }
+import ./words
 
 pub view Remedies() {
   swaps = world.day.rescues.count(rescue => rescue.lender is not none)
@@ -11,6 +13,7 @@ pub view Remedies() {
     <h3>"Fight back"</h3>
     for kind in Backup.all { <Placer kind={kind}/> }
     <Slack label="Slack everywhere" airports={Airport.all}/>
+    <Limit/>
     <label>
       <input
         type="checkbox"
@@ -87,6 +90,37 @@ view Slack(label: Str, airports: List<Airport>) {
   </label>
 }
 
+view Limit() {
+  shown = words.length(world.duty_limit)
+
+  <label>
+    <span class="row">"Duty limit"<b class="end">{shown}</b></span>
+    <input
+      type="range"
+      aria-label="Duty limit"
+      aria-valuetext={shown}
+      min={shortest_limit}
+      max={longest_limit}
+      step="30"
+      value={world.duty_limit}
+      on.pointerdown={world.hold_clock(event)}
+      on.input={world.set_duty_limit(value)}
+    />
+  </label>
+  if world.crews_for_limit > 0 {
+    <p class="staffing muted">
+      "To fly the timetable within this limit takes {extra_crews(world.crews_for_limit)}."
+    </p>
+  }
+}
+
+fn extra_crews(count: Int) -> Text { count.with_noun("extra crew", "extra crews") }
+
+fn slack_needs(crews: Int, crews_for_limit: Int) -> Text {
+  if crews_for_limit == 0 { return extra_crews(crews) }
+  "{extra_crews(crews.abs())} {if crews < 0 { "fewer" } else { "more" }} than the limit alone"
+}
+
 view Outcome() {
   saved = world.minutes_saved
 
@@ -96,7 +130,7 @@ view Outcome() {
       <b>"{saved.abs().with_noun("late minute", "late minutes")}"</b>"."
       if world.minutes_postponed > 0 {
         " The slack puts departures back by {world.minutes_postponed.with_noun("minute", "minutes")} in all,"
-        " and needs {world.extra_crews.with_noun("extra crew", "extra crews")}."
+        " and needs {slack_needs(world.crews_for_slack, world.crews_for_limit)}."
       }
     } else {
       "A spare replaces a late aircraft, and a reserve a late crew. Slack helps both, and lengthens the day."

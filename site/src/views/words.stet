@@ -10,6 +10,15 @@ pub fn clock(minute: Minute) -> Text {
 expect clock(65) == "01:05"
 expect clock(25 * 60) == "01:00"
 
+// A length of time, in hours and any minutes that are left over.
+pub fn length(minutes: Int, hour_unit: Str = "h", minute_unit: Str = "min") -> Text {
+  hours = "{minutes / 60} {hour_unit}"
+  if minutes % 60 == 0 { hours } else { "{hours} {minutes % 60} {minute_unit}" }
+}
+
+expect length(690) == "11 h 30 min"
+expect length(720) == "12 h"
+
 // The class that gives an element a cause's color.
 pub table tint(cause: Cause) -> Literal {
   :storm(:ada)   => "ada"
