@@ -143,7 +143,8 @@ spec fn Desk.may_assign(self, assigned: Assignment, trip: Trip) -> Bool {
 
 spec fn Desk.may_follow(self, plan: Plan, crew: Size) -> Bool {
   match plan {
-    :as_planned(trip) => audit.keeps_to_plan(trip, crew, @flown(), @weather)
+    :as_planned(trip) =>
+      trip.limit == @log.limit and audit.keeps_to_plan(trip, crew, @flown(), @weather)
     :on_spare(spare) => @may_use(spare, crew)
     :swapped(trade) => @may_make(trade, crew)
   }
@@ -161,12 +162,15 @@ spec fn are_distinct(fleet: [Size]) -> Bool {
 
 spec fn Desk.may_use(self, spare: Standby, crew: Size) -> Bool {
   spare.slot < @idle.size
+    and spare.trip.limit == @log.limit
     and audit.is_worth_a_spare(spare.trip, @idle[spare.slot], crew, spare.saved, @flown(), @weather)
 }
 
 spec fn Desk.may_make(self, trade: Swap, crew: Size) -> Bool {
   @waiting.has(trade.second.flight)
     and trade.second.flight.crew != trade.first.flight.crew
+    and trade.first.limit == @log.limit
+    and trade.second.limit == @log.limit
     and audit.is_worth_swapping(
       trade.first,
       trade.second,
@@ -255,6 +259,7 @@ fn Desk.best_plan(self, flight: Flight, crew: Size, weather: Weather, may_swap: 
 fn Desk.departure(self, flight: Flight, crew: Size) -> Departure {
   proved require @knows_lines()
   claim result.flight == flight and audit.is_real(result, crew, @flown())
+  claim result.needs.limit == @log.limit
 
   aircraft = @inbound(@log.aircraft[@aircraft_of_line[flight.line]])
   needs = Needs {
@@ -288,7 +293,7 @@ fn Desk.find_spare(
   weather: Weather,
 ) -> Standby? {
   proved require identical(weather, @weather) and audit.is_real(stuck, crew, @flown())
-  proved require stuck.would_be(planned, weather)
+  proved require stuck.would_be(planned, weather) and stuck.needs.limit == @log.limit
   claim if result is some(spare) { spare.trip.flight == stuck.flight and @may_use(spare, crew) }
 
   var found = List<Standby>()
@@ -309,7 +314,7 @@ fn Desk.find_spare(
 // saving is what really happens, and not an estimate.
 fn Desk.find_swap(self, stuck: Departure, crew: Size, weather: Weather) -> Swap? {
   proved require identical(weather, @weather) and audit.is_real(stuck, crew, @flown())
-  proved require @knows_lines() and @knows_crews()
+  proved require @knows_lines() and @knows_crews() and stuck.needs.limit == @log.limit
   claim if result is some(trade) {
     trade.first.flight == stuck.flight and @may_make(trade, crew)
   }
@@ -374,11 +379,12 @@ fn Desk.send_swapped(edit self, trade: Swap, assigned: Assignment) {
 // Whichever crew flies it has the rest of its crew's flights too.
 fn Desk.send(edit self, trip: Trip, assigned: Assignment) {
   proved require @timetable.flights.has(trip.flight) and keeps_causes(trip, @log.entries)
-  proved require @knows_crews() and @may_assign(assigned, trip)
+  proved require @knows_crews() and @may_assign(assigned, trip) and trip.limit == @log.limit
   claim every id, entry in old @log.entries { @log.entries.get(id) == entry }
   claim @aircraft_of_line == old @aircraft_of_line
     and @idle == old @idle
     and @rescues == old @rescues
+    and @log.limit == old @log.limit
   claim if succeeds {
     trip.flight.line < @aircraft_of_line.size
       and trip.flight.crew < @crew_in_place_of.size
