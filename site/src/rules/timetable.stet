@@ -111,6 +111,10 @@ pub fn Timetable.with_slack(
 // From the first flight that would make a crew's duty pass `longest`, an extra crew takes over the
 // rest.
 fn Timetable.with_extra_crews(take self, longest: Int) -> Timetable {
+  // Only the crews change, so no flight is due at another time.
+  claim result.flights.size == @flights.size
+    and every i, flight in result.flights { flight == Flight { ..@flights[i], crew: flight.crew } }
+
   var staffed = self, on_duty = Map<Size, Flight>()
   for edit flight in staffed.flights {
     // This is the first flight of whichever crew has these flights by now.
