@@ -13,7 +13,7 @@ An invented airline flies 349 flights a day across North America. Each needs an 
 
 ## A question for the owner
 
-**What should a limit under 11 hours do to the timetable?** That plans duties of up to 11 hours, so some crews couldn't fly their last flights even on a perfect day. They can't time out by the rule below, since their last minute comes before the flight is due out, and the wait for a relief would have no storm or jam as its cause. So extra crews take over those flights, as they do for slack, and the page says how many. A stricter limit then costs crews, and can give fewer late minutes than a looser one.
+**What should a limit under 11 hours do to the timetable?** That plans duties of up to 11 hours, so some crews couldn't fly their last flights even on a perfect day. They can't time out by the rule below, since their last minute comes before the flight is due out, and the wait for a relief would have no storm or jam as its cause. So extra crews take over those flights, as they do for slack, and the page says how many. A stricter limit then costs crews, and can give fewer late minutes than a looser one: day 1 has 5,453 at 11 hours, but 4,350 with 19 extra crews at 10 hours 30.
 
 ## Crews' hours
 
@@ -43,11 +43,12 @@ An invented airline flies 349 flights a day across North America. Each needs an 
 
 ## The rules
 
-These are proved by `stet prove`, of calls that return. The proofs start at the timetable, weather, spares and reserves that `fly_day` is given, and stop at the day and the ancestries that the page draws. The code is in site/src/rules.
+These are proved by `stet prove`, of calls that return. Apart from the one about extra crews, the proofs start at the timetable, weather, spares, reserves and duty limit that `fly_day` is given, and stop at the day and the ancestries that the page draws. The code is in site/src/rules.
 
 - **No flight leaves without its aircraft and a rested crew at that airport.** Each aircraft and crew starts where the timetable or the viewer put it, or for a relief, at the airport of its flight. Its itinerary is exactly its flights in the day's logbook. It only leaves from where it is, after its time on the ground. Every flight number in the timetable is flown, and no other flight is.
 - **Neither is ever in two places.** No aircraft or crew is on two flights at once, at two airports, or on a flight and at an airport. This and the rule above cover reliefs, reserves and extra crews too.
-- **No crew of any kind leaves on a flight that can't land within its limit.** All of a crew's flights count from one start of duty, which is when its first flight was due out, or when a relief was ready. A crew times out just when its flight is held in its last minute, and the flight then waits 90 minutes for a new relief in its place. The day's list of time-outs has each of them once, earliest first.
+- **No crew of any kind leaves on a flight that can't land within the chosen limit.** That holds for any limit from 9 hours to 14, and every swap, spare and reserve is weighed under it. All of a crew's flights count from one start of duty, which is when its first flight was due out, or when a relief was ready. A crew times out just when its flight is held in its last minute, and the flight then waits 90 minutes for a new relief in its place. The day's list of time-outs has each of them once, earliest first.
+- **Calling in extra crews changes only which crew a flight has,** and never when it's due. Where they take over is only tested.
 - **A flight has the crew that flew its crew's flight before, or else a reserve.** That reserve was placed at the flight's airport and hasn't been used. It reports a saving of at least 30 minutes, and the flight lands at least that much sooner than it would with its own crew and aircraft. The exact saving, and that a reserve is used whenever it should be, are only tested. A lender never gets a reserve, and its crew never times out.
 - **Every late minute has exactly one cause.** A flight has one entry for each minute that it lands late, and no minute is entered twice. It leaves at the first minute when no aircraft, crew, relief, jam or storm holds it, and lands at the first when no storm does. Each minute goes to the first reason that applies, in the order above, or for a lender's wait, that would have applied on its own aircraft. A storm is blamed directly only if it's keeping the flight from a runway that it needs, and was the first to break of those that are. Adding up minutes by cause loses none and repeats none.
 - **Each delay keeps the color of its first cause.** The nth minute that an aircraft or a crew is overdue has the cause of its last flight's nth late minute. For a flight that was given a swapped or spare aircraft, that's the aircraft that it gave up. A wait for a relief has the cause of the old crew's last minute. So every late minute leads back to one that the same cause cost at first hand.
@@ -63,12 +64,12 @@ These are checked on every call, and would be a panic. That they never fail is o
 
 These are only tested:
 
-- The timetable keeps a crew's limits and can be flown with any slack, extra crews take over just where a duty would pass 11 hours, a day comes to an end in any weather, and a clear day runs on time.
-- Dispatchers take flights in turn, choose the swap or spare that saves most, and weigh a reserve by the rule above. Weighing one swap is proved to accept it just when it's possible and saves ten minutes, but the search isn't proved. Generated days of the page's own timetable, with storms, jams, spares, reserves and slack, check each choice and undo each rescue.
+- The timetable keeps a crew's limits and can be flown with any slack and limit, extra crews take over just where a duty would pass 11 hours or a shorter limit, the limit changes no due time, a day comes to an end in any weather, and a clear day runs on time under every limit.
+- Dispatchers take flights in turn, choose the swap or spare that saves most, and weigh a reserve by the rule above. Weighing one swap is proved to accept it just when it's possible and saves ten minutes, but the search isn't proved. Generated days of the page's own timetable, with storms, jams, spares, reserves, slack and any limit, check each choice and undo each rescue.
 - Which links of an ancestry are dashed, the city and time at which a story begins, and where and when the totals put each minute.
-- How the viewer's storms, spares, reserves and slack become the day's inputs, how a touch chooses what's traced, what a new day keeps, and that the timeline reaches the last landing.
+- How the viewer's storms, spares, reserves, slack and limit become the day's inputs, that the remedies' saving is measured under the same limit, how a touch chooses what's traced, what a new day keeps, and that the timeline reaches the last landing.
 - The map shows each aircraft once at every minute of a stormy day, and a gate has no crew while it waits for a relief.
-- All that's drawn or written, including a story's sentences, the airport picker and where labels go. app.tests looks at the picture in a tab that has a GPU, and panels.tests reads the panels. That GPU is in software, so the frame rate on a real one hasn't been measured.
+- All that's drawn or written, including a story's sentences, the airport picker, where labels go and that the limit's slider stays put. app.tests looks at the picture in a tab that has a GPU, and panels.tests reads the panels. That GPU is in software, so the frame rate on a real one hasn't been measured.
 
 ## The code
 
