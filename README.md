@@ -43,20 +43,25 @@ An invented airline flies 349 flights a day across North America. Each needs an 
 
 ## The rules
 
-These are proved by `stet prove`, of calls that return. Apart from the one about extra crews, the proofs start at the timetable, weather, spares, reserves and duty limit that `fly_day` is given, and stop at the day and the ancestries that the page draws. The code is in site/src/rules.
+`stet prove` proves the rules below of any day that's flown to its end. The proofs take the timetable, weather, spares, reserves and duty limit as given, and stop at the figures that the page is handed. How the controls set those, and all that's drawn or written, is only tested. The code is in site/src/rules.
 
-- **No flight leaves without its aircraft and a rested crew at that airport.** Each aircraft and crew starts where the timetable or the viewer put it, or for a relief, at the airport of its flight. Its itinerary is exactly its flights in the day's logbook. It only leaves from where it is, after its time on the ground. Every flight number in the timetable is flown, and no other flight is.
-- **Neither is ever in two places.** No aircraft or crew is on two flights at once, at two airports, or on a flight and at an airport. This and the rule above cover reliefs, reserves and extra crews too.
-- **No crew of any kind leaves on a flight that can't land within the chosen limit.** That holds for any limit from 9 hours to 14, and every swap, spare and reserve is weighed under it. All of a crew's flights count from one start of duty, which is when its first flight was due out, or when a relief was ready. A crew times out just when its flight is held in its last minute, and the flight then waits 90 minutes for a new relief in its place. The day's list of time-outs has each of them once, earliest first.
-- **Calling in extra crews changes only which crew a flight has,** and never when it's due. Where they take over is only tested.
-- **A flight has the crew that flew its crew's flight before, or else a reserve.** That reserve was placed at the flight's airport and hasn't been used. It reports a saving of at least 30 minutes, and the flight lands at least that much sooner than it would with its own crew and aircraft. The exact saving, and that a reserve is used whenever it should be, are only tested. A lender never gets a reserve, and its crew never times out.
-- **Every late minute has exactly one cause.** A flight has one entry for each minute that it lands late, and no minute is entered twice. It leaves at the first minute when no aircraft, crew, relief, jam or storm holds it, and lands at the first when no storm does. Each minute goes to the first reason that applies, in the order above, or for a lender's wait, that would have applied on its own aircraft. A storm is blamed directly only if it's keeping the flight from a runway that it needs, and was the first to break of those that are. Adding up minutes by cause loses none and repeats none.
-- **Each delay keeps the color of its first cause.** The nth minute that an aircraft or a crew is overdue has the cause of its last flight's nth late minute. For a flight that was given a swapped or spare aircraft, that's the aircraft that it gave up. A wait for a relief has the cause of the old crew's last minute. So every late minute leads back to one that the same cause cost at first hand.
-- **Lending an aircraft never changes the reason or color of a minute that the flight would have spent at the gate anyway.** The lender still leaves and lands just when the late aircraft that it got allows, and only its later minutes can be blamed on that aircraft.
-- **A late flight's ancestry is whole, with nothing extra.** It has the flight's late minutes and every minute that they came from, once each. The flights are in the order that they were due out, so none comes before one that made it late. A cause's reach is exactly the minutes of its color. A flight's origin names a cause that cost it the most, and its sky counts as clear just when no storm is overhead from when it's due out until it leaves. An hour's clear-sky list has every flight that's held at the gate then under such a sky, longest delay first. The page shows the first four.
-- **A swap reduces the two flights' combined delay** by just the amount that it reports, which is at least ten minutes, compared with flying both next on their own aircraft, with the crews that they were given and counting any time-outs. That amount is what it reports saving the one flight, less what it reports costing the other, and each of those is true too. The same goes for a spare and its one flight, and a spare is never an aircraft that another chain of flights is using. Every change of aircraft is a reported swap or spare, every report is one that happened, and there are no swaps when they're turned off. The stand-in that's found for a flight is the aircraft that it left on, as that came off its flight before, and one is found just when it wasn't ready on time.
+- **Every flight in the timetable is flown,** and no other is.
+- **No flight leaves without its aircraft and a rested crew at that airport.** Each starts where the timetable or the viewer put it, and a relief starts where it's called. It gets anywhere else only by flying, and has its time on the ground between flights. This rule is checked on every call, as the next list says.
+- **No aircraft or crew is ever in two places.** That includes reliefs, reserves and extra crews, and rests on the same check.
+- **No crew of any kind leaves on a flight that can't land within the chosen limit,** though circling may then take it past. That holds for any limit from 9 hours to 14, and every swap, spare and reserve is weighed under it. A crew's duty starts once, when its first flight is due out, or for a relief, when it's ready.
+- **A crew times out just when its flight is held in its last minute to leave.** The flight then waits 90 minutes for a new relief. The day's list has each time-out once, earliest first.
+- **Calling in extra crews changes only which crew a flight has,** and never when it's due.
+- **A crew keeps its flights until a relief or a reserve takes them over.** A reserve is used once, at the airport where it was placed. It reports a saving of at least 30 minutes, and the flight lands at least that much sooner than it would with its own crew and aircraft. The exact saving is only tested.
+- **Every late minute has exactly one cause.** A flight leaves at the first minute when no aircraft, crew, relief, jam or storm holds it, and lands at the first when no storm does. Each minute that it loses goes to the first reason that applies, in the order above. A storm is blamed directly only if it's keeping the flight from a runway, and broke first of those that are. The totals by cause lose no minute and repeat none.
+- **Each delay keeps the color of its first cause.** A late aircraft or crew passes on its last flight's late minutes in order, each with its cause. A flight that's given a swapped or spare aircraft keeps the causes of the one that it gave up. A wait for a relief has the cause of the old crew's last minute.
+- **A late flight's ancestry is whole, with nothing extra.** It has the flight's late minutes and every minute that they came from, once each. Its flights are in the order that they were due out, so none comes before one that made it late. Touching a cause lights exactly the minutes of its color.
+- **A story opens with the color that cost the flight the most.** All baggage jams count as one color. The city and time that it names aren't proved. They're those of that color's earliest minute, which may not be where most of the delay began (see REVIEWS.md).
+- **A sky is called clear** just when no storm is over the airport from when the flight is due out until it leaves. An hour's clear-sky list has every flight that's held at the gate then under such a sky, longest delay first. The page shows the first four.
+- **A swap reduces the two flights' combined delay** by just what it reports, which is at least ten minutes. That's compared with flying both next on their own aircraft, with the same crews and counting any time-outs. What it reports saving the one flight and costing the other is exact too, and so is a spare's saving, which is also at least ten minutes.
+- **Lending an aircraft never changes the reason or color of a minute that the flight would have spent at the gate anyway.** Only its later minutes can be blamed on the aircraft that it got. A lender never gets a reserve, and its crew doesn't time out on that flight, though it may on a later one.
+- **Every change of aircraft is a reported swap or spare,** and every report is one that happened. There are no swaps when they're turned off, and a spare is never an aircraft that other flights are counting on. If the aircraft that a flight got wasn't ready on time, the flight that brought it and the time that it was ready are found correctly.
 
-These are checked on every call, and would be a panic. That they never fail is only tested.
+These are checked on every call. If one failed, the page would report an error. That none ever fails is only tested.
 
 - The logbook refuses a flight whose aircraft or crew isn't there and ready, whose crew's duty has been started afresh, or that has been flown already. It's proved to refuse exactly those.
 - A flight's aircraft and crew would have been ready on a perfect day, so that no late minute lacks a cause, and the crew would have had the hours for it.
@@ -65,7 +70,7 @@ These are checked on every call, and would be a panic. That they never fail is o
 These are only tested:
 
 - The timetable keeps a crew's limits and can be flown with any slack and limit, extra crews take over just where a duty would pass 11 hours or a shorter limit, the limit changes no due time, a day comes to an end in any weather, and a clear day runs on time under every limit.
-- Dispatchers take flights in turn, choose the swap or spare that saves most, and weigh a reserve by the rule above. Weighing one swap is proved to accept it just when it's possible and saves ten minutes, but the search isn't proved. Generated days of the page's own timetable, with storms, jams, spares, reserves, slack and any limit, check each choice and undo each rescue.
+- Dispatchers take flights in turn, never miss a swap, spare or reserve that they should use, and choose the swap or spare that saves most. Weighing one swap is proved to accept it just when it's possible and saves ten minutes, but the search isn't proved. Generated days of the page's own timetable, with storms, jams, spares, reserves, slack and any limit, check each choice and undo each rescue.
 - Which links of an ancestry are dashed, the city and time at which a story begins, and where and when the totals put each minute.
 - How the viewer's storms, spares, reserves, slack and limit become the day's inputs, that the remedies' saving is measured under the same limit, how a touch chooses what's traced, what a new day keeps, and that the timeline reaches the last landing.
 - The map shows each aircraft once at every minute of a stormy day, and a gate has no crew while it waits for a relief.
