@@ -34,3 +34,41 @@ These follow README.md's rules, but could mislead a viewer.
 - **A crew can land past its limit by circling,** and the page doesn't say so. On day 2, flight 299 lands 9 minutes past 11 hours 30.
 - **Slack can add delay.** Five minutes everywhere adds 151 late minutes to day 3, which the page does say.
 - **Asking "what if?" late in a long day can end it.** With 45 minutes of slack everywhere, play day 1 from 04:20 on its second morning, and take the slack back to 0. The day is now shorter than the clock, so day 2 begins, and there's no way back but a reload. Sliding a late storm earlier does the same.
+
+## 2027-01-08, a second look
+
+The code hasn't changed since the review above, so its bugs are still open. This one looked at touch, the timeline, the airports' panels and the stories' words.
+
+**What was tried**
+
+- In Chromium, with the GPU in software: taps all over the storms on a phone, upright and on its side, swiping the panel, a right click in the middle of a drag, grabbing the storms' bars by their ends, dragging an airport's slack at four window sizes, and the shortcuts from a slider and under the guide.
+- 306 stories were read from the page, over 60 days with mixed limits, slack, storms, spares and reserves. Each agreed with its row on the board, its lines added up, every flight that it waited for was one of its steps, and each relief was ready 91 minutes after the last minute to leave.
+- Storms were put over five pairs of neighboring airports, at four times of day.
+- Turning swaps off improved none of the first 100 untouched days, and no single spare or reserve made day 1 worse, at any airport.
+- The page played by itself from day 1 into day 4, with no error and little growth in memory.
+
+### Bugs
+
+**3. On a phone, touching a storm that's on an airport opens something else.**
+
+- *Input.* Open the page on a touch screen of 390 by 800, paused at 12:40 on day 1, without zooming. Tap Bruno's cloud, over Dallas.
+- *Right answer.* The parts of the cloud that have no aircraft or airport open "Storm Bruno". README.md says to touch a storm for the cities that it reaches.
+- *What it did.* None of 81 taps, spread evenly over the whole cloud, opened the storm. 58 opened a flight, 20 Dallas and 3 San Antonio. Tapping the label "Bruno" opened flight 238, Atlanta to Boise, which is on time. A screen of 844 by 390 gives the same. No tap inside Ada's or Cleo's ring opened those either, of 32 each, though some on the bare map outside the rings did.
+- In a window of 1200 by 720, 36 of the same 81 points open the storm. On a phone, the overview's "Storm Bruno" button is the way round it.
+
+**4. A story names the wrong city when one storm covers two airports.** This is like bug 1, but needs no baggage jam, so a cure for jams alone would miss it.
+
+- *Input.* On day 1, pause at 16:00, and drag Cleo to halfway between Dallas and San Antonio, so that it's "Over Dallas and San Antonio, 16:00–19:00". Look at Denver, and open flight 436 to Las Vegas, which is 30 minutes late.
+- *Right answer.* It goes back to Cleo in Dallas. The story's own steps put 29 of the minutes there, 7 circling and 22 grounded, and one in San Antonio.
+- *What it did.* It says of the whole delay, "It goes back to storm Cleo in San Antonio at 17:19, 1,286 km away."
+
+**5. A storm on Calgary has its label cut off by the top of the window.** This is only a matter of looks.
+
+- *Input.* In a window of 1366 by 650, look at Calgary, and press "Ada" beside "Bring a storm".
+- *Right answer.* The label, "Ada 12:40–15:40", can be read. The storm is in plain sight, with room beside it, and the page moves a label that would hide something.
+- *What it did.* The top 10 of the label's 16 pixels are off the screen. Half is lost at 1440 by 760, and a third at 1920 by 950. It fits at 1200 by 720.
+
+### For the owner to decide
+
+- **On a phone, scrolling the panel can overwrite the viewer's slack.** Give Chicago 20 minutes, go back to the whole day, and scroll with a swipe that starts on the middle of "Slack everywhere". Every airport now has 25, Chicago included, and day 1 goes from 4,560 late minutes to 2,111. There's no undo. A swipe that starts on "Duty limit" changes the limit too. Chromium does this to any slider, but these two span the panel's width.
+- **A storm's bar slips by hours if it's what makes the day run long.** Pause at 03:59 at the end of day 1, bring Ada to Denver, and drag its bar slowly left in a window of 1200 by 720. It goes by about 10 minutes for every 4 pixels down to 02:55, and then by an hour for every 4, to 23:50, as the timeline shrinks under the pointer.
