@@ -3,7 +3,7 @@ import shading { Vec2, direction, vec2 }
 import test_tabs {
   BoundingBox, BrowserTab, TestColor, css, in_row, open_blank_tab, open_tab, role, wait,
 }
-import ./panels { look_at }
+import ./panels { look_at, open_story }
 import ./rules/airports { Airport }
 import ./rules/ancestry
 import ./rules/dispatch { Day }
@@ -248,6 +248,29 @@ test "a storm that's dragged onto an airport breaks there, and one out at sea de
   expect tab.texts(css(".storm.raging")) == ["Ada 12:40–15:40", "Bruno 11:30–14:30"]
   cloud = color(tab, view.airport(:den) + vec2(-1, -1.5) * view.scale())
   expect cloud.r > cloud.g + 15
+}
+
+test "a story names the right one of two cities that a storm covers" {
+  set_time_limit(10m)
+  tab = open_world(is_drawn: false)
+  view = lens_of(tab)
+  tab.type("Time of day", "960")
+  point_at(tab, view.airport(:jfk))
+  tab.pointer_down()
+  point_at(tab, (view.airport(:dfw) + view.airport(:sat)) / 2)
+  expect tab.is_visible("Over Dallas and San Antonio, 16:00–19:00")
+  tab.pointer_up()
+  for (number, told) in [
+    (
+      436,
+      "The sky over Denver is clear. 29 of the 30 late minutes go back to storm Cleo in Dallas at 17:40, 1,038 km away.",
+    ),
+    (399, "83 of the 112 late minutes go back to storm Cleo in San Antonio at 17:19, 404 km away."),
+  ] {
+    open_story(tab, number)
+    expect tab.texts(css(".origin")) == [told]
+    tab.click("Back to the whole day")
+  }
 }
 
 test "the arrow keys pan a zoomed map" {

@@ -223,10 +223,51 @@ test "one lost minute is a minute" {
   expect tab.texts(css("hgroup p")) == ["BNA, 1 minute lost here today"]
 }
 
-fn open_story(tab: BrowserTab, number: Int) {
+pub fn open_story(tab: BrowserTab, number: Int) {
   flight = published.flights[number - 101]
   look_at(tab, flight.from.city)
   tab.click(in_row("{number}", flight.to.city))
+}
+
+test "a story names the city where most of its color's minutes began, and how many did" {
+  set_time_limit(10m)
+  tab = open_tab("/")
+  var today = 1
+  for (day, number, told) in [
+    (1, 344, "149 of the 174 late minutes go back to storm Cleo in New York at 16:10."),
+    (
+      1,
+      260,
+      "The sky over Calgary is clear. It goes back to storm Ada in Chicago at 08:10, 2,227 km away.",
+    ),
+    (
+      8,
+      309,
+      "The sky over Los Angeles is clear. 110 of the 131 late minutes go back to a baggage jam in Los Angeles at 14:51.",
+    ),
+    (
+      8,
+      391,
+      "The sky over Dallas is clear. 110 of the 126 late minutes go back to a baggage jam in Los Angeles at 14:51, 1,976 km away.",
+    ),
+    (
+      32,
+      391,
+      "The sky over Dallas is clear. 26 of the 28 late minutes go back to a baggage jam in Dallas at 15:12.",
+    ),
+    // A later jam in Denver has nine minutes too.
+    (
+      106,
+      278,
+      "The sky over New Orleans is clear. 9 of the 26 late minutes go back to a baggage jam in Salt Lake City at 08:30, 2,294 km away.",
+    ),
+  ] {
+    for _ in today..day { tab.click("Next day") }
+    today = day
+    open_story(tab, number)
+    expect tab.texts(css(".origin")) == [told]
+    tab.click("Back to the whole day")
+  }
 }
 
 // What the last step of a story, or that of a flight that's on time, says of a swap or a spare.
