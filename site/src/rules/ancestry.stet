@@ -180,6 +180,14 @@ pub fn origin(log: Logbook, flight: FlightId) -> Origin? {
     }
   }
 
+  // No city began more of the flight's minutes of that color than the one that's named.
+  claim if result is some(found) {
+    every city: Airport {
+      first_lost(log, flight, found.cause, city).size
+        <= first_lost(log, flight, found.cause, found.airport).size
+    }
+  }
+
   late = log.trip(flight).late
   cause = try Blame(late).worst()
   roots =
@@ -226,6 +234,20 @@ spec fn lost_at(log: Logbook, flight: FlightId, at: Int) -> Clue? {
   } else {
     none
   }
+}
+
+// When each of a flight's late minutes of one color was first lost, of those that began in a city.
+// A minute of circling or of being held back began at the far end.
+spec fn first_lost(log: Logbook, flight: FlightId, cause: Cause, city: Airport) -> [Minute] {
+  log.trip(flight).late
+    .filter(minute => minute.cause == cause)
+    .map(minute => Clue { flight, minute }.root(log))
+    .filter(root => match root.minute.reason {
+      :baggage | :storm_here => log.trip(root.flight).flight.from == city
+      :storm_ahead | :circling => log.trip(root.flight).flight.to == city
+      else => false
+    })
+    .map(root => root.minute.at)
 }
 
 spec fn Clue.is_lit(self, links: [Link]) -> Bool {

@@ -111,7 +111,7 @@ test "each flight and airport lights just its ancestors, dashed where only a cre
   }
 }
 
-test "a story begins at its main cause's earliest minute, in a city where that cause struck" (
+test "a story names the city that began the most of its main cause's minutes, and the first of them" (
   seed: u32,
   limit: DutyLimit,
 ) {
@@ -120,20 +120,26 @@ test "a story begins at its main cause's earliest minute, in a city where that c
   (log, sky) = (scenario.fly().log, scenario.weather)
   for flight, lines in descents(log) {
     start = origin(log, flight) else continue
-    roots = lines.map(line => line[0]).filter(root => root.minute.cause == start.cause)
-    expect start.at == roots.map(root => root.minute.at).min()
-    expect match start.cause {
-      :storm(name) => sky.closures.any(over => over.storm == name and over.airport == start.airport)
-      :baggage => roots.any(root => log.trip(root.flight).flight.from == start.airport)
-    }
-
-    // A storm may be over two cities, and it has to be the one where that minute was lost to it.
-    expect roots.any(root => {
+    var begun = Map<Airport, List<Minute>>()
+    for root in lines.map(line => line[0]).filter(root => root.minute.cause == start.cause) {
       struck = log.trip(root.flight).flight
       is_at_start = root.minute.reason is :baggage | :storm_here
-      root.minute.at == start.at
-        and start.airport == (if is_at_start { struck.from } else { struck.to })
-    })
+      begun.get_or_insert(if is_at_start { struck.from } else { struck.to }, [])
+        .push(root.minute.at)
+    }
+
+    named = begun[start.airport]
+    expect start.at == named.min()
+    for city, times in begun {
+      expect times.size <= named.size
+      if times.size == named.size {
+        expect times.all(at => (start.at, start.airport.city) <= (at, city.city))
+      }
+    }
+
+    if start.cause is :storm(name) {
+      expect sky.closures.any(over => over.storm == name and over.airport == start.airport)
+    }
   }
 }
 
