@@ -36,6 +36,7 @@ An invented airline flies 349 flights a day across North America. Each needs an 
 - When a flight has several reasons to wait, the minute goes to the first of these: its aircraft, its crew or a relief, its baggage, a storm here, a storm ahead. Of two storms on one airport, it goes to the one that broke first, and by name if they broke together.
 - A flight that's given a swapped or spare aircraft may still have to wait for it. Those minutes keep the causes of the late aircraft that it gave up, and lead back to that aircraft's last flight.
 - A flight that lends its aircraft keeps the reason, color and ancestry of each minute that it would have spent at the gate anyway, on its own aircraft. Its later minutes go by the usual order, with the late aircraft that it got.
+- A story follows each of the flight's late minutes of its color back to where it was first lost, and names the city with the most. Circling or being held back for a storm counts at the storm's airport. It says "It goes back to" only if that color and city account for the whole delay, and otherwise says how many minutes do.
 - Each line of a story names its first cause. Where only some of a step's late minutes lead to the touched flight, the step says how many, and its lines list just those.
 - A story tells a lender which flight got its aircraft, what that cost it and what it saved the other. It tells a rescued flight whose aircraft it got, or that it was a spare, and what that saved it. Those minutes are counted at landing, so a lender that leaves later but circles less may lose none. If the stand-in wasn't ready when the flight was due out, the story names the flight that brought it, how late that was, and when the aircraft was ready. Touching a flight that's named there opens its story, but being named doesn't light it or make it an ancestor.
 - A storm's label sits above it, or else at the nearest place where it hides no airport, name, mark of a spare or a reserve, or other storm's label.
@@ -55,7 +56,8 @@ An invented airline flies 349 flights a day across North America. Each needs an 
 - **Every late minute has exactly one cause.** A flight leaves at the first minute when no aircraft, crew, relief, jam or storm holds it, and lands at the first when no storm does. Each minute that it loses goes to the first reason that applies, in the order above. A storm is blamed directly only if it's keeping the flight from a runway, and broke first of those that are. The totals by cause lose no minute and repeat none.
 - **Each delay keeps the color of its first cause.** A late aircraft or crew passes on its last flight's late minutes in order, each with its cause. A flight that's given a swapped or spare aircraft keeps the causes of the one that it gave up. A wait for a relief has the cause of the old crew's last minute.
 - **A late flight's ancestry is whole, with nothing extra.** It has the flight's late minutes and every minute that they came from, once each. Its flights are in the order that they were due out, so none comes before one that made it late. Touching a cause lights exactly the minutes of its color.
-- **A story opens with the color that cost the flight the most.** All baggage jams count as one color. The city and time that it names aren't proved. They're those of that color's earliest minute, which may not be where most of the delay began (see REVIEWS.md).
+- **A story opens with the color that cost the flight the most.** All baggage jams count as one color.
+- **No city began more of a flight's late minutes of that color than the one that its story names.** The number that it gives is exact, its time is the earliest of those minutes', and a tie goes to the earlier time, and then by name. Each minute is proved to lead back to one that was lost to its color at first hand. Reading the city and the time off that one is only tested.
 - **A sky is called clear** just when no storm is over the airport from when the flight is due out until it leaves. An hour's clear-sky list has every flight that's held at the gate then under such a sky, longest delay first. The page shows the first four.
 - **A swap reduces the two flights' combined delay** by just what it reports, which is at least ten minutes. That's compared with flying both next on their own aircraft, with the same crews and counting any time-outs. What it reports saving the one flight and costing the other is exact too, and so is a spare's saving, which is also at least ten minutes.
 - **Lending an aircraft never changes the reason or color of a minute that the flight would have spent at the gate anyway.** Only its later minutes can be blamed on the aircraft that it got. A lender never gets a reserve, and its crew doesn't time out on that flight, though it may on a later one.
@@ -71,7 +73,7 @@ These are only tested:
 
 - The timetable keeps a crew's limits and can be flown with any slack and limit, extra crews take over just where a duty would pass 11 hours or a shorter limit, the limit changes no due time, a day comes to an end in any weather, and a clear day runs on time under every limit.
 - Dispatchers take flights in turn, never miss a swap, spare or reserve that they should use, and choose the swap or spare that saves most. Weighing one swap is proved to accept it just when it's possible and saves ten minutes, but the search isn't proved. Generated days of the page's own timetable, with storms, jams, spares, reserves, slack and any limit, check each choice and undo each rescue.
-- Which links of an ancestry are dashed, the city and time at which a story begins, and where and when the totals put each minute.
+- Which links of an ancestry are dashed, the city and time at which a minute was first lost, and where and when the totals put each minute.
 - How the viewer's storms, spares, reserves, slack and limit become the day's inputs, that the remedies' saving is measured under the same limit, how a touch chooses what's traced, what a new day keeps, and that the timeline reaches the last landing.
 - The map shows each aircraft once at every minute of a stormy day, and a gate has no crew while it waits for a relief.
 - All that's drawn or written, including a story's sentences, the airport picker, where labels go and that the limit's slider stays put. app.tests looks at the picture in a tab that has a GPU, and panels.tests reads the panels. That GPU is in software, so the frame rate on a real one hasn't been measured.

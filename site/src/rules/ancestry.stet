@@ -168,9 +168,11 @@ pub fn descendants(log: Logbook, cause: Cause) -> List<Link> {
   all.filter(link => not link.minutes.is_empty())
 }
 
-pub data Origin { cause: Cause, airport: Airport, at: Minute }
+// `minutes` of a flight's delay were first lost to this cause at this airport, and `at` is the
+// earliest time that one was.
+pub data Origin { cause: Cause, airport: Airport, at: Minute, minutes: Size }
 
-// Where a flight's main cause struck, and when it first cost a minute that reached this flight.
+// Where the most of a flight's minutes of its main cause began.
 pub fn origin(log: Logbook, flight: FlightId) -> Origin? {
   claim (result is none) == log.trip(flight).late.is_empty()
   claim if result is some(found) {
@@ -180,22 +182,40 @@ pub fn origin(log: Logbook, flight: FlightId) -> Origin? {
     }
   }
 
-  // No city began more of the flight's minutes of that color than the one that's named.
-  claim if result is some(found) {
-    every city: Airport {
-      first_lost(log, flight, found.cause, city).size
-        <= first_lost(log, flight, found.cause, found.airport).size
-    }
-  }
+  claim if result is some(found) { found.leads(first_losses(log, flight, found.cause)) }
 
   late = log.trip(flight).late
   cause = try Blame(late).worst()
-  roots =
-    late.filter(minute => minute.cause == cause).map(minute => Clue { flight, minute }.root(log))
-  first = try roots.min_by(root => root.minute.at)
-  struck = log.trip(first.flight).flight
-  airport = if first.minute.reason is :storm_ahead | :circling { struck.to } else { struck.from }
-  Origin { cause, airport, at: first.minute.at }
+  losses = late
+    .filter(minute => minute.cause == cause)
+    .map(minute => Clue { flight, minute }.first_loss(log))
+  largest(losses, cause)
+}
+
+// Where and when a late minute was first lost.
+data Loss { airport: Airport, at: Minute }
+
+// Circling or being held back for a storm counts at the storm's airport.
+fn Clue.first_loss(self, log: Logbook) -> Loss {
+  proved require @is_in(log)
+
+  root = @root(log)
+  struck = log.trip(root.flight).flight
+  airport = if root.minute.reason is :storm_ahead | :circling { struck.to } else { struck.from }
+  Loss { airport, at: root.minute.at }
+}
+
+// The city with the most. A tie goes to the earlier time, and then by the city's name.
+fn largest(losses: [Loss], cause: Cause) -> Origin? {
+  claim (result is none) == losses.is_empty()
+  claim if result is some(found) { found.cause == cause and found.leads(losses) }
+
+  first = try losses.min_by(loss => (-lost_in(loss.airport, losses), loss.at, loss.airport.city))
+  Origin { cause, airport: first.airport, at: first.at, minutes: lost_in(first.airport, losses) }
+}
+
+fn lost_in(airport: Airport, losses: [Loss]) -> Size {
+  losses.count(loss => loss.airport == airport)
 }
 
 // The rest of this file is for the claims above, and never runs.
@@ -236,18 +256,22 @@ spec fn lost_at(log: Logbook, flight: FlightId, at: Int) -> Clue? {
   }
 }
 
-// When each of a flight's late minutes of one color was first lost, of those that began in a city.
-// A minute of circling or of being held back began at the far end.
-spec fn first_lost(log: Logbook, flight: FlightId, cause: Cause, city: Airport) -> [Minute] {
+spec fn first_losses(log: Logbook, flight: FlightId, cause: Cause) -> [Loss] {
   log.trip(flight).late
     .filter(minute => minute.cause == cause)
-    .map(minute => Clue { flight, minute }.root(log))
-    .filter(root => match root.minute.reason {
-      :baggage | :storm_here => log.trip(root.flight).flight.from == city
-      :storm_ahead | :circling => log.trip(root.flight).flight.to == city
-      else => false
-    })
-    .map(root => root.minute.at)
+    .map(minute => Clue { flight, minute }.first_loss(log))
+}
+
+// Its count is exact, no city began more, and no city that began as many did so earlier.
+spec fn Origin.leads(self, losses: [Loss]) -> Bool {
+  losses.has(Loss { airport: @airport, at: @at })
+    and @minutes == losses.count(loss => loss.airport == @airport)
+    and (every city: Airport { losses.count(loss => loss.airport == city) <= @minutes })
+    and every rival in losses {
+      if losses.count(loss => loss.airport == rival.airport) == @minutes {
+        @at < rival.at or (@at == rival.at and @airport.city <= rival.airport.city)
+      }
+    }
 }
 
 spec fn Clue.is_lit(self, links: [Link]) -> Bool {

@@ -16,7 +16,7 @@ test "a delay in Los Angeles leads back to the storm in Chicago" {
   log = fly_day(small_timetable(), storm_in_chicago(), may_swap: false).log
   expect outline(of(log, [4])) == [(0, 70, false), (1, 70, false), (4, 70, false)]
   expect outline(of(log, [2])) == [(0, 60, true), (2, 60, false)]
-  expect origin(log, 4) == Origin { cause: :storm(:ada), airport: :ord, at: 410 }
+  expect origin(log, 4) == Origin { cause: :storm(:ada), airport: :ord, at: 410, minutes: 70 }
   expect descendants(log, :storm(:ada)).map(link => link.flight) == [0, 1, 2, 4]
   expect of(log, [3]).is_empty() and origin(log, 3) is none
 }
@@ -129,7 +129,7 @@ test "a story names the city that began the most of its main cause's minutes, an
     }
 
     named = begun[start.airport]
-    expect start.at == named.min()
+    expect start.at == named.min() and start.minutes == named.size
     for city, times in begun {
       expect times.size <= named.size
       if times.size == named.size {

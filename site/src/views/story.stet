@@ -31,16 +31,16 @@ pub view Story(id: FlightId) {
 
 fn explain(trip: Trip, origin: Origin, sky: Weather) -> Text {
   home = trip.flight.from
-  share = if trip.late.all(minute => minute.cause == origin.cause) {
-    "It"
-  } else {
-    "The largest part"
-  }
-
-  source = "{share} goes back to {words.cause(origin.cause)} in {origin.airport.city} at {clock(origin.at)}"
+  lead = goes_back(origin.minutes, trip.delay())
+  source = "{lead} to {words.cause(origin.cause)} in {origin.airport.city} at {clock(origin.at)}"
   clear = if trip.waits_in_clear(sky) { "The sky over {home.city} is clear. " } else { "" }
   if origin.airport == home { return "{clear}{source}." }
   "{clear}{source}, {home.kilometers_to(origin.airport).with_commas()} km away."
+}
+
+fn goes_back(minutes: Int, delay: Int) -> Text {
+  if minutes == delay { return "It goes back" }
+  "{minutes} of the {delay} late minutes {if minutes == 1 { "goes" } else { "go" }} back"
 }
 
 view Step(step: Int, link: Link, touched: FlightId) {

@@ -16,3 +16,10 @@ test "a second time-out is told as the relief's" {
     == "That relief's duty began at 12:01, so it had to leave by 21:51. "
       + "The crew timed out, and a relief was ready at 23:22."
 }
+
+test goes_back {
+  28, 28 => "It goes back"
+  1, 1   => "It goes back"
+  26, 28 => "26 of the 28 late minutes go back"
+  1, 2   => "1 of the 2 late minutes goes back"
+}
