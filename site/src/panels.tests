@@ -14,7 +14,7 @@ fn first_number(text: Str) -> Int {
   text.replace(",", "").words().list().filter_map(word => word.to_int())[0]
 }
 
-fn late_minutes(tab: BrowserTab) -> Int { first_number(tab.texts(css(".verdict"))[0]) }
+pub fn late_minutes(tab: BrowserTab) -> Int { first_number(tab.texts(css(".verdict"))[0]) }
 
 pub fn look_at(tab: BrowserTab, city: Str) {
   tab.type("Look at an airport", city)
@@ -583,7 +583,7 @@ test "the guide opens and closes" {
   expect tab.count(css("dialog")) == 0
 }
 
-fn limit_shown(tab: BrowserTab) -> Text {
+pub fn limit_shown(tab: BrowserTab) -> Text {
   tab.texts(css("label:has([aria-label='Duty limit']) b"))[0]
 }
 
