@@ -27,7 +27,6 @@ fn swipe(tab: BrowserTab, slider: Str, along: F64, x: F64, y: F64) {
   tab.finger_down(css("main"), from_x, from_y)
   tab.finger_move(css("main"), from_x + x, from_y + y)
   tab.finger_up()
-  wait(500ms)
 }
 
 // Scrolls the panel until a slider is in its middle.
@@ -63,4 +62,88 @@ test "a swipe up the panel from a slider only scrolls it, but a tap or a sideway
   expect tab.value(everywhere) == "25" and late_minutes(tab) == 2111
   swipe(tab, everywhere, 0.5, tab.bounding_box(everywhere).width / 2.0, 0.0)
   expect tab.value(everywhere) == "45" and late_minutes(tab) == 1342
+}
+
+// A swipe starts `along` percent of the way across, and drifts by `lean` percent of its length.
+type Percent = Int where 0 <= it <= 100
+type Lean = Int where -100 <= it <= 100
+type Length = Int where 20 <= it <= 200
+data Swipe { along: Percent, lean: Lean, length: Length, is_up: Bool }
+
+// What the panel says of the settings and the day, and where its thumbs are.
+fn state(tab: BrowserTab, sliders: [Text]) -> List<Text> {
+  tab.texts(css("aside label, .verdict, .outcome, hgroup"))
+    + sliders.map(slider => tab.value(slider))
+}
+
+// These have to be all the panel's sliders. The state is read before the finger lifts too, so a
+// change that's undone is still caught.
+fn expect_only_scrolls(tab: BrowserTab, sliders: [Text], swipes: [Swipe]) {
+  expect tab.count(css("aside input[type=range]")) == sliders.size
+  before = state(tab, sliders)
+  for slider in sliders {
+    for swipe in swipes {
+      bring_up(tab, slider)
+      box = tab.bounding_box(slider)
+      x = box.x + 1.0 + (box.width - 2.0) * F64(swipe.along) / 100.0
+      y = box.y + box.height / 2.0
+      tab.finger_down(css("main"), x, y)
+      expect state(tab, sliders) == before
+      tab.finger_move(
+        css("main"),
+        x + F64(swipe.length * swipe.lean / 100),
+        y + F64(if swipe.is_up { -swipe.length } else { swipe.length }),
+      )
+      expect state(tab, sliders) == before
+      tab.finger_up()
+      expect state(tab, sliders) == before
+    }
+  }
+}
+
+test "no swipe up or down from any of the panel's sliders changes anything" (swipe: Swipe) {
+  set_time_limit(10m)
+  tab = open_phone()
+  expect_only_scrolls(tab, [everywhere, "Duty limit"], [swipe])
+  look_at(tab, "Chicago")
+  expect_only_scrolls(tab, [here], [swipe])
+}
+
+test "a swipe at 45 degrees, which Chromium takes for both a scroll and a slide, changes nothing" {
+  set_time_limit(10m)
+  expect_only_scrolls(
+    open_phone(),
+    [everywhere, "Duty limit"],
+    [
+      Swipe { along: 30, lean: 100, length: 80, is_up: true },
+      Swipe { along: 90, lean: -100, length: 80, is_up: false },
+    ],
+  )
+}
+
+test "a second finger that lands on a slider while the first scrolls changes nothing" {
+  set_time_limit(10m)
+  tab = open_phone()
+  bring_up(tab, everywhere)
+  y = tab.bounding_box(everywhere).y
+  tab.finger_down(css("main"), 10.0, y)
+  tab.finger_move(css("main"), 10.0, y - 40.0)
+  tab.finger_down(everywhere, 200.0, 8.0, finger: 2)
+  tab.finger_up(finger: 2)
+  tab.finger_up()
+  expect late_minutes(tab) == 4560
+}
+
+test "a touch on a slider that stops the panel as it coasts changes nothing" {
+  set_time_limit(10m)
+  tab = open_phone()
+  bring_up(tab, everywhere)
+
+  // A test's panel doesn't coast, so this stands for a scroll that hasn't ended.
+  tab.fire_event(css(".subject"), "scroll")
+  tab.tap(everywhere)
+  expect late_minutes(tab) == 4560
+  wait(200ms)
+  tab.tap(everywhere)
+  expect late_minutes(tab) == 2111
 }
