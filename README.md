@@ -29,6 +29,7 @@ An invented airline flies 349 flights a day across North America. Each needs an 
 ## What the brief left open
 
 - Any change flies the whole day again, the past included, so that you can ask "what if?". A storm that's moved starts its hours afresh, unless it's already raging with over an hour to run.
+- Scrolling the panel never changes the day. A finger sets one of its sliders by a tap or a sideways drag, and not by a swipe up or down, or by a touch that stops the panel as it coasts.
 - A reload starts afresh, days only go forward, and "Slack everywhere" sets every airport, including any that had its own.
 - A day runs from 04:00 to 04:00, or longer if a flight or a storm does, and the timeline stretches to fit.
 - A crew is rested after 30 minutes on the ground, and an aircraft is turned in 35. The published timetable gives a crew at most four flights and 11 hours. No flight is canceled.
@@ -75,6 +76,7 @@ These are only tested:
 - Dispatchers take flights in turn, never miss a swap, spare or reserve that they should use, and choose the swap or spare that saves most. Weighing one swap is proved to accept it just when it's possible and saves ten minutes, but the search isn't proved. Generated days of the page's own timetable, with storms, jams, spares, reserves, slack and any limit, check each choice and undo each rescue.
 - Which links of an ancestry are dashed, the city and time at which a minute was first lost, and where and when the totals put each minute.
 - How the viewer's storms, spares, reserves, slack and limit become the day's inputs, that the remedies' saving is measured under the same limit, how a touch chooses what's traced, what a new day keeps, and that the timeline reaches the last landing.
+- Scrolling the panel changes no setting, even for a moment. That's tested with Chromium's emulated touch screen, and not on a real phone.
 - The map shows each aircraft once at every minute of a stormy day, and a gate has no crew while it waits for a relief.
 - All that's drawn or written, including a story's sentences, the airport picker, where labels go and that the limit's slider stays put. app.tests looks at the picture in a tab that has a GPU, and panels.tests reads the panels. That GPU is in software, so the frame rate on a real one hasn't been measured.
 
@@ -82,4 +84,4 @@ These are only tested:
 
 In site/src, rules/ flies a day in whole minutes, starting from dispatch.stet, and audit.stet there spells out what's proved of that day. scene/ turns a moment of that day into shapes and shaders, and views/ has the markup and the pointer. world.stet and focus.stet hold what the viewer has changed and chosen.
 
-The page uses Stet's look, icons, data_table, combobox, gestures, dialog, tooltips and shortcuts. It takes only the buttons from extra/zoomable, since the map has to be drawn afresh at each zoom and share its drags with the storms. Swaps, reserves and time-outs are announced on the map and not by toasts, because where they happen is the point. The time-outs are a few buttons, like the clear-sky list, and not a data_table. The panel is a fixed width, so there are no panes. The airport picker isn't the Select of widgets/menus, since that forgets a name that's typed slowly.
+The page uses Stet's look, icons, data_table, combobox, gestures, dialog, tooltips and shortcuts. It takes only the buttons from extra/zoomable, since the map has to be drawn afresh at each zoom and share its drags with the storms. Swaps, reserves and time-outs are announced on the map and not by toasts, because where they happen is the point. The time-outs are a few buttons, like the clear-sky list, and not a data_table. The panel is a fixed width, so there are no panes. The panel's sliders are the browser's own, since widgets/range_slider has two thumbs. The airport picker isn't the Select of widgets/menus, since that forgets a name that's typed slowly.

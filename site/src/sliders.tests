@@ -1,4 +1,5 @@
 // These scroll the panel and set its sliders with a finger.
+import random
 import test_tabs { BrowserTab, css, open_blank_tab, wait }
 import ./panels { late_minutes, limit_shown, look_at }
 
@@ -65,10 +66,7 @@ test "a swipe up the panel from a slider only scrolls it, but a tap or a sideway
 }
 
 // A swipe starts `along` percent of the way across, and drifts by `lean` percent of its length.
-type Percent = Int where 0 <= it <= 100
-type Lean = Int where -100 <= it <= 100
-type Length = Int where 20 <= it <= 200
-data Swipe { along: Percent, lean: Lean, length: Length, is_up: Bool }
+data Swipe { along: Int, lean: Int, length: Int, is_up: Bool }
 
 // What the panel says of the settings and the day, and where its thumbs are.
 fn state(tab: BrowserTab, sliders: [Text]) -> List<Text> {
@@ -89,11 +87,11 @@ fn expect_only_scrolls(tab: BrowserTab, sliders: [Text], swipes: [Swipe]) {
       y = box.y + box.height / 2.0
       tab.finger_down(css("main"), x, y)
       expect state(tab, sliders) == before
-      tab.finger_move(
-        css("main"),
-        x + F64(swipe.length * swipe.lean / 100),
-        y + F64(if swipe.is_up { -swipe.length } else { swipe.length }),
-      )
+
+      // A finger stops at the edge of the screen.
+      down = if swipe.is_up { F64(-swipe.length) } else { min(F64(swipe.length), 799.0 - y) }
+      across = down.abs() * F64(swipe.lean) / 100.0
+      tab.finger_move(css("main"), (x + across).clamp(0.0, 389.0), y + down)
       expect state(tab, sliders) == before
       tab.finger_up()
       expect state(tab, sliders) == before
@@ -101,12 +99,21 @@ fn expect_only_scrolls(tab: BrowserTab, sliders: [Text], swipes: [Swipe]) {
   }
 }
 
-test "no swipe up or down from any of the panel's sliders changes anything" (swipe: Swipe) {
-  set_time_limit(10m)
+// Opening the page is slow, so one tab takes them all.
+test "no swipe up or down from any of the panel's sliders changes anything" {
+  set_time_limit(20m)
+  var rng = random.new(1)
+  swipes = List.filled_by(24, _ => Swipe {
+    along: rng.between(0, 100),
+    lean: rng.between(-100, 100),
+    length: rng.between(20, 200),
+    is_up: rng.below(2) == 0,
+  })
+
   tab = open_phone()
-  expect_only_scrolls(tab, [everywhere, "Duty limit"], [swipe])
+  expect_only_scrolls(tab, [everywhere, "Duty limit"], swipes)
   look_at(tab, "Chicago")
-  expect_only_scrolls(tab, [here], [swipe])
+  expect_only_scrolls(tab, [here], swipes)
 }
 
 test "a swipe at 45 degrees, which Chromium takes for both a scroll and a slide, changes nothing" {
@@ -116,6 +123,7 @@ test "a swipe at 45 degrees, which Chromium takes for both a scroll and a slide,
     [everywhere, "Duty limit"],
     [
       Swipe { along: 30, lean: 100, length: 80, is_up: true },
+      Swipe { along: 1, lean: 100, length: 20, is_up: false },
       Swipe { along: 90, lean: -100, length: 80, is_up: false },
     ],
   )
@@ -146,4 +154,34 @@ test "a touch on a slider that stops the panel as it coasts changes nothing" {
   wait(200ms)
   tab.tap(everywhere)
   expect late_minutes(tab) == 2111
+}
+
+test "a finger, a mouse and the keys all still set a slider after a swipe from it" {
+  set_time_limit(10m)
+  tab = open_phone()
+  width = tab.bounding_box(everywhere).width
+  bring_up(tab, everywhere)
+  swipe(tab, everywhere, 0.5, 0.0, -40.0)
+  tab.press_in(everywhere, "right")
+  expect tab.value(everywhere) == "5"
+
+  swipe(tab, everywhere, 0.5, 0.0, 40.0)
+  tab.tap(everywhere)
+  expect tab.value(everywhere) == "25"
+
+  // A drag flies the day again as it goes, and may end where the slider already was.
+  tab.finger_down(everywhere, width * 0.55, 8.0)
+  tab.finger_move(everywhere, width, 8.0)
+  expect late_minutes(tab) == 1342
+  tab.finger_up()
+  swipe(tab, everywhere, 0.85, width * 0.15, 0.0)
+  expect tab.value(everywhere) == "45"
+
+  // A mouse can't scroll by dragging, so it may wander off the slider.
+  tab.point_at(everywhere, width * 0.55, 8.0)
+  tab.pointer_down()
+  expect tab.value(everywhere) == "25"
+  tab.point_at(everywhere, 0.0, -60.0)
+  tab.pointer_up()
+  expect tab.value(everywhere) == "0" and late_minutes(tab) == 4685
 }

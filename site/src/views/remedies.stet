@@ -4,6 +4,7 @@ import ../focus
 import ../rules/airports { Airport }
 import ../rules/duty { longest_limit, shortest_limit }
 import ../world { Backup }
+import ./slider { Slider }
 import ./words
 
 pub view Remedies() {
@@ -75,38 +76,30 @@ view Stock(kind: Backup, airport: Airport) {
 view Slack(label: Str, airports: List<Airport>) {
   least: Size = airports.map(world.slack_at).min() else 0
 
-  <label>
-    <span class="row">{label}<b class="end">"{least} min"</b></span>
-    <input
-      type="range"
-      aria-label={label}
-      min="0"
-      max="45"
-      step="5"
-      value={least}
-      on.pointerdown={world.hold_clock(event)}
-      on.input={world.set_slack(airports, value)}
-    />
-  </label>
+  <Slider
+    label={label}
+    shown="{least} min"
+    setting={least}
+    min="0"
+    max="45"
+    step="5"
+    on.set={world.set_slack(airports, value)}
+  />
 }
 
 view Limit() {
   shown = words.length(world.duty_limit)
 
-  <label>
-    <span class="row">"Duty limit"<b class="end">{shown}</b></span>
-    <input
-      type="range"
-      aria-label="Duty limit"
-      aria-valuetext={shown}
-      min={shortest_limit}
-      max={longest_limit}
-      step="30"
-      value={world.duty_limit}
-      on.pointerdown={world.hold_clock(event)}
-      on.input={world.set_duty_limit(value)}
-    />
-  </label>
+  <Slider
+    label="Duty limit"
+    shown={shown}
+    aria-valuetext={shown}
+    setting={world.duty_limit}
+    min={shortest_limit}
+    max={longest_limit}
+    step="30"
+    on.set={world.set_duty_limit(value)}
+  />
   if world.crews_for_limit > 0 {
     <p class="staffing muted">
       "To fly the timetable within this limit takes {extra_crews(world.crews_for_limit)}."
