@@ -40,9 +40,10 @@ fn lone_planes(view: Lens) -> List<Plane> {
 
 // Reduced motion leaves the clock paused, at 12:40. Drawing is slow without a real GPU, so it's off
 // until a test asks to `look`.
-fn open_world(is_drawn: Bool = true) -> BrowserTab {
+fn open_world(is_drawn: Bool = true, has_touch_screen: Bool = false) -> BrowserTab {
   tab = open_blank_tab()
   tab.add_gpu()
+  if has_touch_screen { tab.add_touch_screen() }
   tab.resize(1200, 720)
   tab.set_reduced_motion(true)
   tab.visit("/")
@@ -446,6 +447,30 @@ test "on a phone, a pinch zooms the map and its labels together" {
   label = tab.bounding_box(css(".city", text: "Denver"))
   expect (label.x + label.width / 2.0 - x).abs() < 2.0
   expect color(tab, denver) == sunshine
+}
+
+// Taps a point of the window with a finger.
+fn tap(tab: BrowserTab, x: F64, y: F64) {
+  tab.finger_down(css("main"), x, y)
+  tab.finger_up()
+}
+
+test "on a phone, a tap on a storm's label opens it, and one on the airport under it opens that" {
+  set_time_limit(10m)
+  tab = open_world(is_drawn: false, has_touch_screen: true)
+  for (width, height) in [(844, 390), (390, 800)] {
+    tab.resize(width, height)
+    wait(100ms)
+    for name in ["Ada", "Bruno", "Cleo"] {
+      label = tab.bounding_box(css(".storm", text: name))
+      tap(tab, label.x + label.width / 2.0, label.y + label.height / 2.0)
+      expect tab.texts(css("h2")) == ["Storm {name}"]
+    }
+  }
+
+  dallas = lens_of(tab).airport(:dfw)
+  tap(tab, F64(dallas.x), F64(dallas.y))
+  expect tab.texts(css("h2")) == ["Dallas"]
 }
 
 test "a crew rides at its aircraft's nose, and a delay that it carries on is dashed" {
