@@ -473,6 +473,83 @@ test "on a phone, a tap on a storm's label opens it, and one on the airport unde
   expect tab.texts(css("h2")) == ["Dallas"]
 }
 
+// The middle of a box, and a point just inside each of its corners.
+fn spots_in(box: BoundingBox) -> List<(F64, F64)> {
+  (left, right) = (box.x + 1.0, box.x + box.width - 1.0)
+  (top, bottom) = (box.y + 1.0, box.y + box.height - 1.0)
+  [
+    ((left + right) / 2.0, (top + bottom) / 2.0),
+    (left, top),
+    (right, top),
+    (left, bottom),
+    (right, bottom),
+  ]
+}
+
+fn holds(box: BoundingBox, x: F64, y: F64) -> Bool {
+  box.x <= x <= box.x + box.width and box.y <= y <= box.y + box.height
+}
+
+test "at any size and zoom, a tap or a click on any part of a storm's label opens that storm" {
+  set_time_limit(20m)
+  (width, height, is_finger) =
+    each((320, 568, true), (390, 800, true), (844, 390, true), (1200, 720, false))
+  tab = open_world(is_drawn: false, has_touch_screen: is_finger)
+  tab.set_frame_rate(10)
+  tab.resize(width, height)
+
+  // Ada joins Bruno, so that each one's label is near the other's cloud.
+  look_at(tab, "Dallas")
+  tab.click(css("aside button", text: "Ada"))
+  var tried = 0
+  for zooms in 0..3 {
+    if zooms > 0 { tab.click("Zoom in") }
+    wait(200ms)
+    for name in ["Ada", "Bruno", "Cleo"] {
+      for (x, y) in spots_in(tab.bounding_box(css(".storm.{name.lower_ascii()}"))) {
+        if not holds(tab.bounding_box(css("canvas")), x, y) { continue }
+        tab.press("escape")
+        if is_finger {
+          tap(tab, x, y)
+        } else {
+          tab.point_at(css("main"), x, y)
+          tab.pointer_down()
+          tab.pointer_up()
+        }
+
+        expect tab.texts(css("h2")) == ["Storm {name}"]
+        tried += 1
+      }
+    }
+  }
+
+  expect tried >= 35
+}
+
+test "a storm's label takes no tap from beside it, and no drag or placing from on it" {
+  set_time_limit(10m)
+  tab = open_world(is_drawn: false, has_touch_screen: true)
+  tab.resize(390, 800)
+  wait(100ms)
+  label = tab.bounding_box(css(".storm.bruno"))
+  (x, y) = (label.x + label.width / 2.0, label.y + label.height / 2.0)
+  for beside in [label.x - 2.0, label.x + label.width + 2.0] {
+    tap(tab, beside, y)
+    expect tab.count(css("h2")) == 1 and not tab.has_text(css("h2"), "Storm")
+    tab.click("Back to the whole day")
+  }
+
+  tab.click("Place a spare aircraft (6 left)")
+  tap(tab, x, y)
+  expect tab.texts(css(".spares")) == ["+1 spare"] and tab.count(css("h2")) == 0
+
+  // Cleo's label is within reach of its cloud, so this drags the storm out to sea.
+  cleo = tab.bounding_box(css(".storm.cleo"))
+  tab.finger_down(css("main"), cleo.x + cleo.width / 2.0, cleo.y + cleo.height / 2.0)
+  tab.finger_move(css("main"), cleo.x + cleo.width / 2.0, cleo.y + 90.0)
+  expect tab.is_visible("Over no airport, 12:40–15:40")
+}
+
 test "a crew rides at its aircraft's nose, and a delay that it carries on is dashed" {
   set_time_limit(10m)
   tab = open_world()
