@@ -5,7 +5,7 @@ An invented airline flies 349 flights a day across North America. Each needs an 
     stet run    # serves it at http://127.0.0.1:8080, for a browser that has WebGPU
 
 - **Drag a storm** onto an airport, and see every flight that it will delay. Slide its bar on the timeline to change its hours.
-- **Touch a late aircraft or its trail** to light its whole ancestry and read its story. Touch an airport for its departures, or a storm for the cities that it reaches.
+- **Touch a late aircraft or its trail** to light its whole ancestry and read its story. Touch an airport for its departures, or a storm for the cities that it reaches. Aircraft and airports come before the cloud that they're in, so a storm's label is the sure way to open it.
 - **Place spare aircraft and reserve crews, add slack** at one airport or at all of them, and turn the dispatchers' swaps off to see what they're worth.
 - **Choose the duty limit,** to see what another half hour would buy, or what a stricter rule would cost.
 - Scrub through the day, zoom in, or just watch. Each new day brings new weather, but keeps the places and the timeline hours that you gave the storms.
@@ -40,7 +40,8 @@ An invented airline flies 349 flights a day across North America. Each needs an 
 - A story follows each of the flight's late minutes of its color back to where it was first lost, and names the city with the most. Circling or being held back for a storm counts at the storm's airport. It says "It goes back to" only if that color and city account for the whole delay, and otherwise says how many minutes do.
 - Each line of a story names its first cause. Where only some of a step's late minutes lead to the touched flight, the step says how many, and its lines list just those.
 - A story tells a lender which flight got its aircraft, what that cost it and what it saved the other. It tells a rescued flight whose aircraft it got, or that it was a spare, and what that saved it. Those minutes are counted at landing, so a lender that leaves later but circles less may lose none. If the stand-in wasn't ready when the flight was due out, the story names the flight that brought it, how late that was, and when the aircraft was ready. Touching a flight that's named there opens its story, but being named doesn't light it or make it an ancestor.
-- A storm's label sits above it, or else at the nearest place where it hides no airport, name, mark of a spare or a reserve, or other storm's label.
+- A tap or a click on a storm's label opens that storm, whatever is under or near it, unless a spare or a reserve is being placed. A drag goes by the cloud, and not by the label.
+- A storm's label sits above it, or else at the nearest place where it hides no airport, name, mark of a spare or a reserve, or other storm's label. That of a storm whose middle is out of sight moves only to keep off another storm's.
 - Dispatchers know the forecast, and swap or use a spare for a saving of ten minutes or more. They weigh only the two flights, so a swap can still hurt a later one. So can a spare or a reserve, and slack can push a flight into a storm. A flight that lends its aircraft isn't rescued in turn, and an aircraft that has finished its day isn't used as a spare.
 
 ## The rules

@@ -1,11 +1,13 @@
 // The words that lie over the map.
 import math { tau }
+import page
 import shading { Vec2, direction, vec2 }
 import ../focus
 import ../rules/airports { Airport }
 import ../rules/ancestry { Link }
 import ../rules/dispatch { Day }
 import ../rules/itinerary { FlightId, Minute }
+import ../rules/weather { StormName }
 import ../scene/arcs { Arc }
 import ../scene/lens { Lens }
 import ../storms { Storm }
@@ -48,6 +50,14 @@ pub view Labels(lens: Lens) {
       }
     }
   </div>
+}
+
+// The storm whose label is drawn at this point of the window. A later label covers an earlier one.
+pub fn storm_labeled_at(x: F64, y: F64) -> StormName? {
+  StormName.all.last_where(name => {
+    box = page.rect(".labels .storm.{tint(:storm(name))}") else return false
+    box.x <= x <= box.x + box.width and box.y <= y <= box.y + box.height
+  })
 }
 
 fn is_roomy(lens: Lens) -> Bool { lens.scale() > 15 }
@@ -97,6 +107,12 @@ fn Patch.is_clear_of(self, others: [Patch]) -> Bool {
   })
 }
 
+fn Patch.raised_over(self, others: [Patch]) -> Patch {
+  var raised = self
+  while not raised.is_clear_of(others) { raised.center.y -= 1 }
+  raised
+}
+
 fn Patch.is_on_screen(self, lens: Lens) -> Bool {
   (near, far) = (@center - @size / 2, @center + @size / 2)
   near.x >= 0 and near.y >= 0 and far.x <= lens.size.x and far.y <= lens.size.y
@@ -115,29 +131,31 @@ fn storm_places(sky: [Storm], lens: Lens, badges: [Patch] = []) -> List<Vec2> {
     taken.push(Patch { center: city_place(airport, lens), size: size_of(city_text(airport, lens)) })
   }
 
-  var placed = List<Vec2>()
+  var labels = List<Patch>()
   for storm in sky {
-    label = storm_patch(storm, taken, lens)
-    taken.push(label)
-    placed.push(label.center)
+    label = storm_patch(storm, taken, labels, lens)
+    labels.push(label)
   }
 
-  placed
+  labels.map(label => label.center)
 }
 
 // The label goes above its storm if it can, or else at the nearest free place on the screen. It
-// doesn't come onto the screen without its storm.
-fn storm_patch(storm: Storm, taken: [Patch], lens: Lens) -> Patch {
+// isn't brought onto the screen without its storm, but never covers another, which couldn't then be
+// tapped.
+fn storm_patch(storm: Storm, taken: [Patch], labels: [Patch], lens: Lens) -> Patch {
   (middle, reach) = (lens.to_screen(storm.place), storms.radius * lens.scale() + 10)
   size = size_of(storm_text(storm, lens)) + storm_padding
   above = Patch { center: middle - vec2(0, reach), size }
   is_in_sight = Patch { center: middle, size: Vec2.zero() }.is_on_screen(lens)
-  if above.is_clear_of(taken) or not is_in_sight { return above }
+  if not is_in_sight { return above.raised_over(labels) }
+  others = taken + labels
+  if above.is_clear_of(others) { return above }
   for farther in 0..100 by 4 {
     for turn in 0..36 {
       way = direction(tau * (F32(turn) / 36 - 0.25))
       patch = Patch { center: middle + way * (reach + F32(farther)), size }
-      if patch.is_on_screen(lens) and patch.is_clear_of(taken) { return patch }
+      if patch.is_on_screen(lens) and patch.is_clear_of(others) { return patch }
     }
   }
 

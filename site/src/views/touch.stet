@@ -11,6 +11,7 @@ import ../scene/stage { Stage }
 import ../scene/traffic
 import ../storms { Storm }
 import ../world
+import ./labels { storm_labeled_at }
 
 // How far a touch may miss by, in pixels.
 const reach: F32 = 22
@@ -24,6 +25,7 @@ data Grip { storm: StormName, offset: Vec2, has_moved: Bool = false }
 
 var grip: Grip? = none
 pub var hovered: Subject? = none
+pub var is_over_label = false
 
 pub live is_dragging = @grip?.has_moved == true
 
@@ -44,6 +46,7 @@ pub fn press(event: PointerEvent) {
 pub fn move(event: PointerEvent) {
   motion = @pointers.move(event) else {
     @hovered = subject_at(point_of(event))
+    @is_over_label = label_at(event) is not none
     return
   }
 
@@ -85,11 +88,13 @@ fn drag(held: Grip, point: Vec2) {
 pub fn lift(event: PointerEvent) {
   is_tap = @pointers.lift(event)
   let_go()
-  if is_tap { tap(point_of(event)) }
+  if is_tap { tap(event) }
 }
 
-fn tap(point: Vec2) {
-  kind = focus.placing else return focus.show(subject_at(point) else :whole_day)
+fn tap(event: PointerEvent) {
+  point = point_of(event)
+  kind =
+    focus.placing else return focus.show(label_at(event) else subject_at(point) else :whole_day)
   focus.toggle_placing(kind)
   nearest = Airport.all.min_by(airport => (@lens.airport(airport) - point).length()) else return
   if (@lens.airport(nearest) - point).length() <= 2 * reach { world.add_backup(kind, nearest) }
@@ -113,6 +118,11 @@ fn storm_at(point: Vec2) -> Storm? {
   } else {
     none
   }
+}
+
+// A storm's label comes before anything else, since on a small map marks may fill its whole cloud.
+fn label_at(event: PointerEvent) -> Subject? {
+  :cause(:storm(try storm_labeled_at(event.client_x, event.client_y)))
 }
 
 // Small things come first, or they couldn't be touched inside a storm.
