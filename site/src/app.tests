@@ -295,6 +295,17 @@ test "the keys can put a storm over two airports, or out to sea" {
   expect tab.is_visible("Over New York and Washington, 12:40–15:40")
 }
 
+test "on a zoomed map, Shift and an arrow move a storm that's out of sight by one step" {
+  set_time_limit(10m)
+  tab = open_world(is_drawn: false)
+  for _ in 0..2 { tab.click("Zoom in") }
+  tab.click(css(".causes .cleo"))
+  expect tab.bounding_box(css(".city", text: "New York")).x > 1200.0
+  tab.press_in(css("canvas"), each("shift+right", "shift+up"))
+  expect tab.is_visible("Over Boston and New York, 12:40–15:40")
+  expect tab.texts(css(".verdict")) == ["1,438 late minutes"]
+}
+
 test "a spare is parked where it's placed, and slack shows as a ring" {
   set_time_limit(10m)
   tab = open_world()
