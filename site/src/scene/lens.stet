@@ -36,3 +36,8 @@ pub fn Lens.follow(edit self, point: Vec2, factor: F32, slide: Vec2) {
   leeway = network_size * (0.5 - 0.5 / @zoom)
   @center = wanted.max(network_center - leeway).min(network_center + leeway)
 }
+
+// Where a key's step takes something that's at this place on the map.
+pub fn Lens.stepped(self, place: Vec2, step: Vec2) -> Vec2 {
+  @to_map(@to_screen(place + step).max(Vec2.zero()).min(@size))
+}

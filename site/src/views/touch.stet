@@ -61,7 +61,7 @@ pub fn press_key(event: KeyEvent) {
   if event.shift and motion.scale == 1.0 and focus.subject is :cause(:storm(name)) {
     // The map slides against an arrow, but a storm goes with it, by one of the map's units.
     step = -vec2(F32(motion.dx), F32(motion.dy)).normalize_or_zero()
-    put_storm(name, @lens.to_screen(world.sky[Int(name)].place + step))
+    world.move_storm(name, @lens.stepped(world.sky[Int(name)].place, step))
   } else {
     follow(motion)
   }
