@@ -9,7 +9,7 @@ An invented airline flies 349 flights a day across North America. Each needs an 
 - **Place spare aircraft and reserve crews, add slack** at one airport or at all of them, and turn the dispatchers' swaps off to see what they're worth.
 - **Choose the duty limit,** to see what another half hour would buy, or what a stricter rule would cost.
 - Scrub through the day, zoom in, or just watch. Each new day brings new weather, but keeps the places and the timeline hours that you gave the storms.
-- **With a keyboard,** Tab to the map and pan it with the arrows. Choose a storm in the panel first, and Shift with an arrow moves it. In "Look at an airport", arrows and letters only move through the cities, and Enter opens one.
+- **With a keyboard,** Tab to the map and pan it with the arrows. Choose a storm in the panel first, and Shift with an arrow moves it one step, in sight or not, as far as the edge of the unzoomed map. In "Look at an airport", arrows and letters only move through the cities, and Enter opens one.
 
 ## A question for the owner
 

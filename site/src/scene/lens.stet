@@ -37,7 +37,10 @@ pub fn Lens.follow(edit self, point: Vec2, factor: F32, slide: Vec2) {
   @center = wanted.max(network_center - leeway).min(network_center + leeway)
 }
 
-// Where a key's step takes something that's at this place on the map.
+// Where a key's step takes something that's at this place on the map. It stops at the edge of the
+// unzoomed map. If the window has shrunk and left it beyond that, it isn't pulled back.
 pub fn Lens.stepped(self, place: Vec2, step: Vec2) -> Vec2 {
-  @to_map(@to_screen(place + step).max(Vec2.zero()).min(@size))
+  whole = Lens { size: @size }
+  (near, far) = (whole.to_map(Vec2.zero()), whole.to_map(@size))
+  (place + step).max(near.min(place)).min(far.max(place))
 }

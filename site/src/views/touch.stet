@@ -74,13 +74,10 @@ fn follow(motion: gestures.Motion) {
   @lens.follow(vec2(F32(motion.x), F32(motion.y)) - slide, F32(motion.scale), slide)
 }
 
-// A storm stays on the screen, so that it can't be lost.
-fn put_storm(name: StormName, point: Vec2) {
-  world.move_storm(name, @lens.to_map(point.max(Vec2.zero()).min(@lens.size)))
-}
-
+// A dragged storm stays on the screen, so that it can't be lost.
 fn drag(held: Grip, point: Vec2) {
-  put_storm(held.storm, point + held.offset)
+  middle = (point + held.offset).max(Vec2.zero()).min(@lens.size)
+  world.move_storm(held.storm, @lens.to_map(middle))
   focus.show(:cause(:storm(held.storm)))
   @grip = Grip { ..held, has_moved: true }
 }
