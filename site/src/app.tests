@@ -700,16 +700,37 @@ test "at any size, storms on a hub hide no airport or name, and their labels can
     ] {
       tab.resize(width, height)
       wait(600ms)
-      (map, labels) = (tab.bounding_box(css("canvas")), tab.bounding_boxes(css(".storm")))
-      others = tab.bounding_boxes(css(".city, .map button"))
-        + Airport.all.map(airport => sun_box(airport, map))
-      expect labels.size == 3 and are_apart(labels)
-      for label in labels {
-        expect not others.any(other => other.overlaps(label))
-        expect map.x <= label.x and label.x + label.width <= map.x + map.width
-        expect map.y <= label.y and label.y + label.height <= map.y + map.height
-      }
+      expect_clear_labels(tab)
     }
+  }
+}
+
+fn is_within(box: BoundingBox, map: BoundingBox) -> Bool {
+  holds(map, box.x, box.y) and holds(map, box.x + box.width, box.y + box.height)
+}
+
+// All three storms' labels are on the unzoomed map, and hide nothing.
+fn expect_clear_labels(tab: BrowserTab) {
+  (map, labels) = (tab.bounding_box(css("canvas")), tab.bounding_boxes(css(".storm")))
+  others = tab.bounding_boxes(css(".city, .map button"))
+    + Airport.all.map(airport => sun_box(airport, map))
+  expect labels.size == 3 and are_apart(labels)
+  for label in labels {
+    expect not others.any(other => other.overlaps(label))
+    expect is_within(label, map)
+  }
+}
+
+test "in a wide window, a storm on Calgary has all of its label on the map" {
+  set_time_limit(10m)
+  tab = open_world(is_drawn: false)
+  look_at(tab, "Calgary")
+  tab.click(css("aside button", text: "Ada"))
+  for (width, height) in [(1366, 650), (1440, 760), (1920, 950)] {
+    tab.resize(width, height)
+    wait(100ms)
+    expect tab.texts(css(".storm.ada")) == ["Ada 12:40–15:40"]
+    expect_clear_labels(tab)
   }
 }
 
