@@ -734,6 +734,30 @@ test "in a wide window, a storm on Calgary has all of its label on the map" {
   }
 }
 
+test "a storm that's dragged to any edge or corner of the map keeps its whole label on it" {
+  set_time_limit(20m)
+  tab = open_world(is_drawn: false)
+  (width, height) = each((320, 568), (844, 390), (1366, 650))
+  tab.resize(width, height)
+  wait(100ms)
+  (map, view) = (tab.bounding_box(css("canvas")), lens_of(tab))
+
+  // It's held off its middle, toward the map's, so that the middle is stopped by the very edge.
+  for corner in [
+    vec2(0, 0), vec2(0.5, 0), vec2(1, 0), vec2(1, 0.5), vec2(1, 1), vec2(0.5, 1), vec2(0, 1),
+    vec2(0, 0.5),
+  ] {
+    look_at(tab, "Denver")
+    tab.click(css("aside button", text: "Bruno"))
+    point_at(tab, view.airport(:den) + (vec2(0.5, 0.5) - corner) * 20)
+    tab.pointer_down()
+    point_at(tab, vec2(corner.x * (view.size.x - 2) + 1, corner.y * (view.size.y - 2) + 1))
+    expect tab.has_text(css("hgroup"), "Storm Bruno")
+    tab.pointer_up()
+    expect is_within(tab.bounding_box(css(".storm.bruno")), map)
+  }
+}
+
 test "the map comes back after the GPU is lost, even before dawn, when nothing is flying" {
   set_time_limit(10m)
   tab = open_world()

@@ -50,3 +50,37 @@ test "on a map of any size, a storm on a hub has its label near it and clear of 
     }
   }
 }
+
+// A storm is some sixteenths of the way across the screen and down it, so that it's often on an
+// edge.
+test "at any size and zoom, storms in sight have their whole labels on the map, and none on another" (
+  width: u16,
+  height: u16,
+  zoom: u8,
+  toward: Airport,
+  spots: [(u8, u8); 3],
+  is_huddled: Bool,
+  is_crowded: Bool,
+) {
+  var lens = Lens { size: vec2(F32(280 + width % 1600), F32(140 + height % 900)) }
+  lens.follow(lens.airport(toward), 1 + F32(zoom % 9) / 4, Vec2.zero())
+  sky = StormName.all.map(name => {
+    (across, down) = spots[if is_huddled { 0 } else { Int(name) }]
+    point = vec2(lens.size.x * F32(across % 17), lens.size.y * F32(down % 17)) / 16
+    Storm { name, place: lens.to_map(point), from: 600 }
+  })
+
+  // A badge that covers the whole map stands for a crowd that leaves no free place.
+  badges: List<Patch> = if is_crowded {
+    [Patch { center: lens.size / 2, size: lens.size }]
+  } else {
+    []
+  }
+
+  var labels = List<Patch>()
+  for i, center in storm_places(sky, lens, badges: badges) {
+    label = Patch { center, size: size_of(storm_text(sky[i], lens)) + storm_padding }
+    expect label.is_on_screen(lens) and label.is_clear_of(labels)
+    labels.push(label)
+  }
+}
