@@ -41,7 +41,7 @@ An invented airline flies 349 flights a day across North America. Each needs an 
 - Each line of a story names its first cause. Where only some of a step's late minutes lead to the touched flight, the step says how many, and its lines list just those.
 - A story tells a lender which flight got its aircraft, what that cost it and what it saved the other. It tells a rescued flight whose aircraft it got, or that it was a spare, and what that saved it. Those minutes are counted at landing, so a lender that leaves later but circles less may lose none. If the stand-in wasn't ready when the flight was due out, the story names the flight that brought it, how late that was, and when the aircraft was ready. Touching a flight that's named there opens its story, but being named doesn't light it or make it an ancestor.
 - A tap or a click on a storm's label opens that storm, whatever is under or near it, unless a spare or a reserve is being placed. A drag goes by the cloud, and not by the label.
-- A storm's label sits above it, or else at the nearest place where it hides no airport, name, mark of a spare or a reserve, or other storm's label. That of a storm whose middle is out of sight moves only to keep off another storm's.
+- A storm's label sits above it, or else at the nearest place on the map where it hides no airport, name, mark of a spare or a reserve, or other storm's label. While the storm's middle is in sight, all of its label is on the map, even if the map is so crowded that it has to hide an airport or a name. Otherwise it moves only to keep off another storm's label.
 - Dispatchers know the forecast, and swap or use a spare for a saving of ten minutes or more. They weigh only the two flights, so a swap can still hurt a later one. So can a spare or a reserve, and slack can push a flight into a storm. A flight that lends its aircraft isn't rescued in turn, and an aircraft that has finished its day isn't used as a spare.
 
 ## The rules

@@ -19,6 +19,10 @@ const notice_half_width: F32 = 66
 const storm_padding: Vec2 = vec2(8, 0)
 const buttons_size: Vec2 = vec2(116, 44)
 
+// The map's size is known only to the pixel, and a storm that's dragged to its edge may come out a
+// hair beyond it.
+const rounding: F32 = 1
+
 pub view Labels(lens: Lens) {
   live storm_labels = storm_places(world.sky, lens, badges: badge_patches(lens))
 
@@ -113,9 +117,9 @@ fn Patch.raised_over(self, others: [Patch]) -> Patch {
   raised
 }
 
-fn Patch.is_on_screen(self, lens: Lens) -> Bool {
-  (near, far) = (@center - @size / 2, @center + @size / 2)
-  near.x >= 0 and near.y >= 0 and far.x <= lens.size.x and far.y <= lens.size.y
+fn Patch.is_on_screen(self, lens: Lens, margin: F32 = 0) -> Bool {
+  (near, far) = (@center - @size / 2, lens.size - @center - @size / 2)
+  near.x >= margin and near.y >= margin and far.x >= margin and far.y >= margin
 }
 
 // This errs on the large side of what labels.css gives, since the font is the viewer's.
@@ -124,7 +128,7 @@ fn size_of(text: Str) -> Vec2 { vec2(6.5 * F32(text.char_count()) + 10, 16) }
 // Each storm's label keeps clear of the airports, their names and badges, the zoom buttons and the
 // others.
 fn storm_places(sky: [Storm], lens: Lens, badges: [Patch] = []) -> List<Vec2> {
-  var taken: List<Patch> = [Patch { center: lens.size - buttons_size / 2, size: buttons_size }]
+  var taken: List<Patch> = [buttons_patch(lens)]
   taken.extend(badges)
   for airport in Airport.all {
     taken.push(Patch { center: lens.airport(airport), size: vec2(20, 20) * lens.mark_scale() })
@@ -140,26 +144,30 @@ fn storm_places(sky: [Storm], lens: Lens, badges: [Patch] = []) -> List<Vec2> {
   labels.map(label => label.center)
 }
 
-// The label goes above its storm if it can, or else at the nearest free place on the screen. It
-// isn't brought onto the screen without its storm, but never covers another, which couldn't then be
-// tapped.
+// The label goes above its storm if it can, or else at the nearest free place on the screen. If
+// there's none, it may hide an airport or a name. It isn't brought onto the screen without its
+// storm, and it never covers another, which couldn't then be tapped.
 fn storm_patch(storm: Storm, taken: [Patch], labels: [Patch], lens: Lens) -> Patch {
   (middle, reach) = (lens.to_screen(storm.place), storms.radius * lens.scale() + 10)
   size = size_of(storm_text(storm, lens)) + storm_padding
   above = Patch { center: middle - vec2(0, reach), size }
-  is_in_sight = Patch { center: middle, size: Vec2.zero() }.is_on_screen(lens)
+  is_in_sight = Patch { center: middle, size: Vec2.zero() }.is_on_screen(lens, margin: -rounding)
   if not is_in_sight { return above.raised_over(labels) }
-  others = taken + labels
-  if above.is_clear_of(others) { return above }
-  for farther in 0..100 by 4 {
-    for turn in 0..36 {
-      way = direction(tau * (F32(turn) / 36 - 0.25))
-      patch = Patch { center: middle + way * (reach + F32(farther)), size }
-      if patch.is_on_screen(lens) and patch.is_clear_of(others) { return patch }
+  for others in [taken + labels, labels + [buttons_patch(lens)]] {
+    for farther in 0..100 by 4 {
+      for turn in 0..36 {
+        way = direction(tau * (F32(turn) / 36 - 0.25))
+        patch = Patch { center: middle + way * (reach + F32(farther)), size }
+        if patch.is_on_screen(lens, margin: rounding) and patch.is_clear_of(others) { return patch }
+      }
     }
   }
 
   above
+}
+
+fn buttons_patch(lens: Lens) -> Patch {
+  Patch { center: lens.size - buttons_size / 2, size: buttons_size }
 }
 
 type News = rescue | reserve | timeout
