@@ -11,9 +11,14 @@ An invented airline flies 349 flights a day across North America. Each needs an 
 - Scrub through the day, zoom in, or just watch. Each new day brings new weather, but keeps the places and the timeline hours that you gave the storms.
 - **With a keyboard,** Tab to the map and pan it with the arrows. Choose a storm in the panel first, and Shift with an arrow moves it one step, in sight or not, as far as the edge of the unzoomed map. In "Look at an airport", arrows and letters only move through the cities, and Enter opens one.
 
-## A question for the owner
+## The owner's decisions
 
-**What should a limit under 11 hours do to the timetable?** That plans duties of up to 11 hours, so some crews couldn't fly their last flights even on a perfect day. They can't time out by the rule below, since their last minute comes before the flight is due out, and the wait for a relief would have no storm or jam as its cause. So extra crews take over those flights, as they do for slack, and the page says how many. A stricter limit then costs crews, and can give fewer late minutes than a looser one: day 1 has 5,453 at 11 hours, but 4,350 with 19 extra crews at 10 hours 30.
+These may surprise a viewer, and are meant to stay.
+
+- **Under a limit shorter than 11 hours, extra crews take over, though a stricter limit can then give fewer late minutes.** The timetable plans duties of up to 11 hours, so some crews couldn't fly their last flights even on a perfect day. Day 1 has 5,453 late minutes at 11 hours, but 4,350 with 19 extra crews at 10 hours 30.
+- **A longer limit can add late minutes,** since a relief is then called later.
+- **A change that makes a playing day shorter than its clock ends that day.**
+- **A storm's bar can slip under the pointer** while that storm is what lengthens the day.
 
 ## Crews' hours
 
@@ -76,7 +81,7 @@ These are only tested:
 - The timetable keeps a crew's limits and can be flown with any slack and limit, extra crews take over just where a duty would pass 11 hours or a shorter limit, the limit changes no due time, a day comes to an end in any weather, and a clear day runs on time under every limit.
 - Dispatchers take flights in turn, never miss a swap, spare or reserve that they should use, and choose the swap or spare that saves most. Weighing one swap is proved to accept it just when it's possible and saves ten minutes, but the search isn't proved. Generated days of the page's own timetable, with storms, jams, spares, reserves, slack and any limit, check each choice and undo each rescue.
 - Which links of an ancestry are dashed, the city and time at which a minute was first lost, and where and when the totals put each minute.
-- How the viewer's storms, spares, reserves, slack and limit become the day's inputs, that the remedies' saving is measured under the same limit, how a touch chooses what's traced, what a new day keeps, and that the timeline reaches the last landing.
+- How the viewer's storms, spares, reserves, slack and limit become the day's inputs, that the remedies' saving is measured under the same limit, how a touch chooses what's traced, how far a key moves a storm, what a new day keeps, and that the timeline reaches the last landing.
 - Scrolling the panel changes no setting, even for a moment. That's tested with Chromium's emulated touch screen, and not on a real phone.
 - The map shows each aircraft once at every minute of a stormy day, and a gate has no crew while it waits for a relief.
 - All that's drawn or written, including a story's sentences, the airport picker, where labels go and that the limit's slider stays put. app.tests looks at the picture in a tab that has a GPU, and panels.tests reads the panels. That GPU is in software, so the frame rate on a real one hasn't been measured.

@@ -1,5 +1,7 @@
 # Reviews
 
+These tell of the page as it was. Bugs 1 to 5 have since been fixed, as has the slack that scrolling overwrote, and README.md gives the owner's decisions.
+
 ## 2027-01-08, after the duty limit was added
 
 **What was tried**
