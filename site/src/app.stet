@@ -8,7 +8,6 @@ import ./views/keys
 import ./views/map { RouteMap }
 import ./views/overview { Overview }
 import ./views/reach { Reach }
-import ./views/slider
 import ./views/story { Story }
 import ./views/timeline { Timeline }
 
@@ -47,12 +46,7 @@ view Panel() {
       }
     </header>
     // The key makes each new subject start from the top.
-    <div
-      class="subject"
-      key={focus.subject}
-      on.scroll={slider.note_scroll()}
-      on.scrollend={slider.note_scroll.stop()}
-    >
+    <div class="subject" key={focus.subject}>
       match focus.subject {
         :whole_day => <Overview/>
         :flight(id) => <Story id={id}/>

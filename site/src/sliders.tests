@@ -146,6 +146,7 @@ test "a touch on a slider that stops the panel as it coasts changes nothing" {
   set_time_limit(10m)
   tab = open_phone()
   bring_up(tab, everywhere)
+  swipe(tab, everywhere, 0.5, 0.0, -40.0)
 
   // A test's panel doesn't coast, so this stands for a scroll that hasn't ended.
   tab.fire_event(css(".subject"), "scroll")

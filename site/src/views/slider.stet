@@ -1,5 +1,6 @@
 // A slider for the panel, which a finger can scroll over. A browser sets a slider as soon as it's
 // touched, so this holds the value back until the touch has proved to be a tap or a sideways drag.
+import browser
 import shading { Vec2, vec2 }
 import ../world
 
@@ -10,10 +11,18 @@ const tap_reach: F32 = 15
 type Touch = undecided(start: Vec2, wanted: Int?) | scrolling
 
 // This runs while the panel is moving. Not every browser says when a scroll has ended.
-pub action note_scroll() {
+action note_scroll() {
   restart if running
 
   await sleep(100ms)
+}
+
+// Only a finger sets the panel coasting, so this waits for one. That also lets the tests that have
+// none run in the simulated browser, which can't scroll.
+task watch_scrolls {
+  await Window.wait_for(["touchstart"])
+  document.on_scroll(_ => note_scroll(), capture: true)
+  document.on_scrollend(_ => note_scroll.stop(), capture: true)
 }
 
 fn point_of(event: PointerEvent) -> Vec2 { vec2(F32(event.client_x), F32(event.client_y)) }
@@ -53,7 +62,8 @@ pub view Slider(label: Str, shown: Str, setting: Int, on.set: Int, ...input) {
     @touch = none
   }
 
-  // If the input heard the moves itself, it would capture the mouse from its own thumb.
+  // An element that hears both a press and its moves captures the pointer, which is the thumb's
+  // job.
   <label on.pointermove={move(event)}>
     <span class="row">{label}<b class="end">{shown}</b></span>
     // Once the browser is scrolling, it sends no more pointer events, even for another finger, but
