@@ -3,11 +3,14 @@ import shading { Vec2, direction, vec2 }
 import test_tabs {
   BoundingBox, BrowserTab, TestColor, css, in_row, open_blank_tab, open_tab, role, wait,
 }
-import ./panels { look_at, open_story }
+import ./page_tests/helpers {
+  color, holds, is_announced_at, is_pinkish, lens_of, look, look_at, open_story, open_window,
+  open_world, point_at, sunshine, touch,
+}
 import ./rules/airports { Airport }
 import ./rules/ancestry
-import ./rules/dispatch { Day }
 import ./rules/losses
+import ./rules/samples { number_of, numbered, untouched_day }
 import ./rules/weather { Weather }
 import ./scene/arcs { Arc }
 import ./scene/blooms
@@ -24,48 +27,12 @@ with test_tabs
 
 const pink = TestColor { r: 255, g: 92, b: 158, a: 255 }
 const cyan = TestColor { r: 56, g: 217, b: 255, a: 255 }
-const sunshine = TestColor { r: 255, g: 240, b: 184, a: 255 }
 const silver = TestColor { r: 221, g: 229, b: 238, a: 255 }
-
-fn first_day() -> Day {
-  sky = storms.weather_under(storms.forecast(1), 1, world.published.flights.size)
-  dispatch.fly_day(world.published, sky)
-}
 
 // The aircraft of the first screen that no other overlaps.
 fn lone_planes(view: Lens) -> List<Plane> {
-  all = traffic.planes_of(first_day().log, Stage { lens: view, now: 760 })
+  all = traffic.planes_of(untouched_day(1).log, Stage { lens: view, now: 760 })
   all.filter(plane => all.count(other => (other.center - plane.center).length() < 24) == 1)
-}
-
-// Reduced motion leaves the clock paused, at 12:40. Drawing is slow without a real GPU, so it's off
-// until a test asks to `look`.
-fn open_world(is_drawn: Bool = true, has_touch_screen: Bool = false) -> BrowserTab {
-  tab = open_blank_tab()
-  tab.add_gpu()
-  if has_touch_screen { tab.add_touch_screen() }
-  tab.resize(1200, 720)
-  tab.set_reduced_motion(true)
-  tab.visit("/")
-  tab.set_gpu_drawing(is_drawn)
-  wait(40ms)
-  tab.set_gpu_drawing(false)
-  tab
-}
-
-fn look(tab: BrowserTab) {
-  tab.set_gpu_drawing(true)
-  wait(40ms)
-  tab.set_gpu_drawing(false)
-}
-
-fn lens_of(tab: BrowserTab) -> Lens {
-  box = tab.bounding_box(css("canvas"))
-  Lens { size: vec2(F32(box.width), F32(box.height)) }
-}
-
-fn color(tab: BrowserTab, point: Vec2) -> TestColor {
-  tab.color_at(css("canvas"), F64(point.x), F64(point.y))
 }
 
 test "the continent stands out from the sea and the lakes" {
@@ -116,8 +83,6 @@ fn paint_of(tab: BrowserTab, plane: Plane) -> TestColor {
   color(tab, plane.center + plane.heading * (plane.size * 0.2))
 }
 
-fn is_pinkish(seen: TestColor) -> Bool { seen.r > 170 and seen.r > seen.g + 70 and seen.b > seen.g }
-
 test "a late flight leaves a trail of its color, and lost minutes gather round their airport" {
   set_time_limit(10m)
   tab = open_world()
@@ -131,22 +96,11 @@ test "a late flight leaves a trail of its color, and lost minutes gather round t
   from_miami = color(tab, Arc { from: view.airport(:mia), to: view.airport(:dfw) }.point(0.25))
   expect from_miami.b > 170 and from_miami.r < 80
 
-  seeds = blooms.seeds_of(losses.by_airport(first_day().log), Stage { lens: view, now: 760 })
+  seeds = blooms.seeds_of(losses.by_airport(untouched_day(1).log), Stage { lens: view, now: 760 })
   north_of_chicago = view.airport(:ord) - vec2(0, 20)
   expect is_pinkish(
     color(tab, seeds.sorted_by(seed => (seed.center - north_of_chicago).length())[0].center)
   )
-}
-
-fn point_at(tab: BrowserTab, point: Vec2) {
-  tab.point_at(css("canvas"), F64(point.x), F64(point.y))
-}
-
-fn touch(tab: BrowserTab, point: Vec2) {
-  point_at(tab, point)
-  tab.pointer_down()
-  tab.pointer_up()
-  wait(300ms)
 }
 
 test "touching a late flight lights its ancestry, and tells its story" {
@@ -159,8 +113,8 @@ test "touching a late flight lights its ancestry, and tells its story" {
   ]
 
   expect is_pinkish(color(tab, on_route[1]))
-  all = traffic.planes_of(first_day().log, Stage { lens: view, now: 760 })
-  waiting = all.filter(plane => plane.flight == 162)[0]
+  all = traffic.planes_of(untouched_day(1).log, Stage { lens: view, now: 760 })
+  waiting = all.filter(plane => plane.flight == numbered(263))[0]
   expect not waiting.is_here and not is_pinkish(color(tab, waiting.center))
   touch(tab, waiting.center)
   look(tab)
@@ -207,7 +161,7 @@ test "a touch on any route that a cause has lit picks one of its flights, at any
   set_time_limit(40m)
   tab = open_world(is_drawn: false)
   tab.set_frame_rate(4)
-  (view, log) = (lens_of(tab), first_day().log)
+  (view, log) = (lens_of(tab), untouched_day(1).log)
   lit = ancestry.descendants(log, :storm(:bruno)).map(link => log.trip(link.flight).flight)
   for minute in [240, 800, 1400] {
     tab.type("Time of day", "{minute}")
@@ -218,7 +172,7 @@ test "a touch on any route that a cause has lit picks one of its flights, at any
       tab.click(css(".causes .bruno"))
       touch(tab, point)
       heading = tab.texts(css("hgroup p")).join("")
-      expect lit.any(flight => heading.starts_with("Flight {101 + flight.id},"))
+      expect lit.any(flight => heading.starts_with("Flight {number_of(flight.id)},"))
       tab.click("Back to the whole day")
     }
   }
@@ -227,7 +181,7 @@ test "a touch on any route that a cause has lit picks one of its flights, at any
 // Whether there's no airport, aircraft or storm to take a touch here.
 fn is_open(point: Vec2, stage: Stage) -> Bool {
   marks = Airport.all.map(airport => stage.lens.airport(airport))
-    + traffic.planes_of(first_day().log, stage).map(plane => plane.center)
+    + traffic.planes_of(untouched_day(1).log, stage).map(plane => plane.center)
   marks.all(mark => (mark - point).length() > 24)
     and storms.forecast(1).all(storm => (stage.lens.to_screen(storm.place) - point).length() > 70)
 }
@@ -408,9 +362,6 @@ test "the keys take the duty limit from 9 hours to 14, by half hours" {
 
 test "the duty limit's slider stays put while a finger drags it through every limit" {
   set_time_limit(20m)
-  tab = open_blank_tab()
-  tab.add_touch_screen()
-  tab.set_reduced_motion(true)
   (width, height, scrolled, minute) = each(
     (1200, 720, 0.0, 990),
     (1200, 720, 300.0, 990),   // The clear-sky list, whose order changes, is at the top.
@@ -420,8 +371,7 @@ test "the duty limit's slider stays put while a finger drags it through every li
     (390, 800, 2000.0, 990),
   )
 
-  tab.resize(width, height)
-  tab.visit("/")
+  tab = open_window(width, height, has_touch_screen: true)
   tab.type("Duty limit", "660")
   tab.type("Time of day", "{minute}")
   tab.scroll_by(css(".subject"), 0.0, scrolled)
@@ -439,11 +389,7 @@ test "the duty limit's slider stays put while a finger drags it through every li
 
 test "on a phone, a pinch zooms the map and its labels together" {
   set_time_limit(10m)
-  tab = open_blank_tab()
-  tab.add_gpu()
-  tab.add_touch_screen()
-  tab.resize(390, 800)
-  tab.visit("/")
+  tab = open_window(390, 800, has_gpu: true, has_touch_screen: true, is_paused: false)
   look(tab)
   expect tab.is_visible("DEN") and not tab.overflows_horizontally(css("html"))
 
@@ -495,10 +441,6 @@ fn spots_in(box: BoundingBox) -> List<(F64, F64)> {
     (left, bottom),
     (right, bottom),
   ]
-}
-
-fn holds(box: BoundingBox, x: F64, y: F64) -> Bool {
-  box.x <= x <= box.x + box.width and box.y <= y <= box.y + box.height
 }
 
 test "at any size and zoom, a tap or a click on any part of a storm's label opens that storm" {
@@ -585,21 +527,13 @@ fn lit_pixels(tab: BrowserTab, arc: Arc) -> Size {
 test "a swap is announced on the map as its flight leaves" {
   set_time_limit(10m)
   tab = open_world()
-  day = first_day()
+  day = untouched_day(1)
   first = day.rescues.min_by(rescue => day.log.trip(rescue.flight).left) else panic("no swaps")
   left = day.log.trip(first.flight).left
   tab.type("Time of day", "{left - 1}")
   expect tab.count(css(".labels .rescue")) == 0
   tab.type("Time of day", "{left}")
   expect tab.texts(css(".labels .rescue")) == ["Swap saves {first.saved} min"]
-}
-
-// Whether the one notice of this kind floats just above the airport.
-fn is_announced_at(tab: BrowserTab, kind: Str, airport: Airport) -> Bool {
-  (box, map) = (tab.bounding_box(css(".labels .{kind}")), tab.bounding_box(css("canvas")))
-  place = lens_of(tab).airport(airport)
-  (box.x + box.width / 2.0 - map.x - F64(place.x)).abs() < 2.0
-    and 0.0 < map.y + F64(place.y) - box.y < 80.0
 }
 
 test "a time-out is announced at its airport for half an hour" {
@@ -625,7 +559,7 @@ test "the map's notices follow the duty limit" {
   expect tab.count(css(".labels .timeout")) == 0
   tab.type("Duty limit", "660")
   expect tab.texts(css(".labels .timeout")) == ["Crew times out"]
-  expect is_announced_at(tab, "timeout", world.published.flights[286 - 101].from)
+  expect is_announced_at(tab, "timeout", world.published.flights[numbered(286)].from)
 }
 
 test "a reserve is marked where it's placed, beside any spare, and announced there as it leaves" {

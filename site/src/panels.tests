@@ -1,27 +1,17 @@
 // These read the panels, which need no GPU.
 import test_tabs { BrowserTab, css, in_row, open_tab, role, wait }
+import ./page_tests/helpers {
+  first_number, late_minutes, limit_shown, look_at, minutes_saved, open_story, rescue_told,
+}
 import ./rules/airports { Airport }
 import ./rules/dispatch
-import ./rules/samples { delay_if_undone, needs_if_undone, untouched, untouched_day }
+import ./rules/samples { delay_if_undone, needs_if_undone, number_of, untouched, untouched_day }
 import ./rules/weather { StormName }
 import ./storms
 import ./views/words { clock }
 import ./world { published }
 
 with test_tabs
-
-fn first_number(text: Str) -> Int {
-  text.replace(",", "").words().list().filter_map(word => word.to_int())[0]
-}
-
-pub fn late_minutes(tab: BrowserTab) -> Int { first_number(tab.texts(css(".verdict"))[0]) }
-
-pub fn look_at(tab: BrowserTab, city: Str) {
-  tab.type("Look at an airport", city)
-  tab.press("enter")
-}
-
-fn minutes_saved(tab: BrowserTab) -> Int { first_number(tab.texts(css(".outcome b"))[0]) }
 
 test "the causes add up to the day's late minutes, and each cause's cities add up to its own" {
   tab = open_tab("/")
@@ -202,7 +192,7 @@ test "every row of every airport's board has its own flight's number" {
     rows = tab.texts(css("tbody td")).chunks(4).map(cells => cells[..3].join(" "))
     expect rows == published.flights
       .filter(flight => flight.from == airport)
-      .map(flight => "{clock(flight.departs)} {101 + flight.id} {flight.to.city}")
+      .map(flight => "{clock(flight.departs)} {number_of(flight.id)} {flight.to.city}")
     tab.click("Back to the whole day")
   }
 }
@@ -221,12 +211,6 @@ test "one lost minute is a minute" {
   tab.type("When Bruno breaks", "1020")
   look_at(tab, "Nashville")
   expect tab.texts(css("hgroup p")) == ["BNA, 1 minute lost here today"]
-}
-
-pub fn open_story(tab: BrowserTab, number: Int) {
-  flight = published.flights[number - 101]
-  look_at(tab, flight.from.city)
-  tab.click(in_row("{number}", flight.to.city))
 }
 
 test "a story names the city where most of its color's minutes began, and how many did" {
@@ -268,11 +252,6 @@ test "a story names the city where most of its color's minutes began, and how ma
     expect tab.texts(css(".origin")) == [told]
     tab.click("Back to the whole day")
   }
-}
-
-// What the last step of a story, or that of a flight that's on time, says of a swap or a spare.
-fn rescue_told(tab: BrowserTab) -> Text {
-  tab.texts(css("li:last-child .rescue, .subject > .rescue")).join(" | ")
 }
 
 test "a lender is told who got its aircraft, what that cost it and what it saved them" {
@@ -334,18 +313,22 @@ test "each swap of a day is told in both stories, with the figures that undoing 
     cost = Int(log.trip(lender).delay()) - delay_if_undone(log, scenario, lender)
     expect gain - cost == rescue.saved
 
-    var expected: List<Text> = ["{101 + lender}", "{gain}"]
+    var expected: List<Text> = ["{number_of(lender)}", "{gain}"]
     if needs_if_undone(log, scenario, lender).aircraft is some(lent)
         and lent.ready > log.trip(rescue.flight).flight.departs {
-      expected += ["{101 + lent.flight}"] + unless_zero(lent.causes.size) + [clock(lent.ready)]
+      expected += ["{number_of(lent.flight)}"] + unless_zero(lent.causes.size) + [clock(lent.ready)]
     }
 
-    open_story(tab, 101 + rescue.flight)
+    open_story(tab, number_of(rescue.flight))
     expect figures(rescue_told(tab)) == expected
     tab.click(
-      css("li:last-child .rescue button, .subject > .rescue button", text: "flight {101 + lender}")
+      css(
+        "li:last-child .rescue button, .subject > .rescue button",
+        text: "flight {number_of(lender)}",
+      )
     )
-    expect figures(rescue_told(tab)) == ["{101 + rescue.flight}"] + unless_zero(cost) + ["{gain}"]
+    expect figures(rescue_told(tab))
+      == ["{number_of(rescue.flight)}"] + unless_zero(cost) + ["{gain}"]
     tab.click("Back to the whole day")
   }
 }
@@ -370,7 +353,7 @@ test "a step's lines add up to its delay, or else it says how much of that they 
   var whole = 0, partial = 0
   for id, entry in untouched_day(1).log.entries {
     if entry.trip.flight.from != :den or entry.trip.delay() == 0 { continue }
-    open_story(tab, 101 + id)
+    open_story(tab, number_of(id))
     for i, heading in tab.texts(css("li > .muted")) {
       late = first_number(figures(heading)[2])
       listed = tab.texts(css("li:nth-child({i + 1}) .reason b")).sum(text => first_number(text))
@@ -379,7 +362,7 @@ test "a step's lines add up to its delay, or else it says how much of that they 
         expect said.is_empty()
         whole += 1
       } else {
-        expect said == ["{listed}", "{late}", "{101 + id}"]
+        expect said == ["{listed}", "{late}", "{number_of(id)}"]
         partial += 1
       }
     }
@@ -581,10 +564,6 @@ test "the guide opens and closes" {
 
   tab.click("Close")
   expect tab.count(css("dialog")) == 0
-}
-
-pub fn limit_shown(tab: BrowserTab) -> Text {
-  tab.texts(css("label:has([aria-label='Duty limit']) b"))[0]
 }
 
 test "moving the duty limit flies the day again, and reports no saving" {

@@ -1,7 +1,7 @@
 // These scroll the panel and set its sliders with a finger.
 import random
 import test_tabs { BrowserTab, css, open_blank_tab, wait }
-import ./panels { late_minutes, limit_shown, look_at }
+import ./page_tests/helpers { late_minutes, limit_shown, look_at, open_window }
 
 with test_tabs
 
@@ -10,11 +10,7 @@ const here = "Slack between flights here"
 
 // Chicago has 20 minutes of slack, and the panel shows the whole day.
 fn open_phone() -> BrowserTab {
-  tab = open_blank_tab()
-  tab.add_touch_screen()
-  tab.set_reduced_motion(true)
-  tab.resize(390, 800)
-  tab.visit("/")
+  tab = open_window(390, 800, has_touch_screen: true)
   look_at(tab, "Chicago")
   tab.type(here, "20")
   tab.click("Back to the whole day")

@@ -2,7 +2,7 @@ import ./dispatch { Rescue, fly_day }
 import ./duty { DutyLimit }
 import ./flights { Flight }
 import ./samples {
-  Scenario, minutes, numbered, small_timetable, storm_in_chicago, untouched_day, wait_of,
+  Scenario, minutes, number_of, numbered, small_timetable, storm_in_chicago, untouched_day, wait_of,
 }
 import ./timetable { Timetable }
 import ./trips { Reason }
@@ -161,7 +161,7 @@ test "after a swap, both flights lead back to the late aircraft, and not to the 
 }
 
 fn lit_by(log: Logbook, number: Int) -> List<Int> {
-  of(log, [numbered(number)]).map(link => 101 + link.flight).sorted()
+  of(log, [numbered(number)]).map(link => number_of(link.flight)).sorted()
 }
 
 test "a lender that a storm would have grounded anyway is that storm's, and so is its next flight" {

@@ -3,14 +3,16 @@ import ./airports { Airport }
 import ./ancestry
 import ./blame { Blame }
 import ./dispatch { Day, Rescue }
-import ./samples { Scenario, at, minutes, numbered, under_limit, untouched, untouched_day, wait_of }
+import ./samples {
+  Scenario, at, minutes, number_of, numbered, under_limit, untouched, untouched_day, wait_of,
+}
 import ./weather { Weather, causes }
 
 fn timed_out(day: Day) -> List<(Int, Airport, Minute)> {
   day.log.entries.values()
     .flat_map(
       entry => entry.trip.timeouts.map(
-        out => (101 + entry.trip.flight.id, entry.trip.flight.from, out.at())
+        out => (number_of(entry.trip.flight.id), entry.trip.flight.from, out.at())
       )
     )
     .sorted_by(row => row.0)
@@ -41,7 +43,7 @@ test "flight 362's crew times out before it's ready, so that flight lends nothin
     == minutes(15, :aircraft(numbered(310)), :storm(:ada))
       + minutes(16, :crew(numbered(272)), :storm(:bruno))
       + minutes(90, :relief(at(17, 0)), :storm(:bruno))
-  expect ancestry.of(day.log, [numbered(362)]).map(link => 101 + link.flight).sorted()
+  expect ancestry.of(day.log, [numbered(362)]).map(link => number_of(link.flight)).sorted()
     == [158, 266, 272, 310, 362]
   expect not day.rescues.any(rescue => rescue.lender == numbered(362))
   expect day.log.trip(numbered(353)).delay() == 68
@@ -76,7 +78,7 @@ fn first_day_with(reserves: List<Airport>, spares: List<Airport> = []) -> Day {
 
 fn reserves_used(day: Day) -> List<(Int, Int)> {
   day.log.entries.values().filter_map(
-    entry => entry.assigned.reserve_saved.map(saved => (101 + entry.trip.flight.id, saved))
+    entry => entry.assigned.reserve_saved.map(saved => (number_of(entry.trip.flight.id), saved))
   )
 }
 
@@ -150,7 +152,7 @@ test "at 11 hours seven crews time out on the first day" {
   day = under_limit(1, 11 * 60).fly()
   expect day.late_minutes() == 5453 and day.rescues.size == 16
   expect late_by_cause(day) == [3425, 702, 900, 426]
-  expect day.log.timeouts().map(((flight, out)) => (101 + flight, out.at())) == [
+  expect day.log.timeouts().map(((flight, out)) => (number_of(flight), out.at())) == [
     (286, at(13, 51)),
     (309, at(14, 41)),
     (326, at(15, 46)),

@@ -50,6 +50,8 @@ pub fn untouched_day(number: Int) -> Day { untouched(number).fly() }
 // The page numbers its flights from 101.
 pub fn numbered(number: Int) -> FlightId { number - 101 }
 
+pub fn number_of(flight: FlightId) -> Int { flight + 101 }
+
 pub fn at(hour: Int, minute: Int) -> Minute { hour * 60 + minute }
 
 pub fn wait_of(log: Logbook, number: Int) -> List<(Reason, Cause)> {
