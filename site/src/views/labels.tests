@@ -22,7 +22,8 @@ test "no number in a story covers another, and nor does a notice at one airport"
   }
 }
 
-// app.tests measures real labels at a few sizes. This goes by their estimates, and tries the rest.
+// page_tests/labels.tests measures real labels at a few sizes. This goes by their estimates, and
+// tries the rest.
 test "on a map of any size, a storm on a hub has its label near it and clear of every airport" (
   width: u16,
   height: u16,

@@ -1,7 +1,7 @@
-// These scroll the panel and set its sliders with a finger.
+// How the sliders answer a finger, a mouse and the keys, the duty limit's among them.
 import random
-import test_tabs { BrowserTab, css, open_blank_tab, wait }
-import ./page_tests/helpers { late_minutes, limit_shown, look_at, open_window }
+import test_tabs { BrowserTab, css, open_tab, wait }
+import ./helpers { late_minutes, limit_shown, look_at, open_window, open_world }
 
 with test_tabs
 
@@ -30,35 +30,6 @@ fn swipe(tab: BrowserTab, slider: Str, along: F64, x: F64, y: F64) {
 fn bring_up(tab: BrowserTab, slider: Str) {
   panel = tab.bounding_box(css(".subject"))
   tab.scroll_by(css(".subject"), 0.0, tab.bounding_box(slider).y - panel.y - panel.height / 2.0)
-}
-
-test "a swipe up the panel from a slider only scrolls it, but a tap or a sideways drag sets it" {
-  set_time_limit(10m)
-  tab = open_phone()
-  expect late_minutes(tab) == 4560
-  for (slider, along) in [(everywhere, 0.5), ("Duty limit", 0.95)] {
-    bring_up(tab, slider)
-    top = tab.bounding_box(slider).y
-    swipe(tab, slider, along, 0.0, -80.0)
-    expect tab.bounding_box(slider).y < top - 40.0
-    expect late_minutes(tab) == 4560 and limit_shown(tab) == "11 h 30 min"
-    expect tab.value(everywhere) == "0" and tab.value("Duty limit") == "690"
-  }
-
-  look_at(tab, "Chicago")
-  for along in [0.5, 0.95] {
-    bring_up(tab, here)
-    swipe(tab, here, along, 0.0, -80.0)
-    expect tab.value(here) == "20"
-  }
-
-  tab.click("Back to the whole day")
-  expect late_minutes(tab) == 4560
-  bring_up(tab, everywhere)
-  tab.tap(everywhere)
-  expect tab.value(everywhere) == "25" and late_minutes(tab) == 2111
-  swipe(tab, everywhere, 0.5, tab.bounding_box(everywhere).width / 2.0, 0.0)
-  expect tab.value(everywhere) == "45" and late_minutes(tab) == 1342
 }
 
 // A swipe starts `along` percent of the way across, and drifts by `lean` percent of its length.
@@ -93,6 +64,35 @@ fn expect_only_scrolls(tab: BrowserTab, sliders: [Text], swipes: [Swipe]) {
       expect state(tab, sliders) == before
     }
   }
+}
+
+test "a swipe up the panel from a slider only scrolls it, but a tap or a sideways drag sets it" {
+  set_time_limit(10m)
+  tab = open_phone()
+  expect late_minutes(tab) == 4560
+  for (slider, along) in [(everywhere, 0.5), ("Duty limit", 0.95)] {
+    bring_up(tab, slider)
+    top = tab.bounding_box(slider).y
+    swipe(tab, slider, along, 0.0, -80.0)
+    expect tab.bounding_box(slider).y < top - 40.0
+    expect late_minutes(tab) == 4560 and limit_shown(tab) == "11 h 30 min"
+    expect tab.value(everywhere) == "0" and tab.value("Duty limit") == "690"
+  }
+
+  look_at(tab, "Chicago")
+  for along in [0.5, 0.95] {
+    bring_up(tab, here)
+    swipe(tab, here, along, 0.0, -80.0)
+    expect tab.value(here) == "20"
+  }
+
+  tab.click("Back to the whole day")
+  expect late_minutes(tab) == 4560
+  bring_up(tab, everywhere)
+  tab.tap(everywhere)
+  expect tab.value(everywhere) == "25" and late_minutes(tab) == 2111
+  swipe(tab, everywhere, 0.5, tab.bounding_box(everywhere).width / 2.0, 0.0)
+  expect tab.value(everywhere) == "45" and late_minutes(tab) == 1342
 }
 
 // Opening the page is slow, so one tab takes them all.
@@ -181,4 +181,62 @@ test "a finger, a mouse and the keys all still set a slider after a swipe from i
   tab.point_at(everywhere, 0.0, -60.0)
   tab.pointer_up()
   expect tab.value(everywhere) == "0" and late_minutes(tab) == 4685
+}
+
+test "the clock stands still while any slider is held, and runs once it's let go anywhere" {
+  set_time_limit(10m)
+  tab = open_world(is_drawn: false)
+  tab.set_frame_rate(10)
+  tab.click("Play")
+  sliders = tab.bounding_boxes(css("input[type=range]"))
+  expect sliders.size == 6
+  for slider in sliders {
+    tab.point_at(css("main"), slider.x + slider.width / 2.0, slider.y + slider.height / 2.0)
+    tab.pointer_down()
+    held = tab.texts(css(".clock"))
+    wait(400ms)
+    expect tab.texts(css(".clock")) == held
+    tab.point_at(css("main"), slider.x + slider.width / 2.0, 5.0)
+    tab.pointer_up()
+    wait(400ms)
+    expect tab.texts(css(".clock")) > held
+  }
+}
+
+test "the keys take the duty limit from 9 hours to 14, by half hours" {
+  set_time_limit(10m)
+  tab = open_tab("/")
+  for (key, shown) in [
+    ("right", "12 h"), ("end", "14 h"), ("right", "14 h"), ("home", "9 h"), ("right", "9 h 30 min"),
+  ] {
+    tab.press_in("Duty limit", key)
+    expect tab.is_visible(shown)
+  }
+}
+
+test "the duty limit's slider stays put while a finger drags it through every limit" {
+  set_time_limit(20m)
+  (width, height, scrolled, minute) = each(
+    (1200, 720, 0.0, 990),
+    (1200, 720, 300.0, 990),   // The clear-sky list, whose order changes, is at the top.
+    (1200, 720, 2000.0, 990),  // The list of time-outs shrinks, at the end of the panel.
+    (1200, 1200, 0.0, 1260),   // The totals change their widths, and the clear-sky list its length.
+    (390, 800, 0.0, 990),
+    (390, 800, 2000.0, 990),
+  )
+
+  tab = open_window(width, height, has_touch_screen: true)
+  tab.type("Duty limit", "660")
+  tab.type("Time of day", "{minute}")
+  tab.scroll_by(css(".subject"), 0.0, scrolled)
+  tab.finger_down("Duty limit", tab.bounding_box("Duty limit").width * 0.4, 8.0)
+  (held, slack) = (tab.bounding_box("Duty limit"), tab.bounding_box("Slack everywhere"))
+  expect slack.y < held.y
+  for step in [3, 2, 1, 0, 5, 6, 7, 8, 9, 10] {
+    tab.finger_move("Duty limit", 8.0 + (held.width - 16.0) * F64(step) / 10.0, 8.0)
+    expect tab.value("Duty limit") == "{540 + 30 * step}"
+    expect tab.bounding_box("Duty limit") == held
+  }
+
+  tab.finger_up()
 }
