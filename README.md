@@ -84,7 +84,7 @@ These are only tested:
 - How the viewer's storms, spares, reserves, slack and limit become the day's inputs, that the remedies' saving is measured under the same limit, how a touch chooses what's traced, how far a key moves a storm, what a new day keeps, and that the timeline reaches the last landing.
 - Scrolling the panel changes no setting, even for a moment. That's tested with Chromium's emulated touch screen, and not on a real phone.
 - The map shows each aircraft once at every minute of a stormy day, and a gate has no crew while it waits for a relief.
-- All that's drawn or written, including a story's sentences, the airport picker, where labels go and that the limit's slider stays put. app.tests looks at the picture in a tab that has a GPU, and panels.tests reads the panels. That GPU is in software, so the frame rate on a real one hasn't been measured.
+- All that's drawn or written, including a story's sentences, the airport picker, where labels go and that the limit's slider stays put. The tests in page_tests read the panels, and look at the picture in a tab that has a GPU. That GPU is in software, so the frame rate on a real one hasn't been measured.
 
 ## The code
 

@@ -1,10 +1,27 @@
 // The clock, the timeline, and the change from one day to the next.
-import test_tabs { css, wait }
+import test_tabs { BrowserTab, css, open_tab, wait }
+import ../rules/airports { Airport }
+import ../rules/dispatch
+import ../rules/weather { StormName }
 import ../scene/geography { project }
 import ../storms
-import ./helpers { color, lens_of, look, look_at, open_world }
+import ../world { published }
+import ./helpers { color, first_number, lens_of, look, look_at, open_world }
 
 with test_tabs
+
+type Setting = hours(StormName, u8) | slack(u8) | limit(u8) | swaps
+type Settings = List<Setting> where it.size <= 4
+
+fn controls(tab: BrowserTab) -> (List<Text>, Text, Text, Bool) {
+  hours = StormName.all.map(name => tab.value("When {name.title} breaks"))
+  (
+    hours,
+    tab.value("Slack everywhere"),
+    tab.value("Duty limit"),
+    tab.is_checked(css("[role=switch]")),
+  )
+}
 
 test "the clock runs, night falls, and a new day brings new storms but keeps the viewer's" {
   set_time_limit(20m)
@@ -45,4 +62,65 @@ test "scrubbing to the end of the day and back doesn't lose the day" {
   tab.point_at("Time of day", width / 2.0, 20.0)
   tab.pointer_up()
   expect tab.has_text(css("aside"), "Day 1,")
+}
+
+test "a day that slack has lengthened can be scrubbed to its end, and a storm still breaks there" {
+  set_time_limit(5m)
+  tab = open_tab("/")
+
+  // The last flight now lands at 05:05.
+  tab.type("Slack everywhere", "45")
+  tab.type("Time of day", "1740")
+  expect tab.texts(css(".clock")) == ["05:00"]
+  look_at(tab, "Billings")
+  tab.click(css("aside button", text: "Ada"))
+  expect tab.value("When Ada breaks") == "1740"
+}
+
+test "the timeline reaches the last landing, whatever the slack and the storms' hours" (
+  tightness: u8,
+  earliness: [u8; 3],
+) {
+  set_time_limit(5m)
+  tab = open_tab("/")
+  slack = Size(45 - tightness % 10 * 5)
+  tab.type("Slack everywhere", "{slack}")
+  var sky = storms.forecast(1)
+  for edit storm in sky {
+    storm.from = 1500 - Int(earliness[Int(storm.name)]) % 253 * 5
+    tab.type("When {storm.name.title} breaks", "{storm.from}")
+  }
+
+  day = dispatch.fly_day(
+    published.with_slack(Map.of(Airport.all, airport => (airport, slack))),
+    storms.weather_under(sky, 1, published.flights.size),
+  )
+
+  scrubbed_until = first_number(tab.attribute("Time of day", "max") else "") + 1
+  expect day.log.entries.all((_, entry) => entry.trip.landed <= scrubbed_until)
+  expect tab.attribute(css(".chart svg"), "viewBox") == "0 0 {(scrubbed_until - 240) / 12} 100"
+}
+
+test "a storm's bar stays where it was slid when the next day comes" {
+  tab = open_tab("/")
+  tab.type("When Ada breaks", "900")
+  tab.click("Next day")
+  expect tab.value("When Ada breaks") == "900"
+}
+
+test "a new day moves no control that the viewer has set" (settings: Settings) {
+  set_time_limit(5m)
+  tab = open_tab("/")
+  for setting in settings {
+    match setting {
+      :hours(name, step) => tab.type("When {name.title} breaks", "{240 + Int(step) % 253 * 5}")
+      :slack(step) => tab.type("Slack everywhere", "{step % 10 * 5}")
+      :limit(step) => tab.type("Duty limit", "{540 + Int(step) % 11 * 30}")
+      :swaps => tab.click(css("[role=switch]"))
+    }
+
+    before = controls(tab)
+    tab.click("Next day")
+    expect controls(tab) == before
+  }
 }

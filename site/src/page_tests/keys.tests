@@ -1,5 +1,5 @@
 // The shortcuts, and the arrow keys on the map.
-import test_tabs { css }
+import test_tabs { css, open_tab }
 import ./helpers { open_world }
 
 with test_tabs
@@ -34,4 +34,15 @@ test "on a zoomed map, Shift and an arrow move a storm that's out of sight by on
   tab.press_in(css("canvas"), each("shift+right", "shift+up"))
   expect tab.is_visible("Over Boston and New York, 12:40–15:40")
   expect tab.texts(css(".verdict")) == ["1,438 late minutes"]
+}
+
+test "the keys move the clock within the day, and leave a story" {
+  tab = open_tab("/")
+  tab.press(".")
+  expect tab.texts(css(".clock")) == ["13:10"]
+  tab.click(css(".causes .ada"))
+  tab.press("escape")
+  tab.press("n")
+  tab.press(",")
+  expect tab.texts(css(".clock")) == ["04:00"] and tab.is_visible("Nobody, for now.")
 }

@@ -1,6 +1,6 @@
 // Spares, reserves, slack and swaps, and what the page says they save.
-import test_tabs { css }
-import ./helpers { lens_of, open_world, touch }
+import test_tabs { css, open_tab }
+import ./helpers { late_minutes, lens_of, look_at, minutes_saved, open_story, open_world, touch }
 
 with test_tabs
 
@@ -11,4 +11,85 @@ test "a touch doesn't place a spare once the panel has stopped asking for one" {
   tab.click("Phoenix → Los Angeles 60 min")
   touch(tab, lens_of(tab).airport(:yul))
   expect tab.count(css(".spares")) == 0 and tab.texts(css("h2")) == ["Montréal"]
+}
+
+test "spares, slack and swaps each cut the day's late minutes, by as much as the page says" {
+  set_time_limit(5m)
+  tab = open_tab("/")
+  before = late_minutes(tab)
+  tab.click(css("[role=switch]"))
+  expect late_minutes(tab) > before and tab.has_text(css("aside"), "(0 today)")
+  tab.click(css("[role=switch]"))
+  tab.type("Slack everywhere", "30")
+  expect minutes_saved(tab) > 0 and minutes_saved(tab) == before - late_minutes(tab)
+  tab.type("Slack everywhere", "0")
+  expect late_minutes(tab) == before
+
+  look_at(tab, "Chicago")
+  for _ in 0..6 { tab.click("Add a spare") }
+  expect tab.is_disabled("Add a spare")
+  tab.click("Remove a spare")
+  tab.click("Back to the whole day")
+  expect tab.is_visible("Place a spare aircraft (1 left)")
+  expect minutes_saved(tab) > 0 and minutes_saved(tab) == before - late_minutes(tab)
+}
+
+test "reserves count in what the remedies save, and their stories say what each saved" {
+  set_time_limit(5m)
+  tab = open_tab("/")
+  for (late, saved, entry, number, told) in [
+    (4445, 240, "1 reserve crew", 344, 120), (4309, 376, "2 reserve crews", 377, 68),
+  ] {
+    look_at(tab, "New York")
+    tab.click("Add a reserve")
+    expect tab.is_visible(entry) and minutes_saved(tab) == saved
+    tab.click("Back to the whole day")
+    expect late_minutes(tab) == late
+    open_story(tab, number)
+    expect tab.texts(css("li:last-child .reserve"))
+      == ["A reserve crew took it over, which saved {told} min."]
+    expect tab.count(css("li:last-child .timeout")) == 0
+    tab.click("Back to the whole day")
+  }
+}
+
+test "there are six reserves besides the spares, which can be removed, and are kept overnight" {
+  set_time_limit(5m)
+  tab = open_tab("/")
+  look_at(tab, "Chicago")
+  tab.click("Add a spare")
+  expect tab.is_disabled("Remove a reserve")
+  for _ in 0..6 { tab.click("Add a reserve") }
+  expect tab.is_disabled("Add a reserve") and not tab.is_disabled("Add a spare")
+  tab.click("Remove a reserve")
+  tab.click("Next day")
+  expect tab.is_visible("5 reserve crews") and tab.is_visible("1 spare aircraft")
+  tab.click("Back to the whole day")
+  expect tab.is_visible("Place a reserve crew (1 left)")
+  expect tab.is_visible("Place a spare aircraft (5 left)")
+}
+
+test "the page says how many extra crews the slack needs" {
+  set_time_limit(5m)
+  tab = open_tab("/")
+  for (slack, crews) in [(15, 17), (45, 46)] {
+    tab.type("Slack everywhere", "{slack}")
+    expect tab.has_text(css(".outcome"), "in all, and needs {crews} extra crews.")
+  }
+}
+
+test "placing a spare or a reserve ends when any other panel is opened" {
+  set_time_limit(5m)
+  tab = open_tab("/")
+  button = each("Place a spare aircraft (6 left)", "Place a reserve crew (6 left)")
+  tab.click(button)
+  expect tab.is_visible("Now touch an airport")
+  each(
+    tab.click(css(".causes .ada")),
+    tab.click("Phoenix → Los Angeles 60 min"),
+    look_at(tab, "Boise"),
+  )
+
+  tab.click("Back to the whole day")
+  expect tab.is_visible(button)
 }

@@ -1,8 +1,8 @@
 // Moving a storm, and changing its hours.
 import shading { vec2 }
-import test_tabs { css, wait }
+import test_tabs { css, open_tab, wait }
 import ../scene/geography { project }
-import ./helpers { color, lens_of, look, open_world, point_at }
+import ./helpers { color, lens_of, look, look_at, open_world, point_at }
 
 with test_tabs
 
@@ -23,4 +23,30 @@ test "a storm that's dragged onto an airport breaks there, and one out at sea de
   expect tab.texts(css(".storm.raging")) == ["Ada 12:40–15:40", "Bruno 11:30–14:30"]
   cloud = color(tab, view.airport(:den) + vec2(-1, -1.5) * view.scale())
   expect cloud.r > cloud.g + 15
+}
+
+test "a storm that's moved breaks at once, unless it's raging with over an hour to run" {
+  set_time_limit(5m)
+  tab = open_tab("/")
+  tab.click("Pause")
+  look_at(tab, "Denver")
+
+  // Bruno rages from minute 690 until 870.
+  for (now, breaks) in [(809, 690), (810, 810)] {
+    tab.type("Time of day", "{now}")
+    tab.click(css("aside button", text: "Bruno"))
+    expect tab.value("When Bruno breaks") == "{breaks}"
+  }
+}
+
+test "a storm that's slid into the small hours only catches the night's last arrival" {
+  tab = open_tab("/")
+
+  // The chart's 25th period is at nine in the morning, and 100 is its floor.
+  expect not (tab.attribute(css("polygon.ada"), "points") else "").contains(" 25.5,100 ")
+  tab.type("When Ada breaks", "1500")
+  expect (tab.attribute(css("polygon.ada"), "points") else "").contains(" 25.5,100 ")
+  tab.click(css(".causes .ada"))
+  expect tab.is_visible("Over Chicago, 01:00–04:00")
+  expect tab.texts(css(".spread")) == ["Over the whole day, that's 1 flight in 1 city."]
 }
