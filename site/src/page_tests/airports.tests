@@ -93,3 +93,12 @@ test "one lost minute is a minute" {
   look_at(tab, "Nashville")
   expect tab.texts(css("hgroup p")) == ["BNA, 1 minute lost here today"]
 }
+
+test "a board can be sorted with its latest flights first" {
+  set_time_limit(5m)
+  tab = open_tab("/")
+  look_at(tab, "Chicago")
+  for _ in 0..2 { tab.click("Late") }
+  expect tab.texts(css("tbody td")).chunks(4).map(cells => cells[1..].join(", "))[..3]
+    == ["125, Salt Lake City, 137 min", "150, Minneapolis, 97 min", "158, Los Angeles, 86 min"]
+}

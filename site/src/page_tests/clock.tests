@@ -2,11 +2,15 @@
 import test_tabs { BrowserTab, css, open_tab, wait }
 import ../rules/airports { Airport }
 import ../rules/dispatch
+import ../rules/samples { at }
 import ../rules/weather { StormName }
 import ../scene/geography { project }
 import ../storms
+import ../views/words { clock }
 import ../world { published }
-import ./helpers { color, first_number, lens_of, look, look_at, open_world }
+import ./helpers {
+  color, first_number, late_minutes, lens_of, look, look_at, open_story, open_world,
+}
 
 with test_tabs
 
@@ -22,6 +26,8 @@ fn controls(tab: BrowserTab) -> (List<Text>, Text, Text, Bool) {
     tab.is_checked(css("[role=switch]")),
   )
 }
+
+fn minute_shown(tab: BrowserTab) -> Int { first_number(tab.value("Time of day")) }
 
 test "the clock runs, night falls, and a new day brings new storms but keeps the viewer's" {
   set_time_limit(20m)
@@ -123,4 +129,58 @@ test "a new day moves no control that the viewer has set" (settings: Settings) {
     tab.click("Next day")
     expect controls(tab) == before
   }
+}
+
+// At this rate a frame is less than a minute of the day, even in a hurry.
+test "the clock runs six minutes a second, and three times as fast in a hurry or before dawn" {
+  set_time_limit(10m)
+  tab = open_world(is_drawn: false)
+  tab.set_frame_rate(20)
+  tab.press("p")
+  wait(5s)
+  unhurried = minute_shown(tab)
+  expect (unhurried - at(13, 10)).abs() <= 1
+  tab.press("h")
+  wait(5s)
+  hurried = minute_shown(tab)
+  expect (hurried - unhurried - 90).abs() <= 1
+  tab.press("p")
+  wait(1s)
+  expect tab.texts(css(".clock")) == [clock(hurried)]
+
+  // The first flight is at 05:15.
+  tab.press("h")
+  tab.type("Time of day", "{at(4, 0)}")
+  tab.press("p")
+  wait(2s)
+  expect (minute_shown(tab) - at(4, 36)).abs() <= 1
+}
+
+test "a day doesn't end while a story is open, and does once it's closed" {
+  set_time_limit(10m)
+  tab = open_world(is_drawn: false)
+  tab.set_frame_rate(10)
+  open_story(tab, 263)
+  tab.type("Time of day", "{at(24 + 3, 59)}")
+  tab.click("Play")
+  wait(1s)
+  expect tab.texts(css(".clock")) == ["04:00"]
+  expect tab.texts(css("h2, .verdict")) == ["Phoenix → Los Angeles", "60 minutes late"]
+  tab.click("Back to the whole day")
+  wait(200ms)
+  expect tab.has_text(css("aside"), "Day 2,") and late_minutes(tab) == 4667
+}
+
+test "a change that makes a playing day shorter than its clock ends that day" {
+  set_time_limit(10m)
+  tab = open_world(is_drawn: false)
+  tab.set_frame_rate(10)
+  tab.type("Slack everywhere", "45")
+  tab.type("Time of day", "{at(24 + 4, 20)}")
+  tab.click("Play")
+  wait(500ms)
+  expect tab.has_text(css("aside"), "Day 1,") and minute_shown(tab) > at(24 + 4, 20)
+  tab.type("Slack everywhere", "0")
+  wait(200ms)
+  expect tab.has_text(css("aside"), "Day 2,") and late_minutes(tab) == 4667
 }

@@ -118,3 +118,14 @@ test "a limit under 11 hours needs extra crews, which aren't put down to the vie
   tab.type("Slack between flights here", "20")
   expect tab.has_text(css(".outcome"), "and needs 1 extra crew fewer than the limit alone.")
 }
+
+test "a longer limit can add late minutes, since the relief is called later" {
+  set_time_limit(5m)
+  tab = open_tab("/")
+  for _ in 1..6 { tab.click("Next day") }
+  for (limit, late, time) in [(720, 3347, "17:31"), (750, 3407, "18:01"), (780, 3467, "18:31")] {
+    tab.type("Duty limit", "{limit}")
+    expect late_minutes(tab) == late
+    expect tab.texts(css(".timeouts button")) == ["Flight 358, Chicago {time}"]
+  }
+}

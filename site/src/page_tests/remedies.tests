@@ -93,3 +93,34 @@ test "placing a spare or a reserve ends when any other panel is opened" {
   tab.click("Back to the whole day")
   expect tab.is_visible(button)
 }
+
+test "slack can add late minutes, and the page says so" {
+  set_time_limit(5m)
+  tab = open_tab("/")
+  for _ in 1..3 { tab.click("Next day") }
+  expect late_minutes(tab) == 5960
+  tab.type("Slack everywhere", "5")
+  expect late_minutes(tab) == 6111
+  expect tab.texts(css(".outcome")) == [
+    "Your spares, reserves and slack add 151 late minutes. "
+      + "The slack puts departures back by 615 minutes in all, and needs 0 extra crews.",
+  ]
+}
+
+test "the slider for slack everywhere shows the least that any airport has, and sets them all" {
+  set_time_limit(5m)
+  tab = open_tab("/")
+  look_at(tab, "Chicago")
+  tab.type("Slack between flights here", "20")
+  tab.click("Back to the whole day")
+  expect late_minutes(tab) == 4560 and tab.value("Slack everywhere") == "0"
+  expect tab.has_text(
+    css(".outcome"),
+    "puts departures back by 360 minutes in all, and needs 2 extra crews.",
+  )
+
+  tab.type("Slack everywhere", "10")
+  expect late_minutes(tab) == 4113
+  look_at(tab, "Chicago")
+  expect tab.value("Slack between flights here") == "10"
+}

@@ -2,7 +2,7 @@
 import shading { vec2 }
 import test_tabs { css, open_tab, wait }
 import ../scene/geography { project }
-import ./helpers { color, lens_of, look, look_at, open_world, point_at }
+import ./helpers { color, late_minutes, lens_of, look, look_at, open_world, point_at }
 
 with test_tabs
 
@@ -49,4 +49,15 @@ test "a storm that's slid into the small hours only catches the night's last arr
   tab.click(css(".causes .ada"))
   expect tab.is_visible("Over Chicago, 01:00–04:00")
   expect tab.texts(css(".spread")) == ["Over the whole day, that's 1 flight in 1 city."]
+}
+
+test "of two storms that break together on one airport, the first by name takes the blame" {
+  set_time_limit(5m)
+  tab = open_tab("/")
+  look_at(tab, "Denver")
+  for name in ["Cleo", "Ada"] { tab.click(css("aside button", text: name)) }
+  tab.click("Back to the whole day")
+  expect late_minutes(tab) == 2378
+  expect tab.texts(css(".causes button"))
+    == ["Storm Ada 1,114", "Storm Bruno 1,052", "Storm Cleo 0", "Baggage jams 212"]
 }
