@@ -1,9 +1,7 @@
 import ./dispatch { Rescue, fly_day }
 import ./duty { DutyLimit }
 import ./flights { Flight }
-import ./samples {
-  Scenario, minutes, number_of, numbered, small_timetable, storm_in_chicago, untouched_day, wait_of,
-}
+import ./samples { Scenario, small_timetable, storm_in_chicago }
 import ./timetable { Timetable }
 import ./trips { Reason }
 import ./weather { Closure, Weather }
@@ -158,42 +156,4 @@ test "after a swap, both flights lead back to the late aircraft, and not to the 
   expect outline(of(day.log, [1])) == [(0, 20, false), (1, 20, false)]
   expect outline(of(day.log, [3])) == [(0, 15, false), (3, 15, false)]
   expect descendants(day.log, :baggage).map(link => link.flight) == [5]
-}
-
-fn lit_by(log: Logbook, number: Int) -> List<Int> {
-  of(log, [numbered(number)]).map(link => number_of(link.flight)).sorted()
-}
-
-test "a lender that a storm would have grounded anyway is that storm's, and so is its next flight" {
-  day = untouched_day(6)
-  (log, lender) = (day.log, day.log.trip(numbered(350)).flight)
-  expect day.rescues.any(rescue => rescue.lender == lender.id)
-  expect wait_of(log, 350) == minutes(172, :storm_here, :storm(:cleo)) and lit_by(log, 350) == [350]
-  expect wait_of(log, 429).map(minute => minute.1) == List.filled(162, Cause.storm(:cleo))
-}
-
-test "a lender that would have waited for its crew anyway leads back to that crew alone" {
-  log = untouched_day(1).log
-  expect wait_of(log, 412) == minutes(23, :crew(numbered(346)), :baggage)
-  expect lit_by(log, 412) == [346, 412]
-}
-
-test "a lender waits for its own aircraft and crew first, and only then for the one that it got" {
-  log = untouched_day(4).log
-  expect wait_of(log, 407)
-    == minutes(30, :aircraft(numbered(335)), :storm(:ada))
-      + minutes(65, :crew(numbered(313)), :storm(:bruno))
-      + minutes(5, :aircraft(numbered(313)), :storm(:bruno))
-  expect lit_by(log, 407) == [103, 150, 205, 236, 273, 313, 335, 407]
-}
-
-test "the first two days' late minutes add up to these, by cause" {
-  (number, total, swaps, shares) = each(
-    (1, 4685, 14, Blame { ada: 2385, bruno: 914, cleo: 1117, baggage: 269 }),
-    (2, 4667, 17, Blame { ada: 1135, bruno: 1663, cleo: 1388, baggage: 481 }),
-  )
-
-  day = untouched_day(number)
-  expect day.late_minutes() == total and day.rescues.size == swaps
-  expect Blame(day.log.entries.values().flat_map(entry => entry.trip.late)) == shares
 }

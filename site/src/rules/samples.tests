@@ -11,8 +11,8 @@ import ./flights { Flight }
 import ./itinerary { FlightId, Minute }
 import ./logbook { Logbook }
 import ./timetable { Timetable }
-import ./trips { Needs, Reason }
-import ./weather { Cause, Closure, StormName, Weather }
+import ./trips { Needs }
+import ./weather { Closure, StormName, Weather }
 
 fn flight(id: Size, from: Airport, to: Airport, departs: Int, line: Size, crew: Size) -> Flight {
   Flight { id, from, to, departs, duration: 100, line, crew }
@@ -53,14 +53,6 @@ pub fn numbered(number: Int) -> FlightId { number - 101 }
 pub fn number_of(flight: FlightId) -> Int { flight + 101 }
 
 pub fn at(hour: Int, minute: Int) -> Minute { hour * 60 + minute }
-
-pub fn wait_of(log: Logbook, number: Int) -> List<(Reason, Cause)> {
-  log.trip(numbered(number)).late.map(minute => (minute.reason, minute.cause))
-}
-
-pub fn minutes(count: Size, reason: Reason, cause: Cause) -> List<(Reason, Cause)> {
-  List.filled(count, (reason, cause))
-}
 
 pub data Scenario {
   timetable: Timetable,

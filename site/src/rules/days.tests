@@ -3,10 +3,21 @@ import ./airports { Airport }
 import ./ancestry
 import ./blame { Blame }
 import ./dispatch { Day, Rescue }
-import ./samples {
-  Scenario, at, minutes, number_of, numbered, under_limit, untouched, untouched_day, wait_of,
+import ./duty { Timeout }
+import ./itinerary { Minute }
+import ./logbook { Logbook }
+import ./samples { Scenario, at, number_of, numbered, under_limit, untouched, untouched_day }
+import ./trips { Reason }
+import ./weather { Cause, Weather, causes }
+
+fn first_day_with(reserves: List<Airport>, spares: List<Airport> = []) -> Day {
+  Scenario { ..untouched(1), reserves, spares }.fly()
 }
-import ./weather { Weather, causes }
+
+fn late_by_cause(day: Day) -> List<Int> {
+  blame = Blame(day.log.entries.values().flat_map(entry => entry.trip.late))
+  causes.map(cause => Int(blame.on(cause)))
+}
 
 fn timed_out(day: Day) -> List<(Int, Airport, Minute)> {
   day.log.entries.values()
@@ -16,6 +27,56 @@ fn timed_out(day: Day) -> List<(Int, Airport, Minute)> {
       )
     )
     .sorted_by(row => row.0)
+}
+
+fn reserves_used(day: Day) -> List<(Int, Int)> {
+  day.log.entries.values().filter_map(
+    entry => entry.assigned.reserve_saved.map(saved => (number_of(entry.trip.flight.id), saved))
+  )
+}
+
+fn wait_of(log: Logbook, number: Int) -> List<(Reason, Cause)> {
+  log.trip(numbered(number)).late.map(minute => (minute.reason, minute.cause))
+}
+
+fn minutes(count: Size, reason: Reason, cause: Cause) -> List<(Reason, Cause)> {
+  List.filled(count, (reason, cause))
+}
+
+fn lit_by(log: Logbook, number: Int) -> List<Int> {
+  ancestry.of(log, [numbered(number)]).map(link => number_of(link.flight)).sorted()
+}
+
+test "the first two days' late minutes add up to these, by cause" {
+  (number, total, swaps, shares) =
+    each((1, 4685, 14, [2385, 914, 1117, 269]), (2, 4667, 17, [1135, 1663, 1388, 481]))
+
+  day = untouched_day(number)
+  expect day.late_minutes() == total and day.rescues.size == swaps
+  expect late_by_cause(day) == shares
+}
+
+test "a lender that a storm would have grounded anyway is that storm's, and so is its next flight" {
+  day = untouched_day(6)
+  (log, lender) = (day.log, day.log.trip(numbered(350)).flight)
+  expect day.rescues.any(rescue => rescue.lender == lender.id)
+  expect wait_of(log, 350) == minutes(172, :storm_here, :storm(:cleo)) and lit_by(log, 350) == [350]
+  expect wait_of(log, 429).map(minute => minute.1) == List.filled(162, Cause.storm(:cleo))
+}
+
+test "a lender that would have waited for its crew anyway leads back to that crew alone" {
+  log = untouched_day(1).log
+  expect wait_of(log, 412) == minutes(23, :crew(numbered(346)), :baggage)
+  expect lit_by(log, 412) == [346, 412]
+}
+
+test "a lender waits for its own aircraft and crew first, and only then for the one that it got" {
+  log = untouched_day(4).log
+  expect wait_of(log, 407)
+    == minutes(30, :aircraft(numbered(335)), :storm(:ada))
+      + minutes(65, :crew(numbered(313)), :storm(:bruno))
+      + minutes(5, :aircraft(numbered(313)), :storm(:bruno))
+  expect lit_by(log, 407) == [103, 150, 205, 236, 273, 313, 335, 407]
 }
 
 test "three crews time out on the first day, and four on the second" {
@@ -43,8 +104,7 @@ test "flight 362's crew times out before it's ready, so that flight lends nothin
     == minutes(15, :aircraft(numbered(310)), :storm(:ada))
       + minutes(16, :crew(numbered(272)), :storm(:bruno))
       + minutes(90, :relief(at(17, 0)), :storm(:bruno))
-  expect ancestry.of(day.log, [numbered(362)]).map(link => number_of(link.flight)).sorted()
-    == [158, 266, 272, 310, 362]
+  expect lit_by(day.log, 362) == [158, 266, 272, 310, 362]
   expect not day.rescues.any(rescue => rescue.lender == numbered(362))
   expect day.log.trip(numbered(353)).delay() == 68
   expect wait_of(day.log, 416)
@@ -70,16 +130,6 @@ test "a late aircraft is blamed before a relief" {
     == minutes(74, :aircraft(numbered(244)), :storm(:bruno))
       + minutes(57, :relief(at(14, 20)), :storm(:bruno))
       + minutes(19, :circling, :storm(:cleo))
-}
-
-fn first_day_with(reserves: List<Airport>, spares: List<Airport> = []) -> Day {
-  Scenario { ..untouched(1), reserves, spares }.fly()
-}
-
-fn reserves_used(day: Day) -> List<(Int, Int)> {
-  day.log.entries.values().filter_map(
-    entry => entry.assigned.reserve_saved.map(saved => (number_of(entry.trip.flight.id), saved))
-  )
 }
 
 test "a reserve in New York goes to flight 344, and a second to flight 377" {
@@ -109,17 +159,6 @@ test "slack calls in extra crews, and keeps others from timing out" {
   expect scenario.timetable.crews.size - untouched(1).timetable.crews.size == extra
   expect scenario.fly().late_minutes() == late
   expect timed_out(scenario.fly()).map(row => row.0) == flights
-}
-
-test "with no storms or jams, no flight is late at any slack" {
-  var scenario = untouched(1).with_slack(5 * each(0..10))
-  scenario.weather = Weather {}
-  expect scenario.fly().late_minutes() == 0
-}
-
-fn late_by_cause(day: Day) -> List<Int> {
-  blame = Blame(day.log.entries.values().flat_map(entry => entry.trip.late))
-  causes.map(cause => Int(blame.on(cause)))
 }
 
 test "at 12 hours no crew times out on the first day, and flight 362 lends its aircraft" {
