@@ -1,8 +1,6 @@
 // The clock, the timeline, and the change from one day to the next.
 import test_tabs { BrowserTab, css, open_tab, wait }
-import ../rules/airports { Airport }
-import ../rules/dispatch
-import ../rules/samples { at }
+import ../rules/samples { Scenario, at, untouched }
 import ../rules/weather { StormName }
 import ../scene/geography { project }
 import ../storms
@@ -97,11 +95,8 @@ test "the timeline reaches the last landing, whatever the slack and the storms' 
     tab.type("When {storm.name.title} breaks", "{storm.from}")
   }
 
-  day = dispatch.fly_day(
-    published.with_slack(Map.of(Airport.all, airport => (airport, slack))),
-    storms.weather_under(sky, 1, published.flights.size),
-  )
-
+  weather = storms.weather_under(sky, 1, published.flights.size)
+  day = Scenario { ..untouched(1).with_slack(slack), weather }.fly()
   scrubbed_until = first_number(tab.attribute("Time of day", "max") else "") + 1
   expect day.log.entries.all((_, entry) => entry.trip.landed <= scrubbed_until)
   expect tab.attribute(css(".chart svg"), "viewBox") == "0 0 {(scrubbed_until - 240) / 12} 100"

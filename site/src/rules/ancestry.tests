@@ -35,20 +35,11 @@ test "a storm at the far end is where a delay begins" {
   expect origin(fly_day(small_timetable(), sky).log, 0)?.airport == :den
 }
 
-const busy_timetable = Timetable(3, 30)
-
 test "every late minute leads back to a first cause of its own color" (
-  first: Airport,
-  second: Airport,
-  spares: [Airport; 4],
+  seed: u32,
+  limit: DutyLimit,
 ) {
-  closures: List<Closure> = [
-    Closure { storm: :ada, airport: first, from: 400, until: 600 },
-    Closure { storm: :bruno, airport: :den, from: 500, until: 700 },
-    Closure { storm: :cleo, airport: second, from: 650, until: 850 },
-  ]
-
-  log = fly_day(busy_timetable, Weather { closures }, spares: spares).log
+  log = Scenario.beyond_the_page(seed, limit).fly().log
   for flight, entry in log.entries {
     for minute in entry.trip.late {
       expect Clue { flight, minute }.root(log).minute.cause == minute.cause

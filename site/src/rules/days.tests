@@ -233,3 +233,14 @@ test "under any limit and slack, no due time changes, and a clear day runs on ti
     == untouched(1).with_slack(slack).timetable.flights.map(flight => flight.departs)
   expect scenario.fly().late_minutes() == 0
 }
+
+test "a month of the page's own timetable can be flown and traced, with any slack, spares and limit" {
+  set_time_limit(2m)
+  for number in 1..=30 {
+    padded = under_limit(number, 9 * 60 + number % 11 * 30).with_slack(number % 10 * 5)
+    day = Scenario { ..padded, spares: Airport.all[number % 20..][..number % 7] }.fly()
+    expect day.log.entries.size == 349
+    links = ancestry.of(day.log, day.log.entries.keys())
+    expect links.sum(link => link.minutes.size) == day.late_minutes()
+  }
+}

@@ -1,5 +1,6 @@
 import ./samples {
-  Scenario, delay_if_undone, needs_if_undone, small_timetable, storm_in_chicago, under_limit,
+  Scenario, delay_if_undone, needs_if_undone, needs_with_own_crew, small_timetable,
+  storm_in_chicago, under_limit,
 }
 import ./weather { Closure, StormName }
 
@@ -78,36 +79,22 @@ test "on a clear day every flight is on time" {
   expect day.delays().sum() == 0 and day.rescues.is_empty()
 }
 
-const busy_timetable = Timetable(3, 30)
-
-data Squall { storm: StormName, hub: u8, start: u8 }
-
-fn Squall.closure(self) -> Closure {
-  hubs = Airport.all.filter(airport => airport.is_hub)
-  from = 300 + 4 * Int(@start)
-  Closure { storm: @storm, airport: hubs[@hub % hubs.size], from, until: from + 180 }
-}
-
 test "whatever the weather, every flight is flown, and the rules hold" (
-  squalls: [Squall; 3],
-  spares: [Airport; 3],
-  padded: Airport,
-  slack: u8,
+  seed: u32,
+  limit: DutyLimit,
 ) {
-  timetable = busy_timetable.with_slack(Map.of([padded], airport => (airport, Size(slack))))
-  day = fly_day(
-    timetable,
-    Weather { closures: squalls.map(squall => squall.closure()) },
-    spares: spares,
-  )
-  for flight in timetable.flights { expect day.log.trip(flight.id).flight == flight }
-  replay(day, timetable.lines + spares, timetable.crews, 11 * 60 + 30)
+  scenario = Scenario.beyond_the_page(seed, limit)
+  day = scenario.fly()
+  for flight in scenario.timetable.flights { expect day.log.trip(flight.id).flight == flight }
+  replay(day, scenario)
 }
 
 // Plays the day back by the clock, without using its itineraries, and keeps its own note of where
 // each aircraft and crew is, from when it's free, and when each crew's duty began.
-fn replay(day: Day, aircraft_homes: [Airport], crew_homes: [Airport], limit: Int) {
-  var aircraft = aircraft_homes.map(home => (home, 0)), crews = crew_homes.map(home => (home, 0))
+fn replay(day: Day, scenario: Scenario) {
+  (timetable, limit) = (scenario.timetable, scenario.limit)
+  var aircraft = (timetable.lines + scenario.spares).map(home => (home, 0))
+  var crews = (timetable.crews + scenario.reserves).map(home => (home, 0))
   var began = Map<Size, Int>()
   for _, entry in day.log.entries {
     timeout = entry.trip.timeouts.last() else continue
@@ -127,27 +114,25 @@ fn replay(day: Day, aircraft_homes: [Airport], crew_homes: [Airport], limit: Int
 }
 
 test "undoing any swap of the day would cost its two flights what it says it saved" (
-  squalls: [Squall; 3],
+  seed: u32,
+  limit: DutyLimit,
 ) {
-  sky = Weather { closures: squalls.map(squall => squall.closure()) }
-  day = fly_day(busy_timetable, sky)
+  scenario = Scenario { ..Scenario.beyond_the_page(seed, limit), spares: [] }
+  day = scenario.fly()
   for rescue in day.rescues {
     (a, b) = (rescue.flight, rescue.lender else panic("there are no spares"))
     flown = day.log.trip(a).delay() + day.log.trip(b).delay()
-    undone = delay_with_aircraft_of(day.log, a, b, sky) + delay_with_aircraft_of(day.log, b, a, sky)
+    undone = delay_with_aircraft_of(day.log, scenario, a, b)
+      + delay_with_aircraft_of(day.log, scenario, b, a)
     expect rescue.saved > 0 and undone == flown + rescue.saved
   }
 }
 
-fn delay_with_aircraft_of(log: Logbook, id: FlightId, other: FlightId, sky: Weather) -> Size {
+fn delay_with_aircraft_of(log: Logbook, scenario: Scenario, id: FlightId, other: FlightId) -> Size {
   flight = log.trip(id).flight
   entry = log.entries.get(other) else panic("it was flown")
   aircraft = inbound_before(log, log.aircraft[entry.aircraft], other)
-  before = busy_timetable.flights[..id]
-    .last_where(earlier => earlier.crew == flight.crew)
-    .map(last => log.trip(last.id))
-  needs = Needs { aircraft, crew: before.map(trip => trip.inbound(30)), duty: before?.duty }
-  trips.fly(flight, needs, sky).delay()
+  trips.fly(flight, needs_with_own_crew(log, scenario, flight, aircraft), scenario.weather).delay()
 }
 
 fn inbound_before(log: Logbook, route: Itinerary, id: FlightId) -> Inbound? {
@@ -168,12 +153,7 @@ test "on the page's timetable, each change of aircraft is one rescue, which save
   set_time_limit(2m)
   scenario = Scenario(seed, limit: limit)
   (day, timetable) = (scenario.fly(), scenario.timetable)
-  replay(
-    day,
-    timetable.lines + scenario.spares,
-    timetable.crews + scenario.reserves,
-    scenario.limit,
-  )
+  replay(day, scenario)
   for flight in timetable.flights {
     has_changed = day.log.entries[flight.id].aircraft != own_aircraft(day.log, timetable, flight)
     reports = day.rescues.count(rescue => rescue.flight == flight.id or rescue.lender == flight.id)
@@ -226,10 +206,16 @@ test "nine hours of storms on any hub, with every spare and reserve there, overw
     Closure { storm, airport: hub, from, until: from + 180 }
   })
 
-  (timetable, six) = (under_limit(1, limit).with_slack(slack).timetable, List.filled(6, hub))
-  day = fly_day(timetable, Weather { closures }, spares: six, reserves: six, limit: limit)
+  scenario = Scenario {
+    ..under_limit(1, limit).with_slack(slack),
+    weather: Weather { closures },
+    spares: List.filled(6, hub),
+    reserves: List.filled(6, hub),
+  }
+
+  day = scenario.fly()
   expect day.log.entries.size == 349
-  replay(day, timetable.lines + six, timetable.crews + six, limit)
+  replay(day, scenario)
 }
 
 test "a lender keeps each minute that it would have waited anyway, and then blames what it got" (
@@ -306,25 +292,14 @@ fn least_loss(log: Logbook, scenario: Scenario, next: Departure) -> Int {
 
 // This is none if its line or its crew has an earlier flight still to fly.
 fn next_departure(log: Logbook, scenario: Scenario, flight: Flight) -> Departure? {
-  (timetable, limit) = (scenario.timetable, scenario.limit)
+  timetable = scenario.timetable
   for other in timetable.flights[..flight.id] {
     is_needed = other.line == flight.line or other.crew == flight.crew
     if is_needed and not log.entries.has(other.id) { return none }
   }
 
   aircraft = last_inbound(log, log.aircraft[own_aircraft(log, timetable, flight)])
-  before = timetable.flights[..flight.id]
-    .last_where(other => other.crew == flight.crew)
-    .map(last => log.trip(last.id))
-  Departure {
-    flight,
-    needs: Needs {
-      aircraft,
-      crew: before.map(trip => trip.inbound(30)),
-      duty: before?.duty,
-      limit,
-    },
-  }
+  Departure { flight, needs: needs_with_own_crew(log, scenario, flight, aircraft) }
 }
 
 fn last_inbound(log: Logbook, route: Itinerary) -> Inbound? {

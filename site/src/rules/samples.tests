@@ -1,4 +1,5 @@
-// A day that's small enough to work out by hand, and generated days of the page's own timetable.
+// The days that tests fly: one that's small enough to work out by hand, the page's own, and those
+// that are drawn from a seed.
 import random
 import shading { direction }
 import ../scene/geography { place_of }
@@ -11,7 +12,7 @@ import ./flights { Flight }
 import ./itinerary { FlightId, Minute }
 import ./logbook { Logbook }
 import ./timetable { Timetable }
-import ./trips { Needs }
+import ./trips { Inbound, Needs }
 import ./weather { Closure, StormName, Weather }
 
 fn flight(id: Size, from: Airport, to: Airport, departs: Int, line: Size, crew: Size) -> Flight {
@@ -39,14 +40,6 @@ pub fn storm_in_chicago() -> Weather {
   Weather { closures: [Closure { storm: :ada, airport: :ord, from: 390, until: 490 }] }
 }
 
-// A day of the page's, before the viewer has changed anything.
-pub fn untouched(number: Int) -> Scenario {
-  weather = storms.weather_under(storms.forecast(number), number, published.flights.size)
-  Scenario { timetable: published, weather, spares: [], reserves: [], may_swap: true }
-}
-
-pub fn untouched_day(number: Int) -> Day { untouched(number).fly() }
-
 // The page numbers its flights from 101.
 pub fn numbered(number: Int) -> FlightId { number - 101 }
 
@@ -54,6 +47,7 @@ pub fn number_of(flight: FlightId) -> Int { flight + 101 }
 
 pub fn at(hour: Int, minute: Int) -> Minute { hour * 60 + minute }
 
+// All that goes into flying a day.
 pub data Scenario {
   timetable: Timetable,
   weather: Weather,
@@ -63,12 +57,49 @@ pub data Scenario {
   limit: DutyLimit = usual_limit,
 }
 
-// Something that a viewer could set up. Storms, spares and reserves favor the hubs, so that they
-// often meet. A storm is a little off its airport, and so may close a neighbor too.
+pub fn Scenario.fly(self) -> Day {
+  fly_day(
+    @timetable,
+    @weather,
+    spares: @spares,
+    reserves: @reserves,
+    may_swap: @may_swap,
+    limit: @limit,
+  )
+}
+
+// A day of the page's, before the viewer has changed anything.
+pub fn untouched(number: Int) -> Scenario {
+  weather = storms.weather_under(storms.forecast(number), number, published.flights.size)
+  Scenario { timetable: published, weather, spares: [], reserves: [], may_swap: true }
+}
+
+pub fn untouched_day(number: Int) -> Day { untouched(number).fly() }
+
+// A day of the page's, with only the limit changed.
+pub fn under_limit(number: Int, limit: DutyLimit) -> Scenario {
+  Scenario { ..untouched(number), limit }.with_slack(0)
+}
+
+// This starts again from the published timetable, as the page does.
+pub fn Scenario.with_slack(self, everywhere: Size) -> Scenario {
+  Scenario {
+    ..self,
+    timetable: published.with_slack(
+      Map.of(Airport.all, airport => (airport, everywhere)),
+      limit: @limit,
+    ),
+  }
+}
+
+// What's drawn from these favors the hubs, so that storms, spares and reserves often meet.
+const places: List<Airport> =
+  Airport.all.flat_map(airport => List.filled(if airport.is_hub { 12 } else { 1 }, airport))
+
+// Something that a viewer could set up. A storm is a little off its airport, and so may close a
+// neighbor too.
 pub fn Scenario.new(seed: Int, limit: DutyLimit = usual_limit) -> Scenario {
   var rng = random.new(seed)
-  places =
-    Airport.all.flat_map(airport => List.filled(if airport.is_hub { 12 } else { 1 }, airport))
   sky = StormName.all.map(name => Storm {
     name,
     place: place_of(places[rng.below(places.size)]) + direction(F32(rng.below(6))) * 1.5,
@@ -87,31 +118,51 @@ pub fn Scenario.new(seed: Int, limit: DutyLimit = usual_limit) -> Scenario {
   }
 }
 
-// A day of the page's, with only the limit changed.
-pub fn under_limit(number: Int, limit: DutyLimit) -> Scenario {
-  Scenario { ..untouched(number), limit }.with_slack(0)
-}
+const other_airline = Timetable(3, 30)
 
-// This starts again from the published timetable, as the page does.
-pub fn Scenario.with_slack(self, everywhere: Size) -> Scenario {
+// Something that the page couldn't set up. It has another timetable, up to 255 minutes of slack at
+// one airport, and storms that may share a name or outlast the page's.
+pub fn Scenario.beyond_the_page(seed: Int, limit: DutyLimit) -> Scenario {
+  var rng = random.new(seed)
+  closures = List.filled_by(3, _ => {
+    from = rng.between(300, 1320)
+    Closure {
+      storm: StormName.all[rng.below(3)],
+      airport: places[rng.below(places.size)],
+      from,
+      until: from + 180 + 20 * rng.below(2),
+    }
+  })
+
+  most_slack = if rng.below(4) == 0 { 0 } else { 255 }
+  slack = Map.of(rng.sample(places, 1), airport => (airport, Size(rng.below(most_slack + 1))))
   Scenario {
-    ..self,
-    timetable: published.with_slack(
-      Map.of(Airport.all, airport => (airport, everywhere)),
-      limit: @limit,
-    ),
+    timetable: other_airline.with_slack(slack, limit: limit),
+    weather: Weather { closures },
+    spares: rng.sample(places, rng.between(3, 4)),
+    reserves: [],
+    may_swap: true,
+    limit,
   }
 }
 
-pub fn Scenario.fly(self) -> Day {
-  fly_day(
-    @timetable,
-    @weather,
-    spares: @spares,
-    reserves: @reserves,
-    may_swap: @may_swap,
-    limit: @limit,
-  )
+// What a flight waits for if it has this aircraft, and the crew of the flight before it in its
+// duty.
+pub fn needs_with_own_crew(
+  log: Logbook,
+  scenario: Scenario,
+  flight: Flight,
+  aircraft: Inbound?,
+) -> Needs {
+  before = scenario.timetable.flights[..flight.id]
+    .last_where(other => other.crew == flight.crew)
+    .map(last => log.trip(last.id))
+  Needs {
+    aircraft,
+    crew: before.map(trip => trip.inbound(30)),
+    duty: before?.duty,
+    limit: scenario.limit,
+  }
 }
 
 // What a flight would have waited for if it had kept its own aircraft.
@@ -124,13 +175,7 @@ pub fn needs_if_undone(log: Logbook, scenario: Scenario, id: FlightId) -> Needs 
     return Needs { aircraft, limit: scenario.limit }
   }
 
-  before = earlier.last_where(other => other.crew == flight.crew).map(last => log.trip(last.id))
-  Needs {
-    aircraft,
-    crew: before.map(trip => trip.inbound(30)),
-    duty: before?.duty,
-    limit: scenario.limit,
-  }
+  needs_with_own_crew(log, scenario, flight, aircraft)
 }
 
 pub fn delay_if_undone(log: Logbook, scenario: Scenario, id: FlightId) -> Size {
@@ -154,4 +199,24 @@ test "generated days have swaps, spares, reliefs, reserves, passed-on jams and s
     all = scenario.weather.closures
     all.any(storm => all.count(other => other.covers(storm.airport, storm.from)) > 1)
   })
+}
+
+test "days beyond the page have swaps, spares, any slack, and storms that the page can't have" {
+  scenarios = List.filled_by(40, seed => Scenario.beyond_the_page(seed, usual_limit))
+  days = scenarios.map(scenario => scenario.fly())
+  expect days.count(day => day.rescues.any(rescue => rescue.lender is not none)) >= 20
+  expect days.count(day => day.rescues.any(rescue => rescue.lender is none)) >= 10
+
+  expect scenarios.any(scenario => scenario.timetable.flights == other_airline.flights)
+  expect scenarios.any(
+    scenario => scenario.timetable.flights.any(
+      flight => flight.departs > other_airline.flights[flight.id].departs + 200
+    )
+  )
+
+  skies = scenarios.map(scenario => scenario.weather.closures)
+  expect skies.any(sky => sky.all(storm => storm.airport.is_hub))
+  expect skies.any(sky => sky.any(storm => not storm.airport.is_hub))
+  expect skies.any(sky => sky[0].storm == sky[1].storm)
+  expect Set.of(skies.map(sky => sky[0].until - sky[0].from)) == Set.of([180, 200])
 }
