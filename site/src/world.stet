@@ -37,8 +37,8 @@ pub var is_hurrying = false
 
 pub live minute: Minute = @now.floor().to_int_clamped()
 pub live conditions = storms.weather_under(@sky, @day_number, published.flights.size)
-live padded = published.with_slack(@slack, limit: @duty_limit)
-live unpadded = published.with_slack(Map(), limit: @duty_limit)
+live padded = published.with_slack(@slack).staffed_for(@duty_limit)
+live unpadded = published.staffed_for(@duty_limit)
 
 pub live day = dispatch.fly_day(
   @padded,
@@ -46,7 +46,6 @@ pub live day = dispatch.fly_day(
   spares: homes_of(:spare),
   reserves: homes_of(:reserve),
   may_swap: @may_swap,
-  limit: @duty_limit,
 )
 
 pub live lost_at = losses.by_airport(@day.log)
@@ -59,7 +58,7 @@ live last_storm_end = @sky.map(storm => storm.until()).max() else day_start
 pub live day_end = max(day_start + 24 * 60, max(@last_landing, @last_storm_end).ceil_div(60) * 60)
 
 pub live has_remedies = not @backups.is_empty() or @slack.any((_, minutes) => minutes > 0)
-live unaided = dispatch.fly_day(@unpadded, @conditions, may_swap: @may_swap, limit: @duty_limit)
+live unaided = dispatch.fly_day(@unpadded, @conditions, may_swap: @may_swap)
 pub live minutes_saved = @unaided.late_minutes() - @day.late_minutes()
 
 pub live minutes_postponed =

@@ -1,7 +1,7 @@
 import ./dispatch { Rescue, fly_day }
-import ./duty { DutyLimit }
+import ./duty { DutyLimit, usual_limit }
 import ./flights { Flight }
-import ./samples { Scenario, small_timetable, storm_in_chicago }
+import ./samples { Scenario, small_roster, small_timetable, storm_in_chicago }
 import ./timetable { Timetable }
 import ./trips { Reason }
 import ./weather { Closure, Weather }
@@ -11,7 +11,7 @@ fn outline(links: [Link]) -> List<(FlightId, Size, Bool)> {
 }
 
 test "a delay in Los Angeles leads back to the storm in Chicago" {
-  log = fly_day(small_timetable(), storm_in_chicago(), may_swap: false).log
+  log = fly_day(small_roster(), storm_in_chicago(), may_swap: false).log
   expect outline(of(log, [4])) == [(0, 70, false), (1, 70, false), (4, 70, false)]
   expect outline(of(log, [2])) == [(0, 60, true), (2, 60, false)]
   expect origin(log, 4) == Origin { cause: :storm(:ada), airport: :ord, at: 410, minutes: 70 }
@@ -22,7 +22,7 @@ test "a delay in Los Angeles leads back to the storm in Chicago" {
 test "a delay that slack has soaked up is no ancestor" {
   // Flight 0 passes 5 minutes to flight 1, which loses 25 more, and has 5 to spare in Los Angeles.
   jams = Map.of([(0, 10), (1, 30)], ((flight, minutes)) => (FlightId(flight), Size(minutes)))
-  log = fly_day(small_timetable(), Weather { jams }, may_swap: false).log
+  log = fly_day(small_roster(), Weather { jams }, may_swap: false).log
   expect outline(of(log, [1])) == [(0, 5, false), (1, 30, false)]
   expect outline(of(log, [4])) == [(1, 25, false), (4, 25, false)]
 }
@@ -32,7 +32,7 @@ test "a storm at the far end is where a delay begins" {
     closures: [Closure { storm: :cleo, airport: :den, from: each(390, 450), until: 535 }],
   }
 
-  expect origin(fly_day(small_timetable(), sky).log, 0)?.airport == :den
+  expect origin(fly_day(small_roster(), sky).log, 0)?.airport == :den
 }
 
 test "every late minute leads back to a first cause of its own color" (
@@ -91,7 +91,7 @@ test "each flight and airport lights just its ancestors, dashed where only a cre
   limit: DutyLimit,
 ) {
   set_time_limit(2m)
-  log = Scenario(seed, limit: limit).fly().log
+  log = Scenario(seed, limit).fly().log
   lines = descents(log)
   for flight, _ in log.entries { expect_just(of(log, [flight]), lines[flight]) }
   for airport in Airport.all {
@@ -105,7 +105,7 @@ test "a story names the city that began the most of its main cause's minutes, an
   limit: DutyLimit,
 ) {
   set_time_limit(2m)
-  scenario = Scenario(seed, limit: limit)
+  scenario = Scenario(seed, limit)
   (log, sky) = (scenario.fly().log, scenario.weather)
   for flight, lines in descents(log) {
     start = origin(log, flight) else continue
@@ -142,7 +142,8 @@ test "after a swap, both flights lead back to the late aircraft, and not to the 
     crews: [:ord, :den, :sea],
   }
 
-  day = fly_day(timetable, Weather { ..storm_in_chicago(), jams: Map.of([5], id => (id, 25)) })
+  sky = Weather { ..storm_in_chicago(), jams: Map.of([5], id => (id, 25)) }
+  day = fly_day(timetable.staffed_for(usual_limit), sky)
   expect day.rescues == [Rescue { flight: 1, lender: 3, saved: 40, cost: 15 }]
   expect outline(of(day.log, [1])) == [(0, 20, false), (1, 20, false)]
   expect outline(of(day.log, [3])) == [(0, 15, false), (3, 15, false)]

@@ -156,7 +156,7 @@ test "slack calls in extra crews, and keeps others from timing out" {
   (slack, extra, late, flights): (Size, Int, Int, List<Int>) =
     each((15, 17, 3113, [377]), (45, 46, 1342, []))
   scenario = untouched(1).with_slack(slack)
-  expect scenario.timetable.crews.size - untouched(1).timetable.crews.size == extra
+  expect scenario.roster.crews.size - untouched(1).roster.crews.size == extra
   expect scenario.fly().late_minutes() == late
   expect timed_out(scenario.fly()).map(row => row.0) == flights
 }
@@ -221,7 +221,7 @@ test "a reserve in New York goes to flight 344 at 11 hours, and is never used at
 
 test "a longer limit doesn't let slack plan longer duties" {
   scenario = under_limit(1, 14 * 60).with_slack(15)
-  expect scenario.timetable.crews.size - untouched(1).timetable.crews.size == 17
+  expect scenario.roster.crews.size - untouched(1).roster.crews.size == 17
   expect scenario.fly().late_minutes() == 2977 and timed_out(scenario.fly()).is_empty()
 }
 
@@ -229,8 +229,8 @@ test "under any limit and slack, no due time changes, and a clear day runs on ti
   set_time_limit(2m)
   (limit, slack) = (9 * 60 + 30 * each(0..11), 5 * each(0..10))
   scenario = Scenario { ..under_limit(1, limit).with_slack(slack), weather: Weather {} }
-  expect scenario.timetable.flights.map(flight => flight.departs)
-    == untouched(1).with_slack(slack).timetable.flights.map(flight => flight.departs)
+  expect scenario.roster.flights.map(flight => flight.departs)
+    == untouched(1).with_slack(slack).roster.flights.map(flight => flight.departs)
   expect scenario.fly().late_minutes() == 0
 }
 

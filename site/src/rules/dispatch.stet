@@ -2,12 +2,11 @@
 // never has to patch up a day that's half flown.
 import ./airports { Airport }
 import ./audit
-import ./duty { DutyLimit, usual_limit }
 import ./flights { Flight }
 import ./itinerary { FlightId, Itinerary }
 import ./logbook { Assignment, Entry, Logbook, keeps_causes }
 import ./swaps { Departure, Swap, least_saving }
-import ./timetable { Timetable }
+import ./timetable { Roster }
 import ./trips { Inbound, Needs, Trip }
 import ./weather { Weather }
 
@@ -30,56 +29,50 @@ pub data Day { log: Logbook, rescues: List<Rescue> }
 pub fn Day.late_minutes(self) -> Int { @log.entries.map((_, entry) => entry.trip.delay()).sum() }
 
 // The aircraft are numbered by the lines that they start on, and then come the spares. The
-// crews are the timetable's, then the reserves, and then any reliefs. The timetable has to have
-// been planned for the `limit`, by `with_slack`.
+// crews are the roster's, then the reserves, and then any reliefs.
 pub fn fly_day(
-  timetable: Timetable,
+  roster: Roster,
   weather: Weather,
   spares: [Airport] = [],
   reserves: [Airport] = [],
   may_swap: Bool = true,
-  limit: DutyLimit = usual_limit,
 ) -> Day {
-  claim result.log.starts_at(timetable.lines + spares, timetable.crews + reserves)
+  claim result.log.starts_at(roster.lines + spares, roster.crews + reserves)
 
-  // Every flight of the timetable is flown, and no other.
-  claim every flight in timetable.flights { result.log.entries.has(flight.id) }
-  claim every _, entry in result.log.entries { timetable.flights.has(entry.trip.flight) }
+  // Every flight of the roster is flown, and no other.
+  claim every flight in roster.flights { result.log.entries.has(flight.id) }
+  claim every _, entry in result.log.entries { roster.flights.has(entry.trip.flight) }
 
-  // Every crew is held to this limit, and none leaves on a flight that can't land within it.
-  claim result.log.limit == limit
+  // Every crew is held to the roster's limit, and none leaves on a flight that can't land within
+  // it.
+  claim result.log.limit == roster.limit
   claim every _, entry in result.log.entries {
-    entry.trip.left + entry.trip.flight.duration <= entry.trip.duty + limit
+    entry.trip.left + entry.trip.flight.duration <= entry.trip.duty + roster.limit
   }
 
   // Each flight obeys the weather, and waits for the aircraft and crew that it really has. Each
   // swap and spare is reported, and saves what it says, which is ten minutes or more.
-  claim audit.accounts_for(
-    result.rescues,
-    result.log.entries.values(),
-    timetable.lines.size,
-    weather,
-  )
+  claim audit.accounts_for(result.rescues, result.log.entries.values(), roster.lines.size, weather)
 
   claim audit.reports_every_change(result.rescues, result.log.entries.values())
 
   // A flight has its own crew, or a reserve that's used once, or after a time-out a new relief.
-  claim audit.has_right_crews(result.log.entries.values(), timetable.crews.size, reserves, weather)
+  claim audit.has_right_crews(result.log.entries.values(), roster.crews.size, reserves, weather)
   claim if not may_swap {
     every rescue in result.rescues { rescue.lender is none }
   }
 
   var desk = Desk {
-    timetable: proof_only(timetable),
+    roster: proof_only(roster),
     weather: proof_only(weather),
     spares: proof_only(spares),
     reserves: proof_only(reserves),
-    log: Logbook(timetable.lines + spares, timetable.crews + reserves, limit: limit),
-    waiting: timetable.flights.sorted_by(flight => flight.departs),
-    aircraft_of_line: List.filled_by(timetable.lines.size, line => line),
-    crew_in_place_of: List.filled_by(timetable.crews.size, crew => crew),
-    idle: List.filled_by(spares.size, spare => timetable.lines.size + spare),
-    on_call: List.filled_by(reserves.size, reserve => timetable.crews.size + reserve),
+    log: Logbook(roster.lines + spares, roster.crews + reserves, roster.limit),
+    waiting: roster.flights.sorted_by(flight => flight.departs),
+    aircraft_of_line: List.filled_by(roster.lines.size, line => line),
+    crew_in_place_of: List.filled_by(roster.crews.size, crew => crew),
+    idle: List.filled_by(spares.size, spare => roster.lines.size + spare),
+    on_call: List.filled_by(reserves.size, reserve => roster.crews.size + reserve),
   }
 
   while not desk.waiting.is_empty() {
@@ -88,7 +81,7 @@ pub fn fly_day(
     desk.dispatch_next(weather, may_swap) catch _ { panic("the timetable strands a flight") }
   }
 
-  proof audit.hides_no_change(desk.rescues, desk.flown(), timetable.lines.size, weather)
+  proof audit.hides_no_change(desk.rescues, desk.flown(), roster.lines.size, weather)
   Day { log: desk.log, rescues: desk.rescues }
 }
 
@@ -96,7 +89,7 @@ pub fn fly_day(
 // `idle` has the spare aircraft, and `on_call` the reserves that haven't been used. The first four
 // fields let claims name the day's inputs, and aren't stored.
 type Desk {
-  timetable: ProofOnly<Timetable>,
+  roster: ProofOnly<Roster>,
   weather: ProofOnly<Weather>,
   spares: ProofOnly<List<Airport>>,
   reserves: ProofOnly<List<Airport>>,
@@ -108,28 +101,28 @@ type Desk {
   on_call: List<Size>,
   rescues: List<Rescue> = [],
 }
-  claim @log.starts_at(@timetable.lines + @spares, @timetable.crews + @reserves)
-  claim every flight in @timetable.flights { @log.entries.has(flight.id) or @waiting.has(flight) }
-  claim every flight in @waiting { @timetable.flights.has(flight) }
-  claim every _, entry in @log.entries { @timetable.flights.has(entry.trip.flight) }
+  claim @log.starts_at(@roster.lines + @spares, @roster.crews + @reserves)
+  claim every flight in @roster.flights { @log.entries.has(flight.id) or @waiting.has(flight) }
+  claim every flight in @waiting { @roster.flights.has(flight) }
+  claim every _, entry in @log.entries { @roster.flights.has(entry.trip.flight) }
 
 spec fn Desk.flown(self) -> [Entry] { @log.entries.values() }
 
 // This holds between steps, but not halfway through a swap.
 spec fn Desk.is_in_order(self) -> Bool {
-  audit.accounts_for(@rescues, @flown(), @timetable.lines.size, @weather)
+  audit.accounts_for(@rescues, @flown(), @roster.lines.size, @weather)
     and @knows_lines()
     and @knows_crews()
     and are_distinct(@aircraft_of_line + @idle)
 }
 
 spec fn Desk.knows_lines(self) -> Bool {
-  @aircraft_of_line.size == @timetable.lines.size
+  @aircraft_of_line.size == @roster.lines.size
     and every line, aircraft in @aircraft_of_line { aircraft == audit.own_aircraft(line, @flown()) }
 }
 
 spec fn Desk.knows_crews(self) -> Bool {
-  planned = @timetable.crews.size
+  planned = @roster.crews.size
   audit.has_right_crews(@flown(), planned, @reserves, @weather)
     and (every number, crew in @crew_in_place_of { crew == audit.own_crew(number, @flown()) })
     and every crew in @on_call {
@@ -138,7 +131,7 @@ spec fn Desk.knows_crews(self) -> Bool {
 }
 
 spec fn Desk.may_assign(self, assigned: Assignment, trip: Trip) -> Bool {
-  audit.may_assign(assigned, trip, @flown(), @timetable.crews.size, @reserves, @weather)
+  audit.may_assign(assigned, trip, @flown(), @roster.crews.size, @reserves, @weather)
 }
 
 spec fn Desk.may_follow(self, plan: Plan, crew: Size) -> Bool {
@@ -339,7 +332,7 @@ fn Desk.find_swap(self, stuck: Departure, crew: Size, weather: Weather) -> Swap?
 
 // The late aircraft becomes the spare, once it gets in.
 fn Desk.send_on_spare(edit self, spare: Standby, assigned: Assignment) {
-  proved require @timetable.flights.has(spare.trip.flight) and @may_assign(assigned, spare.trip)
+  proved require @roster.flights.has(spare.trip.flight) and @may_assign(assigned, spare.trip)
   proved require @is_in_order() and @may_use(spare, assigned.crew)
   claim if succeeds { @is_in_order() }
 
@@ -358,7 +351,7 @@ fn Desk.send_on_spare(edit self, spare: Standby, assigned: Assignment) {
 
 // Each aircraft flies the rest of the other's line.
 fn Desk.send_swapped(edit self, trade: Swap, assigned: Assignment) {
-  proved require @timetable.flights.has(trade.first.flight) and @may_assign(assigned, trade.first)
+  proved require @roster.flights.has(trade.first.flight) and @may_assign(assigned, trade.first)
   proved require @is_in_order() and @may_make(trade, assigned.crew)
   claim if succeeds { @is_in_order() }
 
@@ -378,7 +371,7 @@ fn Desk.send_swapped(edit self, trade: Swap, assigned: Assignment) {
 
 // Whichever crew flies it has the rest of its crew's flights too.
 fn Desk.send(edit self, trip: Trip, assigned: Assignment) {
-  proved require @timetable.flights.has(trip.flight) and keeps_causes(trip, @log.entries)
+  proved require @roster.flights.has(trip.flight) and keeps_causes(trip, @log.entries)
   proved require @knows_crews() and @may_assign(assigned, trip) and trip.limit == @log.limit
   claim every id, entry in old @log.entries { @log.entries.get(id) == entry }
   claim @aircraft_of_line == old @aircraft_of_line

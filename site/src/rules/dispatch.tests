@@ -1,47 +1,53 @@
+import ./duty { DutyLimit, usual_limit }
 import ./samples {
-  Scenario, delay_if_undone, needs_if_undone, needs_with_own_crew, small_timetable,
+  Scenario, delay_if_undone, needs_if_undone, needs_with_own_crew, small_roster, small_timetable,
   storm_in_chicago, under_limit,
 }
+import ./timetable { Timetable }
 import ./weather { Closure, StormName }
 
 fn Day.delays(self) -> List<Size> {
   List.filled_by(@log.entries.size, id => @log.trip(id).delay())
 }
 
+fn first_three_flights() -> Roster {
+  base = small_timetable()
+  Timetable { ..base, flights: base.flights[..3] }.staffed_for(usual_limit)
+}
+
 test "a storm's delay is carried on by its aircraft and by its crew" {
-  day = fly_day(small_timetable(), storm_in_chicago(), may_swap: false)
+  day = fly_day(small_roster(), storm_in_chicago(), may_swap: false)
   expect day.delays() == [80, 75, 60, 0, 70]
   expect day.log.trip(2).late.all(minute => minute.reason == :crew(0))
   expect day.log.trip(4).late.all(minute => minute.cause == :storm(:ada))
 }
 
 test "a dispatcher gives the late aircraft to the flight that's waiting for its crew anyway" {
-  timetable = small_timetable()
-  day = fly_day(Timetable { ..timetable, flights: timetable.flights[..3] }, storm_in_chicago())
+  day = fly_day(first_three_flights(), storm_in_chicago())
   expect day.delays() == [80, 0, 65]
   expect day.rescues == [Rescue { flight: 1, lender: 2, saved: 70, cost: 5 }]
 }
 
 test "of two swaps, the one that saves more is made" {
-  day = fly_day(small_timetable(), storm_in_chicago())
+  day = fly_day(small_roster(), storm_in_chicago())
   expect day.delays() == [80, 0, 60, 0, 0]
   expect day.rescues == [Rescue { flight: 1, lender: 3, saved: 75 }]
 }
 
 test "a spare stands in for a late aircraft at its own airport, but not for a late crew" {
   (place, expected) = each((Airport.den, [80, 0, 60, 0, 0]), (Airport.mia, [80, 75, 60, 0, 70]))
-  day = fly_day(small_timetable(), storm_in_chicago(), spares: [place], may_swap: false)
+  day = fly_day(small_roster(), storm_in_chicago(), spares: [place], may_swap: false)
   expect day.delays() == expected
 }
 
 test "a swap or a spare is used to save ten minutes, but not nine, and a spare wins a tie" {
   (spares, lender): (List<Airport>, FlightId?) = each(([], some(2)), ([:den], none))
-  timetable = Timetable { ..small_timetable(), flights: small_timetable().flights[..3] }
+  roster = first_three_flights()
 
   // Flight 1 has five minutes to spare.
-  nine = fly_day(timetable, Weather { jams: Map.of([0], id => (id, 14)) }, spares: spares)
+  nine = fly_day(roster, Weather { jams: Map.of([0], id => (id, 14)) }, spares: spares)
   expect nine.delays() == [14, 9, 0] and nine.rescues.is_empty()
-  ten = fly_day(timetable, Weather { jams: Map.of([0], id => (id, 15)) }, spares: spares)
+  ten = fly_day(roster, Weather { jams: Map.of([0], id => (id, 15)) }, spares: spares)
   expect ten.delays() == [15, 0, 0] and ten.rescues == [Rescue { flight: 1, lender, saved: 10 }]
 }
 
@@ -50,7 +56,7 @@ test "a reserve is used to save 30 minutes, but not 29, and only at its own airp
   (jam, place, saved): (Size, Airport, Int?) =
     each((49, :den, none), (50, :den, some(30)), (50, :sea, none))
   sky = Weather { jams: Map.of([0], id => (id, jam)) }
-  day = fly_day(small_timetable(), sky, reserves: [place], may_swap: false)
+  day = fly_day(small_roster(), sky, reserves: [place], may_swap: false)
   expect day.log.entries[2].assigned.reserve_saved == saved
   expect day.log.trip(2).delay() == jam - 20 - (saved else 0)
 }
@@ -64,18 +70,19 @@ test "a reserve's duty begins when its flight is due out, and it can time out on
   (limit, jam, left): (DutyLimit, Size, Int) =
     each((690, 240, 1140), (690, 241, 1231), (720, 270, 1170), (720, 271, 1261))
   sky = Weather { ..storm_in_chicago(), jams: Map.of([5], id => (id, jam)) }
-  log = fly_day(timetable, sky, reserves: [:den], may_swap: false, limit: limit).log
+  log = fly_day(timetable.staffed_for(limit), sky, reserves: [:den], may_swap: false).log
   expect log.entries[2].assigned == Assignment { crew: 3, reserve_saved: 60 }
   expect log.entries[5].assigned == Assignment { crew: 3 } and log.trip(5).left == left
 }
 
 test "slack soaks up a delay" {
   padded = small_timetable().with_slack(Map.of([Airport.den], airport => (airport, 45)))
-  expect fly_day(padded, storm_in_chicago(), may_swap: false).delays() == [80, 35, 35, 0, 35]
+  day = fly_day(padded.staffed_for(usual_limit), storm_in_chicago(), may_swap: false)
+  expect day.delays() == [80, 35, 35, 0, 35]
 }
 
 test "on a clear day every flight is on time" {
-  day = fly_day(Timetable(1, 60), Weather {})
+  day = fly_day(Timetable(1, 60).staffed_for(usual_limit), Weather {})
   expect day.delays().sum() == 0 and day.rescues.is_empty()
 }
 
@@ -85,16 +92,16 @@ test "whatever the weather, every flight is flown, and the rules hold" (
 ) {
   scenario = Scenario.beyond_the_page(seed, limit)
   day = scenario.fly()
-  for flight in scenario.timetable.flights { expect day.log.trip(flight.id).flight == flight }
+  for flight in scenario.roster.flights { expect day.log.trip(flight.id).flight == flight }
   replay(day, scenario)
 }
 
 // Plays the day back by the clock, without using its itineraries, and keeps its own note of where
 // each aircraft and crew is, from when it's free, and when each crew's duty began.
 fn replay(day: Day, scenario: Scenario) {
-  (timetable, limit) = (scenario.timetable, scenario.limit)
-  var aircraft = (timetable.lines + scenario.spares).map(home => (home, 0))
-  var crews = (timetable.crews + scenario.reserves).map(home => (home, 0))
+  (roster, limit) = (scenario.roster, scenario.roster.limit)
+  var aircraft = (roster.lines + scenario.spares).map(home => (home, 0))
+  var crews = (roster.crews + scenario.reserves).map(home => (home, 0))
   var began = Map<Size, Int>()
   for _, entry in day.log.entries {
     timeout = entry.trip.timeouts.last() else continue
@@ -141,8 +148,8 @@ fn inbound_before(log: Logbook, route: Itinerary, id: FlightId) -> Inbound? {
 }
 
 // The aircraft that the flight before it in the timetable left its line with.
-fn own_aircraft(log: Logbook, timetable: Timetable, flight: Flight) -> Size {
-  before = timetable.flights[..flight.id].last_where(other => other.line == flight.line)
+fn own_aircraft(log: Logbook, roster: Roster, flight: Flight) -> Size {
+  before = roster.flights[..flight.id].last_where(other => other.line == flight.line)
   if before is some(inbound) { log.entries[inbound.id].aircraft } else { flight.line }
 }
 
@@ -151,11 +158,11 @@ test "on the page's timetable, each change of aircraft is one rescue, which save
   limit: DutyLimit,
 ) {
   set_time_limit(2m)
-  scenario = Scenario(seed, limit: limit)
-  (day, timetable) = (scenario.fly(), scenario.timetable)
+  scenario = Scenario(seed, limit)
+  (day, roster) = (scenario.fly(), scenario.roster)
   replay(day, scenario)
-  for flight in timetable.flights {
-    has_changed = day.log.entries[flight.id].aircraft != own_aircraft(day.log, timetable, flight)
+  for flight in roster.flights {
+    has_changed = day.log.entries[flight.id].aircraft != own_aircraft(day.log, roster, flight)
     reports = day.rescues.count(rescue => rescue.flight == flight.id or rescue.lender == flight.id)
     expect reports == if has_changed { 1 } else { 0 }
     expect has_changed
@@ -176,11 +183,11 @@ test "a replacement flies the rest of its crew's flights, and that crew flies no
   limit: DutyLimit,
 ) {
   set_time_limit(2m)
-  scenario = Scenario(seed, limit: limit)
+  scenario = Scenario(seed, limit)
   log = scenario.fly().log
-  for planned in 0..scenario.timetable.crews.size {
+  for planned in 0..scenario.roster.crews.size {
     var crew = planned, flown = List<FlightId>()
-    for flight in scenario.timetable.flights.filter(flight => flight.crew == planned) {
+    for flight in scenario.roster.flights.filter(flight => flight.crew == planned) {
       entry = log.entries[flight.id]
       if entry.assigned.reserve_saved is not none or not entry.trip.timeouts.is_empty() {
         expect log.crews[crew].legs.map(leg => leg.flight) == flown and entry.crew != crew
@@ -223,7 +230,7 @@ test "a lender keeps each minute that it would have waited anyway, and then blam
   limit: DutyLimit,
 ) {
   set_time_limit(2m)
-  scenario = Scenario { ..Scenario(seed, limit: limit), may_swap: true }
+  scenario = Scenario { ..Scenario(seed, limit), may_swap: true }
   day = scenario.fly()
   for rescue in day.rescues {
     trip = day.log.trip(rescue.lender else continue)
@@ -243,7 +250,7 @@ test "a rescued flight has a stand-in to tell of just when it waited for one, un
   limit: DutyLimit,
 ) {
   set_time_limit(2m)
-  day = Scenario(seed, limit: limit).fly()
+  day = Scenario(seed, limit).fly()
   var last_flown = Map<Size, Trip>()
   for id, entry in day.log.entries {
     if day.rescues.any(rescue => rescue.flight == id) {
@@ -265,16 +272,16 @@ test "a rescued flight has a stand-in to tell of just when it waited for one, un
 
 // The most that any swap or spare could save the flight, given just the flights that are in `log`.
 fn best_saving(log: Logbook, scenario: Scenario, stuck: Departure) -> Int {
-  (timetable, sky, flight) = (scenario.timetable, scenario.weather, stuck.flight)
+  (roster, sky, flight) = (scenario.roster, scenario.weather, stuck.flight)
   var best = 0
   if (stuck.needs.aircraft?.ready else 0) <= flight.departs { return best }
-  for other in timetable.flights {
+  for other in roster.flights {
     if not scenario.may_swap or other.from != flight.from or log.entries.has(other.id) { continue }
     lender = next_departure(log, scenario, other) else continue
     best = max(best, swaps.consider(stuck, lender, sky)?.saved else 0)
   }
 
-  var in_service = List.filled_by(timetable.lines.size, line => line)
+  var in_service = List.filled_by(roster.lines.size, line => line)
   for _, entry in log.entries { in_service[entry.trip.flight.line] = entry.aircraft }
   for number, route in log.aircraft {
     if in_service.has(number) or route.airport() != flight.from { continue }
@@ -292,13 +299,13 @@ fn least_loss(log: Logbook, scenario: Scenario, next: Departure) -> Int {
 
 // This is none if its line or its crew has an earlier flight still to fly.
 fn next_departure(log: Logbook, scenario: Scenario, flight: Flight) -> Departure? {
-  timetable = scenario.timetable
-  for other in timetable.flights[..flight.id] {
+  roster = scenario.roster
+  for other in roster.flights[..flight.id] {
     is_needed = other.line == flight.line or other.crew == flight.crew
     if is_needed and not log.entries.has(other.id) { return none }
   }
 
-  aircraft = last_inbound(log, log.aircraft[own_aircraft(log, timetable, flight)])
+  aircraft = last_inbound(log, log.aircraft[own_aircraft(log, roster, flight)])
   Departure { flight, needs: needs_with_own_crew(log, scenario, flight, aircraft) }
 }
 
@@ -311,13 +318,9 @@ test "dispatchers take flights in turn, and never miss a better swap, spare or r
   limit: DutyLimit,
 ) {
   set_time_limit(2m)
-  scenario = Scenario(seed, limit: limit)
-  (day, timetable) = (scenario.fly(), scenario.timetable)
-  var log = Logbook(
-    timetable.lines + scenario.spares,
-    timetable.crews + scenario.reserves,
-    limit: scenario.limit,
-  )
+  scenario = Scenario(seed, limit)
+  (day, roster) = (scenario.fly(), scenario.roster)
+  var log = Logbook(roster.lines + scenario.spares, roster.crews + scenario.reserves, roster.limit)
   var clock = 0
   var on_call = copy scenario.reserves
   for id, entry in day.log.entries {
@@ -326,7 +329,7 @@ test "dispatchers take flights in turn, and never miss a better swap, spare or r
       own = next_departure(log, scenario, flight) else panic("it was flown out of turn")
       fresh = Departure {
         flight,
-        needs: Needs { aircraft: own.needs.aircraft, limit: scenario.limit },
+        needs: Needs { aircraft: own.needs.aircraft, limit: roster.limit },
       }
 
       gain = least_loss(log, scenario, own) - least_loss(log, scenario, fresh)

@@ -3,6 +3,7 @@ import ./flights { Flight }
 import ./itinerary { Minute }
 import ./weather { Cause }
 
+// The viewer chooses the limit from this range.
 pub const shortest_limit = 9 * 60
 pub const longest_limit = 14 * 60
 

@@ -1,8 +1,8 @@
 import ./dispatch { fly_day }
-import ./samples { at, numbered, small_timetable, storm_in_chicago, untouched_day }
+import ./samples { at, numbered, small_roster, storm_in_chicago, untouched_day }
 
 test "a gate says what its flight is missing" {
-  day = fly_day(small_timetable(), storm_in_chicago(), may_swap: false)
+  day = fly_day(small_roster(), storm_in_chicago(), may_swap: false)
   expect in_use(day.log, 560) == [
     Gate { flight: 1, has_aircraft: false, has_crew: true },
     Gate { flight: 2, has_aircraft: true, has_crew: false },

@@ -1,7 +1,7 @@
 // The record of a day's flying. A flight has only happened if it's in here, and it can only get in
 // with an aircraft and a crew whose itineraries allow it.
 import ./airports { Airport }
-import ./duty { DutyLimit, Timeout, usual_limit }
+import ./duty { DutyLimit, Timeout }
 import ./flights { rest_minutes, turn_minutes }
 import ./itinerary { FlightId, Itinerary, Minute }
 import ./trips { Inbound, LateMinute, Trip }
@@ -69,11 +69,7 @@ spec fn is_inherited(minute: LateMinute, trip: Trip, source: Trip, pause: Size) 
 }
 
 // The lists say where each aircraft and each crew starts the day.
-pub fn Logbook.new(
-  aircraft: [Airport],
-  crews: [Airport],
-  limit: DutyLimit = usual_limit,
-) -> Logbook {
+pub fn Logbook.new(aircraft: [Airport], crews: [Airport], limit: DutyLimit) -> Logbook {
   claim result.starts_at(aircraft, crews)
     and result.crews.size == crews.size
     and result.entries.is_empty()

@@ -1,3 +1,4 @@
+import ./duty { usual_limit }
 import ./flights { Flight }
 import ./trips { Needs }
 import ./weather { Weather }
@@ -13,7 +14,7 @@ fn on_time(
 ) -> Entry {
   flight = Flight { id, from, to, departs, duration: 100, line: 0, crew: 0 }
   Entry {
-    trip: trips.fly(flight, Needs { duty }, Weather {}),
+    trip: trips.fly(flight, Needs { duty, limit: usual_limit }, Weather {}),
     aircraft,
     assigned: Assignment { crew },
     crew,
@@ -21,7 +22,7 @@ fn on_time(
 }
 
 test "a flight is refused if its aircraft or its crew is at another airport" {
-  var log = Logbook([:ord, :den], [:ord, :den])
+  var log = Logbook([:ord, :den], [:ord, :den], usual_limit)
   expect log.record(on_time(0, :ord, :den, 400, aircraft: 1, crew: 0)) fails Refusal.no_aircraft
   expect log.record(on_time(0, :ord, :den, 400, aircraft: 0, crew: 1)) fails Refusal.no_crew
   log.record(on_time(0, :ord, :den, 400, aircraft: 0, crew: 0))
@@ -30,7 +31,7 @@ test "a flight is refused if its aircraft or its crew is at another airport" {
 }
 
 test "a crew rests for 30 minutes, and an aircraft is turned in 35" {
-  var log = Logbook([:ord, :den], [:ord, :den])
+  var log = Logbook([:ord, :den], [:ord, :den], usual_limit)
   log.record(on_time(0, :ord, :den, 400, aircraft: 0, crew: 0))
   expect log.record(on_time(1, :den, :lax, 529, aircraft: 1, crew: 0)) fails Refusal.no_crew
   log.record(on_time(1, :den, :lax, 530, aircraft: 1, crew: 0))
@@ -40,7 +41,7 @@ test "a crew rests for 30 minutes, and an aircraft is turned in 35" {
 }
 
 test "a crew can't start its duty afresh, and a relief is a new crew that starts where it's called" {
-  var log = Logbook([:ord], [:ord])
+  var log = Logbook([:ord], [:ord], usual_limit)
   log.record(on_time(0, :ord, :den, 400, aircraft: 0, crew: 0))
   expect log.record(
     on_time(1, :den, :lax, 1100, aircraft: 0, crew: 0, duty: 1100)

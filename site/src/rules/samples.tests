@@ -11,7 +11,7 @@ import ./duty { DutyLimit, usual_limit }
 import ./flights { Flight }
 import ./itinerary { FlightId, Minute }
 import ./logbook { Logbook }
-import ./timetable { Timetable }
+import ./timetable { Roster, Timetable }
 import ./trips { Inbound, Needs }
 import ./weather { Closure, StormName, Weather }
 
@@ -35,6 +35,8 @@ pub fn small_timetable() -> Timetable {
   }
 }
 
+pub fn small_roster() -> Roster { small_timetable().staffed_for(usual_limit) }
+
 // It holds flight 0 for 80 minutes.
 pub fn storm_in_chicago() -> Weather {
   Weather { closures: [Closure { storm: :ada, airport: :ord, from: 390, until: 490 }] }
@@ -49,47 +51,35 @@ pub fn at(hour: Int, minute: Int) -> Minute { hour * 60 + minute }
 
 // All that goes into flying a day.
 pub data Scenario {
-  timetable: Timetable,
+  roster: Roster,
   weather: Weather,
   spares: List<Airport>,
   reserves: List<Airport>,
   may_swap: Bool,
-  limit: DutyLimit = usual_limit,
 }
 
 pub fn Scenario.fly(self) -> Day {
-  fly_day(
-    @timetable,
-    @weather,
-    spares: @spares,
-    reserves: @reserves,
-    may_swap: @may_swap,
-    limit: @limit,
-  )
+  fly_day(@roster, @weather, spares: @spares, reserves: @reserves, may_swap: @may_swap)
 }
 
 // A day of the page's, before the viewer has changed anything.
 pub fn untouched(number: Int) -> Scenario {
   weather = storms.weather_under(storms.forecast(number), number, published.flights.size)
-  Scenario { timetable: published, weather, spares: [], reserves: [], may_swap: true }
+  roster = published.staffed_for(usual_limit)
+  Scenario { roster, weather, spares: [], reserves: [], may_swap: true }
 }
 
 pub fn untouched_day(number: Int) -> Day { untouched(number).fly() }
 
 // A day of the page's, with only the limit changed.
 pub fn under_limit(number: Int, limit: DutyLimit) -> Scenario {
-  Scenario { ..untouched(number), limit }.with_slack(0)
+  Scenario { ..untouched(number), roster: published.staffed_for(limit) }
 }
 
 // This starts again from the published timetable, as the page does.
 pub fn Scenario.with_slack(self, everywhere: Size) -> Scenario {
-  Scenario {
-    ..self,
-    timetable: published.with_slack(
-      Map.of(Airport.all, airport => (airport, everywhere)),
-      limit: @limit,
-    ),
-  }
+  padded = published.with_slack(Map.of(Airport.all, airport => (airport, everywhere)))
+  Scenario { ..self, roster: padded.staffed_for(@roster.limit) }
 }
 
 // What's drawn from these favors the hubs, so that storms, spares and reserves often meet.
@@ -98,7 +88,7 @@ const places: List<Airport> =
 
 // Something that a viewer could set up. A storm is a little off its airport, and so may close a
 // neighbor too.
-pub fn Scenario.new(seed: Int, limit: DutyLimit = usual_limit) -> Scenario {
+pub fn Scenario.new(seed: Int, limit: DutyLimit) -> Scenario {
   var rng = random.new(seed)
   sky = StormName.all.map(name => Storm {
     name,
@@ -109,12 +99,11 @@ pub fn Scenario.new(seed: Int, limit: DutyLimit = usual_limit) -> Scenario {
   most_slack = rng.below(10)
   slack = Map.of(Airport.all, airport => (airport, Size(5 * rng.below(most_slack + 1))))
   Scenario {
-    timetable: published.with_slack(slack, limit: limit),
+    roster: published.with_slack(slack).staffed_for(limit),
     weather: storms.weather_under(sky, seed, published.flights.size),
     spares: rng.sample(places, rng.below(7)),
     may_swap: rng.below(5) > 0,
     reserves: rng.sample(places, rng.below(7)),
-    limit,
   }
 }
 
@@ -137,12 +126,11 @@ pub fn Scenario.beyond_the_page(seed: Int, limit: DutyLimit) -> Scenario {
   most_slack = if rng.below(4) == 0 { 0 } else { 255 }
   slack = Map.of(rng.sample(places, 1), airport => (airport, Size(rng.below(most_slack + 1))))
   Scenario {
-    timetable: other_airline.with_slack(slack, limit: limit),
+    roster: other_airline.with_slack(slack).staffed_for(limit),
     weather: Weather { closures },
     spares: rng.sample(places, rng.between(3, 4)),
     reserves: [],
     may_swap: true,
-    limit,
   }
 }
 
@@ -154,25 +142,25 @@ pub fn needs_with_own_crew(
   flight: Flight,
   aircraft: Inbound?,
 ) -> Needs {
-  before = scenario.timetable.flights[..flight.id]
+  before = scenario.roster.flights[..flight.id]
     .last_where(other => other.crew == flight.crew)
     .map(last => log.trip(last.id))
   Needs {
     aircraft,
     crew: before.map(trip => trip.inbound(30)),
     duty: before?.duty,
-    limit: scenario.limit,
+    limit: scenario.roster.limit,
   }
 }
 
 // What a flight would have waited for if it had kept its own aircraft.
 pub fn needs_if_undone(log: Logbook, scenario: Scenario, id: FlightId) -> Needs {
-  (flight, earlier) = (scenario.timetable.flights[id], scenario.timetable.flights[..id])
+  (flight, earlier) = (scenario.roster.flights[id], scenario.roster.flights[..id])
   aircraft = earlier
     .last_where(other => other.line == flight.line)
     .map(last => log.trip(last.id).inbound(35))
   if log.entries[id].assigned.reserve_saved is not none {
-    return Needs { aircraft, limit: scenario.limit }
+    return Needs { aircraft, limit: scenario.roster.limit }
   }
 
   needs_with_own_crew(log, scenario, flight, aircraft)
@@ -183,7 +171,7 @@ pub fn delay_if_undone(log: Logbook, scenario: Scenario, id: FlightId) -> Size {
 }
 
 test "generated days have swaps, spares, reliefs, reserves, passed-on jams and storms that overlap" {
-  scenarios = List.filled_by(20, seed => Scenario(seed))
+  scenarios = List.filled_by(20, seed => Scenario(seed, usual_limit))
   days = scenarios.map(scenario => scenario.fly())
   expect days.count(day => day.rescues.any(rescue => rescue.lender is not none)) >= 10
   expect days.count(day => day.rescues.any(rescue => rescue.lender is none)) >= 10
@@ -207,9 +195,9 @@ test "days beyond the page have swaps, spares, any slack, and storms that the pa
   expect days.count(day => day.rescues.any(rescue => rescue.lender is not none)) >= 20
   expect days.count(day => day.rescues.any(rescue => rescue.lender is none)) >= 10
 
-  expect scenarios.any(scenario => scenario.timetable.flights == other_airline.flights)
+  expect scenarios.any(scenario => scenario.roster.flights == other_airline.flights)
   expect scenarios.any(
-    scenario => scenario.timetable.flights.any(
+    scenario => scenario.roster.flights.any(
       flight => flight.departs > other_airline.flights[flight.id].departs + 200
     )
   )

@@ -1,3 +1,4 @@
+import ./duty { usual_limit }
 import ./weather { Cause }
 
 // The aircraft was due at 540, and Ada has made it late.
@@ -5,7 +6,10 @@ fn departure(id: Size, departs: Int, aircraft_ready: Int) -> Departure {
   causes = List.filled(aircraft_ready - 540, Cause.storm(:ada))
   Departure {
     flight: Flight { id, from: :ord, to: :den, departs, duration: 100, line: id, crew: id },
-    needs: Needs { aircraft: Inbound { flight: 10 + id, ready: aircraft_ready, causes } },
+    needs: Needs {
+      aircraft: Inbound { flight: 10 + id, ready: aircraft_ready, causes },
+      limit: usual_limit,
+    },
   }
 }
 
@@ -40,7 +44,7 @@ test "what's left of a wait keeps the first causes of the aircraft that was give
   causes = List.filled(70, Cause.storm(:ada)) + List.filled(110, Cause.baggage)
   stuck = Departure {
     ..departure(0, 600, 720),
-    needs: Needs { aircraft: Inbound { flight: 10, ready: 720, causes } },
+    needs: Needs { aircraft: Inbound { flight: 10, ready: 720, causes }, limit: usual_limit },
   }
 
   stand_in = Inbound { flight: 11, ready: 615, causes: List.filled(50, Cause.storm(:cleo)) }

@@ -2,13 +2,16 @@
 // aircraft at each hub, so that one late arrival can hold up two departures.
 import random { Rng }
 import ./airports { Airport }
-import ./duty { DutyLimit, usual_limit }
+import ./duty { DutyLimit }
 import ./flights { Flight, FlyingTime, rest_minutes, turn_minutes }
 import ./itinerary { Minute }
 
 const most_legs_for_a_crew = 4
-const longest_duty = 11 * 60
 const shortest_route_km = 380
+
+// No duty is planned to be longer, whatever the duty limit. A longer limit only leaves room for
+// delays.
+const longest_planned_duty = 11 * 60
 
 // A flight's id is its place in `flights`. The other lists say where each line and crew starts.
 pub data Timetable { flights: List<Flight>, lines: List<Airport>, crews: List<Airport> }
@@ -65,7 +68,8 @@ data Duty { first: Flight, last: Flight, legs: Int }
 
 fn Duty.can_take(self, flight: Flight) -> Bool {
   is_ready = @last.to == flight.from and @last.arrives() + rest_minutes <= flight.departs
-  is_fresh = @legs < most_legs_for_a_crew and flight.arrives() - @first.departs <= longest_duty
+  is_fresh =
+    @legs < most_legs_for_a_crew and flight.arrives() - @first.departs <= longest_planned_duty
   is_ready and is_fresh and not (flight.from.is_hub and @last.line == flight.line)
 }
 
@@ -83,39 +87,47 @@ fn assign_crew(edit duties: List<Duty>, flight: Flight) -> Size {
 }
 
 // Moves departures later, until every aircraft and crew that connects at an airport has at least
-// that airport's `slack` to spare. Any extra crews that this or the `limit` needs come after the
-// others.
-pub fn Timetable.with_slack(
-  self,
-  slack: Map<Airport, Size>,
-  limit: DutyLimit = usual_limit,
-) -> Timetable {
+// that airport's `slack`, in minutes, beyond the time that it needs.
+pub fn Timetable.with_slack(self, slack: Map<Airport, Size>) -> Timetable {
   var padded = self, aircraft_ready = Map<Size, Minute>(), crew_ready = Map<Size, Minute>()
   for edit flight in padded.flights {
-    spare = slack.get(flight.from) else 0
+    padding = slack.get(flight.from) else 0
     if aircraft_ready.get(flight.line) is some(ready) {
-      flight.departs = max(flight.departs, ready + spare)
+      flight.departs = max(flight.departs, ready + padding)
     }
 
     if crew_ready.get(flight.crew) is some(ready) {
-      flight.departs = max(flight.departs, ready + spare)
+      flight.departs = max(flight.departs, ready + padding)
     }
 
     aircraft_ready[flight.line] = flight.arrives() + turn_minutes
     crew_ready[flight.crew] = flight.arrives() + rest_minutes
   }
 
-  padded.with_extra_crews(min(longest_duty, limit))
+  padded
 }
 
-// From the first flight that would make a crew's duty pass `longest`, an extra crew takes over the
-// rest.
-fn Timetable.with_extra_crews(take self, longest: Int) -> Timetable {
+// A timetable with the crews to fly it under a duty limit. Only `staffed_for` makes one, so a day
+// is always flown under the limit that its crews were planned for.
+pub type Roster {
+  pub readonly flights: List<Flight>,
+  pub readonly lines: List<Airport>,
+  pub readonly crews: List<Airport>,
+  pub readonly limit: DutyLimit,
+}
+
+// From the first flight that would make a crew's duty too long to plan, an extra crew takes over
+// the rest. The extra crews come after the timetable's own.
+pub fn Timetable.staffed_for(self, limit: DutyLimit) -> Roster {
+  claim result.limit == limit and result.lines == @lines
+
   // Only the crews change, so no flight is due at another time.
   claim result.flights.size == @flights.size
     and every i, flight in result.flights { flight == Flight { ..@flights[i], crew: flight.crew } }
 
-  var staffed = self, on_duty = Map<Size, Flight>()
+  longest = min(longest_planned_duty, limit)
+  var staffed = Roster { flights: @flights, lines: @lines, crews: @crews, limit }
+  var on_duty = Map<Size, Flight>()
   for edit flight in staffed.flights {
     // This is the first flight of whichever crew has these flights by now.
     edit first = on_duty.get_or_insert(flight.crew, flight)

@@ -1,3 +1,5 @@
+import ./duty { usual_limit }
+
 // Each flight of a chain leaves from where the last one landed, at least `pause` later.
 fn expect_chain(chain: [Flight], home: Airport, pause: fn(Airport) -> Int) {
   expect chain[0].from == home
@@ -14,7 +16,7 @@ test "every aircraft and crew can make its connections, with the slack that's as
   limit: DutyLimit,
 ) {
   slack = Map.of([padded], airport => (airport, Size(minutes)))
-  day = Timetable(seed, 8).with_slack(slack, limit: limit)
+  day = Timetable(seed, 8).with_slack(slack).staffed_for(limit)
   for line, home in day.lines {
     expect_chain(
       day.flights.filter(flight => flight.line == line),
@@ -45,10 +47,8 @@ test "no duty is planned past 11 hours or the limit, and an extra crew takes ove
   limit: DutyLimit,
 ) {
   base = Timetable(1, 20)
-  day = base.with_slack(
-    Map.of(slack.keys(), airport => (airport, Size(slack[airport]))),
-    limit: limit,
-  )
+  padded = base.with_slack(Map.of(slack.keys(), airport => (airport, Size(slack[airport]))))
+  day = padded.staffed_for(limit)
   var crew_count = 0
   for crew in 0..base.crews.size {
     chain = day.flights.filter(flight => base.flights[flight.id].crew == crew)
@@ -77,6 +77,7 @@ test "a duty of just 11 hours needs no extra crew, and an extra crew leaves no s
   base = Timetable { flights: [out, back], lines: [:ord, :den], crews: [:ord] }
   (minutes, crew, crews): (Size, Size, List<Airport>) = each((30, 0, [:ord]), (31, 1, [:ord, :den]))
   day = base.with_slack(Map.of([Airport.den], airport => (airport, minutes)))
+    .staffed_for(usual_limit)
   expect day.flights == [out, Flight { ..back, departs: 630 + minutes, crew }]
   expect day.crews == crews
 }
@@ -87,13 +88,15 @@ test "a duty of just the limit needs no extra crew, and a minute more does, even
   out = Flight { id: 0, from: :ord, to: :den, departs: 300, duration: 200, line: 0, crew: 0 }
   back = Flight { id: 1, from: :den, to: :ord, departs, duration: 200, line: 1, crew: 0 }
   base = Timetable { flights: [out, back], lines: [:ord, :den], crews: [:ord] }
-  day = base.with_slack(Map(), limit: 9 * 60)
+  day = base.staffed_for(9 * 60)
   expect day.flights == [out, Flight { ..back, crew }] and day.crews == crews
 }
 
-test "no slack changes nothing" {
+test "no slack changes nothing, and nor does the usual limit" {
   day = Timetable(1, 20)
   expect day.with_slack(Map()) == day
+  roster = day.staffed_for(usual_limit)
+  expect (roster.flights, roster.lines, roster.crews) == (day.flights, day.lines, day.crews)
 }
 
 test "a full fleet serves every city, and its crews often arrive on another aircraft" {

@@ -1,6 +1,6 @@
 // Flies one flight, a minute at a time, and writes down why it lost each minute that it did.
 import ./airports { Airport }
-import ./duty { DutyLimit, Timeout, duty_at, is_last_minute, usual_limit }
+import ./duty { DutyLimit, Timeout, duty_at, is_last_minute }
 import ./flights { Flight }
 import ./itinerary { FlightId, Leg, Minute }
 import ./weather { Cause, Weather, circling_gap, gate_gap }
@@ -141,7 +141,7 @@ pub data Needs {
   aircraft: Inbound? = none,
   crew: Inbound? = none,
   duty: Minute? = none,
-  limit: DutyLimit = usual_limit,
+  limit: DutyLimit,
 }
 
 pub fn Needs.duty_for(self, flight: Flight) -> Minute { @duty else flight.departs }

@@ -1,5 +1,6 @@
 import ../rules/dispatch { fly_day }
-import ../rules/samples { small_timetable, storm_in_chicago }
+import ../rules/duty { usual_limit }
+import ../rules/samples { small_roster, storm_in_chicago }
 import ../rules/timetable { Timetable }
 import ../rules/weather { Closure, Weather }
 import ./lens { Lens }
@@ -7,7 +8,7 @@ import ./lens { Lens }
 test "at every minute of a stormy day, the map has as many aircraft as the airline does" {
   timetable = Timetable(1, 40)
   sky = storms.weather_under(storms.forecast(1), 1, timetable.flights.size)
-  day = fly_day(timetable, sky, spares: [:den, :den, :atl])
+  day = fly_day(timetable.staffed_for(usual_limit), sky, spares: [:den, :den, :atl])
   for minute in 240..1700 {
     shown = planes_of(day.log, Stage { lens: Lens { size: vec2(900, 600) }, now: F32(minute) })
     expect shown.count(plane => plane.is_here) == 43
@@ -16,7 +17,7 @@ test "at every minute of a stormy day, the map has as many aircraft as the airli
 }
 
 test "a late aircraft waits at its gate, and then crosses from one city to the other" {
-  log = fly_day(small_timetable(), storm_in_chicago()).log
+  log = fly_day(small_roster(), storm_in_chicago()).log
   view = Lens { size: vec2(900, 600) }
   (minute, city) = each((470, Airport.ord), (482, Airport.ord), (578, Airport.den))
   shown = planes_of(log, Stage { lens: view, now: F32(minute) }).filter(plane => plane.flight == 0)
@@ -26,7 +27,7 @@ test "a late aircraft waits at its gate, and then crosses from one city to the o
 
 test "an aircraft that meets a storm circles near its edge, and takes on its color" {
   sky = Weather { closures: [Closure { storm: :cleo, airport: :den, from: 450, until: 630 }] }
-  (log, view) = (fly_day(small_timetable(), sky).log, Lens { size: vec2(900, 600) })
+  (log, view) = (fly_day(small_roster(), sky).log, Lens { size: vec2(900, 600) })
   before = planes_of(log, Stage { lens: view, now: 490 }).filter(plane => plane.flight == 0)[0]
   circling = planes_of(log, Stage { lens: view, now: 520 }).filter(plane => plane.flight == 0)[0]
   expect before.cause is none and circling.cause == :storm(:cleo)

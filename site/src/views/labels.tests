@@ -1,3 +1,4 @@
+import ../rules/duty { usual_limit }
 import ../rules/samples { Scenario }
 import ../rules/weather { StormName }
 import ../scene/geography { place_of }
@@ -9,7 +10,7 @@ fn are_apart(places: [Vec2]) -> Bool {
 
 test "no number in a story covers another, and nor does a notice at one airport" (seed: u32) {
   set_time_limit(2m)
-  day = Scenario(seed).fly()
+  day = Scenario(seed, usual_limit).fly()
   for lens in [Lens { size: vec2(860, 590) }, Lens { size: vec2(390, 336) }] {
     all = notices(day)
     for notice in all {
