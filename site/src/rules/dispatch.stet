@@ -106,75 +106,6 @@ type Desk {
   claim every flight in @waiting { @roster.flights.has(flight) }
   claim every _, entry in @log.entries { @roster.flights.has(entry.trip.flight) }
 
-spec fn Desk.flown(self) -> [Entry] { @log.entries.values() }
-
-// This holds between steps, but not halfway through a swap.
-spec fn Desk.is_in_order(self) -> Bool {
-  audit.accounts_for(@rescues, @flown(), @roster.lines.size, @weather)
-    and @knows_lines()
-    and @knows_crews()
-    and are_distinct(@aircraft_of_line + @idle)
-}
-
-spec fn Desk.knows_lines(self) -> Bool {
-  @aircraft_of_line.size == @roster.lines.size
-    and every line, aircraft in @aircraft_of_line { aircraft == audit.own_aircraft(line, @flown()) }
-}
-
-spec fn Desk.knows_crews(self) -> Bool {
-  planned = @roster.crews.size
-  audit.has_right_crews(@flown(), planned, @reserves, @weather)
-    and (every number, crew in @crew_in_place_of { crew == audit.own_crew(number, @flown()) })
-    and every crew in @on_call {
-      planned <= crew < planned + @reserves.size and audit.is_unused(crew, @flown())
-    }
-}
-
-spec fn Desk.may_assign(self, assigned: Assignment, trip: Trip) -> Bool {
-  audit.may_assign(assigned, trip, @flown(), @roster.crews.size, @reserves, @weather)
-}
-
-spec fn Desk.may_follow(self, plan: Plan, crew: Size) -> Bool {
-  match plan {
-    :as_planned(trip) =>
-      trip.limit == @log.limit and audit.keeps_to_plan(trip, crew, @flown(), @weather)
-    :on_spare(spare) => @may_use(spare, crew)
-    :swapped(trade) => @may_make(trade, crew)
-  }
-}
-
-spec fn Desk.has_no_swaps(self) -> Bool {
-  every rescue in @rescues { rescue.lender is none }
-}
-
-spec fn are_distinct(fleet: [Size]) -> Bool {
-  every later in 0..fleet.size {
-    every earlier in 0..later { fleet[earlier] != fleet[later] }
-  }
-}
-
-spec fn Desk.may_use(self, spare: Standby, crew: Size) -> Bool {
-  spare.slot < @idle.size
-    and spare.trip.limit == @log.limit
-    and audit.is_worth_a_spare(spare.trip, @idle[spare.slot], crew, spare.saved, @flown(), @weather)
-}
-
-spec fn Desk.may_make(self, trade: Swap, crew: Size) -> Bool {
-  @waiting.has(trade.second.flight)
-    and trade.second.flight.crew != trade.first.flight.crew
-    and trade.first.limit == @log.limit
-    and trade.second.limit == @log.limit
-    and audit.is_worth_swapping(
-      trade.first,
-      trade.second,
-      crew,
-      trade.saved,
-      trade.cost,
-      @flown(),
-      @weather,
-    )
-}
-
 // `slot` is the spare's place in the list of idle aircraft.
 data Standby { slot: Size, trip: Trip, saved: Int }
 
@@ -409,4 +340,75 @@ fn Desk.send(edit self, trip: Trip, assigned: Assignment) {
   @crew_in_place_of[trip.flight.crew] = crew
   @on_call.retain(reserve => reserve != assigned.crew)
   @waiting.retain(flight => flight.id != trip.flight.id)
+}
+
+// The rest of this file is for claims, and never runs.
+
+spec fn Desk.flown(self) -> [Entry] { @log.entries.values() }
+
+// This holds between steps, but not halfway through a swap.
+spec fn Desk.is_in_order(self) -> Bool {
+  audit.accounts_for(@rescues, @flown(), @roster.lines.size, @weather)
+    and @knows_lines()
+    and @knows_crews()
+    and are_distinct(@aircraft_of_line + @idle)
+}
+
+spec fn Desk.knows_lines(self) -> Bool {
+  @aircraft_of_line.size == @roster.lines.size
+    and every line, aircraft in @aircraft_of_line { aircraft == audit.own_aircraft(line, @flown()) }
+}
+
+spec fn Desk.knows_crews(self) -> Bool {
+  planned = @roster.crews.size
+  audit.has_right_crews(@flown(), planned, @reserves, @weather)
+    and (every number, crew in @crew_in_place_of { crew == audit.own_crew(number, @flown()) })
+    and every crew in @on_call {
+      planned <= crew < planned + @reserves.size and audit.is_unused(crew, @flown())
+    }
+}
+
+spec fn Desk.may_assign(self, assigned: Assignment, trip: Trip) -> Bool {
+  audit.may_assign(assigned, trip, @flown(), @roster.crews.size, @reserves, @weather)
+}
+
+spec fn Desk.may_follow(self, plan: Plan, crew: Size) -> Bool {
+  match plan {
+    :as_planned(trip) =>
+      trip.limit == @log.limit and audit.keeps_to_plan(trip, crew, @flown(), @weather)
+    :on_spare(spare) => @may_use(spare, crew)
+    :swapped(trade) => @may_make(trade, crew)
+  }
+}
+
+spec fn Desk.has_no_swaps(self) -> Bool {
+  every rescue in @rescues { rescue.lender is none }
+}
+
+spec fn are_distinct(fleet: [Size]) -> Bool {
+  every later in 0..fleet.size {
+    every earlier in 0..later { fleet[earlier] != fleet[later] }
+  }
+}
+
+spec fn Desk.may_use(self, spare: Standby, crew: Size) -> Bool {
+  spare.slot < @idle.size
+    and spare.trip.limit == @log.limit
+    and audit.is_worth_a_spare(spare.trip, @idle[spare.slot], crew, spare.saved, @flown(), @weather)
+}
+
+spec fn Desk.may_make(self, trade: Swap, crew: Size) -> Bool {
+  @waiting.has(trade.second.flight)
+    and trade.second.flight.crew != trade.first.flight.crew
+    and trade.first.limit == @log.limit
+    and trade.second.limit == @log.limit
+    and audit.is_worth_swapping(
+      trade.first,
+      trade.second,
+      crew,
+      trade.saved,
+      trade.cost,
+      @flown(),
+      @weather,
+    )
 }

@@ -21,10 +21,16 @@ pub fn Timeout.at(self) -> Minute { @leave_by + 1 }
 
 // This is also when the relief's duty begins.
 pub fn Timeout.relief_ready(self) -> Minute {
-  claim result == @leave_by + 91
+  claim result == @leave_by + last_minute_to_relief
 
   @at() + relief_minutes
 }
+
+// The rest of this file is for claims, and never runs.
+
+// A crew times out as its last minute to leave ends, and a relief is ready 90 minutes after that.
+// The claims spell this out, so that they would catch a slip in `relief_minutes`.
+pub const last_minute_to_relief = 1 + 90
 
 // For a flight that's still at the gate, when the duty began of the crew that has it by now.
 // `first` is when that of its first crew did.
@@ -33,7 +39,7 @@ pub spec fn duty_at(flight: Flight, first: Int, limit: DutyLimit, at: Int) -> In
 
   if at <= flight.departs { return first }
   before = duty_at(flight, first, limit, at - 1)
-  if at - 1 + flight.duration == before + limit { at + 90 } else { before }
+  if at - 1 + flight.duration == before + limit { at - 1 + last_minute_to_relief } else { before }
 }
 
 pub spec fn is_last_minute(flight: Flight, first: Int, limit: DutyLimit, at: Int) -> Bool {

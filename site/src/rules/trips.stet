@@ -1,6 +1,6 @@
 // Flies one flight, a minute at a time, and writes down why it lost each minute that it did.
 import ./airports { Airport }
-import ./duty { DutyLimit, Timeout, duty_at, is_last_minute }
+import ./duty { DutyLimit, Timeout, duty_at, is_last_minute, last_minute_to_relief }
 import ./flights { Flight }
 import ./itinerary { FlightId, Leg, Minute }
 import ./weather { Cause, Weather, circling_gap, gate_gap }
@@ -92,21 +92,6 @@ pub fn Trip.with_wait_of(self, planned: Trip) -> Trip {
   Trip { ..self, late: planned.late[..waited] + @late[waited..] }
 }
 
-// It has the times and crew of `flown`. Each minute is `planned`'s until that leaves, and then
-// `flown`'s.
-pub spec fn Trip.joins(self, planned: Trip, flown: Trip) -> Bool {
-  @flight == flown.flight
-    and @left == flown.left
-    and @landed == flown.landed
-    and @duty == flown.duty
-    and @limit == flown.limit
-    and @timeouts == flown.timeouts
-    and planned.left <= @left
-    and every i, minute in @late {
-      minute == if @flight.departs + i < planned.left { planned.late[i] } else { flown.late[i] }
-    }
-}
-
 // An aircraft or a crew that comes in on `flight`. It has a cause for each minute that it's behind.
 pub data Inbound { flight: FlightId, ready: Minute, causes: List<Cause> }
 
@@ -120,19 +105,6 @@ pub fn Trip.inbound(self, pause: Size) -> Inbound {
   claim result.comes_off(self, pause)
 
   Inbound { flight: @flight.id, ready: @landed + pause, causes: @late.map(minute => minute.cause) }
-}
-
-// It's behind by just the trip's late minutes, each with the cause that it had there.
-pub spec fn Inbound.comes_off(self, trip: Trip, pause: Size) -> Bool {
-  @ready == trip.landed + pause and @carries_part_of(trip, pause)
-}
-
-// The same, or it's behind by just the first of those minutes.
-pub spec fn Inbound.carries_part_of(self, trip: Trip, pause: Size) -> Bool {
-  @flight == trip.flight.id
-    and @ready - @causes.size == trip.flight.departs + trip.flight.duration + pause
-    and @causes.size <= trip.late.size
-    and every i, cause in @causes { cause == trip.late[i].cause }
 }
 
 // Each is none if it starts its day with this flight. `duty` is when the crew's began, and `limit`
@@ -244,10 +216,41 @@ fn hold_at_gate(
   LateMinute { at, reason: :storm_ahead, cause: :storm(ahead.storm) }
 }
 
+// The rest of this file is for claims, and never runs.
+
+// It has the times and crew of `flown`. Each minute is `planned`'s until that leaves, and then
+// `flown`'s.
+pub spec fn Trip.joins(self, planned: Trip, flown: Trip) -> Bool {
+  @flight == flown.flight
+    and @left == flown.left
+    and @landed == flown.landed
+    and @duty == flown.duty
+    and @limit == flown.limit
+    and @timeouts == flown.timeouts
+    and planned.left <= @left
+    and every i, minute in @late {
+      minute == if @flight.departs + i < planned.left { planned.late[i] } else { flown.late[i] }
+    }
+}
+
+// It's behind by just the trip's late minutes, each with the cause that it had there.
+pub spec fn Inbound.comes_off(self, trip: Trip, pause: Size) -> Bool {
+  @ready == trip.landed + pause and @carries_part_of(trip, pause)
+}
+
+// The same, or it's behind by just the first of those minutes.
+pub spec fn Inbound.carries_part_of(self, trip: Trip, pause: Size) -> Bool {
+  @flight == trip.flight.id
+    and @ready - @causes.size == trip.flight.departs + trip.flight.duration + pause
+    and @causes.size <= trip.late.size
+    and every i, cause in @causes { cause == trip.late[i].cause }
+}
+
 spec fn is_latest(latest: Timeout?, flight: Flight, needs: Needs, at: Int) -> Bool {
   first = needs.duty_for(flight)
   timeout = latest else return duty_at(flight, first, needs.limit, at) == first
-  first < timeout.leave_by + 91 and duty_at(flight, first, needs.limit, at) == timeout.leave_by + 91
+  relieved = timeout.leave_by + last_minute_to_relief
+  first < relieved and duty_at(flight, first, needs.limit, at) == relieved
 }
 
 // A trip leaves at the first minute when nothing holds it, and lands at the first when it may. Each
@@ -284,7 +287,7 @@ spec fn first_reason(flight: Flight, needs: Needs, weather: Weather, at: Int) ->
   began = duty_at(flight, needs.duty_for(flight), needs.limit, at)
   if began != needs.duty_for(flight) {
     // A proof's numbers have no limit, so this has to say that the minute fits in a Reason.
-    last = began - 91
+    last = began - last_minute_to_relief
     if at < began and Int.min_value() <= last <= Int.max_value() { return :relief(last) }
   } else if needs.crew is some(crew) and at < crew.ready {
     return :crew(crew.flight)
@@ -298,6 +301,37 @@ spec fn first_reason(flight: Flight, needs: Needs, weather: Weather, at: Int) ->
 
 spec fn must_circle(flight: Flight, weather: Weather, at: Int) -> Bool {
   weather.is_shut(flight.id, flight.to, at, 45, at)
+}
+
+// Nothing is blamed unless it was really in the way, and a minute that's passed on keeps its cause.
+spec fn is_fair(minute: LateMinute, flight: Flight, needs: Needs, weather: Weather) -> Bool {
+  match minute.reason {
+    :aircraft(id) => is_passed_on(minute, id, needs.aircraft)
+    :crew(id) => is_passed_on(minute, id, needs.crew)
+    :relief(last) => is_last_minute(flight, needs.duty_for(flight), needs.limit, last)
+      and last < minute.at < last + last_minute_to_relief
+    :baggage =>
+      minute.cause == :baggage and minute.at < flight.departs + (weather.jams.get(flight.id) else 0)
+    :storm_here =>
+      weather.is_shut_by(minute.cause, flight.id, flight.from, minute.at, 180, minute.at)
+    :storm_ahead => weather.is_shut_by(
+      minute.cause,
+      flight.id,
+      flight.to,
+      minute.at + flight.duration,
+      180,
+      minute.at,
+    )
+    :circling => weather.is_shut_by(minute.cause, flight.id, flight.to, minute.at, 45, minute.at)
+  }
+}
+
+// The nth minute that an aircraft or a crew is overdue has the nth of the causes that it came with.
+spec fn is_passed_on(minute: LateMinute, id: FlightId, awaited: Inbound?) -> Bool {
+  awaited is some(inbound)
+    and inbound.flight == id
+    and 0 < inbound.ready - minute.at <= inbound.causes.size
+    and minute.cause == inbound.causes[inbound.causes.size - (inbound.ready - minute.at)]
 }
 
 // Those rules leave no choice of when to leave or to land.
@@ -338,35 +372,4 @@ pub proof fn later_aircraft_is_no_help(
   }
 
   prove if flown.landed < planned.landed { planned.late[flown.late.size].at == flown.landed }
-}
-
-// Nothing is blamed unless it was really in the way, and a minute that's passed on keeps its cause.
-spec fn is_fair(minute: LateMinute, flight: Flight, needs: Needs, weather: Weather) -> Bool {
-  match minute.reason {
-    :aircraft(id) => is_passed_on(minute, id, needs.aircraft)
-    :crew(id) => is_passed_on(minute, id, needs.crew)
-    :relief(last) => is_last_minute(flight, needs.duty_for(flight), needs.limit, last)
-      and last < minute.at <= last + 90
-    :baggage =>
-      minute.cause == :baggage and minute.at < flight.departs + (weather.jams.get(flight.id) else 0)
-    :storm_here =>
-      weather.is_shut_by(minute.cause, flight.id, flight.from, minute.at, 180, minute.at)
-    :storm_ahead => weather.is_shut_by(
-      minute.cause,
-      flight.id,
-      flight.to,
-      minute.at + flight.duration,
-      180,
-      minute.at,
-    )
-    :circling => weather.is_shut_by(minute.cause, flight.id, flight.to, minute.at, 45, minute.at)
-  }
-}
-
-// The nth minute that an aircraft or a crew is overdue has the nth of the causes that it came with.
-spec fn is_passed_on(minute: LateMinute, id: FlightId, awaited: Inbound?) -> Bool {
-  awaited is some(inbound)
-    and inbound.flight == id
-    and 0 < inbound.ready - minute.at <= inbound.causes.size
-    and minute.cause == inbound.causes[inbound.causes.size - (inbound.ready - minute.at)]
 }
