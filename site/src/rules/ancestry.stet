@@ -182,40 +182,41 @@ pub fn origin(log: Logbook, flight: FlightId) -> Origin? {
     }
   }
 
-  claim if result is some(found) { found.leads(first_losses(log, flight, found.cause)) }
+  claim if result is some(found) { found.leads(onsets_of(log, flight, found.cause)) }
 
   late = log.trip(flight).late
   cause = try Blame(late).worst()
-  losses = late
-    .filter(minute => minute.cause == cause)
-    .map(minute => Clue { flight, minute }.first_loss(log))
-  largest(losses, cause)
+  onsets =
+    late.filter(minute => minute.cause == cause).map(minute => Clue { flight, minute }.onset(log))
+  largest(onsets, cause)
 }
 
-// Where and when a late minute was first lost.
-data Loss { airport: Airport, at: Minute }
+// Where and when a late minute began, before any flight passed it on.
+data Onset { airport: Airport, at: Minute }
 
-// Circling or being held back for a storm counts at the storm's airport.
-fn Clue.first_loss(self, log: Logbook) -> Loss {
+// Circling or being held back for a storm counts at the storm's airport, since a story tells where
+// the trouble was. On purpose, losses.stet puts a minute that's held back at the gate instead.
+fn Clue.onset(self, log: Logbook) -> Onset {
   proved require @is_in(log)
 
   root = @root(log)
   struck = log.trip(root.flight).flight
   airport = if root.minute.reason is :storm_ahead | :circling { struck.to } else { struck.from }
-  Loss { airport, at: root.minute.at }
+  Onset { airport, at: root.minute.at }
 }
 
 // The city with the most. A tie goes to the earlier time, and then by the city's name.
-fn largest(losses: [Loss], cause: Cause) -> Origin? {
-  claim (result is none) == losses.is_empty()
-  claim if result is some(found) { found.cause == cause and found.leads(losses) }
+fn largest(onsets: [Onset], cause: Cause) -> Origin? {
+  claim (result is none) == onsets.is_empty()
+  claim if result is some(found) { found.cause == cause and found.leads(onsets) }
 
-  first = try losses.min_by(loss => (-lost_in(loss.airport, losses), loss.at, loss.airport.city))
-  Origin { cause, airport: first.airport, at: first.at, minutes: lost_in(first.airport, losses) }
+  first =
+    try onsets.min_by(onset => (-begun_in(onset.airport, onsets), onset.at, onset.airport.city))
+  Origin { cause, airport: first.airport, at: first.at, minutes: begun_in(first.airport, onsets) }
 }
 
-fn lost_in(airport: Airport, losses: [Loss]) -> Size {
-  losses.count(loss => loss.airport == airport)
+fn begun_in(airport: Airport, onsets: [Onset]) -> Size {
+  onsets.count(onset => onset.airport == airport)
 }
 
 // The rest of this file is for the claims above, and never runs.
@@ -256,19 +257,19 @@ spec fn lost_at(log: Logbook, flight: FlightId, at: Int) -> Clue? {
   }
 }
 
-spec fn first_losses(log: Logbook, flight: FlightId, cause: Cause) -> [Loss] {
+spec fn onsets_of(log: Logbook, flight: FlightId, cause: Cause) -> [Onset] {
   log.trip(flight).late
     .filter(minute => minute.cause == cause)
-    .map(minute => Clue { flight, minute }.first_loss(log))
+    .map(minute => Clue { flight, minute }.onset(log))
 }
 
 // Its count is exact, no city began more, and no city that began as many did so earlier.
-spec fn Origin.leads(self, losses: [Loss]) -> Bool {
-  losses.has(Loss { airport: @airport, at: @at })
-    and @minutes == losses.count(loss => loss.airport == @airport)
-    and (every city: Airport { losses.count(loss => loss.airport == city) <= @minutes })
-    and every rival in losses {
-      if losses.count(loss => loss.airport == rival.airport) == @minutes {
+spec fn Origin.leads(self, onsets: [Onset]) -> Bool {
+  onsets.has(Onset { airport: @airport, at: @at })
+    and @minutes == onsets.count(onset => onset.airport == @airport)
+    and (every city: Airport { onsets.count(onset => onset.airport == city) <= @minutes })
+    and every rival in onsets {
+      if onsets.count(onset => onset.airport == rival.airport) == @minutes {
         @at < rival.at or (@at == rival.at and @airport.city <= rival.airport.city)
       }
     }

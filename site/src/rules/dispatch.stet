@@ -71,7 +71,7 @@ pub fn fly_day(
     waiting: roster.flights.sorted_by(flight => flight.departs),
     aircraft_of_line: List.filled_by(roster.lines.size, line => line),
     crew_in_place_of: List.filled_by(roster.crews.size, crew => crew),
-    idle: List.filled_by(spares.size, spare => roster.lines.size + spare),
+    spare_aircraft: List.filled_by(spares.size, spare => roster.lines.size + spare),
     on_call: List.filled_by(reserves.size, reserve => roster.crews.size + reserve),
   }
 
@@ -86,8 +86,8 @@ pub fn fly_day(
 }
 
 // `waiting` has the flights that are still to be flown, in the order that they're due to leave.
-// `idle` has the spare aircraft, and `on_call` the reserves that haven't been used. The first four
-// fields let claims name the day's inputs, and aren't stored.
+// `spare_aircraft` has those that no line is counting on, and `on_call` the reserves that haven't
+// been used. The first four fields let claims name the day's inputs, and aren't stored.
 type Desk {
   roster: ProofOnly<Roster>,
   weather: ProofOnly<Weather>,
@@ -97,7 +97,7 @@ type Desk {
   waiting: List<Flight>,
   aircraft_of_line: List<Size>,
   crew_in_place_of: List<Size>,
-  idle: List<Size>,
+  spare_aircraft: List<Size>,
   on_call: List<Size>,
   rescues: List<Rescue> = [],
 }
@@ -106,22 +106,23 @@ type Desk {
   claim every flight in @waiting { @roster.flights.has(flight) }
   claim every _, entry in @log.entries { @roster.flights.has(entry.trip.flight) }
 
-// `slot` is the spare's place in the list of idle aircraft.
-data Standby { slot: Size, trip: Trip, saved: Int }
+// How a flight would go on a spare, as a Swap is for a trade. `slot` is the spare's place in
+// `spare_aircraft`.
+data SparePlan { slot: Size, trip: Trip, saved: Int }
 
 // Which aircraft a flight leaves on, and how it then goes.
-type Plan = as_planned(Trip) | on_spare(Standby) | swapped(Swap)
+type Plan = as_planned(Trip) | on_spare(SparePlan) | swapped(Swap)
 
 fn Plan.trip(self) -> read Trip {
   match self {
     :as_planned(trip) => trip
-    :on_spare(spare) => spare.trip
+    :on_spare(spare_plan) => spare_plan.trip
     :swapped(trade) => trade.first
   }
 }
 
 // The flight's own delay, and what it costs any lender.
-fn Plan.loss(self) -> Int {
+fn Plan.total_delay(self) -> Int {
   @trip().delay() + if self is :swapped(trade) { trade.cost } else { 0 }
 }
 
@@ -132,7 +133,7 @@ fn Desk.dispatch_next(edit self, weather: Weather, may_swap: Bool) {
 
   (plan, assigned) = @choose_crew(@waiting[0], weather, may_swap)
   match plan {
-    :on_spare(spare) => @send_on_spare(spare, assigned)
+    :on_spare(spare_plan) => @send_on_spare(spare_plan, assigned)
     :swapped(trade) => @send_swapped(trade, assigned)
     :as_planned(trip) => {
       proof audit.plan_keeps_causes(@log, trip, assigned.crew, weather)
@@ -151,7 +152,7 @@ fn Desk.choose_crew(self, flight: Flight, weather: Weather, may_swap: Bool) -> (
   usual = @best_plan(flight, own, weather, may_swap)
   if @on_call.first_where(crew => @log.crews[crew].home == flight.from) is some(reserve) {
     fresh = @best_plan(flight, reserve, weather, may_swap)
-    saved = usual.loss() - fresh.loss()
+    saved = usual.total_delay() - fresh.total_delay()
     if saved >= least_reserve_saving {
       return (fresh, Assignment { crew: reserve, reserve_saved: saved })
     }
@@ -164,15 +165,15 @@ fn Desk.best_plan(self, flight: Flight, crew: Size, weather: Weather, may_swap: 
   proved require @knows_lines() and @knows_crews() and identical(weather, @weather)
   claim result.trip().flight == flight and (may_swap or result is not :swapped(_))
   claim @may_follow(result, crew)
-  claim audit.would_lose(flight, result.loss(), crew, @log.limit, @flown(), weather)
+  claim audit.would_lose(flight, result.total_delay(), crew, @log.limit, @flown(), weather)
 
   next = @departure(flight, crew)
   planned = next.as_planned(weather)
   is_stuck = planned.late.any(minute => minute.reason is :aircraft(_))
   best_spare = if is_stuck { @find_spare(next, crew, planned, weather) } else { none }
   best_swap = if is_stuck and may_swap { @find_swap(next, crew, weather) } else { none }
-  if best_spare is some(spare) and spare.saved >= (best_swap?.saved else 0) {
-    :on_spare(spare)
+  if best_spare is some(spare_plan) and spare_plan.saved >= (best_swap?.saved else 0) {
+    :on_spare(spare_plan)
   } else if best_swap is some(trade) {
     :swapped(trade)
   } else {
@@ -215,23 +216,27 @@ fn Desk.find_spare(
   crew: Size,
   planned: Trip,
   weather: Weather,
-) -> Standby? {
+) -> SparePlan? {
   proved require identical(weather, @weather) and audit.is_real(stuck, crew, @flown())
   proved require stuck.would_be(planned, weather) and stuck.needs.limit == @log.limit
-  claim if result is some(spare) { spare.trip.flight == stuck.flight and @may_use(spare, crew) }
+  claim if result is some(spare_plan) {
+    spare_plan.trip.flight == stuck.flight and @may_use(spare_plan, crew)
+  }
 
-  var found = List<Standby>()
-  for slot, aircraft in @idle {
-    invariant every spare in found { spare.trip.flight == stuck.flight and @may_use(spare, crew) }
+  var found = List<SparePlan>()
+  for slot, spare in @spare_aircraft {
+    invariant every spare_plan in found {
+      spare_plan.trip.flight == stuck.flight and @may_use(spare_plan, crew)
+    }
 
-    route = @log.aircraft[aircraft]
+    route = @log.aircraft[spare]
     if route.airport() != stuck.flight.from { continue }
     trip = stuck.with_earlier(@inbound(route), weather) else continue
     saved = planned.delay() - trip.delay()
-    if saved >= least_saving { found.push(Standby { slot, trip, saved }) }
+    if saved >= least_saving { found.push(SparePlan { slot, trip, saved }) }
   }
 
-  found.max_by(spare => spare.saved)
+  found.max_by(spare_plan => spare_plan.saved)
 }
 
 // A flight can only lend its aircraft once all that it depends on has been flown. That way the
@@ -262,22 +267,23 @@ fn Desk.find_swap(self, stuck: Departure, crew: Size, weather: Weather) -> Swap?
 }
 
 // The late aircraft becomes the spare, once it gets in.
-fn Desk.send_on_spare(edit self, spare: Standby, assigned: Assignment) {
-  proved require @roster.flights.has(spare.trip.flight) and @may_assign(assigned, spare.trip)
-  proved require @is_in_order() and @may_use(spare, assigned.crew)
+fn Desk.send_on_spare(edit self, spare_plan: SparePlan, assigned: Assignment) {
+  proved require @roster.flights.has(spare_plan.trip.flight)
+    and @may_assign(assigned, spare_plan.trip)
+  proved require @is_in_order() and @may_use(spare_plan, assigned.crew)
   claim if succeeds { @is_in_order() }
 
   proof audit.spare_keeps_causes(
     @log,
-    spare.trip,
-    @idle[spare.slot],
+    spare_plan.trip,
+    @spare_aircraft[spare_plan.slot],
     assigned.crew,
-    spare.saved,
+    spare_plan.saved,
     @weather,
   )
-  swap(edit @idle[spare.slot], edit @aircraft_of_line[spare.trip.flight.line])
-  @rescues.push(Rescue { flight: spare.trip.flight.id, lender: none, saved: spare.saved })
-  @send(spare.trip, assigned)
+  swap(edit @spare_aircraft[spare_plan.slot], edit @aircraft_of_line[spare_plan.trip.flight.line])
+  @rescues.push(Rescue { flight: spare_plan.trip.flight.id, lender: none, saved: spare_plan.saved })
+  @send(spare_plan.trip, assigned)
 }
 
 // Each aircraft flies the rest of the other's line.
@@ -306,7 +312,7 @@ fn Desk.send(edit self, trip: Trip, assigned: Assignment) {
   proved require @knows_crews() and @may_assign(assigned, trip) and trip.limit == @log.limit
   claim every id, entry in old @log.entries { @log.entries.get(id) == entry }
   claim @aircraft_of_line == old @aircraft_of_line
-    and @idle == old @idle
+    and @spare_aircraft == old @spare_aircraft
     and @rescues == old @rescues
     and @log.limit == old @log.limit
   claim if succeeds {
@@ -351,7 +357,7 @@ spec fn Desk.is_in_order(self) -> Bool {
   audit.accounts_for(@rescues, @flown(), @roster.lines.size, @weather)
     and @knows_lines()
     and @knows_crews()
-    and are_distinct(@aircraft_of_line + @idle)
+    and are_distinct(@aircraft_of_line + @spare_aircraft)
 }
 
 spec fn Desk.knows_lines(self) -> Bool {
@@ -376,7 +382,7 @@ spec fn Desk.may_follow(self, plan: Plan, crew: Size) -> Bool {
   match plan {
     :as_planned(trip) =>
       trip.limit == @log.limit and audit.keeps_to_plan(trip, crew, @flown(), @weather)
-    :on_spare(spare) => @may_use(spare, crew)
+    :on_spare(spare_plan) => @may_use(spare_plan, crew)
     :swapped(trade) => @may_make(trade, crew)
   }
 }
@@ -391,10 +397,17 @@ spec fn are_distinct(fleet: [Size]) -> Bool {
   }
 }
 
-spec fn Desk.may_use(self, spare: Standby, crew: Size) -> Bool {
-  spare.slot < @idle.size
-    and spare.trip.limit == @log.limit
-    and audit.is_worth_a_spare(spare.trip, @idle[spare.slot], crew, spare.saved, @flown(), @weather)
+spec fn Desk.may_use(self, spare_plan: SparePlan, crew: Size) -> Bool {
+  spare_plan.slot < @spare_aircraft.size
+    and spare_plan.trip.limit == @log.limit
+    and audit.is_worth_a_spare(
+      spare_plan.trip,
+      @spare_aircraft[spare_plan.slot],
+      crew,
+      spare_plan.saved,
+      @flown(),
+      @weather,
+    )
 }
 
 spec fn Desk.may_make(self, trade: Swap, crew: Size) -> Bool {

@@ -293,7 +293,7 @@ fn best_saving(log: Logbook, scenario: Scenario, stuck: Departure) -> Int {
   best
 }
 
-fn least_loss(log: Logbook, scenario: Scenario, next: Departure) -> Int {
+fn least_delay(log: Logbook, scenario: Scenario, next: Departure) -> Int {
   next.as_planned(scenario.weather).delay() - best_saving(log, scenario, next)
 }
 
@@ -332,7 +332,7 @@ test "dispatchers take flights in turn, and never miss a better swap, spare or r
         needs: Needs { aircraft: own.needs.aircraft, limit: roster.limit },
       }
 
-      gain = least_loss(log, scenario, own) - least_loss(log, scenario, fresh)
+      gain = least_delay(log, scenario, own) - least_delay(log, scenario, fresh)
       reserve = if gain >= 30 { on_call.find(flight.from) } else { none }
       expect entry.assigned.reserve_saved == reserve.map(_ => gain)
       if reserve is some(slot) { _ = on_call.remove(slot) }
