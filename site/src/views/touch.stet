@@ -1,4 +1,5 @@
 // What the pointer and the arrow keys do on the map.
+import page
 import shading { Vec2, vec2 }
 import extra/gestures
 import ../focus { Subject }
@@ -11,7 +12,7 @@ import ../scene/stage { Stage }
 import ../scene/traffic
 import ../storms { Storm }
 import ../world
-import ./labels { storm_labeled_at }
+import ./words { tint }
 
 // How far a touch may miss by, in pixels.
 const reach: F32 = 22
@@ -120,6 +121,15 @@ fn storm_at(point: Vec2) -> Storm? {
 // A storm's label comes before anything else, since on a small map marks may fill its whole cloud.
 fn label_at(event: PointerEvent) -> Subject? {
   :cause(:storm(try storm_labeled_at(event.client_x, event.client_y)))
+}
+
+// The storm whose label is drawn at this point of the window. It measures the page, since the
+// layout only estimates a label's size. A later label covers an earlier one.
+fn storm_labeled_at(x: F64, y: F64) -> StormName? {
+  StormName.all.last_where(name => {
+    box = page.rect(".labels .storm.{tint(:storm(name))}") else return false
+    box.x <= x <= box.x + box.width and box.y <= y <= box.y + box.height
+  })
 }
 
 // Small things come first, or they couldn't be touched inside a storm.

@@ -2,6 +2,7 @@ import ../rules/duty { usual_limit }
 import ../rules/samples { Scenario }
 import ../rules/weather { StormName }
 import ../scene/geography { place_of }
+import ./news { notices, recent }
 
 // A number is 19 pixels across, and a notice is less than that high.
 fn are_apart(places: [Vec2]) -> Bool {
