@@ -6,8 +6,8 @@ import ./logbook { Logbook }
 import ./trips { LateMinute }
 
 // A minute of circling is lost at the far end, and any other at the gate, since that's where the
-// travelers spend it. That includes one that's held back for a storm ahead, though on
-// purpose ancestry.stet has its onset at the storm's airport. Each list is in order of time.
+// travelers spend it. That includes one that's held back for a storm ahead, though on purpose
+// ancestry.stet has its onset at the storm's airport. Each list is in order of time.
 pub fn by_airport(log: Logbook) -> Map<Airport, List<LateMinute>> {
   var lost = Map<Airport, List<LateMinute>>()
   for _, entry in log.entries {

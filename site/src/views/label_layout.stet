@@ -20,6 +20,13 @@ const buttons_size: Vec2 = vec2(116, 44)
 // hair beyond it.
 const rounding: F32 = 1
 
+// A storm's label is tried on rings round its cloud, at so many places on each. The first ring is
+// `cloud_gap` pixels outside the cloud.
+const cloud_gap: F32 = 10
+const ring_count = 25
+const ring_spacing = 4
+const places_on_a_ring = 36
+
 // The part of the screen that a sun or a label takes up.
 pub data Patch { center: Vec2, size: Vec2 }
 
@@ -28,12 +35,6 @@ fn Patch.is_clear_of(self, others: [Patch]) -> Bool {
     (gap, reach) = (@center - other.center, (@size + other.size) / 2)
     gap.x.abs() >= reach.x or gap.y.abs() >= reach.y
   })
-}
-
-fn Patch.raised_over(self, others: [Patch]) -> Patch {
-  var raised = self
-  while not raised.is_clear_of(others) { raised.center.y -= 1 }
-  raised
 }
 
 fn Patch.is_on_screen(self, lens: Lens, margin: F32 = 0) -> Bool {
@@ -64,45 +65,73 @@ pub fn storm_text(storm: Storm, lens: Lens) -> Text {
   "{storm.name.title} {clock(storm.from)}–{clock(storm.until())}"
 }
 
-// Each storm's label keeps clear of the airports, their names and badges, the zoom buttons and the
-// others.
+// Each storm's label is placed in turn, so a later one gives way to an earlier.
 pub fn storm_places(sky: [Storm], lens: Lens, badges: [Patch] = []) -> List<Vec2> {
-  var taken: List<Patch> = [buttons_patch(lens)]
-  taken.extend(badges)
+  var landmarks: List<Patch> = badges
   for airport in Airport.all {
-    taken.push(Patch { center: lens.airport(airport), size: vec2(20, 20) * lens.mark_scale() })
-    taken.push(Patch { center: city_place(airport, lens), size: size_of(city_text(airport, lens)) })
+    landmarks.push(Patch { center: lens.airport(airport), size: vec2(20, 20) * lens.mark_scale() })
+    landmarks.push(Patch {
+      center: city_place(airport, lens),
+      size: size_of(city_text(airport, lens)),
+    })
   }
 
   var labels = List<Patch>()
   for storm in sky {
-    label = storm_patch(storm, taken, labels, lens)
+    label = storm_patch(storm, landmarks, labels, lens)
     labels.push(label)
   }
 
   labels.map(label => label.center)
 }
 
-// The label goes above its storm if it can, or else at the nearest free place on the screen. If
-// there's none, it may hide an airport or a name. It isn't brought onto the screen without its
-// storm, and it never covers another, which couldn't then be tapped.
-fn storm_patch(storm: Storm, taken: [Patch], labels: [Patch], lens: Lens) -> Patch {
-  (middle, reach) = (lens.to_screen(storm.place), storms.radius * lens.scale() + 10)
+// On a crowded map a label may hide `landmarks`, which are the airports with their names and
+// badges. It still keeps off the `earlier_labels` and the zoom buttons, which couldn't then be
+// tapped.
+fn storm_patch(storm: Storm, landmarks: [Patch], earlier_labels: [Patch], lens: Lens) -> Patch {
+  (middle, reach) = (lens.to_screen(storm.place), storms.radius * lens.scale() + cloud_gap)
   size = size_of(storm_text(storm, lens)) + storm_padding
-  above = Patch { center: middle - vec2(0, reach), size }
-  is_in_sight = Patch { center: middle, size: Vec2.zero() }.is_on_screen(lens, margin: -rounding)
-  if not is_in_sight { return above.raised_over(labels) }
-  for others in [taken + labels, labels + [buttons_patch(lens)]] {
-    for farther in 0..100 by 4 {
-      for turn in 0..36 {
-        way = direction(tau * (F32(turn) / 36 - 0.25))
-        patch = Patch { center: middle + way * (reach + F32(farther)), size }
-        if patch.is_on_screen(lens, margin: rounding) and patch.is_clear_of(others) { return patch }
+  above = middle - vec2(0, reach)
+
+  // It isn't brought onto the screen without its storm.
+  if not is_in_sight(middle, lens) {
+    center = raised(above, at => Patch { center: at, size }.is_clear_of(earlier_labels))
+    return Patch { center, size }
+  }
+
+  // It hides nothing if it can, and then only landmarks. On a map that's too small even for that,
+  // it stays above its storm.
+  tappable = earlier_labels + [buttons_patch(lens)]
+  nearest_clear_of(tappable + landmarks, middle, reach, size, lens)
+    else nearest_clear_of(tappable, middle, reach, size, lens)
+    else Patch { center: above, size }
+}
+
+fn is_in_sight(point: Vec2, lens: Lens) -> Bool {
+  Patch { center: point, size: Vec2.zero() }.is_on_screen(lens, margin: -rounding)
+}
+
+// The first place for a label that's all on the screen and hides none of the `obstacles`. The rings
+// go outward from `reach`, and each is tried clockwise from the top.
+fn nearest_clear_of(
+  obstacles: [Patch],
+  middle: Vec2,
+  reach: F32,
+  size: Vec2,
+  lens: Lens,
+) -> Patch? {
+  for ring in 0..ring_count {
+    radius = reach + F32(ring * ring_spacing)
+    for place in 0..places_on_a_ring {
+      turns_from_east = F32(place) / places_on_a_ring - 0.25
+      patch = Patch { center: middle + direction(tau * turns_from_east) * radius, size }
+      if patch.is_on_screen(lens, margin: rounding) and patch.is_clear_of(obstacles) {
+        return patch
       }
     }
   }
 
-  above
+  none
 }
 
 fn buttons_patch(lens: Lens) -> Patch {
@@ -127,14 +156,22 @@ pub fn step_places(story: [Link], day: Day, lens: Lens) -> List<Vec2> {
 
 fn beside(arc: Arc) -> Vec2 { arc.point(0.5) - arc.heading(0.5).perpendicular() * 18 }
 
-// Raises each label until it's clear of those before it.
+// Raises each label until it's clear of those before it. A story's numbers are round, and notices
+// pile up over one airport, so these go by the distance between centers. Storms' labels are wide
+// and can be anywhere, so they go by their boxes.
 fn stacked(wanted: [Vec2]) -> List<Vec2> {
   var placed = List<Vec2>()
   for place in wanted {
-    var at = place
-    while placed.any(other => (other - at).length() < label_spacing) { at.y -= 1 }
-    placed.push(at)
+    free = raised(place, at => not placed.any(other => (other - at).length() < label_spacing))
+    placed.push(free)
   }
 
   placed
+}
+
+// The first place that's clear, going straight up a pixel at a time.
+fn raised(from: Vec2, is_clear: fn(Vec2) -> Bool) -> Vec2 {
+  var at = from
+  while not is_clear(at) { at.y -= 1 }
+  at
 }
