@@ -1,5 +1,5 @@
 // What a mouse or a finger opens, or zooms, on the map.
-import shading { Vec2 }
+import shading { Vec2, vec2 }
 import test_tabs { BoundingBox, BrowserTab, css, wait }
 import ../rules/airports { Airport }
 import ../rules/ancestry
@@ -10,7 +10,8 @@ import ../scene/stage { Stage }
 import ../scene/traffic
 import ../storms
 import ./helpers {
-  color, holds, is_pinkish, lens_of, look, look_at, open_window, open_world, sunshine, touch,
+  color, holds, is_pinkish, lens_of, look, look_at, open_window, open_world, point_at, sunshine,
+  touch,
 }
 
 with test_tabs
@@ -212,4 +213,30 @@ test "on a phone, a pinch zooms the map and its labels together" {
   label = tab.bounding_box(css(".city", text: "Denver"))
   expect (label.x + label.width / 2.0 - x).abs() < 2.0
   expect color(tab, denver) == sunshine
+}
+
+test "the cursor offers to open a label or an airport, to drag a cloud, and to place a spare" {
+  set_time_limit(10m)
+  tab = open_world(is_drawn: false)
+  (view, map) = (lens_of(tab), tab.bounding_box(css("canvas")))
+  label = tab.bounding_box(css(".storm.cleo"))
+  on_label =
+    vec2(F32(label.x + label.width / 2.0 - map.x), F32(label.y + label.height / 2.0 - map.y))
+  on_cloud = view.airport(:jfk) + vec2(2, 1.5) * view.scale()
+  for (point, cursor) in [
+    (on_label, "pointer"),
+    (on_cloud, "grab"),
+    (view.airport(:jfk), "pointer"),
+    (view.to_screen(project(26, 120)), "default"),
+  ] {
+    point_at(tab, point)
+    expect tab.attribute(css("canvas"), "style") == "cursor: {cursor};"
+  }
+
+  tab.click("Place a spare aircraft (6 left)")
+  point_at(tab, on_label)
+  expect tab.attribute(css("canvas"), "style") == "cursor: copy;"
+  tab.pointer_down()
+  point_at(tab, on_label + vec2(0, 90))
+  expect tab.attribute(css("canvas"), "style") == "cursor: grabbing;"
 }

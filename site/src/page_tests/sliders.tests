@@ -153,6 +153,16 @@ test "a touch on a slider that stops the panel as it coasts changes nothing" {
   expect late_minutes(tab) == 2111
 }
 
+test "a touch that stops the panel as it coasts can still drag a slider sideways" {
+  set_time_limit(10m)
+  tab = open_phone()
+  bring_up(tab, everywhere)
+  swipe(tab, everywhere, 0.5, 0.0, -40.0)
+  tab.fire_event(css(".subject"), "scroll")
+  swipe(tab, everywhere, 0.5, tab.bounding_box(everywhere).width / 2.0, 0.0)
+  expect tab.value(everywhere) == "45" and late_minutes(tab) == 1342
+}
+
 test "a finger, a mouse and the keys all still set a slider after a swipe from it" {
   set_time_limit(10m)
   tab = open_phone()
