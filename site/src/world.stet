@@ -73,17 +73,8 @@ pub fn departures_from(airport: Airport) -> List<FlightId> {
   published.flights.filter(flight => flight.from == airport).map(flight => flight.id)
 }
 
-// Time stands still until the pointer lifts, so that a day can't end in the middle of a drag.
-pub action hold_clock(press: PointerEvent) {
-  skip if running
-
-  if press.button == 0 {
-    await Window.wait_for(["pointerup", "pointercancel", "blur"])
-  }
-}
-
 pub fn pass_time(seconds: F64, may_end_day: Bool) {
-  if not @is_playing or hold_clock.running { return }
+  if not @is_playing { return }
 
   // The small hours go by quickly, since nothing flies in them.
   is_quiet = @minute < published.flights[0].departs or @minute > @last_landing

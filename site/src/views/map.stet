@@ -18,6 +18,7 @@ import ../scene/terrain { Terrain }
 import ../scene/traffic
 import ../world
 import ./labels { Labels }
+import ./slider_hold
 import ./touch
 
 var screen: HTMLCanvasElement? = none
@@ -49,8 +50,9 @@ task draw {
     elapsed = min(frame - last_frame, 250.0) / 1000.0
     last_frame = frame
 
-    // A new day would change a flight's story while it's being read.
-    if not touch.is_dragging {
+    // Time stands still until the pointer lifts, so that a day can't end in the middle of a drag.
+    if not touch.is_dragging and not slider_hold.is_held() {
+      // A new day would change a flight's story while it's being read.
       world.pass_time(elapsed, may_end_day: focus.subject is not :flight(_))
     }
 

@@ -7,6 +7,7 @@ import ../rules/weather { causes }
 import ../world
 import ./board { AirportPicker }
 import ./remedies { Remedies }
+import ./slider_hold
 import ./words { clock, number, route, tint }
 
 pub view Overview() {
@@ -17,14 +18,15 @@ pub view Overview() {
     restart if running
 
     @least_height = page.rect(".overview")?.height else 0.0
-    await Window.wait_for(["pointerup", "pointercancel", "blur"])
+    await slider_hold.until_released()
     @least_height = 0.0
   }
 
+  // A press reaches a slider first and then bubbles up here, so a hold has begun by then.
   <div
     class="overview"
     style.min-height="{@least_height}px"
-    on.pointerdown={if world.hold_clock.running { hold_height() }}
+    on.pointerdown={if slider_hold.is_held() { hold_height() }}
   >
     <p class="muted">
       "Drag a storm onto an airport. Then touch any colored aircraft to find out why it's late."

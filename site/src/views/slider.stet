@@ -2,7 +2,7 @@
 // touched, so this holds the value back until the touch has proved to be a tap or a sideways drag.
 import browser
 import shading { Vec2, vec2 }
-import ../world
+import ./slider_hold
 
 // How far a tap may wander, in pixels. By then the browser has chosen whether to scroll.
 const tap_reach: F32 = 15
@@ -35,7 +35,7 @@ pub view Slider(label: Str, shown: Str, setting: Int, on.set: Int, ...input) {
   var may_tap = true
 
   fn press(event: PointerEvent) {
-    world.hold_clock(event)
+    slider_hold.begin(event)
     @touch = if event.touch or event.pen { :undecided(point_of(event), none) } else { none }
     @may_tap = not note_scroll.running
   }

@@ -6,6 +6,7 @@ import ../rules/losses
 import ../rules/weather { causes }
 import ../storms
 import ../world { day_start }
+import ./slider_hold
 import ./words { clock, tint }
 
 const period = 12
@@ -18,7 +19,7 @@ live length = world.day_end - day_start
 pub view Timeline() {
   <footer>
     <Controls/>
-    <div class="day" style.--hours="{@length / 60}" on.pointerdown={world.hold_clock(event)}>
+    <div class="day" style.--hours="{@length / 60}" on.pointerdown={slider_hold.begin(event)}>
       <Chart/>
       for storm in world.sky {
         <input
