@@ -147,7 +147,7 @@ test "a touch on a slider that stops the panel as it coasts changes nothing" {
   // A test's panel doesn't coast, so this stands for a scroll that hasn't ended.
   tab.fire_event(css(".subject"), "scroll")
   tab.tap(everywhere)
-  expect late_minutes(tab) == 4560
+  expect late_minutes(tab) == 4560 and tab.value(everywhere) == "0"
   wait(200ms)
   tab.tap(everywhere)
   expect late_minutes(tab) == 2111

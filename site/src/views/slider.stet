@@ -7,8 +7,17 @@ import ./slider_hold
 // How far a tap may wander, in pixels. By then the browser has chosen whether to scroll.
 const tap_reach: F32 = 15
 
-// An undecided touch has where it began, and the value that it would set if it's a tap.
-type Touch = undecided(start: Vec2, wanted: Int?) | scrolling
+// What's on a slider. The last four are a finger or a pen.
+type Contact =
+  | released
+  | mouse
+  | undecided(start: Vec2, wanted: Int?)  // If it lifts now it's a tap, which sets `wanted`.
+  | braking(start: Vec2)  // It stopped the panel as that coasted, so it may drag but can't tap.
+  | dragging
+  | scrolling
+
+// A slider that's released can still be moved by the keys.
+fn Contact.sets_at_once(self) -> Bool { self is :released | :mouse | :dragging }
 
 // This runs while the panel is moving. Not every browser says when a scroll has ended.
 action note_scroll() {
@@ -25,41 +34,43 @@ task watch_scrolls {
   document.on_scrollend(_ => note_scroll.stop(), capture: true)
 }
 
-fn point_of(event: PointerEvent) -> Vec2 { vec2(F32(event.client_x), F32(event.client_y)) }
+fn point_in_window(event: PointerEvent) -> Vec2 { vec2(F32(event.client_x), F32(event.client_y)) }
 
 pub view Slider(label: Str, shown: Str, setting: Int, on.set: Int, ...input) {
-  // It's none for a mouse, a key or a sideways drag, which set the slider at once.
-  var touch: Touch? = none
-
-  // A finger that stops the panel as it coasts isn't tapping.
-  var may_tap = true
+  var contact = Contact.released
 
   fn press(event: PointerEvent) {
     slider_hold.begin(event)
-    @touch = if event.touch or event.pen { :undecided(point_of(event), none) } else { none }
-    @may_tap = not note_scroll.running
+    @contact = if not event.touch and not event.pen {
+      :mouse
+    } else if note_scroll.running {
+      :braking(point_in_window(event))
+    } else {
+      :undecided(point_in_window(event), none)
+    }
   }
 
   fn move(event: PointerEvent) {
-    some(:undecided(start, _)) = @touch else return
-    way = point_of(event) - start
-    if way.length() <= tap_reach { return }
+    if @contact is :undecided(start, _) | :braking(start) {
+      way = point_in_window(event) - start
+      if way.length() <= tap_reach { return }
 
-    // The browser rounds in its own way, so anything near a diagonal may be a scroll.
-    @touch = if way.x.abs() > way.y.abs() + 2 { none } else { :scrolling }
+      // The browser rounds in its own way, so anything near a diagonal may be a scroll.
+      @contact = if way.x.abs() > way.y.abs() + 2 { :dragging } else { :scrolling }
+    }
   }
 
   fn slide(to: Int) {
-    match @touch {
-      none => on.set(to)
-      some(:undecided(start, _)) => @touch = :undecided(start, to)
-      some(:scrolling) => {}
+    if @contact.sets_at_once() {
+      on.set(to)
+    } else if @contact is :undecided(start, _) {
+      @contact = :undecided(start, to)
     }
   }
 
   fn lift() {
-    if @touch is some(:undecided(_, some(wanted))) and @may_tap { on.set(wanted) }
-    @touch = none
+    if @contact is :undecided(_, some(wanted)) { on.set(wanted) }
+    @contact = :released
   }
 
   // An element that hears both a press and its moves captures the pointer, which is the thumb's
@@ -75,11 +86,11 @@ pub view Slider(label: Str, shown: Str, setting: Int, on.set: Int, ...input) {
       on.pointerdown={press(event)}
       on.input={slide(value)}
       on.pointerup={lift()}
-      on.pointercancel={@touch = :scrolling}
-      on.touchstart={if @touch is none { @touch = :scrolling }}
-      on.touchend={@touch = none}
-      on.touchcancel={@touch = none}
-      on.keydown={@touch = none}
+      on.pointercancel={@contact = :scrolling}
+      on.touchstart={if @contact.sets_at_once() { @contact = :scrolling }}
+      on.touchend={@contact = :released}
+      on.touchcancel={@contact = :released}
+      on.keydown={@contact = :released}
       ...
     />
   </label>
