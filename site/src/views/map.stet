@@ -95,9 +95,8 @@ fn scene(stage: Stage, dimming: F32) -> Scene {
 fn cursor() -> Literal {
   if touch.is_dragging { return "grabbing" }
   if focus.placing is not none { return "copy" }
-  if touch.is_over_label { return "pointer" }
   match touch.hovered {
-    some(:cause(_)) => "grab"
+    some(:cloud(_)) => "grab"
     some(_) => "pointer"
     none => "default"
   }

@@ -21,24 +21,35 @@ const trail_reach: F32 = 6
 pub var lens = Lens { size: vec2(900, 600) }
 var pointers = gestures.Pointers.new()
 
+// What's under the pointer. A mark is an airport or an aircraft.
+pub type Target = label(StormName) | mark(Subject) | cloud(StormName) | trail(FlightId)
+
+// What a tap on it opens.
+fn Target.subject(self) -> Subject {
+  match self {
+    :label(name) | :cloud(name) => :cause(:storm(name))
+    :mark(subject) => subject
+    :trail(id) => :flight(id)
+  }
+}
+
 // The storm that's been pressed, and the way from the pointer to its middle, in pixels.
 data Grip { storm: StormName, offset: Vec2, has_moved: Bool = false }
 
 var grip: Grip? = none
-pub var hovered: Subject? = none
-pub var is_over_label = false
+pub var hovered: Target? = none
 
 pub live is_dragging = @grip?.has_moved == true
 
 pub fn resize(size: Vec2) { @lens.size = size }
 
-fn point_of(event: PointerEvent) -> Vec2 { vec2(F32(event.x), F32(event.y)) }
+fn point_on_canvas(event: PointerEvent) -> Vec2 { vec2(F32(event.x), F32(event.y)) }
 
 pub fn press(event: PointerEvent) {
   if event.button != 0 { return }
   @pointers.press(event)
   let_go()
-  point = point_of(event)
+  point = point_on_canvas(event)
   if @pointers.count() == 1 and storm_at(point) is some(storm) {
     @grip = Grip { storm: storm.name, offset: @lens.to_screen(storm.place) - point }
   }
@@ -46,12 +57,11 @@ pub fn press(event: PointerEvent) {
 
 pub fn move(event: PointerEvent) {
   motion = @pointers.move(event) else {
-    @hovered = subject_at(point_of(event))
-    @is_over_label = label_at(event) is not none
+    @hovered = target_of(event)
     return
   }
 
-  if @grip is some(held) { drag(held, point_of(event)) } else { follow(motion) }
+  if @grip is some(held) { drag(held, point_on_canvas(event)) } else { follow(motion) }
 }
 
 pub fn turn_wheel(event: PointerEvent) { follow(gestures.wheel(event, always_zooms: true)) }
@@ -90,10 +100,9 @@ pub fn lift(event: PointerEvent) {
 }
 
 fn tap(event: PointerEvent) {
-  point = point_of(event)
-  kind =
-    focus.placing else return focus.show(label_at(event) else subject_at(point) else :whole_day)
+  kind = focus.placing else return focus.show(target_of(event)?.subject() else :whole_day)
   focus.toggle_placing(kind)
+  point = point_on_canvas(event)
   nearest = Airport.all.min_by(airport => (@lens.airport(airport) - point).length()) else return
   if (@lens.airport(nearest) - point).length() <= 2 * reach { world.add_backup(kind, nearest) }
 }
@@ -118,9 +127,14 @@ fn storm_at(point: Vec2) -> Storm? {
   }
 }
 
-// A storm's label comes before anything else, since on a small map marks may fill its whole cloud.
-fn label_at(event: PointerEvent) -> Subject? {
-  :cause(:storm(try storm_labeled_at(event.client_x, event.client_y)))
+// Marks come before a cloud, or they couldn't be touched inside a storm. A storm's label comes
+// before them, since on a small map they may fill its whole cloud.
+fn target_of(event: PointerEvent) -> Target? {
+  if storm_labeled_at(event.client_x, event.client_y) is some(name) { return :label(name) }
+  point = point_on_canvas(event)
+  if mark_at(point) is some(mark) { return :mark(mark) }
+  if storm_at(point) is some(storm) { return :cloud(storm.name) }
+  :trail(try trail_at(point))
 }
 
 // The storm whose label is drawn at this point of the window. It measures the page, since the
@@ -130,13 +144,6 @@ fn storm_labeled_at(x: F64, y: F64) -> StormName? {
     box = page.rect(".labels .storm.{tint(:storm(name))}") else return false
     box.x <= x <= box.x + box.width and box.y <= y <= box.y + box.height
   })
-}
-
-// Small things come first, or they couldn't be touched inside a storm.
-fn subject_at(point: Vec2) -> Subject? {
-  if mark_at(point) is some(mark) { return mark }
-  if storm_at(point) is some(storm) { return :cause(:storm(storm.name)) }
-  :flight(try trail_at(point))
 }
 
 fn mark_at(point: Vec2) -> Subject? {
