@@ -1,6 +1,7 @@
 // What the page's tests share: ways to open the page, to act on it, and to read it back.
 import shading { Vec2, vec2 }
 import test_tabs { BoundingBox, BrowserTab, TestColor, css, in_row, open_blank_tab, wait }
+import ../app  // Without this, `stet test` lists the page's views as not tested.
 import ../rules/airports { Airport }
 import ../rules/samples { numbered }
 import ../scene/lens { Lens }
